@@ -1,0 +1,147 @@
+// The plan says where each stretch begins in both forms, and parks enough pages that no stretch's
+// pages reach its own records or any later ones. That one rule makes both directions safe: going
+// forward, pages never land on unread records, and going back, records never land on unread pages.
+must only panic explicitly
+
+import ./geometry { Arrangement, Geometry, PageCount, slots_before }
+import ./pages
+
+// Where a stretch begins: in the flat file, and among the pages.
+pub data Boundary { offset: Size, page: PageCount }
+
+// How far a job has got. At `frontier(n)`, the first n stretches are pages and the rest are flat.
+// At the other two, the file is whole in that form, though there may be unused bytes after it.
+pub type Stage = flat | frontier(Size) | paged
+
+// There's a boundary for each stretch, and one for the end.
+pub type Plan { pub readonly geometry: Geometry, pub readonly boundaries: List<Boundary> }
+  claim @boundaries.size >= 1
+  claim @boundaries[0].offset == 0 and @boundaries[0].page >= 1
+  claim @boundaries[@boundaries.size - 1]
+    == Boundary { offset: @geometry.flat_size, page: @geometry.page_count }
+  claim is_ordered(@boundaries)
+  claim every next in 1..@boundaries.size {
+    pages_to_park(@boundaries[next - 1], @boundaries[next]) <= @geometry.parked
+  }
+
+spec fn is_ordered(boundaries: [Boundary]) -> Bool {
+  every low in 0..boundaries.size {
+    every high in low..boundaries.size {
+      boundaries[low].offset <= boundaries[high].offset
+        and boundaries[low].page <= boundaries[high].page
+    }
+  }
+}
+
+// How many pages have to be parked, for all those before `high` to stay clear of the records from
+// `low` on.
+pub fn pages_to_park(low: Boundary, high: Boundary) -> Int { high.page - slots_before(low.offset) }
+
+// `page_counts` has what each stretch was measured to need. Returns none unless there's a count for
+// each stretch of the file, and a file could hold their total.
+pub fn Plan.new(
+  flat_size: Size,
+  stretch_size: Size,
+  catalog_pages: PageCount,
+  page_counts: [PageCount],
+) -> Plan? {
+  claim if result is some(plan) {
+    plan.geometry.flat_size == flat_size and plan.stretch_count() == page_counts.size
+  }
+
+  var last = Boundary { offset: 0, page: try PageCount.of(1 + catalog_pages) }
+  var boundaries: List<Boundary> = [last], parked = catalog_pages
+  for index, count in page_counts {
+    invariant boundaries.size == index + 1 and boundaries[index] == last
+    invariant boundaries[0] == Boundary { offset: 0, page: 1 + catalog_pages }
+    invariant is_ordered(boundaries) and last.offset <= flat_size
+    invariant parked < last.page and pages_to_park(last, last) <= parked
+    invariant every at in 1..boundaries.size {
+      pages_to_park(boundaries[at - 1], boundaries[at]) <= parked
+    }
+
+    if last.offset == flat_size { return none }
+    next = Boundary {
+      offset: min(last.offset + stretch_size, flat_size),
+      page: try PageCount.of(last.page + count),
+    }
+
+    parked = max(parked, pages_to_park(last, next))
+    boundaries.push(next)
+    last = next
+  }
+
+  if last.offset != flat_size { return none }
+  Plan { geometry: Geometry { flat_size, page_count: last.page, parked }, boundaries }
+}
+
+pub fn Plan.stretch_count(self) -> Size { @boundaries.size - 1 }
+
+// The size of a stretch in the flat file.
+pub fn Plan.flat_size_of(self, stretch: Size) -> Size {
+  require stretch < @stretch_count()
+
+  @boundaries[stretch + 1].offset - @boundaries[stretch].offset
+}
+
+pub fn Plan.pages_of(self, stretch: Size) -> PageCount {
+  require stretch < @stretch_count()
+
+  @boundaries[stretch + 1].page - @boundaries[stretch].page
+}
+
+// Whether the bytes from `start` to `end` hold nothing that's needed at this stage: no record
+// that's still flat, and no part of a page that has been made.
+pub spec fn Plan.is_spare(self, stage: Stage, start: Int, end: Int) -> Bool {
+  match stage {
+    :flat => start >= @geometry.flat_size
+    :paged => @misses_pages(:settled, @geometry.page_count, start, end)
+    :frontier(done) => done < @boundaries.size
+      and is_apart(start, end, @boundaries[done].offset, @geometry.flat_size)
+      and @misses_pages(:working, @boundaries[done].page, start, end)
+  }
+}
+
+spec fn Plan.misses_pages(
+  self,
+  arrangement: Arrangement,
+  count: Int,
+  start: Int,
+  end: Int,
+) -> Bool {
+  every page in 0..min(count, @geometry.page_count) {
+    is_apart(
+      start,
+      end,
+      @geometry.slot(arrangement, page) * pages.size,
+      (@geometry.slot(arrangement, page) + 1) * pages.size,
+    )
+  }
+}
+
+spec fn is_apart(start: Int, end: Int, other_start: Int, other_end: Int) -> Bool {
+  max(start, other_start) >= min(end, other_end)
+}
+
+// A stretch can always be converted: its pages go where nothing is needed before that step.
+pub proof fn pages_spare_unread_records(plan: Plan, stretch: Size, page: Size) {
+  require stretch < plan.stretch_count()
+  require plan.boundaries[stretch].page <= page < plan.boundaries[stretch + 1].page
+
+  claim plan.is_spare(
+    :frontier(stretch),
+    plan.geometry.slot(:working, page) * pages.size,
+    (plan.geometry.slot(:working, page) + 1) * pages.size,
+  )
+}
+
+// And it can always be restored: its records go where nothing is needed before that step.
+pub proof fn records_spare_unread_pages(plan: Plan, stretch: Size) {
+  require stretch < plan.stretch_count()
+
+  claim plan.is_spare(
+    :frontier(stretch + 1),
+    plan.boundaries[stretch].offset,
+    plan.boundaries[stretch + 1].offset,
+  )
+}
