@@ -1,0 +1,86 @@
+// The catalog has the layout and what each stretch measured, and so determines the plan. It's saved
+// in the pages from 1 on. The label, in page 0, says how to find it.
+must only panic explicitly
+
+import bytes { Bytes }
+import crc
+import ./geometry { Geometry, PageCount }
+import ./layout { Layout }
+import ./pages
+import ./plan { Plan }
+
+// `checksum` is the CRC-32C of the stretch's original bytes.
+pub data Measurement { pages: PageCount, malformed: Size, checksum: u32 }
+
+pub type RecordCount = Size where it >= 1
+
+data Contents { layout: Text, stretch_records: RecordCount, stretches: List<Measurement> }
+
+Contents is Bytes { is_saved = true }
+
+// `tail_checksum` is the CRC-32C of the flat file's last page of bytes. It lets a job recognize its
+// file before anything has been written there.
+pub data Label { geometry: Geometry, catalog_size: Size, catalog_checksum: u32, tail_checksum: u32 }
+
+pub Label is Bytes { is_saved = true }
+
+pub type Catalog {
+  pub readonly label: Label,
+  pub readonly layout: Layout,
+  pub readonly stretch_records: RecordCount,
+  pub readonly stretches: List<Measurement>,
+  pub readonly plan: Plan,
+  pub readonly encoded: List<u8>,
+}
+  claim @stretches.size == @plan.stretch_count() and @label.geometry == @plan.geometry
+
+// Returns none unless there's a measurement for each stretch of the file.
+pub fn Catalog.new(
+  record_layout: Layout,
+  stretch_records: RecordCount,
+  take stretches: List<Measurement>,
+  flat_size: Size,
+  tail_checksum: u32,
+) -> Catalog? {
+  contents = Contents { layout: record_layout.description(), stretch_records, stretches }
+  decode(bytes.encode(contents), flat_size, tail_checksum)
+}
+
+// Returns none unless this is the catalog that the label describes.
+pub fn Catalog.load(label: Label, take encoded: List<u8>) -> Catalog? {
+  claim if result is some(loaded) { loaded.label == label }
+
+  loaded = try decode(encoded, label.geometry.flat_size, label.tail_checksum)
+  if loaded.label == label { loaded } else { none }
+}
+
+fn decode(take encoded: List<u8>, flat_size: Size, tail_checksum: u32) -> Catalog? {
+  contents = try bytes.try_decode<Contents>(encoded)
+  record_layout = layout.parse(contents.layout) catch _ { return none }
+  conversion_plan = try Plan.new(
+    flat_size,
+    try Size.of(try contents.stretch_records.checked_mul(record_layout.width)),
+    pages.needed_for(encoded.size),
+    contents.stretches.map(stretch => stretch.pages),
+  )
+
+  Catalog {
+    label: Label {
+      geometry: conversion_plan.geometry,
+      catalog_size: encoded.size,
+      catalog_checksum: crc.crc32c(0, encoded),
+      tail_checksum,
+    },
+    layout: record_layout,
+    stretch_records: contents.stretch_records,
+    stretches: contents.stretches,
+    plan: conversion_plan,
+    encoded,
+  }
+}
+
+pub fn Catalog.record_count(self) -> Size { @layout.count_records(@plan.geometry.flat_size) }
+
+// The most space that a job takes, in either direction. The job file is one page, and there are two
+// while it's being replaced.
+pub fn Catalog.peak_space(self) -> Int { @plan.geometry.file_size(:working) + 2 * pages.size }

@@ -1,0 +1,40 @@
+// The text that the commands print.
+import ./catalog { Catalog }
+import ./pages
+
+pub fn summary(catalog: Catalog) -> Text {
+  plan = catalog.plan
+  flat_size = plan.geometry.flat_size
+  var shrinking = 0, growing = 0
+  for stretch in 0..plan.stretch_count() {
+    change = plan.pages_of(stretch) * pages.size - plan.flat_size_of(stretch)
+    shrinking += Int(change < 0)
+    growing += Int(change > 0)
+  }
+
+  paged_size = plan.geometry.file_size(:settled)
+  malformed = catalog.stretches.sum(stretch => stretch.malformed)
+  """
+    records:    {catalog.record_count()} ({malformed} malformed)
+    stretches:  {plan.stretch_count()} ({shrinking} shrink, {growing} grow)
+    flat size:  {flat_size}
+    paged size: {paged_size} ({signed(paged_size - flat_size)})
+    peak space: {catalog.peak_space()} ({signed(catalog.peak_space() - flat_size)})
+
+    """
+}
+
+// A table with a row for each stretch, and tabs between its columns.
+pub fn stretch_table(catalog: Catalog) -> Text {
+  var rows = "stretch\tflat\tpaged\tchange\tmalformed\n"
+  for stretch, measured in catalog.stretches {
+    (flat, paged) = (catalog.plan.flat_size_of(stretch), measured.pages * pages.size)
+    rows.add("{stretch + 1}\t{flat}\t{paged}\t{signed(paged - flat)}\t{measured.malformed}\n")
+  }
+
+  rows
+}
+
+fn signed(change: Int) -> Text {
+  if change < 0 { "{change}" } else { "+{change}" }
+}

@@ -1,0 +1,34 @@
+// Flat files for the tests that run whole commands. Their records are wide, so that a few of them
+// fill several pages.
+
+pub const layout_text = "id 8 digits\nname 1004 text\nbalance 11 number\nending lf\n"
+pub const width = 1024
+
+// With this option, a stretch is 12 records, which is three pages.
+pub const small_stretches = "--stretch 12K"
+
+// Sparse records shrink, and the other two kinds grow.
+pub type Shape = sparse | dense | malformed
+
+pub fn record(number: Int, shape: Shape) -> Text {
+  match shape {
+    :sparse => "{number.zero_pad(8)}{"Name {number}".pad_end(1004)}{"-{number}".pad_start(11)}\n"
+    :dense => "{(10_000_000 + number)}{"Name {number}".pad_end(1004, '.')}12345678901\n"
+    :malformed => "broken {number}".pad_end(width, '?')
+  }
+}
+
+pub fn records(runs: [(Shape, Int)]) -> List<Text> {
+  var all = List<Text>()
+  for (shape, count) in runs {
+    for _ in 0..count { all.push(record(all.size + 1, shape)) }
+  }
+
+  all
+}
+
+// Five stretches. The first grows, later pages take the place of records, and the last record is
+// cut short.
+pub fn mixed() -> List<Text> {
+  records([(:malformed, 12), (:sparse, 24), (:dense, 12), (:sparse, 5)]) + ["0000"]
+}

@@ -1,0 +1,41 @@
+// Measures a flat file, by packing every stretch just as the conversion will. It writes nothing.
+import crc
+import io
+import ./catalog { Catalog, Measurement, RecordCount }
+import ./layout { Layout }
+import ./pages
+import ./problem { Problem }
+import ./stretch { Packed }
+
+// A stretch has as many records as fit in `stretch_limit` bytes, and at least one.
+pub fn measure(file: io.File, flat_size: Size, layout: Layout, stretch_limit: Size) -> Catalog {
+  claim never uses files except [files.read]
+
+  stretch_records: RecordCount = max(stretch_limit / layout.width, 1)
+  stretch_size = stretch_records * layout.width
+  var stretches = List<Measurement>()
+  for start in 0..flat_size by stretch_size {
+    records = read_flat(file, start, min(stretch_size, flat_size - start))
+    stretches.push(measurement(records, stretch.pack(layout, records)))
+  }
+
+  Catalog.new(layout, stretch_records, stretches, flat_size, tail_checksum(file, flat_size))
+    else panic("every stretch was measured")
+}
+
+pub fn measurement(records: [u8], packed: Packed) -> Measurement {
+  Measurement {
+    pages: pages.needed_for(packed.body.size),
+    malformed: packed.malformed,
+    checksum: crc.crc32c(0, records),
+  }
+}
+
+pub fn tail_checksum(file: io.File, flat_size: Size) -> u32 {
+  size = min(flat_size, pages.size)
+  crc.crc32c(0, read_flat(file, flat_size - size, size))
+}
+
+pub fn read_flat(file: io.File, start: Size, size: Size) -> List<u8> {
+  file.read_exact(start, size) else fail Problem.changed
+}
