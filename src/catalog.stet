@@ -8,6 +8,7 @@ import ./geometry { Geometry, PageCount }
 import ./layout { Layout }
 import ./pages
 import ./plan { Plan }
+import ./problem { Problem }
 
 // `checksum` is the CRC-32C of the stretch's original bytes.
 pub data Measurement { pages: PageCount, malformed: Size, checksum: u32 }
@@ -33,6 +34,8 @@ pub type Catalog {
   pub readonly encoded: List<u8>,
 }
   claim @stretches.size == @plan.stretch_count() and @label.geometry == @plan.geometry
+  claim @plan.boundaries[0].page == 1 + pages.needed_for(@encoded.size)
+  claim every stretch, measured in @stretches { @plan.pages_of(stretch) == measured.pages }
 
 // Returns none unless there's a measurement for each stretch of the file.
 pub fn Catalog.new(
@@ -77,6 +80,11 @@ fn decode(take encoded: List<u8>, flat_size: Size, tail_checksum: u32) -> Catalo
     plan: conversion_plan,
     encoded,
   }
+}
+
+// A layout needn't be given once a file has a catalog, but a different one is a mistake.
+pub fn Catalog.check_layout(self, given: Layout?) {
+  if given is some(other) and other != @layout { fail Problem.different_layout }
 }
 
 pub fn Catalog.record_count(self) -> Size { @layout.count_records(@plan.geometry.flat_size) }

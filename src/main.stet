@@ -1,39 +1,71 @@
 // repage converts a flat file of fixed-width records to a page file in place, and back.
 import cli
 import io
+import ./job
 import ./layout { Layout }
+import ./pages
 import ./problem { Problem }
 import ./report
-import ./sizes { ByteSize }
+import ./sizes { Allowance, ByteSize }
+import ./store
 import ./survey
 
 const default_stretch = ByteSize { bytes: 1 << 20 }
 
 // Converts a flat file of fixed-width records to a page file in place, and back.
 type Command =
-  | plan(file: cli.File, PlanOptions)  // measure the conversion, and change nothing
+  | plan(file: cli.File, PlanOptions)        // measure the conversion, and change nothing
+  | convert(file: cli.File, ConvertOptions)  // start or resume the conversion
 
 data PlanOptions {
-  layout: cli.File,                     // the file that lists the fields
+  layout: cli.File?,                    // the file that lists the fields
   stretch: ByteSize = default_stretch,  // how much of the flat file each stretch has
   list: Bool,                           // show how each stretch shrinks or grows
+}
+
+data ConvertOptions {
+  layout: cli.File?,  // the file that lists the fields
+  allowance: Allowance?,  // the most space to take in all, or with +, beyond the flat size
+  stretch: ByteSize = default_stretch,  // how much of the flat file each stretch has
+  stop_at: Size?,  // stop when N stretches are converted
 }
 
 Command is cli.Cli
 PlanOptions is cli.Cli { layout as "--layout FILE", stretch as "--stretch SIZE" }
 
-fn read_layout(file: cli.File) -> Layout { layout.parse(io.read_text(file.path())) }
+ConvertOptions is cli.Cli {
+  layout as "--layout FILE"
+  allowance as "--allowance SIZE"
+  stretch as "--stretch SIZE"
+  stop_at as "--stop-at N"
+}
+
+fn read_layout(file: cli.File?) -> Layout? { layout.parse(io.read_text((try file).path())) }
 
 fn show_plan(path: Path, options: PlanOptions) {
-  file = io.open(path)
-  catalog = survey.measure(file, file.size(), read_layout(options.layout), options.stretch.bytes)
+  given = read_layout(options.layout)
+  file = job.hold_still(path)
+  catalog = match store.inspect(file, store.read_progress(path)) {
+    :flat(size) =>
+      survey.measure(file, size, given else fail Problem.needs_layout, options.stretch.bytes)
+    :cataloged(label, stage) => store.load_catalog(file, label, stage)
+  }
+
+  catalog.check_layout(given)
   io.write_stdout(report.summary(catalog))
   if options.list { io.write_stdout(report.stretch_table(catalog)) }
+}
+
+fn convert(path: Path, options: ConvertOptions) {
+  given = read_layout(options.layout)
+  stage = job.convert(path, given, options.stretch.bytes, options.allowance, options.stop_at)
+  io.write_stdout(report.stage_line(stage))
 }
 
 fn run(command: Command) {
   match command {
     :plan(file, options) => show_plan(file.path(), options)
+    :convert(file, options) => convert(file.path(), options)
   }
 }
 
@@ -43,6 +75,7 @@ fn main() -> u8 {
     return match failure {
       io.Error(e) => io.report(1, "repage: {e}")
       layout.Invalid(e) => io.report(2, "repage: invalid layout: {e}")
+      pages.Damaged(e) => io.report(4, "repage: page {e.page} is damaged")
       Problem(e) => io.report(e.exit_code(), "repage: {e}")
     }
   }

@@ -1,5 +1,5 @@
 // These tests run the real main on a simulated machine.
-import server/scenarios { CommandResult, read_file, run_command, write_file }
+import server/scenarios { CommandResult, read_file, read_file_bytes, run_command, write_file }
 import ./samples { small_stretches }
 
 // Runs a test's commands on a machine that has these records in `people`, and their `layout`.
@@ -47,5 +47,63 @@ test "a missing file, a bad layout and a bad option are reported" with scenarios
     expect run_command("plan people --layout bad")
       == refusal(2, "invalid layout: line 1: a kind is text, number, digits or filler")
     expect run_command("plan people --layout layout --stretch big").exit_code == 2
+  })
+}
+
+const start = "convert people --layout layout {small_stretches} --allowance 1M"
+const paged = CommandResult { stdout: "state:      paged\n" }
+
+fn contents() -> List<u8> {
+  read_file_bytes("people") else panic("the file is never removed")
+}
+
+test "convert leaves a page file of the planned size, which stands alone" with scenarios {
+  with_records(samples.mixed(), () => {
+    expect run_command(start) == paged
+    expect contents().size == 53_248
+      and contents().chunks(pages.size).all(page => pages.is_page(page))
+    expect read_file("people.job") is none
+    expect run_command("plan people") == CommandResult { stdout: mixed_summary }
+
+    before = contents()
+    expect run_command(start) == paged and contents() == before
+  })
+}
+
+test "a job that's stopped and resumed makes the same page file" with scenarios {
+  with_records(samples.mixed(), () => {
+    expect run_command(start) == paged
+    expected = contents()
+
+    write_file("people", samples.mixed().join(""))
+    stop = each(0..5)
+    expect run_command("{start} --stop-at {stop}").stdout
+      .contains("unfinished, with {stop} stretch")
+    expect contents().size + 2 * pages.size == 90_112
+    expect read_file_bytes("people.job")?.size == pages.size
+    expect run_command("convert people") == paged and contents() == expected
+  })
+}
+
+test "a job starts only if its peak fits the allowance" with scenarios {
+  with_records(samples.mixed(), () => {
+    command = "convert people --layout layout {small_stretches} --allowance"
+    (short, enough) = each(("90111"[..], "90112"[..]), ("+35835"[..], "+35836"[..]))
+    expect run_command("{command} {short}")
+      == refusal(3, "the job needs 90112 bytes at its peak, and the allowance is 90111")
+    expect read_file("people") == samples.mixed().join("") and read_file("people.job") is none
+    expect run_command("{command} {enough}") == paged
+  })
+}
+
+test "starting needs a layout and an allowance, and resuming refuses another layout"
+    with scenarios {
+  with_records(samples.mixed(), () => {
+    expect run_command("convert people --allowance 1M") == refusal(2, "a flat file needs --layout")
+    expect run_command("convert people --layout layout")
+      == refusal(2, "starting a job needs --allowance")
+    expect run_command("{start} --stop-at 1").exit_code == 0
+    write_file("layout", "everything 1024 text")
+    expect run_command(start) == refusal(2, "the job began with a different layout")
   })
 }

@@ -13,6 +13,15 @@ pub data Boundary { offset: Size, page: PageCount }
 // At the other two, the file is whole in that form, though there may be unused bytes after it.
 pub type Stage = flat | frontier(Size) | paged
 
+pub fn Stage.arrangement(self) -> Arrangement {
+  if self == :paged { :settled } else { :working }
+}
+
+// The size that the file has to have at this stage. Anything after that is unused.
+pub fn Stage.needed_size(self, shape: Geometry) -> Int {
+  if self == :flat { shape.flat_size } else { shape.file_size(@arrangement()) }
+}
+
 // There's a boundary for each stretch, and one for the end.
 pub type Plan { pub readonly geometry: Geometry, pub readonly boundaries: List<Boundary> }
   claim @boundaries.size >= 1
@@ -49,6 +58,11 @@ pub fn Plan.new(
     plan.geometry.flat_size == flat_size and plan.stretch_count() == page_counts.size
   }
 
+  claim if result is some(plan) {
+    plan.boundaries[0].page == 1 + catalog_pages
+      and every stretch, count in page_counts { plan.pages_of(stretch) == count }
+  }
+
   var last = Boundary { offset: 0, page: try PageCount.of(1 + catalog_pages) }
   var boundaries: List<Boundary> = [last], parked = catalog_pages
   for index, count in page_counts {
@@ -56,6 +70,10 @@ pub fn Plan.new(
     invariant boundaries[0] == Boundary { offset: 0, page: 1 + catalog_pages }
     invariant is_ordered(boundaries) and last.offset <= flat_size
     invariant parked < last.page and pages_to_park(last, last) <= parked
+    invariant every at in 0..index {
+      boundaries[at + 1].page - boundaries[at].page == page_counts[at]
+    }
+
     invariant every at in 1..boundaries.size {
       pages_to_park(boundaries[at - 1], boundaries[at]) <= parked
     }
@@ -102,6 +120,10 @@ pub spec fn Plan.is_spare(self, stage: Stage, start: Int, end: Int) -> Bool {
   }
 }
 
+pub spec fn Plan.is_slot_spare(self, stage: Stage, slot: Int) -> Bool {
+  @is_spare(stage, slot * pages.size, (slot + 1) * pages.size)
+}
+
 spec fn Plan.misses_pages(
   self,
   arrangement: Arrangement,
@@ -128,11 +150,7 @@ pub proof fn pages_spare_unread_records(plan: Plan, stretch: Size, page: Size) {
   require stretch < plan.stretch_count()
   require plan.boundaries[stretch].page <= page < plan.boundaries[stretch + 1].page
 
-  claim plan.is_spare(
-    :frontier(stretch),
-    plan.geometry.slot(:working, page) * pages.size,
-    (plan.geometry.slot(:working, page) + 1) * pages.size,
-  )
+  claim plan.is_slot_spare(:frontier(stretch), plan.geometry.slot(:working, page))
 }
 
 // And it can always be restored: its records go where nothing is needed before that step.

@@ -1,17 +1,43 @@
-// The reasons for which a command stops, other than a failure of the disk.
+// The reasons for which a command stops, other than a failure of the disk or a damaged page.
 
-pub type Problem = changed
+pub type Problem =
+  | needs_layout
+  | needs_allowance
+  | different_layout
+  | no_room(peak: Int, allowance: Int)
+  | changed
+  | bad_catalog
+  | wrong_size(expected: Int)
+  | bad_job_file
+  | wrong_job_file
+  | missing_job_file
+  | busy
 
 pub Problem is Shown {
   fn text(self) -> LogLine {
     match self {
+      :needs_layout => "a flat file needs --layout"
+      :needs_allowance => "starting a job needs --allowance"
+      :different_layout => "the job began with a different layout"
+      :no_room(peak, allowance) =>
+        "the job needs {peak} bytes at its peak, and the allowance is {allowance}"
       :changed => "another program has changed the file since it was measured"
+      :bad_catalog => "the catalog doesn't match the label"
+      :wrong_size(expected) => "the page file should have {expected} bytes"
+      :bad_job_file => "the .job file is damaged, or isn't one of repage's"
+      :wrong_job_file => "the file doesn't match the .job file beside it"
+      :missing_job_file => "the file is partly converted, and its .job file isn't beside it"
+      :busy => "another command is busy with the file"
     }
   }
 }
 
 pub fn Problem.exit_code(self) -> u8 {
   match self {
-    :changed => 4
+    :needs_layout | :needs_allowance | :different_layout => 2
+    :no_room(_, _) => 3
+    :changed | :bad_catalog | :wrong_size(_) => 4
+    :bad_job_file | :wrong_job_file | :missing_job_file => 4
+    :busy => 5
   }
 }

@@ -1,22 +1,31 @@
 // The text that the commands print.
 import ./catalog { Catalog }
 import ./pages
+import ./plan { Stage }
+
+pub fn stage_line(stage: Stage) -> Text {
+  match stage {
+    :flat => "state:      flat\n"
+    :frontier(done) =>
+      "state:      unfinished, with {done.with_noun("stretch", "stretches")} converted\n"
+    :paged => "state:      paged\n"
+  }
+}
 
 pub fn summary(catalog: Catalog) -> Text {
-  plan = catalog.plan
-  flat_size = plan.geometry.flat_size
+  flat_size = catalog.plan.geometry.flat_size
   var shrinking = 0, growing = 0
-  for stretch in 0..plan.stretch_count() {
-    change = plan.pages_of(stretch) * pages.size - plan.flat_size_of(stretch)
+  for stretch in 0..catalog.plan.stretch_count() {
+    change = catalog.plan.pages_of(stretch) * pages.size - catalog.plan.flat_size_of(stretch)
     shrinking += Int(change < 0)
     growing += Int(change > 0)
   }
 
-  paged_size = plan.geometry.file_size(:settled)
+  paged_size = catalog.plan.geometry.file_size(:settled)
   malformed = catalog.stretches.sum(stretch => stretch.malformed)
   """
     records:    {catalog.record_count()} ({malformed} malformed)
-    stretches:  {plan.stretch_count()} ({shrinking} shrink, {growing} grow)
+    stretches:  {catalog.plan.stretch_count()} ({shrinking} shrink, {growing} grow)
     flat size:  {flat_size}
     paged size: {paged_size} ({signed(paged_size - flat_size)})
     peak space: {catalog.peak_space()} ({signed(catalog.peak_space() - flat_size)})

@@ -1,0 +1,202 @@
+// Runs a job. This is the only module that writes.
+//
+// Each step writes only to bytes that the saved stage doesn't need, syncs them, and then saves the
+// next stage in the job file. So wherever a job is cut off, the saved stage is still whole.
+import io
+import ./catalog { Catalog, Label }
+import ./geometry { Arrangement }
+import ./layout { Layout }
+import ./pages
+import ./plan { Stage }
+import ./problem { Problem }
+import ./sizes { Allowance }
+import ./store { Progress, State }
+import ./stretch
+import ./survey
+
+// How many pages are cleared or moved by one write.
+const pages_at_once = 256
+
+// `stage` is the one that the job file holds.
+type Job { file: io.File, path: Path, catalog: Catalog, stage: Stage }
+
+// Moves the frontier forward to `stop_at`, or finishes the page file. Returns where it stopped.
+pub fn convert(
+  path: Path,
+  given: Layout?,
+  stretch_limit: Size,
+  allowance: Allowance?,
+  stop_at: Size?,
+) -> Stage {
+  (file, state) = open(path)
+  var job = match state {
+    :flat(size) => {
+      record_layout = given else fail Problem.needs_layout
+      limit = allowance else fail Problem.needs_allowance
+      start(file, path, survey.measure(file, size, record_layout, stretch_limit), :flat, limit)
+    }
+    :cataloged(label, stage) => {
+      loaded = store.load_catalog(file, label, stage)
+      loaded.check_layout(given)
+      if stage == :paged { return :paged }
+      Job { file, path, catalog: loaded, stage }
+    }
+  }
+
+  count = job.catalog.plan.stretch_count()
+  while job.stage is :frontier(done) and done < min(stop_at else count, count) {
+    job.convert_stretch(done)
+  }
+
+  if job.stage == :frontier(count) and (stop_at else count) >= count {
+    job.move_pages(:working, :settled)
+    job.commit(:paged)
+    finish(job.file, path, job.catalog.label, job.stage)
+  }
+
+  job.stage
+}
+
+// Opens a file that's to be read from end to end, and keeps jobs out of it until it's closed.
+pub fn hold_still(path: Path) -> io.File {
+  file = io.open(path)
+  lock(file, shared: true)
+  file
+}
+
+fn lock(file: io.File, shared: Bool) {
+  file.lock(wait: 0s, shared: shared) catch io.Error { reason: :busy, .. } { fail Problem.busy }
+}
+
+// Locks the file, and deals with what an interrupted run left.
+fn open(path: Path) -> (io.File, State) {
+  file = io.open_to_write(path, create: false)
+  lock(file, shared: false)
+  progress = store.read_progress(path)
+  state = store.inspect(file, progress)
+  if progress is some(Progress { label, stage, .. }) {
+    // That run may have ended before its last stage was durable, and this one is to build on it.
+    save_stage(file, path, label, stage)
+    if stage is :flat | :paged { finish(file, path, label, stage) }
+  } else {
+    // Or it may have ended before the job file's removal was.
+    io.sync_parent(path)
+  }
+
+  (file, state)
+}
+
+// Takes a file that's at rest to the first stage at which it has a frontier.
+fn start(
+  take file: io.File,
+  path: Path,
+  take measured: Catalog,
+  stage: Stage,
+  allowance: Allowance,
+) -> Job {
+  proved require stage is :flat | :paged
+
+  limit = allowance.total(measured.plan.geometry.flat_size)
+  if measured.peak_space() > limit { fail Problem.no_room(measured.peak_space(), limit) }
+  if file.size() != stage.needed_size(measured.plan.geometry) { fail Problem.changed }
+
+  save_stage(file, path, measured.label, stage)
+  var job = Job { file, path, catalog: measured, stage }
+  job.grow() catch e {
+    // Give the space back. If that fails too, the next run does it, and the first failure says
+    // more.
+    finish(job.file, path, job.catalog.label, stage) catch _ {}
+    fail e
+  }
+
+  job.write_pages(:working, 0, store.seal_single(job.catalog.label))
+  job.write_pages(:working, 1, pages.seal(1, job.catalog.encoded))
+  job.commit(:frontier(0))
+  job
+}
+
+// Cuts off the working space, and removes the job file.
+fn finish(file: io.File, path: Path, label: Label, stage: Stage) {
+  file.resize(stage.needed_size(label.geometry))
+  file.sync()
+  io.remove(store.job_path(path))
+}
+
+fn save_stage(file: io.File, path: Path, label: Label, stage: Stage) {
+  file.sync()
+  progress = Progress { label, stage, serial: u64(Random.below(Int.max_value())) }
+  io.save(store.job_path(path), store.seal_single(progress))
+}
+
+fn Job.commit(edit self, stage: Stage) {
+  save_stage(@file, @path, @catalog.label, stage)
+  @stage = stage
+}
+
+// Takes all the space that the job will need. It writes zeros, where a resize would leave a hole,
+// so that a disk that's too full fails the job now and not halfway.
+fn Job.grow(self) {
+  proved require @stage is :flat | :paged
+
+  shape = @catalog.plan.geometry
+  zeros = List.filled(pages_at_once * pages.size, u8(0))
+  end = shape.file_size(:working)
+  for at in @stage.needed_size(shape)..end by zeros.size { @write(at, zeros.first_items(end - at)) }
+}
+
+fn Job.convert_stretch(edit self, number: Size) {
+  proved require @stage == :frontier(number) and number < @catalog.plan.stretch_count()
+
+  boundary = @catalog.plan.boundaries[number]
+  records = survey.read_flat(@file, boundary.offset, @catalog.plan.flat_size_of(number))
+  packed = stretch.pack(@catalog.layout, records)
+  if survey.measurement(records, packed) != @catalog.stretches[number] { fail Problem.changed }
+
+  // This is about to be the only copy.
+  restored = stretch.unpack(@catalog.layout, packed.body, records.size) catch _ { [] }
+  if restored != records { panic("a stretch unpacks to the records that were packed") }
+
+  @write_pages(:working, boundary.page, pages.seal(boundary.page, packed.body))
+  @commit(:frontier(number + 1))
+}
+
+// Copies each page that has a different slot in the other arrangement. A damaged page is copied as
+// it is, and is noticed when it's read.
+fn Job.move_pages(self, from: Arrangement, to: Arrangement) {
+  proved require from != to
+  proved require @stage
+    == if from == :settled { Stage.paged } else { :frontier(@catalog.plan.stretch_count()) }
+
+  shape = @catalog.plan.geometry
+  @write_pages(to, 0, store.read_slots(@file, shape, from, 0, 1))
+  for first in shape.staying() + 1..shape.parked + 1 by pages_at_once {
+    end = min(first + pages_at_once, shape.parked + 1)
+    @write_pages(to, first, store.read_slots(@file, shape, from, first, end))
+  }
+}
+
+fn Job.write_pages(self, arrangement: Arrangement, first: Size, sealed: [u8]) {
+  proved require sealed.size % pages.size == 0
+  proved require first + sealed.size / pages.size <= @catalog.plan.geometry.page_count
+  proved require every page in first..first + sealed.size / pages.size {
+    @catalog.plan.is_slot_spare(@stage, @catalog.plan.geometry.slot(arrangement, page))
+  }
+
+  shape = @catalog.plan.geometry
+  end = first + sealed.size / pages.size
+  var page = first
+  while page < end {
+    run_end = min(shape.run_end(page), end)
+    run = sealed[(page - first) * pages.size..(run_end - first) * pages.size]
+    @write(shape.slot(arrangement, page) * pages.size, run)
+    page = run_end
+  }
+}
+
+// Every write to the file goes through here.
+fn Job.write(self, at: Int, contents: [u8]) {
+  proved require @catalog.plan.is_spare(@stage, at, at + contents.size)
+  proved require at + contents.size <= @catalog.plan.geometry.file_size(:working)
+
+  @file.write_at(at, contents)
+}

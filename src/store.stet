@@ -1,0 +1,130 @@
+// Finds out what state a file is in, and reads its pages. It never writes.
+import bytes { Anywhere, Bytes }
+import io
+import ./catalog { Catalog, Label }
+import ./geometry { Arrangement, Geometry }
+import ./pages
+import ./plan { Stage }
+import ./problem { Problem }
+import ./survey
+
+// What the job file holds. `serial` is different each time it's saved.
+pub data Progress { label: Label, stage: Stage, serial: u64 }
+
+pub Progress is Bytes { is_saved = true }
+
+// A file that's `flat` has no pages, and its records take this many bytes.
+pub type State = flat(Size) | cataloged(Label, Stage)
+
+pub fn job_path(path: Path) -> Path { "{path}.job" }
+
+// A label and a job file are each a page numbered 0, with one value in it.
+pub fn seal_single<T: Bytes<Anywhere>>(value: T) -> List<u8> {
+  claim result.size == pages.size
+
+  sealed = pages.seal(0, bytes.encode(value))
+  if sealed.size != pages.size { panic("a few numbers fit in a page") }
+  sealed
+}
+
+fn unseal_single<T: Bytes<Anywhere> + Owned>(page: [u8]) -> T? {
+  var contents = List<u8>(), at = 0
+  pages.unseal(0, page, edit contents) catch _ { return none }
+  bytes.try_decode_at<T>(contents, edit at)
+}
+
+// Returns none if the file has no unfinished job.
+pub fn read_progress(path: Path) -> Progress? {
+  page = io.read(job_path(path), max_bytes: pages.size) catch e {
+    match e.reason {
+      :missing => return none
+      :too_large => fail Problem.bad_job_file
+      else => fail e
+    }
+  }
+
+  unseal_single<Progress>(page) else fail Problem.bad_job_file
+}
+
+pub fn inspect(file: io.File, progress: Progress?) -> State {
+  if file.stat().kind != :file { fail file.error(:not_file) }
+  some(Progress { label, stage, .. }) = progress else return inspect_at_rest(file)
+  if not belongs_to(file, label, stage) { fail Problem.wrong_job_file }
+  if stage == :flat { :flat(label.geometry.flat_size) } else { :cataloged(label, stage) }
+}
+
+// It looks at both ends, so that a file with pages isn't taken for a flat one because its label is
+// damaged or its job file has gone.
+fn inspect_at_rest(file: io.File) -> State {
+  size = file.size()
+  if size < pages.size { return :flat(size) }
+  first = survey.read_flat(file, 0, pages.size)
+  last = survey.read_flat(file, size - pages.size, pages.size)
+  label = unseal_single<Label>(first)
+  if label is some(found) and size == found.geometry.file_size(:settled) {
+    return :cataloged(found, :paged)
+  }
+
+  if size > pages.size and unseal_single<Label>(last) is not none { fail Problem.missing_job_file }
+  if label is some(found) { fail Problem.wrong_size(found.geometry.file_size(:settled)) }
+  if pages.is_page(first) or pages.is_page(last) { fail pages.Damaged { page: 0 } }
+  :flat(size)
+}
+
+// Whether this file could be the one that a job left at this stage.
+fn belongs_to(file: io.File, label: Label, stage: Stage) -> Bool {
+  shape = label.geometry
+  if not (stage.needed_size(shape) <= file.size() <= shape.file_size(:working)) { return false }
+  if stage == :flat {
+    return survey.tail_checksum(file, shape.flat_size) == label.tail_checksum
+  }
+
+  unseal_single<Label>(read_slots(file, shape, stage.arrangement(), 0, 1)) == label
+}
+
+pub fn load_catalog(file: io.File, label: Label, stage: Stage) -> Catalog {
+  claim if succeeds { result.label == label }
+
+  end = 1 + pages.needed_for(label.catalog_size)
+  if end > label.geometry.page_count { fail Problem.bad_catalog }
+  var encoded = read_pages(file, label.geometry, stage.arrangement(), 1, end)
+  encoded.truncate(label.catalog_size)
+  Catalog.load(label, encoded) else fail Problem.bad_catalog
+}
+
+// Returns what the pages from `first` up to `end` hold, once each has passed its check.
+pub fn read_pages(
+  file: io.File,
+  shape: Geometry,
+  arrangement: Arrangement,
+  first: Size,
+  end: Size,
+) -> List<u8> {
+  var contents = List<u8>()
+  pages.unseal(first, read_slots(file, shape, arrangement, first, end), edit contents)
+  contents
+}
+
+// Returns the pages from `first` up to `end` just as they are on disk.
+pub fn read_slots(
+  file: io.File,
+  shape: Geometry,
+  arrangement: Arrangement,
+  first: Size,
+  end: Size,
+) -> List<u8> {
+  require first <= end <= shape.page_count
+
+  claim if succeeds { result.size == (end - first) * pages.size }
+
+  var sealed = List.filled((end - first) * pages.size, u8(0)), page = first
+  while page < end {
+    run_end = min(shape.run_end(page), end)
+    edit run = sealed[(page - first) * pages.size..(run_end - first) * pages.size]
+    count = file.read_at(shape.slot(arrangement, page) * pages.size, edit run)
+    if count < run.size { fail pages.Damaged { page: page + count / pages.size } }
+    page = run_end
+  }
+
+  sealed
+}
