@@ -19,6 +19,7 @@ const pages_at_once = 256
 
 // `stage` is the one that the job file holds.
 type Job { file: io.File, path: Path, catalog: Catalog, stage: Stage }
+  claim @catalog.plan.has_stage(@stage)
 
 // Moves the frontier forward to `stop_at`, or finishes the page file. Returns where it stopped.
 pub fn convert(
@@ -39,7 +40,7 @@ pub fn convert(
       loaded = store.load_catalog(file, label, stage)
       loaded.check_layout(given)
       if stage == :paged { return :paged }
-      Job { file, path, catalog: loaded, stage }
+      resume(file, path, loaded, stage, allowance)
     }
   }
 
@@ -51,6 +52,29 @@ pub fn convert(
   if job.stage == :frontier(count) and (stop_at else count) >= count {
     job.move_pages(:working, :settled)
     job.commit(:paged)
+    finish(job.file, path, job.catalog.label, job.stage)
+  }
+
+  job.stage
+}
+
+// Moves the frontier back to `stop_at`, or restores the flat file. Returns where it stopped.
+pub fn restore(path: Path, allowance: Allowance?, stop_at: Size) -> Stage {
+  (file, state) = open(path)
+  :cataloged(label, stage) = state else return :flat
+  loaded = store.load_catalog(file, label, stage)
+  if stage == :paged and stop_at > 0 and stop_at >= loaded.plan.stretch_count() { return :paged }
+
+  var job = if stage == :paged {
+    start(file, path, loaded, :paged, allowance else fail Problem.needs_allowance)
+  } else {
+    resume(file, path, loaded, stage, allowance)
+  }
+
+  while job.stage is :frontier(done) and done > stop_at { job.restore_stretch(done - 1) }
+
+  if job.stage == :frontier(0) and stop_at == 0 {
+    job.commit(:flat)
     finish(job.file, path, job.catalog.label, job.stage)
   }
 
@@ -96,8 +120,7 @@ fn start(
 ) -> Job {
   proved require stage is :flat | :paged
 
-  limit = allowance.total(measured.plan.geometry.flat_size)
-  if measured.peak_space() > limit { fail Problem.no_room(measured.peak_space(), limit) }
+  check_room(measured, allowance)
   if file.size() != stage.needed_size(measured.plan.geometry) { fail Problem.changed }
 
   save_stage(file, path, measured.label, stage)
@@ -109,10 +132,35 @@ fn start(
     fail e
   }
 
-  job.write_pages(:working, 0, store.seal_single(job.catalog.label))
-  job.write_pages(:working, 1, pages.seal(1, job.catalog.encoded))
-  job.commit(:frontier(0))
+  if stage == :flat {
+    job.write_pages(:working, 0, store.seal_single(job.catalog.label))
+    job.write_pages(:working, 1, pages.seal(1, job.catalog.encoded))
+    job.commit(:frontier(0))
+  } else {
+    job.move_pages(:settled, :working)
+    job.commit(:frontier(job.catalog.plan.stretch_count()))
+  }
+
   job
+}
+
+// An unfinished job already has its space, so it needs no allowance. One that's given still counts.
+fn resume(
+  take file: io.File,
+  path: Path,
+  take loaded: Catalog,
+  stage: Stage,
+  allowance: Allowance?,
+) -> Job {
+  proved require loaded.plan.has_stage(stage)
+
+  if allowance is some(given) { check_room(loaded, given) }
+  Job { file, path, catalog: loaded, stage }
+}
+
+fn check_room(measured: Catalog, allowance: Allowance) {
+  limit = allowance.total(measured.plan.geometry.flat_size)
+  if measured.peak_space() > limit { fail Problem.no_room(measured.peak_space(), limit) }
 }
 
 // Cuts off the working space, and removes the job file.
@@ -129,6 +177,8 @@ fn save_stage(file: io.File, path: Path, label: Label, stage: Stage) {
 }
 
 fn Job.commit(edit self, stage: Stage) {
+  proved require @catalog.plan.has_stage(stage)
+
   save_stage(@file, @path, @catalog.label, stage)
   @stage = stage
 }
@@ -158,6 +208,14 @@ fn Job.convert_stretch(edit self, number: Size) {
 
   @write_pages(:working, boundary.page, pages.seal(boundary.page, packed.body))
   @commit(:frontier(number + 1))
+}
+
+fn Job.restore_stretch(edit self, number: Size) {
+  proved require @stage == :frontier(number + 1)
+
+  records = store.read_stretch(@file, @catalog, :working, number)
+  @write(@catalog.plan.boundaries[number].offset, records)
+  @commit(:frontier(number))
 }
 
 // Copies each page that has a different slot in the other arrangement. A damaged page is copied as

@@ -16,6 +16,7 @@ const default_stretch = ByteSize { bytes: 1 << 20 }
 type Command =
   | plan(file: cli.File, PlanOptions)        // measure the conversion, and change nothing
   | convert(file: cli.File, ConvertOptions)  // start or resume the conversion
+  | reverse(file: cli.File, ReverseOptions)  // run it backward, to the original file
 
 data PlanOptions {
   layout: cli.File?,                    // the file that lists the fields
@@ -30,6 +31,11 @@ data ConvertOptions {
   stop_at: Size?,  // stop when N stretches are converted
 }
 
+data ReverseOptions {
+  allowance: Allowance?,  // the most space to take in all, or with +, beyond the flat size
+  stop_at: Size = 0,      // stop when only N stretches are still converted
+}
+
 Command is cli.Cli
 PlanOptions is cli.Cli { layout as "--layout FILE", stretch as "--stretch SIZE" }
 
@@ -39,6 +45,8 @@ ConvertOptions is cli.Cli {
   stretch as "--stretch SIZE"
   stop_at as "--stop-at N"
 }
+
+ReverseOptions is cli.Cli { allowance as "--allowance SIZE", stop_at as "--stop-at N" }
 
 fn read_layout(file: cli.File?) -> Layout? { layout.parse(io.read_text((try file).path())) }
 
@@ -62,10 +70,15 @@ fn convert(path: Path, options: ConvertOptions) {
   io.write_stdout(report.stage_line(stage))
 }
 
+fn restore(path: Path, options: ReverseOptions) {
+  io.write_stdout(report.stage_line(job.restore(path, options.allowance, options.stop_at)))
+}
+
 fn run(command: Command) {
   match command {
     :plan(file, options) => show_plan(file.path(), options)
     :convert(file, options) => convert(file.path(), options)
+    :reverse(file, options) => restore(file.path(), options)
   }
 }
 

@@ -4,8 +4,8 @@ import ./samples { small_stretches }
 
 // Runs a test's commands on a machine that has these records in `people`, and their `layout`.
 fn with_records(records: [Text], scene: fn()) {
-  flat = records.join("")
-  files = [("people"[..], flat.bytes), ("layout"[..], samples.layout_text.bytes)]
+  joined = records.join("")
+  files = [("people"[..], joined.bytes), ("layout"[..], samples.layout_text.bytes)]
   scenarios.run(main, autostart: false, files: files, scene)
 }
 
@@ -105,5 +105,56 @@ test "starting needs a layout and an allowance, and resuming refuses another lay
     expect run_command("{start} --stop-at 1").exit_code == 0
     write_file("layout", "everything 1024 text")
     expect run_command(start) == refusal(2, "the job began with a different layout")
+  })
+}
+
+const go_back = "reverse people --allowance 1M"
+const flat = CommandResult { stdout: "state:      flat\n" }
+
+fn is_original(records: [Text]) -> Bool {
+  read_file("people") == records.join("") and read_file_bytes("people.job") is none
+}
+
+test "reverse restores the original from wherever the frontier stands" with scenarios {
+  with_records(samples.mixed(), () => {
+    expect run_command("{start} --stop-at {each(0..=5)}").exit_code == 0
+    expect run_command(go_back) == flat and is_original(samples.mixed())
+    expect run_command(go_back) == flat and is_original(samples.mixed())
+  })
+}
+
+test "a job can turn around, and still makes the same page file" with scenarios {
+  with_records(samples.mixed(), () => {
+    expect run_command(start) == paged
+    expected = contents()
+    expect run_command("{go_back} --stop-at 5") == paged
+
+    stop = each(1..5)
+    expect run_command("{go_back} --stop-at {stop}").stdout
+      .contains("unfinished, with {stop} stretch")
+    expect run_command("convert people") == paged and contents() == expected
+  })
+}
+
+test "an empty file and a tiny one go there and back" with scenarios {
+  records: List<Text> = [each("", "x")]
+  with_records(records, () => {
+    expect run_command(start) == paged
+    expect run_command(go_back) == flat and is_original(records)
+  })
+}
+
+test "going back needs the same peak, and so does resuming" with scenarios {
+  with_records(samples.mixed(), () => {
+    no_room = refusal(3, "the job needs 90112 bytes at its peak, and the allowance is 90111")
+    expect run_command(start) == paged
+    before = contents()
+    expect run_command("reverse people") == refusal(2, "starting a job needs --allowance")
+    expect run_command("reverse people --allowance 90111") == no_room
+    expect contents() == before and read_file_bytes("people.job") is none
+
+    expect run_command("reverse people --allowance 90112 --stop-at 2").exit_code == 0
+    expect run_command("{each("convert", "reverse")} people --allowance 90111") == no_room
+    expect run_command("reverse people") == flat and is_original(samples.mixed())
   })
 }

@@ -95,6 +95,10 @@ pub fn Plan.new(
 
 pub fn Plan.stretch_count(self) -> Size { @boundaries.size - 1 }
 
+pub fn Plan.has_stage(self, stage: Stage) -> Bool {
+  if stage is :frontier(done) { done <= @stretch_count() } else { true }
+}
+
 // The size of a stretch in the flat file.
 pub fn Plan.flat_size_of(self, stretch: Size) -> Size {
   require stretch < @stretch_count()

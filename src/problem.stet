@@ -7,6 +7,7 @@ pub type Problem =
   | no_room(peak: Int, allowance: Int)
   | changed
   | bad_catalog
+  | bad_stretch(index: Size)
   | wrong_size(expected: Int)
   | bad_job_file
   | wrong_job_file
@@ -23,6 +24,7 @@ pub Problem is Shown {
         "the job needs {peak} bytes at its peak, and the allowance is {allowance}"
       :changed => "another program has changed the file since it was measured"
       :bad_catalog => "the catalog doesn't match the label"
+      :bad_stretch(index) => "stretch {index + 1} doesn't have the records that were measured"
       :wrong_size(expected) => "the page file should have {expected} bytes"
       :bad_job_file => "the .job file is damaged, or isn't one of repage's"
       :wrong_job_file => "the file doesn't match the .job file beside it"
@@ -36,7 +38,7 @@ pub fn Problem.exit_code(self) -> u8 {
   match self {
     :needs_layout | :needs_allowance | :different_layout => 2
     :no_room(_, _) => 3
-    :changed | :bad_catalog | :wrong_size(_) => 4
+    :changed | :bad_catalog | :bad_stretch(_) | :wrong_size(_) => 4
     :bad_job_file | :wrong_job_file | :missing_job_file => 4
     :busy => 5
   }

@@ -1,11 +1,13 @@
 // Finds out what state a file is in, and reads its pages. It never writes.
 import bytes { Anywhere, Bytes }
+import crc
 import io
 import ./catalog { Catalog, Label }
 import ./geometry { Arrangement, Geometry }
 import ./pages
 import ./plan { Stage }
 import ./problem { Problem }
+import ./stretch
 import ./survey
 
 // What the job file holds. `serial` is different each time it's saved.
@@ -83,13 +85,42 @@ fn belongs_to(file: io.File, label: Label, stage: Stage) -> Bool {
 }
 
 pub fn load_catalog(file: io.File, label: Label, stage: Stage) -> Catalog {
-  claim if succeeds { result.label == label }
+  claim if succeeds { result.label == label and result.plan.has_stage(stage) }
 
   end = 1 + pages.needed_for(label.catalog_size)
   if end > label.geometry.page_count { fail Problem.bad_catalog }
   var encoded = read_pages(file, label.geometry, stage.arrangement(), 1, end)
   encoded.truncate(label.catalog_size)
-  Catalog.load(label, encoded) else fail Problem.bad_catalog
+  loaded = Catalog.load(label, encoded) else fail Problem.bad_catalog
+  if not loaded.plan.has_stage(stage) { fail Problem.wrong_job_file }
+  loaded
+}
+
+// Returns the original bytes of a stretch that has been converted.
+pub fn read_stretch(
+  file: io.File,
+  loaded: Catalog,
+  arrangement: Arrangement,
+  number: Size,
+) -> List<u8> {
+  require number < loaded.plan.stretch_count()
+
+  claim if succeeds {
+    result.size == loaded.plan.flat_size_of(number)
+      and crc.crc32c(0, result) == loaded.stretches[number].checksum
+  }
+
+  (first, end) = (loaded.plan.boundaries[number].page, loaded.plan.boundaries[number + 1].page)
+  body = read_pages(file, loaded.plan.geometry, arrangement, first, end)
+  records = stretch.unpack(loaded.layout, body, loaded.plan.flat_size_of(number)) catch _ {
+    fail Problem.bad_stretch(number)
+  }
+
+  if crc.crc32c(0, records) != loaded.stretches[number].checksum {
+    fail Problem.bad_stretch(number)
+  }
+
+  records
 }
 
 // Returns what the pages from `first` up to `end` hold, once each has passed its check.
