@@ -7,7 +7,7 @@ import crc
 import ./geometry { Geometry, PageCount }
 import ./layout { Layout }
 import ./pages
-import ./plan { Plan }
+import ./plan { Plan, Stage }
 import ./problem { Problem }
 
 // `checksum` is the CRC-32C of the stretch's original bytes.
@@ -35,6 +35,7 @@ pub type Catalog {
 }
   claim @stretches.size == @plan.stretch_count() and @label.geometry == @plan.geometry
   claim @plan.boundaries[0].page == 1 + pages.needed_for(@encoded.size)
+  claim @plan.stretch_size == @stretch_records * @layout.width
   claim every stretch, measured in @stretches { @plan.pages_of(stretch) == measured.pages }
 
 // Returns none unless there's a measurement for each stretch of the file.
@@ -88,6 +89,33 @@ pub fn Catalog.check_layout(self, given: Layout?) {
 }
 
 pub fn Catalog.record_count(self) -> Size { @layout.count_records(@plan.geometry.flat_size) }
+
+// A record is still where the flat file had it, or else at this position in a converted stretch.
+pub type Location = in_place | in_pages(stretch: Size, position: Size)
+
+pub fn Catalog.locate(self, stage: Stage, index: Size) -> Location {
+  require index < @record_count()
+
+  // Every record is looked for in a place that this stage keeps safe.
+  claim match result {
+    :in_place => match stage {
+      :flat => true
+      :frontier(done) => index * @layout.width >= @plan.boundaries[done].offset
+      :paged => false
+    }
+    :in_pages(stretch, position) => stretch < @plan.stretch_count()
+      and (stage == :paged or (stage is :frontier(done) and stretch < done))
+      and index * @layout.width == @plan.boundaries[stretch].offset + position * @layout.width
+      and index * @layout.width < @plan.boundaries[stretch + 1].offset
+  }
+
+  stretch = index / @stretch_records
+  if stage.has_converted(stretch) {
+    :in_pages(stretch, index % @stretch_records)
+  } else {
+    :in_place
+  }
+}
 
 // The most space that a job takes, in either direction. The job file is one page, and there are two
 // while it's being replaced.

@@ -3,6 +3,7 @@ import cli
 import io
 import ./job
 import ./layout { Layout }
+import ./lookup { Reader }
 import ./pages
 import ./problem { Problem }
 import ./report
@@ -14,9 +15,14 @@ const default_stretch = ByteSize { bytes: 1 << 20 }
 
 // Converts a flat file of fixed-width records to a page file in place, and back.
 type Command =
-  | plan(file: cli.File, PlanOptions)        // measure the conversion, and change nothing
-  | convert(file: cli.File, ConvertOptions)  // start or resume the conversion
-  | reverse(file: cli.File, ReverseOptions)  // run it backward, to the original file
+  | plan(file: cli.File, PlanOptions)                  // measure the conversion, and change nothing
+  | convert(file: cli.File, ConvertOptions)            // start or resume the conversion
+  | reverse(file: cli.File, ReverseOptions)            // run it backward, to the original file
+  | get(file: cli.File, numbers: Numbers, GetOptions)  // print records, counting from 1
+  | status(file: cli.File)                             // say where the frontier stands
+
+type RecordNumber = Size where it >= 1
+type Numbers = List<RecordNumber> where it.size > 0
 
 data PlanOptions {
   layout: cli.File?,                    // the file that lists the fields
@@ -36,6 +42,10 @@ data ReverseOptions {
   stop_at: Size = 0,      // stop when only N stretches are still converted
 }
 
+data GetOptions {
+  layout: cli.File?,  // the file that lists the fields
+}
+
 Command is cli.Cli
 PlanOptions is cli.Cli { layout as "--layout FILE", stretch as "--stretch SIZE" }
 
@@ -47,6 +57,7 @@ ConvertOptions is cli.Cli {
 }
 
 ReverseOptions is cli.Cli { allowance as "--allowance SIZE", stop_at as "--stop-at N" }
+GetOptions is cli.Cli { layout as "--layout FILE" }
 
 fn read_layout(file: cli.File?) -> Layout? { layout.parse(io.read_text((try file).path())) }
 
@@ -74,11 +85,25 @@ fn restore(path: Path, options: ReverseOptions) {
   io.write_stdout(report.stage_line(job.restore(path, options.allowance, options.stop_at)))
 }
 
+fn print_records(path: Path, numbers: Numbers, options: GetOptions) {
+  var reader = Reader.open(path, read_layout(options.layout))
+  for number in numbers { io.write_stdout(reader.record(number - 1)) }
+}
+
+fn show_status(path: Path) {
+  var reader = Reader.open(path, none)
+  (stage, loaded) = reader.status()
+  io.write_stdout(report.stage_line(stage))
+  if loaded is some(catalog) { io.write_stdout(report.summary(catalog)) }
+}
+
 fn run(command: Command) {
   match command {
     :plan(file, options) => show_plan(file.path(), options)
     :convert(file, options) => convert(file.path(), options)
     :reverse(file, options) => restore(file.path(), options)
+    :get(file, numbers, options) => print_records(file.path(), numbers, options)
+    :status(file) => show_status(file.path())
   }
 }
 

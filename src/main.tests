@@ -158,3 +158,42 @@ test "going back needs the same peak, and so does resuming" with scenarios {
     expect run_command("reverse people") == flat and is_original(samples.mixed())
   })
 }
+
+fn get_all(records: [Text]) -> Text {
+  "get people --layout layout {List.filled_by(records.size, index => "{index + 1}").join(" ")}"
+}
+
+fn reads_back(records: [Text]) -> Bool {
+  run_command(get_all(records)) == CommandResult { stdout: records.join("") }
+}
+
+test "every record can be read wherever the frontier stands" with scenarios {
+  with_records(samples.mixed(), () => {
+    expect reads_back(samples.mixed()) and run_command("status people") == flat
+    for step in 0..=10 {
+      moved =
+        run_command("{if step <= 5 { start } else { go_back }} --stop-at {5 - (5 - step).abs()}")
+      expect moved.exit_code == 0
+      expect run_command("status people").stdout
+        == moved.stdout + if step < 10 { mixed_summary } else { "" }
+      expect reads_back(samples.mixed())
+    }
+  })
+}
+
+test "only a flat file needs its layout to be read" with scenarios {
+  with_records(samples.mixed(), () => {
+    expect run_command("get people 1") == refusal(2, "a flat file needs --layout")
+    expect run_command("{start} --stop-at {each(0, 2, 5)}").exit_code == 0
+    expect run_command("get people 54 13 13").stdout == "0000" + samples.mixed()[12].repeat(2)
+  })
+}
+
+test "a number that no record has is refused" with scenarios {
+  with_records(samples.mixed(), () => {
+    if each(false, true) { expect run_command(start) == paged }
+    expect run_command("get people --layout layout 55")
+      == refusal(2, "there's no record 55, as the file has 54")
+    expect run_command("get people --layout layout {each(0, -1, 1 << 56, 1 << 62)}").exit_code == 2
+  })
+}

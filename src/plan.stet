@@ -17,18 +17,33 @@ pub fn Stage.arrangement(self) -> Arrangement {
   if self == :paged { :settled } else { :working }
 }
 
+pub fn Stage.has_converted(self, stretch: Size) -> Bool {
+  match self {
+    :flat => false
+    :frontier(done) => stretch < done
+    :paged => true
+  }
+}
+
 // The size that the file has to have at this stage. Anything after that is unused.
 pub fn Stage.needed_size(self, shape: Geometry) -> Int {
   if self == :flat { shape.flat_size } else { shape.file_size(@arrangement()) }
 }
 
 // There's a boundary for each stretch, and one for the end.
-pub type Plan { pub readonly geometry: Geometry, pub readonly boundaries: List<Boundary> }
+pub type Plan {
+  pub readonly geometry: Geometry,
+  pub readonly stretch_size: Size,
+  pub readonly boundaries: List<Boundary>,
+}
   claim @boundaries.size >= 1
   claim @boundaries[0].offset == 0 and @boundaries[0].page >= 1
   claim @boundaries[@boundaries.size - 1]
     == Boundary { offset: @geometry.flat_size, page: @geometry.page_count }
   claim is_ordered(@boundaries)
+  claim every at, boundary in @boundaries {
+    boundary.offset == min(at * @stretch_size, @geometry.flat_size)
+  }
   claim every next in 1..@boundaries.size {
     pages_to_park(@boundaries[next - 1], @boundaries[next]) <= @geometry.parked
   }
@@ -55,7 +70,9 @@ pub fn Plan.new(
   page_counts: [PageCount],
 ) -> Plan? {
   claim if result is some(plan) {
-    plan.geometry.flat_size == flat_size and plan.stretch_count() == page_counts.size
+    plan.geometry.flat_size == flat_size
+      and plan.stretch_size == stretch_size
+      and plan.stretch_count() == page_counts.size
   }
 
   claim if result is some(plan) {
@@ -70,6 +87,10 @@ pub fn Plan.new(
     invariant boundaries[0] == Boundary { offset: 0, page: 1 + catalog_pages }
     invariant is_ordered(boundaries) and last.offset <= flat_size
     invariant parked < last.page and pages_to_park(last, last) <= parked
+    invariant every at, boundary in boundaries {
+      boundary.offset == min(at * stretch_size, flat_size)
+    }
+
     invariant every at in 0..index {
       boundaries[at + 1].page - boundaries[at].page == page_counts[at]
     }
@@ -90,7 +111,7 @@ pub fn Plan.new(
   }
 
   if last.offset != flat_size { return none }
-  Plan { geometry: Geometry { flat_size, page_count: last.page, parked }, boundaries }
+  Plan { geometry: Geometry { flat_size, page_count: last.page, parked }, stretch_size, boundaries }
 }
 
 pub fn Plan.stretch_count(self) -> Size { @boundaries.size - 1 }

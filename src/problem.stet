@@ -4,6 +4,7 @@ pub type Problem =
   | needs_layout
   | needs_allowance
   | different_layout
+  | no_such_record(index: Size, count: Size)
   | no_room(peak: Int, allowance: Int)
   | changed
   | bad_catalog
@@ -20,6 +21,7 @@ pub Problem is Shown {
       :needs_layout => "a flat file needs --layout"
       :needs_allowance => "starting a job needs --allowance"
       :different_layout => "the job began with a different layout"
+      :no_such_record(index, count) => "there's no record {index + 1}, as the file has {count}"
       :no_room(peak, allowance) =>
         "the job needs {peak} bytes at its peak, and the allowance is {allowance}"
       :changed => "another program has changed the file since it was measured"
@@ -36,7 +38,7 @@ pub Problem is Shown {
 
 pub fn Problem.exit_code(self) -> u8 {
   match self {
-    :needs_layout | :needs_allowance | :different_layout => 2
+    :needs_layout | :needs_allowance | :different_layout | :no_such_record(_, _) => 2
     :no_room(_, _) => 3
     :changed | :bad_catalog | :bad_stretch(_) | :wrong_size(_) => 4
     :bad_job_file | :wrong_job_file | :missing_job_file => 4
