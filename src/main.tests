@@ -1,5 +1,10 @@
 // These tests run the real main on a simulated machine.
-import server/scenarios { CommandResult, read_file, read_file_bytes, run_command, write_file }
+import sim
+import tasks
+import server/scenarios {
+  CommandResult, check_all_or_nothing, check_concurrent, main_host, power_loss, read_file,
+  read_file_bytes, run_command, write_file,
+}
 import ./samples { small_stretches }
 
 // Runs a test's commands on a machine that has these records in `people`, and their `layout`.
@@ -195,5 +200,75 @@ test "a number that no record has is refused" with scenarios {
     expect run_command("get people --layout layout 55")
       == refusal(2, "there's no record 55, as the file has 54")
     expect run_command("get people --layout layout {each(0, -1, 1 << 56, 1 << 62)}").exit_code == 2
+  })
+}
+
+// Starts a machine for a job in one direction, and passes `scene` the command that runs the job.
+fn before_job(is_forward: Bool, scene: fn(Str)) {
+  with_records(samples.mixed(), () => {
+    if not is_forward { expect run_command(start) == paged }
+    scene(if is_forward { start } else { go_back })
+  })
+}
+
+// The first and the last record of each stretch.
+const edges: List<Int> = [1, 12, 13, 24, 25, 36, 37, 48, 49, 54]
+const get_edges = "get people --layout layout {edges.map(number => "{number}").join(" ")}"
+
+fn edges_read_back() -> Bool {
+  records = samples.mixed()
+  run_command(get_edges) == CommandResult { stdout: edges.map(at => records[at - 1]).join("") }
+}
+
+// The size of every file but the layout, including any temporary one.
+fn space_taken() -> Int {
+  main_host().edit_disk(disk => disk.files.values().sum(file => file.size))
+    - samples.layout_text.size
+}
+
+test "after a kill, a power cut or a disk failure, a job can go on or go back" with scenarios {
+  set_time_limit(120s)
+  (is_forward, goes_back) = (each(true, false), each(true, false))
+  before_job(is_forward, command => {
+    _ = simulate(() => run_command(command))
+    expect space_taken() <= 90_112
+    expect edges_read_back()
+
+    if not goes_back { expect run_command(start) == paged }
+    expect run_command(go_back) == flat
+    power_loss()
+    expect is_original(samples.mixed())
+  })
+}
+
+// This also interrupts the run that recovers.
+test "no failure changes what the records are" with scenarios {
+  set_time_limit(120s)
+  before_job(each(true, false), command => check_all_or_nothing(command, reads: [get_edges]))
+}
+
+test "a job that has finished survives a power cut" with scenarios {
+  before_job(each(true, false), command => {
+    expect run_command(command).exit_code == 0
+    finished = contents()
+    power_loss()
+    expect contents() == finished and read_file_bytes("people.job") is none
+  })
+}
+
+test "a disk with less room than the allowance says fails the job at its start" with scenarios {
+  before_job(each(true, false), command => {
+    before = contents()
+    main_host().edit_disk(disk => { disk.free_bytes = 20_000 })
+    expect run_command(command).exit_code == 1
+    expect contents() == before and space_taken() == before.size
+  })
+}
+
+test "a disk with just the planned room is enough" with scenarios {
+  before_job(each(true, false), command => {
+    room = 90_112 - contents().size
+    main_host().edit_disk(disk => { disk.free_bytes = room })
+    expect run_command(command).exit_code == 0
   })
 }
