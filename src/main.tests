@@ -272,3 +272,47 @@ test "a disk with just the planned room is enough" with scenarios {
     expect run_command(command).exit_code == 0
   })
 }
+
+test "records can be read before each of a running job's file operations" with scenarios {
+  set_time_limit(120s)
+  operation = each(1..=200)
+  before_job(each(true, false), command => {
+    (result, was_readable) =
+      sim.pause_at_file_operation(operation, 1m, () => run_command(command), _ => edges_read_back())
+
+    expect result.exit_code == 0 and was_readable != false
+    if operation == 200 { expect was_readable is none }  // So no operation was left out.
+  })
+}
+
+test "a reader gets the right record when a job overtakes it" with scenarios {
+  with_records(samples.mixed(), () => {
+    if each(none, 0, 2, 5) is some(stop) {
+      expect run_command("{start} --stop-at {stop}").exit_code == 0
+    }
+
+    mover = each(start, "{start} --stop-at 4", go_back, "{go_back} --stop-at 1")
+    check_concurrent("get people --layout layout 13 37", mover)
+  })
+}
+
+test "a reader isn't misled by a job that goes there and back while it reads" with scenarios {
+  with_records(samples.mixed(), () => {
+    simulate(only: [], () => {
+      _ = tasks.map_index(3, task => {
+        if task > 0 {
+          expect edges_read_back()
+        } else {
+          expect run_command(start) == paged and run_command(go_back) == flat
+        }
+      })
+    })
+  })
+}
+
+test "two jobs at once act as if one ran after the other" with scenarios {
+  set_time_limit(120s)
+  before_job(each(true, false), command => {
+    check_concurrent(command, each(start, go_back), busy: ["busy with the file"])
+  })
+}
