@@ -10,16 +10,18 @@ import ./report
 import ./sizes { Allowance, ByteSize }
 import ./store
 import ./survey
+import ./verify
 
 const default_stretch = ByteSize { bytes: 1 << 20 }
 
 // Converts a flat file of fixed-width records to a page file in place, and back.
 type Command =
-  | plan(file: cli.File, PlanOptions)                  // measure the conversion, and change nothing
+  | plan(file: cli.File, PlanOptions)                  // measure, and change nothing
   | convert(file: cli.File, ConvertOptions)            // start or resume the conversion
-  | reverse(file: cli.File, ReverseOptions)            // run it backward, to the original file
+  | reverse(file: cli.File, ReverseOptions)            // run it backward
   | get(file: cli.File, numbers: Numbers, GetOptions)  // print records, counting from 1
   | status(file: cli.File)                             // say where the frontier stands
+  | verify(file: cli.File)                             // check every checksum
 
 type RecordNumber = Size where it >= 1
 type Numbers = List<RecordNumber> where it.size > 0
@@ -97,6 +99,17 @@ fn show_status(path: Path) {
   if loaded is some(catalog) { io.write_stdout(report.summary(catalog)) }
 }
 
+fn verify_file(path: Path) {
+  file = job.hold_still(path)
+  :cataloged(label, stage) =
+    store.inspect(file, store.read_progress(path)) else fail Problem.nothing_to_verify
+  catalog = store.load_catalog(file, label, stage)
+  found = verify.find_damage(file, catalog, stage)
+  for damage in found { io.write_stdout(report.damage_line(catalog, damage)) }
+  if not found.is_empty() { fail Problem.found_damage(found.size) }
+  io.write_stdout("no damage in {catalog.record_count().with_noun("record", "records")}\n")
+}
+
 fn run(command: Command) {
   match command {
     :plan(file, options) => show_plan(file.path(), options)
@@ -104,6 +117,7 @@ fn run(command: Command) {
     :reverse(file, options) => restore(file.path(), options)
     :get(file, numbers, options) => print_records(file.path(), numbers, options)
     :status(file) => show_status(file.path())
+    :verify(file) => verify_file(file.path())
   }
 }
 

@@ -3,7 +3,7 @@ import sim
 import tasks
 import server/scenarios {
   CommandResult, check_all_or_nothing, check_concurrent, main_host, power_loss, read_file,
-  read_file_bytes, run_command, write_file,
+  read_file_bytes, remove_file, run_command, write_file,
 }
 import ./samples { small_stretches }
 
@@ -314,5 +314,89 @@ test "two jobs at once act as if one ran after the other" with scenarios {
   set_time_limit(120s)
   before_job(each(true, false), command => {
     check_concurrent(command, each(start, go_back), busy: ["busy with the file"])
+  })
+}
+
+fn flip_byte(path: Str, at: Int) {
+  var file = read_file_bytes(path) else panic("only a file that's there is damaged")
+  file[at] ^= 1
+  write_file(path, file)
+}
+
+test "verify lists the damage on both sides of the frontier" with scenarios {
+  with_records(samples.mixed(), () => {
+    expect run_command("verify people") == refusal(2, "a flat file has no checksums to verify")
+    expect run_command("{start} --stop-at 3").exit_code == 0
+    expect run_command("verify people") == CommandResult { stdout: "no damage in 54 records\n" }
+
+    flip_byte("people", pages.size + 100)
+    flip_byte("people", 50 * samples.width)
+    expect run_command("verify people") == CommandResult {
+      ..refusal(4, "found damage in 2 of the stretches"),
+      stdout: """
+        stretch 2, records 13 to 24: page 6 is damaged
+        stretch 5, records 49 to 54: it has changed
+
+        """,
+    }
+  })
+}
+
+test "damage to any page is reported, and never passed off as records" with scenarios {
+  with_records(samples.mixed(), () => {
+    expect run_command(start) == paged
+    flip_byte("people", each(0..13) * pages.size + each(0, 20, pages.size - 1))
+    expect run_command("verify people").exit_code == 4
+
+    got = run_command(get_all(samples.mixed()))
+    expect got.exit_code == 4 and samples.mixed().join("").starts_with(got.stdout)
+    expect run_command(go_back).exit_code == 4
+  })
+}
+
+test "reverse stops at a damaged page, and goes on once that's repaired" with scenarios {
+  with_records(samples.mixed(), () => {
+    expect run_command(start) == paged
+    flip_byte("people", pages.size + 100)
+    expect run_command(go_back) == refusal(4, "page 6 is damaged")
+    expect run_command("get people 12 25").stdout == samples.mixed()[11] + samples.mixed()[24]
+
+    flip_byte("people", pages.size + 100)
+    expect run_command(go_back) == flat and is_original(samples.mixed())
+  })
+}
+
+fn expect_every_command_to_refuse(message: Str) {
+  before = (contents(), read_file_bytes("people.job"))
+  for command in [start, go_back, get_edges, "status people", "verify people", "plan people"] {
+    expect run_command(command) == refusal(4, message)
+  }
+
+  expect (contents(), read_file_bytes("people.job")) == before
+}
+
+test "a file that doesn't have its own job file is left alone" with scenarios {
+  with_records(samples.mixed(), () => {
+    expect run_command("{start} --stop-at {each(0, 3)}").exit_code == 0
+    unfinished = contents()
+    write_file("people", samples.mixed().join(""))  // As if from a backup.
+    expect_every_command_to_refuse("the file doesn't match the .job file beside it")
+
+    write_file("people", unfinished)
+    flip_byte("people.job", 20)
+    expect_every_command_to_refuse("the .job file is damaged, or isn't one of repage's")
+
+    remove_file("people.job")
+    expect_every_command_to_refuse(
+      "the file is partly converted, and its .job file isn't beside it"
+    )
+  })
+}
+
+test "a page file that's cut short or added to isn't taken for a flat one" with scenarios {
+  with_records(samples.mixed(), () => {
+    expect run_command(start) == paged
+    write_file("people", (contents() + [0]).first_items(each(pages.size, 53_247, 53_249)))
+    expect_every_command_to_refuse("the page file should have 53248 bytes")
   })
 }

@@ -5,10 +5,12 @@ pub type Problem =
   | needs_allowance
   | different_layout
   | no_such_record(index: Size, count: Size)
+  | nothing_to_verify
   | no_room(peak: Int, allowance: Int)
   | changed
   | bad_catalog
   | bad_stretch(index: Size)
+  | found_damage(stretches: Size)
   | wrong_size(expected: Int)
   | bad_job_file
   | wrong_job_file
@@ -22,11 +24,13 @@ pub Problem is Shown {
       :needs_allowance => "starting a job needs --allowance"
       :different_layout => "the job began with a different layout"
       :no_such_record(index, count) => "there's no record {index + 1}, as the file has {count}"
+      :nothing_to_verify => "a flat file has no checksums to verify"
       :no_room(peak, allowance) =>
         "the job needs {peak} bytes at its peak, and the allowance is {allowance}"
       :changed => "another program has changed the file since it was measured"
       :bad_catalog => "the catalog doesn't match the label"
       :bad_stretch(index) => "stretch {index + 1} doesn't have the records that were measured"
+      :found_damage(count) => "found damage in {count} of the stretches"
       :wrong_size(expected) => "the page file should have {expected} bytes"
       :bad_job_file => "the .job file is damaged, or isn't one of repage's"
       :wrong_job_file => "the file doesn't match the .job file beside it"
@@ -38,9 +42,10 @@ pub Problem is Shown {
 
 pub fn Problem.exit_code(self) -> u8 {
   match self {
-    :needs_layout | :needs_allowance | :different_layout | :no_such_record(_, _) => 2
+    :needs_layout | :needs_allowance | :different_layout => 2
+    :no_such_record(_, _) | :nothing_to_verify => 2
     :no_room(_, _) => 3
-    :changed | :bad_catalog | :bad_stretch(_) | :wrong_size(_) => 4
+    :changed | :bad_catalog | :bad_stretch(_) | :found_damage(_) | :wrong_size(_) => 4
     :bad_job_file | :wrong_job_file | :missing_job_file => 4
     :busy => 5
   }

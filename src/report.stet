@@ -2,6 +2,7 @@
 import ./catalog { Catalog }
 import ./pages
 import ./plan { Stage }
+import ./verify { Damage }
 
 pub fn stage_line(stage: Stage) -> Text {
   match stage {
@@ -42,6 +43,13 @@ pub fn stretch_table(catalog: Catalog) -> Text {
   }
 
   rows
+}
+
+pub fn damage_line(catalog: Catalog, damage: Damage) -> Text {
+  before = damage.stretch * catalog.stretch_records
+  last = min(before + catalog.stretch_records, catalog.record_count())
+  reason = if damage.page is some(page) { "page {page} is damaged" } else { "it has changed" }
+  "stretch {damage.stretch + 1}, records {before + 1} to {last}: {reason}\n"
 }
 
 fn signed(change: Int) -> Text {

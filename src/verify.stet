@@ -1,0 +1,41 @@
+// Checks every stretch against what was measured, on either side of the frontier.
+import cores
+import crc
+import io
+import ./catalog { Catalog }
+import ./pages
+import ./plan { Stage }
+import ./problem { Problem }
+import ./store
+import ./survey
+
+// `page` is the stretch's first damaged page. If it's none, the records just aren't the originals.
+pub data Damage { stretch: Size, page: Int? }
+
+pub fn find_damage(file: io.File, loaded: Catalog, stage: Stage) -> List<Damage> {
+  claim never uses files except [files.read]
+
+  numbers = List.filled_by(loaded.plan.stretch_count(), number => Size(number))
+  cores
+    .map(numbers, number => check_stretch(file, loaded, stage, number))
+    .filter_map(damage => damage)
+}
+
+fn check_stretch(file: io.File, loaded: Catalog, stage: Stage, stretch: Size) -> Damage? {
+  if stage.has_converted(stretch) {
+    _ = store.read_stretch(file, loaded, stage.arrangement(), stretch) catch failure {
+      return match failure {
+        pages.Damaged(e) => Damage { stretch, page: e.page }
+        Problem(_) => Damage { stretch, page: none }
+        io.Error(e) => fail e
+      }
+    }
+
+    return none
+  }
+
+  start = loaded.plan.boundaries[stretch].offset
+  records = survey.read_flat(file, start, loaded.plan.flat_size_of(stretch))
+  if crc.crc32c(0, records) == loaded.stretches[stretch].checksum { return none }
+  Damage { stretch, page: none }
+}
