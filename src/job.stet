@@ -2,12 +2,13 @@
 //
 // Each step writes only to bytes that the saved stage doesn't need, syncs them, and then saves the
 // next stage in the job file. So wherever a job is cut off, the saved stage is still whole.
+import cores
 import io
 import ./catalog { Catalog, Label }
 import ./geometry { Arrangement }
 import ./layout { Layout }
 import ./pages
-import ./plan { Stage }
+import ./plan { Stage, stretch_numbers }
 import ./problem { Problem }
 import ./sizes { Allowance }
 import ./store { Progress, State }
@@ -16,6 +17,10 @@ import ./survey
 
 // How many pages are cleared or moved by one write.
 const pages_at_once = 256
+
+// How many bytes a step may read and write in all. Each step costs three syncs, and one that's
+// interrupted has to be done again.
+const step_limit = 64 << 20
 
 // `stage` is the one that the job file holds.
 type Job { file: io.File, path: Path, catalog: Catalog, stage: Stage }
@@ -45,11 +50,12 @@ pub fn convert(
   }
 
   count = job.catalog.plan.stretch_count()
-  while job.stage is :frontier(done) and done < min(stop_at else count, count) {
-    job.convert_stretch(done)
+  goal = min(stop_at else count, count)
+  while job.stage is :frontier(done) and done < goal {
+    job.step_forward(done, job.catalog.plan.next_frontier(done, goal, step_limit))
   }
 
-  if job.stage == :frontier(count) and (stop_at else count) >= count {
+  if job.stage == :frontier(count) and goal == count {
     job.move_pages(:working, :settled)
     job.commit(:paged)
     finish(job.file, path, job.catalog.label, job.stage)
@@ -71,7 +77,9 @@ pub fn restore(path: Path, allowance: Allowance?, stop_at: Size) -> Stage {
     resume(file, path, loaded, stage, allowance)
   }
 
-  while job.stage is :frontier(done) and done > stop_at { job.restore_stretch(done - 1) }
+  while job.stage is :frontier(done) and done > stop_at {
+    job.step_back(job.catalog.plan.next_frontier(done, stop_at, step_limit), done)
+  }
 
   if job.stage == :frontier(0) and stop_at == 0 {
     job.commit(:flat)
@@ -194,28 +202,49 @@ fn Job.grow(self) {
   for at in @stage.needed_size(shape)..end by zeros.size { @write(at, zeros.first_items(end - at)) }
 }
 
-fn Job.convert_stretch(edit self, number: Size) {
-  proved require @stage == :frontier(number) and number < @catalog.plan.stretch_count()
+fn Job.step_forward(edit self, first: Size, end: Size) {
+  proved require @stage == :frontier(first) and @catalog.plan.is_one_step(first, end)
 
-  boundary = @catalog.plan.boundaries[number]
-  records = survey.read_flat(@file, boundary.offset, @catalog.plan.flat_size_of(number))
-  packed = stretch.pack(@catalog.layout, records)
-  if survey.measurement(records, packed) != @catalog.stretches[number] { fail Problem.changed }
+  _ = cores.map(stretch_numbers(first, end), number => {
+    @write_pages(
+      :working,
+      @catalog.plan.boundaries[number].page,
+      make_pages(@file, @catalog, number),
+    )
+  })
 
-  // This is about to be the only copy.
-  restored = stretch.unpack(@catalog.layout, packed.body, records.size) catch _ { [] }
-  if restored != records { panic("a stretch unpacks to the records that were packed") }
-
-  @write_pages(:working, boundary.page, pages.seal(boundary.page, packed.body))
-  @commit(:frontier(number + 1))
+  @commit(:frontier(end))
 }
 
-fn Job.restore_stretch(edit self, number: Size) {
-  proved require @stage == :frontier(number + 1)
+fn Job.step_back(edit self, first: Size, end: Size) {
+  proved require @stage == :frontier(end) and @catalog.plan.is_one_step(first, end)
 
-  records = store.read_stretch(@file, @catalog, :working, number)
-  @write(@catalog.plan.boundaries[number].offset, records)
-  @commit(:frontier(number))
+  _ = cores.map(stretch_numbers(first, end), number => {
+    records = store.read_stretch(@file, @catalog, :working, number)
+    @write(@catalog.plan.boundaries[number].offset, records)
+  })
+
+  @commit(:frontier(first))
+}
+
+// Reads a stretch that's still flat, and returns its pages.
+fn make_pages(file: io.File, measured: Catalog, number: Size) -> List<u8> {
+  require number < measured.plan.stretch_count()
+
+  claim if succeeds { result.size == measured.plan.pages_of(number) * pages.size }
+
+  boundary = measured.plan.boundaries[number]
+  records = survey.read_flat(file, boundary.offset, measured.plan.flat_size_of(number))
+  packed = stretch.pack(measured.layout, records)
+  if survey.measurement(records, packed) != measured.stretches[number] { fail Problem.changed }
+
+  // This is about to be the only copy.
+  restored = stretch.unpack(measured.layout, packed.body, records.size) catch _ {
+    panic("a stretch that has just been packed is readable")
+  }
+
+  if restored != records { panic("a stretch unpacks to the records that were packed") }
+  pages.seal(boundary.page, packed.body)
 }
 
 // Copies each page that has a different slot in the other arrangement. A damaged page is copied as

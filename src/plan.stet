@@ -114,6 +114,13 @@ pub fn Plan.new(
   Plan { geometry: Geometry { flat_size, page_count: last.page, parked }, stretch_size, boundaries }
 }
 
+// The numbers of the stretches from `first` up to `end`, to share out among the cores.
+pub fn stretch_numbers(first: Size, end: Size) -> List<Size> {
+  require first <= end
+
+  List.filled_by(end - first, offset => Size(first + offset))
+}
+
 pub fn Plan.stretch_count(self) -> Size { @boundaries.size - 1 }
 
 pub fn Plan.has_stage(self, stage: Stage) -> Bool {
@@ -131,6 +138,52 @@ pub fn Plan.pages_of(self, stretch: Size) -> PageCount {
   require stretch < @stretch_count()
 
   @boundaries[stretch + 1].page - @boundaries[stretch].page
+}
+
+// Whether the frontier can cross these stretches in one step, in either direction. It can always
+// cross one, and it can cross more where there's a gap between the pages and the records.
+pub fn Plan.is_one_step(self, first: Size, end: Size) -> Bool {
+  first < end <= @stretch_count()
+    and pages_to_park(@boundaries[first], @boundaries[end]) <= @geometry.parked
+}
+
+// Whether these stretches are one step, and take at most `limit` bytes in their two forms together.
+fn Plan.is_small_step(self, first: Size, end: Size, limit: Size) -> Bool {
+  if not @is_one_step(first, end) { return false }
+  (low, high) = (@boundaries[first], @boundaries[end])
+  high.offset - low.offset + (high.page - low.page) * pages.size <= limit
+}
+
+// Returns where the frontier goes next on its way from `done` to `goal`. It crosses one stretch,
+// and then as many more as keep the step within `limit` bytes.
+pub fn Plan.next_frontier(self, done: Size, goal: Size, limit: Size) -> Size {
+  require done != goal, max(done, goal) <= @stretch_count()
+
+  claim if done < goal {
+    result <= goal and @is_one_step(done, result)
+  } else {
+    result >= goal and @is_one_step(result, done)
+  }
+
+  if done < goal {
+    var end: Size = done + 1
+    while end < goal and @is_small_step(done, end + 1, limit) {
+      invariant end <= goal and @is_one_step(done, end)
+
+      end += 1
+    }
+
+    return end
+  }
+
+  var first: Size = done - 1
+  while first > goal and @is_small_step(first - 1, done, limit) {
+    invariant first >= goal and @is_one_step(first, done)
+
+    first -= 1
+  }
+
+  first
 }
 
 // Whether the bytes from `start` to `end` hold nothing that's needed at this stage: no record
@@ -170,21 +223,17 @@ spec fn is_apart(start: Int, end: Int, other_start: Int, other_end: Int) -> Bool
   max(start, other_start) >= min(end, other_end)
 }
 
-// A stretch can always be converted: its pages go where nothing is needed before that step.
-pub proof fn pages_spare_unread_records(plan: Plan, stretch: Size, page: Size) {
-  require stretch < plan.stretch_count()
-  require plan.boundaries[stretch].page <= page < plan.boundaries[stretch + 1].page
+// A step forward puts its pages where nothing is needed before that step.
+pub proof fn pages_spare_unread_records(plan: Plan, first: Size, end: Size, page: Size) {
+  require plan.is_one_step(first, end)
+  require plan.boundaries[first].page <= page < plan.boundaries[end].page
 
-  claim plan.is_slot_spare(:frontier(stretch), plan.geometry.slot(:working, page))
+  claim plan.is_slot_spare(:frontier(first), plan.geometry.slot(:working, page))
 }
 
-// And it can always be restored: its records go where nothing is needed before that step.
-pub proof fn records_spare_unread_pages(plan: Plan, stretch: Size) {
-  require stretch < plan.stretch_count()
+// And a step back does the same with its records.
+pub proof fn records_spare_unread_pages(plan: Plan, first: Size, end: Size) {
+  require plan.is_one_step(first, end)
 
-  claim plan.is_spare(
-    :frontier(stretch + 1),
-    plan.boundaries[stretch].offset,
-    plan.boundaries[stretch + 1].offset,
-  )
+  claim plan.is_spare(:frontier(end), plan.boundaries[first].offset, plan.boundaries[end].offset)
 }

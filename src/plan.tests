@@ -47,3 +47,15 @@ test "the plan parks the fewest pages that keep the input safe" (counts: List<u8
   expect not overwrites_input(stretch_size, page_counts, plan.geometry.parked)
   expect overwrites_input(stretch_size, page_counts, plan.geometry.parked - 1)
 }
+
+test "a step crosses as many stretches as the gap, the goal and the limit allow" {
+  // Each stretch halves, so the gap has room for as many again as have been converted.
+  plan = plan_for([2, 2, 2, 2, 2, 2, 2, 2])
+  expect [0, 1, 3, 7].map(done => plan.next_frontier(done, 8, 1 << 30)) == [1, 2, 6, 8]
+  expect [8, 4, 2, 1].map(done => plan.next_frontier(done, 0, 1 << 30)) == [4, 2, 1, 0]
+  expect plan.next_frontier(3, 5, 1 << 30) == 5 and plan.next_frontier(8, 5, 1 << 30) == 5
+
+  two_stretches = 2 * (4 + 2) * pages.size
+  expect plan.next_frontier(3, 8, two_stretches) == 5 and plan.next_frontier(3, 8, 0) == 4
+  expect plan.next_frontier(8, 0, two_stretches) == 6 and plan.next_frontier(8, 0, 0) == 7
+}

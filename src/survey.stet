@@ -1,9 +1,11 @@
 // Measures a flat file, by packing every stretch just as the conversion will. It writes nothing.
+import cores
 import crc
 import io
 import ./catalog { Catalog, Measurement, RecordCount }
 import ./layout { Layout }
 import ./pages
+import ./plan { stretch_numbers }
 import ./problem { Problem }
 import ./stretch { Packed }
 
@@ -13,11 +15,11 @@ pub fn measure(file: io.File, flat_size: Size, layout: Layout, stretch_limit: Si
 
   stretch_records: RecordCount = max(stretch_limit / layout.width, 1)
   stretch_size = stretch_records * layout.width
-  var stretches = List<Measurement>()
-  for start in 0..flat_size by stretch_size {
+  stretches = cores.map(stretch_numbers(0, flat_size.ceil_div(stretch_size)), number => {
+    start = number * stretch_size
     records = read_flat(file, start, min(stretch_size, flat_size - start))
-    stretches.push(measurement(records, stretch.pack(layout, records)))
-  }
+    measurement(records, stretch.pack(layout, records))
+  })
 
   Catalog.new(layout, stretch_records, stretches, flat_size, tail_checksum(file, flat_size))
     else panic("every stretch was measured")

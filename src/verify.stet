@@ -4,7 +4,7 @@ import crc
 import io
 import ./catalog { Catalog }
 import ./pages
-import ./plan { Stage }
+import ./plan { Stage, stretch_numbers }
 import ./problem { Problem }
 import ./store
 import ./survey
@@ -15,7 +15,7 @@ pub data Damage { stretch: Size, page: Int? }
 pub fn find_damage(file: io.File, loaded: Catalog, stage: Stage) -> List<Damage> {
   claim never uses files except [files.read]
 
-  numbers = List.filled_by(loaded.plan.stretch_count(), number => Size(number))
+  numbers = stretch_numbers(0, loaded.plan.stretch_count())
   cores
     .map(numbers, number => check_stretch(file, loaded, stage, number))
     .filter_map(damage => damage)
