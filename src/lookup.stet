@@ -27,7 +27,7 @@ pub fn Reader.open(path: Path, take given: Layout?) -> Reader {
 pub fn Reader.record(edit self, index: Size) -> List<u8> {
   claim never uses files except [files.read]
 
-  at_one_stage(@file, @path, state => match state {
+  at_one_stage(@file, @path, (state, _) => match state {
     :flat(size) => flat_record(@file, size, @given else fail Problem.needs_layout, index)
     :cataloged(label, stage) => {
       refresh(edit @loaded, @file, label, stage)
@@ -38,27 +38,30 @@ pub fn Reader.record(edit self, index: Size) -> List<u8> {
   })
 }
 
-// A flat file has no catalog.
-pub fn Reader.status(edit self) -> (Stage, Catalog?) {
-  found = at_one_stage(@file, @path, state => {
-    :cataloged(label, stage) = state else return Stage.flat
+// A flat file has no catalog. While it has a job file, it may still have working space at its end.
+pub data Status { stage: Stage, has_job_file: Bool, catalog: Catalog? }
+
+pub fn Reader.status(edit self) -> Status {
+  (found, has_job_file) = at_one_stage(@file, @path, (state, has_progress) => {
+    :cataloged(label, stage) = state else return (Stage.flat, has_progress)
     refresh(edit @loaded, @file, label, stage)
-    stage
+    (stage, has_progress)
   })
 
-  (found, if found == :flat { none } else { @loaded })
+  Status { stage: found, has_job_file, catalog: if found == :flat { none } else { @loaded } }
 }
 
-// Calls `look` until the state that it's given has lasted for the whole call.
+// Calls `look` with the file's state and whether it has a job file, until those have lasted for the
+// whole call.
 fn at_one_stage<T: Owned>(
   file: io.File,
   path: Path,
-  look: fn(State) -> T fails io.Error | pages.Damaged | Problem,
+  look: fn(State, Bool) -> T fails io.Error | pages.Damaged | Problem,
 ) -> T {
   loop {
     stat = file.stat()
     progress = store.read_progress(path)
-    seen = look(store.inspect(file, progress)) catch e {
+    seen = look(store.inspect(file, progress), progress is not none) catch e {
       if has_moved_on(file, path, stat, progress) { continue }
       fail e
     }

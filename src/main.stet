@@ -94,9 +94,7 @@ fn print_records(path: Path, numbers: Numbers, options: GetOptions) {
 
 fn show_status(path: Path) {
   var reader = Reader.open(path, none)
-  (stage, loaded) = reader.status()
-  io.write_stdout(report.stage_line(stage))
-  if loaded is some(catalog) { io.write_stdout(report.summary(catalog)) }
+  io.write_stdout(report.status_lines(reader.status()))
 }
 
 fn verify_file(path: Path) {

@@ -233,6 +233,8 @@ test "after a kill, a power cut or a disk failure, a job can go on or go back" w
     _ = simulate(() => run_command(command))
     expect space_taken() <= 90_112
     expect edges_read_back()
+    has_job_file = read_file_bytes("people.job") is not none
+    expect run_command("status people").stdout.contains("unfinished") == has_job_file
 
     if not goes_back { expect run_command(start) == paged }
     expect run_command(go_back) == flat

@@ -1,5 +1,6 @@
 // The text that the commands print.
 import ./catalog { Catalog }
+import ./lookup { Status }
 import ./pages
 import ./plan { Stage }
 import ./verify { Damage }
@@ -11,6 +12,16 @@ pub fn stage_line(stage: Stage) -> Text {
       "state:      unfinished, with {done.with_noun("stretch", "stretches")} converted\n"
     :paged => "state:      paged\n"
   }
+}
+
+pub fn status_lines(status: Status) -> Text {
+  state = match status.stage {
+    :flat if status.has_job_file => "state:      unfinished, with no stretch converted\n"
+    :paged if status.has_job_file => "state:      unfinished, with every stretch converted\n"
+    else => stage_line(status.stage)
+  }
+
+  if status.catalog is some(catalog) { state + summary(catalog) } else { state }
 }
 
 pub fn summary(catalog: Catalog) -> Text {
