@@ -173,6 +173,8 @@ fn check_room(measured: Catalog, allowance: Allowance) {
 
 // Cuts off the working space, and removes the job file.
 fn finish(file: io.File, path: Path, label: Label, stage: Stage) {
+  // Anything beyond the working space isn't the job's to throw away.
+  if file.size() > label.geometry.file_size(:working) { fail Problem.changed }
   file.resize(stage.needed_size(label.geometry))
   file.sync()
   io.remove(store.job_path(path))

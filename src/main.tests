@@ -402,3 +402,39 @@ test "a page file that's cut short or added to isn't taken for a flat one" with 
     expect_every_command_to_refuse("the page file should have 53248 bytes")
   })
 }
+
+test "a record that another program changes isn't converted, or undone" with scenarios {
+  with_records(samples.mixed(), () => {
+    expect run_command("{start} --stop-at 2").exit_code == 0
+    flip_byte("people", 40 * samples.width)
+    expect run_command(start)
+      == refusal(4, "another program has changed the file since it was measured")
+
+    expect run_command(go_back) == flat
+    flip_byte("people", 40 * samples.width)
+    expect is_original(samples.mixed())
+  })
+}
+
+// Acts as a program that ignores the lock, if the frontier is in the middle of the file.
+fn append_if_halfway() -> Bool {
+  is_halfway = run_command("status people").stdout.contains("with 3 stretches")
+  if is_halfway {
+    main_host().edit_disk(disk => disk.files["people"].extend("one more"))
+  }
+
+  is_halfway
+}
+
+test "bytes that another program appends during a job aren't cut off" with scenarios {
+  before_job(each(true, false), command => {
+    (result, did_append) = sim.pause_at_file_operation(
+      each(1..=200),
+      1m,
+      () => run_command(command),
+      _ => append_if_halfway(),
+    )
+    expect result.exit_code == if did_append == true { 4 } else { 0 }
+    expect contents().ends_with("one more") == (did_append == true)
+  })
+}
