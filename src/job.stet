@@ -128,6 +128,11 @@ fn start(
 ) -> Job {
   proved require stage is :flat | :paged
 
+  // A job that doesn't fit its allowance is refused, and touches nothing.
+  claim if measured.peak_space() > allowance.total(measured.plan.geometry.flat_size) {
+    fails and save_stage never called and io.File.write_at never called and finish never called
+  }
+
   check_room(measured, allowance)
   if file.size() != stage.needed_size(measured.plan.geometry) { fail Problem.changed }
 
@@ -173,6 +178,11 @@ fn check_room(measured: Catalog, allowance: Allowance) {
 
 // Cuts off the working space, and removes the job file.
 fn finish(file: io.File, path: Path, label: Label, stage: Stage) {
+  proved require stage is :flat | :paged
+
+  claim before io.File.resize(_, size) { size == stage.needed_size(label.geometry) }
+  claim before io.remove(_, _) { io.File.resize returned _ and io.File.sync returned _ }
+
   // Anything beyond the working space isn't the job's to throw away.
   if file.size() > label.geometry.file_size(:working) { fail Problem.changed }
   file.resize(stage.needed_size(label.geometry))
@@ -181,6 +191,11 @@ fn finish(file: io.File, path: Path, label: Label, stage: Stage) {
 }
 
 fn save_stage(file: io.File, path: Path, label: Label, stage: Stage) {
+  // A stage is saved only once the file is synced, and it's durable before the job goes on.
+  claim before io.save(_, _, durable) { durable and io.File.sync returned _ }
+  claim io.File.write_at never called
+  claim if succeeds { io.save returned _ }
+
   file.sync()
   progress = Progress { label, stage, serial: u64(Random.below(Int.max_value())) }
   io.save(store.job_path(path), store.seal_single(progress))
@@ -188,6 +203,8 @@ fn save_stage(file: io.File, path: Path, label: Label, stage: Stage) {
 
 fn Job.commit(edit self, stage: Stage) {
   proved require @catalog.plan.has_stage(stage)
+
+  claim @stage == old @stage or save_stage(stage: @stage) returned _
 
   save_stage(@file, @path, @catalog.label, stage)
   @stage = stage

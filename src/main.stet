@@ -12,6 +12,17 @@ import ./store
 import ./survey
 import ./verify
 
+// These are the only ways in which a file changes. Each has its rules in job.stet.
+claim never uses files except [
+  files.read,
+  io.open_to_write,
+  io.File.lock,
+  io.sync_parent,
+  job.Job.write,
+  job.save_stage,
+  job.finish,
+]
+
 const default_stretch = ByteSize { bytes: 1 << 20 }
 
 // Converts a flat file of fixed-width records to a page file in place, and back.
