@@ -203,6 +203,39 @@ test "a number that no record has is refused" with scenarios {
   })
 }
 
+type Runs = List<(samples.Shape, samples.RunLength)> where it.size <= 5
+type Stop = Int where 0 <= it <= 12
+data Move { is_forward: Bool, stop: Stop? }
+type Moves = List<Move> where it.size <= 5
+
+fn planned_peak(options: Str) -> Int {
+  last_line = run_command("plan people {options}").stdout.lines().last()
+  last_line?.words().get(2)?.to_int() else panic("a plan ends with its peak")
+}
+
+test "any file stays readable and within its peak, however the frontier moves" (
+  runs: Runs,
+  is_cut_short: Bool,
+  stretch_size: u16,
+  moves: Moves,
+) with scenarios {
+  set_time_limit(120s)
+  var records = samples.records(runs)
+  if is_cut_short or records.is_empty() { records.push("0000") }
+  with_records(records, () => {
+    options = "--layout layout --stretch {stretch_size}"
+    peak = planned_peak(options)
+    for move in moves {
+      command = if move.is_forward { "convert people {options}" } else { "reverse people" }
+      stop_option = if move.stop is some(stop) { "--stop-at {stop}" } else { "" }
+      expect run_command("{command} --allowance {peak} {stop_option}").exit_code == 0
+      expect reads_back(records) and space_taken() <= peak
+    }
+
+    expect run_command("reverse people --allowance {peak}") == flat and is_original(records)
+  })
+}
+
 // Starts a machine for a job in one direction, and passes `scene` the command that runs the job.
 fn before_job(is_forward: Bool, scene: fn(Str)) {
   with_records(samples.mixed(), () => {
@@ -247,6 +280,27 @@ test "after a kill, a power cut or a disk failure, a job can go on or go back" w
 test "no failure changes what the records are" with scenarios {
   set_time_limit(120s)
   before_job(each(true, false), command => check_all_or_nothing(command, reads: [get_edges]))
+}
+
+// What the first run left may not be durable yet, though the second can see it.
+test "a job that's resumed after a kill survives a power cut" with scenarios {
+  set_time_limit(120s)
+  before_job(each(true, false), command => {
+    (_, killed) = sim.pause_at_file_operation(
+      each(1..=200),
+      1m,
+      () => run_command(command),
+      caller => sim.kill(caller),
+    )
+    if killed is none { return }
+    _ = sim.pause_at_file_operation(
+      4 * each(5..=10),
+      1m,
+      () => run_command(command),
+      _ => power_loss(),
+    )
+    expect run_command(go_back) == flat and is_original(samples.mixed())
+  })
 }
 
 test "a job that has finished survives a power cut" with scenarios {

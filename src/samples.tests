@@ -18,7 +18,9 @@ pub fn record(number: Int, shape: Shape) -> Text {
   }
 }
 
-pub fn records(runs: [(Shape, Int)]) -> List<Text> {
+pub type RunLength = Int where 0 <= it <= 40
+
+pub fn records(runs: [(Shape, RunLength)]) -> List<Text> {
   var all = List<Text>()
   for (shape, count) in runs {
     for _ in 0..count { all.push(record(all.size + 1, shape)) }

@@ -1,0 +1,29 @@
+import system { FakeDisk }
+import tasks
+import ./job
+import ./samples
+import ./sizes { Allowance, ByteSize }
+
+with Fs, Disk, FileInfo, FileControl = FakeDisk.new()
+
+test "a read is made again if a job went there and back around it" {
+  original = samples.mixed().join("")
+  io.save("people", original)
+  allowance = Allowance { size: ByteSize { bytes: 1 << 20 }, is_extra: true }
+  file = io.open("people")
+  var tries = 0
+  seen = at_one_stage(file, "people", (_, _) => {
+    tries += 1
+    if tries == 1 {
+      _ = tasks.sleep(1s)
+      record_layout = layout.parse(samples.layout_text) catch _ { panic("the sample is valid") }
+      _ = job.convert("people", record_layout, 1 << 14, allowance, none)
+    }
+
+    first = survey.read_flat(file, 0, samples.width)
+    if tries == 1 { _ = job.restore("people", allowance, 0) }
+    first
+  })
+
+  expect tries == 2 and seen == samples.mixed()[0].bytes
+}
