@@ -1,5 +1,6 @@
 // repage converts a flat file of fixed-width records to a page file in place, and back.
 import cli
+import file_details
 import io
 import ./job
 import ./layout { Layout }
@@ -119,14 +120,17 @@ fn verify_file(path: Path) {
   io.write_stdout("no damage in {catalog.record_count().with_noun("record", "records")}\n")
 }
 
+// The job file has to be found whichever link the file is named by.
+fn target(file: cli.File) -> Path { file_details.resolve_link(file.path()) }
+
 fn run(command: Command) {
   match command {
-    :plan(file, options) => show_plan(file.path(), options)
-    :convert(file, options) => convert(file.path(), options)
-    :reverse(file, options) => restore(file.path(), options)
-    :get(file, numbers, options) => print_records(file.path(), numbers, options)
-    :status(file) => show_status(file.path())
-    :verify(file) => verify_file(file.path())
+    :plan(file, options) => show_plan(target(file), options)
+    :convert(file, options) => convert(target(file), options)
+    :reverse(file, options) => restore(target(file), options)
+    :get(file, numbers, options) => print_records(target(file), numbers, options)
+    :status(file) => show_status(target(file))
+    :verify(file) => verify_file(target(file))
   }
 }
 

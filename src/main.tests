@@ -49,6 +49,7 @@ test "a missing file, a bad layout and a bad option are reported" with scenarios
     write_file("bad", "id 8 date")
     expect run_command("plan nothing --layout layout")
       == refusal(1, "\"nothing\": no such file or folder")
+    expect run_command("status .") == refusal(1, "\".\": it's a folder")
     expect run_command("plan people --layout bad")
       == refusal(2, "invalid layout: line 1: a kind is text, number, digits or filler")
     expect run_command("plan people --layout layout --stretch big").exit_code == 2
@@ -490,5 +491,17 @@ test "bytes that another program appends during a job aren't cut off" with scena
     )
     expect result.exit_code == if did_append == true { 4 } else { 0 }
     expect contents().ends_with("one more") == (did_append == true)
+  })
+}
+
+test "a job that's started through a link is the file's own job" with scenarios {
+  with_records(samples.mixed(), () => {
+    main_host().run_function(() => {
+      file_details.make_symlink("people", "link") catch _ { panic("the name is free") }
+    })
+
+    expect run_command("{start.replace("people", "link")} --stop-at 2").exit_code == 0
+    expect edges_read_back()
+    expect run_command(go_back) == flat and is_original(samples.mixed())
   })
 }

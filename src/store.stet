@@ -49,7 +49,11 @@ pub fn read_progress(path: Path) -> Progress? {
 }
 
 pub fn inspect(file: io.File, progress: Progress?) -> State {
-  if file.stat().kind != :file { fail file.error(:not_file) }
+  kind = file.stat().kind
+  if kind != :file {
+    fail file.error(if kind == :folder { :is_folder } else { :not_file })
+  }
+
   some(Progress { label, stage, .. }) = progress else return inspect_at_rest(file)
   if not belongs_to(file, label, stage) { fail Problem.wrong_job_file }
   if stage == :flat { :flat(label.geometry.flat_size) } else { :cataloged(label, stage) }
