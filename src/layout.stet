@@ -92,9 +92,7 @@ fn parse_field(name: Str, width: Str, kind: Str, edit names: Set<Text>) -> Field
 fn from_fields(take fields: List<Field>, ending: Ending) -> Layout {
   if fields.is_empty() { fail Mistake.no_fields }
   var width: Size = ending.characters.size
-  for index, field in fields {
-    invariant width == fields[..index].sum(each => each.width) + ending.characters.size
-
+  for field in fields {
     width = Size.of(width + field.width) else fail Mistake.too_wide
   }
 

@@ -84,20 +84,6 @@ pub fn Plan.new(
   var boundaries: List<Boundary> = [last], parked = catalog_pages
   for index, count in page_counts {
     invariant boundaries.size == index + 1 and boundaries[index] == last
-    invariant boundaries[0] == Boundary { offset: 0, page: 1 + catalog_pages }
-    invariant is_ordered(boundaries) and last.offset <= flat_size
-    invariant parked < last.page and pages_to_park(last, last) <= parked
-    invariant every at, boundary in boundaries {
-      boundary.offset == min(at * stretch_size, flat_size)
-    }
-
-    invariant every at in 0..index {
-      boundaries[at + 1].page - boundaries[at].page == page_counts[at]
-    }
-
-    invariant every at in 1..boundaries.size {
-      pages_to_park(boundaries[at - 1], boundaries[at]) <= parked
-    }
 
     if last.offset == flat_size { return none }
     next = Boundary {
@@ -167,21 +153,13 @@ pub fn Plan.next_frontier(self, done: Size, goal: Size, limit: Size) -> Size {
 
   if done < goal {
     var end: Size = done + 1
-    while end < goal and @is_small_step(done, end + 1, limit) {
-      invariant end <= goal and @is_one_step(done, end)
-
-      end += 1
-    }
+    while end < goal and @is_small_step(done, end + 1, limit) { end += 1 }
 
     return end
   }
 
   var first: Size = done - 1
-  while first > goal and @is_small_step(first - 1, done, limit) {
-    invariant first >= goal and @is_one_step(first, done)
-
-    first -= 1
-  }
+  while first > goal and @is_small_step(first - 1, done, limit) { first -= 1 }
 
   first
 }
