@@ -74,9 +74,11 @@ stretches, as in a terabyte, it takes 80 ms and 60 MB to load the catalog.
 ## How far to trust it
 
 **Proved**
-- No write lands on a record that's still flat or on a page that's still needed, in either
-  direction, and no two pages share a place.
-- The frontier is saved only after the file is synced, and the job builds on it only once it's saved.
+- No write lands on a flat record or a page that's needed where the job stands, in either direction,
+  and no two pages share a place.
+- The job's place is saved only after the file is synced. Each move of the frontier starts from the
+  place that was saved last, and the file is cut only once the end has been saved. That setting up
+  the parked pages and putting them away come at the right moment is only tested.
 - A job whose planned peak is above the allowance is refused before it writes, and no write goes
   beyond the file's planned size. That the job file stays within its share is only tested.
 - For any frontier, each record's number leads to its place in a converted stretch or to flat bytes

@@ -34,6 +34,11 @@ pub fn convert(
   allowance: Allowance?,
   stop_at: Size?,
 ) -> Stage {
+  // Each step begins from the stage that was saved last.
+  claim before Job.step_forward(running, _, _) {
+    last save_stage(_, _, _, saved) returned _ and saved == running.stage
+  }
+
   (file, state) = open(path)
   var job = match state {
     :flat(size) => {
@@ -52,6 +57,10 @@ pub fn convert(
   count = job.catalog.plan.stretch_count()
   goal = min(stop_at else count, count)
   while job.stage is :frontier(done) and done < goal {
+    invariant last save_stage(_, _, label, saved) returned _
+      and saved == job.stage
+      and label == job.catalog.label
+
     job.step_forward(done, job.catalog.plan.next_frontier(done, goal, step_limit))
   }
 
@@ -66,6 +75,11 @@ pub fn convert(
 
 // Moves the frontier back to `stop_at`, or restores the flat file. Returns where it stopped.
 pub fn restore(path: Path, allowance: Allowance?, stop_at: Size) -> Stage {
+  // Each step begins from the stage that was saved last.
+  claim before Job.step_back(running, _, _) {
+    last save_stage(_, _, _, saved) returned _ and saved == running.stage
+  }
+
   (file, state) = open(path)
   :cataloged(label, stage) = state else return :flat
   loaded = store.load_catalog(file, label, stage)
@@ -78,6 +92,10 @@ pub fn restore(path: Path, allowance: Allowance?, stop_at: Size) -> Stage {
   }
 
   while job.stage is :frontier(done) and done > stop_at {
+    invariant last save_stage(_, _, label, saved) returned _
+      and saved == job.stage
+      and label == job.catalog.label
+
     job.step_back(job.catalog.plan.next_frontier(done, stop_at, step_limit), done)
   }
 
@@ -131,6 +149,12 @@ fn start(
   // A job that doesn't fit its allowance is refused, and touches nothing.
   claim if measured.peak_space() > allowance.total(measured.plan.geometry.flat_size) {
     fails and save_stage never called and io.File.write_at never called and finish never called
+  }
+
+  claim if succeeds {
+    last save_stage(_, _, label, saved) returned _
+      and saved == result.stage
+      and label == result.catalog.label
   }
 
   check_room(measured, allowance)
@@ -204,6 +228,7 @@ fn save_stage(file: io.File, path: Path, label: Label, stage: Stage) {
 fn Job.commit(edit self, stage: Stage) {
   proved require @catalog.plan.has_stage(stage)
 
+  claim if succeeds { @stage == stage }
   claim @stage == old @stage or save_stage(stage: @stage) returned _
 
   save_stage(@file, @path, @catalog.label, stage)
@@ -224,26 +249,35 @@ fn Job.grow(self) {
 fn Job.step_forward(edit self, first: Size, end: Size) {
   proved require @stage == :frontier(first) and @catalog.plan.is_one_step(first, end)
 
-  _ = cores.map(stretch_numbers(first, end), number => {
-    @write_pages(
-      :working,
-      @catalog.plan.boundaries[number].page,
-      make_pages(@file, @catalog, number),
-    )
-  })
+  claim before Job.write(job, _, _) { job.stage == old @stage and not save_stage called }
 
+  _ = cores.map(stretch_numbers(first, end), number => @convert_stretch(first, end, number))
   @commit(:frontier(end))
+}
+
+fn Job.convert_stretch(self, first: Size, end: Size, number: Size) {
+  require first <= number < end
+  proved require @stage == :frontier(first) and @catalog.plan.is_one_step(first, end)
+
+  sealed = make_pages(@file, @catalog, number)
+  @write_pages(:working, @catalog.plan.boundaries[number].page, sealed)
 }
 
 fn Job.step_back(edit self, first: Size, end: Size) {
   proved require @stage == :frontier(end) and @catalog.plan.is_one_step(first, end)
 
-  _ = cores.map(stretch_numbers(first, end), number => {
-    records = store.read_stretch(@file, @catalog, :working, number)
-    @write(@catalog.plan.boundaries[number].offset, records)
-  })
+  claim before Job.write(job, _, _) { job.stage == old @stage and not save_stage called }
 
+  _ = cores.map(stretch_numbers(first, end), number => @restore_stretch(first, end, number))
   @commit(:frontier(first))
+}
+
+fn Job.restore_stretch(self, first: Size, end: Size, number: Size) {
+  require first <= number < end
+  proved require @stage == :frontier(end) and @catalog.plan.is_one_step(first, end)
+
+  records = store.read_stretch(@file, @catalog, :working, number)
+  @write(@catalog.plan.boundaries[number].offset, records)
 }
 
 // Reads a stretch that's still flat, and returns its pages.
@@ -287,6 +321,8 @@ fn Job.write_pages(self, arrangement: Arrangement, first: Size, sealed: [u8]) {
   proved require every page in first..first + sealed.size / pages.size {
     @catalog.plan.is_slot_spare(@stage, @catalog.plan.geometry.slot(arrangement, page))
   }
+
+  claim before Job.write(job, _, _) { job.stage == @stage }
 
   shape = @catalog.plan.geometry
   end = first + sealed.size / pages.size

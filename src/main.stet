@@ -24,6 +24,11 @@ claim never uses files except [
   job.finish,
 ]
 
+// The file is cut only to the size of the stage that was saved last.
+claim before job.finish(_, _, finished, stage) {
+  last job.save_stage(_, _, label, saved) returned _ and saved == stage and label == finished
+}
+
 const default_stretch = ByteSize { bytes: 1 << 20 }
 
 // Converts a flat file of fixed-width records to a page file in place, and back.

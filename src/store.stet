@@ -49,6 +49,10 @@ pub fn read_progress(path: Path) -> Progress? {
 }
 
 pub fn inspect(file: io.File, progress: Progress?) -> State {
+  claim if succeeds and result is :cataloged(found, at) and at != :paged {
+    progress is some(saved) and saved.label == found and saved.stage == at
+  }
+
   kind = file.stat().kind
   if kind != :file {
     fail file.error(if kind == :folder { :is_folder } else { :not_file })
