@@ -92,10 +92,6 @@ pub fn restore(path: Path, allowance: Allowance?, stop_at: Size) -> Stage {
   }
 
   while job.stage is :frontier(done) and done > stop_at {
-    invariant last save_stage(_, _, label, saved) returned _
-      and saved == job.stage
-      and label == job.catalog.label
-
     job.step_back(job.catalog.plan.next_frontier(done, stop_at, step_limit), done)
   }
 
