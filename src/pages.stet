@@ -17,22 +17,62 @@ pub data Damaged { page: Int }
 // The number of pages that hold this many bytes.
 pub fn needed_for(bytes: Size) -> Size { bytes.ceil_div(payload_size) }
 
+// Whether these bytes are the page with this number, undamaged.
+pub spec fn is_sound(page: [u8], number: Int) -> Bool {
+  page.size == size
+    and page[..number_at] == tag
+    and page.load_le64(number_at) == number
+    and page.load_le32(checksum_at) == crc.crc32c_of(0, page[..checksum_at])
+}
+
+// The page at this index in a row of them, or nothing if the row doesn't have all of it.
+pub spec fn page_at(row: [u8], index: Int) -> [u8] {
+  if 0 <= index < row.size / size { row[index * size..(index + 1) * size] } else { [] }
+}
+
+// Whether `sealed` is whole, undamaged pages that are numbered from `first`.
+pub spec fn are_sound(sealed: [u8], first: Int) -> Bool {
+  sealed.size % size == 0
+    and every index in 0..sealed.size / size { is_sound(page_at(sealed, index), first + index) }
+}
+
+// Whether what these pages hold begins with `contents`.
+pub spec fn carry(sealed: [u8], contents: [u8]) -> Bool {
+  contents.size <= sealed.size / size * payload_size and every at, byte in contents {
+    sealed[at / payload_size * size + payload_at + at % payload_size] == byte
+  }
+}
+
 // Cuts `contents` into pages that are numbered from `first`. Zeros fill up the last one.
 pub fn seal(first: Size, contents: [u8]) -> List<u8> {
   claim result.size == needed_for(contents.size) * size
+  claim are_sound(result, first) and carry(result, contents)
 
   count = needed_for(contents.size)
   var sealed = List.filled(count * size, u8(0))
   for index in 0..count {
+    invariant sealed.size == count * size
+    invariant every done in 0..index { is_sound(page_at(sealed, done), first + done) }
+    invariant carry(sealed, contents[..min(index * payload_size, contents.size)])
+
+    spec before = sealed
     payload = contents[index * payload_size..].first_items(payload_size)
-    edit page = sealed[index * size..(index + 1) * size]
-    page[..number_at].copy_from(tag)
-    page.store_le64(number_at, u64(first + index))
-    page[payload_at..payload_at + payload.size].copy_from(payload)
-    page.store_le32(checksum_at, crc.crc32c(0, page[..checksum_at]))
+    fill_page(edit sealed[index * size..(index + 1) * size], u64(first + index), payload)
+    prove every done in 0..index { page_at(sealed, done) == page_at(before, done) }
   }
 
   sealed
+}
+
+fn fill_page(edit page: [u8], number: u64, payload: [u8]) {
+  require page.size == size, payload.size <= payload_size
+
+  claim is_sound(page, Int(number)) and appears_at(page, payload, payload_at)
+
+  page[..number_at].copy_from(tag)
+  page.store_le64(number_at, number)
+  page[payload_at..payload_at + payload.size].copy_from(payload)
+  page.store_le32(checksum_at, crc.crc32c(0, page[..checksum_at]))
 }
 
 // Whether these bytes are an undamaged page, whatever its number.
@@ -42,15 +82,20 @@ pub fn is_page(page: [u8]) -> Bool {
     and page.load_le32(checksum_at) == crc.crc32c(0, page[..checksum_at])
 }
 
-// Checks that `sealed` is the pages numbered from `first`, and appends what they hold.
-pub fn unseal(first: Size, sealed: [u8], edit contents: List<u8>) {
+// Checks that `sealed` is the pages numbered from `first`, and returns what they hold.
+pub fn unseal(first: Size, sealed: [u8]) -> List<u8> {
+  // It refuses a page that's damaged, cut short or in the wrong place, and no other.
+  claim succeeds == are_sound(sealed, first)
   claim if succeeds {
-    every index in 0..sealed.size.ceil_div(size) {
-      is_page(sealed[index * size..].first_items(size))
-    }
+    result.size == sealed.size / size * payload_size and carry(sealed, result)
   }
 
+  var contents = List<u8>()
   for index in 0..sealed.size.ceil_div(size) {
+    invariant index * size <= sealed.size
+    invariant every done in 0..index { is_sound(page_at(sealed, done), first + done) }
+    invariant contents.size == index * payload_size and carry(sealed, contents)
+
     page = sealed[index * size..].first_items(size)
     if not is_page(page) or page.load_le64(number_at) != u64(first + index) {
       fail Damaged { page: first + index }
@@ -58,4 +103,16 @@ pub fn unseal(first: Size, sealed: [u8], edit contents: List<u8>) {
 
     contents.extend(page[payload_at..checksum_at])
   }
+
+  contents
+}
+
+pub proof fn unsealing_undoes_sealing(first: Size, contents: [u8]) {
+  claim unseal(first, seal(first, contents)).starts_with(contents)
+}
+
+pub proof fn misplaced_pages_are_refused(first: Size, other: Size, contents: [u8]) {
+  require first != other, not contents.is_empty()
+
+  claim unseal(other, seal(first, contents)) fails
 }

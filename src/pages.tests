@@ -1,13 +1,7 @@
-fn contents_of(first: Size, sealed: [u8]) -> List<u8> {
-  var contents = List<u8>()
-  unseal(first, sealed, edit contents)
-  contents
-}
-
 test "pages give back what was sealed in them, and then zeros" {
   length = each(0, 1, payload_size, payload_size + 1, 3 * payload_size)
   contents = List.filled_by(length, at => u8(1 + at % 251))
-  opened = contents_of(7, seal(7, contents))
+  opened = unseal(7, seal(7, contents))
   expect opened.size == needed_for(length) * payload_size
   expect opened.starts_with(contents) and opened[length..].all(byte => byte == 0)
 }
@@ -16,12 +10,12 @@ test "a change to any byte is blamed on its page" (position: u16, flipped: u8) {
   var sealed = seal(7, List.filled(payload_size + 100, u8('x')))
   at = Int(position) % sealed.size
   sealed[at] ^= max(flipped, 1)
-  expect contents_of(7, sealed) fails Damaged { page: 7 + at / size }
+  expect unseal(7, sealed) fails Damaged { page: 7 + at / size }
 }
 
 test "a page that's misplaced, cut short or blank is refused" {
   sealed = seal(7, "contents".bytes)
-  expect contents_of(8, sealed) fails Damaged { page: 8 }
-  expect contents_of(7, sealed[..size - 1]) fails Damaged { page: 7 }
-  expect contents_of(0, List.filled(size, u8(0))) fails Damaged { page: 0 }
+  expect unseal(8, sealed) fails Damaged { page: 8 }
+  expect unseal(7, sealed[..size - 1]) fails Damaged { page: 7 }
+  expect unseal(0, List.filled(size, u8(0))) fails Damaged { page: 0 }
 }

@@ -30,8 +30,8 @@ pub fn seal_single<T: Bytes<Anywhere>>(value: T) -> List<u8> {
 }
 
 fn unseal_single<T: Bytes<Anywhere> + Owned>(page: [u8]) -> T? {
-  var contents = List<u8>(), at = 0
-  pages.unseal(0, page, edit contents) catch _ { return none }
+  contents = pages.unseal(0, page) catch _ { return none }
+  var at = 0
   bytes.try_decode_at<T>(contents, edit at)
 }
 
@@ -139,9 +139,7 @@ pub fn read_pages(
   first: Size,
   end: Size,
 ) -> List<u8> {
-  var contents = List<u8>()
-  pages.unseal(first, read_slots(file, shape, arrangement, first, end), edit contents)
-  contents
+  pages.unseal(first, read_slots(file, shape, arrangement, first, end))
 }
 
 // Returns the pages from `first` up to `end` just as they are on disk.
