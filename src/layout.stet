@@ -109,3 +109,11 @@ pub fn Layout.description(self) -> Text {
 
 // A short piece at the end of a file counts as a record.
 pub fn Layout.count_records(self, bytes: Size) -> Size { bytes.ceil_div(@width) }
+
+// The record at this index in some flat bytes, or nothing if they have no such record.
+pub spec fn Layout.record_at(self, flat: [u8], index: Int) -> [u8] {
+  claim result.size <= @width
+
+  start = index * @width
+  if 0 <= start < flat.size { flat[start..min(start + @width, flat.size)] } else { [] }
+}
