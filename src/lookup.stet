@@ -7,6 +7,7 @@ import io
 import ./catalog { Catalog, Label }
 import ./cells { Unreadable }
 import ./geometry { Arrangement }
+import ./image
 import ./layout { Layout }
 import ./pages
 import ./plan { Stage }
@@ -26,6 +27,30 @@ pub fn Reader.open(path: Path, take given: Layout?) -> Reader {
 // Returns the original bytes of a record. The first has the index 0.
 pub fn Reader.record(edit self, index: Size) -> List<u8> {
   claim never uses files except [files.read]
+
+  // The answer is this record's, and was read for the state that the file was last found in.
+  claim if succeeds {
+    last store.inspect returned state and match state {
+      :flat(size) => last flat_record(_, size, _, index) returned found and found == result
+      :cataloged(label, stage) => last cataloged_record(_, used, stage, index) returned found
+        and used.label == label
+        and found == result
+    }
+  }
+
+  // And once it had been read, the job was seen not to have moved.
+  claim if succeeds {
+    last store.inspect(_, progress) returned _
+      and last has_moved_on(_, _, _, progress) returned false
+  }
+
+  claim if succeeds {
+    after cataloged_record returned _ { has_moved_on returned _ }
+  }
+
+  claim if succeeds {
+    after flat_record returned _ { has_moved_on returned _ }
+  }
 
   at_one_stage(@file, @path, (state, _) => match state {
     :flat(size) => flat_record(@file, size, @given else fail Problem.needs_layout, index)
@@ -72,6 +97,8 @@ fn at_one_stage<T: Owned>(
 
 // If there was no job file either time, a whole job may have come and gone in between.
 fn has_moved_on(file: io.File, path: Path, stat: io.Stat, progress: store.Progress?) -> Bool {
+  claim if succeeds and not result { store.read_progress(path) returned progress }
+
   store.read_progress(path) != progress or (progress is none and file.stat() != stat)
 }
 
@@ -80,20 +107,93 @@ fn refresh(edit cache: Catalog?, file: io.File, label: Label, stage: Stage) {
 }
 
 fn flat_record(file: io.File, flat_size: Size, record_layout: Layout, index: Size) -> List<u8> {
+  claim every held: List<u8> {
+    if io.holds(file.name, held) and index * record_layout.width < flat_size <= held.size {
+      fails io.Error(_)
+        or (succeeds and result == record_layout.record_at(held[..flat_size], index))
+    }
+  }
+
   check_index(index, record_layout.count_records(flat_size))
   start = index * record_layout.width
   survey.read_flat(file, start, min(record_layout.width, flat_size - start))
 }
 
 fn cataloged_record(file: io.File, loaded: Catalog, stage: Stage, index: Size) -> List<u8> {
+  // If the file has the original records, each one's number gives its bytes, unless the disk fails.
+  claim never uses files except [files.read]
+  claim every held: List<u8> {
+    every original: List<u8> {
+      if io.holds(file.name, held)
+          and image.has_records(held, loaded, stage, original)
+          and index * loaded.layout.width < original.size {
+        fails io.Error(_) or (succeeds and result == loaded.layout.record_at(original, index))
+      }
+    }
+  }
+
   check_index(index, loaded.record_count())
+  prove every held: List<u8> {
+    every original: List<u8> {
+      if image.has_records(held, loaded, stage, original) {
+        image.is_found(held, loaded, stage, original, index, loaded.locate(stage, index))
+      }
+    }
+  } by {
+    image.record_is_where_it_is_sought(held, loaded, stage, original, index)
+  }
+
   match loaded.locate(stage, index) {
     :in_place => flat_record(file, loaded.plan.geometry.flat_size, loaded.layout, index)
-    :in_pages(number, position) => stretch.find(loaded.layout, position, (start, end) => {
-      read_body(file, loaded, stage.arrangement(), number, start, end)
-    }) catch Unreadable(_) {
-      fail Problem.bad_stretch(number)
+    :in_pages(number, position) => paged_record(file, loaded, stage.arrangement(), number, position)
+  }
+}
+
+fn paged_record(
+  file: io.File,
+  loaded: Catalog,
+  arrangement: Arrangement,
+  number: Size,
+  position: Size,
+) -> List<u8> {
+  require number < loaded.plan.stretch_count()
+
+  claim every held: List<u8> {
+    every records: List<u8> {
+      if io.holds(file.name, held)
+          and held.size >= loaded.plan.geometry.file_size(arrangement)
+          and image.has_paged(held, loaded, arrangement, number, records)
+          and position * loaded.layout.width < records.size {
+        fails io.Error(_) or (succeeds and result == loaded.layout.record_at(records, position))
+      }
     }
+  }
+
+  prove every held: List<u8> {
+    every records: List<u8> {
+      if image.has_paged(held, loaded, arrangement, number, records)
+          and position * loaded.layout.width < records.size {
+        stretch.leads_to_group(
+          loaded.layout,
+          pages.contents_of(image.stretch_slots(held, loaded, arrangement, number)),
+          records,
+          position,
+        )
+      }
+    }
+  } by {
+    stretch.index_leads_to_group(
+      loaded.layout,
+      pages.contents_of(image.stretch_slots(held, loaded, arrangement, number)),
+      records,
+      position,
+    )
+  }
+
+  stretch.find(loaded.layout, position, (start, end) => {
+    read_body(file, loaded, arrangement, number, start, end)
+  }) catch Unreadable(_) {
+    fail Problem.bad_stretch(number)
   }
 }
 
@@ -110,15 +210,25 @@ fn read_body(
   start: Size,
   end: Size,
 ) -> List<u8> {
+  require number < loaded.plan.stretch_count(), start <= end
+
+  claim every held: List<u8> {
+    sealed = image.stretch_slots(held, loaded, arrangement, number)
+    if io.holds(file.name, held)
+        and held.size >= loaded.plan.geometry.file_size(arrangement)
+        and pages.are_sound(sealed, loaded.plan.boundaries[number].page)
+        and end <= pages.contents_of(sealed).size {
+      fails io.Error(_) or (succeeds and result == pages.contents_of(sealed)[start..end])
+    }
+  }
+
   if pages.needed_for(end) > loaded.plan.pages_of(number) { fail Unreadable {} }
   base = loaded.plan.boundaries[number].page
-  contents = store.read_pages(
-    file,
-    loaded.plan.geometry,
-    arrangement,
-    base + start / pages.payload_size,
-    base + pages.needed_for(end),
-  )
+  (low, high) = (start / pages.payload_size, pages.needed_for(end))
+  prove every held: List<u8> { image.has_part(held, loaded, arrangement, number, low, high) } by {
+    image.part_can_be_read(held, loaded, arrangement, number, low, high)
+  }
 
+  contents = store.read_pages(file, loaded.plan.geometry, arrangement, base + low, base + high)
   copy contents[start % pages.payload_size..][..end - start]
 }

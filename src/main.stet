@@ -105,6 +105,15 @@ fn restore(path: Path, options: ReverseOptions) {
 }
 
 fn print_records(path: Path, numbers: Numbers, options: GetOptions) {
+  // It prints the records that were asked for, each once and in order, and nothing else.
+  claim before io.write_stdout(printed) {
+    last Reader.record(_, index) returned record
+      and record == printed
+      and numbers.get(io.write_stdout.calls.size) == index + 1
+  }
+
+  claim if succeeds { io.write_stdout.calls.size == numbers.size }
+
   var reader = Reader.open(path, read_layout(options.layout))
   for number in numbers { io.write_stdout(reader.record(number - 1)) }
 }

@@ -43,6 +43,16 @@ pub spec fn carry(sealed: [u8], contents: [u8]) -> Bool {
   }
 }
 
+// All that these pages hold.
+pub spec fn contents_of(sealed: [u8]) -> [u8] {
+  opaque
+
+  claim result.size == sealed.size / size * payload_size and carry(sealed, result)
+
+  range_list(0, sealed.size / size * payload_size)
+    .map(at => sealed.get(at / payload_size * size + payload_at + at % payload_size) else 0)
+}
+
 // Cuts `contents` into pages that are numbered from `first`. Zeros fill up the last one.
 pub fn seal(first: Size, contents: [u8]) -> List<u8> {
   claim result.size == needed_for(contents.size) * size
@@ -86,9 +96,7 @@ pub fn is_page(page: [u8]) -> Bool {
 pub fn unseal(first: Size, sealed: [u8]) -> List<u8> {
   // It refuses a page that's damaged, cut short or in the wrong place, and no other.
   claim succeeds == are_sound(sealed, first)
-  claim if succeeds {
-    result.size == sealed.size / size * payload_size and carry(sealed, result)
-  }
+  claim if succeeds { result == contents_of(sealed) }
 
   var contents = List<u8>()
   for index in 0..sealed.size.ceil_div(size) {
@@ -115,4 +123,18 @@ pub proof fn misplaced_pages_are_refused(first: Size, other: Size, contents: [u8
   require first != other, not contents.is_empty()
 
   claim unseal(other, seal(first, contents)) fails
+}
+
+// So some of the pages can be read without the others.
+pub proof fn part_is_sound(sealed: [u8], first: Int, low: Int, high: Int) {
+  require are_sound(sealed, first), 0 <= low <= high <= sealed.size / size
+
+  spec part = sealed[low * size..high * size]
+  claim are_sound(part, first + low)
+  claim contents_of(part) == contents_of(sealed)[low * payload_size..high * payload_size]
+
+  prove every index in 0..high - low { page_at(part, index) == page_at(sealed, low + index) }
+  prove every at in 0..(high - low) * payload_size {
+    contents_of(part)[at] == contents_of(sealed)[low * payload_size + at]
+  }
 }

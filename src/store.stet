@@ -4,6 +4,7 @@ import crc
 import io
 import ./catalog { Catalog, Label }
 import ./geometry { Arrangement, Geometry }
+import ./image
 import ./pages
 import ./plan { Stage }
 import ./problem { Problem }
@@ -118,6 +119,19 @@ pub fn read_stretch(
       and crc.crc32c(0, result) == loaded.stretches[number].checksum
   }
 
+  claim never uses files except [files.read]
+  claim every held: List<u8> {
+    every original: List<u8> {
+      if io.holds(file.name, held)
+          and held.size >= loaded.plan.geometry.file_size(arrangement)
+          and original.size == loaded.plan.flat_size_of(number)
+          and crc.crc32c(0, original) == loaded.stretches[number].checksum
+          and image.has_paged(held, loaded, arrangement, number, original) {
+        fails io.Error(_) or (succeeds and result == original)
+      }
+    }
+  }
+
   (first, end) = (loaded.plan.boundaries[number].page, loaded.plan.boundaries[number + 1].page)
   body = read_pages(file, loaded.plan.geometry, arrangement, first, end)
   records = stretch.unpack(loaded.layout, body, loaded.plan.flat_size_of(number)) catch _ {
@@ -139,6 +153,19 @@ pub fn read_pages(
   first: Size,
   end: Size,
 ) -> List<u8> {
+  claim every held: List<u8> {
+    sealed = image.slots(held, shape, arrangement, first, end)
+    if io.holds(file.name, held)
+        and held.size >= shape.file_size(arrangement)
+        and not fails io.Error(_) {
+      if pages.are_sound(sealed, first) {
+        succeeds and result == pages.contents_of(sealed)
+      } else {
+        fails
+      }
+    }
+  }
+
   pages.unseal(first, read_slots(file, shape, arrangement, first, end))
 }
 
@@ -153,9 +180,39 @@ pub fn read_slots(
   require first <= end <= shape.page_count
 
   claim if succeeds { result.size == (end - first) * pages.size }
+  claim never uses files except [files.read]
+  claim every held: List<u8> {
+    if io.holds(file.name, held) and held.size >= shape.file_size(arrangement) {
+      fails io.Error(_)
+        or (succeeds and result == image.slots(held, shape, arrangement, first, end))
+    }
+  }
 
   var sealed = List.filled((end - first) * pages.size, u8(0)), page = first
   while page < end {
+    invariant first <= page <= end and sealed.size == (end - first) * pages.size
+    invariant every held: List<u8> {
+      if io.holds(file.name, held) and held.size >= shape.file_size(arrangement) {
+        every at in 0..(page - first) * pages.size {
+          sealed[at] == image.slots(held, shape, arrangement, first, end)[at]
+        }
+      }
+    }
+
+    prove every held: List<u8> {
+      if held.size >= shape.file_size(arrangement) {
+        appears_at(
+          held,
+          image.slots(held, shape, arrangement, first, end)[
+            (page - first) * pages.size..(min(shape.run_end(page), end) - first) * pages.size
+          ],
+          shape.slot(arrangement, page) * pages.size,
+        )
+      }
+    } by {
+      image.run_is_side_by_side(held, shape, arrangement, first, end, page)
+    }
+
     run_end = min(shape.run_end(page), end)
     edit run = sealed[(page - first) * pages.size..(run_end - first) * pages.size]
     count = file.read_at(shape.slot(arrangement, page) * pages.size, edit run)

@@ -107,7 +107,7 @@ fn entry(index: [u8], number: Size) -> Size {
 
 // Looks up the record at this position in a stretch. It asks `read` for just two parts of the body,
 // each by its start and its end.
-pub fn find<E>(
+pub inline fn find<E>(
   layout: Layout,
   position: Size,
   read: fn(Size, Size) -> List<u8> fails E | Unreadable,
@@ -159,12 +159,16 @@ pub proof fn unpacking_undoes_packing(layout: Layout, records: [u8]) {
 
 // Whether these bytes begin with the body of the stretch that has these records.
 pub spec fn is_body(layout: Layout, body: [u8], records: [u8]) -> Bool {
+  opaque
+
   has_entries(layout, body, records, entry_count(layout, records))
     and has_cells(layout, body, records, record_count(layout, records))
 }
 
 // Whether these bytes begin with the cells of this position's group, as far as its own.
 spec fn is_group(layout: Layout, group: [u8], records: [u8], position: Int) -> Bool {
+  opaque
+
   first = position - position % group_size
   every next in first..position + 1 {
     appears_at(
