@@ -104,7 +104,9 @@ pub fn Layout.description(self) -> Text {
   var lines = ""
   for field in @fields { lines.add("{field.name} {field.width} {field.kind.name}\n") }
   if @ending != :nothing { lines.add("ending {@ending.name}\n") }
-  lines
+
+  // A byte order mark is dropped from the first line, so a name that has one starts on the second.
+  if lines.starts_with("\u{feff}") { "\n" + lines } else { lines }
 }
 
 // A short piece at the end of a file counts as a record.

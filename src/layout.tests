@@ -40,3 +40,9 @@ test "a short piece at the end counts as a record" {
   layout = parse("a 10 text")
   expect [0, 1, 10, 11].map(bytes => layout.count_records(bytes)) == [0, 1, 1, 2]
 }
+
+// This is what comes of putting a comment before a file that begins with such a mark.
+test "a name that begins with a byte order mark is the same once it's been saved" {
+  marked = parse("# A comment\n\u{feff}{each("id", "")} 4 text")
+  expect parse(marked.description()) == marked
+}
