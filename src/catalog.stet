@@ -120,3 +120,8 @@ pub fn Catalog.locate(self, stage: Stage, index: Size) -> Location {
 // The most space that a job takes, in either direction. The job file is one page, and there are two
 // while it's being replaced.
 pub fn Catalog.peak_space(self) -> Int { @plan.geometry.file_size(:working) + 2 * pages.size }
+
+// The peak also covers the sizes that a job starts from and cuts the file to.
+pub proof fn every_stage_fits_the_peak(measured: Catalog, stage: Stage) {
+  claim stage.needed_size(measured.plan.geometry) + 2 * pages.size <= measured.peak_space()
+}

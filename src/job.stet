@@ -23,8 +23,14 @@ const pages_at_once = 256
 const step_limit = 64 << 20
 
 // `stage` is the one that the job file holds.
-type Job { file: io.File, path: Path, catalog: Catalog, stage: Stage }
+type Job { file: io.File, path: Path, catalog: Catalog, stage: Stage, allowance: Allowance? }
   claim @catalog.plan.has_stage(@stage)
+  claim fits(@catalog, @allowance)
+
+// Whether this job's stage is the one that was saved last.
+spec fn Job.is_saved(self) -> Bool {
+  last save_stage(_, _, label, saved) returned _ and saved == @stage and label == @catalog.label
+}
 
 // Moves the frontier forward to `stop_at`, or finishes the page file. Returns where it stopped.
 pub fn convert(
@@ -34,6 +40,10 @@ pub fn convert(
   allowance: Allowance?,
   stop_at: Size?,
 ) -> Stage {
+  // The job is held to the allowance that was given.
+  claim before start(allowance: limit) { allowance == limit }
+  claim before resume(allowance: limit) { allowance == limit }
+
   // Each step begins from the stage that was saved last.
   claim before Job.step_forward(running, _, _) {
     last save_stage(_, _, _, saved) returned _ and saved == running.stage
@@ -57,9 +67,7 @@ pub fn convert(
   count = job.catalog.plan.stretch_count()
   goal = min(stop_at else count, count)
   while job.stage is :frontier(done) and done < goal {
-    invariant last save_stage(_, _, label, saved) returned _
-      and saved == job.stage
-      and label == job.catalog.label
+    invariant job.is_saved()
 
     job.step_forward(done, job.catalog.plan.next_frontier(done, goal, step_limit))
   }
@@ -75,6 +83,10 @@ pub fn convert(
 
 // Moves the frontier back to `stop_at`, or restores the flat file. Returns where it stopped.
 pub fn restore(path: Path, allowance: Allowance?, stop_at: Size) -> Stage {
+  // The job is held to the allowance that was given.
+  claim before start(allowance: limit) { allowance == limit }
+  claim before resume(allowance: limit) { allowance == limit }
+
   // Each step begins from the stage that was saved last.
   claim before Job.step_back(running, _, _) {
     last save_stage(_, _, _, saved) returned _ and saved == running.stage
@@ -92,6 +104,8 @@ pub fn restore(path: Path, allowance: Allowance?, stop_at: Size) -> Stage {
   }
 
   while job.stage is :frontier(done) and done > stop_at {
+    invariant job.is_saved()
+
     job.step_back(job.catalog.plan.next_frontier(done, stop_at, step_limit), done)
   }
 
@@ -114,18 +128,18 @@ fn lock(file: io.File, shared: Bool) {
   file.lock(wait: 0s, shared: shared) catch io.Error { reason: :busy, .. } { fail Problem.busy }
 }
 
-// Locks the file, and deals with what an interrupted run left.
+// Locks the file, and gives back the space of a job that was interrupted at either end.
 fn open(path: Path) -> (io.File, State) {
   file = io.open_to_write(path, create: false)
   lock(file, shared: false)
   progress = store.read_progress(path)
   state = store.inspect(file, progress)
-  if progress is some(Progress { label, stage, .. }) {
-    // That run may have ended before its last stage was durable, and this one is to build on it.
+  if progress is some(Progress { label, stage, .. }) and stage is :flat | :paged {
+    // That run may have ended before its last stage was durable, and the cut relies on it.
     save_stage(file, path, label, stage)
-    if stage is :flat | :paged { finish(file, path, label, stage) }
-  } else {
-    // Or it may have ended before the job file's removal was.
+    finish(file, path, label, stage)
+  } else if progress is none {
+    // It may have ended before the job file's removal was durable.
     io.sync_parent(path)
   }
 
@@ -143,21 +157,16 @@ fn start(
   proved require stage is :flat | :paged
 
   // A job that doesn't fit its allowance is refused, and touches nothing.
-  claim if measured.peak_space() > allowance.total(measured.plan.geometry.flat_size) {
-    fails and save_stage never called and io.File.write_at never called and finish never called
-  }
+  claim if not fits(measured, allowance) { fails Problem.no_room(_, _) and is_untouched() }
+  claim if fits(measured, allowance) { never fails Problem.no_room(_, _) }
 
-  claim if succeeds {
-    last save_stage(_, _, label, saved) returned _
-      and saved == result.stage
-      and label == result.catalog.label
-  }
+  claim if succeeds { result.is_saved() and result.allowance == allowance }
 
   check_room(measured, allowance)
   if file.size() != stage.needed_size(measured.plan.geometry) { fail Problem.changed }
 
   save_stage(file, path, measured.label, stage)
-  var job = Job { file, path, catalog: measured, stage }
+  var job = Job { file, path, catalog: measured, stage, allowance }
   job.grow() catch e {
     // Give the space back. If that fails too, the next run does it, and the first failure says
     // more.
@@ -187,8 +196,30 @@ fn resume(
 ) -> Job {
   proved require loaded.plan.has_stage(stage)
 
+  claim if not fits(loaded, allowance) { fails Problem.no_room(_, _) and is_untouched() }
+  claim if fits(loaded, allowance) { never fails Problem.no_room(_, _) }
+  claim if succeeds { result.is_saved() and result.allowance == allowance }
+
   if allowance is some(given) { check_room(loaded, given) }
-  Job { file, path, catalog: loaded, stage }
+
+  // The last run may have ended before its stage was durable, and this one is to build on it.
+  save_stage(file, path, loaded.label, stage)
+  Job { file, path, catalog: loaded, stage, allowance }
+}
+
+spec fn fits(measured: Catalog, allowance: Allowance?) -> Bool {
+  allows(allowance, measured, measured.peak_space())
+}
+
+// Whether this much space is within the allowance, if there is one.
+spec fn allows(allowance: Allowance?, measured: Catalog, space: Int) -> Bool {
+  given = allowance else return true
+  uncounted = if given.is_extra { measured.plan.geometry.flat_size } else { 0 }
+  space - uncounted <= given.size.bytes
+}
+
+spec fn is_untouched() -> Bool {
+  not (save_stage called or io.File.write_at called or finish called)
 }
 
 fn check_room(measured: Catalog, allowance: Allowance) {
@@ -202,6 +233,11 @@ fn finish(file: io.File, path: Path, label: Label, stage: Stage) {
 
   claim before io.File.resize(_, size) { size == stage.needed_size(label.geometry) }
   claim before io.remove(_, _) { io.File.resize returned _ and io.File.sync returned _ }
+  claim before io.remove(removed, _) {
+    removed == store.job_path(path) and after io.File.resize returned _ { io.File.sync returned _ }
+  }
+
+  claim never uses files except [files.read, io.File.resize, io.File.sync, io.remove]
 
   // Anything beyond the working space isn't the job's to throw away.
   if file.size() > label.geometry.file_size(:working) { fail Problem.changed }
@@ -215,6 +251,16 @@ fn save_stage(file: io.File, path: Path, label: Label, stage: Stage) {
   claim before io.save(_, _, durable) { durable and io.File.sync returned _ }
   claim io.File.write_at never called
   claim if succeeds { io.save returned _ }
+
+  // The job file is the one page that the peak allows for, and it has this stage.
+  claim never uses files except [io.File.sync, io.save]
+  claim before io.save(target, page, _) {
+    target == store.job_path(path)
+      and page.size == pages.size
+      and last store.seal_single<Progress>(saved) returned page
+      and saved.label == label
+      and saved.stage == stage
+  }
 
   file.sync()
   progress = Progress { label, stage, serial: u64(Random.below(Int.max_value())) }
@@ -335,6 +381,20 @@ fn Job.write_pages(self, arrangement: Arrangement, first: Size, sealed: [u8]) {
 fn Job.write(self, at: Int, contents: [u8]) {
   proved require @catalog.plan.is_spare(@stage, at, at + contents.size)
   proved require at + contents.size <= @catalog.plan.geometry.file_size(:working)
+
+  // The peak and the allowance have room for the file to reach this far, beside two job files.
+  claim before io.File.write_at(_, offset, written) {
+    space = offset + written.size + 2 * pages.size
+    space <= @catalog.peak_space() and allows(@allowance, @catalog, space)
+  }
+
+  // It makes the write that it was asked for, and no other.
+  claim before io.File.write_at(file, offset, written) {
+    file.name == @file.name and offset == at and written == contents
+  }
+
+  claim if succeeds { io.File.write_at returned _ }
+  claim never uses files except [io.File.write_at]
 
   @file.write_at(at, contents)
 }

@@ -165,6 +165,19 @@ test "going back needs the same peak, and so does resuming" with scenarios {
   })
 }
 
+test "a refusal to resume leaves both files as they were" with scenarios {
+  with_records(samples.mixed(), () => {
+    expect run_command("{start} --stop-at 2").exit_code == 0
+    before = (contents(), read_file_bytes("people.job"))
+
+    // So there's no room for a second copy of the job file.
+    main_host().edit_disk(disk => { disk.free_bytes = pages.size - 1 })
+    expect run_command("{each("convert", "reverse")} people --allowance 90111")
+      == refusal(3, "the job needs 90112 bytes at its peak, and the allowance is 90111")
+    expect (contents(), read_file_bytes("people.job")) == before
+  })
+}
+
 fn get_all(records: [Text]) -> Text {
   "get people --layout layout {List.filled_by(records.size, index => "{index + 1}").join(" ")}"
 }
