@@ -6,9 +6,10 @@ import cores
 import io
 import ./catalog { Catalog, Label }
 import ./geometry { Arrangement }
+import ./image
 import ./layout { Layout }
 import ./pages
-import ./plan { Stage, stretch_numbers }
+import ./plan { Plan, Stage, stretch_numbers }
 import ./problem { Problem }
 import ./sizes { Allowance }
 import ./store { Progress, State }
@@ -44,6 +45,11 @@ pub fn convert(
   claim before start(allowance: limit) { allowance == limit }
   claim before resume(allowance: limit) { allowance == limit }
 
+  // It goes on from the stage that the file was found in.
+  claim before resume(_, _, loaded, stage, _) {
+    last store.inspect returned found and found == :cataloged(loaded.label, stage)
+  }
+
   // Each step begins from the stage that was saved last.
   claim before Job.step_forward(running, _, _) {
     last save_stage(_, _, _, saved) returned _ and saved == running.stage
@@ -72,11 +78,7 @@ pub fn convert(
     job.step_forward(done, job.catalog.plan.next_frontier(done, goal, step_limit))
   }
 
-  if job.stage == :frontier(count) and goal == count {
-    job.move_pages(:working, :settled)
-    job.commit(:paged)
-    finish(job.file, path, job.catalog.label, job.stage)
-  }
+  if job.stage == :frontier(count) and goal == count { job.end_at(:paged) }
 
   job.stage
 }
@@ -86,6 +88,11 @@ pub fn restore(path: Path, allowance: Allowance?, stop_at: Size) -> Stage {
   // The job is held to the allowance that was given.
   claim before start(allowance: limit) { allowance == limit }
   claim before resume(allowance: limit) { allowance == limit }
+
+  // It goes on from the stage that the file was found in.
+  claim before resume(_, _, loaded, stage, _) {
+    last store.inspect returned found and found == :cataloged(loaded.label, stage)
+  }
 
   // Each step begins from the stage that was saved last.
   claim before Job.step_back(running, _, _) {
@@ -109,10 +116,7 @@ pub fn restore(path: Path, allowance: Allowance?, stop_at: Size) -> Stage {
     job.step_back(job.catalog.plan.next_frontier(done, stop_at, step_limit), done)
   }
 
-  if job.stage == :frontier(0) and stop_at == 0 {
-    job.commit(:flat)
-    finish(job.file, path, job.catalog.label, job.stage)
-  }
+  if job.stage == :frontier(0) and stop_at == 0 { job.end_at(:flat) }
 
   job.stage
 }
@@ -130,6 +134,10 @@ fn lock(file: io.File, shared: Bool) {
 
 // Locks the file, and gives back the space of a job that was interrupted at either end.
 fn open(path: Path) -> (io.File, State) {
+  claim before save_stage(_, _, label, stage) {
+    last store.read_progress returned some(found) and found.label == label and found.stage == stage
+  }
+
   file = io.open_to_write(path, create: false)
   lock(file, shared: false)
   progress = store.read_progress(path)
@@ -161,6 +169,18 @@ fn start(
   claim if fits(measured, allowance) { never fails Problem.no_room(_, _) }
 
   claim if succeeds { result.is_saved() and result.allowance == allowance }
+
+  // The label and the catalog, or the parked pages, are in place before there's a frontier.
+  claim before save_stage(stage: next) { is_ready(measured.plan, stage, next) }
+  claim before Job.write_pages(begun, _, first, sealed) {
+    if stage == :flat {
+      if first == 0 {
+        store.seal_single<Label>(begun.catalog.label) returned sealed
+      } else {
+        first == 1 and pages.are_sound(sealed, 1) and pages.carry(sealed, begun.catalog.encoded)
+      }
+    }
+  }
 
   check_room(measured, allowance)
   if file.size() != stage.needed_size(measured.plan.geometry) { fail Problem.changed }
@@ -199,6 +219,7 @@ fn resume(
   claim if not fits(loaded, allowance) { fails Problem.no_room(_, _) and is_untouched() }
   claim if fits(loaded, allowance) { never fails Problem.no_room(_, _) }
   claim if succeeds { result.is_saved() and result.allowance == allowance }
+  claim before save_stage(stage: saved) { saved == stage }
 
   if allowance is some(given) { check_room(loaded, given) }
 
@@ -267,10 +288,39 @@ fn save_stage(file: io.File, path: Path, label: Label, stage: Stage) {
   io.save(store.job_path(path), store.seal_single(progress))
 }
 
+// Whether all that the next stage needs has been written, apart from what this one has in place.
+spec fn is_ready(planned: Plan, stage: Stage, next: Stage) -> Bool {
+  (every page in 0..planned.geometry.page_count {
+    if planned.is_new_page(stage, next, page) { has_written_page(next.arrangement(), page) }
+  })
+    and every number in 0..planned.stretch_count() {
+      if stage.has_converted(number) and not next.has_converted(number) {
+        has_written(planned.boundaries[number].offset, planned.flat_size_of(number))
+      }
+    }
+}
+
+spec fn has_written_page(arrangement: Arrangement, page: Int) -> Bool {
+  any Job.write_pages(_, to, first, sealed) returned _ {
+    to == arrangement and first <= page < first + sealed.size / pages.size
+  }
+}
+
+spec fn Job.has_written_pages_of(self, number: Size) -> Bool {
+  every page in @catalog.plan.boundaries[number].page..@catalog.plan.boundaries[number + 1].page {
+    has_written_page(:working, page)
+  }
+}
+
+spec fn has_written(start: Int, size: Int) -> Bool {
+  any Job.write(_, at, contents) returned _ { at == start and contents.size == size }
+}
+
 fn Job.commit(edit self, stage: Stage) {
   proved require @catalog.plan.has_stage(stage)
 
   claim if succeeds { @stage == stage }
+  claim before save_stage(stage: saved) { saved == stage }
   claim @stage == old @stage or save_stage(stage: @stage) returned _
 
   save_stage(@file, @path, @catalog.label, stage)
@@ -292,14 +342,32 @@ fn Job.step_forward(edit self, first: Size, end: Size) {
   proved require @stage == :frontier(first) and @catalog.plan.is_one_step(first, end)
 
   claim before Job.write(job, _, _) { job.stage == old @stage and not save_stage called }
+  claim before Job.commit(_, next) { is_ready(old @catalog.plan, old @stage, next) }
+
+  @convert_stretches(first, end)
+  prove every number in first..end { @has_written_pages_of(number) } by {
+    prove stretch_numbers(first, end)[number - first] == number
+  }
+
+  proof plan.stretches_cover_their_pages(@catalog.plan, first, end)
+  @commit(:frontier(end))
+}
+
+fn Job.convert_stretches(self, first: Size, end: Size) {
+  proved require @stage == :frontier(first) and @catalog.plan.is_one_step(first, end)
+
+  claim if succeeds {
+    every number in stretch_numbers(first, end) { @has_written_pages_of(number) }
+  }
 
   _ = cores.map(stretch_numbers(first, end), number => @convert_stretch(first, end, number))
-  @commit(:frontier(end))
 }
 
 fn Job.convert_stretch(self, first: Size, end: Size, number: Size) {
   require first <= number < end
   proved require @stage == :frontier(first) and @catalog.plan.is_one_step(first, end)
+
+  claim if succeeds { @has_written_pages_of(number) }
 
   sealed = make_pages(@file, @catalog, number)
   @write_pages(:working, @catalog.plan.boundaries[number].page, sealed)
@@ -309,14 +377,32 @@ fn Job.step_back(edit self, first: Size, end: Size) {
   proved require @stage == :frontier(end) and @catalog.plan.is_one_step(first, end)
 
   claim before Job.write(job, _, _) { job.stage == old @stage and not save_stage called }
+  claim before Job.commit(_, next) { is_ready(old @catalog.plan, old @stage, next) }
+
+  @restore_stretches(first, end)
+  prove every number in first..end { stretch_numbers(first, end)[number - first] == number }
+  @commit(:frontier(first))
+}
+
+fn Job.restore_stretches(self, first: Size, end: Size) {
+  proved require @stage == :frontier(end) and @catalog.plan.is_one_step(first, end)
+
+  claim if succeeds {
+    every number in stretch_numbers(first, end) {
+      has_written(@catalog.plan.boundaries[number].offset, @catalog.plan.flat_size_of(number))
+    }
+  }
 
   _ = cores.map(stretch_numbers(first, end), number => @restore_stretch(first, end, number))
-  @commit(:frontier(first))
 }
 
 fn Job.restore_stretch(self, first: Size, end: Size, number: Size) {
   require first <= number < end
   proved require @stage == :frontier(end) and @catalog.plan.is_one_step(first, end)
+
+  claim if succeeds {
+    has_written(@catalog.plan.boundaries[number].offset, @catalog.plan.flat_size_of(number))
+  }
 
   records = store.read_stretch(@file, @catalog, :working, number)
   @write(@catalog.plan.boundaries[number].offset, records)
@@ -342,6 +428,18 @@ fn make_pages(file: io.File, measured: Catalog, number: Size) -> List<u8> {
   pages.seal(boundary.page, packed.body)
 }
 
+// Takes a job whose frontier has reached one end of the file to the stage that's beyond it.
+fn Job.end_at(edit self, stage: Stage) {
+  proved require stage is :flat | :paged
+  proved require @stage == :frontier(if stage == :flat { 0 } else { @catalog.plan.stretch_count() })
+
+  claim before Job.commit(_, next) { is_ready(old @catalog.plan, old @stage, next) }
+
+  if stage == :paged { @move_pages(:working, :settled) }
+  @commit(stage)
+  finish(@file, @path, @catalog.label, @stage)
+}
+
 // Copies each page that has a different slot in the other arrangement. A damaged page is copied as
 // it is, and is noticed when it's read.
 fn Job.move_pages(self, from: Arrangement, to: Arrangement) {
@@ -349,9 +447,23 @@ fn Job.move_pages(self, from: Arrangement, to: Arrangement) {
   proved require @stage
     == if from == :settled { Stage.paged } else { :frontier(@catalog.plan.stretch_count()) }
 
+  claim if succeeds {
+    every page in 0..@catalog.plan.geometry.page_count {
+      if @catalog.plan.geometry.moves(page) { has_written_page(to, page) }
+    }
+  }
+
+  claim before Job.write_pages(_, arrangement, page, sealed) {
+    arrangement == to
+      and last store.read_slots(_, @catalog.plan.geometry, from, page, _) returned sealed
+  }
+
   shape = @catalog.plan.geometry
   @write_pages(to, 0, store.read_slots(@file, shape, from, 0, 1))
   for first in shape.staying() + 1..shape.parked + 1 by pages_at_once {
+    invariant has_written_page(to, 0)
+    invariant every page in shape.staying() + 1..first { has_written_page(to, page) }
+
     end = min(first + pages_at_once, shape.parked + 1)
     @write_pages(to, first, store.read_slots(@file, shape, from, first, end))
   }
@@ -366,15 +478,34 @@ fn Job.write_pages(self, arrangement: Arrangement, first: Size, sealed: [u8]) {
 
   claim before Job.write(job, _, _) { job.stage == @stage }
 
+  // Each page is written to its own slot.
+  claim if succeeds {
+    every index in 0..sealed.size / pages.size {
+      has_filled(
+        @catalog.plan.geometry.slot(arrangement, first + index),
+        pages.page_at(sealed, index),
+      )
+    }
+  }
+
   shape = @catalog.plan.geometry
   end = first + sealed.size / pages.size
   var page = first
   while page < end {
+    invariant first <= page <= end
+    invariant every index in 0..page - first {
+      has_filled(shape.slot(arrangement, first + index), pages.page_at(sealed, index))
+    }
+
     run_end = min(shape.run_end(page), end)
     run = sealed[(page - first) * pages.size..(run_end - first) * pages.size]
     @write(shape.slot(arrangement, page) * pages.size, run)
     page = run_end
   }
+}
+
+spec fn has_filled(slot: Int, page: [u8]) -> Bool {
+  any Job.write(_, at, run) returned _ { appears_at(run, page, slot * pages.size - at) }
 }
 
 // Every write to the file goes through here.

@@ -24,6 +24,16 @@ claim never uses files except [
   job.finish,
 ]
 
+// A new stage is saved only where it's proved that all it needs has been written.
+claim never uses job.save_stage except [job.open, job.start, job.resume, job.Job.commit]
+
+claim never uses job.Job.commit except [
+  job.start,
+  job.Job.step_forward,
+  job.Job.step_back,
+  job.Job.end_at,
+]
+
 // The file is cut only to the size of the stage that was saved last.
 claim before job.finish(_, _, finished, stage) {
   last job.save_stage(_, _, label, saved) returned _ and saved == stage and label == finished

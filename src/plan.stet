@@ -104,6 +104,8 @@ pub fn Plan.new(
 pub fn stretch_numbers(first: Size, end: Size) -> List<Size> {
   require first <= end
 
+  claim result.size == end - first and every offset, number in result { number == first + offset }
+
   List.filled_by(end - first, offset => Size(first + offset))
 }
 
@@ -176,6 +178,22 @@ pub spec fn Plan.is_spare(self, stage: Stage, start: Int, end: Int) -> Bool {
   }
 }
 
+// The number of pages that the file has at this stage.
+pub spec fn Plan.pages_at(self, stage: Stage) -> Int {
+  match stage {
+    :flat => 0
+    :frontier(done) => @boundaries[min(done, @stretch_count())].page
+    :paged => @geometry.page_count
+  }
+}
+
+// Whether the next stage needs this page in a slot where this stage doesn't have it.
+pub spec fn Plan.is_new_page(self, stage: Stage, next: Stage, page: Size) -> Bool {
+  page < @pages_at(next)
+    and (page >= @pages_at(stage)
+      or @geometry.slot(stage.arrangement(), page) != @geometry.slot(next.arrangement(), page))
+}
+
 pub spec fn Plan.is_slot_spare(self, stage: Stage, slot: Int) -> Bool {
   @is_spare(stage, slot * pages.size, (slot + 1) * pages.size)
 }
@@ -214,4 +232,16 @@ pub proof fn records_spare_unread_pages(plan: Plan, first: Size, end: Size) {
   require plan.is_one_step(first, end)
 
   claim plan.is_spare(:frontier(end), plan.boundaries[first].offset, plan.boundaries[end].offset)
+}
+
+pub proof fn stretches_cover_their_pages(plan: Plan, first: Size, end: Size) {
+  require first <= end <= plan.stretch_count()
+
+  claim every page in plan.boundaries[first].page..plan.boundaries[end].page {
+    any number in first..end {
+      plan.boundaries[number].page <= page < plan.boundaries[number + 1].page
+    }
+  }
+
+  if first < end { stretches_cover_their_pages(plan, first, end - 1) }
 }
