@@ -5,7 +5,7 @@ part proofs/image
 import ./catalog { Catalog, Location }
 import ./geometry { Arrangement, Geometry }
 import ./pages
-import ./plan { Stage }
+import ./plan { Plan, Stage }
 import ./stretch
 
 // Whether the image has every record of `original`, in the form and the place that this stage says.
@@ -14,16 +14,25 @@ pub spec fn has_records(image: [u8], catalog: Catalog, stage: Stage, original: [
     and original.size == catalog.plan.geometry.flat_size
     and image.size >= stage.needed_size(catalog.plan.geometry)
     and every number in 0..catalog.plan.stretch_count() {
-      if stage.has_converted(number) {
-        has_paged(image, catalog, stage.arrangement(), number, part_of(original, catalog, number))
-      } else {
-        appears_at(
-          image,
-          part_of(original, catalog, number),
-          catalog.plan.boundaries[number].offset,
-        )
-      }
+      has_stretch(image, catalog, stage, original, number)
     }
+}
+
+spec fn has_stretch(
+  image: [u8],
+  catalog: Catalog,
+  stage: Stage,
+  original: [u8],
+  number: Size,
+) -> Bool {
+  require number < catalog.plan.stretch_count(), original.size == catalog.plan.geometry.flat_size
+
+  records = part_of(original, catalog, number)
+  if stage.has_converted(number) {
+    has_paged(image, catalog, stage.arrangement(), number, records)
+  } else {
+    appears_at(image, records, catalog.plan.boundaries[number].offset)
+  }
 }
 
 // A stretch's part of the flat file.
@@ -95,4 +104,116 @@ spec fn slot_byte(
 ) -> u8 {
   if not (0 <= page < shape.page_count) { return 0 }
   image.get(shape.slot(arrangement, page) * pages.size + at) else 0
+}
+
+// No record is lost by any change to spare bytes, so none by a write that's torn or never lands, or
+// by cutting off what the stage doesn't need.
+pub proof fn spare_bytes_are_not_needed(
+  before: [u8],
+  after: [u8],
+  catalog: Catalog,
+  stage: Stage,
+  original: [u8],
+) {
+  spec size = stage.needed_size(catalog.plan.geometry)
+
+  require has_records(before, catalog, stage, original), after.size >= size
+  require every at in 0..size {
+    after[at] == before[at] or catalog.plan.is_spare(stage, at, at + 1)
+  }
+
+  claim has_records(after, catalog, stage, original)
+
+  prove every number in 0..catalog.plan.stretch_count() {
+    has_stretch(after, catalog, stage, original, number)
+  } by {
+    (low, high) = (catalog.plan.boundaries[number], catalog.plan.boundaries[number + 1])
+    prove has_stretch(before, catalog, stage, original, number)
+    if stage.has_converted(number) {
+      made_pages_are_kept(before, after, catalog.plan, stage, low.page, high.page)
+    } else {
+      prove every at in low.offset..high.offset { after[at] == before[at] }
+    }
+  }
+}
+
+// Nor is any page, such as the label or the catalog's.
+pub proof fn made_pages_are_kept(
+  before: [u8],
+  after: [u8],
+  plan: Plan,
+  stage: Stage,
+  first: Int,
+  end: Int,
+) {
+  spec size = stage.needed_size(plan.geometry)
+
+  require 0 <= first <= end <= plan.pages_at(stage), min(before.size, after.size) >= size
+  require every at in 0..size { after[at] == before[at] or plan.is_spare(stage, at, at + 1) }
+
+  claim slots(after, plan.geometry, stage.arrangement(), first, end)
+    == slots(before, plan.geometry, stage.arrangement(), first, end)
+
+  (shape, arrangement) = (plan.geometry, stage.arrangement())
+  prove every at in 0..(end - first) * pages.size {
+    slots(after, shape, arrangement, first, end)[at]
+      == slots(before, shape, arrangement, first, end)[at]
+  } by {
+    offset = shape.slot(arrangement, first + at / pages.size) * pages.size + at % pages.size
+    prove not plan.is_spare(stage, offset, offset + 1)
+    prove after[offset] == before[offset]
+  }
+}
+
+// Pages that are each in their own slot are read back as they were written.
+pub proof fn written_pages_read_back(
+  image: [u8],
+  shape: Geometry,
+  arrangement: Arrangement,
+  first: Size,
+  sealed: [u8],
+) {
+  spec count = sealed.size / pages.size
+
+  require sealed.size % pages.size == 0, first + count <= shape.page_count
+  require every index in 0..count {
+    appears_at(
+      image,
+      pages.page_at(sealed, index),
+      shape.slot(arrangement, first + index) * pages.size,
+    )
+  }
+
+  claim slots(image, shape, arrangement, first, first + count) == sealed
+
+  prove every at in 0..sealed.size {
+    slots(image, shape, arrangement, first, first + count)[at] == sealed[at]
+  } by {
+    index = at / pages.size
+    prove appears_at(
+      image,
+      pages.page_at(sealed, index),
+      shape.slot(arrangement, first + index) * pages.size,
+    )
+    prove pages.page_at(sealed, index)[at % pages.size] == sealed[at]
+  }
+}
+
+// A flat file that has been cut to its size has the records just if it's the original.
+pub proof fn flat_image_is_the_original(image: [u8], catalog: Catalog, original: [u8]) {
+  require image.size == catalog.plan.geometry.flat_size
+
+  claim has_records(image, catalog, :flat, original) == (image == original)
+
+  if has_records(image, catalog, :flat, original) {
+    prove every at in 0..image.size { image[at] == original[at] } by {
+      prove catalog.plan.stretch_count() * catalog.plan.stretch_size >= image.size
+      number = at / catalog.plan.stretch_size
+      prove number < catalog.plan.stretch_count()
+      start = catalog.plan.boundaries[number].offset
+      prove start <= at < catalog.plan.boundaries[number + 1].offset
+      prove has_stretch(image, catalog, :flat, original, number)
+      prove image[at] == part_of(original, catalog, number)[at - start]
+    }
+  }
 }

@@ -3,6 +3,7 @@
 // Each step writes only to bytes that the saved stage doesn't need, syncs them, and then saves the
 // next stage in the job file. So wherever a job is cut off, the saved stage is still whole.
 import cores
+import crc
 import io
 import ./catalog { Catalog, Label }
 import ./geometry { Arrangement }
@@ -368,6 +369,9 @@ fn Job.convert_stretch(self, first: Size, end: Size, number: Size) {
   proved require @stage == :frontier(first) and @catalog.plan.is_one_step(first, end)
 
   claim if succeeds { @has_written_pages_of(number) }
+  claim before Job.write_pages(_, _, page, written) {
+    page == @catalog.plan.boundaries[number].page and make_pages(number: number) returned written
+  }
 
   sealed = make_pages(@file, @catalog, number)
   @write_pages(:working, @catalog.plan.boundaries[number].page, sealed)
@@ -404,6 +408,10 @@ fn Job.restore_stretch(self, first: Size, end: Size, number: Size) {
     has_written(@catalog.plan.boundaries[number].offset, @catalog.plan.flat_size_of(number))
   }
 
+  claim before Job.write(job, _, written) {
+    job.stage == @stage and store.read_stretch(_, _, :working, number) returned written
+  }
+
   records = store.read_stretch(@file, @catalog, :working, number)
   @write(@catalog.plan.boundaries[number].offset, records)
 }
@@ -413,6 +421,16 @@ fn make_pages(file: io.File, measured: Catalog, number: Size) -> List<u8> {
   require number < measured.plan.stretch_count()
 
   claim if succeeds { result.size == measured.plan.pages_of(number) * pages.size }
+
+  // They're made from the records that the file has, and those have the checksum that was measured.
+  claim never uses files except [files.read]
+  claim every held: List<u8> {
+    if succeeds and io.holds(file.name, held) and held.size >= measured.plan.geometry.flat_size {
+      flat = image.part_of(held, measured, number)
+      image.are_pages_for(result, measured, number, flat)
+        and crc.crc32c_of(0, flat) == measured.stretches[number].checksum
+    }
+  }
 
   boundary = measured.plan.boundaries[number]
   records = survey.read_flat(file, boundary.offset, measured.plan.flat_size_of(number))
@@ -425,7 +443,14 @@ fn make_pages(file: io.File, measured: Catalog, number: Size) -> List<u8> {
   }
 
   if restored != records { panic("a stretch unpacks to the records that were packed") }
-  pages.seal(boundary.page, packed.body)
+  sealed = pages.seal(boundary.page, packed.body)
+  proof stretch.later_bytes_are_ignored(
+    measured.layout,
+    packed.body,
+    pages.contents_of(sealed),
+    records,
+  )
+  sealed
 }
 
 // Takes a job whose frontier has reached one end of the file to the stage that's beyond it.

@@ -72,3 +72,14 @@ proof fn cells_are_in_order(layout: Layout, records: [u8], low: Int, high: Int) 
 
   claim cell_start(layout, records, high) - cell_start(layout, records, low) >= high - low
 }
+
+pub proof fn later_bytes_are_ignored(layout: Layout, body: [u8], longer: [u8], records: [u8]) {
+  require is_body(layout, body, records), longer.starts_with(body)
+
+  claim is_body(layout, longer, records)
+
+  unfold is_body(layout, body, records)
+  unfold is_body(layout, longer, records)
+  cells_are_kept(layout, body, longer, records, record_count(layout, records))
+  entries_are_kept(layout, body, longer, records, entry_count(layout, records))
+}
