@@ -27,3 +27,19 @@ test "a read is made again if a job went there and back around it" {
 
   expect tries == 2 and seen == samples.mixed()[0].bytes
 }
+
+test "a read is made again if a job left its stage and came back to it" {
+  io.save("people", samples.mixed().join(""))
+  allowance = Allowance { size: ByteSize { bytes: 1 << 20 }, is_extra: true }
+  _ = job.convert("people", layout.parse(samples.layout_text), 1 << 14, allowance, 1)
+  var tries = 0
+  at_one_stage(io.open("people"), "people", (_, _) => {
+    tries += 1
+    if tries == 1 {
+      _ = job.convert("people", none, 1 << 14, none, 3)
+      _ = job.restore("people", none, 1)
+    }
+  })
+
+  expect tries == 2
+}

@@ -287,6 +287,10 @@ test "after a kill, a power cut or a disk failure, a job can go on or go back" w
     expect run_command(go_back) == flat
     power_loss()
     expect is_original(samples.mixed())
+
+    // A kill in a job's first save can leave a hidden file, which only the next job removes.
+    may_have_no_job = is_forward and goes_back and not has_job_file
+    expect space_taken() - contents().size <= if may_have_no_job { pages.size } else { 0 }
   })
 }
 
@@ -516,5 +520,120 @@ test "a job that's started through a link is the file's own job" with scenarios 
     expect run_command("{start.replace("people", "link")} --stop-at 2").exit_code == 0
     expect edges_read_back()
     expect run_command(go_back) == flat and is_original(samples.mixed())
+  })
+}
+
+test "a job is within its peak before each of its file operations" with scenarios {
+  operation = each(1..=200)
+  before_job(each(true, false), command => {
+    (result, taken) =
+      sim.pause_at_file_operation(operation, 1m, () => run_command(command), _ => space_taken())
+    expect result.exit_code == 0 and space_taken() == contents().size
+    if taken is some(bytes) { expect bytes <= 90_112 and operation < 200 }
+  })
+}
+
+fn slot_of(file: [u8], slot: Int) -> [u8] { file[slot * pages.size..][..pages.size] }
+
+fn replace_slot(slot: Int, page: [u8]) {
+  var file = contents()
+  file[slot * pages.size..][..pages.size].copy_from(page)
+  write_file("people", file)
+}
+
+test "sound pages that have changed places are reported" with scenarios {
+  with_records(samples.mixed(), () => {
+    expect run_command(start) == paged
+
+    // Each is a whole stretch of 12 records, so only its number gives it away.
+    before = contents()
+    replace_slot(1, slot_of(before, 2))
+    replace_slot(2, slot_of(before, 1))
+    expect run_command("get people 13") == refusal(4, "page 6 is damaged")
+    expect run_command("verify people").stdout == """
+      stretch 2, records 13 to 24: page 6 is damaged
+      stretch 3, records 25 to 36: page 7 is damaged
+
+      """
+    expect run_command(go_back) == refusal(4, "page 6 is damaged")
+  })
+}
+
+// Converts the sample, and gives it one page of a file that differs only in record 13.
+fn convert_with_foreign_page(slot: Int) {
+  write_file("people", samples.mixed().join("").replace("Name 13", "Nome 13"))
+  expect run_command(start) == paged
+  other = contents()
+  write_file("people", samples.mixed().join(""))
+  expect run_command(start) == paged
+  replace_slot(slot, slot_of(other, slot))
+}
+
+test "another file's records aren't restored, even from a page with the right number"
+    with scenarios {
+  with_records([], () => {
+    convert_with_foreign_page(1)
+    expect run_command("verify people").stdout == "stretch 2, records 13 to 24: it has changed\n"
+    expect run_command(go_back)
+      == refusal(4, "stretch 2 doesn't have the records that were measured")
+  })
+}
+
+test "another file's catalog is refused" with scenarios {
+  with_records([], () => {
+    convert_with_foreign_page(8)
+    expect_every_command_to_refuse("the catalog doesn't match the label")
+  })
+}
+
+test "a job file that's empty or too long is refused" with scenarios {
+  with_records(samples.mixed(), () => {
+    expect run_command("{start} --stop-at 2").exit_code == 0
+    saved = read_file_bytes("people.job") else panic("the job is unfinished")
+    write_file("people.job", (saved + [0]).first_items(each(0, pages.size + 1)))
+    expect_every_command_to_refuse("the .job file is damaged, or isn't one of repage's")
+  })
+}
+
+// The file has no label yet, or none any more, and the next run would cut it to the old flat size.
+test "a file that takes a killed job's place isn't cut" with scenarios {
+  set_time_limit(120s)
+  before_job(each(true, false), command => {
+    _ = sim.pause_at_file_operation(
+      each(1..=200),
+      1m,
+      () => run_command(command),
+      caller => sim.kill(caller),
+    )
+    if not run_command("status people").stdout.contains("with no stretch") { return }
+    write_file("people", "A new first record" + samples.mixed().join(""))
+    expect_every_command_to_refuse("the file doesn't match the .job file beside it")
+  })
+}
+
+test "plan and verify don't run beside a job" with scenarios {
+  before_job(each(true, false), command => {
+    reader = each("plan people --layout layout", "verify people")
+    (result, beside) =
+      sim.pause_at_file_operation(50, 1m, () => run_command(command), _ => run_command(reader))
+    expect result.exit_code == 0 and beside == refusal(5, "another command is busy with the file")
+  })
+}
+
+test "neither command moves the frontier the other's way" with scenarios {
+  with_records(samples.mixed(), () => {
+    stopped = run_command("{start} --stop-at 3")
+    before = contents()
+    expect run_command(each("{start} --stop-at 1", "{go_back} --stop-at 4")) == stopped
+    expect stopped.exit_code == 0 and contents() == before
+  })
+}
+
+test "get and plan refuse a layout that isn't the job's" with scenarios {
+  with_records(samples.mixed(), () => {
+    expect run_command("{start} --stop-at {each(2, 5)}").exit_code == 0
+    write_file("layout", "everything 1024 text")
+    expect run_command("{each("get people 1", "plan people")} --layout layout")
+      == refusal(2, "the job began with a different layout")
   })
 }
