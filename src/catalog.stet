@@ -58,6 +58,13 @@ pub fn Catalog.load(label: Label, take encoded: List<u8>) -> Catalog? {
   if loaded.label == label { loaded } else { none }
 }
 
+// So a later run has the same layout and plan as the one that measured the file.
+pub proof fn catalog_reads_back(encoded: List<u8>, flat_size: Size, tail_checksum: u32) {
+  claim if decode(encoded, flat_size, tail_checksum) is some(made) {
+    Catalog.load(made.label, made.encoded) is some(loaded) and identical(loaded, made)
+  }
+}
+
 fn decode(take encoded: List<u8>, flat_size: Size, tail_checksum: u32) -> Catalog? {
   contents = try bytes.try_decode<Contents>(encoded)
   record_layout = layout.parse(contents.layout) catch _ { return none }

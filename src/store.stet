@@ -36,8 +36,25 @@ fn unseal_single<T: Bytes<Anywhere> + Owned>(page: [u8]) -> T? {
   bytes.try_decode_at<T>(contents, edit at)
 }
 
+pub proof fn label_reads_back(label: Label) {
+  claim unseal_single<Label>(seal_single(label)) == label
+
+  pages.unsealing_undoes_sealing(0, bytes.encode(label))
+}
+
+pub proof fn job_file_reads_back(progress: Progress) {
+  claim unseal_single<Progress>(seal_single(progress)) == progress
+
+  pages.unsealing_undoes_sealing(0, bytes.encode(progress))
+}
+
 // Returns none if the file has no unfinished job.
 pub fn read_progress(path: Path) -> Progress? {
+  // A job file that can't be read is never taken for one that isn't there.
+  claim if succeeds and result is none {
+    any io.read failed e { e.reason == :missing }
+  }
+
   page = io.read(job_path(path), max_bytes: pages.size) catch e {
     match e.reason {
       :missing => return none
@@ -52,6 +69,14 @@ pub fn read_progress(path: Path) -> Progress? {
 pub fn inspect(file: io.File, progress: Progress?) -> State {
   claim if succeeds and result is :cataloged(found, at) and at != :paged {
     progress is some(saved) and saved.label == found and saved.stage == at
+  }
+
+  // A file whose job has made pages is never taken for a flat or a finished one.
+  claim if succeeds and progress is some(saved) {
+    match result {
+      :flat(size) => saved.stage == :flat and size == saved.label.geometry.flat_size
+      :cataloged(found, at) => found == saved.label and at == saved.stage
+    }
   }
 
   kind = file.stat().kind
