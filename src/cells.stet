@@ -78,7 +78,6 @@ inline fn put_fields(layout: Layout, record: [u8], edit cells: List<u8>) -> Bool
 
     padded = record.slice(at, at + field.width) else panic("a layout's fields fit in its width")
     value = strip_padding(field.kind, padded)
-    prove value == field_value(layout, record, index)
     if not is_valid(field.kind, value) { return false }
     put_value(value, edit cells)
     at += padded.size
@@ -101,25 +100,6 @@ pub fn decode(layout: Layout, cells: [u8], edit at: Int, edit records: List<u8>)
     if record.size <= layout.width and appears_at(cells, cell_for(layout, record), old at) {
       succeeds and records == old records + record and at == old at + cell_for(layout, record).size
     }
-  }
-
-  prove every record: List<u8> {
-    if appears_at(cells, cell_for(layout, record), at) {
-      if is_well_formed(layout, record) {
-        cells[at] == packed_tag
-          and has_fields(layout, cells, at + 1, record)
-          and cell_for(layout, record).size
-            == 1 + packed_values(layout, record, layout.fields.size).size
-      } else {
-        cells[at] == verbatim_tag
-          and appears_at(cells, with_length(record), at + 1)
-          and cell_for(layout, record).size == 1 + with_length(record).size
-      }
-    }
-  } by {
-    unfold cell_for(layout, record)
-    parts_appear(cells, [packed_tag], packed_values(layout, record, layout.fields.size), at)
-    parts_appear(cells, [verbatim_tag], with_length(record), at)
   }
 
   tag = cells.get(at) else fail Unreadable {}

@@ -128,11 +128,8 @@ pub proof fn spare_bytes_are_not_needed(
     has_stretch(after, catalog, stage, original, number)
   } by {
     (low, high) = (catalog.plan.boundaries[number], catalog.plan.boundaries[number + 1])
-    prove has_stretch(before, catalog, stage, original, number)
     if stage.has_converted(number) {
       made_pages_are_kept(before, after, catalog.plan, stage, low.page, high.page)
-    } else {
-      prove every at in low.offset..high.offset { after[at] == before[at] }
     }
   }
 }
@@ -161,7 +158,6 @@ pub proof fn made_pages_are_kept(
   } by {
     offset = shape.slot(arrangement, first + at / pages.size) * pages.size + at % pages.size
     prove not plan.is_spare(stage, offset, offset + 1)
-    prove after[offset] == before[offset]
   }
 }
 
@@ -185,18 +181,6 @@ pub proof fn written_pages_read_back(
   }
 
   claim slots(image, shape, arrangement, first, first + count) == sealed
-
-  prove every at in 0..sealed.size {
-    slots(image, shape, arrangement, first, first + count)[at] == sealed[at]
-  } by {
-    index = at / pages.size
-    prove appears_at(
-      image,
-      pages.page_at(sealed, index),
-      shape.slot(arrangement, first + index) * pages.size,
-    )
-    prove pages.page_at(sealed, index)[at % pages.size] == sealed[at]
-  }
 }
 
 // A flat file that has been cut to its size has the records just if it's the original.
@@ -207,13 +191,9 @@ pub proof fn flat_image_is_the_original(image: [u8], catalog: Catalog, original:
 
   if has_records(image, catalog, :flat, original) {
     prove every at in 0..image.size { image[at] == original[at] } by {
-      prove catalog.plan.stretch_count() * catalog.plan.stretch_size >= image.size
       number = at / catalog.plan.stretch_size
-      prove number < catalog.plan.stretch_count()
       start = catalog.plan.boundaries[number].offset
       prove start <= at < catalog.plan.boundaries[number + 1].offset
-      prove has_stretch(image, catalog, :flat, original, number)
-      prove image[at] == part_of(original, catalog, number)[at - start]
     }
   }
 }

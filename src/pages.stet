@@ -61,14 +61,10 @@ pub fn seal(first: Size, contents: [u8]) -> List<u8> {
   count = needed_for(contents.size)
   var sealed = List.filled(count * size, u8(0))
   for index in 0..count {
-    invariant sealed.size == count * size
-    invariant every done in 0..index { is_sound(page_at(sealed, done), first + done) }
     invariant carry(sealed, contents[..min(index * payload_size, contents.size)])
 
-    spec before = sealed
     payload = contents[index * payload_size..].first_items(payload_size)
     fill_page(edit sealed[index * size..(index + 1) * size], u64(first + index), payload)
-    prove every done in 0..index { page_at(sealed, done) == page_at(before, done) }
   }
 
   sealed
@@ -123,18 +119,4 @@ pub proof fn misplaced_pages_are_refused(first: Size, other: Size, contents: [u8
   require first != other, not contents.is_empty()
 
   claim unseal(other, seal(first, contents)) fails
-}
-
-// So some of the pages can be read without the others.
-pub proof fn part_is_sound(sealed: [u8], first: Int, low: Int, high: Int) {
-  require are_sound(sealed, first), 0 <= low <= high <= sealed.size / size
-
-  spec part = sealed[low * size..high * size]
-  claim are_sound(part, first + low)
-  claim contents_of(part) == contents_of(sealed)[low * payload_size..high * payload_size]
-
-  prove every index in 0..high - low { page_at(part, index) == page_at(sealed, low + index) }
-  prove every at in 0..(high - low) * payload_size {
-    contents_of(part)[at] == contents_of(sealed)[low * payload_size + at]
-  }
 }

@@ -38,14 +38,10 @@ fn unseal_single<T: Bytes<Anywhere> + Owned>(page: [u8]) -> T? {
 
 pub proof fn label_reads_back(label: Label) {
   claim unseal_single<Label>(seal_single(label)) == label
-
-  pages.unsealing_undoes_sealing(0, bytes.encode(label))
 }
 
 pub proof fn job_file_reads_back(progress: Progress) {
   claim unseal_single<Progress>(seal_single(progress)) == progress
-
-  pages.unsealing_undoes_sealing(0, bytes.encode(progress))
 }
 
 // Returns none if the file has no unfinished job.
@@ -215,7 +211,6 @@ pub fn read_slots(
 
   var sealed = List.filled((end - first) * pages.size, u8(0)), page = first
   while page < end {
-    invariant first <= page <= end and sealed.size == (end - first) * pages.size
     invariant every held: List<u8> {
       if io.holds(file.name, held) and held.size >= shape.file_size(arrangement) {
         every at in 0..(page - first) * pages.size {

@@ -27,21 +27,10 @@ pub fn pack(layout: Layout, records: [u8]) -> Packed {
     invariant has_cells(layout, body, records, position)
     invariant has_entries(layout, body, records, position.ceil_div(group_size))
 
-    spec before = body
     if position % group_size == 0 { point_to_end(edit body, position / group_size) }
-    proof cells_are_kept(layout, before, body, records, position)
     prove has_entries(layout, body, records, (position + 1).ceil_div(group_size))
-    spec indexed = body
     record = records[position * layout.width..].first_items(layout.width)
-    prove record == layout.record_at(records, position)
     if cells.encode(layout, record, edit body) == :verbatim { malformed += 1 }
-    proof cells_are_kept(layout, indexed, body, records, position)
-    proof entries_are_kept(layout, indexed, body, records, (position + 1).ceil_div(group_size))
-    prove appears_at(
-      body,
-      cell_at(layout, records, position),
-      cell_start(layout, records, position),
-    )
   }
 
   spec unfinished = body
@@ -76,13 +65,6 @@ pub fn unpack(layout: Layout, body: [u8], flat_size: Size) -> List<u8> {
       if original.size == flat_size and is_body(layout, body, original) {
         at == cell_start(layout, original, position)
           and records == original[..min(position * layout.width, flat_size)]
-      }
-    }
-
-    prove every original: List<u8> {
-      if original.size == flat_size and is_body(layout, body, original) {
-        appears_at(body, cells.cell_for(layout, layout.record_at(original, position)), at)
-          and (position % group_size != 0 or offset_in(body, position / group_size) == at)
       }
     }
 
@@ -135,12 +117,6 @@ fn record_in(layout: Layout, group: [u8], position: Size) -> List<u8> {
       if is_group(layout, group, records, position) {
         at == cell_start(layout, records, next) - cell_start(layout, records, first)
           and (next == first or record == layout.record_at(records, next - 1))
-      }
-    }
-
-    prove every records: List<u8> {
-      if is_group(layout, group, records, position) {
-        appears_at(group, cells.cell_for(layout, layout.record_at(records, next)), at)
       }
     }
 

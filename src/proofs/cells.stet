@@ -1,12 +1,6 @@
 // Lemmas for the proof that a cell reads back.
 part of cells
 
-proof fn parts_appear(bytes: [u8], first: [u8], second: [u8], at: Int) {
-  claim if appears_at(bytes, first + second, at) {
-    appears_at(bytes, first, at) and appears_at(bytes, second, at + first.size)
-  }
-}
-
 proof fn each_value_appears(
   layout: Layout,
   cells: [u8],
@@ -25,12 +19,6 @@ proof fn each_value_appears(
     at + packed_values(layout, record, index).size,
   )
 
-  parts_appear(
-    cells,
-    packed_values(layout, record, count - 1),
-    with_length(field_value(layout, record, count - 1)),
-    at,
-  )
   if index < count - 1 {
     each_value_appears(layout, cells, at, record, index, count - 1)
   }

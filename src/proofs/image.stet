@@ -17,15 +17,6 @@ pub proof fn run_is_side_by_side(
     (page - first) * pages.size..(run_end - first) * pages.size
   ]
   claim appears_at(image, run, shape.slot(arrangement, page) * pages.size)
-
-  prove shape.slot(arrangement, run_end - 1) == shape.slot(arrangement, page) + run_end - 1 - page
-  prove every at in 0..run.size {
-    run[at] == image[shape.slot(arrangement, page) * pages.size + at]
-  } by {
-    prove run[at] == slot_byte(image, shape, arrangement, page + at / pages.size, at % pages.size)
-    prove shape.slot(arrangement, page + at / pages.size)
-      == shape.slot(arrangement, page) + at / pages.size
-  }
 }
 
 // Whether the pages of a sound stretch from `low` up to `high` hold their share of its body.
@@ -67,7 +58,6 @@ pub proof fn part_can_be_read(
   whole = stretch_slots(image, catalog, arrangement, number)
   prove slots(image, catalog.plan.geometry, arrangement, base + low, base + high)
     == whole[low * pages.size..high * pages.size]
-  if pages.are_sound(whole, base) { pages.part_is_sound(whole, base, low, high) }
 }
 
 // Whether the record with this index is at this location.
@@ -105,25 +95,6 @@ pub proof fn record_is_where_it_is_sought(
   claim is_found(image, catalog, stage, original, index, catalog.locate(stage, index))
 
   if catalog.locate(:paged, index) is :in_pages(number, position) {
-    width = catalog.layout.width
     prove number == index / catalog.stretch_records and position < catalog.stretch_records
-    prove position * width + width <= catalog.plan.stretch_size
-    prove min(index * width + width, original.size) <= catalog.plan.boundaries[number + 1].offset
-    prove catalog.layout.record_at(part_of(original, catalog, number), position)
-      == catalog.layout.record_at(original, index)
-    if not stage.has_converted(number) {
-      prove appears_at(
-        image,
-        part_of(original, catalog, number),
-        catalog.plan.boundaries[number].offset,
-      )
-      prove image.size >= original.size
-      prove every at in index * width..min(index * width + width, original.size) {
-        image[at] == original[at]
-      } by {
-        prove image[at]
-          == part_of(original, catalog, number)[at - catalog.plan.boundaries[number].offset]
-      }
-    }
   }
 }

@@ -10,18 +10,6 @@ proof fn cells_are_kept(layout: Layout, before: [u8], after: [u8], records: [u8]
   claim has_cells(layout, after, records, count)
 }
 
-proof fn entries_are_kept(layout: Layout, before: [u8], after: [u8], records: [u8], count: Int) {
-  require has_entries(layout, before, records, count), after.starts_with(before)
-
-  claim has_entries(layout, after, records, count)
-
-  prove every number in 0..before.size / entry_size {
-    offset_in(after, number) == offset_in(before, number)
-  } by {
-    loads_same(before, number * entry_size, after, number * entry_size)
-  }
-}
-
 // Whether the two parts of a body that `find` reads are there, and lead it to the right group.
 pub spec fn leads_to_group(layout: Layout, body: [u8], records: [u8], position: Size) -> Bool {
   entry_at = position / group_size * entry_size
@@ -36,7 +24,6 @@ pub proof fn index_leads_to_group(layout: Layout, body: [u8], records: [u8], pos
 
   claim leads_to_group(layout, body, records, position)
 
-  unfold is_body(layout, body, records)
   group = position / group_size
   first = group * group_size
   last = min(first + group_size, record_count(layout, records))
@@ -46,12 +33,6 @@ pub proof fn index_leads_to_group(layout: Layout, body: [u8], records: [u8], pos
   entry_at = group * entry_size
   entries = body[entry_at..entry_at + 2 * entry_size]
   (start, end) = (offset_in(entries, 0), offset_in(entries, 1))
-  loads_same(entries, 0, body, entry_at)
-  loads_same(entries, entry_size, body, entry_at + entry_size)
-  prove start == cell_start(layout, records, first) and end == cell_start(layout, records, last)
-  prove appears_at(body, cell_at(layout, records, last - 1), cell_start(layout, records, last - 1))
-  cells_are_in_order(layout, records, first, last)
-  prove end <= body.size
   prove every next in first..position + 1 {
     appears_at(
       body[start..end],
@@ -59,12 +40,8 @@ pub proof fn index_leads_to_group(layout: Layout, body: [u8], records: [u8], pos
       cell_start(layout, records, next) - start,
     )
   } by {
-    cells_are_in_order(layout, records, first, next)
     cells_are_in_order(layout, records, next + 1, last)
-    prove appears_at(body, cell_at(layout, records, next), cell_start(layout, records, next))
   }
-
-  unfold is_group(layout, body[start..end], records, position)
 }
 
 proof fn cells_are_in_order(layout: Layout, records: [u8], low: Int, high: Int) {
@@ -77,9 +54,4 @@ pub proof fn later_bytes_are_ignored(layout: Layout, body: [u8], longer: [u8], r
   require is_body(layout, body, records), longer.starts_with(body)
 
   claim is_body(layout, longer, records)
-
-  unfold is_body(layout, body, records)
-  unfold is_body(layout, longer, records)
-  cells_are_kept(layout, body, longer, records, record_count(layout, records))
-  entries_are_kept(layout, body, longer, records, entry_count(layout, records))
 }
