@@ -9,6 +9,9 @@
   page twice, for the moment when it's replaced. The finished page file stands alone.
 - **Does a short or long line shift the records after it?** Here it does. A record is found by its
   position alone, so those records are malformed. They're kept verbatim, and nothing is lost.
+- **Must `get` notice a page from another file?** Here it doesn't, if that page is sound and has the
+  right number, as after a repair from the wrong backup. `verify` and `reverse` do. For `get` to,
+  each page would have to name its file, which changes the format.
 
 ## Rules that must always hold
 1. Reversing gives me back my original file, byte for byte, malformed records included.
@@ -23,7 +26,12 @@
 - A stretch is a whole number of records, at least one, and takes at least one page. `--stretch`
   counts only while the file is flat.
 - Starting from a flat or a finished file needs `--allowance`. Resuming doesn't, but refuses one that
-  is too small. A `--layout` that differs from the job's is refused too.
+  is too small. A `--layout` that differs from the job's is refused too. A refusal to resume leaves
+  both files as they were.
+- A job that was cut off before its first frontier or after its last has its working space given
+  back by the next `convert` or `reverse`, even one that's then refused.
+- A kill while FILE.job is first saved can leave a hidden file of one page beside it. The next job
+  on that file removes it.
 - A job takes all its working space at the start, and gives it back if the disk hasn't enough.
 - `convert` never moves the frontier back, and `reverse` never moves it forward. With nothing to do,
   they succeed. A `--stop-at` at the far end finishes the job.

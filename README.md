@@ -65,7 +65,8 @@ just enough of them after the end of the file that no later page catches up with
 Each step writes only where nothing is needed, syncs, and then saves the new frontier, so there's no
 journal, and going back is the same steps in the other order. A lookup takes no lock: it goes from
 the catalog to a stretch, and from that stretch's index to a group of 32 records, and reads again if
-the frontier moved meanwhile. Start reading at src/plan.stet and src/job.stet.
+the frontier moved meanwhile. Start reading at src/plan.stet and src/job.stet. For the proofs,
+src/image.stet says what it means for the file to have your records.
 
 On four cores, a 2 GB file of 10 million records took 2.4 s to convert and 1.9 s to reverse, with
 400 KB of extra disk and under 30 MB of memory. A `get` took a millisecond. With a million
@@ -74,15 +75,34 @@ stretches, as in a terabyte, it takes 80 ms and 60 MB to load the catalog.
 ## How far to trust it
 
 **Proved**
-- No write lands on a flat record or a page that's needed where the job stands, in either direction,
-  and no two pages share a place.
-- The job's place is saved only after the file is synced. Each move of the frontier starts from the
-  place that was saved last, and the file is cut only once the end has been saved. That setting up
-  the parked pages and putting them away come at the right moment is only tested.
-- A job whose planned peak is above the allowance is refused before it writes, and no write goes
-  beyond the file's planned size. That the job file stays within its share is only tested.
-- For any frontier, each record's number leads to its place in a converted stretch or to flat bytes
-  that haven't been given up. Reading it from there is only tested.
+- **The round trip.** For any layout and any bytes, malformed or cut short, a record comes back from
+  its cell, a stretch from its packed form, and that from its pages, byte for byte. The label and
+  the job file read back from their pages too. That the layout survives being saved in the catalog
+  is only tested.
+- **Writes do no harm.** No write lands on a flat record or a page that's needed where the job
+  stands, in either direction, and no two pages share a place. Whatever becomes of the other bytes,
+  as in a torn write, the file still has every record.
+- **Nothing is left out.** Before the job saves a new place, it has written and synced all that this
+  needs: every stretch of a step, the label and the catalog at the start, and the parked pages at
+  either end. Each page goes to its own slot, and a stretch's pages are made from its own records.
+  Each move of the frontier starts from the place that was saved last, and the file is cut only
+  once the end has been saved.
+- **Space.** No write or cut takes the file beyond the planned peak, less two pages for the job file
+  and its replacement, and the job file is one page. A job whose peak is above the allowance that
+  you give is refused before it writes, whether it starts or resumes, and one that fits isn't
+  refused for that. A job that was cut off at its very start or end is tidied away first, whatever
+  the allowance. That replacing the job file takes only one more page is only tested.
+- **Lookups.** If the file has your records where its catalog and the frontier say, and stays as it
+  is during the read, each record's number gives exactly its bytes, unless the disk fails. `get`
+  prints just the records that were asked for, in order, each only after checking that the job
+  hasn't moved. That this check notices every move is only tested, and so are loading the catalog
+  and telling a flat file from a finished one.
+- **Damage.** Pages are accepted exactly when each is whole, and has its tag, its own number and the
+  right CRC-32C. So a sound page from another file, with the same number, gets past `get`, though
+  the stretch's CRC-32C stops it in `verify` and `reverse`.
+
+Each of these is about one step or one read. No one proof joins them over a whole job or across a
+crash, and none says that a job finishes.
 
 **Checked on every run**
 - Each stretch is unpacked and compared with its records before its pages are written.
@@ -90,10 +110,12 @@ stretches, as in a terabyte, it takes 80 ms and 60 MB to load the catalog.
   match the CRC-32C that was measured before it's converted or restored.
 
 **Only tested**
-- Reversing gives back the original, and `get` gives the right bytes, on generated files and moves.
+- A whole conversion and its reversal give back the original, and `get` gives the right bytes in
+  between, on generated files and moves.
 - Nothing is lost after a kill, a power cut or a disk failure at any file operation, in simulation,
   or after real kills on a 200 MB file.
-- Lookups are right while a job runs, two jobs exclude each other, and damage is reported.
+- Lookups are right while a job runs, and two jobs exclude each other.
+- The commands report damage, and leave alone a file that doesn't match its job file.
 
 All of this assumes a disk that honors a sync, and on which a write that's cut short harms no bytes
 outside that write. Checksums find damage, and can't repair it.

@@ -123,6 +123,7 @@ fn print_records(path: Path, numbers: Numbers, options: GetOptions) {
   }
 
   claim if succeeds { io.write_stdout.calls.size == numbers.size }
+  claim never uses Stdout except [io.write_stdout]
 
   var reader = Reader.open(path, read_layout(options.layout))
   for number in numbers { io.write_stdout(reader.record(number - 1)) }
