@@ -339,6 +339,15 @@ test "a disk with less room than the allowance says fails the job at its start" 
   })
 }
 
+test "a disk that's one byte short of the peak gets its space back" with scenarios {
+  before_job(each(true, false), command => {
+    before = contents()
+    main_host().edit_disk(disk => { disk.free_bytes = 90_111 - before.size })
+    expect run_command(command).exit_code == 1
+    expect space_taken() == before.size and contents() == before
+  })
+}
+
 test "a disk with just the planned room is enough" with scenarios {
   before_job(each(true, false), command => {
     room = 90_112 - contents().size
