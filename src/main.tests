@@ -348,6 +348,18 @@ test "a disk that's one byte short of the peak gets its space back" with scenari
   })
 }
 
+test "whatever room the disk has, a job either finishes or gives it all back" with scenarios {
+  set_time_limit(120s)
+  before_job(each(true, false), command => {
+    (before, room) = (contents(), each(0..=20) * pages.size / 2)
+    main_host().edit_disk(disk => { disk.free_bytes = room })
+    is_enough = before.size + room >= 90_112
+    expect run_command(command).exit_code == if is_enough { 0 } else { 1 }
+    expect space_taken() == contents().size
+    expect is_enough or contents() == before
+  })
+}
+
 test "a disk with just the planned room is enough" with scenarios {
   before_job(each(true, false), command => {
     room = 90_112 - contents().size
