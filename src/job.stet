@@ -333,10 +333,15 @@ fn Job.commit(edit self, stage: Stage) {
 fn Job.grow(self) {
   proved require @stage is :flat | :paged
 
+  claim before save_stage(_, _, label, saved) { label == @catalog.label and saved == @stage }
+
   shape = @catalog.plan.geometry
   zeros = List.filled(pages_at_once * pages.size, u8(0))
   end = shape.file_size(:working)
   for at in @stage.needed_size(shape)..end by zeros.size { @write(at, zeros.first_items(end - at)) }
+
+  // The job file's replacement needs room too. If there's none, the stage hasn't changed.
+  save_stage(@file, @path, @catalog.label, @stage)
 }
 
 fn Job.step_forward(edit self, first: Size, end: Size) {

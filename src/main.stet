@@ -2,10 +2,12 @@
 import cli
 import file_details
 import io
+import ./catalog { Label }
 import ./job
 import ./layout { Layout }
 import ./lookup { Reader }
 import ./pages
+import ./plan { Stage }
 import ./problem { Problem }
 import ./report
 import ./sizes { Allowance, ByteSize }
@@ -25,7 +27,13 @@ claim never uses files except [
 ]
 
 // A new stage is saved only where it's proved that all it needs has been written.
-claim never uses job.save_stage except [job.open, job.start, job.resume, job.Job.commit]
+claim never uses job.save_stage except [
+  job.open,
+  job.start,
+  job.resume,
+  job.Job.grow,
+  job.Job.commit,
+]
 
 claim never uses job.Job.commit except [
   job.start,
@@ -34,9 +42,20 @@ claim never uses job.Job.commit except [
   job.Job.end_at,
 ]
 
-// The file is cut only to the size of the stage that was saved last.
+// The file is cut only to the size of a stage that has been saved since any other was. A save that
+// failed counts among those others, as it may have happened.
 claim before job.finish(_, _, finished, stage) {
-  last job.save_stage(_, _, label, saved) returned _ and saved == stage and label == finished
+  has_saved(finished, stage)
+    and (after job.save_stage(_, _, label, saved) returned _ {
+      (label == finished and saved == stage) or has_saved(finished, stage)
+    })
+    and after job.save_stage(_, _, label, tried) failed _ {
+      (label == finished and tried == stage) or has_saved(finished, stage)
+    }
+}
+
+spec fn has_saved(label: Label, stage: Stage) -> Bool {
+  job.save_stage(_, _, label, stage) returned _
 }
 
 const default_stretch = ByteSize { bytes: 1 << 20 }
