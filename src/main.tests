@@ -304,13 +304,7 @@ test "no failure changes what the records are" with scenarios {
 test "a job that's resumed after a kill survives a power cut" with scenarios {
   set_time_limit(120s)
   before_job(each(true, false), command => {
-    (_, killed) = sim.pause_at_file_operation(
-      each(1..=200),
-      1m,
-      () => run_command(command),
-      caller => sim.kill(caller),
-    )
-    if killed is none { return }
+    if not kill_at(each(1..=200), command) { return }
     _ = sim.pause_at_file_operation(
       4 * each(5..=10),
       1m,
@@ -616,18 +610,37 @@ test "a job file that's empty or too long is refused" with scenarios {
   })
 }
 
+// Returns false if the command ended before this operation.
+fn kill_at(operation: Int, command: Str) -> Bool {
+  (_, killed) = sim.pause_at_file_operation(
+    operation,
+    1m,
+    () => run_command(command),
+    caller => sim.kill(caller),
+  )
+  killed is not none
+}
+
 // The file has no label yet, or none any more, and the next run would cut it to the old flat size.
 test "a file that takes a killed job's place isn't cut" with scenarios {
   set_time_limit(120s)
   before_job(each(true, false), command => {
-    _ = sim.pause_at_file_operation(
-      each(1..=200),
-      1m,
-      () => run_command(command),
-      caller => sim.kill(caller),
-    )
+    _ = kill_at(each(1..=200), command)
     if not run_command("status people").stdout.contains("with no stretch") { return }
     write_file("people", "A new first record" + samples.mixed().join(""))
+    expect_every_command_to_refuse("the file doesn't match the .job file beside it")
+  })
+}
+
+test "a record that's added after a job is killed at its start isn't cut off" with scenarios {
+  with_records(samples.mixed(), () => {
+    var operation = 1
+    while read_file_bytes("people.job") is none {
+      expect kill_at(operation, start)
+      operation += 1
+    }
+
+    write_file("people", samples.mixed().join("") + samples.record(55, :sparse))
     expect_every_command_to_refuse("the file doesn't match the .job file beside it")
   })
 }
