@@ -253,6 +253,12 @@ fn check_room(measured: Catalog, allowance: Allowance) {
 fn finish(file: io.File, path: Path, label: Label, stage: Stage) {
   proved require stage is :flat | :paged
 
+  // It cuts off just the working space, or nothing.
+  claim before io.File.resize(_, size) {
+    last io.File.size returned found
+      and (found == size or found == label.geometry.file_size(:working))
+  }
+
   claim before io.File.resize(_, size) { size == stage.needed_size(label.geometry) }
   claim before io.remove(_, _) { io.File.resize returned _ and io.File.sync returned _ }
   claim before io.remove(removed, _) {

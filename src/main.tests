@@ -645,6 +645,18 @@ test "a record that's added after a job is killed at its start isn't cut off" wi
   })
 }
 
+test "what's appended to the file is kept, wherever its job was killed" with scenarios {
+  set_time_limit(120s)
+  before_job(each(true, false), command => {
+    if not kill_at(each(1..=200), command) { return }
+    added = each("x", "x".repeat(pages.size))
+    write_file("people", concat([contents(), added]))
+    for next in [command, go_back] { _ = run_command(next) }
+
+    expect contents().ends_with(added)
+  })
+}
+
 test "plan and verify don't run beside a job" with scenarios {
   before_job(each(true, false), command => {
     reader = each("plan people --layout layout", "verify people")
