@@ -267,8 +267,7 @@ fn finish(file: io.File, path: Path, label: Label, stage: Stage) {
 
   claim never uses files except [files.read, io.File.resize, io.File.sync, io.remove]
 
-  // Anything beyond the working space isn't the job's to throw away.
-  if file.size() > label.geometry.file_size(:working) { fail Problem.changed }
+  if not stage.can_have_size(label.geometry, file.size()) { fail Problem.changed }
   file.resize(stage.needed_size(label.geometry))
   file.sync()
   io.remove(store.job_path(path))
@@ -334,13 +333,14 @@ fn Job.commit(edit self, stage: Stage) {
   @stage = stage
 }
 
-// Takes all the space that the job will need. It writes zeros, where a resize would leave a hole,
+// Takes all the space that the job will need. It fills the hole that a resize leaves with zeros,
 // so that a disk that's too full fails the job now and not halfway.
 fn Job.grow(self) {
   proved require @stage is :flat | :paged
 
   claim before save_stage(_, _, label, saved) { label == @catalog.label and saved == @stage }
 
+  @lengthen()
   shape = @catalog.plan.geometry
   zeros = List.filled(pages_at_once * pages.size, u8(0))
   end = shape.file_size(:working)
@@ -348,6 +348,26 @@ fn Job.grow(self) {
 
   // The job file's replacement needs room too. If there's none, the stage hasn't changed.
   save_stage(@file, @path, @catalog.label, @stage)
+}
+
+// Takes the file to its working size at one stroke, so that no crash leaves a size in between.
+fn Job.lengthen(self) {
+  // It cuts nothing off, and the peak and the allowance have room for this size and two job files.
+  claim before io.File.resize(file, size) {
+    space = size + 2 * pages.size
+    file.name == @file.name
+      and space <= @catalog.peak_space()
+      and allows(@allowance, @catalog, space)
+      and last io.File.size returned found
+      and found <= size
+  }
+
+  claim never uses files except [files.read, io.File.resize, io.File.sync]
+
+  shape = @catalog.plan.geometry
+  if @file.size() != @stage.needed_size(shape) { fail Problem.changed }
+  @file.resize(shape.file_size(:working))
+  @file.sync()
 }
 
 fn Job.step_forward(edit self, first: Size, end: Size) {
@@ -380,6 +400,7 @@ fn Job.convert_stretch(self, first: Size, end: Size, number: Size) {
   proved require @stage == :frontier(first) and @catalog.plan.is_one_step(first, end)
 
   claim if succeeds { @has_written_pages_of(number) }
+  claim before Job.write(job, _, _) { job.stage == @stage }
   claim before Job.write_pages(_, _, page, written) {
     page == @catalog.plan.boundaries[number].page and make_pages(number: number) returned written
   }

@@ -21,6 +21,7 @@ claim never uses files except [
   io.open_to_write,
   io.File.lock,
   io.sync_parent,
+  job.Job.lengthen,
   job.Job.write,
   job.save_stage,
   job.finish,

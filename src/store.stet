@@ -106,7 +106,7 @@ fn inspect_at_rest(file: io.File) -> State {
 // Whether this file could be the one that a job left at this stage.
 fn belongs_to(file: io.File, label: Label, stage: Stage) -> Bool {
   shape = label.geometry
-  if not (stage.needed_size(shape) <= file.size() <= shape.file_size(:working)) { return false }
+  if not stage.can_have_size(shape, file.size()) { return false }
   if stage == :flat {
     return survey.tail_checksum(file, shape.flat_size) == label.tail_checksum
   }
