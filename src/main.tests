@@ -490,6 +490,15 @@ test "a page file that's cut short or added to isn't taken for a flat one" with 
   })
 }
 
+test "an incomplete copy of a partly converted file isn't taken for a flat one" with scenarios {
+  with_records(samples.mixed(), () => {
+    expect run_command("{start} --stop-at 3").exit_code == 0
+    write_file("people", contents()[..50_000])
+    remove_file("people.job")
+    expect_every_command_to_refuse("page 0 is damaged")
+  })
+}
+
 test "a record that another program changes isn't converted, or undone" with scenarios {
   with_records(samples.mixed(), () => {
     expect run_command("{start} --stop-at 2").exit_code == 0
