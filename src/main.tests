@@ -499,6 +499,25 @@ test "an incomplete copy of a partly converted file isn't taken for a flat one" 
   })
 }
 
+test "a file that has lost its label and its job file never shows its pages as records"
+    with scenarios {
+  set_time_limit(120s)
+  before_job(each(true, false), command => {
+    expect run_command("{command} --stop-at {each(1..=5)}").exit_code == 0
+    if read_file_bytes("people.job") is none {
+      flip_byte("people", 20)
+    } else {
+      remove_file("people.job")
+    }
+
+    write_file("people", (contents() + [0]).first_items(each(2 * pages.size, 30_000, 90_000)))
+    records = samples.mixed().first_items(min(contents().size / samples.width, 53))
+    got = run_command(get_all(records))
+    expect got == CommandResult { stdout: records.join("") }
+      or (got.exit_code == 4 and got.stdout == "")
+  })
+}
+
 test "a record that another program changes isn't converted, or undone" with scenarios {
   with_records(samples.mixed(), () => {
     expect run_command("{start} --stop-at 2").exit_code == 0
