@@ -85,8 +85,8 @@ pub fn inspect(file: io.File, progress: Progress?) -> State {
   if stage == :flat { :flat(label.geometry.flat_size) } else { :cataloged(label, stage) }
 }
 
-// It looks at both ends, so that a file with pages isn't taken for a flat one because its label is
-// damaged or its job file has gone.
+// It looks for pages as well as a label, so that a file isn't taken for a flat one because its
+// label is damaged or its job file has gone.
 fn inspect_at_rest(file: io.File) -> State {
   size = file.size()
   if size < pages.size { return :flat(size) }
@@ -99,8 +99,16 @@ fn inspect_at_rest(file: io.File) -> State {
 
   if size > pages.size and unseal_single<Label>(last) is not none { fail Problem.missing_job_file }
   if label is some(found) { fail Problem.wrong_size(found.geometry.file_size(:settled)) }
-  if pages.is_page(first) or pages.is_page(last) { fail pages.Damaged { page: 0 } }
+  if pages.is_page(first) or pages.is_page(last) or has_begun(file, size) {
+    fail pages.Damaged { page: 0 }
+  }
+
   :flat(size)
+}
+
+// Whether there's a page in slot 1, where the first one takes the place of records.
+fn has_begun(file: io.File, flat_size: Size) -> Bool {
+  flat_size >= 2 * pages.size and pages.is_page(survey.read_flat(file, pages.size, pages.size))
 }
 
 // Whether this file could be the one that a job left at this stage.
