@@ -632,8 +632,7 @@ test "another file's catalog is refused" with scenarios {
 test "a job file that's empty or too long is refused" with scenarios {
   with_records(samples.mixed(), () => {
     expect run_command("{start} --stop-at 2").exit_code == 0
-    saved = read_file_bytes("people.job") else panic("the job is unfinished")
-    write_file("people.job", (saved + [0]).first_items(each(0, pages.size + 1)))
+    write_file("people.job", (job_file() + [0]).first_items(each(0, pages.size + 1)))
     expect_every_command_to_refuse("the .job file is damaged, or isn't one of repage's")
   })
 }
@@ -709,5 +708,30 @@ test "get and plan refuse a layout that isn't the job's" with scenarios {
     write_file("layout", "everything 1024 text")
     expect run_command("{each("get people 1", "plan people")} --layout layout")
       == refusal(2, "the job began with a different layout")
+  })
+}
+
+fn job_file() -> List<u8> {
+  read_file_bytes("people.job") else panic("the job is unfinished")
+}
+
+test "a job file from earlier in the same job is refused" with scenarios {
+  with_records(samples.mixed(), () => {
+    expect run_command("{start} --stop-at 1").exit_code == 0
+    backup = job_file()
+    expect run_command("{start} --stop-at 4").exit_code == 0
+    write_file("people.job", backup)
+    expect_every_command_to_refuse("the file doesn't match the .job file beside it")
+  })
+}
+
+test "a file from earlier in the same job isn't converted from the later frontier" with scenarios {
+  with_records(samples.mixed(), () => {
+    expect run_command("{start} --stop-at 1").exit_code == 0
+    backup = contents()
+    expect run_command("{start} --stop-at 3").exit_code == 0
+    write_file("people", backup)
+    expect run_command(start) == refusal(4, "page 7 is damaged")
+    expect contents() == backup
   })
 }
