@@ -735,3 +735,56 @@ test "a file from earlier in the same job isn't converted from the later frontie
     expect contents() == backup
   })
 }
+
+// The job file that this job would have saved at another stage.
+fn job_file_at(stage: Stage) -> List<u8> {
+  found = main_host().run_function(() => store.read_progress("people") catch e { panic("{e}") })
+  progress = found else panic("the job is unfinished")
+  store.seal_single(store.Progress { ..progress, stage })
+}
+
+// The command has to work, or else leave a file that its own job file can still restore.
+fn expect_no_harm_from(stage: Stage, command: Str, records: [Text]) {
+  own = job_file()
+  write_file("people.job", job_file_at(stage))
+  got = run_command(get_all(records))
+  expect records.join("").starts_with(got.stdout)
+  expect got.exit_code == if got.stdout == records.join("") { 0 } else { 4 }
+
+  exit_code = run_command(command).exit_code
+  expect exit_code is 0 | 4
+  if exit_code == 4 { write_file("people.job", own) }
+  expect run_command(go_back) == flat and is_original(records)
+}
+
+// A stretch of less than two pages may leave no whole slot by which to tell that it has moved.
+type WideStretch = Int where 2 * pages.size <= it <= 6 * pages.size
+type Stops = List<Stop> where 1 <= it.size <= 3
+
+test "no record is lost or wrong, whichever stage of its job the job file is from" (
+  runs: Runs,
+  stretch_size: WideStretch,
+  stops: Stops,
+  is_forward: Bool,
+) with scenarios {
+  set_time_limit(120s)
+  records = samples.records(runs) + samples.mixed()
+  count = records.size.ceil_div(stretch_size / samples.width)
+  go_on = "convert people --layout layout --stretch {stretch_size} --allowance 1M"
+  with_records(records, () => {
+    for stop in stops {
+      for command in [go_on, go_back] {
+        expect run_command("{command} --stop-at {stop * count / 10}").exit_code == 0
+      }
+    }
+
+    own = read_file_bytes("people.job") else return
+    file = contents()
+    for stage in [Stage.flat, :paged]
+        + List.filled_by(5, part => Stage.frontier(part * count / 4)) {
+      write_file("people", file)
+      write_file("people.job", own)
+      expect_no_harm_from(stage, if is_forward { go_on } else { go_back }, records)
+    }
+  })
+}
