@@ -144,6 +144,10 @@ fn open(path: Path) -> (io.File, State) {
   progress = store.read_progress(path)
   state = store.inspect(file, progress)
   if progress is some(Progress { label, stage, .. }) and stage is :flat | :paged {
+    if stage == :paged and file.size() > stage.needed_size(label.geometry) {
+      store.check_not_short(file, store.load_catalog(file, label, stage), stage)
+    }
+
     // That run may have ended before its last stage was durable, and the cut relies on it.
     save_stage(file, path, label, stage)
     finish(file, path, label, stage)
@@ -223,6 +227,7 @@ fn resume(
   claim before save_stage(stage: saved) { saved == stage }
 
   if allowance is some(given) { check_room(loaded, given) }
+  store.check_not_short(file, loaded, stage)
 
   // The last run may have ended before its stage was durable, and this one is to build on it.
   save_stage(file, path, loaded.label, stage)

@@ -103,7 +103,8 @@ fn has_moved_on(file: io.File, path: Path, stat: io.Stat, progress: store.Progre
 }
 
 fn refresh(edit cache: Catalog?, file: io.File, label: Label, stage: Stage) {
-  if cache?.label != label { cache = store.load_catalog(file, label, stage) }
+  if cache?.label != label { cache = store.read_catalog(file, label, stage) }
+  if cache is some(loaded) { store.check_not_past(file, loaded, stage) }
 }
 
 fn flat_record(file: io.File, flat_size: Size, record_layout: Layout, index: Size) -> List<u8> {

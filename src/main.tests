@@ -788,3 +788,15 @@ test "no record is lost or wrong, whichever stage of its job the job file is fro
     }
   })
 }
+
+test "a changed record at the frontier isn't blamed on the job file" with scenarios {
+  with_records(samples.mixed(), () => {
+    stop = each(1..5)
+    expect run_command(start) == paged
+    expect run_command("{go_back} --stop-at {stop}").exit_code == 0
+    flip_byte("people", 12 * stop * samples.width)
+    expect run_command(go_back) == flat
+    flip_byte("people", 12 * stop * samples.width)
+    expect is_original(samples.mixed())
+  })
+}

@@ -99,16 +99,14 @@ fn inspect_at_rest(file: io.File) -> State {
 
   if size > pages.size and unseal_single<Label>(last) is not none { fail Problem.missing_job_file }
   if label is some(found) { fail Problem.wrong_size(found.geometry.file_size(:settled)) }
-  if pages.is_page(first) or pages.is_page(last) or has_begun(file, size) {
-    fail pages.Damaged { page: 0 }
-  }
-
+  if has_begun(file, size) or pages.is_page(last) { fail pages.Damaged { page: 0 } }
   :flat(size)
 }
 
-// Whether there's a page in slot 1, where the first one takes the place of records.
+// Whether there's a page in slot 0 or 1, where they first take the place of records.
 fn has_begun(file: io.File, flat_size: Size) -> Bool {
-  flat_size >= 2 * pages.size and pages.is_page(survey.read_flat(file, pages.size, pages.size))
+  front = survey.read_flat(file, 0, min(flat_size, 2 * pages.size))
+  front.chunks(pages.size).any(slot => pages.is_page(slot))
 }
 
 // Whether this file could be the one that a job left at this stage.
@@ -116,6 +114,7 @@ fn belongs_to(file: io.File, label: Label, stage: Stage) -> Bool {
   shape = label.geometry
   if not stage.can_have_size(shape, file.size()) { return false }
   if stage == :flat {
+    if has_begun(file, shape.flat_size) { return false }
     return survey.tail_checksum(file, shape.flat_size) == label.tail_checksum
   }
 
@@ -125,6 +124,15 @@ fn belongs_to(file: io.File, label: Label, stage: Stage) -> Bool {
 pub fn load_catalog(file: io.File, label: Label, stage: Stage) -> Catalog {
   claim if succeeds { result.label == label and result.plan.has_stage(stage) }
 
+  loaded = read_catalog(file, label, stage)
+  check_not_past(file, loaded, stage)
+  loaded
+}
+
+// A caller has to pass each stage that it uses the catalog for to `check_not_past`.
+pub fn read_catalog(file: io.File, label: Label, stage: Stage) -> Catalog {
+  claim if succeeds { result.label == label and result.plan.has_stage(stage) }
+
   end = 1 + pages.needed_for(label.catalog_size)
   if end > label.geometry.page_count { fail Problem.bad_catalog }
   var encoded = read_pages(file, label.geometry, stage.arrangement(), 1, end)
@@ -132,6 +140,57 @@ pub fn load_catalog(file: io.File, label: Label, stage: Stage) -> Catalog {
   loaded = Catalog.load(label, encoded) else fail Problem.bad_catalog
   if not loaded.plan.has_stage(stage) { fail Problem.wrong_job_file }
   loaded
+}
+
+// Fails if the frontier is further on than this stage says, as it may be when the file or its job
+// file has come from a backup. Then the next stretch has its pages, and where its records were
+// there are pages, or the zeros that a job going back begins with. A changed record looks like
+// neither.
+pub fn check_not_past(file: io.File, loaded: Catalog, stage: Stage) {
+  :frontier(next) = stage else return
+  if next >= loaded.plan.stretch_count() { return }
+  start = loaded.plan.boundaries[next].offset / pages.size * pages.size
+  end = min(start + 2 * pages.size, loaded.plan.geometry.flat_size.round_up(pages.size))
+  slots = survey.read_flat(file, start, end - start)
+  is_overwritten =
+    slots.chunks(pages.size).any(slot => pages.is_page(slot) or slot.all(byte => byte == 0))
+  if not is_overwritten or is_still_flat(file, loaded, next) { return }
+
+  _ = read_stretch(file, loaded, :working, next) catch failure {
+    match failure {
+      pages.Damaged(_) | Problem(_) => return
+      io.Error(e) => fail e
+    }
+  }
+
+  fail Problem.wrong_job_file
+}
+
+// Fails if the frontier hasn't come as far as this stage says. Then the last stretch is still flat,
+// and the page that lies furthest into the flat file is missing. If that page is only damaged, the
+// job mustn't go on over a good copy either.
+pub fn check_not_short(file: io.File, loaded: Catalog, stage: Stage) {
+  require loaded.plan.has_stage(stage)
+
+  shape = loaded.plan.geometry
+  (done, page) = match stage {
+    :flat => return
+    :frontier(count) => (count, loaded.plan.boundaries[count].page - 1)
+    :paged => (loaded.plan.stretch_count(), shape.parked)
+  }
+
+  _ = read_pages(file, shape, stage.arrangement(), page, page + 1) catch pages.Damaged(e) {
+    if done > 0 and is_still_flat(file, loaded, done - 1) { fail e }
+  }
+}
+
+// Whether a stretch's place in the flat file has the records that were measured.
+pub fn is_still_flat(file: io.File, loaded: Catalog, number: Size) -> Bool {
+  require number < loaded.plan.stretch_count()
+
+  start = loaded.plan.boundaries[number].offset
+  records = survey.read_flat(file, start, loaded.plan.flat_size_of(number))
+  crc.crc32c(0, records) == loaded.stretches[number].checksum
 }
 
 // Returns the original bytes of a stretch that has been converted.

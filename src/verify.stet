@@ -1,13 +1,11 @@
 // Checks every stretch against what was measured, on either side of the frontier.
 import cores
-import crc
 import io
 import ./catalog { Catalog }
 import ./pages
 import ./plan { Stage, stretch_numbers }
 import ./problem { Problem }
 import ./store
-import ./survey
 
 // `page` is the stretch's first damaged page. If it's none, the records just aren't the originals.
 pub data Damage { stretch: Size, page: Int? }
@@ -34,8 +32,6 @@ fn check_stretch(file: io.File, loaded: Catalog, stage: Stage, stretch: Size) ->
     return none
   }
 
-  start = loaded.plan.boundaries[stretch].offset
-  records = survey.read_flat(file, start, loaded.plan.flat_size_of(stretch))
-  if crc.crc32c(0, records) == loaded.stretches[stretch].checksum { return none }
+  if store.is_still_flat(file, loaded, stretch) { return none }
   Damage { stretch, page: none }
 }
