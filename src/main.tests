@@ -800,3 +800,13 @@ test "a changed record at the frontier isn't blamed on the job file" with scenar
     expect is_original(samples.mixed())
   })
 }
+
+test "a reverse that's killed before its cut can finish, though the last record was changed"
+    with scenarios {
+  with_records(samples.mixed(), () => {
+    expect run_command("{start} --stop-at 0").exit_code == 0
+    flip_byte("people", 53 * samples.width)
+    write_file("people.job", job_file_at(:flat))
+    expect run_command(go_back) == flat
+  })
+}
