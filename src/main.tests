@@ -810,3 +810,19 @@ test "a reverse that's killed before its cut can finish, though the last record 
     expect run_command(go_back) == flat
   })
 }
+
+test "reverse keeps changes to unconverted records, wherever it's killed" with scenarios {
+  set_time_limit(120s)
+  with_records(samples.mixed(), () => {
+    expect run_command("{start} --stop-at 2").exit_code == 0
+    var changed = samples.mixed().join("").into_bytes()
+    for index in 24..54 {
+      flip_byte("people", index * samples.width)
+      changed[index * samples.width] ^= 1
+    }
+
+    if not kill_at(each(1..=200), go_back) { return }
+    expect run_command(get_all(samples.mixed())).stdout.bytes == changed
+    expect run_command(go_back) == flat and contents() == changed
+  })
+}
