@@ -826,3 +826,12 @@ test "reverse keeps changes to unconverted records, wherever it's killed" with s
     expect run_command(go_back) == flat and contents() == changed
   })
 }
+
+test "another file of just the working size isn't cut" with scenarios {
+  with_records(samples.mixed(), () => {
+    expect run_command("{start} --stop-at 0").exit_code == 0
+    write_file("people.job", job_file_at(each(Stage.flat, :paged)))
+    write_file("people", "x".repeat(contents().size))
+    expect_every_command_to_refuse("the file doesn't match the .job file beside it")
+  })
+}
