@@ -56,6 +56,14 @@ test "a missing file, a bad layout and a bad option are reported" with scenarios
   })
 }
 
+test "a layout that isn't UTF-8 is a mistake in the layout" with scenarios {
+  with_records([], () => {
+    write_file("layout", concat(["name 8 text # caf", [0xe9]]))
+    expect run_command("plan people --layout layout")
+      == refusal(2, "invalid layout: it isn't UTF-8 text")
+  })
+}
+
 const start = "convert people --layout layout {small_stretches} --allowance 1M"
 const paged = CommandResult { stdout: "state:      paged\n" }
 
