@@ -29,6 +29,7 @@ pub type Layout {
 pub Layout is Equal
 
 pub table Mistake | message: LogLine {
+  not_utf8        | "it isn't UTF-8 text"
   bad_line        | "expected NAME WIDTH KIND, or `ending` and lf or crlf"
   bad_width       | "a width is a whole number of bytes, from 1 up"
   bad_kind        | "a kind is text, number, digits or filler"
@@ -48,6 +49,10 @@ pub Invalid is Shown {
       @mistake.message
     }
   }
+}
+
+pub fn decode(contents: [u8]) -> Layout {
+  parse(contents.utf8() else fail Invalid { line_number: none, mistake: :not_utf8 })
 }
 
 // Reads one field from each line, and perhaps an ending from the last. A # starts a comment.

@@ -108,7 +108,7 @@ ConvertOptions is cli.Cli {
 ReverseOptions is cli.Cli { allowance as "--allowance SIZE", stop_at as "--stop-at N" }
 GetOptions is cli.Cli { layout as "--layout FILE" }
 
-fn read_layout(file: cli.File?) -> Layout? { layout.parse(io.read_text((try file).path())) }
+fn read_layout(file: cli.File?) -> Layout? { layout.decode(io.read((try file).path())) }
 
 fn show_plan(path: Path, options: PlanOptions) {
   given = read_layout(options.layout)
