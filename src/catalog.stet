@@ -46,6 +46,8 @@ pub fn Catalog.new(
   flat_size: Size,
   tail_checksum: u32,
 ) -> Catalog? {
+  claim if result is some(made) { made.plan.geometry.flat_size == flat_size }
+
   contents = Contents { layout: record_layout.description(), stretch_records, stretches }
   decode(bytes.encode(contents), flat_size, tail_checksum)
 }

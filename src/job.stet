@@ -47,6 +47,12 @@ pub fn convert(
   claim before resume(allowance: limit) { allowance == limit }
 
   // It goes on from the stage that the file was found in.
+  claim before start(_, _, measured, stage, _) {
+    stage == :flat
+      and last store.inspect returned found
+      and found == :flat(measured.plan.geometry.flat_size)
+  }
+
   claim before resume(_, _, loaded, stage, _) {
     last store.inspect returned found and found == :cataloged(loaded.label, stage)
   }
@@ -91,6 +97,10 @@ pub fn restore(path: Path, allowance: Allowance?, stop_at: Size) -> Stage {
   claim before resume(allowance: limit) { allowance == limit }
 
   // It goes on from the stage that the file was found in.
+  claim before start(_, _, loaded, stage, _) {
+    last store.inspect returned found and found == :cataloged(loaded.label, stage)
+  }
+
   claim before resume(_, _, loaded, stage, _) {
     last store.inspect returned found and found == :cataloged(loaded.label, stage)
   }

@@ -125,12 +125,16 @@ fn show_plan(path: Path, options: PlanOptions) {
 }
 
 fn convert(path: Path, options: ConvertOptions) {
+  claim before job.convert(allowance: limit) { limit == options.allowance }
+
   given = read_layout(options.layout)
   stage = job.convert(path, given, options.stretch.bytes, options.allowance, options.stop_at)
   io.write_stdout(report.stage_line(stage))
 }
 
 fn restore(path: Path, options: ReverseOptions) {
+  claim before job.restore(allowance: limit) { limit == options.allowance }
+
   io.write_stdout(report.stage_line(job.restore(path, options.allowance, options.stop_at)))
 }
 

@@ -11,6 +11,7 @@ import ./stretch { Packed }
 
 // A stretch has as many records as fit in `stretch_limit` bytes, and at least one.
 pub fn measure(file: io.File, flat_size: Size, layout: Layout, stretch_limit: Size) -> Catalog {
+  claim if succeeds { result.plan.geometry.flat_size == flat_size }
   claim never uses files except [files.read]
 
   stretch_records: RecordCount = max(stretch_limit / layout.width, 1)
