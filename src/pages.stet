@@ -61,6 +61,7 @@ pub fn seal(first: Size, contents: [u8]) -> List<u8> {
   count = needed_for(contents.size)
   var sealed = List.filled(count * size, u8(0))
   for index in 0..count {
+    // Filling a page leaves the earlier ones as they were.
     invariant carry(sealed, contents[..min(index * payload_size, contents.size)])
 
     payload = contents[index * payload_size..].first_items(payload_size)
