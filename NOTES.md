@@ -11,7 +11,22 @@
   position alone, so those records are malformed. They're kept verbatim, and nothing is lost.
 - **Must `get` notice a page from another file?** Here it doesn't, if that page is sound and has the
   right number, as after a repair from the wrong backup. `verify` and `reverse` do. For `get` to,
-  each page would have to name its file, which changes the format.
+  it would have to read a whole stretch for each record in place of a page or two, or each page
+  would have to name its file, which changes the format.
+- **Must every FILE.job from the wrong moment be noticed?** Here it's told from what lies beside the
+  frontier. That can miss if stretches are under 8K, if the next stretch is damaged or all zero
+  bytes, or if FILE is as a kill left it, and then records can be lost. To be certain, FILE would
+  have to hold its stage too, which changes the format.
+- **Should `reverse` fail if a record that was never converted has changed?** Here it doesn't check
+  those, so it succeeds with a file that isn't the original. Telling would take a read of them all,
+  as `verify` does beforehand.
+- **Should the label and the catalog have a spare copy?** Here they don't, so damage to one of their
+  pages stops every command on the whole file. A copy would add to the size and the peak.
+- **Should FILE.job take FILE's permissions?** Here it gets those of any new file. So a job that's
+  started under `umask 077` stops other users' lookups, until someone changes that file's mode.
+- **May a killed job leave a hidden file?** Here a kill while FILE.job is first saved can leave one
+  page beside it, with no records in it, until the next job on that file. To remove it sooner, a
+  `reverse` with nothing to do would sweep the folder of all unfinished saves, others' included.
 
 ## Rules that must always hold
 1. Reversing gives me back my original file, byte for byte, malformed records included.
@@ -30,9 +45,8 @@
   both files as they were.
 - A job that was cut off before its first frontier or after its last has its working space given
   back by the next `convert` or `reverse`, even one that's then refused.
-- A kill while FILE.job is first saved can leave a hidden file of one page beside it. The next job
-  on that file removes it.
 - A job takes all its working space at the start, and gives it back if the disk hasn't enough.
+  After that, every `convert` or `reverse` needs one free page, to replace FILE.job.
 - `convert` never moves the frontier back, and `reverse` never moves it forward. With nothing to do,
   they succeed. A `--stop-at` at the far end finishes the job.
 - `plan` and `verify` don't run beside a job, nor a job beside them or another job. None of them waits.
@@ -40,6 +54,10 @@
 - If another program changes a record that isn't converted yet, `convert` stops there and `verify`
   reports it. `get` shows the change, and `reverse` keeps it.
 - A partly converted file is refused and left alone if its job file is missing, damaged or another
-  file's, or if bytes were added to its end.
-- A file that begins or ends with a valid page is never taken for a flat file.
+  file's, or is seen to be from another moment of the job.
+- A file that has a job file is refused unless it has just its stage's size or the working size. So
+  bytes that were added to its end are kept, unless they take it to exactly the working size.
+- A job doesn't resume past a last page that's damaged, while that stretch's flat records are whole.
+- A file is taken for a flat one unless its first, second or last 4,096 bytes are a valid page.
+- FILE's name has to be short enough to take `.job` after it, for every command.
 - If FILE is a symbolic link, the job file goes beside the file that it leads to.

@@ -34,7 +34,7 @@ that was stopped or killed can go on or turn back.
   file is flat, so pass that to a lookup that should work at any time.
 - An unfinished job keeps its place in `FILE.job`. Keep the two files together, and don't let
   another program use FILE until `FILE.job` has gone. After a kill, run the same command again, or
-  run `reverse`.
+  run `reverse`. Back them up and restore them only as a pair, while no job is running.
 
 The exit code is 1 if the disk failed, 2 for a mistake in the command or the layout, 3 if the peak
 doesn't fit the allowance, 4 for damaged or changed data, and 5 if another command has the file.
@@ -86,12 +86,13 @@ stretches, as in a terabyte, it takes 80 ms and 60 MB to load the catalog.
   needs: every stretch of a step, the label and the catalog at the start, and the parked pages at
   either end. Each page goes to its own slot, and a stretch's pages are made from its own records.
   Each move of the frontier starts from the place that was saved last, and the file is cut only
-  once the end has been saved.
-- **Space.** No write or cut takes the file beyond the planned peak, less two pages for the job file
-  and its replacement, and the job file is one page. A job whose peak is above the allowance that
-  you give is refused before it writes, whether it starts or resumes, and one that fits isn't
+  once the end has been saved, and only from exactly the working size.
+- **Space.** No write or resize takes the file beyond the planned peak, less two pages for the job
+  file and its replacement, and the job file is one page. A job whose peak is above the allowance
+  that you give is refused before it writes, whether it starts or resumes, and one that fits isn't
   refused for that. A job that was cut off at its very start or end is tidied away first, whatever
-  the allowance. That replacing the job file takes only one more page is only tested.
+  the allowance. That replacing the job file takes only one more page is only tested, and so is
+  reading a size such as `+64M`.
 - **Lookups.** If the file has your records where its catalog and the frontier say, and stays as it
   is during the read, each record's number gives exactly its bytes, unless the disk fails. `get`
   prints just the records that were asked for, in order, each only after checking that the job
@@ -102,7 +103,8 @@ stretches, as in a terabyte, it takes 80 ms and 60 MB to load the catalog.
   the stretch's CRC-32C stops it in `verify` and `reverse`.
 
 Each of these is about one step or one read. No one proof joins them over a whole job or across a
-crash, and none says that a job finishes.
+crash, and none says that a job finishes. They all take it that FILE.job is the one that was saved
+last for this file.
 
 **Checked on every run**
 - Each stretch is unpacked and compared with its records before its pages are written.
@@ -115,7 +117,9 @@ crash, and none says that a job finishes.
 - Nothing is lost after a kill, a power cut or a disk failure at any file operation, in simulation,
   or after real kills on a 200 MB file.
 - Lookups are right while a job runs, and two jobs exclude each other.
-- The commands report damage, and leave alone a file that doesn't match its job file.
+- A job that the disk has no room for gives its space back.
+- The commands report damage, and leave alone a file that doesn't match its job file. NOTES.md says
+  when a job file from another moment of the same job can go unnoticed.
 
 All of this assumes a disk that honors a sync, and on which a write that's cut short harms no bytes
 outside that write. Checksums find damage, and can't repair it.
