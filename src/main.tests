@@ -843,3 +843,29 @@ test "another file of just the working size isn't cut" with scenarios {
     expect_every_command_to_refuse("the file doesn't match the .job file beside it")
   })
 }
+
+// The job file is the same before and after that cut, so the reader doesn't try again.
+test "a reader isn't upset by a job's last cut, before any of its own file operations"
+    with scenarios {
+  set_time_limit(120s)
+  with_records(samples.mixed(), () => {
+    (command, stage, size) = each(
+      ("{start} --stop-at 0", Stage.flat, 54_276),
+      ("{go_back} --stop-at 4", Stage.paged, 53_248),
+    )
+    if stage == :paged { expect run_command(start) == paged }
+    var whole = contents()
+    if stage == :flat and each(false, true) { whole[52 * samples.width] ^= 1 }
+    expect run_command(command).exit_code == 0
+    write_file("people", whole + contents()[size..])
+    write_file("people.job", job_file_at(stage))
+
+    (got, _) = sim.pause_at_file_operation(
+      each(1..=40),
+      1m,
+      () => run_command("get people --layout layout 54"),
+      _ => main_host().edit_disk(disk => disk.files["people"].truncate(size)),
+    )
+    expect got == CommandResult { stdout: "0000" }
+  })
+}
