@@ -112,20 +112,20 @@ fn has_begun(file: io.File, flat_size: Size) -> Bool {
 // Whether this file could be the one that a job left at this stage.
 fn belongs_to(file: io.File, label: Label, stage: Stage) -> Bool {
   shape = label.geometry
-  size = file.size()
-  if not stage.can_have_size(shape, size) { return false }
+  if not stage.can_have_size(shape, file.size()) { return false }
   if stage != :flat { return has_label(file, label, stage.arrangement()) }
   if has_begun(file, shape.flat_size) { return false }
 
-  // There's nothing to cut off, or else the working space is known by its label or by what's before
-  // it.
-  size == shape.flat_size
+  // The working space is known by what's before it or by its label, or else there's none to cut
+  // off. The size is read last, since a job may make that cut while a reader is here.
+  survey.tail_checksum(file, shape.flat_size) == label.tail_checksum
     or has_label(file, label, :working)
-    or survey.tail_checksum(file, shape.flat_size) == label.tail_checksum
+    or file.size() == shape.flat_size
 }
 
 fn has_label(file: io.File, label: Label, arrangement: Arrangement) -> Bool {
-  unseal_single<Label>(read_slots(file, label.geometry, arrangement, 0, 1)) == label
+  at = label.geometry.slot(arrangement, 0) * pages.size
+  file.read_exact(at, pages.size) is some(page) and unseal_single<Label>(page) == label
 }
 
 pub fn load_catalog(file: io.File, label: Label, stage: Stage) -> Catalog {
