@@ -620,6 +620,14 @@ fn convert_with_foreign_page(slot: Int) {
   replace_slot(slot, slot_of(other, slot))
 }
 
+test "another file's records aren't printed, even from a page with the right number"
+    with scenarios {
+  with_records([], () => {
+    convert_with_foreign_page(1)
+    expect run_command("get people 13") == refusal(4, "page 6 is damaged")
+  })
+}
+
 test "another file's records aren't restored, even from a page with the right number"
     with scenarios {
   with_records([], () => {
