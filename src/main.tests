@@ -638,6 +638,49 @@ test "another file's records aren't restored, even from a page with the right nu
   })
 }
 
+test "no page of another file is taken for this one's, however little the files differ" (
+  runs: Runs,
+  stretch_size: u16,
+  stop: Stop?,
+  changed_at: u32,
+  choice: u16,
+) with scenarios {
+  set_time_limit(120s)
+  records = samples.records(runs) + samples.mixed()
+  stop_option = if stop is some(count) { "--stop-at {count}" } else { "" }
+  command = "convert people --layout layout --stretch {stretch_size} --allowance 1M {stop_option}"
+  with_records(records, () => {
+    flip_byte("people", Int(changed_at) % contents().size)
+    expect run_command(command).exit_code == 0
+    other = contents()
+    expect run_command(go_back) == flat
+    write_file("people", records.join(""))
+    expect run_command(command).exit_code == 0
+
+    own = contents()
+    slots = List.filled_by(min(own.size, other.size) / pages.size, slot => slot).filter(slot => {
+      pages.is_page(slot_of(own, slot))
+        and pages.is_page(slot_of(other, slot))
+        and slot_of(own, slot) != slot_of(other, slot)
+    })
+
+    if slots.is_empty() { return }
+    slot = slots[Int(choice) % slots.size]
+    replace_slot(slot, slot_of(other, slot))
+
+    got = run_command(get_all(records))
+    expect records.join("").starts_with(got.stdout)
+    expect got.exit_code == if got.stdout == records.join("") { 0 } else { 4 }
+
+    // The label says whose the other pages are, so there's nothing to tell that it's the odd one.
+    number = slot_of(own, slot).load_le64(4)
+    if number == 0 { return }
+    checked = run_command("verify people")
+    expect got.exit_code == 4 and checked.exit_code == 4
+    expect (checked.stdout + checked.stderr).contains("page {number} is damaged")
+  })
+}
+
 test "another file's catalog is refused" with scenarios {
   with_records([], () => {
     convert_with_foreign_page(8)
