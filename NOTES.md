@@ -9,10 +9,6 @@
   page twice, for the moment when it's replaced. The finished page file stands alone.
 - **Does a short or long line shift the records after it?** Here it does. A record is found by its
   position alone, so those records are malformed. They're kept verbatim, and nothing is lost.
-- **Must `get` notice a page from another file?** Here it doesn't, if that page is sound and has the
-  right number, as after a repair from the wrong backup. `verify` and `reverse` do. For `get` to,
-  it would have to read a whole stretch for each record in place of a page or two, or each page
-  would have to name its file, which changes the format.
 - **Must every FILE.job from the wrong moment be noticed?** Here it's told from what lies beside the
   frontier. That can miss if stretches are under 8K, if the next stretch is damaged or all zero
   bytes, or if FILE is as a kill left it, and then records can be lost. To be certain, FILE would
@@ -34,7 +30,7 @@
 3. The job doesn't start unless its measured peak fits my allowance, and never goes above that peak.
 4. I can read any record by its number wherever the frontier stands, even while the job runs.
 5. After a kill, a power cut or a failed write, I can go on or go back, and nothing is lost.
-6. A damaged page is reported, and never passed off as my data.
+6. A damaged page, or another file's, is reported, and never passed off as my data.
 
 ## Other rules that a user would notice
 - A short piece at the end of the flat file is a record, and a malformed one.
@@ -59,5 +55,8 @@
   bytes that were added to its end are kept, unless they take it to exactly the working size.
 - A job doesn't resume past a last page that's damaged, while that stretch's flat records are whole.
 - A file is taken for a flat one unless its first, second or last 4,096 bytes are a valid page.
+- Another file's label is reported as damage to page 1, since the label says whose the pages are.
+- A finished or partly converted file from before pages named their file is refused with exit 4. The
+  build that converted it can reverse it.
 - FILE's name has to be short enough to take `.job` after it, for every command.
 - If FILE is a symbolic link, the job file goes beside the file that it leads to.

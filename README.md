@@ -24,7 +24,7 @@ that was stopped or killed can go on or turn back.
     records:    100000 (4 malformed)
     stretches:  7 (7 shrink, 0 grow)
     flat size:  6400000
-    paged size: 2514944 (-3885056)
+    paged size: 2535424 (-3864576)
     peak space: 6811648 (+411648)
 
 - `--allowance` is the most space that the job may take in all (`900G`), or beyond the flat file's
@@ -98,9 +98,9 @@ stretches, as in a terabyte, it takes 80 ms and 60 MB to load the catalog.
   prints just the records that were asked for, in order, each only after checking that the job
   hasn't moved. That this check notices every move is only tested, and so are loading the catalog
   and telling a flat file from a finished one.
-- **Damage.** Pages are accepted exactly when each is whole, and has its tag, its own number and the
-  right CRC-32C. So a sound page from another file, with the same number, gets past `get`, though
-  the stretch's CRC-32C stops it in `verify` and `reverse`.
+- **Damage.** Pages are accepted exactly when each is whole, and has its tag, its own number, this
+  file's owner and the right CRC-32C. The owner is a CRC-64 of the catalog, which has each stretch's
+  CRC-32C. That two files get different owners is only tested, and is as sure as those checksums.
 
 Each of these is about one step or one read. No one proof joins them over a whole job or across a
 crash, and none says that a job finishes. They all take it that FILE.job is the one that was saved

@@ -19,11 +19,16 @@ data Contents { layout: Text, stretch_records: RecordCount, stretches: List<Meas
 
 Contents is Bytes { is_saved = true }
 
+// `catalog_checksum` is a CRC-64, so that differences in the stretches' CRC-32Cs don't cancel out.
 // `tail_checksum` is the CRC-32C of the flat file's last page of bytes. It lets a job recognize its
 // file before anything has been written there.
-pub data Label { geometry: Geometry, catalog_size: Size, catalog_checksum: u32, tail_checksum: u32 }
+pub data Label { geometry: Geometry, catalog_size: Size, catalog_checksum: u64, tail_checksum: u32 }
 
 pub Label is Bytes { is_saved = true }
+
+// What each page from 1 on has as its owner. The catalog has the layout and a checksum of every
+// stretch, so this differs between files whose pages do.
+pub fn Label.owner(self) -> u64 { @catalog_checksum }
 
 pub type Catalog {
   pub readonly label: Label,
@@ -81,7 +86,7 @@ fn decode(take encoded: List<u8>, flat_size: Size, tail_checksum: u32) -> Catalo
     label: Label {
       geometry: conversion_plan.geometry,
       catalog_size: encoded.size,
-      catalog_checksum: crc.crc32c(0, encoded),
+      catalog_checksum: crc.crc64(0, encoded),
       tail_checksum,
     },
     layout: record_layout,

@@ -59,7 +59,7 @@ pub spec fn has_paged(
 pub spec fn are_pages_for(sealed: [u8], catalog: Catalog, number: Int, records: [u8]) -> Bool {
   require 0 <= number < catalog.plan.stretch_count()
 
-  pages.are_sound(sealed, catalog.plan.boundaries[number].page)
+  pages.are_sound(sealed, catalog.label.owner(), catalog.plan.boundaries[number].page)
     and stretch.is_body(catalog.layout, pages.contents_of(sealed), records)
 }
 

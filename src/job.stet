@@ -192,7 +192,9 @@ fn start(
       if first == 0 {
         store.seal_single<Label>(begun.catalog.label) returned sealed
       } else {
-        first == 1 and pages.are_sound(sealed, 1) and pages.carry(sealed, begun.catalog.encoded)
+        first == 1
+          and pages.are_sound(sealed, begun.catalog.label.owner(), 1)
+          and pages.carry(sealed, begun.catalog.encoded)
       }
     }
   }
@@ -211,7 +213,7 @@ fn start(
 
   if stage == :flat {
     job.write_pages(:working, 0, store.seal_single(job.catalog.label))
-    job.write_pages(:working, 1, pages.seal(1, job.catalog.encoded))
+    job.write_pages(:working, 1, pages.seal(job.catalog.label.owner(), 1, job.catalog.encoded))
     job.commit(:frontier(0))
   } else {
     job.move_pages(:settled, :working)
@@ -490,7 +492,7 @@ fn make_pages(file: io.File, measured: Catalog, number: Size) -> List<u8> {
   }
 
   if restored != records { panic("a stretch unpacks to the records that were packed") }
-  sealed = pages.seal(boundary.page, packed.body)
+  sealed = pages.seal(measured.label.owner(), boundary.page, packed.body)
   proof stretch.later_bytes_are_ignored(
     measured.layout,
     packed.body,

@@ -217,7 +217,7 @@ fn read_body(
     sealed = image.stretch_slots(held, loaded, arrangement, number)
     if io.holds(file.name, held)
         and held.size >= loaded.plan.geometry.file_size(arrangement)
-        and pages.are_sound(sealed, loaded.plan.boundaries[number].page)
+        and pages.are_sound(sealed, loaded.label.owner(), loaded.plan.boundaries[number].page)
         and end <= pages.contents_of(sealed).size {
       fails io.Error(_) or (succeeds and result == pages.contents_of(sealed)[start..end])
     }
@@ -230,6 +230,6 @@ fn read_body(
     image.part_can_be_read(held, loaded, arrangement, number, low, high)
   }
 
-  contents = store.read_pages(file, loaded.plan.geometry, arrangement, base + low, base + high)
+  contents = store.read_pages(file, loaded.label, arrangement, base + low, base + high)
   copy contents[start % pages.payload_size..][..end - start]
 }

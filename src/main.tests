@@ -1,4 +1,6 @@
 // These tests run the real main on a simulated machine.
+import codec
+import crc
 import sim
 import tasks
 import server/scenarios {
@@ -632,6 +634,21 @@ test "another file's records aren't restored, even from a page with the right nu
     with scenarios {
   with_records([], () => {
     convert_with_foreign_page(1)
+    expect run_command("verify people").stdout == "stretch 2, records 13 to 24: page 6 is damaged\n"
+    expect run_command(go_back) == refusal(4, "page 6 is damaged")
+  })
+}
+
+test "other records aren't restored, even from a page that passes for this file's" with scenarios {
+  with_records([], () => {
+    convert_with_foreign_page(1)
+    owner_in = [1, 2].map(slot => slot_of(contents(), slot).load_le64(12))
+    replace_slot(
+      1,
+      pages.seal(owner_in[1], 6, pages.unseal(owner_in[0], 6, slot_of(contents(), 1)) catch _ {
+        panic("it's sound")
+      }),
+    )
     expect run_command("verify people").stdout == "stretch 2, records 13 to 24: it has changed\n"
     expect run_command(go_back)
       == refusal(4, "stretch 2 doesn't have the records that were measured")
@@ -684,7 +701,7 @@ test "no page of another file is taken for this one's, however little the files 
 test "another file's catalog is refused" with scenarios {
   with_records([], () => {
     convert_with_foreign_page(8)
-    expect_every_command_to_refuse("the catalog doesn't match the label")
+    expect_every_command_to_refuse("page 1 is damaged")
   })
 }
 
@@ -918,5 +935,43 @@ test "a reader isn't upset by a job's last cut, before any of its own file opera
       _ => main_host().edit_disk(disk => disk.files["people"].truncate(size)),
     )
     expect got == CommandResult { stdout: "0000" }
+  })
+}
+
+// A page as it was written before pages had owners.
+fn old_page(number: u64, hex: Str) -> List<u8> {
+  var page = concat([[0x89], "PG1", number.le_bytes(), codec.from_hex(hex) else panic("it's hex")])
+  page.grow_to(pages.size - 4, 0)
+  page.put_le32(crc.crc32c(0, page))
+  page
+}
+
+// These are the bytes that such a build left, for four records in two stretches.
+test "a file in the older format is refused, and isn't taken for a flat one" with scenarios {
+  label_hex = "844223bb3e0495fcaf1b9d9c0f6d1bc658b96a1842839a125e9913a403041820"
+  label = old_page(0, label_hex)
+  catalog = old_page(
+    1,
+    "83e9b43eb64ed802582269642033206469676974730a6e616d65203420746578740a656e64696e67206c660a"
+      + "a2032f3e87ab50b7011bf1b4867900011bf07c358d01",
+  )
+  first = old_page(2, "10000000000000001e0000000000000000013103416e6e00013203426f62")
+  second = old_page(3, "100000000000000020000000000000000108307833437920200a000134024469")
+  blank = List.filled(pages.size, u8(0))
+  records = "001Ann \n002Bob \n0x3Cy  \n004Di  \n"
+
+  with_records([], () => {
+    if each(true, false) {
+      write_file("people", concat([label, catalog, first, second]))
+    } else {
+      write_file("people", concat([records, blank[records.size..], catalog, first, blank, label]))
+      if each(true, false) {
+        write_file("people.job", old_page(0, "837712b4166ae1c1ec30011f48c68fb12a06f37d{label_hex}"))
+      }
+    }
+
+    expect_every_command_to_refuse(
+      "the file is in an older format: reverse it with the repage that converted it"
+    )
   })
 }

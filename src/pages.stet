@@ -1,5 +1,6 @@
-// A page is 4,096 bytes: a tag, the page's own number, its share of a longer run of bytes, and a
-// CRC-32C of all that. So a page that's damaged, or in the wrong place, is noticed.
+// A page is 4,096 bytes: a tag, the page's own number, its owner, its share of a longer run of
+// bytes, and a CRC-32C of all that. The owner is a number that stands for the file. So a page
+// that's damaged, in the wrong place or in the wrong file is noticed.
 must only panic explicitly
 
 import crc
@@ -9,7 +10,8 @@ pub const payload_size = checksum_at - payload_at
 
 const tag: [u8; 4] = [0x89, 'P', 'G', '1']
 const number_at = 4
-const payload_at = 12
+const owner_at = 12
+const payload_at = 20
 const checksum_at = size - 4
 
 pub data Damaged { page: Int }
@@ -17,11 +19,12 @@ pub data Damaged { page: Int }
 // The number of pages that hold this many bytes.
 pub fn needed_for(bytes: Size) -> Size { bytes.ceil_div(payload_size) }
 
-// Whether these bytes are the page with this number, undamaged.
-pub spec fn is_sound(page: [u8], number: Int) -> Bool {
+// Whether these bytes are this owner's page with this number, undamaged.
+pub spec fn is_sound(page: [u8], owner: u64, number: Int) -> Bool {
   page.size == size
     and page[..number_at] == tag
     and page.load_le64(number_at) == number
+    and page.load_le64(owner_at) == owner
     and page.load_le32(checksum_at) == crc.crc32c_of(0, page[..checksum_at])
 }
 
@@ -30,10 +33,11 @@ pub spec fn page_at(row: [u8], index: Int) -> [u8] {
   if 0 <= index < row.size / size { row[index * size..(index + 1) * size] } else { [] }
 }
 
-// Whether `sealed` is whole, undamaged pages that are numbered from `first`.
-pub spec fn are_sound(sealed: [u8], first: Int) -> Bool {
-  sealed.size % size == 0
-    and every index in 0..sealed.size / size { is_sound(page_at(sealed, index), first + index) }
+// Whether `sealed` is whole, undamaged pages of this owner's that are numbered from `first`.
+pub spec fn are_sound(sealed: [u8], owner: u64, first: Int) -> Bool {
+  sealed.size % size == 0 and every index in 0..sealed.size / size {
+    is_sound(page_at(sealed, index), owner, first + index)
+  }
 }
 
 // Whether what these pages hold begins with `contents`.
@@ -54,9 +58,9 @@ pub spec fn contents_of(sealed: [u8]) -> [u8] {
 }
 
 // Cuts `contents` into pages that are numbered from `first`. Zeros fill up the last one.
-pub fn seal(first: Size, contents: [u8]) -> List<u8> {
+pub fn seal(owner: u64, first: Size, contents: [u8]) -> List<u8> {
   claim result.size == needed_for(contents.size) * size
-  claim are_sound(result, first) and carry(result, contents)
+  claim are_sound(result, owner, first) and carry(result, contents)
 
   count = needed_for(contents.size)
   var sealed = List.filled(count * size, u8(0))
@@ -65,44 +69,54 @@ pub fn seal(first: Size, contents: [u8]) -> List<u8> {
     invariant carry(sealed, contents[..min(index * payload_size, contents.size)])
 
     payload = contents[index * payload_size..].first_items(payload_size)
-    fill_page(edit sealed[index * size..(index + 1) * size], u64(first + index), payload)
+    fill_page(edit sealed[index * size..(index + 1) * size], owner, u64(first + index), payload)
   }
 
   sealed
 }
 
-fn fill_page(edit page: [u8], number: u64, payload: [u8]) {
+fn fill_page(edit page: [u8], owner: u64, number: u64, payload: [u8]) {
   require page.size == size, payload.size <= payload_size
 
-  claim is_sound(page, Int(number)) and appears_at(page, payload, payload_at)
+  claim is_sound(page, owner, Int(number)) and appears_at(page, payload, payload_at)
 
   page[..number_at].copy_from(tag)
   page.store_le64(number_at, number)
+  page.store_le64(owner_at, owner)
   page[payload_at..payload_at + payload.size].copy_from(payload)
   page.store_le32(checksum_at, crc.crc32c(0, page[..checksum_at]))
 }
 
-// Whether these bytes are an undamaged page, whatever its number.
+// Whether these bytes are an undamaged page, whatever its number, its owner and its format.
 pub fn is_page(page: [u8]) -> Bool {
   page.size == size
     and page.starts_with(tag)
     and page.load_le32(checksum_at) == crc.crc32c(0, page[..checksum_at])
 }
 
-// Checks that `sealed` is the pages numbered from `first`, and returns what they hold.
-pub fn unseal(first: Size, sealed: [u8]) -> List<u8> {
-  // It refuses a page that's damaged, cut short or in the wrong place, and no other.
-  claim succeeds == are_sound(sealed, first)
+// Whether this is a label or a job file from before pages had owners. Those are numbered 0 and have
+// the owner 0 now, and their contents used to begin where the owner is.
+pub fn is_of_old_format(page: [u8]) -> Bool {
+  is_page(page) and page.load_le64(number_at) == 0 and page.load_le64(owner_at) != 0
+}
+
+// Checks that `sealed` is this owner's pages numbered from `first`, and returns what they hold.
+pub fn unseal(owner: u64, first: Size, sealed: [u8]) -> List<u8> {
+  // It refuses a page that's damaged, cut short, in the wrong place or another file's, and no
+  // other.
+  claim succeeds == are_sound(sealed, owner, first)
   claim if succeeds { result == contents_of(sealed) }
 
   var contents = List<u8>()
   for index in 0..sealed.size.ceil_div(size) {
     invariant index * size <= sealed.size
-    invariant every done in 0..index { is_sound(page_at(sealed, done), first + done) }
+    invariant every done in 0..index { is_sound(page_at(sealed, done), owner, first + done) }
     invariant contents.size == index * payload_size and carry(sealed, contents)
 
     page = sealed[index * size..].first_items(size)
-    if not is_page(page) or page.load_le64(number_at) != u64(first + index) {
+    if not is_page(page)
+        or page.load_le64(number_at) != u64(first + index)
+        or page.load_le64(owner_at) != owner {
       fail Damaged { page: first + index }
     }
 
@@ -112,12 +126,18 @@ pub fn unseal(first: Size, sealed: [u8]) -> List<u8> {
   contents
 }
 
-pub proof fn unsealing_undoes_sealing(first: Size, contents: [u8]) {
-  claim unseal(first, seal(first, contents)).starts_with(contents)
+pub proof fn unsealing_undoes_sealing(owner: u64, first: Size, contents: [u8]) {
+  claim unseal(owner, first, seal(owner, first, contents)).starts_with(contents)
 }
 
-pub proof fn misplaced_pages_are_refused(first: Size, other: Size, contents: [u8]) {
+pub proof fn misplaced_pages_are_refused(owner: u64, first: Size, other: Size, contents: [u8]) {
   require first != other, not contents.is_empty()
 
-  claim unseal(other, seal(first, contents)) fails
+  claim unseal(owner, other, seal(owner, first, contents)) fails
+}
+
+pub proof fn foreign_pages_are_refused(owner: u64, other: u64, first: Size, contents: [u8]) {
+  require owner != other, not contents.is_empty()
+
+  claim unseal(other, first, seal(owner, first, contents)) fails
 }

@@ -15,6 +15,7 @@ pub type Problem =
   | bad_job_file
   | wrong_job_file
   | missing_job_file
+  | old_format
   | busy
 
 pub Problem is Shown {
@@ -35,6 +36,7 @@ pub Problem is Shown {
       :bad_job_file => "the .job file is damaged, or isn't one of repage's"
       :wrong_job_file => "the file doesn't match the .job file beside it"
       :missing_job_file => "the file is partly converted, and its .job file isn't beside it"
+      :old_format => "the file is in an older format: reverse it with the repage that converted it"
       :busy => "another command is busy with the file"
     }
   }
@@ -46,7 +48,7 @@ pub fn Problem.exit_code(self) -> u8 {
     :no_such_record(_, _) | :nothing_to_verify => 2
     :no_room(_, _) => 3
     :changed | :bad_catalog | :bad_stretch(_) | :found_damage(_) | :wrong_size(_) => 4
-    :bad_job_file | :wrong_job_file | :missing_job_file => 4
+    :bad_job_file | :wrong_job_file | :missing_job_file | :old_format => 4
     :busy => 5
   }
 }

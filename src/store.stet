@@ -21,17 +21,18 @@ pub type State = flat(Size) | cataloged(Label, Stage)
 
 pub fn job_path(path: Path) -> Path { "{path}.job" }
 
-// A label and a job file are each a page numbered 0, with one value in it.
+// A label and a job file are each a page numbered 0, with one value in it. They say who the owner
+// is, so they have none themselves.
 pub fn seal_single<T: Bytes<Anywhere>>(value: T) -> List<u8> {
   claim result.size == pages.size
 
-  sealed = pages.seal(0, bytes.encode(value))
+  sealed = pages.seal(0, 0, bytes.encode(value))
   if sealed.size != pages.size { panic("a few numbers fit in a page") }
   sealed
 }
 
 fn unseal_single<T: Bytes<Anywhere> + Owned>(page: [u8]) -> T? {
-  contents = pages.unseal(0, page) catch _ { return none }
+  contents = pages.unseal(0, 0, page) catch _ { return none }
   var at = 0
   bytes.try_decode_at<T>(contents, edit at)
 }
@@ -59,6 +60,7 @@ pub fn read_progress(path: Path) -> Progress? {
     }
   }
 
+  if pages.is_of_old_format(page) { fail Problem.old_format }
   unseal_single<Progress>(page) else fail Problem.bad_job_file
 }
 
@@ -99,6 +101,7 @@ fn inspect_at_rest(file: io.File) -> State {
 
   if size > pages.size and unseal_single<Label>(last) is not none { fail Problem.missing_job_file }
   if label is some(found) { fail Problem.wrong_size(found.geometry.file_size(:settled)) }
+  if pages.is_of_old_format(first) or pages.is_of_old_format(last) { fail Problem.old_format }
   if has_begun(file, size) or pages.is_page(last) { fail pages.Damaged { page: 0 } }
   :flat(size)
 }
@@ -142,7 +145,7 @@ pub fn read_catalog(file: io.File, label: Label, stage: Stage) -> Catalog {
 
   end = 1 + pages.needed_for(label.catalog_size)
   if end > label.geometry.page_count { fail Problem.bad_catalog }
-  var encoded = read_pages(file, label.geometry, stage.arrangement(), 1, end)
+  var encoded = read_pages(file, label, stage.arrangement(), 1, end)
   encoded.truncate(label.catalog_size)
   loaded = Catalog.load(label, encoded) else fail Problem.bad_catalog
   if not loaded.plan.has_stage(stage) { fail Problem.wrong_job_file }
@@ -186,7 +189,7 @@ pub fn check_not_short(file: io.File, loaded: Catalog, stage: Stage) {
     :paged => (loaded.plan.stretch_count(), shape.parked)
   }
 
-  _ = read_pages(file, shape, stage.arrangement(), page, page + 1) catch pages.Damaged(e) {
+  _ = read_pages(file, loaded.label, stage.arrangement(), page, page + 1) catch pages.Damaged(e) {
     if done > 0 and is_still_flat(file, loaded, done - 1) { fail e }
   }
 }
@@ -228,7 +231,7 @@ pub fn read_stretch(
   }
 
   (first, end) = (loaded.plan.boundaries[number].page, loaded.plan.boundaries[number + 1].page)
-  body = read_pages(file, loaded.plan.geometry, arrangement, first, end)
+  body = read_pages(file, loaded.label, arrangement, first, end)
   records = stretch.unpack(loaded.layout, body, loaded.plan.flat_size_of(number)) catch _ {
     fail Problem.bad_stretch(number)
   }
@@ -243,17 +246,17 @@ pub fn read_stretch(
 // Returns what the pages from `first` up to `end` hold, once each has passed its check.
 pub fn read_pages(
   file: io.File,
-  shape: Geometry,
+  label: Label,
   arrangement: Arrangement,
   first: Size,
   end: Size,
 ) -> List<u8> {
   claim every held: List<u8> {
-    sealed = image.slots(held, shape, arrangement, first, end)
+    sealed = image.slots(held, label.geometry, arrangement, first, end)
     if io.holds(file.name, held)
-        and held.size >= shape.file_size(arrangement)
+        and held.size >= label.geometry.file_size(arrangement)
         and not fails io.Error(_) {
-      if pages.are_sound(sealed, first) {
+      if pages.are_sound(sealed, label.owner(), first) {
         succeeds and result == pages.contents_of(sealed)
       } else {
         fails
@@ -261,7 +264,7 @@ pub fn read_pages(
     }
   }
 
-  pages.unseal(first, read_slots(file, shape, arrangement, first, end))
+  pages.unseal(label.owner(), first, read_slots(file, label.geometry, arrangement, first, end))
 }
 
 // Returns the pages from `first` up to `end` just as they are on disk.

@@ -33,8 +33,8 @@ pub spec fn has_part(
   base = catalog.plan.boundaries[number].page
   whole = stretch_slots(image, catalog, arrangement, number)
   part = slots(image, catalog.plan.geometry, arrangement, base + low, base + high)
-  if pages.are_sound(whole, base) {
-    pages.are_sound(part, base + low)
+  if pages.are_sound(whole, catalog.label.owner(), base) {
+    pages.are_sound(part, catalog.label.owner(), base + low)
       and pages.contents_of(part)
         == pages.contents_of(whole)[low * pages.payload_size..high * pages.payload_size]
   } else {
