@@ -812,6 +812,26 @@ test "a file from earlier in the same job isn't converted from the later frontie
   })
 }
 
+test "an earlier job file loses nothing, though stretches are small or one is damaged"
+    with scenarios {
+  (stretch, is_damaged) = each(("2K"[..], false), ("12K"[..], true))
+  records = samples.records([(:sparse, 40), (:sparse, 40)])
+  with_records(records, () => {
+    go_on = "convert people --layout layout --stretch {stretch} --allowance 1M"
+    expect run_command("{go_on} --stop-at 0").exit_code == 0
+    backup = job_file()
+    expect run_command("{go_on} --stop-at {if is_damaged { 4 } else { 39 }}").exit_code == 0
+    write_file("people.job", backup)
+
+    // The first stretch's page is parked just after the catalog's.
+    if is_damaged {
+      flip_byte("people", records.size * samples.width + pages.size + 100)
+    }
+
+    expect run_command(go_back) != flat or is_original(records)
+  })
+}
+
 // The job file that this job would have saved at another stage.
 fn job_file_at(stage: Stage) -> List<u8> {
   found = main_host().run_function(() => store.read_progress("people") catch e { panic("{e}") })
