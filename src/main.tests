@@ -832,11 +832,115 @@ test "an earlier job file loses nothing, though stretches are small or one is da
   })
 }
 
+// What a backup of both files would hold.
+data Backup { file: List<u8>, job: List<u8>? }
+
+fn back_up() -> Backup {
+  Backup { file: contents(), job: read_file_bytes("people.job") }
+}
+
+fn put_back(backup: Backup) {
+  write_file("people", backup.file)
+  write_file("people.job", backup.job else [])
+  if backup.job is none { remove_file("people.job") }
+}
+
+// With any of these job files, each command has to refuse and change nothing, or else do just what
+// it does with the right one.
+fn expect_job_files_not_to_mislead(right: Backup, jobs: [List<u8>], go_on: Str, records: [Text]) {
+  var commands: List<Text> = [go_on, go_back, get_all(records), "verify people", "plan people"]
+
+  // A job file that outlives its job is just what a kill can leave, so `status` has to mention it.
+  if right.job is not none { commands.push("status people") }
+  for command in commands {
+    put_back(right)
+    expected = (run_command(command), contents())
+    for job in jobs {
+      wrong = Backup { file: right.file, job }
+      put_back(wrong)
+      got = run_command(command)
+      was_refused = got.exit_code == 4 and got.stdout == "" and back_up() == wrong
+      if not was_refused { expect got == expected.0 and contents() == expected.1 }
+    }
+  }
+}
+
+data KilledMove { is_forward: Bool, stop: Stop, operation: u8 }
+type KilledMoves = List<KilledMove> where 1 <= it.size <= 4
+type Damages = List<u32> where it.size <= 3
+
+test "no job file from another moment misleads a command, whatever the stretches and the damage" (
+  runs: Runs,
+  stretch_size: u16,
+  moves: KilledMoves,
+  damages: Damages,
+) with scenarios {
+  set_time_limit(120s)
+  records = samples.records(runs) + samples.mixed()
+  count = records.size.ceil_div(max(Int(stretch_size) / samples.width, 1))
+  go_on = "convert people --layout layout --stretch {stretch_size} --allowance 1M"
+  with_records(records, () => {
+    expect run_command("{go_on} --stop-at 0").exit_code == 0
+    var jobs: List<List<u8>> = [job_file()]
+    for move in moves {
+      command = "{if move.is_forward { go_on } else { go_back }} --stop-at {move.stop * count / 10}"
+      _ = kill_at(1 + Int(move.operation), command)
+      if read_file_bytes("people.job") is some(job) { jobs.push(job) }
+    }
+
+    for at in damages { flip_byte("people", Int(at) * 1021 % contents().size) }
+    expect_job_files_not_to_mislead(back_up(), jobs, go_on, records)
+  })
+}
+
+// Returns what a kill leaves at each of a command's file operations, and then lets it finish.
+fn back_up_after_each_kill(command: Str) -> List<Backup> {
+  before = back_up()
+  var backups = List<Backup>()
+  while kill_at(backups.size + 1, command) {
+    backups.push(back_up())
+    put_back(before)
+  }
+
+  backups
+}
+
+// Job files that differ only in their serials are alike.
+fn without_serial(job: [u8]) -> List<u8> {
+  write_file("people.job", job)
+  store.seal_single(store.Progress { ..saved_progress(), serial: 0 })
+}
+
+test "no job file that a kill leaves misleads a command about a file that another kill leaves"
+    with scenarios {
+  set_time_limit(120s)
+  (stretch, records) = each(
+    ("12K"[..], samples.mixed()),
+    ("3K"[..], samples.records([(:sparse, 6), (:zeros, 6), (:sparse, 3)])),
+  )
+  go_on = "convert people --layout layout --stretch {stretch} --allowance 1M"
+  with_records(records, () => {
+    var backups = List<Backup>(), jobs = List<List<u8>>()
+    for backup in back_up_after_each_kill(go_on) + back_up_after_each_kill(go_back) {
+      job = backup.job.map(page => without_serial(page))
+      backups.push_unique(Backup { file: backup.file, job })
+      if job is some(page) { jobs.push_unique(page) }
+    }
+
+    for backup in backups {
+      expect_job_files_not_to_mislead(backup, jobs, go_on, records)
+    }
+  })
+}
+
+fn saved_progress() -> store.Progress {
+  found = main_host().run_function(() => store.read_progress("people") catch e { panic("{e}") })
+  found else panic("the job is unfinished")
+}
+
 // The job file that this job would have saved at another stage.
 fn job_file_at(stage: Stage) -> List<u8> {
-  found = main_host().run_function(() => store.read_progress("people") catch e { panic("{e}") })
-  progress = found else panic("the job is unfinished")
-  store.seal_single(store.Progress { ..progress, stage })
+  store.seal_single(store.Progress { ..saved_progress(), stage })
 }
 
 // The command has to work, or else leave a file that its own job file can still restore.

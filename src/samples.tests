@@ -7,14 +7,15 @@ pub const width = 1024
 // With this option, a stretch is 12 records, which is three pages.
 pub const small_stretches = "--stretch 12K"
 
-// Sparse records shrink, and the other two kinds grow.
-pub type Shape = sparse | dense | malformed
+// Sparse records shrink, and the other kinds grow.
+pub type Shape = sparse | dense | malformed | zeros
 
 pub fn record(number: Int, shape: Shape) -> Text {
   match shape {
     :sparse => "{number.zero_pad(8)}{"Name {number}".pad_end(1004)}{"-{number}".pad_start(11)}\n"
     :dense => "{(10_000_000 + number)}{"Name {number}".pad_end(1004, '.')}12345678901\n"
     :malformed => "broken {number}".pad_end(width, '?')
+    :zeros => "\u{0}".repeat(width)
   }
 }
 
