@@ -9,10 +9,6 @@
   page twice, for the moment when it's replaced. The finished page file stands alone.
 - **Does a short or long line shift the records after it?** Here it does. A record is found by its
   position alone, so those records are malformed. They're kept verbatim, and nothing is lost.
-- **Must every FILE.job from the wrong moment be noticed?** Here it's told from what lies beside the
-  frontier. That can miss if stretches are under 8K, if the next stretch is damaged or all zero
-  bytes, or if FILE is as a kill left it, and then records can be lost. To be certain, FILE would
-  have to hold its stage too, which changes the format.
 - **Should `reverse` fail if a record that was never converted has changed?** Here it doesn't check
   those, so it succeeds with a file that isn't the original. Telling would take a read of them all,
   as `verify` does beforehand.
@@ -31,6 +27,7 @@
 4. I can read any record by its number wherever the frontier stands, even while the job runs.
 5. After a kill, a power cut or a failed write, I can go on or go back, and nothing is lost.
 6. A damaged page, or another file's, is reported, and never passed off as my data.
+7. No job file from the wrong moment can make a command lose a record or print a wrong one.
 
 ## Other rules that a user would notice
 - A short piece at the end of the flat file is a record, and a malformed one.
@@ -50,7 +47,12 @@
 - If another program changes a record that isn't converted yet, `convert` stops there and `verify`
   reports it. `get` shows the change, and `reverse` keeps it.
 - A partly converted file is refused and left alone if its job file is missing, damaged or another
-  file's, or is seen to be from another moment of the job.
+  file's. So is one whose frontier is seen not to be where its stamps say, as in a copy that was
+  made while a job ran. Such a copy can go unnoticed.
+- One damaged stamp isn't reported, since a power cut can leave one. The other is used, and the next
+  job mends it. A file that has its label and neither stamp is refused.
+- A flat or finished file beside a job file from its job's very start or end is just what a kill can
+  leave. So `status` calls it unfinished, and the next `convert` or `reverse` removes the job file.
 - A file that has a job file is refused unless it has just its stage's size or the working size. So
   bytes that were added to its end are kept, unless they take it to exactly the working size.
 - A job doesn't resume past a last page that's damaged, while that stretch's flat records are whole.

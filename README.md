@@ -25,16 +25,17 @@ that was stopped or killed can go on or turn back.
     stretches:  7 (7 shrink, 0 grow)
     flat size:  6400000
     paged size: 2535424 (-3864576)
-    peak space: 6811648 (+411648)
+    peak space: 6819840 (+419840)
 
 - `--allowance` is the most space that the job may take in all (`900G`), or beyond the flat file's
   size (`+64M`). Units are powers of 1,024.
 - `--stretch` is how much of the flat file is measured and packed as one piece, 1M by default.
 - `get` counts from 1, and prints each record's original bytes. It needs `--layout` only while the
   file is flat, so pass that to a lookup that should work at any time.
-- An unfinished job keeps its place in `FILE.job`. Keep the two files together, and don't let
-  another program use FILE until `FILE.job` has gone. After a kill, run the same command again, or
-  run `reverse`. Back them up and restore them only as a pair, while no job is running.
+- An unfinished job has a second file, `FILE.job`. Keep the two together, and don't let another
+  program use FILE until `FILE.job` has gone. After a kill, run the same command again, or run
+  `reverse`. Back them up only while no job is running. FILE keeps the job's place itself, so a
+  `FILE.job` from another moment of the same job either works as the right one does, or is refused.
 
 The exit code is 1 if the disk failed, 2 for a mistake in the command or the layout, 3 if the peak
 doesn't fit the allowance, 4 for damaged or changed data, and 5 if another command has the file.
@@ -59,14 +60,15 @@ unpadded records need. Pages are then laid down from the front of the file, behi
 between converted and unread stretches. The first pages have no room there yet, so the plan parks
 just enough of them after the end of the file that no later page catches up with the frontier.
 
-    working    | | later pages ... gap ... unread records | parked pages | label |
+    working    | | later pages ... gap ... unread records | parked pages | stamps | label |
     finished   | label | later pages | parked pages |
 
-Each step writes only where nothing is needed, syncs, and then saves the new frontier, so there's no
-journal, and going back is the same steps in the other order. A lookup takes no lock: it goes from
-the catalog to a stretch, and from that stretch's index to a group of 32 records, and reads again if
-the frontier moved meanwhile. Start reading at src/plan.stet and src/job.stet. For the proofs,
-src/image.stet says what it means for the file to have your records.
+Each step writes only where nothing is needed, syncs, and then saves the new frontier in each of two
+*stamps* in turn, so there's no journal, and going back is the same steps in the other order. A
+lookup takes no lock: it goes from the catalog to a stretch, and from that stretch's index to a
+group of 32 records, and reads again if the frontier moved meanwhile. Start reading at src/plan.stet
+and src/job.stet. For the proofs, src/image.stet says what it means for the file to have your
+records.
 
 On four cores, a 2 GB file of 10 million records took 2.4 s to convert and 1.9 s to reverse, with
 400 KB of extra disk and under 30 MB of memory. A `get` took a millisecond. With a million
@@ -76,9 +78,9 @@ stretches, as in a terabyte, it takes 80 ms and 60 MB to load the catalog.
 
 **Proved**
 - **The round trip.** For any layout and any bytes, malformed or cut short, a record comes back from
-  its cell, a stretch from its packed form, and that from its pages, byte for byte. The label and
-  the job file read back from their pages too. That the layout survives being saved in the catalog
-  is only tested.
+  its cell, a stretch from its packed form, and that from its pages, byte for byte. The label, the
+  stamps and the job file read back from their pages too. That the layout survives being saved in
+  the catalog is only tested.
 - **Writes do no harm.** No write lands on a flat record or a page that's needed where the job
   stands, in either direction, and no two pages share a place. Whatever becomes of the other bytes,
   as in a torn write, the file still has every record.
@@ -87,6 +89,9 @@ stretches, as in a terabyte, it takes 80 ms and 60 MB to load the catalog.
   either end. Each page goes to its own slot, and a stretch's pages are made from its own records.
   Each move of the frontier starts from the place that was saved last, and the file is cut only
   once the end has been saved, and only from exactly the working size.
+- **The job's place.** A new place is written to both stamps, and each is synced. The place that
+  was read from a stamp overrules the job file, which can't give a frontier. Reading the stamps is
+  only tested, and so is what happens at a job's very start or end, when there are none.
 - **Space.** No write or resize takes the file beyond the planned peak, less two pages for the job
   file and its replacement, and the job file is one page. A job whose peak is above the allowance
   that you give is refused before it writes, whether it starts or resumes, and one that fits isn't
@@ -103,8 +108,8 @@ stretches, as in a terabyte, it takes 80 ms and 60 MB to load the catalog.
   CRC-32C. That two files get different owners is only tested, and is as sure as those checksums.
 
 Each of these is about one step or one read. No one proof joins them over a whole job or across a
-crash, and none says that a job finishes. They all take it that FILE.job is the one that was saved
-last for this file.
+crash, and none says that a job finishes. They all take it that the stamps are the ones that were
+saved last for this file.
 
 **Checked on every run**
 - Each stretch is unpacked and compared with its records before its pages are written.
@@ -118,8 +123,9 @@ last for this file.
   or after real kills on a 200 MB file.
 - Lookups are right while a job runs, and two jobs exclude each other.
 - A job that the disk has no room for gives its space back.
-- The commands report damage, and leave alone a file that doesn't match its job file. NOTES.md says
-  when a job file from another moment of the same job can go unnoticed.
+- The commands report damage, and leave alone a file that doesn't match its job file.
+- With a job file from another moment, each command refuses or does as it would with the right one,
+  for any stretch size, for damaged or all-zero stretches, and after a kill at any file operation.
 
 All of this assumes a disk that honors a sync, and on which a write that's cut short harms no bytes
 outside that write. Checksums find damage, and can't repair it.

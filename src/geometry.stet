@@ -4,10 +4,11 @@
 // leave room for them, so they're parked beyond the end of the flat file. The rest go in order from
 // slot 1, behind the frontier:
 //
-//     working   | | later pages  ...  unread records | parked pages | label |
+//     working   | | later pages  ...  unread records | parked pages | stamps | label |
 //     settled   | label | later pages | parked pages |
 //
 // Once all the input is converted, the pages that lie beyond the finished size move into the gap.
+// The two stamps say how far the job has got, and go when it ends.
 must only panic explicitly
 
 import ./pages
@@ -33,7 +34,7 @@ pub fn Geometry.staying(self) -> PageCount { max(@page_count - @first_spare_slot
 
 pub fn Geometry.slot_count(self, arrangement: Arrangement) -> Size {
   match arrangement {
-    :working => @first_spare_slot() + @parked + 1
+    :working => @first_spare_slot() + @parked + 3
     :settled => @page_count
   }
 }
@@ -49,11 +50,15 @@ pub fn Geometry.slot(self, arrangement: Arrangement, page: Size) -> Size {
 
   if page > @parked { return page - @parked }
   if page == 0 {
-    return if arrangement == :working { @first_spare_slot() + @parked } else { 0 }
+    return if arrangement == :working { @slot_count(:working) - 1 } else { 0 }
   }
 
   if arrangement == :working or page <= @staying() { return @first_spare_slot() + page - 1 }
   @page_count - @parked + page - @staying() - 1
+}
+
+pub fn Geometry.stamp_slots(self) -> (Size, Size) {
+  (@first_spare_slot() + @parked, @first_spare_slot() + @parked + 1)
 }
 
 // The pages from `page` up to the result lie side by side, in either arrangement.

@@ -1,7 +1,7 @@
 // Runs a job. This is the only module that writes.
 //
 // Each step writes only to bytes that the saved stage doesn't need, syncs them, and then saves the
-// next stage in the job file. So wherever a job is cut off, the saved stage is still whole.
+// next stage in the file's stamps. So wherever a job is cut off, the saved stage is still whole.
 import cores
 import crc
 import io
@@ -13,7 +13,7 @@ import ./pages
 import ./plan { Plan, Stage, stretch_numbers }
 import ./problem { Problem }
 import ./sizes { Allowance }
-import ./store { Progress, State }
+import ./store { End, JobFile, Stamp, State }
 import ./stretch
 import ./survey
 
@@ -24,14 +24,16 @@ const pages_at_once = 256
 // interrupted has to be done again.
 const step_limit = 64 << 20
 
-// `stage` is the one that the job file holds.
+// `stage` is the one that was saved last.
 type Job { file: io.File, path: Path, catalog: Catalog, stage: Stage, allowance: Allowance? }
   claim @catalog.plan.has_stage(@stage)
   claim fits(@catalog, @allowance)
 
 // Whether this job's stage is the one that was saved last.
 spec fn Job.is_saved(self) -> Bool {
-  last save_stage(_, _, label, saved) returned _ and saved == @stage and label == @catalog.label
+  last Job.save_stage(job, saved) returned _
+    and saved == @stage
+    and job.catalog.label == @catalog.label
 }
 
 // Moves the frontier forward to `stop_at`, or finishes the page file. Returns where it stopped.
@@ -59,7 +61,7 @@ pub fn convert(
 
   // Each step begins from the stage that was saved last.
   claim before Job.step_forward(running, _, _) {
-    last save_stage(_, _, _, saved) returned _ and saved == running.stage
+    last Job.save_stage(_, saved) returned _ and saved == running.stage
   }
 
   (file, state) = open(path)
@@ -107,7 +109,7 @@ pub fn restore(path: Path, allowance: Allowance?, stop_at: Size) -> Stage {
 
   // Each step begins from the stage that was saved last.
   claim before Job.step_back(running, _, _) {
-    last save_stage(_, _, _, saved) returned _ and saved == running.stage
+    last Job.save_stage(_, saved) returned _ and saved == running.stage
   }
 
   (file, state) = open(path)
@@ -145,21 +147,24 @@ fn lock(file: io.File, shared: Bool) {
 
 // Locks the file, and gives back the space of a job that was interrupted at either end.
 fn open(path: Path) -> (io.File, State) {
-  claim before save_stage(_, _, label, stage) {
-    last store.read_progress returned some(found) and found.label == label and found.stage == stage
+  claim before save_job_file(_, _, label, stage) {
+    last store.read_progress returned some(found)
+      and found.job.label == label
+      and found.stage() == stage
   }
 
   file = io.open_to_write(path, create: false)
   lock(file, shared: false)
-  progress = store.read_progress(path)
+  progress = store.read_progress(file, path)
   state = store.inspect(file, progress)
-  if progress is some(Progress { label, stage, .. }) and stage is :flat | :paged {
+  if progress is some(found) and found.stage() is some(stage) and stage is :flat | :paged {
+    label = found.job.label
     if stage == :paged and file.size() > stage.needed_size(label.geometry) {
       store.check_not_short(file, store.load_catalog(file, label, stage), stage)
     }
 
     // That run may have ended before its last stage was durable, and the cut relies on it.
-    save_stage(file, path, label, stage)
+    save_job_file(file, path, label, stage)
     finish(file, path, label, stage)
   } else if progress is none {
     // It may have ended before the job file's removal was durable.
@@ -186,7 +191,8 @@ fn start(
   claim if succeeds { result.is_saved() and result.allowance == allowance }
 
   // The label and the catalog, or the parked pages, are in place before there's a frontier.
-  claim before save_stage(stage: next) { is_ready(measured.plan, stage, next) }
+  claim before Job.save_stage(stage: next) { is_ready(measured.plan, stage, next) }
+  claim before save_job_file(stage: next) { is_ready(measured.plan, stage, next) }
   claim before Job.write_pages(begun, _, first, sealed) {
     if stage == :flat {
       if first == 0 {
@@ -199,10 +205,13 @@ fn start(
     }
   }
 
+  // The stamps come before the label, so a file that has only the label has lost them.
+  claim before Job.write_pages { Job.save_stage returned _ }
+
   check_room(measured, allowance)
   if file.size() != stage.needed_size(measured.plan.geometry) { fail Problem.changed }
 
-  save_stage(file, path, measured.label, stage)
+  save_job_file(file, path, measured.label, stage)
   var job = Job { file, path, catalog: measured, stage, allowance }
   job.grow() catch e {
     // Give the space back. If that fails too, the next run does it, and the first failure says
@@ -220,6 +229,7 @@ fn start(
     job.commit(:frontier(job.catalog.plan.stretch_count()))
   }
 
+  save_job_file(job.file, path, job.catalog.label, job.stage)
   job
 }
 
@@ -236,14 +246,19 @@ fn resume(
   claim if not fits(loaded, allowance) { fails Problem.no_room(_, _) and is_untouched() }
   claim if fits(loaded, allowance) { never fails Problem.no_room(_, _) }
   claim if succeeds { result.is_saved() and result.allowance == allowance }
-  claim before save_stage(stage: saved) { saved == stage }
+  claim before Job.save_stage(stage: saved) { saved == stage }
+  claim before save_job_file(stage: saved) { saved == stage }
 
   if allowance is some(given) { check_room(loaded, given) }
   store.check_not_short(file, loaded, stage)
 
   // The last run may have ended before its stage was durable, and this one is to build on it.
-  save_stage(file, path, loaded.label, stage)
-  Job { file, path, catalog: loaded, stage, allowance }
+  job = Job { file, path, catalog: loaded, stage, allowance }
+  job.save_stage(stage)
+
+  // By this a reader can tell that the frontier may have turned around.
+  save_job_file(job.file, path, job.catalog.label, stage)
+  job
 }
 
 spec fn fits(measured: Catalog, allowance: Allowance?) -> Bool {
@@ -258,7 +273,7 @@ spec fn allows(allowance: Allowance?, measured: Catalog, space: Int) -> Bool {
 }
 
 spec fn is_untouched() -> Bool {
-  not (save_stage called or io.File.write_at called or finish called)
+  not (save_job_file called or Job.save_stage called or io.File.write_at called or finish called)
 }
 
 fn check_room(measured: Catalog, allowance: Allowance) {
@@ -290,25 +305,61 @@ fn finish(file: io.File, path: Path, label: Label, stage: Stage) {
   io.remove(store.job_path(path))
 }
 
-fn save_stage(file: io.File, path: Path, label: Label, stage: Stage) {
-  // A stage is saved only once the file is synced, and it's durable before the job goes on.
+fn save_job_file(file: io.File, path: Path, label: Label, stage: Stage) {
+  // It's saved only once the file is synced, and it's durable before the job goes on.
   claim before io.save(_, _, durable) { durable and io.File.sync returned _ }
   claim io.File.write_at never called
   claim if succeeds { io.save returned _ }
 
-  // The job file is the one page that the peak allows for, and it has this stage.
+  // The job file is the one page that the peak allows for, and it has this stage if that's an end.
   claim never uses files except [io.File.sync, io.save]
   claim before io.save(target, page, _) {
     target == store.job_path(path)
       and page.size == pages.size
-      and last store.seal_single<Progress>(saved) returned page
+      and last store.seal_single<JobFile>(saved) returned page
       and saved.label == label
-      and saved.stage == stage
+      and saved.end == End.of(stage)
   }
 
   file.sync()
-  progress = Progress { label, stage, serial: u64(Random.below(Int.max_value())) }
-  io.save(store.job_path(path), store.seal_single(progress))
+  saved = JobFile { label, end: End.of(stage), serial: u64(Random.below(Int.max_value())) }
+  io.save(store.job_path(path), store.seal_single(saved))
+}
+
+// Writes the stamps in turn, so that one is always whole. If one is damaged already, it goes first.
+fn Job.save_stage(self, stage: Stage) {
+  // A stage is saved only once the file is synced, and both stamps have it before the job goes on.
+  claim before Job.stamp(_, _, stamped) { stamped == stage and io.File.sync returned _ }
+  claim if succeeds {
+    Job.stamp(slot: @catalog.plan.geometry.stamp_slots().0) returned _
+      and Job.stamp(slot: @catalog.plan.geometry.stamp_slots().1) returned _
+  }
+
+  claim never uses files except [files.read, io.File.sync, Job.stamp]
+
+  @file.sync()
+  var (first, second) = @catalog.plan.geometry.stamp_slots()
+  if store.read_stamp(@file, @catalog.label, second) is none { swap(edit first, edit second) }
+  @stamp(first, stage)
+  @stamp(second, stage)
+}
+
+fn Job.stamp(self, slot: Size, stage: Stage) {
+  proved require @catalog.plan.is_slot_spare(@stage, slot)
+  proved require slot < @catalog.plan.geometry.slot_count(:working)
+
+  claim before Job.write(_, at, page) {
+    at == slot * pages.size
+      and last store.seal_single<Stamp>(saved) returned page
+      and saved == Stamp { label: @catalog.label, stage }
+  }
+
+  claim if succeeds {
+    Job.write returned _ and after Job.write returned _ { io.File.sync returned _ }
+  }
+
+  @write(slot * pages.size, store.seal_single(Stamp { label: @catalog.label, stage }))
+  @file.sync()
 }
 
 // Whether all that the next stage needs has been written, apart from what this one has in place.
@@ -343,10 +394,10 @@ fn Job.commit(edit self, stage: Stage) {
   proved require @catalog.plan.has_stage(stage)
 
   claim if succeeds { @stage == stage }
-  claim before save_stage(stage: saved) { saved == stage }
-  claim @stage == old @stage or save_stage(stage: @stage) returned _
+  claim before Job.save_stage(stage: saved) { saved == stage }
+  claim @stage == old @stage or Job.save_stage(stage: @stage) returned _
 
-  save_stage(@file, @path, @catalog.label, stage)
+  @save_stage(stage)
   @stage = stage
 }
 
@@ -355,16 +406,18 @@ fn Job.commit(edit self, stage: Stage) {
 fn Job.grow(self) {
   proved require @stage is :flat | :paged
 
-  claim before save_stage(_, _, label, saved) { label == @catalog.label and saved == @stage }
+  claim before Job.save_stage(stage: saved) { saved == @stage }
+  claim before save_job_file(_, _, label, saved) { label == @catalog.label and saved == @stage }
 
   @lengthen()
   shape = @catalog.plan.geometry
   zeros = List.filled(pages_at_once * pages.size, u8(0))
   end = shape.file_size(:working)
   for at in @stage.needed_size(shape)..end by zeros.size { @write(at, zeros.first_items(end - at)) }
+  @save_stage(@stage)
 
   // The job file's replacement needs room too. If there's none, the stage hasn't changed.
-  save_stage(@file, @path, @catalog.label, @stage)
+  save_job_file(@file, @path, @catalog.label, @stage)
 }
 
 // Takes the file to its working size at one stroke, so that no crash leaves a size in between.
@@ -390,7 +443,7 @@ fn Job.lengthen(self) {
 fn Job.step_forward(edit self, first: Size, end: Size) {
   proved require @stage == :frontier(first) and @catalog.plan.is_one_step(first, end)
 
-  claim before Job.write(job, _, _) { job.stage == old @stage and not save_stage called }
+  claim before Job.write(job, _, _) { job.stage == old @stage and not Job.save_stage called }
   claim before Job.commit(_, next) { is_ready(old @catalog.plan, old @stage, next) }
 
   @convert_stretches(first, end)
@@ -429,7 +482,7 @@ fn Job.convert_stretch(self, first: Size, end: Size, number: Size) {
 fn Job.step_back(edit self, first: Size, end: Size) {
   proved require @stage == :frontier(end) and @catalog.plan.is_one_step(first, end)
 
-  claim before Job.write(job, _, _) { job.stage == old @stage and not save_stage called }
+  claim before Job.write(job, _, _) { job.stage == old @stage and not Job.save_stage called }
   claim before Job.commit(_, next) { is_ready(old @catalog.plan, old @stage, next) }
 
   @restore_stretches(first, end)
@@ -511,6 +564,7 @@ fn Job.end_at(edit self, stage: Stage) {
 
   if stage == :paged { @move_pages(:working, :settled) }
   @commit(stage)
+  save_job_file(@file, @path, @catalog.label, @stage)
   finish(@file, @path, @catalog.label, @stage)
 }
 

@@ -1,8 +1,8 @@
 // Reads records by number, wherever the frontier stands.
 //
 // A reader takes no lock, so it never holds up a job, or waits for one. A job leaves alone all that
-// its saved stage needs, so a reader that finds the same job file before and after has read good
-// bytes. If it doesn't, it reads again.
+// its saved stage needs, so a reader that finds the same stamp and job file before and after has
+// read good bytes. If it doesn't, it reads again.
 import io
 import ./catalog { Catalog, Label }
 import ./cells { Unreadable }
@@ -85,7 +85,7 @@ fn at_one_stage<T: Owned>(
 ) -> T {
   loop {
     stat = file.stat()
-    progress = store.read_progress(path)
+    progress = store.read_progress(file, path)
     seen = look(store.inspect(file, progress), progress is not none) catch e {
       if has_moved_on(file, path, stat, progress) { continue }
       fail e
@@ -95,11 +95,24 @@ fn at_one_stage<T: Owned>(
   }
 }
 
-// If there was no job file either time, a whole job may have come and gone in between.
 fn has_moved_on(file: io.File, path: Path, stat: io.Stat, progress: store.Progress?) -> Bool {
-  claim if succeeds and not result { store.read_progress(path) returned progress }
+  claim if succeeds and not result {
+    last store.read_job_file(path) returned found and found == progress?.job
+  }
 
-  store.read_progress(path) != progress or (progress is none and file.stat() != stat)
+  claim if succeeds and not result and progress is some(before) {
+    last store.read_stage(_, before.job.label) returned stamped and stamped == before.stamped
+  }
+
+  // A stage can only come back in another run, which saves a new job file first. So that's read
+  // last here, as it was read first before.
+  claim before store.read_job_file { progress is none or store.read_stage returned _ }
+
+  // If there was no job file either time, a whole job may have come and gone in between.
+  before = progress else return store.read_job_file(path) is not none or file.stat() != stat
+
+  store.read_stage(file, before.job.label) != before.stamped
+    or store.read_job_file(path) != before.job
 }
 
 fn refresh(edit cache: Catalog?, file: io.File, label: Label, stage: Stage) {

@@ -43,3 +43,20 @@ test "a read is made again if a job left its stage and came back to it" {
 
   expect tries == 2
 }
+
+test "a read is made again if the frontier moved while the job file stayed as it was" {
+  io.save("people", samples.mixed().join(""))
+  allowance = Allowance { size: ByteSize { bytes: 1 << 20 }, is_extra: true }
+  _ = job.convert("people", layout.parse(samples.layout_text), 1 << 14, allowance, 1)
+  job_file = io.read("people.job")
+  var tries = 0
+  at_one_stage(io.open("people"), "people", (_, _) => {
+    tries += 1
+    if tries == 1 {
+      _ = job.convert("people", none, 1 << 14, none, 3)
+      io.save("people.job", job_file)
+    }
+  })
+
+  expect tries == 2
+}

@@ -23,17 +23,21 @@ claim never uses files except [
   io.sync_parent,
   job.Job.lengthen,
   job.Job.write,
-  job.save_stage,
+  io.File.sync,
+  job.save_job_file,
   job.finish,
 ]
 
 // A new stage is saved only where it's proved that all it needs has been written.
-claim never uses job.save_stage except [
+claim never uses job.Job.stamp except [job.Job.save_stage]
+claim never uses job.Job.save_stage except [job.resume, job.Job.grow, job.Job.commit]
+
+claim never uses job.save_job_file except [
   job.open,
   job.start,
   job.resume,
   job.Job.grow,
-  job.Job.commit,
+  job.Job.end_at,
 ]
 
 claim never uses job.Job.commit except [
@@ -43,20 +47,25 @@ claim never uses job.Job.commit except [
   job.Job.end_at,
 ]
 
-// The file is cut only to the size of a stage that has been saved since any other was. A save that
-// failed counts among those others, as it may have happened.
+// The file is cut only to the size of a stage that the job file has been given since any other was
+// saved, there or in the stamps. A save that failed counts among those others, as it may have
+// happened.
 claim before job.finish(_, _, finished, stage) {
   has_saved(finished, stage)
-    and (after job.save_stage(_, _, label, saved) returned _ {
+    and (after job.save_job_file(_, _, label, saved) returned _ {
       (label == finished and saved == stage) or has_saved(finished, stage)
     })
-    and after job.save_stage(_, _, label, tried) failed _ {
+    and (after job.save_job_file(_, _, label, tried) failed _ {
       (label == finished and tried == stage) or has_saved(finished, stage)
-    }
+    })
+    and (after job.Job.save_stage(_, saved) returned _ {
+      saved == stage or has_saved(finished, stage)
+    })
+    and after job.Job.save_stage(_, tried) failed _ { tried == stage or has_saved(finished, stage) }
 }
 
 spec fn has_saved(label: Label, stage: Stage) -> Bool {
-  job.save_stage(_, _, label, stage) returned _
+  job.save_job_file(_, _, label, stage) returned _
 }
 
 const default_stretch = ByteSize { bytes: 1 << 20 }
@@ -113,7 +122,7 @@ fn read_layout(file: cli.File?) -> Layout? { layout.decode(io.read((try file).pa
 fn show_plan(path: Path, options: PlanOptions) {
   given = read_layout(options.layout)
   file = job.hold_still(path)
-  catalog = match store.inspect(file, store.read_progress(path)) {
+  catalog = match store.inspect(file, store.read_progress(file, path)) {
     :flat(size) =>
       survey.measure(file, size, given else fail Problem.needs_layout, options.stretch.bytes)
     :cataloged(label, stage) => store.load_catalog(file, label, stage)
@@ -161,7 +170,7 @@ fn show_status(path: Path) {
 fn verify_file(path: Path) {
   file = job.hold_still(path)
   :cataloged(label, stage) =
-    store.inspect(file, store.read_progress(path)) else fail Problem.nothing_to_verify
+    store.inspect(file, store.read_progress(file, path)) else fail Problem.nothing_to_verify
   catalog = store.load_catalog(file, label, stage)
   found = verify.find_damage(file, catalog, stage)
   for damage in found { io.write_stdout(report.damage_line(catalog, damage)) }

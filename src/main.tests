@@ -25,7 +25,7 @@ const mixed_summary = """
   stretches:  5 (3 shrink, 2 grow)
   flat size:  54276
   paged size: 53248 (-1028)
-  peak space: 90112 (+35836)
+  peak space: 98304 (+44028)
 
   """
 
@@ -95,7 +95,7 @@ test "a job that's stopped and resumed makes the same page file" with scenarios 
     stop = each(0..5)
     expect run_command("{start} --stop-at {stop}").stdout
       .contains("unfinished, with {stop} stretch")
-    expect contents().size + 2 * pages.size == 90_112
+    expect contents().size + 2 * pages.size == 98_304
     expect read_file_bytes("people.job")?.size == pages.size
     expect run_command("convert people") == paged and contents() == expected
   })
@@ -104,9 +104,9 @@ test "a job that's stopped and resumed makes the same page file" with scenarios 
 test "a job starts only if its peak fits the allowance" with scenarios {
   with_records(samples.mixed(), () => {
     command = "convert people --layout layout {small_stretches} --allowance"
-    (short, enough) = each(("90111"[..], "90112"[..]), ("+35835"[..], "+35836"[..]))
+    (short, enough) = each(("98303"[..], "98304"[..]), ("+44027"[..], "+44028"[..]))
     expect run_command("{command} {short}")
-      == refusal(3, "the job needs 90112 bytes at its peak, and the allowance is 90111")
+      == refusal(3, "the job needs 98304 bytes at its peak, and the allowance is 98303")
     expect read_file("people") == samples.mixed().join("") and read_file("people.job") is none
     expect run_command("{command} {enough}") == paged
   })
@@ -162,15 +162,15 @@ test "an empty file and a tiny one go there and back" with scenarios {
 
 test "going back needs the same peak, and so does resuming" with scenarios {
   with_records(samples.mixed(), () => {
-    no_room = refusal(3, "the job needs 90112 bytes at its peak, and the allowance is 90111")
+    no_room = refusal(3, "the job needs 98304 bytes at its peak, and the allowance is 98303")
     expect run_command(start) == paged
     before = contents()
     expect run_command("reverse people") == refusal(2, "starting a job needs --allowance")
-    expect run_command("reverse people --allowance 90111") == no_room
+    expect run_command("reverse people --allowance 98303") == no_room
     expect contents() == before and read_file_bytes("people.job") is none
 
-    expect run_command("reverse people --allowance 90112 --stop-at 2").exit_code == 0
-    expect run_command("{each("convert", "reverse")} people --allowance 90111") == no_room
+    expect run_command("reverse people --allowance 98304 --stop-at 2").exit_code == 0
+    expect run_command("{each("convert", "reverse")} people --allowance 98303") == no_room
     expect run_command("reverse people") == flat and is_original(samples.mixed())
   })
 }
@@ -182,8 +182,8 @@ test "a refusal to resume leaves both files as they were" with scenarios {
 
     // So there's no room for a second copy of the job file.
     main_host().edit_disk(disk => { disk.free_bytes = pages.size - 1 })
-    expect run_command("{each("convert", "reverse")} people --allowance 90111")
-      == refusal(3, "the job needs 90112 bytes at its peak, and the allowance is 90111")
+    expect run_command("{each("convert", "reverse")} people --allowance 98303")
+      == refusal(3, "the job needs 98304 bytes at its peak, and the allowance is 98303")
     expect (contents(), read_file_bytes("people.job")) == before
   })
 }
@@ -288,7 +288,7 @@ test "after a kill, a power cut or a disk failure, a job can go on or go back" w
   (is_forward, goes_back) = (each(true, false), each(true, false))
   before_job(is_forward, command => {
     _ = simulate(() => run_command(command))
-    expect space_taken() <= 90_112
+    expect space_taken() <= 98_304
     expect edges_read_back()
     has_job_file = read_file_bytes("people.job") is not none
     expect run_command("status people").stdout.contains("unfinished") == has_job_file
@@ -346,7 +346,7 @@ test "a disk with less room than the allowance says fails the job at its start" 
 test "a disk that's one byte short of the peak gets its space back" with scenarios {
   before_job(each(true, false), command => {
     before = contents()
-    main_host().edit_disk(disk => { disk.free_bytes = 90_111 - before.size })
+    main_host().edit_disk(disk => { disk.free_bytes = 98_303 - before.size })
     expect run_command(command).exit_code == 1
     expect space_taken() == before.size and contents() == before
   })
@@ -355,9 +355,9 @@ test "a disk that's one byte short of the peak gets its space back" with scenari
 test "whatever room the disk has, a job either finishes or gives it all back" with scenarios {
   set_time_limit(120s)
   before_job(each(true, false), command => {
-    (before, room) = (contents(), each(0..=20) * pages.size / 2)
+    (before, room) = (contents(), each(0..=24) * pages.size / 2)
     main_host().edit_disk(disk => { disk.free_bytes = room })
-    is_enough = before.size + room >= 90_112
+    is_enough = before.size + room >= 98_304
     expect run_command(command).exit_code == if is_enough { 0 } else { 1 }
     expect space_taken() == contents().size
     expect is_enough or contents() == before
@@ -366,7 +366,7 @@ test "whatever room the disk has, a job either finishes or gives it all back" wi
 
 test "a disk with just the planned room is enough" with scenarios {
   before_job(each(true, false), command => {
-    room = 90_112 - contents().size
+    room = 98_304 - contents().size
     main_host().edit_disk(disk => { disk.free_bytes = room })
     expect run_command(command).exit_code == 0
   })
@@ -582,7 +582,7 @@ test "a job is within its peak before each of its file operations" with scenario
     (result, taken) =
       sim.pause_at_file_operation(operation, 1m, () => run_command(command), _ => space_taken())
     expect result.exit_code == 0 and space_taken() == contents().size
-    if taken is some(bytes) { expect bytes <= 90_112 and operation < 200 }
+    if taken is some(bytes) { expect bytes <= 98_304 and operation < 200 }
   })
 }
 
@@ -791,24 +791,38 @@ fn job_file() -> List<u8> {
   read_file_bytes("people.job") else panic("the job is unfinished")
 }
 
-test "a job file from earlier in the same job is refused" with scenarios {
+test "a file and a job file from different moments go on from where the file stands"
+    with scenarios {
   with_records(samples.mixed(), () => {
     expect run_command("{start} --stop-at 1").exit_code == 0
-    backup = job_file()
+    earlier = back_up()
     expect run_command("{start} --stop-at 4").exit_code == 0
-    write_file("people.job", backup)
-    expect_every_command_to_refuse("the file doesn't match the .job file beside it")
+    (file, job, done) = each((contents(), earlier.job, 4), (earlier.file, back_up().job, 1))
+    put_back(Backup { file, job })
+    expect run_command("status people").stdout.contains("with {done} stretch")
+    expect reads_back(samples.mixed())
+    if each(false, true) { expect run_command(start) == paged }
+    expect run_command(go_back) == flat and is_original(samples.mixed())
   })
 }
 
-test "a file from earlier in the same job isn't converted from the later frontier" with scenarios {
+test "a file whose stamps are behind its frontier is refused" with scenarios {
+  with_records(samples.mixed(), () => {
+    expect run_command("{start} --stop-at 4").exit_code == 0
+    forge_stage(:frontier(1))
+    expect_every_command_to_refuse(
+      "the frontier isn't where the file says, as if it was copied during a job"
+    )
+  })
+}
+
+test "a file whose stamps are ahead of its frontier isn't converted from there" with scenarios {
   with_records(samples.mixed(), () => {
     expect run_command("{start} --stop-at 1").exit_code == 0
-    backup = contents()
-    expect run_command("{start} --stop-at 3").exit_code == 0
-    write_file("people", backup)
+    forge_stage(:frontier(3))
+    before = contents()
     expect run_command(start) == refusal(4, "page 7 is damaged")
-    expect contents() == backup
+    expect contents() == before
   })
 }
 
@@ -908,7 +922,7 @@ fn back_up_after_each_kill(command: Str) -> List<Backup> {
 // Job files that differ only in their serials are alike.
 fn without_serial(job: [u8]) -> List<u8> {
   write_file("people.job", job)
-  store.seal_single(store.Progress { ..saved_progress(), serial: 0 })
+  store.seal_single(store.JobFile { ..saved_job(), serial: 0 })
 }
 
 test "no job file that a kill leaves misleads a command about a file that another kill leaves"
@@ -933,27 +947,43 @@ test "no job file that a kill leaves misleads a command about a file that anothe
   })
 }
 
-fn saved_progress() -> store.Progress {
-  found = main_host().run_function(() => store.read_progress("people") catch e { panic("{e}") })
+fn saved_job() -> store.JobFile {
+  found = main_host().run_function(() => store.read_job_file("people") catch e { panic("{e}") })
   found else panic("the job is unfinished")
 }
 
 // The job file that this job would have saved at another stage.
 fn job_file_at(stage: Stage) -> List<u8> {
-  store.seal_single(store.Progress { ..saved_progress(), stage })
+  store.seal_single(store.JobFile { ..saved_job(), end: store.End.of(stage) })
 }
 
-// The command has to work, or else leave a file that its own job file can still restore.
-fn expect_no_harm_from(stage: Stage, command: Str, records: [Text]) {
-  own = job_file()
+fn stamp_slots() -> List<Int> {
+  (first, second) = saved_job().label.geometry.stamp_slots()
+  [first, second]
+}
+
+// Has both files say that the job is at this stage, and moves no record.
+fn forge_stage(stage: Stage) {
+  stamp = store.seal_single(store.Stamp { label: saved_job().label, stage })
+  for slot in stamp_slots() { replace_slot(slot, stamp) }
   write_file("people.job", job_file_at(stage))
+}
+
+// The command has to work, or else leave a file that can still be restored from its own stage.
+fn expect_no_harm_from(stage: Stage, command: Str, records: [Text]) {
+  own = back_up()
+  forge_stage(stage)
   got = run_command(get_all(records))
   expect records.join("").starts_with(got.stdout)
   expect got.exit_code == if got.stdout == records.join("") { 0 } else { 4 }
 
   exit_code = run_command(command).exit_code
   expect exit_code is 0 | 4
-  if exit_code == 4 { write_file("people.job", own) }
+  if exit_code == 4 {
+    put_back(Backup { file: contents(), job: own.job })
+    for slot in stamp_slots() { replace_slot(slot, slot_of(own.file, slot)) }
+  }
+
   expect run_command(go_back) == flat and is_original(records)
 }
 
@@ -961,7 +991,7 @@ fn expect_no_harm_from(stage: Stage, command: Str, records: [Text]) {
 type WideStretch = Int where 2 * pages.size <= it <= 6 * pages.size
 type Stops = List<Stop> where 1 <= it.size <= 3
 
-test "no record is lost or wrong, whichever stage of its job the job file is from" (
+test "no record is lost or wrong, whichever stage of its job the stamps are from" (
   runs: Runs,
   stretch_size: WideStretch,
   stops: Stops,
@@ -989,7 +1019,48 @@ test "no record is lost or wrong, whichever stage of its job the job file is fro
   })
 }
 
-test "a changed record at the frontier isn't blamed on the job file" with scenarios {
+test "one stamp is enough, even if the power fails as the next job writes them" with scenarios {
+  set_time_limit(120s)
+  with_records(samples.mixed(), () => {
+    expect run_command("{start} --stop-at 3").exit_code == 0
+    flip_byte("people", stamp_slots()[each(0, 1)] * pages.size + 30)
+    expect edges_read_back()
+
+    main_host().edit_disk(disk => { disk.garbles_torn_writes = true })
+    (operation, seed) = (each(1..=40), each(0..4))
+    _ = sim.pause_at_file_operation(
+      operation,
+      1m,
+      () => run_command(start),
+      caller => {
+        sim.kill(caller)
+        main_host().edit_disk(disk => disk.restart(seed))
+      },
+    )
+    expect run_command(go_back) == flat and is_original(samples.mixed())
+  })
+}
+
+test "either stamp may be damaged, wherever the job was killed" with scenarios {
+  set_time_limit(120s)
+  before_job(each(true, false), command => {
+    if not kill_at(each(1..=200), command) or contents().size + 2 * pages.size < 98_304 { return }
+    flip_byte("people", stamp_slots()[each(0, 1)] * pages.size + 30)
+    expect edges_read_back()
+    expect run_command(go_back) == flat and is_original(samples.mixed())
+  })
+}
+
+test "a file that has lost both stamps is refused, whichever job file it has" with scenarios {
+  before_job(each(true, false), command => {
+    expect run_command("{command} --stop-at {each(1..5)}").exit_code == 0
+    for slot in stamp_slots() { replace_slot(slot, List.filled(pages.size, u8(0))) }
+    write_file("people.job", job_file_at(each(Stage.flat, :frontier(0), :paged)))
+    expect_every_command_to_refuse("the file doesn't match the .job file beside it")
+  })
+}
+
+test "a changed record at the frontier isn't blamed on the stamps" with scenarios {
   with_records(samples.mixed(), () => {
     stop = each(1..5)
     expect run_command(start) == paged
@@ -1006,7 +1077,7 @@ test "a reverse that's killed before its cut can finish, though the last record 
   with_records(samples.mixed(), () => {
     expect run_command("{start} --stop-at 0").exit_code == 0
     flip_byte("people", 53 * samples.width)
-    write_file("people.job", job_file_at(:flat))
+    forge_stage(:flat)
     expect run_command(go_back) == flat
   })
 }
@@ -1036,7 +1107,7 @@ test "another file of just the working size isn't cut" with scenarios {
   })
 }
 
-// The job file is the same before and after that cut, so the reader doesn't try again.
+// The job file is the same before and after that cut.
 test "a reader isn't upset by a job's last cut, before any of its own file operations"
     with scenarios {
   set_time_limit(120s)
@@ -1050,7 +1121,7 @@ test "a reader isn't upset by a job's last cut, before any of its own file opera
     if stage == :flat and each(false, true) { whole[52 * samples.width] ^= 1 }
     expect run_command(command).exit_code == 0
     write_file("people", whole + contents()[size..])
-    write_file("people.job", job_file_at(stage))
+    forge_stage(stage)
 
     (got, _) = sim.pause_at_file_operation(
       each(1..=40),

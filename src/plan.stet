@@ -239,6 +239,14 @@ pub proof fn records_spare_unread_pages(plan: Plan, first: Size, end: Size) {
   claim plan.is_spare(:frontier(end), plan.boundaries[first].offset, plan.boundaries[end].offset)
 }
 
+// A stamp can be written at any stage, and is inside the working space.
+pub proof fn stamps_spare_everything(plan: Plan, stage: Stage, slot: Size) {
+  require plan.has_stage(stage)
+  require slot == plan.geometry.stamp_slots().0 or slot == plan.geometry.stamp_slots().1
+
+  claim plan.is_slot_spare(stage, slot) and slot < plan.geometry.slot_count(:working)
+}
+
 pub proof fn stretches_cover_their_pages(plan: Plan, first: Size, end: Size) {
   require first <= end <= plan.stretch_count()
 

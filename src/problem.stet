@@ -12,6 +12,7 @@ pub type Problem =
   | bad_stretch(index: Size)
   | found_damage(stretches: Size)
   | wrong_size(expected: Int)
+  | wrong_stage
   | bad_job_file
   | wrong_job_file
   | missing_job_file
@@ -33,6 +34,7 @@ pub Problem is Shown {
       :bad_stretch(index) => "stretch {index + 1} doesn't have the records that were measured"
       :found_damage(count) => "found damage in {count} of the stretches"
       :wrong_size(expected) => "the page file should have {expected} bytes"
+      :wrong_stage => "the frontier isn't where the file says, as if it was copied during a job"
       :bad_job_file => "the .job file is damaged, or isn't one of repage's"
       :wrong_job_file => "the file doesn't match the .job file beside it"
       :missing_job_file => "the file is partly converted, and its .job file isn't beside it"
@@ -48,7 +50,7 @@ pub fn Problem.exit_code(self) -> u8 {
     :no_such_record(_, _) | :nothing_to_verify => 2
     :no_room(_, _) => 3
     :changed | :bad_catalog | :bad_stretch(_) | :found_damage(_) | :wrong_size(_) => 4
-    :bad_job_file | :wrong_job_file | :missing_job_file | :old_format => 4
+    :wrong_stage | :bad_job_file | :wrong_job_file | :missing_job_file | :old_format => 4
     :busy => 5
   }
 }

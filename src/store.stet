@@ -11,18 +11,34 @@ import ./problem { Problem }
 import ./stretch
 import ./survey
 
-// What the job file holds. `serial` is different each time it's saved.
-pub data Progress { label: Label, stage: Stage, serial: u64 }
+// What each stamp holds. The file has its own stage, so a restore can't part it from its records.
+pub data Stamp { label: Label, stage: Stage }
 
-pub Progress is Bytes { is_saved = true }
+pub Stamp is Bytes { is_saved = true }
+
+pub type End = Stage where it is :flat | :paged
+
+// What the job file holds. `end` is the stage while the working space is being taken or given back,
+// when there may be no stamp, and is none in between. `serial` is different each time it's saved.
+pub data JobFile { label: Label, end: End?, serial: u64 }
+
+pub JobFile is Bytes { is_saved = true }
+
+// What the two files say of an unfinished job.
+pub data Progress { job: JobFile, stamped: Stage? }
+
+pub fn Progress.stage(self) -> Stage? {
+  if @stamped is some(stage) { return stage }
+  try @job.end
+}
 
 // A file that's `flat` has no pages, and its records take this many bytes.
 pub type State = flat(Size) | cataloged(Label, Stage)
 
 pub fn job_path(path: Path) -> Path { "{path}.job" }
 
-// A label and a job file are each a page numbered 0, with one value in it. They say who the owner
-// is, so they have none themselves.
+// A label, a stamp and a job file are each a page numbered 0, with one value in it. They say who
+// the owner is, so they have none themselves.
 pub fn seal_single<T: Bytes<Anywhere>>(value: T) -> List<u8> {
   claim result.size == pages.size
 
@@ -41,12 +57,33 @@ pub proof fn label_reads_back(label: Label) {
   claim unseal_single<Label>(seal_single(label)) == label
 }
 
-pub proof fn job_file_reads_back(progress: Progress) {
-  claim unseal_single<Progress>(seal_single(progress)) == progress
+pub proof fn stamp_reads_back(stamp: Stamp) {
+  claim unseal_single<Stamp>(seal_single(stamp)) == stamp
+}
+
+pub proof fn job_file_reads_back(job: JobFile) {
+  claim unseal_single<JobFile>(seal_single(job)) == job
 }
 
 // Returns none if the file has no unfinished job.
-pub fn read_progress(path: Path) -> Progress? {
+pub fn read_progress(file: io.File, path: Path) -> Progress? {
+  job = try read_job_file(path)
+  Progress { job, stamped: read_stage(file, job.label) }
+}
+
+// Either stamp will do, as a job writes both before it touches what the last stage needed.
+pub fn read_stage(file: io.File, label: Label) -> Stage? {
+  (first, second) = label.geometry.stamp_slots()
+  read_stamp(file, label, first) else read_stamp(file, label, second)
+}
+
+// Returns none unless this slot has a whole stamp of this file's.
+pub fn read_stamp(file: io.File, label: Label, slot: Size) -> Stage? {
+  stamp = try unseal_single<Stamp>(try file.read_exact(slot * pages.size, pages.size))
+  if stamp.label == label { stamp.stage } else { none }
+}
+
+pub fn read_job_file(path: Path) -> JobFile? {
   // A job file that can't be read is never taken for one that isn't there.
   claim if succeeds and result is none {
     any io.read failed e { e.reason == :missing }
@@ -61,19 +98,28 @@ pub fn read_progress(path: Path) -> Progress? {
   }
 
   if pages.is_of_old_format(page) { fail Problem.old_format }
-  unseal_single<Progress>(page) else fail Problem.bad_job_file
+  unseal_single<JobFile>(page) else fail Problem.bad_job_file
 }
 
 pub fn inspect(file: io.File, progress: Progress?) -> State {
   claim if succeeds and result is :cataloged(found, at) and at != :paged {
-    progress is some(saved) and saved.label == found and saved.stage == at
+    progress is some(saved) and saved.job.label == found and saved.stage() == at
+  }
+
+  // Whichever moment the job file is from, a stamp has the last word, and alone gives a frontier.
+  claim if succeeds and progress?.stamped is some(stamped) {
+    stamped == if result is :cataloged(_, at) { at } else { Stage.flat }
+  }
+
+  claim if succeeds and result is :cataloged(_, :frontier(done)) {
+    progress?.stamped == Stage.frontier(done)
   }
 
   // A file whose job has made pages is never taken for a flat or a finished one.
   claim if succeeds and progress is some(saved) {
     match result {
-      :flat(size) => saved.stage == :flat and size == saved.label.geometry.flat_size
-      :cataloged(found, at) => found == saved.label and at == saved.stage
+      :flat(size) => saved.stage() == Stage.flat and size == saved.job.label.geometry.flat_size
+      :cataloged(found, at) => found == saved.job.label and saved.stage() == at
     }
   }
 
@@ -82,7 +128,16 @@ pub fn inspect(file: io.File, progress: Progress?) -> State {
     fail file.error(if kind == :folder { :is_folder } else { :not_file })
   }
 
-  some(Progress { label, stage, .. }) = progress else return inspect_at_rest(file)
+  unfinished = progress else return inspect_at_rest(file)
+  label = unfinished.job.label
+  stage = unfinished.stage() else fail Problem.wrong_job_file
+
+  // The stamps are written before the label, so this file has lost them, and may be at any stage.
+  if unfinished.stamped is none
+      and has_page_at(file, label.geometry.slot(:working, 0) * pages.size) {
+    fail Problem.wrong_job_file
+  }
+
   if not belongs_to(file, label, stage) { fail Problem.wrong_job_file }
   if stage == :flat { :flat(label.geometry.flat_size) } else { :cataloged(label, stage) }
 }
@@ -102,14 +157,19 @@ fn inspect_at_rest(file: io.File) -> State {
   if size > pages.size and unseal_single<Label>(last) is not none { fail Problem.missing_job_file }
   if label is some(found) { fail Problem.wrong_size(found.geometry.file_size(:settled)) }
   if pages.is_of_old_format(first) or pages.is_of_old_format(last) { fail Problem.old_format }
-  if has_begun(file, size) or pages.is_page(last) { fail pages.Damaged { page: 0 } }
+  if shows_pages(file, size) { fail pages.Damaged { page: 0 } }
   :flat(size)
 }
 
-// Whether there's a page in slot 0 or 1, where they first take the place of records.
-fn has_begun(file: io.File, flat_size: Size) -> Bool {
-  front = survey.read_flat(file, 0, min(flat_size, 2 * pages.size))
-  front.chunks(pages.size).any(slot => pages.is_page(slot))
+// Whether there's a page in slot 0 or 1, where they first take the place of records, or at the end.
+fn shows_pages(file: io.File, flat_size: Size) -> Bool {
+  [0, pages.size, flat_size - pages.size].any(
+    at => 0 <= at <= flat_size - pages.size and has_page_at(file, at)
+  )
+}
+
+fn has_page_at(file: io.File, at: Int) -> Bool {
+  file.read_exact(at, pages.size) is some(page) and pages.is_page(page)
 }
 
 // Whether this file could be the one that a job left at this stage.
@@ -117,7 +177,7 @@ fn belongs_to(file: io.File, label: Label, stage: Stage) -> Bool {
   shape = label.geometry
   if not stage.can_have_size(shape, file.size()) { return false }
   if stage != :flat { return has_label(file, label, stage.arrangement()) }
-  if has_begun(file, shape.flat_size) { return false }
+  if shows_pages(file, shape.flat_size) { return false }
 
   // The working space is known by what's before it or by its label, or else there's none to cut
   // off. The size is read last, since a job may make that cut while a reader is here.
@@ -148,14 +208,13 @@ pub fn read_catalog(file: io.File, label: Label, stage: Stage) -> Catalog {
   var encoded = read_pages(file, label, stage.arrangement(), 1, end)
   encoded.truncate(label.catalog_size)
   loaded = Catalog.load(label, encoded) else fail Problem.bad_catalog
-  if not loaded.plan.has_stage(stage) { fail Problem.wrong_job_file }
+  if not loaded.plan.has_stage(stage) { fail Problem.wrong_stage }
   loaded
 }
 
-// Fails if the frontier is further on than this stage says, as it may be when the file or its job
-// file has come from a backup. Then the next stretch has its pages, and where its records were
-// there are pages, or the zeros that a job going back begins with. A changed record looks like
-// neither.
+// Fails if the frontier is further on than this stage says, as it may be in a copy that was made
+// while a job ran. Then the next stretch has its pages, and where its records were there are pages,
+// or the zeros that a job going back begins with. A changed record looks like neither.
 pub fn check_not_past(file: io.File, loaded: Catalog, stage: Stage) {
   :frontier(next) = stage else return
   if next >= loaded.plan.stretch_count() { return }
@@ -173,7 +232,7 @@ pub fn check_not_past(file: io.File, loaded: Catalog, stage: Stage) {
     }
   }
 
-  fail Problem.wrong_job_file
+  fail Problem.wrong_stage
 }
 
 // Fails if the frontier hasn't come as far as this stage says. Then the last stretch is still flat,
