@@ -1170,3 +1170,31 @@ test "a file in the older format is refused, and isn't taken for a flat one" wit
     )
   })
 }
+
+// The mode and the group, if the file is there.
+fn access_to(path: Path) -> (Int, Int)? {
+  found = try main_host()
+    .run_function(() => file_details.metadata(path, follow: true) catch e { panic("{e}") })
+  (found.mode, found.group)
+}
+
+fn set_access(path: Path, mode: Int, group: Int) {
+  main_host()
+    .run_function(
+      () => {
+        file_details.chown(path, none, group)
+        file_details.chmod(path, mode)
+      } catch e {
+        panic("{e}")
+      }
+    )
+}
+
+test "other users can read the job file, whatever the umask" with scenarios {
+  with_records(samples.mixed(), () => {
+    set_access("people", 0o644, 0)
+    main_host().edit_disk(disk => { disk.default_umask = 0o077 })
+    expect run_command("{start} --stop-at 3").exit_code == 0
+    expect access_to("people.job") == (0o644, 0)
+  })
+}
