@@ -1198,3 +1198,29 @@ test "other users can read the job file, whatever the umask" with scenarios {
     expect access_to("people.job") == (0o644, 0)
   })
 }
+
+type Mode = Int where 0 <= it <= 0o777
+type Operation = Int where 1 <= it <= 200
+
+test "the job file has the file's read and write bits and its group, whenever it's there" (
+  mode: Mode,
+  umask: Mode,
+  group: u8,
+  is_forward: Bool,
+  operation: Operation,
+) with scenarios {
+  before_job(is_forward, command => {
+    // Whoever runs a job has to be able to write the file.
+    set_access("people", mode | 0o600, group)
+    main_host().edit_disk(disk => { disk.default_umask = umask })
+    expected = ((mode | 0o600) & 0o666, Int(group))
+    (result, seen) = sim.pause_at_file_operation(
+      operation,
+      1m,
+      () => run_command("{command} --stop-at 3"),
+      _ => access_to("people.job") else expected,
+    )
+    expect result.exit_code == 0 and (seen else expected) == expected
+    expect access_to("people.job") == expected
+  })
+}
