@@ -14,8 +14,6 @@
   as `verify` does beforehand.
 - **Should the label and the catalog have a spare copy?** Here they don't, so damage to one of their
   pages stops every command on the whole file. A copy would add to the size and the peak.
-- **Should FILE.job take FILE's permissions?** Here it gets those of any new file. So a job that's
-  started under `umask 077` stops other users' lookups, until someone changes that file's mode.
 - **May a killed job leave a hidden file?** Here a kill while FILE.job is first saved can leave one
   page beside it, with no records in it, until the next job on that file. To remove it sooner, a
   `reverse` with nothing to do would sweep the folder of all unfinished saves, others' included.
@@ -60,5 +58,7 @@
 - Another file's label is reported as damage to page 1, since the label says whose the pages are.
 - A finished or partly converted file from before pages named their file is refused with exit 4. The
   build that converted it can reverse it.
+- FILE.job has FILE's read and write bits from the moment that it appears, and its group, owner and
+  ACL where that's permitted. If FILE's are changed, it follows when a job next resumes.
 - FILE's name has to be short enough to take `.job` after it, for every command.
 - If FILE is a symbolic link, the job file goes beside the file that it leads to.

@@ -122,6 +122,7 @@ saved last for this file.
 - Nothing is lost after a kill, a power cut or a disk failure at any file operation, in simulation,
   or after real kills on a 200 MB file.
 - Lookups are right while a job runs, and two jobs exclude each other.
+- FILE.job has FILE's read and write bits and its group, whatever the umask.
 - A job that the disk has no room for gives its space back.
 - The commands report damage, and leave alone a file that doesn't match its job file.
 - With a job file from another moment, each command refuses or does as it would with the right one,

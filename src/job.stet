@@ -4,7 +4,10 @@
 // next stage in the file's stamps. So wherever a job is cut off, the saved stage is still whole.
 import cores
 import crc
+import file_changes { PendingFile, SaveOptions }
+import file_details
 import io
+import system { OpenFile }
 import ./catalog { Catalog, Label }
 import ./geometry { Arrangement }
 import ./image
@@ -307,13 +310,12 @@ fn finish(file: io.File, path: Path, label: Label, stage: Stage) {
 
 fn save_job_file(file: io.File, path: Path, label: Label, stage: Stage) {
   // It's saved only once the file is synced, and it's durable before the job goes on.
-  claim before io.save(_, _, durable) { durable and io.File.sync returned _ }
-  claim io.File.write_at never called
-  claim if succeeds { io.save returned _ }
+  claim before save_like { io.File.sync returned _ }
+  claim if succeeds { save_like returned _ }
 
   // The job file is the one page that the peak allows for, and it has this stage if that's an end.
-  claim never uses files except [io.File.sync, io.save]
-  claim before io.save(target, page, _) {
+  claim never uses files except [io.File.sync, save_like]
+  claim before save_like(_, target, page) {
     target == store.job_path(path)
       and page.size == pages.size
       and last store.seal_single<JobFile>(saved) returned page
@@ -323,7 +325,54 @@ fn save_job_file(file: io.File, path: Path, label: Label, stage: Stage) {
 
   file.sync()
   saved = JobFile { label, end: End.of(stage), serial: u64(Random.below(Int.max_value())) }
-  io.save(store.job_path(path), store.seal_single(saved))
+  save_like(file, store.job_path(path), store.seal_single(saved))
+}
+
+// Saves a file as `io.save` does, but it has the model's permissions before it has its name.
+fn save_like(model: io.File, path: Path, contents: [u8]) {
+  claim if succeeds { PendingFile.commit returned _ }
+  claim before PendingFile.commit { fill_draft(contents: contents) returned _ }
+  claim before file_details.with_parent(target, _) { target == path }
+  claim never uses files except [
+    file_details.with_parent,
+    file_changes.with_uncommitted_file_in,
+    fill_draft,
+    PendingFile.commit,
+  ]
+
+  file_details.with_parent(path, (folder, name) => {
+    options = SaveOptions { overwrite: :anything }
+    file_changes.with_uncommitted_file_in(folder, name, options, pending => {
+      fill_draft(pending.file, model, contents) catch system.FsError(reason) {
+        fail io.error(path, reason)
+      }
+
+      pending.commit()
+    })
+  })
+}
+
+fn fill_draft(draft: OpenFile, model: io.File, contents: [u8]) {
+  claim before OpenFile.write_at(_, at, written) { at == 0 and written == contents }
+  claim if succeeds { OpenFile.write_at returned _ }
+  claim never uses files except [
+    files.read,
+    OpenFile.write_at,
+    file_details.copy_permissions,
+    file_details.set_metadata,
+  ]
+
+  draft.write_at(0, contents)
+  if_permitted(() => { _ = file_details.copy_permissions(model, draft, 0o666) })
+
+  // That may leave some bits out, if it can't give the group.
+  mode = file_details.metadata_of(model).mode & 0o666
+  if_permitted(() => file_details.set_metadata(draft, mode: mode))
+}
+
+// A job does without what this user may not set, or this disk can't store.
+fn if_permitted(change: fn() fails io.Error) {
+  change() catch io.Error { reason: :denied | :unsupported | :invalid, .. } {}
 }
 
 // Writes the stamps in turn, so that one is always whole. If one is damaged already, it goes first.

@@ -1224,3 +1224,19 @@ test "the job file has the file's read and write bits and its group, whenever it
     expect access_to("people.job") == expected
   })
 }
+
+test "a job runs where the group or the mode can't be set" with scenarios {
+  with_records(samples.mixed(), () => {
+    set_access("people", 0o664, 50)
+    main_host()
+      .run_function(() => file_details.chown("people", 1000, none) catch e { panic("{e}") })
+    fixed_mode = each(none, 0o777)
+    main_host().edit_disk(disk => {
+      (disk.user, disk.group, disk.default_umask, disk.fixed_mode) = (1000, 1000, 0o077, fixed_mode)
+    })
+
+    expect run_command("{start} --stop-at 3").exit_code == 0
+    expect access_to("people.job") == (fixed_mode else 0o664, 1000)
+    expect run_command(go_back) == flat and is_original(samples.mixed())
+  })
+}
