@@ -66,6 +66,18 @@ test "a layout that isn't UTF-8 is a mistake in the layout" with scenarios {
   })
 }
 
+test "a layout may have 1,048,576 bytes, and no more" with scenarios {
+  with_records(samples.mixed(), () => {
+    largest = samples.layout_text.pad_end(1_048_576, '#')
+    write_file("layout", largest)
+    expect run_command("get people 54 --layout layout") == CommandResult { stdout: "0000" }
+
+    write_file("layout", largest + "#")
+    expect run_command(each(start, "plan people --layout layout", "get people 54 --layout layout"))
+      == refusal(2, "invalid layout: it's too large, at more than 1,048,576 bytes")
+  })
+}
+
 const start = "convert people --layout layout {small_stretches} --allowance 1M"
 const paged = CommandResult { stdout: "state:      paged\n" }
 

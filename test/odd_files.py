@@ -1,0 +1,34 @@
+#!/usr/bin/env python3
+"""Gives the built program, $PROGRAM, real pipes, devices and huge files in place of small ones."""
+import os
+import resource
+import subprocess
+from pathlib import Path
+
+PROGRAM = os.environ["PROGRAM"]
+LAYOUT = b"id 3 digits\nname 4 text\nending lf\n"
+RECORDS = b"001Ann \n002Bob \n0x3Cy  \n004Di  \n"
+
+
+def run(command, stdin=b""):
+    return subprocess.run([PROGRAM, *command.split()], input=stdin, capture_output=True, timeout=30)
+
+
+def expect_refusal(result, exit_code, words):
+    assert (result.returncode, result.stdout) == (exit_code, b"") and words in result.stderr, result
+
+
+Path("p").write_bytes(RECORDS)
+Path("l").write_bytes(LAYOUT)
+
+# A layout may come from a pipe, and has the same limit there.
+for size in len(LAYOUT), 1 << 20:
+    assert run("get p 2 --layout /dev/stdin", LAYOUT.ljust(size, b"#")).stdout == b"002Bob \n"
+too_large = LAYOUT.ljust((1 << 20) + 1, b"#")
+expect_refusal(run("get p 2 --layout /dev/stdin", too_large), 2, b"too large")
+
+# Swapped arguments don't read the records into memory. This file is a hole, and takes no space.
+with open("master", "wb") as master:
+    master.truncate(2 << 30)
+expect_refusal(run("plan l --layout master"), 2, b"too large")
+assert resource.getrusage(resource.RUSAGE_CHILDREN).ru_maxrss < 200_000  # in kilobytes
