@@ -44,7 +44,7 @@ doesn't fit the allowance, 4 for damaged or changed data, and 5 if another comma
 
 Each line is `NAME WIDTH KIND`, as in [example/people.layout](example/people.layout). The last may
 be `ending lf` or `ending crlf`, and `#` starts a comment. A record that doesn't match is
-*malformed*, and is kept verbatim.
+*malformed*, and is kept verbatim. A layout may have up to 1,048,576 bytes, and may come from a pipe.
 
 | Kind | Holds | Padded with |
 |-|-|-|

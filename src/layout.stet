@@ -28,7 +28,11 @@ pub type Layout {
 
 pub Layout is Equal
 
+// The most bytes that a layout's file may have.
+pub const max_size = 1 << 20
+
 pub table Mistake | message: LogLine {
+  too_large       | "it's too large, at more than 1,048,576 bytes"
   not_utf8        | "it isn't UTF-8 text"
   bad_line        | "expected NAME WIDTH KIND, or `ending` and lf or crlf"
   bad_width       | "a width is a whole number of bytes, from 1 up"

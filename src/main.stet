@@ -117,7 +117,14 @@ ConvertOptions is cli.Cli {
 ReverseOptions is cli.Cli { allowance as "--allowance SIZE", stop_at as "--stop-at N" }
 GetOptions is cli.Cli { layout as "--layout FILE" }
 
-fn read_layout(file: cli.File?) -> Layout? { layout.decode(io.read((try file).path())) }
+fn read_layout(file: cli.File?) -> Layout? {
+  path = (try file).path()
+  contents = io.read(path, max_bytes: layout.max_size) catch io.Error { reason: :too_large, .. } {
+    fail layout.Invalid { line_number: none, mistake: :too_large }
+  }
+
+  layout.decode(contents)
+}
 
 fn show_plan(path: Path, options: PlanOptions) {
   given = read_layout(options.layout)
