@@ -725,6 +725,14 @@ test "a job file that's empty or too long is refused" with scenarios {
   })
 }
 
+test "a job file that's a folder is refused, and left alone" with scenarios {
+  with_records(samples.mixed(), () => {
+    write_file("people.job/kept", "x")
+    expect_every_command_to_refuse("the .job file is damaged, or isn't one of repage's")
+    expect read_file("people.job/kept") == "x"
+  })
+}
+
 // Returns false if the command ended before this operation.
 fn kill_at(operation: Int, command: Str) -> Bool {
   (_, killed) = sim.pause_at_file_operation(

@@ -32,3 +32,26 @@ with open("master", "wb") as master:
     master.truncate(2 << 30)
 expect_refusal(run("plan l --layout master"), 2, b"too large")
 assert resource.getrusage(resource.RUSAGE_CHILDREN).ru_maxrss < 200_000  # in kilobytes
+
+# A job file that isn't a regular file is refused at once, and left alone.
+COMMANDS = [
+    "plan p --layout l",
+    "convert p --layout l --allowance 1M",
+    "reverse p --allowance 1M",
+    "get p 1 --layout l",
+    "status p",
+    "verify p",
+]
+for make, remove in [
+    (os.mkfifo, os.remove),
+    (os.mkdir, os.rmdir),
+    (lambda name: os.symlink("/dev/zero", name), os.remove),
+]:
+    make("p.job")
+    before = os.lstat("p.job")
+    for command in COMMANDS:
+        expect_refusal(run(command), 4, b".job file is damaged")
+    after = os.lstat("p.job")
+    assert (after.st_ino, after.st_ctime_ns) == (before.st_ino, before.st_ctime_ns)
+    assert Path("p").read_bytes() == RECORDS
+    remove("p.job")
