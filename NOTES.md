@@ -60,5 +60,6 @@
   build that converted it can reverse it.
 - FILE.job has FILE's read and write bits from the moment that it appears, and its group, owner and
   ACL where that's permitted. If FILE's are changed, it follows when a job next resumes.
+- A FILE.job that's a pipe, a folder or a device counts as damaged, even beside a flat file.
 - FILE's name has to be short enough to take `.job` after it, for every command.
 - If FILE is a symbolic link, the job file goes beside the file that it leads to.

@@ -1,6 +1,7 @@
 // Finds out what state a file is in, and reads its pages. It never writes.
 import bytes { Anywhere, Bytes }
 import crc
+import file_details
 import io
 import ./catalog { Catalog, Label }
 import ./geometry { Arrangement, Geometry }
@@ -86,15 +87,19 @@ pub fn read_stamp(file: io.File, label: Label, slot: Size) -> Stage? {
 pub fn read_job_file(path: Path) -> JobFile? {
   // A job file that can't be read is never taken for one that isn't there.
   claim if succeeds and result is none {
-    any io.read failed e { e.reason == :missing }
+    any file_details.open_regular_file failed e { e.reason == :missing }
   }
 
-  page = io.read(job_path(path), max_bytes: pages.size) catch e {
+  file = file_details.open_regular_file(job_path(path)) catch e {
     match e.reason {
       :missing => return none
-      :too_large => fail Problem.bad_job_file
+      :is_folder | :not_file => fail Problem.bad_job_file
       else => fail e
     }
+  }
+
+  page = file.read_all(max_bytes: pages.size) catch io.Error { reason: :too_large, .. } {
+    fail Problem.bad_job_file
   }
 
   if pages.is_of_old_format(page) { fail Problem.old_format }
