@@ -1260,3 +1260,23 @@ test "a job runs where the group or the mode can't be set" with scenarios {
     expect run_command(go_back) == flat and is_original(samples.mixed())
   })
 }
+
+test "four tiny records, in stretches of one" with scenarios {
+  records = "001Ann \n002Bob \n0x3Cy  \n004Di  \n"
+  with_records([records], () => {
+    write_file("layout", "id 3 digits\nname 4 text\nending lf\n")
+    expect run_command("plan layout --layout people")
+      == refusal(2, "invalid layout: line 1: expected NAME WIDTH KIND, or `ending` and lf or crlf")
+
+    expect run_command("convert people --layout layout --allowance 1M --stretch 8 --stop-at 2")
+      == CommandResult { stdout: "state:      unfinished, with 2 stretches converted\n" }
+    expect run_command("get people 4 2 3")
+      == CommandResult { stdout: "004Di  \n002Bob \n0x3Cy  \n" }
+    expect run_command("reverse people --stop-at 1")
+      == CommandResult { stdout: "state:      unfinished, with 1 stretch converted\n" }
+
+    write_file("people", records)
+    expect run_command("convert people")
+      == refusal(4, "the file doesn't match the .job file beside it")
+  })
+}
