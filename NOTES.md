@@ -1,22 +1,10 @@
 # Notes
 
 ## Open questions about the spec
-- **What does the allowance count?** Here it's all the space that the file and its job file take
-  together at the peak, by their sizes. So it doesn't see what snapshots, a copy-on-write disk or
-  filling a sparse file's holes would add.
-- **May the job keep a second file?** Here it keeps one page in FILE.job while it's unfinished,
-  since a flat file has no spare byte in which to say that a job has begun. The peak counts that
-  page twice, for the moment when it's replaced. The finished page file stands alone.
-- **Does a short or long line shift the records after it?** Here it does. A record is found by its
-  position alone, so those records are malformed. They're kept verbatim, and nothing is lost.
-- **Should `reverse` fail if a record that was never converted has changed?** Here it doesn't check
-  those, so it succeeds with a file that isn't the original. Telling would take a read of them all,
-  as `verify` does beforehand.
-- **Should the label and the catalog have a spare copy?** Here they don't, so damage to one of their
-  pages stops every command on the whole file. A copy would add to the size and the peak.
-- **May a killed job leave a hidden file?** Here a kill while FILE.job is first saved can leave one
-  page beside it, with no records in it, until the next job on that file. To remove it sooner, a
-  `reverse` with nothing to do would sweep the folder of all unfinished saves, others' included.
+- **How much damage must rule 7 stand?** A file with no stamps and no label looks like one whose job
+  has only just begun. So if its last three pages are all destroyed, and FILE.job is from the instant
+  of a job's start or end, it's told only by the pages and records that are left, and damage to those
+  too can hide it. To be certain would take a read of the whole file, even for a lookup.
 
 ## Rules that must always hold
 1. Reversing gives me back my original file, byte for byte, malformed records included.
@@ -28,6 +16,15 @@
 7. No job file from the wrong moment can make a command lose a record or print a wrong one.
 
 ## Other rules that a user would notice
+- The allowance counts the sizes of FILE and FILE.job at the peak, and not what snapshots, a
+  copy-on-write disk or filling a sparse file's holes would add.
+- An unfinished job keeps one page in FILE.job. The peak counts it twice, for the moment when it's
+  replaced. The finished page file stands alone.
+- A kill while FILE.job is saved can leave one hidden page beside it, with no records in it, until
+  the next job on that file.
+- The label and the catalog have no spare copy, so damage to one of their pages stops every command.
+- A record is found by its position alone, so a short or long line shifts the later ones. They're
+  malformed, and are kept verbatim.
 - A short piece at the end of the flat file is a record, and a malformed one.
 - A stretch is a whole number of records, at least one, and takes at least one page. `--stretch`
   counts only while the file is flat.
@@ -43,7 +40,7 @@
 - `plan` and `verify` don't run beside a job, nor a job beside them or another job. None of them waits.
 - `reverse` stops at a damaged page, and can go on once that's repaired. Other stretches stay readable.
 - If another program changes a record that isn't converted yet, `convert` stops there and `verify`
-  reports it. `get` shows the change, and `reverse` keeps it.
+  reports it. `get` shows the change, and `reverse` keeps it and succeeds.
 - A partly converted file is refused and left alone if its job file is missing, damaged or another
   file's. So is one whose frontier is seen not to be where its stamps say, as in a copy that was
   made while a job ran. Such a copy can go unnoticed.

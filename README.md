@@ -36,6 +36,8 @@ that was stopped or killed can go on or turn back.
   program use FILE until `FILE.job` has gone. After a kill, run the same command again, or run
   `reverse`. Back them up only while no job is running. FILE keeps the job's place itself, so a
   `FILE.job` from another moment of the same job either works as the right one does, or is refused.
+- If another program has changed a record that was never converted, `reverse` keeps the change and
+  succeeds. Run `verify` first to learn of that.
 
 The exit code is 1 if the disk failed, 2 for a mistake in the command or the layout, 3 if the peak
 doesn't fit the allowance, 4 for damaged or changed data, and 5 if another command has the file.
@@ -44,7 +46,8 @@ doesn't fit the allowance, 4 for damaged or changed data, and 5 if another comma
 
 Each line is `NAME WIDTH KIND`, as in [example/people.layout](example/people.layout). The last may
 be `ending lf` or `ending crlf`, and `#` starts a comment. A record that doesn't match is
-*malformed*, and is kept verbatim. A layout may have up to 1,048,576 bytes, and may come from a pipe.
+*malformed*, and is kept verbatim. A layout may have up to 1,048,576 bytes, and may come from a
+pipe.
 
 | Kind | Holds | Padded with |
 |-|-|-|
@@ -106,6 +109,7 @@ stretches, as in a terabyte, it takes 80 ms and 60 MB to load the catalog.
 - **Damage.** Pages are accepted exactly when each is whole, and has its tag, its own number, this
   file's owner and the right CRC-32C. The owner is a CRC-64 of the catalog, which has each stretch's
   CRC-32C. That two files get different owners is only tested, and is as sure as those checksums.
+  That `verify` names the page is only tested too.
 
 Each of these is about one step or one read. No one proof joins them over a whole job or across a
 crash, and none says that a job finishes. They all take it that the stamps are the ones that were
