@@ -107,9 +107,9 @@ stretches, as in a terabyte, it takes 80 ms and 60 MB to load the catalog.
   hasn't moved. That this check notices every move is only tested, and so are loading the catalog
   and telling a flat file from a finished one.
 - **Damage.** Pages are accepted exactly when each is whole, and has its tag, its own number, this
-  file's owner and the right CRC-32C. The owner is a CRC-64 of the catalog, which has each stretch's
-  CRC-32C. That two files get different owners is only tested, and is as sure as those checksums.
-  That `verify` names the page is only tested too.
+  file's owner and the right CRC-32C. The owner is a 64-bit checksum of the catalog, which has each
+  stretch's CRC-32C. That two files get different owners is only tested, and is as sure as those
+  checksums. That `verify` names the page is only tested too.
 
 Each of these is about one step or one read. No one proof joins them over a whole job or across a
 crash, and none says that a job finishes. They all take it that the stamps are the ones that were

@@ -19,7 +19,6 @@ data Contents { layout: Text, stretch_records: RecordCount, stretches: List<Meas
 
 Contents is Bytes { is_saved = true }
 
-// `catalog_checksum` is a CRC-64, so that differences in the stretches' CRC-32Cs don't cancel out.
 // `tail_checksum` is the CRC-32C of the flat file's last page of bytes. It lets a job recognize its
 // file before anything has been written there.
 pub data Label { geometry: Geometry, catalog_size: Size, catalog_checksum: u64, tail_checksum: u32 }
@@ -86,7 +85,7 @@ fn decode(take encoded: List<u8>, flat_size: Size, tail_checksum: u32) -> Catalo
     label: Label {
       geometry: conversion_plan.geometry,
       catalog_size: encoded.size,
-      catalog_checksum: crc.crc64(0, encoded),
+      catalog_checksum: wide_checksum(encoded),
       tail_checksum,
     },
     layout: record_layout,
@@ -95,6 +94,12 @@ fn decode(take encoded: List<u8>, flat_size: Size, tail_checksum: u32) -> Catalo
     plan: conversion_plan,
     encoded,
   }
+}
+
+// By a CRC-32C alone, differences in two stretches' CRC-32Cs could cancel out. These two together
+// are quicker than a CRC-64, which counts as each lookup loads the catalog.
+fn wide_checksum(encoded: [u8]) -> u64 {
+  (u64(crc.crc32(0, encoded)) << 32) | u64(crc.crc32c(0, encoded))
 }
 
 // A layout needn't be given once a file has a catalog, but a different one is a mistake.
