@@ -1,10 +1,11 @@
 # Notes
 
 ## Open questions about the spec
-- **How much damage must rule 7 stand?** A file with no stamps and no label looks like one whose job
-  has only just begun. So if its last three pages are all destroyed, and FILE.job is from the instant
-  of a job's start or end, it's told only by the pages and records that are left, and damage to those
-  too can hide it. To be certain would take a read of the whole file, even for a lookup.
+- **Does a FILE.ecc that's already there count toward `protect`'s allowance?** The allowance counts
+  FILE and what `protect` writes, and then it writes nothing. So for now only FILE has to fit.
+- **Should `convert` heed FILE.ecc?** It ignores it, as asked. So it takes a protected file whose
+  first, second and last pages are all damaged for a flat one, and converts it if it's given a layout
+  and an allowance. `get --layout` and `status` take it for a flat one too.
 
 ## Rules that must always hold
 1. Reversing gives me back my original file, byte for byte, malformed records included.
@@ -13,7 +14,15 @@
 4. I can read any record by its number wherever the frontier stands, even while the job runs.
 5. After a kill, a power cut or a failed write, I can go on or go back, and nothing is lost.
 6. A damaged page, or another file's, is reported, and never passed off as my data.
-7. No job file from the wrong moment can make a command lose a record or print a wrong one.
+7. No job file from the wrong moment can make a command lose a record or print a wrong one. The
+   limit is that this needn't hold once FILE's last three pages are all destroyed.
+8. In a protected file, any run of up to 16 pages that lie side by side is repaired, and so is any
+   number of such runs at least 8M apart. Reversing then gives me my original, byte for byte.
+9. `repair` never writes over a sound page, and a page that it calls repaired is exactly what the
+   conversion wrote, as surely as a checksum can tell, whatever has happened to either file.
+10. Protection never takes me over my allowance, and `protect` never changes FILE.
+11. A kill, a power cut or a full disk leaves a whole FILE.ecc or none. After a kill, a power cut or
+    a failed write, running `repair` again mends just as much.
 
 ## Other rules that a user would notice
 - The allowance counts the sizes of FILE and FILE.job at the peak, and not what snapshots, a
@@ -22,7 +31,7 @@
   replaced. The finished page file stands alone.
 - A kill while FILE.job is saved can leave one hidden page beside it, with no records in it, until
   the next job on that file.
-- The label and the catalog have no spare copy, so damage to one of their pages stops every command.
+- Damage to a page of the label or the catalog stops every command but `repair`.
 - A record is found by its position alone, so a short or long line shifts the later ones. They're
   malformed, and are kept verbatim.
 - A short piece at the end of the flat file is a record, and a malformed one.
@@ -37,8 +46,9 @@
   After that, every `convert` or `reverse` needs one free page, to replace FILE.job.
 - `convert` never moves the frontier back, and `reverse` never moves it forward. With nothing to do,
   they succeed. A `--stop-at` at the far end finishes the job.
-- `plan` and `verify` don't run beside a job, nor a job beside them or another job. None of them waits.
-- `reverse` stops at a damaged page, and can go on once that's repaired. Other stretches stay readable.
+- A job, `protect` and `repair` don't run beside each other, or beside `plan` or `verify`. None waits.
+- With no FILE.ecc, `reverse` stops at a damaged page, and can go on once that's put right. Other
+  stretches stay readable.
 - If another program changes a record that isn't converted yet, `convert` stops there and `verify`
   reports it. `get` shows the change, and `reverse` keeps it and succeeds.
 - A partly converted file is refused and left alone if its job file is missing, damaged or another
@@ -51,8 +61,10 @@
 - A file that has a job file is refused unless it has just its stage's size or the working size. So
   bytes that were added to its end are kept, unless they take it to exactly the working size.
 - A job doesn't resume past a last page that's damaged, while that stretch's flat records are whole.
-- A file is taken for a flat one unless its first, second or last 4,096 bytes are a valid page.
+- A file is taken for a flat one unless its first, second or last 4,096 bytes are a valid page. But
+  `protect`, `verify` and `reverse` also know a finished file by its FILE.ecc, as `repair` does.
 - Another file's label is reported as damage to page 1, since the label says whose the pages are.
+  Where FILE.ecc says so, it's damage to page 0.
 - A finished or partly converted file from before pages named their file is refused with exit 4. The
   build that converted it can reverse it.
 - FILE.job has FILE's read and write bits from the moment that it appears, and its group, owner and
@@ -60,3 +72,14 @@
 - A FILE.job that's a pipe, a folder or a device counts as damaged, even beside a flat file.
 - FILE's name has to be short enough to take `.job` after it, for every command.
 - If FILE is a symbolic link, the job file goes beside the file that it leads to.
+- A page is sound if it passes its own checks. One that was forged to pass them is neither listed nor
+  written by `repair`, and no other page is rebuilt from it. `verify` reports its stretch.
+- `repair` stops with exit 1 at a page that the disk won't read, since that may be a sound one.
+- `repair` never changes FILE.ecc, and doesn't report damage to it. `verify` does, once FILE is sound.
+- `repair` counts anything that's named FILE.job, even a damaged one. `protect` calls a file
+  unfinished whenever `status` does.
+- `protect` and `reverse` clear the leftover of an interrupted `protect` even if they're then refused.
+- `reverse` checks a protected file before it looks at `--allowance` or `--stop-at`. If the disk then
+  hasn't room for the working space, FILE.ecc has already gone.
+- A FILE.ecc that's a symbolic link is followed, and `reverse` removes only the link. A link that
+  leads nowhere counts as a damaged FILE.ecc.
