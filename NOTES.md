@@ -72,6 +72,7 @@
 - A FILE.job that's a pipe, a folder or a device counts as damaged, even beside a flat file.
 - FILE's name has to be short enough to take `.job` after it, for every command.
 - If FILE is a symbolic link, the job file goes beside the file that it leads to.
+- `protect` needs permission to write FILE, though only for its lock.
 - A page is sound if it passes its own checks. One that was forged to pass them is neither listed nor
   written by `repair`, and no other page is rebuilt from it. `verify` reports its stretch.
 - `repair` stops with exit 1 at a page that the disk won't read, since that may be a sound one.

@@ -57,6 +57,18 @@ pub fn Geometry.slot(self, arrangement: Arrangement, page: Size) -> Size {
   @page_count - @parked + page - @staying() - 1
 }
 
+// The page that a finished file has in this slot.
+pub fn Geometry.page_in(self, slot: Size) -> Size {
+  require slot < @page_count
+
+  claim result < @page_count and @slot(:settled, result) == slot
+
+  if slot == 0 { return 0 }
+  if slot >= @first_spare_slot() { return slot - @first_spare_slot() + 1 }
+  if slot + @parked < @page_count { return slot + @parked }
+  slot + @parked - @page_count + @staying() + 1
+}
+
 pub fn Geometry.stamp_slots(self) -> (Size, Size) {
   (@first_spare_slot() + @parked, @first_spare_slot() + @parked + 1)
 }

@@ -19,3 +19,8 @@ test "an empty file has a label and a catalog" {
   expect slots(geometry, :working) == [4, 1]
   expect slots(geometry, :settled) == [0, 1]
 }
+
+test "a finished file's slots give back their pages" {
+  geometry = Geometry { flat_size: 5 * pages.size, page_count: 7, parked: 4 }
+  expect List.filled_by(7, slot => Int(geometry.page_in(slot))) == [0, 5, 6, 3, 4, 1, 2]
+}

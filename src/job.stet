@@ -2,6 +2,8 @@
 //
 // Each step writes only to bytes that the saved stage doesn't need, syncs them, and then saves the
 // next stage in the file's stamps. So wherever a job is cut off, the saved stage is still whole.
+part protection
+
 import cores
 import crc
 import file_changes { PendingFile, SaveOptions }
@@ -9,6 +11,7 @@ import file_details
 import io
 import system { OpenFile }
 import ./catalog { Catalog, Label }
+import ./ecc
 import ./geometry { Arrangement }
 import ./image
 import ./layout { Layout }
@@ -19,6 +22,7 @@ import ./sizes { Allowance }
 import ./store { End, JobFile, Stamp, State }
 import ./stretch
 import ./survey
+import ./verify
 
 // How many pages are cleared or moved by one write.
 const pages_at_once = 256
@@ -144,6 +148,13 @@ pub fn hold_still(path: Path) -> io.File {
   file
 }
 
+// Opens a file, and keeps out every command but `get` and `status` until it's closed.
+fn hold_alone(path: Path) -> io.File {
+  file = io.open_to_write(path, create: false)
+  lock(file, shared: false)
+  file
+}
+
 fn lock(file: io.File, shared: Bool) {
   file.lock(wait: 0s, shared: shared) catch io.Error { reason: :busy, .. } { fail Problem.busy }
 }
@@ -156,8 +167,7 @@ fn open(path: Path) -> (io.File, State) {
       and found.stage() == stage
   }
 
-  file = io.open_to_write(path, create: false)
-  lock(file, shared: false)
+  file = hold_alone(path)
   progress = store.read_progress(file, path)
   state = store.inspect(file, progress)
   if progress is some(found) and found.stage() is some(stage) and stage is :flat | :paged {

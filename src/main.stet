@@ -15,7 +15,7 @@ import ./store
 import ./survey
 import ./verify
 
-// These are the only ways in which a file changes. Each has its rules in job.stet.
+// These are the only ways in which a file changes. Each has its rules in job.stet or its part.
 claim never uses files except [
   files.read,
   io.open_to_write,
@@ -26,6 +26,7 @@ claim never uses files except [
   io.File.sync,
   job.save_job_file,
   job.finish,
+  job.save_ecc_file,
 ]
 
 // A new stage is saved only where it's proved that all it needs has been written.
@@ -78,6 +79,7 @@ type Command =
   | get(file: cli.File, numbers: Numbers, GetOptions)  // print records, counting from 1
   | status(file: cli.File)                             // say where the frontier stands
   | verify(file: cli.File)                             // check every checksum
+  | protect(file: cli.File, ProtectOptions)            // save repair data for a finished file
 
 type RecordNumber = Size where it >= 1
 type Numbers = List<RecordNumber> where it.size > 0
@@ -104,6 +106,10 @@ data GetOptions {
   layout: cli.File?,  // the file that lists the fields
 }
 
+data ProtectOptions {
+  allowance: Allowance,  // the most space to take in all, or with +, beyond the flat size
+}
+
 Command is cli.Cli
 PlanOptions is cli.Cli { layout as "--layout FILE", stretch as "--stretch SIZE" }
 
@@ -116,6 +122,7 @@ ConvertOptions is cli.Cli {
 
 ReverseOptions is cli.Cli { allowance as "--allowance SIZE", stop_at as "--stop-at N" }
 GetOptions is cli.Cli { layout as "--layout FILE" }
+ProtectOptions is cli.Cli { allowance as "--allowance SIZE" }
 
 fn read_layout(file: cli.File?) -> Layout? {
   path = (try file).path()
@@ -185,7 +192,14 @@ fn verify_file(path: Path) {
   io.write_stdout("no damage in {catalog.record_count().with_noun("record", "records")}\n")
 }
 
-// The job file has to be found whichever link the file is named by.
+fn protect(path: Path, options: ProtectOptions) {
+  claim before job.protect(allowance: limit) { limit == options.allowance }
+
+  job.protect(path, options.allowance)
+  io.write_stdout("protected\n")
+}
+
+// The job file and the ecc file have to be found whichever link the file is named by.
 fn target(file: cli.File) -> Path { file_details.resolve_link(file.path()) }
 
 fn run(command: Command) {
@@ -196,6 +210,7 @@ fn run(command: Command) {
     :get(file, numbers, options) => print_records(target(file), numbers, options)
     :status(file) => show_status(target(file))
     :verify(file) => verify_file(target(file))
+    :protect(file, options) => protect(target(file), options)
   }
 }
 

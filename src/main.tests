@@ -1280,3 +1280,157 @@ test "four tiny records, in stretches of one" with scenarios {
       == refusal(4, "the file doesn't match the .job file beside it")
   })
 }
+
+const protect_people = "protect people --allowance 1M"
+const protected = CommandResult { stdout: "protected\n" }
+
+const bad_ecc_file =
+  refusal(4, "the .ecc file is damaged, is another file's or isn't a regular file")
+
+// The finished sample and its ecc file together.
+const protected_size = 127_104
+
+fn ecc_file() -> List<u8> {
+  read_file_bytes("people.ecc") else panic("the file is protected")
+}
+
+fn all_files() -> Map<Text, List<u8>> { main_host().edit_disk(disk => disk.files) }
+
+fn with_finished_file(scene: fn()) { before_job(false, _ => scene()) }
+
+fn convert_and_protect(records: [Text]) {
+  write_file("people", records.join(""))
+  expect run_command(start) == paged and run_command(protect_people) == protected
+}
+
+fn with_protected(records: [Text], scene: fn()) {
+  with_records([], () => {
+    convert_and_protect(records)
+    scene()
+  })
+}
+
+fn expect_no_change(command: Str, expected: CommandResult) {
+  before = all_files()
+  expect run_command(command) == expected
+  expect all_files() == before
+}
+
+test "protect saves an ecc file, keeps a sound one, and never changes the file" with scenarios {
+  with_finished_file(() => {
+    before = contents()
+    expect run_command(protect_people) == protected
+    power_loss()
+    expect contents() == before and before.size + ecc_file().size == protected_size
+    expect_no_change("protect people --allowance {before.size}", protected)
+  })
+}
+
+test "protect needs an allowance that has room for both files" with scenarios {
+  with_finished_file(() => {
+    expect run_command("protect people").exit_code == 2
+    (short, enough) = each(("127103"[..], "127104"[..]), ("+72827"[..], "+72828"[..]))
+    expect_no_change(
+      "protect people --allowance {short}",
+      refusal(3, "the file needs 127104 bytes to be protected, and the allowance is 127103"),
+    )
+    main_host().edit_disk(disk => { disk.free_bytes = protected_size - 53_248 })
+    expect run_command("protect people --allowance {enough}") == protected
+  })
+}
+
+test "protect refuses a file until its job has finished" with scenarios {
+  set_time_limit(120s)
+  with_records(samples.mixed(), () => {
+    _ = kill_at(each(1..=200), start)
+    if run_command("status people").stdout.starts_with(paged.stdout) {
+      expect run_command(protect_people) == protected
+    } else {
+      expect_no_change(protect_people, refusal(2, "only a finished page file can be protected"))
+    }
+  })
+}
+
+test "protect refuses a damaged file" with scenarios {
+  with_finished_file(() => {
+    if each(false, true) { expect run_command(protect_people) == protected }
+    flip_byte("people", each(0..13) * pages.size + 30)
+    before = all_files()
+    expect run_command(protect_people).exit_code == 4 and all_files() == before
+  })
+}
+
+// Records that differ from these only in the first one's contents.
+fn nearly(records: [Text]) -> List<Text> { [records[0].replace("1", "2")] + records[1..] }
+
+// Returns the page file and the ecc file of other records, and leaves the machine as it was.
+fn protect_others(records: [Text]) -> (List<u8>, List<u8>) {
+  (own, own_ecc) = (contents(), ecc_file())
+  remove_file("people.ecc")
+  convert_and_protect(records)
+  others = (contents(), ecc_file())
+  write_file("people", own)
+  write_file("people.ecc", own_ecc)
+  others
+}
+
+fn make_link(leads_to: Path, at: Path) {
+  main_host().run_function(() => file_details.make_symlink(leads_to, at) catch e { panic("{e}") })
+}
+
+type UnusableEcc = empty | blank | foreign | page_file | folder | broken_link
+
+fn make_ecc_unusable(how: UnusableEcc) {
+  (size, foreign) = (ecc_file().size, protect_others(nearly(samples.mixed())).1)
+  remove_file("people.ecc")
+  match how {
+    :empty => write_file("people.ecc", "")
+    :blank => write_file("people.ecc", List.filled(size, u8(0)))
+    :foreign => write_file("people.ecc", foreign)
+    :page_file => write_file("people.ecc", contents())
+    :folder => write_file("people.ecc/kept", "x")
+    :broken_link => make_link("nowhere", "people.ecc")
+  }
+}
+
+const ecc_checkers: List<Text> = [protect_people]
+
+test "an ecc file that isn't this file's is refused, and left alone" with scenarios {
+  with_protected(samples.mixed(), () => {
+    make_ecc_unusable(each(UnusableEcc.all))
+    for command in ecc_checkers { expect_no_change(command, bad_ecc_file) }
+  })
+}
+
+test "an ecc file with any byte changed is refused, and left alone" (position: u32) with scenarios {
+  with_protected(samples.mixed(), () => {
+    flip_byte("people.ecc", Int(position) * 1021 % ecc_file().size)
+    for command in ecc_checkers { expect_no_change(command, bad_ecc_file) }
+  })
+}
+
+test "an ecc file that's cut short or added to is refused, and left alone" with scenarios {
+  with_protected(samples.mixed(), () => {
+    write_file("people.ecc", (ecc_file() + [0]).first_items(ecc_file().size + each(-1, 1)))
+    for command in ecc_checkers { expect_no_change(command, bad_ecc_file) }
+  })
+}
+
+test "the ecc file is beside the file, with its read and write bits and its group" with scenarios {
+  with_finished_file(() => {
+    mode = each(0o644, 0o600, 0o775)
+    set_access("people", mode, 50)
+    main_host().edit_disk(disk => { disk.default_umask = 0o077 })
+    make_link("people", "link")
+    expect run_command("protect link --allowance 1M") == protected
+    expect access_to("people.ecc") == (mode & 0o666, 50)
+  })
+}
+
+// Only a file that's open for writing can be locked against readers.
+test "protect refuses a file that it can't have to itself, as a job does" with scenarios {
+  with_finished_file(() => {
+    set_access("people", 0o444, 0)
+    expect_no_change(each(protect_people, go_back), refusal(1, "\"people\": access is denied"))
+  })
+}

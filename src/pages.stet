@@ -94,6 +94,14 @@ pub fn is_page(page: [u8]) -> Bool {
     and page.load_le32(checksum_at) == crc.crc32c(0, page[..checksum_at])
 }
 
+pub fn is_page_of(page: [u8], owner: u64, number: Int) -> Bool {
+  require number >= 0
+
+  claim result == is_sound(page, owner, number)
+
+  is_page(page) and page.load_le64(number_at) == u64(number) and page.load_le64(owner_at) == owner
+}
+
 // Whether this is a label or a job file from before pages had owners. Those are numbered 0 and have
 // the owner 0 now, and their contents used to begin where the owner is.
 pub fn is_of_old_format(page: [u8]) -> Bool {
@@ -114,12 +122,7 @@ pub fn unseal(owner: u64, first: Size, sealed: [u8]) -> List<u8> {
     invariant contents.size == index * payload_size and carry(sealed, contents)
 
     page = sealed[index * size..].first_items(size)
-    if not is_page(page)
-        or page.load_le64(number_at) != u64(first + index)
-        or page.load_le64(owner_at) != owner {
-      fail Damaged { page: first + index }
-    }
-
+    if not is_page_of(page, owner, first + index) { fail Damaged { page: first + index } }
     contents.extend(page[payload_at..checksum_at])
   }
 

@@ -6,7 +6,9 @@ pub type Problem =
   | different_layout
   | no_such_record(index: Size, count: Size)
   | nothing_to_verify
+  | not_finished
   | no_room(peak: Int, allowance: Int)
+  | no_room_to_protect(needed: Int, allowance: Int)
   | changed
   | bad_catalog
   | bad_stretch(index: Size)
@@ -16,6 +18,7 @@ pub type Problem =
   | bad_job_file
   | wrong_job_file
   | missing_job_file
+  | bad_ecc_file
   | old_format
   | busy
 
@@ -27,8 +30,11 @@ pub Problem is Shown {
       :different_layout => "the job began with a different layout"
       :no_such_record(index, count) => "there's no record {index + 1}, as the file has {count}"
       :nothing_to_verify => "a flat file has no checksums to verify"
+      :not_finished => "only a finished page file can be protected"
       :no_room(peak, allowance) =>
         "the job needs {peak} bytes at its peak, and the allowance is {allowance}"
+      :no_room_to_protect(needed, allowance) =>
+        "the file needs {needed} bytes to be protected, and the allowance is {allowance}"
       :changed => "another program has changed the file since it was measured"
       :bad_catalog => "the catalog doesn't match the label"
       :bad_stretch(index) => "stretch {index + 1} doesn't have the records that were measured"
@@ -38,6 +44,7 @@ pub Problem is Shown {
       :bad_job_file => "the .job file is damaged, or isn't one of repage's"
       :wrong_job_file => "the file doesn't match the .job file beside it"
       :missing_job_file => "the file is partly converted, and its .job file isn't beside it"
+      :bad_ecc_file => "the .ecc file is damaged, is another file's or isn't a regular file"
       :old_format => "the file is in an older format: reverse it with the repage that converted it"
       :busy => "another command is busy with the file"
     }
@@ -47,10 +54,11 @@ pub Problem is Shown {
 pub fn Problem.exit_code(self) -> u8 {
   match self {
     :needs_layout | :needs_allowance | :different_layout => 2
-    :no_such_record(_, _) | :nothing_to_verify => 2
-    :no_room(_, _) => 3
+    :no_such_record(_, _) | :nothing_to_verify | :not_finished => 2
+    :no_room(_, _) | :no_room_to_protect(_, _) => 3
     :changed | :bad_catalog | :bad_stretch(_) | :found_damage(_) | :wrong_size(_) => 4
     :wrong_stage | :bad_job_file | :wrong_job_file | :missing_job_file | :old_format => 4
+    :bad_ecc_file => 4
     :busy => 5
   }
 }

@@ -18,8 +18,8 @@ expect ByteSize.read("64K") == ByteSize { bytes: 65_536 }
 expect ByteSize.read("-1") is none
 expect ByteSize.read("lots") is none
 
-// The most space that a file and its job file may take together. With a + before it, it's that much
-// more than the flat file's size.
+// The most space that a file and its job file or ecc file may take together. With a + before it,
+// it's that much more than the flat file's size.
 pub data Allowance { size: ByteSize, is_extra: Bool }
 
 pub Allowance is Shown, FromText {

@@ -38,8 +38,8 @@ pub type State = flat(Size) | cataloged(Label, Stage)
 
 pub fn job_path(path: Path) -> Path { "{path}.job" }
 
-// A label, a stamp and a job file are each a page numbered 0, with one value in it. They say who
-// the owner is, so they have none themselves.
+// A label, a stamp, a job file and an ecc file's header are each a page numbered 0, with one value
+// in it. They say who the owner is, so they have none themselves.
 pub fn seal_single<T: Bytes<Anywhere>>(value: T) -> List<u8> {
   claim result.size == pages.size
 
@@ -52,6 +52,12 @@ fn unseal_single<T: Bytes<Anywhere> + Owned>(page: [u8]) -> T? {
   contents = pages.unseal(0, 0, page) catch _ { return none }
   var at = 0
   bytes.try_decode_at<T>(contents, edit at)
+}
+
+// Whether these bytes are this file's page with this number, undamaged. Page 0 is its label.
+pub fn is_sound(page: [u8], label: Label, number: Size) -> Bool {
+  if number == 0 { return unseal_single<Label>(page) == label }
+  pages.is_page_of(page, label.owner(), number)
 }
 
 pub proof fn label_reads_back(label: Label) {

@@ -1,0 +1,96 @@
+// The ecc file has a finished file's repair data. This module works it out and reads it, and never
+// writes.
+//
+//     | header | group 0's parities | group 1's parities | ... | header |
+//
+// It depends on nothing but the file's pages, so it's checked by working it out again.
+import bytes { Bytes }
+import cores
+import file_details
+import io
+import ./catalog { Label }
+import ./geometry { Geometry }
+import ./pages
+import ./parity
+import ./problem { Problem }
+import ./store
+import ./survey
+
+// Says which file is protected. Either copy is enough for a repair.
+pub data Header { protected: Label }
+
+pub Header is Bytes { is_saved = true }
+
+const group_size = parity.lanes * parity.size
+
+pub fn path_of(path: Path) -> Path { "{path}.ecc" }
+
+pub fn header_page(label: Label) -> List<u8> { store.seal_single(Header { protected: label }) }
+
+pub fn groups(shape: Geometry) -> List<Size> {
+  List.filled_by(parity.group_count(shape.page_count), group => Size(group))
+}
+
+pub fn offset_of(group: Size) -> Int { pages.size + group * group_size }
+
+pub fn size_for(shape: Geometry) -> Int {
+  // It's at most 2% of the file's size, plus 128K.
+  claim (result - 128 * 1024) * 100 <= 2 * shape.file_size(:settled)
+
+  offset_of(parity.group_count(shape.page_count)) + pages.size
+}
+
+// Returns none only if nothing has the name.
+pub fn open(path: Path) -> io.File? {
+  if not io.exists(path_of(path)) { return none }
+  file_details.open_regular_file(path_of(path)) catch e {
+    match e.reason {
+      :is_folder | :not_file => fail Problem.bad_ecc_file
+      :missing | :not_folder | :invalid => fail Problem.bad_ecc_file  // A link leads nowhere.
+      else => fail e
+    }
+  }
+}
+
+// Fails unless this is just the ecc file that the file's pages call for.
+pub fn check(saved: io.File, file: io.File, label: Label) {
+  size = size_for(label.geometry)
+  if saved.size() != size { fail Problem.bad_ecc_file }
+  for at in [0, size - pages.size] { check_part(saved, at, header_page(label)) }
+  _ = cores.map(groups(label.geometry), group => {
+    check_part(saved, offset_of(group), parities(file, label, group))
+  })
+}
+
+fn check_part(saved: io.File, at: Int, expected: List<u8>) {
+  if saved.read_exact(at, expected.size) != expected { fail Problem.bad_ecc_file }
+}
+
+// Works out a group's parities, from pages that have each passed their check.
+pub fn parities(file: io.File, label: Label, group: Size) -> List<u8> {
+  claim if succeeds { result.size == group_size }
+
+  found = read_group(file, label, group)
+  if found.damaged.first() is some(slot) {
+    fail pages.Damaged { page: label.geometry.page_in(slot) }
+  }
+
+  var all = List<u8>()
+  for lane in 0..parity.lanes { all.append(parity.of_lane(found.contents, lane)) }
+  all
+}
+
+// What the file has in a group's slots, and which of them don't have their own page.
+data Group { first_slot: Size, contents: List<u8>, damaged: List<Size> }
+
+fn read_group(file: io.File, label: Label, group: Size) -> Group {
+  (first_slot, end) = parity.slots_of(label.geometry.page_count, group)
+  contents = survey.read_flat(file, first_slot * pages.size, (end - first_slot) * pages.size)
+  var damaged = List<Size>()
+  for slot in first_slot..end {
+    page = parity.page_of(contents, slot - first_slot)
+    if not store.is_sound(page, label, label.geometry.page_in(slot)) { damaged.push(slot) }
+  }
+
+  Group { first_slot, contents, damaged }
+}

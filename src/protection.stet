@@ -1,0 +1,60 @@
+// Saves a finished file's repair data.
+part of job
+
+// How many groups are shared out among the cores at a time.
+const groups_at_once = 32
+
+// Saves the ecc file, unless there's a sound one already.
+pub fn protect(path: Path, allowance: Allowance) {
+  file = hold_alone(path)
+  progress = store.read_progress(file, path)
+  :cataloged(label, :paged) = store.inspect(file, progress) else fail Problem.not_finished
+  if progress is not none { fail Problem.not_finished }
+
+  shape = label.geometry
+  saved = ecc.open(path)
+  needed = shape.file_size(:settled) + if saved is none { ecc.size_for(shape) } else { 0 }
+  limit = allowance.total(shape.flat_size)
+  if needed > limit { fail Problem.no_room_to_protect(needed, limit) }
+
+  damage = verify.find_damage(file, store.load_catalog(file, label, :paged), :paged)
+  if not damage.is_empty() { fail Problem.found_damage(damage.size) }
+  if saved is some(kept) {
+    ecc.check(kept, file, label)
+
+    // The run that saved it may have ended before its name was durable.
+    io.sync_parent(path)
+  } else {
+    save_ecc_file(file, path, label)
+  }
+}
+
+// It's written as a hidden draft, and gets its name only once it's whole and durable.
+fn save_ecc_file(file: io.File, path: Path, label: Label) {
+  with_ecc_draft(path, pending => {
+    fill_ecc_draft(pending.file, file, label) catch system.FsError(reason) {
+      fail io.error(ecc.path_of(path), reason)
+    }
+
+    pending.commit()
+  })
+}
+
+fn with_ecc_draft<E>(path: Path, use_draft: fn(PendingFile) fails E | io.Error) {
+  file_details.with_parent(ecc.path_of(path), (folder, name) => {
+    options = SaveOptions { overwrite: :anything }
+    file_changes.with_uncommitted_file_in(folder, name, options, use_draft)
+  })
+}
+
+fn fill_ecc_draft(draft: OpenFile, file: io.File, label: Label) {
+  header = ecc.header_page(label)
+  fill_draft(draft, file, header)
+  for batch in ecc.groups(label.geometry).chunks(groups_at_once) {
+    for index, parities in cores.map(batch, group => ecc.parities(file, label, group)) {
+      draft.write_at(ecc.offset_of(batch[index]), parities)
+    }
+  }
+
+  draft.write_at(ecc.size_for(label.geometry) - pages.size, header)
+}
