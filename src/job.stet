@@ -8,6 +8,7 @@ import cores
 import crc
 import file_changes { PendingFile, SaveOptions }
 import file_details
+import file_trees
 import io
 import system { OpenFile }
 import ./catalog { Catalog, Label }
@@ -71,7 +72,8 @@ pub fn convert(
     last Job.save_stage(_, saved) returned _ and saved == running.stage
   }
 
-  (file, state) = open(path)
+  file = hold_alone(path)
+  state = recover(file, path)
   var job = match state {
     :flat(size) => {
       record_layout = given else fail Problem.needs_layout
@@ -119,8 +121,9 @@ pub fn restore(path: Path, allowance: Allowance?, stop_at: Size) -> Stage {
     last Job.save_stage(_, saved) returned _ and saved == running.stage
   }
 
-  (file, state) = open(path)
-  :cataloged(label, stage) = state else return :flat
+  file = hold_alone(path)
+  clear_ecc_draft(path)
+  :cataloged(label, stage) = recover(file, path) else return :flat
   loaded = store.load_catalog(file, label, stage)
   if stage == :paged and stop_at > 0 and stop_at >= loaded.plan.stretch_count() { return :paged }
 
@@ -159,15 +162,14 @@ fn lock(file: io.File, shared: Bool) {
   file.lock(wait: 0s, shared: shared) catch io.Error { reason: :busy, .. } { fail Problem.busy }
 }
 
-// Locks the file, and gives back the space of a job that was interrupted at either end.
-fn open(path: Path) -> (io.File, State) {
+// Returns the file's state, and gives back the space of a job that was interrupted at either end.
+fn recover(file: io.File, path: Path) -> State {
   claim before save_job_file(_, _, label, stage) {
     last store.read_progress returned some(found)
       and found.job.label == label
       and found.stage() == stage
   }
 
-  file = hold_alone(path)
   progress = store.read_progress(file, path)
   state = store.inspect(file, progress)
   if progress is some(found) and found.stage() is some(stage) and stage is :flat | :paged {
@@ -184,7 +186,7 @@ fn open(path: Path) -> (io.File, State) {
     io.sync_parent(path)
   }
 
-  (file, state)
+  state
 }
 
 // Takes a file that's at rest to the first stage at which it has a frontier.

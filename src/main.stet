@@ -27,6 +27,7 @@ claim never uses files except [
   job.save_job_file,
   job.finish,
   job.save_ecc_file,
+  job.clear_ecc_draft,
 ]
 
 // A new stage is saved only where it's proved that all it needs has been written.
@@ -34,7 +35,7 @@ claim never uses job.Job.stamp except [job.Job.save_stage]
 claim never uses job.Job.save_stage except [job.resume, job.Job.grow, job.Job.commit]
 
 claim never uses job.save_job_file except [
-  job.open,
+  job.recover,
   job.start,
   job.resume,
   job.Job.grow,

@@ -1434,3 +1434,85 @@ test "protect refuses a file that it can't have to itself, as a job does" with s
     expect_no_change(each(protect_people, go_back), refusal(1, "\"people\": access is denied"))
   })
 }
+
+fn file_names() -> List<Text> { all_files().keys().sorted() }
+
+test "a kill, a power cut or a disk failure leaves a whole ecc file or none" with scenarios {
+  set_time_limit(120s)
+  with_finished_file(() => {
+    before = contents()
+    result = simulate(() => run_command(protect_people))
+    left = read_file_bytes("people.ecc")
+    expect space_taken() <= protected_size and (left is not none or result.exit_code != 0)
+
+    expect run_command(protect_people) == protected
+    power_loss()
+    expect left is none or left == ecc_file()
+    expect contents() == before and file_names() == ["layout", "people", "people.ecc"]
+  })
+}
+
+test "a disk that's too full for the ecc file is left as it was" with scenarios {
+  with_finished_file(() => {
+    (before, room) = (all_files(), each(0, 5000, protected_size - 53_248 - 1))
+    main_host().edit_disk(disk => { disk.free_bytes = room })
+    expect run_command(protect_people).exit_code == 1 and all_files() == before
+  })
+}
+
+// Kills protect just before its draft would get its name.
+fn leave_ecc_draft() {
+  var operation = 1
+  while space_taken() < protected_size {
+    expect kill_at(operation, protect_people)
+    operation += 1
+  }
+
+  expect read_file_bytes("people.ecc") is none
+}
+
+test "the next protect or reverse clears a leftover, even if it does nothing else" with scenarios {
+  with_finished_file(() => {
+    leave_ecc_draft()
+    (command, exit_code) = each(
+      ("protect people --allowance 1"[..], 3),
+      ("reverse people"[..], 2),
+      ("reverse people --stop-at 5"[..], 0),
+      (go_back, 0),
+    )
+    expect run_command(command).exit_code == exit_code
+    power_loss()
+    expect file_names() == ["layout", "people"]
+  })
+}
+
+test "protect is within its allowance at each file operation, even after a kill" with scenarios {
+  set_time_limit(120s)
+  with_finished_file(() => {
+    leave_ecc_draft()
+    left = all_files()
+    for operation in 1..=200 {
+      main_host().edit_disk(disk => {
+        for name, file in left { disk.write_file(name, file) }
+      })
+
+      (result, taken) = sim.pause_at_file_operation(
+        operation,
+        1m,
+        () => run_command("protect people --allowance {protected_size}"),
+        _ => space_taken(),
+      )
+      expect result == protected and space_taken() == protected_size
+      if taken is some(bytes) { expect bytes <= protected_size and operation < 200 }
+      remove_file("people.ecc")
+    }
+  })
+}
+
+test "a command with nothing to do succeeds in a folder that it can't change" with scenarios {
+  with_protected(samples.mixed(), () => {
+    set_access(".", 0o555, 0)
+    expect_no_change(protect_people, protected)
+    expect_no_change("reverse people --stop-at 5", paged)
+  })
+}

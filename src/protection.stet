@@ -7,6 +7,7 @@ const groups_at_once = 32
 // Saves the ecc file, unless there's a sound one already.
 pub fn protect(path: Path, allowance: Allowance) {
   file = hold_alone(path)
+  clear_ecc_draft(path)
   progress = store.read_progress(file, path)
   :cataloged(label, :paged) = store.inspect(file, progress) else fail Problem.not_finished
   if progress is not none { fail Problem.not_finished }
@@ -38,6 +39,25 @@ fn save_ecc_file(file: io.File, path: Path, label: Label) {
 
     pending.commit()
   })
+}
+
+// Making a draft removes one that a crash has left, and the new one is then dropped. If none can be
+// made, that's for a later step to report, as the command may have nothing to do.
+fn clear_ecc_draft(path: Path) {
+  if not may_have_draft(path) { return }
+  with_ecc_draft(path, _ => {}) catch e {
+    if e.reason is not :denied | :read_only | :full | :is_folder | :not_file { fail e }
+  }
+
+  io.sync_parent(path)
+}
+
+fn may_have_draft(path: Path) -> Bool {
+  file_details.with_parent(ecc.path_of(path), (folder, _) => {
+    folder.list_names("").any(name => file_trees.is_unfinished(name))
+  }) catch io.Error { reason: :denied, .. } {
+    true
+  }
 }
 
 fn with_ecc_draft<E>(path: Path, use_draft: fn(PendingFile) fails E | io.Error) {
