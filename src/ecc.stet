@@ -52,6 +52,43 @@ pub fn open(path: Path) -> io.File? {
   }
 }
 
+// Returns the label of the protected file, if this is that file. It doesn't need the file's own
+// label, which may be damaged.
+pub fn find_label(saved: io.File, file: io.File) -> Label {
+  var labels = List<Label>()
+  for at in [0, max(saved.size() - pages.size, 0)] {
+    page = saved.read_exact(at, pages.size) else continue
+    if store.unseal_single<Header>(page) is some(header) { labels.push_unique(header.protected) }
+  }
+
+  first = labels.first() else fail Problem.bad_ecc_file
+  size = file.size()
+  sized = labels.filter(label => label.geometry.file_size(:settled) == size)
+  if sized.is_empty() {
+    fail Problem.wrong_size_for_ecc_file(first.geometry.file_size(:settled))
+  }
+
+  // If the two headers name different files, and there are pages of both, neither is trusted.
+  [label] = sized.filter(label => has_sound_page(file, label)) else fail Problem.wrong_ecc_file
+  label
+}
+
+fn has_sound_page(file: io.File, label: Label) -> Bool {
+  groups(label.geometry).any(group => {
+    found = read_group(file, label, group)
+    found.damaged.size < found.contents.size / pages.size
+  })
+}
+
+// Fails if the ecc file shows that this is a finished file whose label is damaged. By itself, such
+// a file may pass for a flat one, a partly converted one or another.
+pub fn check_label(file: io.File, path: Path) {
+  if io.exists(store.job_path(path)) { return }
+  saved = (open(path) catch Problem(_) { none }) else return
+  label = find_label(saved, file) catch Problem(_) { return }
+  if not store.has_label(file, label, :settled) { fail pages.Damaged { page: 0 } }
+}
+
 // Fails unless this is just the ecc file that the file's pages call for.
 pub fn check(saved: io.File, file: io.File, label: Label) {
   size = size_for(label.geometry)

@@ -3,6 +3,7 @@ import cli
 import file_details
 import io
 import ./catalog { Label }
+import ./ecc
 import ./job
 import ./layout { Layout }
 import ./lookup { Reader }
@@ -184,13 +185,18 @@ fn show_status(path: Path) {
 
 fn verify_file(path: Path) {
   file = job.hold_still(path)
+  ecc.check_label(file, path)
   :cataloged(label, stage) =
     store.inspect(file, store.read_progress(file, path)) else fail Problem.nothing_to_verify
   catalog = store.load_catalog(file, label, stage)
   found = verify.find_damage(file, catalog, stage)
   for damage in found { io.write_stdout(report.damage_line(catalog, damage)) }
   if not found.is_empty() { fail Problem.found_damage(found.size) }
+
+  saved = if stage == :paged { ecc.open(path) } else { none }
+  if saved is some(kept) { ecc.check(kept, file, label) }
   io.write_stdout("no damage in {catalog.record_count().with_noun("record", "records")}\n")
+  if saved is not none { io.write_stdout("protected\n") }
 }
 
 fn protect(path: Path, options: ProtectOptions) {

@@ -1393,7 +1393,7 @@ fn make_ecc_unusable(how: UnusableEcc) {
   }
 }
 
-const ecc_checkers: List<Text> = [protect_people]
+const ecc_checkers: List<Text> = [protect_people, "verify people"]
 
 test "an ecc file that isn't this file's is refused, and left alone" with scenarios {
   with_protected(samples.mixed(), () => {
@@ -1514,5 +1514,38 @@ test "a command with nothing to do succeeds in a folder that it can't change" wi
     set_access(".", 0o555, 0)
     expect_no_change(protect_people, protected)
     expect_no_change("reverse people --stop-at 5", paged)
+  })
+}
+
+const verified = CommandResult { stdout: "no damage in 54 records\nprotected\n" }
+
+test "verify says that a file is protected" with scenarios {
+  with_protected(samples.mixed(), () => expect_no_change("verify people", verified))
+}
+
+test "the ecc file is ignored by the other commands, and until the file is finished"
+    with scenarios {
+  with_records(samples.mixed(), () => {
+    name = each("people.ecc", "people.ecc/kept")
+    write_file(name, "x")
+    expect run_command(go_back) == flat
+    expect run_command("{start} --stop-at 3").exit_code == 0
+    expect run_command("verify people") == CommandResult { stdout: "no damage in 54 records\n" }
+    expect run_command(go_back) == flat and run_command(start) == paged
+    expect run_command(start) == paged and reads_back(samples.mixed())
+    expect run_command("plan people") == CommandResult { stdout: mixed_summary }
+    expect run_command("status people") == CommandResult { stdout: paged.stdout + mixed_summary }
+    expect read_file(name) == "x"
+  })
+}
+
+fn blank_slots(slots: [Int]) {
+  for slot in slots { replace_slot(slot, List.filled(pages.size, u8(0))) }
+}
+
+test "a protected file that has lost both its ends isn't taken for a flat one" with scenarios {
+  with_protected(samples.mixed(), () => {
+    blank_slots([0, 1, 12])
+    expect_no_change(each("verify people", protect_people), refusal(4, "page 0 is damaged"))
   })
 }

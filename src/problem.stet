@@ -19,6 +19,8 @@ pub type Problem =
   | wrong_job_file
   | missing_job_file
   | bad_ecc_file
+  | wrong_ecc_file
+  | wrong_size_for_ecc_file(expected: Int)
   | old_format
   | busy
 
@@ -45,6 +47,9 @@ pub Problem is Shown {
       :wrong_job_file => "the file doesn't match the .job file beside it"
       :missing_job_file => "the file is partly converted, and its .job file isn't beside it"
       :bad_ecc_file => "the .ecc file is damaged, is another file's or isn't a regular file"
+      :wrong_ecc_file => "the file's pages don't match the .ecc file beside it"
+      :wrong_size_for_ecc_file(expected) =>
+        "the .ecc file is for a file whose size is {expected} bytes"
       :old_format => "the file is in an older format: reverse it with the repage that converted it"
       :busy => "another command is busy with the file"
     }
@@ -58,7 +63,7 @@ pub fn Problem.exit_code(self) -> u8 {
     :no_room(_, _) | :no_room_to_protect(_, _) => 3
     :changed | :bad_catalog | :bad_stretch(_) | :found_damage(_) | :wrong_size(_) => 4
     :wrong_stage | :bad_job_file | :wrong_job_file | :missing_job_file | :old_format => 4
-    :bad_ecc_file => 4
+    :bad_ecc_file | :wrong_ecc_file | :wrong_size_for_ecc_file(_) => 4
     :busy => 5
   }
 }

@@ -8,6 +8,7 @@ const groups_at_once = 32
 pub fn protect(path: Path, allowance: Allowance) {
   file = hold_alone(path)
   clear_ecc_draft(path)
+  ecc.check_label(file, path)
   progress = store.read_progress(file, path)
   :cataloged(label, :paged) = store.inspect(file, progress) else fail Problem.not_finished
   if progress is not none { fail Problem.not_finished }

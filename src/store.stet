@@ -48,7 +48,7 @@ pub fn seal_single<T: Bytes<Anywhere>>(value: T) -> List<u8> {
   sealed
 }
 
-fn unseal_single<T: Bytes<Anywhere> + Owned>(page: [u8]) -> T? {
+pub fn unseal_single<T: Bytes<Anywhere> + Owned>(page: [u8]) -> T? {
   contents = pages.unseal(0, 0, page) catch _ { return none }
   var at = 0
   bytes.try_decode_at<T>(contents, edit at)
@@ -197,7 +197,7 @@ fn belongs_to(file: io.File, label: Label, stage: Stage) -> Bool {
     or file.size() == shape.flat_size
 }
 
-fn has_label(file: io.File, label: Label, arrangement: Arrangement) -> Bool {
+pub fn has_label(file: io.File, label: Label, arrangement: Arrangement) -> Bool {
   at = label.geometry.slot(arrangement, 0) * pages.size
   file.read_exact(at, pages.size) is some(page) and unseal_single<Label>(page) == label
 }
