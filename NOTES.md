@@ -75,6 +75,8 @@
 - `protect` needs permission to write FILE, though only for its lock.
 - A page is sound if it passes its own checks. One that was forged to pass them is neither listed nor
   written by `repair`, and no other page is rebuilt from it. `verify` reports its stretch.
+- `repair` mends a destroyed label whatever else is lost. It replaces another file's label only as it
+  would any other page.
 - `repair` stops with exit 1 at a page that the disk won't read, since that may be a sound one.
 - `repair` never changes FILE.ecc, and doesn't report damage to it. `verify` does, once FILE is sound.
 - `repair` counts anything that's named FILE.job, even a damaged one. `protect` calls a file

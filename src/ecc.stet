@@ -117,6 +117,46 @@ pub fn parities(file: io.File, label: Label, group: Size) -> List<u8> {
   all
 }
 
+// A damaged page's number, and what it should be, unless it's lost.
+pub data Finding { page: Size, rebuilt: List<u8>? }
+
+// Slots that lie side by side in one group.
+pub data Span { first: Size, end: Size }
+
+// All of a finished file's slots, in the order of their pages.
+pub fn spans(shape: Geometry) -> List<Span> {
+  var all = List<Span>(), page: Size = 0
+  while page < shape.page_count {
+    first = shape.slot(:settled, page)
+    (_, group_end) = parity.slots_of(shape.page_count, parity.group_of(shape.page_count, first))
+    count = min(shape.run_end(page) - page, group_end - first)
+    all.push(Span { first, end: first + count })
+    page += count
+  }
+
+  all
+}
+
+// Finds a span's damaged pages, and rebuilds in memory those that it can.
+pub fn examine(saved: io.File, file: io.File, label: Label, span: Span) -> List<Finding> {
+  group = parity.group_of(label.geometry.page_count, span.first)
+  found = read_group(file, label, group)
+  found.damaged.filter(slot => span.first <= slot < span.end).map(slot => Finding {
+    page: label.geometry.page_in(slot),
+    rebuilt: rebuild(saved, label, found, slot),
+  })
+}
+
+fn rebuild(saved: io.File, label: Label, found: Group, slot: Size) -> List<u8>? {
+  lane = slot % parity.lanes
+  if found.damaged.any(other => other != slot and other % parity.lanes == lane) { return none }
+
+  at = offset_of(parity.group_of(label.geometry.page_count, slot)) + lane * parity.size
+  saved_parity = try saved.read_exact(at, parity.size)
+  page = try parity.rebuild(found.contents, slot - found.first_slot, saved_parity)
+  if store.is_sound(page, label, label.geometry.page_in(slot)) { page } else { none }
+}
+
 // What the file has in a group's slots, and which of them don't have their own page.
 data Group { first_slot: Size, contents: List<u8>, damaged: List<Size> }
 

@@ -29,6 +29,7 @@ claim never uses files except [
   job.finish,
   job.save_ecc_file,
   job.clear_ecc_draft,
+  job.replace_page,
 ]
 
 // A new stage is saved only where it's proved that all it needs has been written.
@@ -82,6 +83,7 @@ type Command =
   | status(file: cli.File)                             // say where the frontier stands
   | verify(file: cli.File)                             // check every checksum
   | protect(file: cli.File, ProtectOptions)            // save repair data for a finished file
+  | repair(file: cli.File)                             // rebuild damaged pages from that data
 
 type RecordNumber = Size where it >= 1
 type Numbers = List<RecordNumber> where it.size > 0
@@ -206,6 +208,18 @@ fn protect(path: Path, options: ProtectOptions) {
   io.write_stdout("protected\n")
 }
 
+fn repair(path: Path) {
+  var repaired = 0, lost = 0
+  job.repair(path, findings => {
+    repaired += findings.count(finding => finding.rebuilt is not none)
+    lost += findings.count(finding => finding.rebuilt is none)
+    io.write_stdout(findings.map(report.repair_line).join(""))
+  })
+
+  io.write_stdout("{repaired} repaired, {lost} lost\n")
+  if lost > 0 { fail Problem.lost_pages(lost) }
+}
+
 // The job file and the ecc file have to be found whichever link the file is named by.
 fn target(file: cli.File) -> Path { file_details.resolve_link(file.path()) }
 
@@ -218,6 +232,7 @@ fn run(command: Command) {
     :status(file) => show_status(target(file))
     :verify(file) => verify_file(target(file))
     :protect(file, options) => protect(target(file), options)
+    :repair(file) => repair(target(file))
   }
 }
 

@@ -1549,3 +1549,141 @@ test "a protected file that has lost both its ends isn't taken for a flat one" w
     expect_no_change(each("verify people", protect_people), refusal(4, "page 0 is damaged"))
   })
 }
+
+const repair_people = "repair people"
+
+// What repair should print about these slots of a file that was `whole`.
+fn repair_report(whole: [u8], repaired: [Int], lost: [Int] = []) -> CommandResult {
+  lines = (repaired + lost)
+    .map(slot => (slot_of(whole, slot).load_le64(4), lost.has(slot)))
+    .sorted()
+    .map(((page, is_lost)) => "page {page} {if is_lost { "lost" } else { "repaired" }}\n")
+  stdout = lines.join("") + "{repaired.size} repaired, {lost.size} lost\n"
+  if lost.is_empty() { return CommandResult { stdout } }
+  CommandResult { ..refusal(4, "{lost.size} of the pages couldn't be rebuilt"), stdout }
+}
+
+// These take 43 pages, so each lane has two or three.
+fn many_records() -> List<Text> {
+  samples.records([(:dense, 40), (:malformed, 40), (:sparse, 40)]) + samples.mixed()
+}
+
+type Harm = flipped(at: u16) | blank | misplaced(from: u8) | foreign
+type Harms = List<Harm> where it.size <= 16
+
+test "any run of up to 16 damaged pages is repaired, and the original comes back" (
+  runs: Runs,
+  position: u8,
+  harms: Harms,
+) with scenarios {
+  set_time_limit(120s)
+  records = samples.records(runs) + samples.mixed()
+  with_protected(records, () => {
+    (whole, other) = (contents(), protect_others(nearly(records)).0)
+    count = whole.size / pages.size
+    first = Int(position) % count
+    var damaged = List<Int>()
+    for slot in first..min(first + harms.size, count) {
+      match harms[slot - first] {
+        :flipped(at) => flip_byte("people", slot * pages.size + Int(at) % pages.size)
+        :blank => blank_slots([slot])
+        :misplaced(from) => replace_slot(slot, slot_of(whole, Int(from) % count))
+        :foreign => replace_slot(slot, slot_of(other, slot))
+      }
+
+      if slot_of(contents(), slot) != slot_of(whole, slot) { damaged.push(slot) }
+    }
+
+    if damaged.size == count {
+      expect_no_change(repair_people, wrong_ecc_file)
+      return
+    }
+
+    main_host().edit_disk(disk => { disk.free_bytes = 0 })
+    expect run_command(repair_people) == repair_report(whole, damaged) and contents() == whole
+    main_host().edit_disk(disk => { disk.free_bytes = 1 << 20 })
+    expect run_command(go_back) == flat and is_original(records)
+  })
+}
+
+test "a run of just 16 pages is repaired wherever it lies" with scenarios {
+  set_time_limit(120s)
+  with_protected(many_records(), () => {
+    whole = contents()
+    expect whole.size == 43 * pages.size
+    for first in 0..=43 - 16 {
+      slots = List.filled_by(16, index => first + index)
+      blank_slots(slots)
+      expect run_command(repair_people) == repair_report(whole, slots) and contents() == whole
+    }
+  })
+}
+
+test "with worse damage, repair mends what it can and leaves the rest" with scenarios {
+  with_protected(many_records(), () => {
+    whole = contents()
+    for slot in 5..=21 { flip_byte("people", slot * pages.size + 30) }
+    expect run_command(repair_people)
+      == repair_report(whole, List.filled_by(15, index => 6 + index), lost: [5, 21])
+    expect_no_change(repair_people, repair_report(whole, [], lost: [5, 21]))
+
+    for slot in [5, 21] { flip_byte("people", slot * pages.size + 30) }
+    expect contents() == whole
+  })
+}
+
+test "a destroyed label is mended whatever else is damaged, but another file's isn't"
+    with scenarios {
+  with_protected(many_records(), () => {
+    (whole, other) = (contents(), protect_others(nearly(many_records())).0)
+    blank_slots([0, 16])
+    expect run_command(repair_people) == repair_report(whole, [0, 16]) and contents() == whole
+
+    // This is the other file, with one stray page of the protected one's.
+    write_file("people", other)
+    replace_slot(7, slot_of(whole, 7))
+    lost = List.filled_by(43, slot => slot).filter(slot => slot != 7)
+    expect_no_change(repair_people, repair_report(whole, [], lost))
+  })
+}
+
+const wrong_ecc_file = refusal(4, "the file's pages don't match the .ecc file beside it")
+
+test "repair refuses a file that has a job file, or no ecc file" with scenarios {
+  with_protected(samples.mixed(), () => {
+    saved = ecc_file()
+    remove_file("people.ecc")
+    expect_no_change(repair_people, refusal(2, "there's no .ecc file to repair it from"))
+
+    expect run_command("{go_back} --stop-at 3").exit_code == 0
+    write_file("people.ecc", saved)
+    if each(false, true) { write_file("people.job", "x") }
+    expect_no_change(
+      repair_people,
+      refusal(2, "there's a .job file, and an unfinished job can't be repaired"),
+    )
+  })
+}
+
+test "repair refuses an ecc file that it can't use" with scenarios {
+  with_protected(samples.mixed(), () => {
+    how = each(UnusableEcc.all)
+    make_ecc_unusable(how)
+    blank_slots([each(0, 3)])
+    expect_no_change(repair_people, if how == :foreign { wrong_ecc_file } else { bad_ecc_file })
+  })
+}
+
+test "repair refuses a file that has the wrong size, or no sound page" with scenarios {
+  with_protected(samples.mixed(), () => {
+    blank_slots([3])
+    write_file("people", (contents() + [0]).first_items(each(0, 12 * pages.size, 53_249)))
+    expect_no_change(
+      repair_people,
+      refusal(4, "the .ecc file is for a file whose size is 53248 bytes"),
+    )
+
+    write_file("people", "x".repeat(53_248))
+    expect_no_change(repair_people, wrong_ecc_file)
+  })
+}

@@ -7,12 +7,15 @@ pub type Problem =
   | no_such_record(index: Size, count: Size)
   | nothing_to_verify
   | not_finished
+  | has_job_file
+  | missing_ecc_file
   | no_room(peak: Int, allowance: Int)
   | no_room_to_protect(needed: Int, allowance: Int)
   | changed
   | bad_catalog
   | bad_stretch(index: Size)
   | found_damage(stretches: Size)
+  | lost_pages(count: Int)
   | wrong_size(expected: Int)
   | wrong_stage
   | bad_job_file
@@ -33,6 +36,8 @@ pub Problem is Shown {
       :no_such_record(index, count) => "there's no record {index + 1}, as the file has {count}"
       :nothing_to_verify => "a flat file has no checksums to verify"
       :not_finished => "only a finished page file can be protected"
+      :has_job_file => "there's a .job file, and an unfinished job can't be repaired"
+      :missing_ecc_file => "there's no .ecc file to repair it from"
       :no_room(peak, allowance) =>
         "the job needs {peak} bytes at its peak, and the allowance is {allowance}"
       :no_room_to_protect(needed, allowance) =>
@@ -41,6 +46,7 @@ pub Problem is Shown {
       :bad_catalog => "the catalog doesn't match the label"
       :bad_stretch(index) => "stretch {index + 1} doesn't have the records that were measured"
       :found_damage(count) => "found damage in {count} of the stretches"
+      :lost_pages(count) => "{count} of the pages couldn't be rebuilt"
       :wrong_size(expected) => "the page file should have {expected} bytes"
       :wrong_stage => "the frontier isn't where the file says, as if it was copied during a job"
       :bad_job_file => "the .job file is damaged, or isn't one of repage's"
@@ -59,11 +65,12 @@ pub Problem is Shown {
 pub fn Problem.exit_code(self) -> u8 {
   match self {
     :needs_layout | :needs_allowance | :different_layout => 2
-    :no_such_record(_, _) | :nothing_to_verify | :not_finished => 2
+    :no_such_record(_, _) | :nothing_to_verify => 2
+    :not_finished | :has_job_file | :missing_ecc_file => 2
     :no_room(_, _) | :no_room_to_protect(_, _) => 3
     :changed | :bad_catalog | :bad_stretch(_) | :found_damage(_) | :wrong_size(_) => 4
     :wrong_stage | :bad_job_file | :wrong_job_file | :missing_job_file | :old_format => 4
-    :bad_ecc_file | :wrong_ecc_file | :wrong_size_for_ecc_file(_) => 4
+    :bad_ecc_file | :wrong_ecc_file | :wrong_size_for_ecc_file(_) | :lost_pages(_) => 4
     :busy => 5
   }
 }

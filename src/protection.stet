@@ -1,7 +1,7 @@
-// Saves a finished file's repair data.
+// Saves a finished file's repair data, and mends its pages from that.
 part of job
 
-// How many groups are shared out among the cores at a time.
+// How many groups or spans are shared out among the cores at a time.
 const groups_at_once = 32
 
 // Saves the ecc file, unless there's a sound one already.
@@ -78,4 +78,44 @@ fn fill_ecc_draft(draft: OpenFile, file: io.File, label: Label) {
   }
 
   draft.write_at(ecc.size_for(label.geometry) - pages.size, header)
+}
+
+// Mends what it can. It passes `report` each damaged page, in order, once that's durable or lost.
+pub fn repair(path: Path, report: fn([ecc.Finding]) fails io.Error) {
+  file = hold_alone(path)
+  if io.exists(store.job_path(path)) { fail Problem.has_job_file }
+  saved = ecc.open(path) else fail Problem.missing_ecc_file
+  label = ecc.find_label(saved, file)
+
+  // Every command needs the label, and the header has it, whatever else is damaged. But another
+  // file's label may be the true one, so that's replaced only if the rest of its lane agrees.
+  if store.unseal_single<Label>(survey.read_flat(file, 0, pages.size)) is none {
+    findings = [ecc.Finding { page: 0, rebuilt: store.seal_single(label) }]
+    mend(file, label, findings)
+    report(findings)
+  }
+
+  for batch in ecc.spans(label.geometry).chunks(groups_at_once) {
+    findings = cores.map(batch, span => ecc.examine(saved, file, label, span)).join([])
+    mend(file, label, findings)
+    report(findings)
+  }
+}
+
+// It syncs even if it writes nothing, since an earlier run may have ended before it could.
+fn mend(file: io.File, label: Label, findings: [ecc.Finding]) {
+  for finding in findings {
+    if finding.rebuilt is some(page) { replace_page(file, label, finding.page, page) }
+  }
+
+  file.sync()
+}
+
+// Every write that a repair makes goes through here.
+fn replace_page(file: io.File, label: Label, number: Size, page: [u8]) {
+  require number < label.geometry.page_count, store.is_sound(page, label, number)
+
+  found = store.read_slots(file, label.geometry, :settled, number, number + 1)
+  if store.is_sound(found, label, number) { fail Problem.changed }
+  file.write_at(label.geometry.slot(:settled, number) * pages.size, page)
 }

@@ -1,5 +1,6 @@
 // The text that the commands print.
 import ./catalog { Catalog }
+import ./ecc { Finding }
 import ./lookup { Status }
 import ./pages
 import ./plan { Stage }
@@ -61,6 +62,10 @@ pub fn damage_line(catalog: Catalog, damage: Damage) -> Text {
   last = min(before + catalog.stretch_records, catalog.record_count())
   reason = if damage.page is some(page) { "page {page} is damaged" } else { "it has changed" }
   "stretch {damage.stretch + 1}, records {before + 1} to {last}: {reason}\n"
+}
+
+pub fn repair_line(finding: Finding) -> Text {
+  "page {finding.page} {if finding.rebuilt is none { "lost" } else { "repaired" }}\n"
 }
 
 fn signed(change: Int) -> Text {
