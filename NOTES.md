@@ -1,6 +1,9 @@
 # Notes
 
 ## Open questions about the spec
+- **May `repair` undo a write whose sync failed?** The system can go on showing the mended page from
+  memory, though the disk never got it. Rule 9 forbids writing over it, so rule 11 gives way: that
+  run exits 1 without calling it repaired, and another mends it only after a restart or a remount.
 - **Does a FILE.ecc that's already there count toward `protect`'s allowance?** The allowance counts
   FILE and what `protect` writes, and then it writes nothing. So for now only FILE has to fit.
 - **Should `convert` heed FILE.ecc?** It ignores it, as asked. So it takes a protected file whose

@@ -1687,3 +1687,154 @@ test "repair refuses a file that has the wrong size, or no sound page" with scen
     expect_no_change(repair_people, wrong_ecc_file)
   })
 }
+
+// What may happen to an ecc file. A shift by 4,104 bytes puts a parity in the next one's place.
+type EccHarm =
+  | flip(at: u32)
+  | zero(at: u32, size: u16)
+  | splice(at: u32, size: u16)
+  | shift(at: u32, parities: u8)
+  | cut(at: u32)
+
+fn harmed(take saved: List<u8>, harm: EccHarm, foreign: [u8]) -> List<u8> {
+  :flip(position)
+    | :zero(position, _)
+    | :splice(position, _)
+    | :shift(position, _)
+    | :cut(position) = harm
+  at = Int(position) * 1021 % saved.size
+  match harm {
+    :flip(_) => saved[at] ^= 1
+    :zero(_, size) => saved[at..min(at + size, saved.size)].fill(0)
+    :splice(_, size) => for index in at..min(at + size, saved.size) {
+      saved[index] = foreign[index]
+    }
+    :shift(_, parities) => {
+      from = min(at + Int(parities % 16) * 4104, saved.size)
+      saved.copy_items(from, at, saved.size - from)
+    }
+    :cut(_) => saved.truncate(at + 1)
+  }
+
+  saved
+}
+
+type EccHarms = List<EccHarm> where it.size <= 4
+
+test "whatever happens to either file, repair writes just the right pages, and says which" (
+  damaged: List<u8>,
+  forged: u8?,
+  harms: EccHarms,
+  is_small: Bool,
+) with scenarios {
+  set_time_limit(120s)
+  records = if is_small { samples.mixed() } else { many_records() }
+  with_protected(records, () => {
+    (whole, foreign) = (contents(), protect_others(nearly(records)).1)
+    slots = List.filled_by(whole.size / pages.size, slot => slot)
+    for harm in harms { write_file("people.ecc", harmed(ecc_file(), harm, foreign)) }
+    if forged is some(choice) {
+      slot = 1 + Int(choice) % (slots.size - 1)
+      own = slot_of(whole, slot)
+      replace_slot(slot, pages.seal(own.load_le64(12), Size(own.load_le64(4)), "forged"))
+    }
+
+    blanked = slots.filter(slot => damaged.any(choice => Int(choice) % slots.size == slot))
+    blank_slots(blanked)
+    (before, saved) = (contents(), ecc_file())
+    result = run_command(repair_people)
+    after = contents()
+    written = slots.filter(slot => slot_of(after, slot) != slot_of(before, slot))
+    expect after.size == before.size and ecc_file() == saved
+    expect written.all(slot => blanked.has(slot) and slot_of(after, slot) == slot_of(whole, slot))
+    if result.stdout == "" {
+      expect result.exit_code == 4 and written.is_empty()
+      expect not harms.is_empty() or blanked == slots
+    } else {
+      expect result == repair_report(whole, written, blanked.filter(slot => not written.has(slot)))
+    }
+  })
+}
+
+test "damage to a part of the ecc file loses only the pages that need that part" with scenarios {
+  with_protected(samples.mixed(), () => {
+    (whole, foreign) = (contents(), protect_others(nearly(samples.mixed())).1)
+    (own, last) = (ecc_file(), ecc_file().size - pages.size)
+    (saved, lost) = each(
+      (concat(["x", own[1..]]), List<Int>()),
+      (concat([foreign[..pages.size], own[pages.size..]]), List<Int>()),
+      (concat([own[..last], foreign[last..]]), List<Int>()),
+      (
+        concat([
+          own[..3 * pages.size],
+          foreign[3 * pages.size..5 * pages.size],
+          own[5 * pages.size..],
+        ]),
+        List.filled(1, 2),
+      ),
+      (copy own[..8 * pages.size], List.filled(1, 12)),
+    )
+    write_file("people.ecc", saved)
+    blank_slots([0, 2, 12])
+    expect run_command(repair_people)
+      == repair_report(whole, [0, 2, 12].filter(slot => not lost.has(slot)), lost)
+  })
+}
+
+test "after a kill, a power cut or a disk failure, repair mends just as much" with scenarios {
+  set_time_limit(120s)
+  with_protected(many_records(), () => {
+    blank_slots([5, 21])
+    mended = contents()
+    blank_slots([0, 1, 16, 42])
+    _ = simulate(() => run_command(repair_people))
+
+    // A page whose sync failed reads as sound for as long as the system has it in memory, and
+    // repair mustn't write over that.
+    main_host().edit_disk(disk => if disk.has_lost_writes() { disk.drop_cache() })
+    expect run_command(repair_people).stdout.ends_with(" 2 lost\n")
+    power_loss()
+    expect contents() == mended
+  })
+}
+
+test "a repair that's run again after a kill survives a power cut" with scenarios {
+  set_time_limit(120s)
+  with_protected(samples.mixed(), () => {
+    (whole, operation) = (contents(), each(1..=50))
+    blank_slots([0, 1, 12])
+    power_loss()
+    expect not kill_at(operation, repair_people) or operation < 50
+    expect run_command(repair_people).exit_code == 0
+    power_loss()
+    expect contents() == whole
+  })
+}
+
+test "protect and repair have the file to themselves" with scenarios {
+  set_time_limit(120s)
+  with_protected(samples.mixed(), () => {
+    command = each(protect_people, repair_people)
+    if command == protect_people { remove_file("people.ecc") } else { blank_slots([1, 2]) }
+    other = each(protect_people, repair_people, "verify people", go_back)
+    check_concurrent(command, other, busy: ["busy with the file"])
+  })
+}
+
+test "get and status work before each file operation of protect and repair" with scenarios {
+  set_time_limit(120s)
+  with_protected(samples.mixed(), () => {
+    (command, operation) = (each(protect_people, repair_people), each(1..=100))
+    if command == protect_people { remove_file("people.ecc") } else { blank_slots([1, 2]) }
+    (result, seen) = sim.pause_at_file_operation(
+      operation,
+      1m,
+      () => run_command(command),
+      _ => run_command("get people 54").stdout + run_command("status people").stdout,
+    )
+    expect result.exit_code == 0
+    if seen is some(text) {
+      expect text == "0000{paged.stdout}{mixed_summary}" and operation < 100
+    }
+  })
+}
