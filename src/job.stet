@@ -123,12 +123,16 @@ pub fn restore(path: Path, allowance: Allowance?, stop_at: Size) -> Stage {
 
   file = hold_alone(path)
   clear_ecc_draft(path)
+  advise_repair(() => ecc.check_label(file, path))
   :cataloged(label, stage) = recover(file, path) else return :flat
+  is_protected = stage == :paged and check_if_protected(file, path, label)
   loaded = store.load_catalog(file, label, stage)
   if stage == :paged and stop_at > 0 and stop_at >= loaded.plan.stretch_count() { return :paged }
 
   var job = if stage == :paged {
-    start(file, path, loaded, :paged, allowance else fail Problem.needs_allowance)
+    limit = allowance else fail Problem.needs_allowance
+    if is_protected { remove_ecc_file(path, loaded, limit) }
+    start(file, path, loaded, :paged, limit)
   } else {
     resume(file, path, loaded, stage, allowance)
   }

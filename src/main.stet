@@ -29,6 +29,7 @@ claim never uses files except [
   job.finish,
   job.save_ecc_file,
   job.clear_ecc_draft,
+  job.remove_ecc_file,
   job.replace_page,
 ]
 

@@ -1393,7 +1393,7 @@ fn make_ecc_unusable(how: UnusableEcc) {
   }
 }
 
-const ecc_checkers: List<Text> = [protect_people, "verify people"]
+const ecc_checkers: List<Text> = [protect_people, "verify people", go_back]
 
 test "an ecc file that isn't this file's is refused, and left alone" with scenarios {
   with_protected(samples.mixed(), () => {
@@ -1836,5 +1836,74 @@ test "get and status work before each file operation of protect and repair" with
     if seen is some(text) {
       expect text == "0000{paged.stdout}{mixed_summary}" and operation < 100
     }
+  })
+}
+
+const needs_repair = refusal(4, "the file is damaged, so keep its .ecc file and run `repair`")
+
+test "reverse changes nothing in a protected file that's damaged" with scenarios {
+  with_protected(samples.mixed(), () => {
+    (whole, other, slot) = (contents(), protect_others(many_records()).0, each(0..13))
+    if each(false, true) { flip_byte("people.ecc", 30) }
+    for page in [
+      slot_of(other, slot),
+      slot_of(whole, (slot + 1) % 13),
+      "x".repeat(pages.size).bytes,
+    ] {
+      replace_slot(slot, page)
+      expect_no_change(go_back, needs_repair)
+    }
+
+    blank_slots([0, 1, 12])
+    expect_no_change(go_back, needs_repair)
+  })
+}
+
+test "a reverse that's refused, or has nothing to do, keeps the ecc file" with scenarios {
+  with_protected(samples.mixed(), () => {
+    expect_no_change("reverse people", refusal(2, "starting a job needs --allowance"))
+    expect_no_change(
+      "reverse people --allowance 98303",
+      refusal(3, "the job needs 98304 bytes at its peak, and the allowance is 98303"),
+    )
+    expect_no_change("{go_back} --stop-at 5", paged)
+
+    write_file("people", samples.mixed().join(""))
+    expect_no_change(go_back, flat)
+  })
+}
+
+test "reverse removes the ecc file before it takes its working space" with scenarios {
+  with_protected(samples.mixed(), () => {
+    main_host().edit_disk(disk => { disk.free_bytes = 0 })
+    expect run_command("reverse people --allowance 98304") == flat
+    expect is_original(samples.mixed()) and file_names() == ["layout", "people"]
+  })
+}
+
+test "a reverse that's interrupted leaves the file protected, or with no ecc file" with scenarios {
+  set_time_limit(120s)
+  with_protected(samples.mixed(), () => {
+    before = all_files()
+    _ = simulate(() => run_command(go_back))
+    expect all_files() == before
+      or (read_file_bytes("people.ecc") is none and space_taken() <= 98_304)
+    expect run_command(go_back) == flat and is_original(samples.mixed())
+  })
+}
+
+test "four tiny records are protected, and then reversed" with scenarios {
+  with_records(["001Ann \n002Bob \n0x3Cy  \n004Di  \n"], () => {
+    write_file("layout", "id 3 digits\nname 4 text\nending lf\n")
+    expect run_command("convert people --layout layout --allowance 1M") == paged
+    expect run_command("protect people --allowance 12K")
+      == refusal(3, "the file needs 86144 bytes to be protected, and the allowance is 12288")
+    expect run_command("protect people --allowance 141K") == protected
+    expect run_command("verify people")
+      == CommandResult { stdout: "no damage in 4 records\nprotected\n" }
+    expect run_command(repair_people) == CommandResult { stdout: "0 repaired, 0 lost\n" }
+    expect run_command(go_back) == flat
+    expect run_command(repair_people) == refusal(2, "there's no .ecc file to repair it from")
+    expect run_command(protect_people) == refusal(2, "only a finished page file can be protected")
   })
 }

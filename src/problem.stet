@@ -15,6 +15,7 @@ pub type Problem =
   | bad_catalog
   | bad_stretch(index: Size)
   | found_damage(stretches: Size)
+  | needs_repair
   | lost_pages(count: Int)
   | wrong_size(expected: Int)
   | wrong_stage
@@ -46,6 +47,7 @@ pub Problem is Shown {
       :bad_catalog => "the catalog doesn't match the label"
       :bad_stretch(index) => "stretch {index + 1} doesn't have the records that were measured"
       :found_damage(count) => "found damage in {count} of the stretches"
+      :needs_repair => "the file is damaged, so keep its .ecc file and run `repair`"
       :lost_pages(count) => "{count} of the pages couldn't be rebuilt"
       :wrong_size(expected) => "the page file should have {expected} bytes"
       :wrong_stage => "the frontier isn't where the file says, as if it was copied during a job"
@@ -70,7 +72,8 @@ pub fn Problem.exit_code(self) -> u8 {
     :no_room(_, _) | :no_room_to_protect(_, _) => 3
     :changed | :bad_catalog | :bad_stretch(_) | :found_damage(_) | :wrong_size(_) => 4
     :wrong_stage | :bad_job_file | :wrong_job_file | :missing_job_file | :old_format => 4
-    :bad_ecc_file | :wrong_ecc_file | :wrong_size_for_ecc_file(_) | :lost_pages(_) => 4
+    :bad_ecc_file | :wrong_ecc_file | :wrong_size_for_ecc_file(_) => 4
+    :needs_repair | :lost_pages(_) => 4
     :busy => 5
   }
 }

@@ -1,4 +1,4 @@
-// Saves a finished file's repair data, and mends its pages from that.
+// Saves a finished file's repair data, mends its pages from that, and removes it for a reverse.
 part of job
 
 // How many groups or spans are shared out among the cores at a time.
@@ -19,8 +19,7 @@ pub fn protect(path: Path, allowance: Allowance) {
   limit = allowance.total(shape.flat_size)
   if needed > limit { fail Problem.no_room_to_protect(needed, limit) }
 
-  damage = verify.find_damage(file, store.load_catalog(file, label, :paged), :paged)
-  if not damage.is_empty() { fail Problem.found_damage(damage.size) }
+  check_pages(file, label)
   if saved is some(kept) {
     ecc.check(kept, file, label)
 
@@ -29,6 +28,35 @@ pub fn protect(path: Path, allowance: Allowance) {
   } else {
     save_ecc_file(file, path, label)
   }
+}
+
+fn check_pages(file: io.File, label: Label) {
+  damage = verify.find_damage(file, store.load_catalog(file, label, :paged), :paged)
+  if not damage.is_empty() { fail Problem.found_damage(damage.size) }
+}
+
+// Returns whether a finished file has an ecc file, and if so, fails unless both are sound. Damage
+// to the file comes first, since even a damaged ecc file may mend it.
+fn check_if_protected(file: io.File, path: Path, label: Label) -> Bool {
+  saved = ecc.open(path) else return false
+  advise_repair(() => check_pages(file, label))
+  ecc.check(saved, file, label)
+  true
+}
+
+fn advise_repair(check: fn() fails io.Error | pages.Damaged | Problem) {
+  check() catch failure {
+    match failure {
+      pages.Damaged(_) | Problem(:bad_catalog | :found_damage(_)) => fail Problem.needs_repair
+      else => fail failure
+    }
+  }
+}
+
+// Makes way for a job that's about to start, unless that's going to be refused.
+fn remove_ecc_file(path: Path, loaded: Catalog, allowance: Allowance) {
+  check_room(loaded, allowance)
+  io.remove(ecc.path_of(path))
 }
 
 // It's written as a hidden draft, and gets its name only once it's whole and durable.
