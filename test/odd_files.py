@@ -42,11 +42,12 @@ COMMANDS = [
     "status p",
     "verify p",
 ]
-for make, remove in [
+ODD_FILES = [
     (os.mkfifo, os.remove),
     (os.mkdir, os.rmdir),
     (lambda name: os.symlink("/dev/zero", name), os.remove),
-]:
+]
+for make, remove in ODD_FILES:
     make("p.job")
     before = os.lstat("p.job")
     for command in COMMANDS:
@@ -55,3 +56,15 @@ for make, remove in [
     assert (after.st_ino, after.st_ctime_ns) == (before.st_ino, before.st_ctime_ns)
     assert Path("p").read_bytes() == RECORDS
     remove("p.job")
+
+# So is an ecc file, beside a finished file.
+assert run("convert p --layout l --allowance 1M").returncode == 0
+for make, remove in ODD_FILES:
+    make("p.ecc")
+    before = os.lstat("p.ecc")
+    for command in "protect p --allowance 1M", "repair p", "verify p", "reverse p --allowance 1M":
+        expect_refusal(run(command), 4, b".ecc file is damaged")
+    after = os.lstat("p.ecc")
+    assert (after.st_ino, after.st_ctime_ns) == (before.st_ino, before.st_ctime_ns)
+    assert run("get p 2").stdout == b"002Bob \n"
+    remove("p.ecc")

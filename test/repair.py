@@ -1,0 +1,94 @@
+#!/usr/bin/env python3
+"""Protects, damages and repairs a 160 MB page file with the built program, $PROGRAM."""
+import os
+import random
+import subprocess
+from pathlib import Path
+
+PROGRAM = os.environ["PROGRAM"]
+PEOPLE, ECC = Path("people"), Path("people.ecc")
+PAGE = 4096
+APART = (8 << 20) // PAGE
+choices = random.Random(1)
+
+
+def run(command, exit_code=0, timeout=120):
+    result = subprocess.run([PROGRAM, *command.split()], capture_output=True, timeout=timeout)
+    assert result.returncode == exit_code, result
+    return result.stdout.decode()
+
+
+def space_taken():
+    return sum(path.stat().st_size for path in Path().iterdir() if path.name != "layout")
+
+
+def finish_despite_kills(command):
+    """Gives each run a little longer than the last, and kills it when its time is up."""
+    seconds = 0.005
+    while seconds < 120:
+        try:
+            return run(command, timeout=seconds)
+        except subprocess.TimeoutExpired:
+            assert space_taken() <= allowance
+            seconds *= 1.2
+    raise AssertionError("the command never finished")
+
+
+def page_in(slot):
+    return whole[slot * PAGE:(slot + 1) * PAGE]
+
+
+def damage(slots):
+    with PEOPLE.open("r+b") as file:
+        for slot in slots:
+            misplaced = page_in((slot + 16) % count)
+            file.seek(slot * PAGE)
+            file.write(choices.choice([bytes(PAGE), choices.randbytes(100), misplaced]))
+
+
+def runs_from(first):
+    """Runs of 16 slots that begin just 8M apart."""
+    starts = range(first, count, APART)
+    return [slot for start in starts for slot in range(start, min(start + 16, count))]
+
+
+def report(repaired, lost=()):
+    outcomes = dict.fromkeys(repaired, "repaired") | dict.fromkeys(lost, "lost")
+    numbered = {int.from_bytes(page_in(slot)[4:12], "little"): outcomes[slot] for slot in outcomes}
+    lines = [f"page {page} {numbered[page]}\n" for page in sorted(numbered)]
+    return "".join(lines) + f"{len(repaired)} repaired, {len(lost)} lost\n"
+
+
+# These records are malformed and grow, so many pages are parked, and lie out of order.
+original = choices.randbytes(150_000_000)
+PEOPLE.write_bytes(original)
+Path("layout").write_text("id 10 digits\nname 9 text\nending lf\n")
+run("convert people --layout layout --allowance 1G")
+whole = PEOPLE.read_bytes()
+count = len(whole) // PAGE
+
+allowance = len(whole) * 102 // 100 + (128 << 10)
+assert finish_despite_kills(f"protect people --allowance {allowance}") == "protected\n"
+assert sorted(os.listdir()) == ["layout", "people", "people.ecc"] and space_taken() <= allowance
+
+# The runs take in the label, the boundary between two groups, and the last page.
+for first in 0, 950, (count - 16) % APART:
+    damage(runs_from(first))
+    run("reverse people --allowance 1G", 4)
+    assert run("repair people") == report(runs_from(first))
+    assert PEOPLE.read_bytes() == whole
+
+damage(runs_from(3))
+assert finish_despite_kills("repair people").endswith(" repaired, 0 lost\n")
+assert run("verify people").endswith("\nprotected\n")
+
+# A run that's too long loses its two ends, and no other run.
+damage([*range(100, 117), count - 1])
+assert run("repair people", 4) == report([*range(101, 116), count - 1], lost=[100, 116])
+with PEOPLE.open("r+b") as people:
+    people.seek(100 * PAGE)
+    people.write(page_in(100))
+assert run("repair people") == report([116])
+
+run("reverse people --allowance 1G")
+assert PEOPLE.read_bytes() == original and not ECC.exists()
