@@ -23,11 +23,13 @@ pub Header is Bytes { is_saved = true }
 
 const group_size = parity.lanes * parity.size
 
+type GroupParities = List<u8> where it.size == group_size
+
 pub fn path_of(path: Path) -> Path { "{path}.ecc" }
 
 pub fn header_page(label: Label) -> List<u8> { store.seal_single(Header { protected: label }) }
 
-pub fn groups(shape: Geometry) -> List<Size> {
+fn groups(shape: Geometry) -> List<Size> {
   List.filled_by(parity.group_count(shape.page_count), group => Size(group))
 }
 
@@ -103,10 +105,25 @@ fn check_part(saved: io.File, at: Int, expected: List<u8>) {
   if saved.read_exact(at, expected.size) != expected { fail Problem.bad_ecc_file }
 }
 
-// Works out a group's parities, from pages that have each passed their check.
-pub fn parities(file: io.File, label: Label, group: Size) -> List<u8> {
-  claim if succeeds { result.size == group_size }
+// Works out the parities of the groups from `first` up to `end`.
+pub fn parities_between(file: io.File, label: Label, first: Size, end: Size) -> List<u8> {
+  require first <= end
 
+  claim if succeeds { result.size == (end - first) * group_size }
+
+  numbers = List.filled_by(end - first, index => Size(first + index))
+  var all = List<u8>()
+  for index, made in cores.map(numbers, group => parities(file, label, group)) {
+    invariant all.size == index * group_size
+
+    all.extend(made)
+  }
+
+  all
+}
+
+// Works out a group's parities, from pages that have each passed their check.
+fn parities(file: io.File, label: Label, group: Size) -> GroupParities {
   found = read_group(file, label, group)
   if found.damaged.first() is some(slot) {
     fail pages.Damaged { page: label.geometry.page_in(slot) }

@@ -13,10 +13,11 @@ import io
 import system { OpenFile }
 import ./catalog { Catalog, Label }
 import ./ecc
-import ./geometry { Arrangement }
+import ./geometry { Arrangement, Geometry }
 import ./image
 import ./layout { Layout }
 import ./pages
+import ./parity
 import ./plan { Plan, Stage, stretch_numbers }
 import ./problem { Problem }
 import ./sizes { Allowance }
@@ -119,6 +120,15 @@ pub fn restore(path: Path, allowance: Allowance?, stop_at: Size) -> Stage {
   // Each step begins from the stage that was saved last.
   claim before Job.step_back(running, _, _) {
     last Job.save_stage(_, saved) returned _ and saved == running.stage
+  }
+
+  // An ecc file goes only once both files are seen to be sound, and before the job takes its space.
+  claim before remove_ecc_file(_, _, limit) {
+    check_if_protected returned true and allowance == limit
+  }
+
+  claim before start {
+    check_if_protected returned false or remove_ecc_file returned _
   }
 
   file = hold_alone(path)

@@ -33,6 +33,10 @@ claim never uses files except [
   job.replace_page,
 ]
 
+claim never uses job.save_ecc_file except [job.protect]
+claim never uses job.remove_ecc_file except [job.restore]
+claim never uses job.replace_page except [job.repair]
+
 // A new stage is saved only where it's proved that all it needs has been written.
 claim never uses job.Job.stamp except [job.Job.save_stage]
 claim never uses job.Job.save_stage except [job.resume, job.Job.grow, job.Job.commit]

@@ -6,6 +6,18 @@ const groups_at_once = 32
 
 // Saves the ecc file, unless there's a sound one already.
 pub fn protect(path: Path, allowance: Allowance) {
+  // The file never changes.
+  claim io.File.write_at never called and io.File.resize never called
+
+  // It saves at most one ecc file, for a finished file, and only if the allowance has room for
+  // both.
+  claim save_ecc_file.calls.size <= 1
+  claim before save_ecc_file(_, _, protected) {
+    last store.inspect returned found
+      and found == :cataloged(protected, :paged)
+      and has_room_for_both(allowance, protected.geometry)
+  }
+
   file = hold_alone(path)
   clear_ecc_draft(path)
   ecc.check_label(file, path)
@@ -13,12 +25,8 @@ pub fn protect(path: Path, allowance: Allowance) {
   :cataloged(label, :paged) = store.inspect(file, progress) else fail Problem.not_finished
   if progress is not none { fail Problem.not_finished }
 
-  shape = label.geometry
   saved = ecc.open(path)
-  needed = shape.file_size(:settled) + if saved is none { ecc.size_for(shape) } else { 0 }
-  limit = allowance.total(shape.flat_size)
-  if needed > limit { fail Problem.no_room_to_protect(needed, limit) }
-
+  check_room_to_protect(label.geometry, allowance, is_kept: saved is not none)
   check_pages(file, label)
   if saved is some(kept) {
     ecc.check(kept, file, label)
@@ -30,6 +38,20 @@ pub fn protect(path: Path, allowance: Allowance) {
   }
 }
 
+// An ecc file that's kept isn't written, so it doesn't count.
+fn check_room_to_protect(shape: Geometry, allowance: Allowance, is_kept: Bool) {
+  claim if has_room_for_both(allowance, shape) { succeeds } else { fails or is_kept }
+
+  needed = shape.file_size(:settled) + if is_kept { 0 } else { ecc.size_for(shape) }
+  limit = allowance.total(shape.flat_size)
+  if needed > limit { fail Problem.no_room_to_protect(needed, limit) }
+}
+
+spec fn has_room_for_both(allowance: Allowance, shape: Geometry) -> Bool {
+  uncounted = if allowance.is_extra { shape.flat_size } else { 0 }
+  shape.file_size(:settled) + ecc.size_for(shape) - uncounted <= allowance.size.bytes
+}
+
 fn check_pages(file: io.File, label: Label) {
   damage = verify.find_damage(file, store.load_catalog(file, label, :paged), :paged)
   if not damage.is_empty() { fail Problem.found_damage(damage.size) }
@@ -38,6 +60,10 @@ fn check_pages(file: io.File, label: Label) {
 // Returns whether a finished file has an ecc file, and if so, fails unless both are sound. Damage
 // to the file comes first, since even a damaged ecc file may mend it.
 fn check_if_protected(file: io.File, path: Path, label: Label) -> Bool {
+  claim if succeeds and result {
+    ecc.check returned _ and last verify.find_damage returned found and found.is_empty()
+  }
+
   saved = ecc.open(path) else return false
   advise_repair(() => check_pages(file, label))
   ecc.check(saved, file, label)
@@ -55,12 +81,26 @@ fn advise_repair(check: fn() fails io.Error | pages.Damaged | Problem) {
 
 // Makes way for a job that's about to start, unless that's going to be refused.
 fn remove_ecc_file(path: Path, loaded: Catalog, allowance: Allowance) {
+  claim before io.remove(removed, _) { removed == ecc.path_of(path) and fits(loaded, allowance) }
+  claim if succeeds { io.remove returned _ }
+  claim never uses files except [io.remove]
+
   check_room(loaded, allowance)
   io.remove(ecc.path_of(path))
 }
 
 // It's written as a hidden draft, and gets its name only once it's whole and durable.
 fn save_ecc_file(file: io.File, path: Path, label: Label) {
+  claim if succeeds { PendingFile.commit returned _ }
+  claim before PendingFile.commit { fill_ecc_draft(label: label) returned _ }
+  claim before file_details.with_parent(target, _) { target == ecc.path_of(path) }
+  claim never uses files except [
+    file_details.with_parent,
+    file_changes.with_uncommitted_file_in,
+    fill_ecc_draft,
+    PendingFile.commit,
+  ]
+
   with_ecc_draft(path, pending => {
     fill_ecc_draft(pending.file, file, label) catch system.FsError(reason) {
       fail io.error(ecc.path_of(path), reason)
@@ -73,6 +113,14 @@ fn save_ecc_file(file: io.File, path: Path, label: Label) {
 // Making a draft removes one that a crash has left, and the new one is then dropped. If none can be
 // made, that's for a later step to report, as the command may have nothing to do.
 fn clear_ecc_draft(path: Path) {
+  claim PendingFile.commit never called
+  claim never uses files except [
+    files.read,
+    file_details.with_parent,
+    file_changes.with_uncommitted_file_in,
+    io.sync_parent,
+  ]
+
   if not may_have_draft(path) { return }
   with_ecc_draft(path, _ => {}) catch e {
     if e.reason is not :denied | :read_only | :full | :is_folder | :not_file { fail e }
@@ -97,12 +145,19 @@ fn with_ecc_draft<E>(path: Path, use_draft: fn(PendingFile) fails E | io.Error) 
 }
 
 fn fill_ecc_draft(draft: OpenFile, file: io.File, label: Label) {
+  // The draft never grows beyond the size that the allowance was checked for.
+  claim before OpenFile.write_at(_, at, written) {
+    at + written.size <= ecc.size_for(label.geometry)
+  }
+
+  claim never uses files except [files.read, fill_draft, OpenFile.write_at]
+
   header = ecc.header_page(label)
   fill_draft(draft, file, header)
-  for batch in ecc.groups(label.geometry).chunks(groups_at_once) {
-    for index, parities in cores.map(batch, group => ecc.parities(file, label, group)) {
-      draft.write_at(ecc.offset_of(batch[index]), parities)
-    }
+  count = parity.group_count(label.geometry.page_count)
+  for first in 0..count by groups_at_once {
+    end = min(first + groups_at_once, count)
+    draft.write_at(ecc.offset_of(first), ecc.parities_between(file, label, first, end))
   }
 
   draft.write_at(ecc.size_for(label.geometry) - pages.size, header)
@@ -110,6 +165,9 @@ fn fill_ecc_draft(draft: OpenFile, file: io.File, label: Label) {
 
 // Mends what it can. It passes `report` each damaged page, in order, once that's durable or lost.
 pub fn repair(path: Path, report: fn([ecc.Finding]) fails io.Error) {
+  // It takes no space, and leaves the ecc file as it is.
+  claim never uses files except [files.read, hold_alone, replace_page, io.File.sync, report]
+
   file = hold_alone(path)
   if io.exists(store.job_path(path)) { fail Problem.has_job_file }
   saved = ecc.open(path) else fail Problem.missing_ecc_file
@@ -132,6 +190,10 @@ pub fn repair(path: Path, report: fn([ecc.Finding]) fails io.Error) {
 
 // It syncs even if it writes nothing, since an earlier run may have ended before it could.
 fn mend(file: io.File, label: Label, findings: [ecc.Finding]) {
+  claim if succeeds {
+    after replace_page returned _ { io.File.sync returned _ }
+  }
+
   for finding in findings {
     if finding.rebuilt is some(page) { replace_page(file, label, finding.page, page) }
   }
@@ -141,7 +203,20 @@ fn mend(file: io.File, label: Label, findings: [ecc.Finding]) {
 
 // Every write that a repair makes goes through here.
 fn replace_page(file: io.File, label: Label, number: Size, page: [u8]) {
-  require number < label.geometry.page_count, store.is_sound(page, label, number)
+  require number < label.geometry.page_count, page.size == pages.size
+  require store.is_sound(page, label, number)
+
+  // It writes just this page to its own slot, and only if what it has just read there isn't sound.
+  claim before io.File.write_at(target, at, written) {
+    target.name == file.name
+      and at == label.geometry.slot(:settled, number) * pages.size
+      and written == page
+      and last store.read_slots(_, label.geometry, :settled, number, number + 1) returned seen
+      and not store.is_sound(seen, label, number)
+  }
+
+  claim if succeeds { io.File.write_at returned _ }
+  claim never uses files except [files.read, io.File.write_at]
 
   found = store.read_slots(file, label.geometry, :settled, number, number + 1)
   if store.is_sound(found, label, number) { fail Problem.changed }
