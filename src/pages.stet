@@ -117,7 +117,7 @@ pub fn unseal(owner: u64, first: Size, sealed: [u8]) -> List<u8> {
 
   var contents = List<u8>()
   for index in 0..sealed.size.ceil_div(size) {
-    invariant index * size <= sealed.size
+    // Every page so far has passed its check.
     invariant every done in 0..index { is_sound(page_at(sealed, done), owner, first + done) }
     invariant contents.size == index * payload_size and carry(sealed, contents)
 

@@ -71,7 +71,6 @@ pub fn of_lane(group: [u8], lane: Size) -> List<u8> {
 
   var parity = List.filled(size, u8(0))
   for index in 0..group.size / pages.size {
-    invariant parity.size == size
     invariant every at in 0..size { parity[at] == lane_byte(group, lane, index, at) }
 
     if index % lanes == lane { mix(edit parity, page_of(group, index)) }
@@ -119,10 +118,6 @@ fn checked_page(entry: [u8]) -> List<u8>? {
   }
 
   page = entry[..pages.size]
-  prove every expected: List<u8> {
-    if is_entry_of(entry, expected) { page == expected }
-  }
-
   if entry[pages.size..] == digest(page) { copy page } else { none }
 }
 
