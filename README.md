@@ -2,7 +2,8 @@
 
 Converts a flat file of fixed-width records to a checksummed, indexed page file in the same space,
 and back again byte for byte. Any record can be read by its number while that goes on, and a job
-that was stopped or killed can go on or turn back.
+that was stopped or killed can go on or turn back. A finished file can be protected, so that damage
+to it can be repaired.
 
 ## Try it
 
@@ -39,8 +40,35 @@ that was stopped or killed can go on or turn back.
 - If another program has changed a record that was never converted, `reverse` keeps the change and
   succeeds. Run `verify` first to learn of that.
 
-The exit code is 1 if the disk failed, 2 for a mistake in the command or the layout, 3 if the peak
-doesn't fit the allowance, 4 for damaged or changed data, and 5 if another command has the file.
+The exit code is 1 if the disk failed, 2 for a mistake in the command or the layout, 3 if the
+allowance is too small, 4 for damaged or changed data, and 5 if another command has the file.
+
+## Protect and repair
+
+    ./repage convert people --layout ../example/people.layout --allowance +1M
+    ./repage protect people --allowance 3M    # saves people.ecc
+    printf oops | dd of=people bs=1 seek=409700 conv=notrunc
+    ./repage reverse people --allowance +1M   # changes nothing, and says to run repair
+    ./repage repair people
+    ./repage verify people                    # ends with "protected"
+
+`repair` rebuilds pages in place, with no extra space, and prints this. It exits 4 if any is lost.
+
+    page 197 repaired
+    1 repaired, 0 lost
+
+- It mends any run of up to 16 pages (64K) that lie side by side, even the label and the catalog,
+  and any number of such runs that are at least 8M apart. With worse damage, or a partly damaged
+  `FILE.ecc`, it mends what it can and leaves the rest untouched. FILE has to have its right size,
+  and at least one sound page.
+- `FILE.ecc` takes at most 2% of FILE's size, plus 128K. `protect`'s allowance counts both files.
+- **An unfinished job isn't protected,** in either direction. `reverse` checks every page first, and
+  then removes `FILE.ecc` to make room. If you convert the file again, protect it again.
+- `protect`, `verify` and `reverse` refuse a `FILE.ecc` that's damaged or another file's. If FILE is
+  damaged too, run `repair` first. Then remove `FILE.ecc`, and run `protect` again.
+- If a repair is interrupted, run it again. If it stopped because the disk failed, restart the
+  machine first, since until then a page that never reached the disk may read as sound.
+- If a protected file is ever called flat, run `repair` and not `convert`. It has lost both its ends.
 
 ## The layout
 
@@ -73,9 +101,14 @@ group of 32 records, and reads again if the frontier moved meanwhile. Start read
 and src/job.stet. For the proofs, src/image.stet says what it means for the file to have your
 records.
 
+To protect a file, each group of 960 pages is dealt out to 16 *lanes*, and `FILE.ecc` has the XOR of
+each lane, between two copies of the label. So one damaged page in each lane can be rebuilt. The
+last group also takes the pages that are left over. Start at src/parity.stet and src/protection.stet.
+
 On four cores, a 2 GB file of 10 million records took 2.4 s to convert and 1.9 s to reverse, with
 400 KB of extra disk and under 30 MB of memory. A `get` took a millisecond. With a million
-stretches, as in a terabyte, it takes 80 ms and 60 MB to load the catalog.
+stretches, as in a terabyte, it takes 80 ms and 60 MB to load the catalog. A 1.5 GB page file took
+0.4 s to protect, and 0.2 s to repair with a run damaged in every 8M, also in under 30 MB.
 
 ## How far to trust it
 
@@ -110,6 +143,16 @@ stretches, as in a terabyte, it takes 80 ms and 60 MB to load the catalog.
   file's owner and the right CRC-32C. The owner is a 64-bit checksum of the catalog, which has each
   stretch's CRC-32C. That two files get different owners is only tested, and is as sure as those
   checksums. That `verify` names the page is only tested too.
+- **Rebuilding.** Runs of up to 16 pages that begin at least 8M apart never have two pages in one
+  lane. A page comes back exactly from its lane's XOR and the rest of that lane, whatever is in its
+  place. That `repair` finds every damaged page, and reads the right XOR for it, is only tested.
+- **Repair's writes.** It writes nothing but whole pages, each to its own place, and only where what
+  it has just read there fails its check.
+- **Protection's space.** `protect` never writes to FILE. It saves FILE.ecc only if the allowance
+  has room for both, and writes no XOR beyond the size that it counted, which is at most 2% of
+  FILE's plus 128K. That a leftover is cleared first is only tested.
+- **Giving up protection.** `reverse` removes FILE.ecc only once both files have passed their checks
+  and the job fits its allowance, and before the job starts. What those checks find is only tested.
 
 Each of these is about one step or one read. No one proof joins them over a whole job or across a
 crash, and none says that a job finishes. They all take it that the stamps are the ones that were
@@ -119,6 +162,8 @@ saved last for this file.
 - Each stretch is unpacked and compared with its records before its pages are written.
 - Each page has to pass its CRC-32C before its contents are used, and each whole stretch has to
   match the CRC-32C that was measured before it's converted or restored.
+- Before `repair` writes a page, that has to have its own number, owner and CRC-32C, and match an
+  XXH64 that was rebuilt with it. A destroyed label comes from a copy that has passed its CRC-32C.
 
 **Only tested**
 - A whole conversion and its reversal give back the original, and `get` gives the right bytes in
@@ -131,6 +176,11 @@ saved last for this file.
 - The commands report damage, and leave alone a file that doesn't match its job file.
 - With a job file from another moment, each command refuses or does as it would with the right one,
   for any stretch size, for damaged or all-zero stretches, and after a kill at any file operation.
+- Damage within the bounds is repaired, and `reverse` then gives back the original, on generated
+  files and on one of 160 MB. With worse damage to either file, `repair` writes only the right pages.
+- An interrupted `protect` leaves a whole FILE.ecc or none, and an interrupted `repair` can be run
+  again. Each has the file to itself, and `get` and `status` work beside them.
+- FILE.ecc has FILE's read and write bits and its group.
 
 All of this assumes a disk that honors a sync, and on which a write that's cut short harms no bytes
-outside that write. Checksums find damage, and can't repair it.
+outside that write. Without FILE.ecc, damage is found and can't be repaired.
