@@ -1,14 +1,12 @@
 # Notes
 
 ## Open questions about the spec
-- **May `repair` undo a write whose sync failed?** The system can go on showing the mended page from
-  memory, though the disk never got it. Rule 9 forbids writing over it, so rule 11 gives way: that
-  run exits 1 without calling it repaired, and another mends it only after a restart or a remount.
-- **Does a FILE.ecc that's already there count toward `protect`'s allowance?** The allowance counts
-  FILE and what `protect` writes, and then it writes nothing. So for now only FILE has to fit.
-- **Should `convert` heed FILE.ecc?** It ignores it, as asked. So it takes a protected file whose
-  first, second and last pages are all damaged for a flat one, and converts it if it's given a layout
-  and an allowance. `get --layout` and `status` take it for a flat one too.
+- **Should `convert --protect` refuse at once if the allowance fits the job, but not FILE.ecc?** For
+  now it converts as it would without the flag. Rule 10 then outranks protecting, so it prints the
+  state line, and exits 3 with the bytes needed. A file that's small or hardly shrinks can meet this.
+- **How much may `convert --protect` take with no `--allowance`?** Resuming needs none, and the one
+  that started the job isn't saved. But that one covered the job's peak, so for now FILE and FILE.ecc
+  may take as much as the peak. If they need more, it prints the state line, exits 2 and asks for one.
 
 ## Rules that must always hold
 1. Reversing gives me back my original file, byte for byte, malformed records included.
@@ -25,7 +23,13 @@
    conversion wrote, as surely as a checksum can tell, whatever has happened to either file.
 10. Protection never takes me over my allowance, and `protect` never changes FILE.
 11. A kill, a power cut or a full disk leaves a whole FILE.ecc or none. After a kill, a power cut or
-    a failed write, running `repair` again mends just as much.
+    a failed write, running `repair` again mends just as much. The limit is a failed sync, after
+    which the page can read as sound from memory. That run exits 1 without calling it repaired, and
+    another mends it only after a restart or a remount.
+12. When `convert --protect` prints `protected`, FILE and FILE.ecc are byte for byte what `convert`
+    and then `protect` would have left.
+13. After a kill or a power cut at any point, running the same `convert --protect` again finishes
+    both the conversion and the protection.
 
 ## Other rules that a user would notice
 - The allowance counts the sizes of FILE and FILE.job at the peak, and not what snapshots, a
@@ -64,8 +68,11 @@
 - A file that has a job file is refused unless it has just its stage's size or the working size. So
   bytes that were added to its end are kept, unless they take it to exactly the working size.
 - A job doesn't resume past a last page that's damaged, while that stretch's flat records are whole.
-- A file is taken for a flat one unless its first, second or last 4,096 bytes are a valid page. But
-  `protect`, `verify` and `reverse` also know a finished file by its FILE.ecc, as `repair` does.
+- A file is taken for a flat one unless its first, second or last 4,096 bytes are a valid page, or
+  its FILE.ecc knows it: there's no FILE.job, and it has the protected size and one of those pages.
+  Then `plan`, `convert`, `get`, `status` and `reverse` change nothing, exit 4 and say to run `repair`.
+- `plan`, `get`, `status` and a plain `convert` look at FILE.ecc only if FILE seems flat. They ignore
+  one that they have no permission to read, but exit 1 if the disk fails as they read it.
 - Another file's label is reported as damage to page 1, since the label says whose the pages are.
   Where FILE.ecc says so, it's damage to page 0.
 - A finished or partly converted file from before pages named their file is refused with exit 4. The
@@ -75,6 +82,10 @@
 - A FILE.job that's a pipe, a folder or a device counts as damaged, even beside a flat file.
 - FILE's name has to be short enough to take `.job` after it, for every command.
 - If FILE is a symbolic link, the job file goes beside the file that it leads to.
+- A sound FILE.ecc that's already there is kept, and then only FILE has to fit the allowance.
+- `convert --protect` keeps its lock from the conversion to the protection. It protects a file that's
+  already finished whatever `--stop-at` says. If protecting fails, the conversion stands, its state
+  line is printed, and the exit code and the message are `protect`'s.
 - `protect` needs permission to write FILE, though only for its lock.
 - A page is sound if it passes its own checks. One that was forged to pass them is neither listed nor
   written by `repair`, and no other page is rebuilt from it. `verify` reports its stretch.
