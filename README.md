@@ -68,7 +68,8 @@ allowance is too small, 4 for damaged or changed data, and 5 if another command 
   damaged too, run `repair` first. Then remove `FILE.ecc`, and run `protect` again.
 - If a repair is interrupted, run it again. If it stopped because the disk failed, restart the
   machine first, since until then a page that never reached the disk may read as sound.
-- If a protected file is ever called flat, run `repair` and not `convert`. It has lost both its ends.
+- A protected file that has lost both its ends is known by its `FILE.ecc`, and isn't taken for a flat
+  one. `plan`, `convert`, `get` and `status` change nothing, exit 4 and say to run `repair`.
 
 ## The layout
 

@@ -82,13 +82,26 @@ fn has_sound_page(file: io.File, label: Label) -> Bool {
   })
 }
 
+// Returns the label that the file should have, if the ecc file shows that it's a finished one.
+fn recognize(file: io.File, path: Path) -> Label? {
+  if io.exists(store.job_path(path)) { return none }
+  saved = try (open(path) catch Problem(_) { none })
+  find_label(saved, file) catch Problem(_) { return none }
+}
+
 // Fails if the ecc file shows that this is a finished file whose label is damaged. By itself, such
 // a file may pass for a flat one, a partly converted one or another.
 pub fn check_label(file: io.File, path: Path) {
-  if io.exists(store.job_path(path)) { return }
-  saved = (open(path) catch Problem(_) { none }) else return
-  label = find_label(saved, file) catch Problem(_) { return }
+  label = recognize(file, path) else return
   if not store.has_label(file, label, :settled) { fail pages.Damaged { page: 0 } }
+}
+
+// Fails if a file that seemed flat is a finished one that has lost both its ends. It doesn't look
+// at the label, which a repair may have mended since.
+pub fn confirm_flat(file: io.File, path: Path) {
+  // Using a flat file takes no permission to read an ecc file.
+  label = recognize(file, path) catch io.Error { reason: :denied, .. } { none }
+  if label is not none { fail Problem.needs_repair }
 }
 
 // Fails unless this is just the ecc file that the file's pages call for.

@@ -77,6 +77,7 @@ pub fn convert(
   state = recover(file, path)
   var job = match state {
     :flat(size) => {
+      ecc.confirm_flat(file, path)
       record_layout = given else fail Problem.needs_layout
       limit = allowance else fail Problem.needs_allowance
       start(file, path, survey.measure(file, size, record_layout, stretch_limit), :flat, limit)

@@ -6,6 +6,7 @@
 import io
 import ./catalog { Catalog, Label }
 import ./cells { Unreadable }
+import ./ecc
 import ./geometry { Arrangement }
 import ./image
 import ./layout { Layout }
@@ -17,11 +18,12 @@ import ./stretch
 import ./survey
 
 // The catalog is kept between tries, since a large one takes longer to load than a job takes to
-// reach its next stage.
-pub type Reader { file: io.File, path: Path, given: Layout?, loaded: Catalog? }
+// reach its next stage. `confirmed` is how the file stood when it was last confirmed to be flat,
+// which can take a read of all of it.
+pub type Reader { file: io.File, path: Path, given: Layout?, loaded: Catalog?, confirmed: io.Stat? }
 
 pub fn Reader.open(path: Path, take given: Layout?) -> Reader {
-  Reader { file: io.open(path), path, given, loaded: none }
+  Reader { file: io.open(path), path, given, loaded: none, confirmed: none }
 }
 
 // Returns the original bytes of a record. The first has the index 0.
@@ -52,7 +54,7 @@ pub fn Reader.record(edit self, index: Size) -> List<u8> {
     after flat_record returned _ { has_moved_on returned _ }
   }
 
-  at_one_stage(@file, @path, (state, _) => match state {
+  at_one_stage(@file, @path, edit @confirmed, (state, _) => match state {
     :flat(size) => flat_record(@file, size, @given else fail Problem.needs_layout, index)
     :cataloged(label, stage) => {
       refresh(edit @loaded, @file, label, stage)
@@ -67,7 +69,7 @@ pub fn Reader.record(edit self, index: Size) -> List<u8> {
 pub data Status { stage: Stage, has_job_file: Bool, catalog: Catalog? }
 
 pub fn Reader.status(edit self) -> Status {
-  (found, has_job_file) = at_one_stage(@file, @path, (state, has_progress) => {
+  (found, has_job_file) = at_one_stage(@file, @path, edit @confirmed, (state, has_progress) => {
     :cataloged(label, stage) = state else return (Stage.flat, has_progress)
     refresh(edit @loaded, @file, label, stage)
     (stage, has_progress)
@@ -81,12 +83,21 @@ pub fn Reader.status(edit self) -> Status {
 fn at_one_stage<T: Owned>(
   file: io.File,
   path: Path,
+  edit confirmed: io.Stat?,
   look: fn(State, Bool) -> T fails io.Error | pages.Damaged | Problem,
 ) -> T {
   loop {
     stat = file.stat()
     progress = store.read_progress(file, path)
-    seen = look(store.inspect(file, progress), progress is not none) catch e {
+    seen = {
+      state = store.inspect(file, progress)
+      if state is :flat(_) and confirmed != stat {
+        ecc.confirm_flat(file, path)
+        confirmed = stat
+      }
+
+      look(state, progress is not none)
+    } catch e {
       if has_moved_on(file, path, stat, progress) { continue }
       fail e
     }

@@ -11,8 +11,8 @@ test "a read is made again if a job went there and back around it" {
   io.save("people", original)
   allowance = Allowance { size: ByteSize { bytes: 1 << 20 }, is_extra: true }
   file = io.open("people")
-  var tries = 0
-  seen = at_one_stage(file, "people", (_, _) => {
+  var tries = 0, confirmed: io.Stat? = none
+  seen = at_one_stage(file, "people", edit confirmed, (_, _) => {
     tries += 1
     if tries == 1 {
       _ = tasks.sleep(1s)
@@ -32,8 +32,8 @@ test "a read is made again if a job left its stage and came back to it" {
   io.save("people", samples.mixed().join(""))
   allowance = Allowance { size: ByteSize { bytes: 1 << 20 }, is_extra: true }
   _ = job.convert("people", layout.parse(samples.layout_text), 1 << 14, allowance, 1)
-  var tries = 0
-  at_one_stage(io.open("people"), "people", (_, _) => {
+  var tries = 0, confirmed: io.Stat? = none
+  at_one_stage(io.open("people"), "people", edit confirmed, (_, _) => {
     tries += 1
     if tries == 1 {
       _ = job.convert("people", none, 1 << 14, none, 3)
@@ -49,8 +49,8 @@ test "a read is made again if the frontier moved while the job file stayed as it
   allowance = Allowance { size: ByteSize { bytes: 1 << 20 }, is_extra: true }
   _ = job.convert("people", layout.parse(samples.layout_text), 1 << 14, allowance, 1)
   job_file = io.read("people.job")
-  var tries = 0
-  at_one_stage(io.open("people"), "people", (_, _) => {
+  var tries = 0, confirmed: io.Stat? = none
+  at_one_stage(io.open("people"), "people", edit confirmed, (_, _) => {
     tries += 1
     if tries == 1 {
       _ = job.convert("people", none, 1 << 14, none, 3)

@@ -146,8 +146,10 @@ fn show_plan(path: Path, options: PlanOptions) {
   given = read_layout(options.layout)
   file = job.hold_still(path)
   catalog = match store.inspect(file, store.read_progress(file, path)) {
-    :flat(size) =>
+    :flat(size) => {
+      ecc.confirm_flat(file, path)
       survey.measure(file, size, given else fail Problem.needs_layout, options.stretch.bytes)
+    }
     :cataloged(label, stage) => store.load_catalog(file, label, stage)
   }
 

@@ -1907,3 +1907,72 @@ test "four tiny records are protected, and then reversed" with scenarios {
     expect run_command(protect_people) == refusal(2, "only a finished page file can be protected")
   })
 }
+
+const flat_file_users: List<Text> = [
+  start,
+  "convert people",
+  "plan people --layout layout",
+  "plan people",
+  "get people 1 --layout layout",
+  "get people 1",
+  "status people",
+]
+
+test "every command refuses a protected file that seems flat, until it's repaired" with scenarios {
+  with_protected(samples.mixed(), () => {
+    blank_slots([0, 1, 12])
+    if each(false, true) { flip_byte("people.ecc", 30) }
+    for command in flat_file_users { expect_no_change(command, needs_repair) }
+    expect run_command(repair_people).exit_code == 0 and reads_back(samples.mixed())
+  })
+}
+
+test "one sound page is enough to tell a protected file from a flat one" with scenarios {
+  with_protected(samples.mixed(), () => {
+    sound = each(2..12)
+    blank_slots(List.filled_by(13, slot => slot).filter(slot => slot != sound))
+    expect run_command("verify people") == refusal(4, "page 0 is damaged")
+    for command in flat_file_users { expect_no_change(command, needs_repair) }
+
+    blank_slots([sound])
+    expect run_command("verify people") == refusal(2, "a flat file has no checksums to verify")
+    expect run_command("status people") == flat
+  })
+}
+
+test "an ecc file that doesn't know the file is ignored" with scenarios {
+  with_protected(samples.mixed(), () => {
+    make_ecc_unusable(each(UnusableEcc.all))
+    blank_slots([0, 1, 12])
+    expect run_command("status people") == flat and run_command(start) == paged
+  })
+}
+
+test "a flat file that's put back beside its ecc file is flat, even at the same size"
+    with scenarios {
+  records = samples.records([(:sparse, 12)])
+  with_protected(records, () => {
+    expect contents().size == records.join("").size
+    write_file("people", records.join(""))
+    set_access("people.ecc", each(0o644, 0), 0)
+    expect run_command("status people") == flat and reads_back(records)
+    expect run_command("plan people --layout layout").exit_code == 0
+    expect run_command(start) == paged
+  })
+}
+
+test "no disk failure lets a protected file pass for a flat one" with scenarios {
+  with_protected(samples.mixed(), () => {
+    blank_slots([0, 1, 12])
+    (before, command) = (all_files(), each(start, get_edges))
+    result = simulate(() => run_command(command))
+    expect result.exit_code != 0 and result.stdout == "" and all_files() == before
+  })
+}
+
+test "a reader doesn't take a file for a flat one when a repair overtakes it" with scenarios {
+  with_protected(samples.mixed(), () => {
+    blank_slots([0, 1, 12])
+    check_concurrent(each("get people 1 --layout layout", "status people"), repair_people)
+  })
+}
