@@ -34,7 +34,7 @@ const pages_at_once = 256
 const step_limit = 64 << 20
 
 // `stage` is the one that was saved last.
-type Job { file: io.File, path: Path, catalog: Catalog, stage: Stage, allowance: Allowance? }
+type Job { file: read io.File, path: Path, catalog: Catalog, stage: Stage, allowance: Allowance? }
   claim @catalog.plan.has_stage(@stage)
   claim fits(@catalog, @allowance)
 
@@ -46,7 +46,9 @@ spec fn Job.is_saved(self) -> Bool {
 }
 
 // Moves the frontier forward to `stop_at`, or finishes the page file. Returns where it stopped.
+// `file` comes from `hold_alone`.
 pub fn convert(
+  file: io.File,
   path: Path,
   given: Layout?,
   stretch_limit: Size,
@@ -73,7 +75,6 @@ pub fn convert(
     last Job.save_stage(_, saved) returned _ and saved == running.stage
   }
 
-  file = hold_alone(path)
   state = recover(file, path)
   var job = match state {
     :flat(size) => {
@@ -167,7 +168,7 @@ pub fn hold_still(path: Path) -> io.File {
 }
 
 // Opens a file, and keeps out every command but `get` and `status` until it's closed.
-fn hold_alone(path: Path) -> io.File {
+pub fn hold_alone(path: Path) -> io.File {
   file = io.open_to_write(path, create: false)
   lock(file, shared: false)
   file
@@ -206,7 +207,7 @@ fn recover(file: io.File, path: Path) -> State {
 
 // Takes a file that's at rest to the first stage at which it has a frontier.
 fn start(
-  take file: io.File,
+  file: io.File,
   path: Path,
   take measured: Catalog,
   stage: Stage,
@@ -265,7 +266,7 @@ fn start(
 
 // An unfinished job already has its space, so it needs no allowance. One that's given still counts.
 fn resume(
-  take file: io.File,
+  file: io.File,
   path: Path,
   take loaded: Catalog,
   stage: Stage,

@@ -6,6 +6,10 @@ import ./sizes { Allowance, ByteSize }
 
 with Fs, Disk, FileInfo, FileControl = FakeDisk.new()
 
+fn convert_people(given: Layout?, allowance: Allowance?, stop_at: Size?) {
+  _ = job.convert(job.hold_alone("people"), "people", given, 1 << 14, allowance, stop_at)
+}
+
 test "a read is made again if a job went there and back around it" {
   original = samples.mixed().join("")
   io.save("people", original)
@@ -17,7 +21,7 @@ test "a read is made again if a job went there and back around it" {
     if tries == 1 {
       _ = tasks.sleep(1s)
       record_layout = layout.parse(samples.layout_text) catch _ { panic("the sample is valid") }
-      _ = job.convert("people", record_layout, 1 << 14, allowance, none)
+      convert_people(record_layout, allowance, none)
     }
 
     first = survey.read_flat(file, 0, samples.width)
@@ -31,12 +35,12 @@ test "a read is made again if a job went there and back around it" {
 test "a read is made again if a job left its stage and came back to it" {
   io.save("people", samples.mixed().join(""))
   allowance = Allowance { size: ByteSize { bytes: 1 << 20 }, is_extra: true }
-  _ = job.convert("people", layout.parse(samples.layout_text), 1 << 14, allowance, 1)
+  convert_people(layout.parse(samples.layout_text), allowance, 1)
   var tries = 0, confirmed: io.Stat? = none
   at_one_stage(io.open("people"), "people", edit confirmed, (_, _) => {
     tries += 1
     if tries == 1 {
-      _ = job.convert("people", none, 1 << 14, none, 3)
+      convert_people(none, none, 3)
       _ = job.restore("people", none, 1)
     }
   })
@@ -47,13 +51,13 @@ test "a read is made again if a job left its stage and came back to it" {
 test "a read is made again if the frontier moved while the job file stayed as it was" {
   io.save("people", samples.mixed().join(""))
   allowance = Allowance { size: ByteSize { bytes: 1 << 20 }, is_extra: true }
-  _ = job.convert("people", layout.parse(samples.layout_text), 1 << 14, allowance, 1)
+  convert_people(layout.parse(samples.layout_text), allowance, 1)
   job_file = io.read("people.job")
   var tries = 0, confirmed: io.Stat? = none
   at_one_stage(io.open("people"), "people", edit confirmed, (_, _) => {
     tries += 1
     if tries == 1 {
-      _ = job.convert("people", none, 1 << 14, none, 3)
+      convert_people(none, none, 3)
       io.save("people.job", job_file)
     }
   })

@@ -162,7 +162,8 @@ fn convert(path: Path, options: ConvertOptions) {
   claim before job.convert(allowance: limit) { limit == options.allowance }
 
   given = read_layout(options.layout)
-  stage = job.convert(path, given, options.stretch.bytes, options.allowance, options.stop_at)
+  file = job.hold_alone(path)
+  stage = job.convert(file, path, given, options.stretch.bytes, options.allowance, options.stop_at)
   io.write_stdout(report.stage_line(stage))
 }
 
@@ -211,7 +212,7 @@ fn verify_file(path: Path) {
 fn protect(path: Path, options: ProtectOptions) {
   claim before job.protect(allowance: limit) { limit == options.allowance }
 
-  job.protect(path, options.allowance)
+  job.protect(job.hold_alone(path), path, options.allowance)
   io.write_stdout("protected\n")
 }
 

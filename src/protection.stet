@@ -4,8 +4,8 @@ part of job
 // How many groups or spans are shared out among the cores at a time.
 const groups_at_once = 32
 
-// Saves the ecc file, unless there's a sound one already.
-pub fn protect(path: Path, allowance: Allowance) {
+// Saves the ecc file, unless there's a sound one already. `file` comes from `hold_alone`.
+pub fn protect(file: io.File, path: Path, allowance: Allowance) {
   // The file never changes.
   claim io.File.write_at never called and io.File.resize never called
 
@@ -18,7 +18,6 @@ pub fn protect(path: Path, allowance: Allowance) {
       and has_room_for_both(allowance, protected.geometry)
   }
 
-  file = hold_alone(path)
   clear_ecc_draft(path)
   ecc.check_label(file, path)
   progress = store.read_progress(file, path)
