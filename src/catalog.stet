@@ -136,9 +136,7 @@ pub fn Catalog.locate(self, stage: Stage, index: Size) -> Location {
   }
 }
 
-// The most space that a job takes, in either direction. The job file is one page, and there are two
-// while it's being replaced.
-pub fn Catalog.peak_space(self) -> Int { @plan.geometry.file_size(:working) + 2 * pages.size }
+pub fn Catalog.peak_space(self) -> Int { @plan.geometry.peak_space() }
 
 // The peak also covers the sizes that a job starts from and cuts the file to.
 pub proof fn every_stage_fits_the_peak(measured: Catalog, stage: Stage) {

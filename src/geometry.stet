@@ -43,6 +43,10 @@ pub fn Geometry.file_size(self, arrangement: Arrangement) -> Int {
   @slot_count(arrangement) * pages.size
 }
 
+// The most space that a job takes, in either direction. The job file is one page, and there are two
+// while it's being replaced.
+pub fn Geometry.peak_space(self) -> Int { @file_size(:working) + 2 * pages.size }
+
 pub fn Geometry.slot(self, arrangement: Arrangement, page: Size) -> Size {
   require page < @page_count
 

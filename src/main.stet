@@ -104,6 +104,7 @@ data ConvertOptions {
   allowance: Allowance?,  // the most space to take in all, or with +, beyond the flat size
   stretch: ByteSize = default_stretch,  // how much of the flat file each stretch has
   stop_at: Size?,  // stop when N stretches are converted
+  protect: Bool,  // protect the file once it's finished
 }
 
 data ReverseOptions {
@@ -165,6 +166,7 @@ fn convert(path: Path, options: ConvertOptions) {
   file = job.hold_alone(path)
   stage = job.convert(file, path, given, options.stretch.bytes, options.allowance, options.stop_at)
   io.write_stdout(report.stage_line(stage))
+  if options.protect and stage == :paged { protect_held(file, path, options.allowance) }
 }
 
 fn restore(path: Path, options: ReverseOptions) {
@@ -212,7 +214,11 @@ fn verify_file(path: Path) {
 fn protect(path: Path, options: ProtectOptions) {
   claim before job.protect(allowance: limit) { limit == options.allowance }
 
-  job.protect(job.hold_alone(path), path, options.allowance)
+  protect_held(job.hold_alone(path), path, options.allowance)
+}
+
+fn protect_held(file: io.File, path: Path, allowance: Allowance?) {
+  job.protect(file, path, allowance)
   io.write_stdout("protected\n")
 }
 

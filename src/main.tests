@@ -1910,6 +1910,7 @@ test "four tiny records are protected, and then reversed" with scenarios {
 
 const flat_file_users: List<Text> = [
   start,
+  start_protected,
   "convert people",
   "plan people --layout layout",
   "plan people",
@@ -1974,5 +1975,138 @@ test "a reader doesn't take a file for a flat one when a repair overtakes it" wi
   with_protected(samples.mixed(), () => {
     blank_slots([0, 1, 12])
     check_concurrent(each("get people 1 --layout layout", "status people"), repair_people)
+  })
+}
+
+const start_protected = "{start} --protect"
+const paged_and_protected = CommandResult { stdout: "state:      paged\nprotected\n" }
+
+// What convert --protect says when only the protection is refused.
+fn paged_but(refused: CommandResult) -> CommandResult {
+  CommandResult { ..refused, stdout: paged.stdout }
+}
+
+// Starts with flat records, and passes `scene` the files that convert and then protect would leave.
+fn before_both(records: [Text], scene: fn(Map<Text, List<u8>>)) {
+  with_protected(records, () => {
+    expected = all_files()
+    remove_file("people.ecc")
+    write_file("people", records.join(""))
+    scene(expected)
+  })
+}
+
+test "convert --protect leaves what the two commands do, from wherever the job stands" (
+  runs: Runs,
+  moves: Moves,
+) with scenarios {
+  set_time_limit(120s)
+  before_both(samples.records(runs), expected => {
+    for move in moves {
+      command = if move.is_forward { start } else { go_back }
+      stop_option = if move.stop is some(stop) { "--stop-at {stop}" } else { "" }
+      expect run_command("{command} {stop_option}").exit_code == 0
+    }
+
+    expect run_command(start_protected) == paged_and_protected
+    power_loss()
+    expect all_files() == expected
+  })
+}
+
+test "a job that stops short protects nothing, and forgets the flag" with scenarios {
+  with_records(samples.mixed(), () => {
+    stop = each(0, 2, 4)
+    expect run_command("{start_protected} --stop-at {stop}")
+      == CommandResult { stdout: "state:      unfinished, with {stop} stretches converted\n" }
+    expect file_names() == ["layout", "people", "people.job"]
+    expect run_command(start) == paged and file_names() == ["layout", "people"]
+  })
+}
+
+test "a stop at the far end, or on a finished file, still protects" with scenarios {
+  before_both(samples.mixed(), expected => {
+    stop = each(0, 5, 6)
+    if stop < 5 { expect run_command(start) == paged }
+    expect run_command("{start_protected} --stop-at {stop}") == paged_and_protected
+    expect all_files() == expected
+  })
+}
+
+test "convert --protect keeps a sound ecc file, which needs no room" with scenarios {
+  with_protected(samples.mixed(), () => {
+    set_access(".", 0o555, 0)
+    expect_no_change(
+      "convert people --protect {each("", "--allowance 53248")}",
+      paged_and_protected,
+    )
+  })
+}
+
+test "the conversion stands if the ecc file is refused, and that's left alone" with scenarios {
+  with_protected(samples.mixed(), () => {
+    make_ecc_unusable(each(UnusableEcc.all))
+    expected = all_files()
+    write_file("people", samples.mixed().join(""))
+    expect run_command(start_protected) == paged_but(bad_ecc_file) and all_files() == expected
+    expect_no_change(start_protected, paged_but(bad_ecc_file))
+  })
+}
+
+test "convert --protect doesn't protect a damaged file" with scenarios {
+  with_finished_file(() => {
+    blank_slots([1])
+    expect_no_change(start_protected, paged_but(refusal(4, "found damage in 1 of the stretches")))
+  })
+}
+
+test "convert --protect holds the job, and then both files, to the allowance" with scenarios {
+  with_records(samples.mixed(), () => {
+    command = "convert people --layout layout {small_stretches} --protect --allowance"
+    expect_no_change(
+      "{command} 98303",
+      refusal(3, "the job needs 98304 bytes at its peak, and the allowance is 98303"),
+    )
+
+    (short, enough) = each(("127103"[..], "127104"[..]), ("+72827"[..], "+72828"[..]))
+    no_room = refusal(3, "the file needs 127104 bytes to be protected, and the allowance is 127103")
+    expect run_command("{command} {short}") == paged_but(no_room) and space_taken() == 53_248
+    expect run_command("{command} {enough}") == paged_and_protected
+  })
+}
+
+test "with no allowance, protection takes no more than the job's peak" with scenarios {
+  // 80 of these records leave the two files 128 bytes over the peak, and 81 leave them under it.
+  fits = each(false, true)
+  with_records(samples.records([(:sparse, 40), (:sparse, 40), (:sparse, Int(fits))]), () => {
+    peak = planned_peak("--layout layout {small_stretches}")
+    expect run_command("{start} --stop-at {each(2, 99)}").exit_code == 0
+    result = run_command("convert people --protect")
+    expect space_taken() <= peak
+
+    expect run_command(protect_people) == protected and (space_taken() <= peak) == fits
+    message = "the file needs {space_taken()} bytes to be protected, and that needs --allowance"
+    expect result == if fits { paged_and_protected } else { paged_but(refusal(2, message)) }
+  })
+}
+
+test "four tiny records are converted and protected by one command" with scenarios {
+  records = "001Ann \n002Bob \n0x3Cy  \n004Di  \n"
+  with_records([records], () => {
+    write_file("layout", "id 3 digits\nname 4 text\nending lf\n")
+    command = "convert people --layout layout --allowance 1M --protect"
+    expect run_command(command) == paged_and_protected
+    expect run_command("verify people")
+      == CommandResult { stdout: "no damage in 4 records\nprotected\n" }
+    expect_no_change(command, paged_and_protected)
+    expect run_command(go_back) == flat
+    expect run_command("{command} --stretch 16 --stop-at 1")
+      == CommandResult { stdout: "state:      unfinished, with 1 stretch converted\n" }
+    expect run_command("convert people --allowance 1M --protect") == paged_and_protected
+
+    write_file("people", records)
+    write_file("people.ecc", "junk\n")
+    expect run_command(command) == paged_but(bad_ecc_file)
+    expect run_command("get people 3 1") == CommandResult { stdout: "0x3Cy  \n001Ann \n" }
   })
 }

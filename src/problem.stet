@@ -3,6 +3,7 @@
 pub type Problem =
   | needs_layout
   | needs_allowance
+  | needs_allowance_to_protect(needed: Int)
   | different_layout
   | no_such_record(index: Size, count: Size)
   | nothing_to_verify
@@ -33,6 +34,8 @@ pub Problem is Shown {
     match self {
       :needs_layout => "a flat file needs --layout"
       :needs_allowance => "starting a job needs --allowance"
+      :needs_allowance_to_protect(needed) =>
+        "the file needs {needed} bytes to be protected, and that needs --allowance"
       :different_layout => "the job began with a different layout"
       :no_such_record(index, count) => "there's no record {index + 1}, as the file has {count}"
       :nothing_to_verify => "a flat file has no checksums to verify"
@@ -66,7 +69,7 @@ pub Problem is Shown {
 
 pub fn Problem.exit_code(self) -> u8 {
   match self {
-    :needs_layout | :needs_allowance | :different_layout => 2
+    :needs_layout | :needs_allowance | :needs_allowance_to_protect(_) | :different_layout => 2
     :no_such_record(_, _) | :nothing_to_verify => 2
     :not_finished | :has_job_file | :missing_ecc_file => 2
     :no_room(_, _) | :no_room_to_protect(_, _) => 3

@@ -5,7 +5,7 @@ part of job
 const groups_at_once = 32
 
 // Saves the ecc file, unless there's a sound one already. `file` comes from `hold_alone`.
-pub fn protect(file: io.File, path: Path, allowance: Allowance) {
+pub fn protect(file: io.File, path: Path, allowance: Allowance?) {
   // The file never changes.
   claim io.File.write_at never called and io.File.resize never called
 
@@ -37,18 +37,25 @@ pub fn protect(file: io.File, path: Path, allowance: Allowance) {
   }
 }
 
-// An ecc file that's kept isn't written, so it doesn't count.
-fn check_room_to_protect(shape: Geometry, allowance: Allowance, is_kept: Bool) {
+// An ecc file that's kept isn't written, so it doesn't count. A job may resume with no allowance,
+// and all that's known of the one that started it is that it had room for the peak.
+fn check_room_to_protect(shape: Geometry, allowance: Allowance?, is_kept: Bool) {
   claim if has_room_for_both(allowance, shape) { succeeds } else { fails or is_kept }
 
   needed = shape.file_size(:settled) + if is_kept { 0 } else { ecc.size_for(shape) }
-  limit = allowance.total(shape.flat_size)
-  if needed > limit { fail Problem.no_room_to_protect(needed, limit) }
+  if allowance is some(given) {
+    limit = given.total(shape.flat_size)
+    if needed > limit { fail Problem.no_room_to_protect(needed, limit) }
+  } else if needed > shape.peak_space() {
+    fail Problem.needs_allowance_to_protect(needed)
+  }
 }
 
-spec fn has_room_for_both(allowance: Allowance, shape: Geometry) -> Bool {
-  uncounted = if allowance.is_extra { shape.flat_size } else { 0 }
-  shape.file_size(:settled) + ecc.size_for(shape) - uncounted <= allowance.size.bytes
+spec fn has_room_for_both(allowance: Allowance?, shape: Geometry) -> Bool {
+  both = shape.file_size(:settled) + ecc.size_for(shape)
+  given = allowance else return both <= shape.peak_space()
+  uncounted = if given.is_extra { shape.flat_size } else { 0 }
+  both - uncounted <= given.size.bytes
 }
 
 fn check_pages(file: io.File, label: Label) {
