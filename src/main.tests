@@ -2110,3 +2110,72 @@ test "four tiny records are converted and protected by one command" with scenari
     expect run_command("get people 3 1") == CommandResult { stdout: "0x3Cy  \n001Ann \n" }
   })
 }
+
+test "after a kill, a power cut or a disk failure, the same command converts and protects"
+    with scenarios {
+  set_time_limit(120s)
+  before_both(samples.mixed(), expected => {
+    result = simulate(() => run_command(start_protected))
+    expect space_taken() <= protected_size
+    if result.stdout.contains("protected") { expect all_files() == expected }
+
+    expect run_command(start_protected) == paged_and_protected
+    power_loss()
+    expect all_files() == expected
+  })
+}
+
+// More than the number of file operations that convert --protect makes on the sample.
+const too_many_operations = 260
+
+test "convert --protect can be run again after each file operation, with just the room it needs"
+    with scenarios {
+  set_time_limit(120s)
+  (operation, loses_power) = (each(1..=too_many_operations), each(false, true))
+  command = start_protected.replace("1M", "{protected_size}")
+  before_both(samples.mixed(), expected => {
+    room = protected_size - contents().size
+    main_host().edit_disk(disk => { disk.free_bytes = room })
+    expect not kill_at(operation, command) or operation < too_many_operations
+    if loses_power { power_loss() }
+    expect run_command(command) == paged_and_protected
+    power_loss()
+    expect all_files() == expected
+  })
+}
+
+test "convert --protect never lets go of the file, and get and status work beside it"
+    with scenarios {
+  set_time_limit(120s)
+  operation = each(1..=too_many_operations)
+  with_records(samples.mixed(), () => {
+    before = all_files()
+    (result, paused) = sim.pause_at_file_operation(
+      operation,
+      1m,
+      () => run_command(start_protected),
+      _ => {
+        expect edges_read_back() and run_command("status people").exit_code == 0
+        if all_files() == before { return }
+        for other in [
+          start,
+          go_back,
+          protect_people,
+          repair_people,
+          "verify people",
+          "plan people",
+        ] {
+          expect run_command(other) == refusal(5, "another command is busy with the file")
+        }
+      },
+    )
+    expect result == paged_and_protected and (paused is none or operation < too_many_operations)
+  })
+}
+
+test "a reader of the flat file isn't told to repair it when convert --protect overtakes it"
+    with scenarios {
+  with_records(samples.mixed(), () => {
+    check_concurrent(each("get people --layout layout 13 37", "status people"), start_protected)
+  })
+}
