@@ -64,7 +64,16 @@ for make, remove in ODD_FILES:
     before = os.lstat("p.ecc")
     for command in "protect p --allowance 1M", "repair p", "verify p", "reverse p --allowance 1M":
         expect_refusal(run(command), 4, b".ecc file is damaged")
+    both = run("convert p --allowance 1M --protect")
+    assert (both.returncode, both.stdout) == (4, b"state:      paged\n") and b".ecc" in both.stderr
     after = os.lstat("p.ecc")
     assert (after.st_ino, after.st_ctime_ns) == (before.st_ino, before.st_ctime_ns)
     assert run("get p 2").stdout == b"002Bob \n"
+    remove("p.ecc")
+
+# Beside a flat file, it's ignored.
+Path("p").write_bytes(RECORDS)
+for make, remove in ODD_FILES:
+    make("p.ecc")
+    assert run("get p 2 --layout l").stdout == b"002Bob \n"
     remove("p.ecc")

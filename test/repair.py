@@ -7,6 +7,7 @@ from pathlib import Path
 
 PROGRAM = os.environ["PROGRAM"]
 PEOPLE, ECC = Path("people"), Path("people.ecc")
+CONVERT = "convert people --layout layout --allowance 1G"
 PAGE = 4096
 APART = (8 << 20) // PAGE
 choices = random.Random(1)
@@ -63,13 +64,14 @@ def report(repaired, lost=()):
 original = choices.randbytes(150_000_000)
 PEOPLE.write_bytes(original)
 Path("layout").write_text("id 10 digits\nname 9 text\nending lf\n")
-run("convert people --layout layout --allowance 1G")
+run(CONVERT)
 whole = PEOPLE.read_bytes()
 count = len(whole) // PAGE
 
 allowance = len(whole) * 102 // 100 + (128 << 10)
 assert finish_despite_kills(f"protect people --allowance {allowance}") == "protected\n"
 assert sorted(os.listdir()) == ["layout", "people", "people.ecc"] and space_taken() <= allowance
+saved = ECC.read_bytes()
 
 # The runs take in the label, the boundary between two groups, and the last page.
 for first in 0, 950, (count - 16) % APART:
@@ -82,6 +84,13 @@ damage(runs_from(3))
 assert finish_despite_kills("repair people").endswith(" repaired, 0 lost\n")
 assert run("verify people").endswith("\nprotected\n")
 
+# Without its first and last 64K, only the ecc file tells it from a flat file.
+ends_lost = bytes(16 * PAGE) + whole[16 * PAGE:-16 * PAGE] + bytes(16 * PAGE)
+PEOPLE.write_bytes(ends_lost)
+for command in "plan people --layout layout", CONVERT, "get people 1 --layout layout", "status people":
+    assert run(command, 4) == ""
+assert run("repair people") == report([*range(16), *range(count - 16, count)])
+
 # A run that's too long loses its two ends, and no other run.
 damage([*range(100, 117), count - 1])
 assert run("repair people", 4) == report([*range(101, 116), count - 1], lost=[100, 116])
@@ -92,3 +101,9 @@ assert run("repair people") == report([116])
 
 run("reverse people --allowance 1G")
 assert PEOPLE.read_bytes() == original and not ECC.exists()
+
+# One command leaves the same two files, however often it's killed.
+both = f"convert people --layout layout --allowance {allowance} --protect"
+assert finish_despite_kills(both) == "state:      paged\nprotected\n"
+assert PEOPLE.read_bytes() == whole and ECC.read_bytes() == saved
+assert sorted(os.listdir()) == ["layout", "people", "people.ecc"]
