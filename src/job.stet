@@ -70,6 +70,9 @@ pub fn convert(
     last store.inspect returned found and found == :cataloged(loaded.label, stage)
   }
 
+  // It never starts on a file without asking the ecc file whether that's a damaged page file.
+  claim before start { ecc.confirm_flat returned _ }
+
   // Each step begins from the stage that was saved last.
   claim before Job.step_forward(running, _, _) {
     last Job.save_stage(_, saved) returned _ and saved == running.stage

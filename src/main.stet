@@ -162,6 +162,18 @@ fn show_plan(path: Path, options: PlanOptions) {
 fn convert(path: Path, options: ConvertOptions) {
   claim before job.convert(allowance: limit) { limit == options.allowance }
 
+  // It protects just when it's asked to and the file is finished, within the same allowance.
+  claim before job.protect(allowance: limit) {
+    options.protect and job.convert returned :paged and limit == options.allowance
+  }
+
+  claim if succeeds and options.protect {
+    last job.convert returned reached and (reached != :paged or job.protect returned _)
+  }
+
+  // One lock lasts through both.
+  claim job.hold_alone.calls.size <= 1
+
   given = read_layout(options.layout)
   file = job.hold_alone(path)
   stage = job.convert(file, path, given, options.stretch.bytes, options.allowance, options.stop_at)
@@ -218,6 +230,8 @@ fn protect(path: Path, options: ProtectOptions) {
 }
 
 fn protect_held(file: io.File, path: Path, allowance: Allowance?) {
+  claim before io.write_stdout { job.protect returned _ }
+
   job.protect(file, path, allowance)
   io.write_stdout("protected\n")
 }

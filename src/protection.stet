@@ -9,6 +9,9 @@ pub fn protect(file: io.File, path: Path, allowance: Allowance?) {
   // The file never changes.
   claim io.File.write_at never called and io.File.resize never called
 
+  // It succeeds only once it has saved an ecc file, or checked the one that's there.
+  claim if succeeds { save_ecc_file returned _ or ecc.check returned _ }
+
   // It saves at most one ecc file, for a finished file, and only if the allowance has room for
   // both.
   claim save_ecc_file.calls.size <= 1
