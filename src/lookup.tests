@@ -64,3 +64,19 @@ test "a read is made again if the frontier moved while the job file stayed as it
 
   expect tries == 2
 }
+
+test "a reader asks the ecc file again once the file has changed" {
+  io.save("people", samples.mixed().join(""))
+  allowance = Allowance { size: ByteSize { bytes: 1 << 20 }, is_extra: true }
+  var reader = Reader.open("people", layout.parse(samples.layout_text))
+  expect reader.record(0) == samples.mixed()[0].bytes
+
+  convert_people(layout.parse(samples.layout_text), allowance, none)
+  file = job.hold_alone("people")
+  job.protect(file, "people", allowance)
+  for slot in [0, 1, file.size() / pages.size - 1] {
+    file.write_at(slot * pages.size, List.filled(pages.size, u8(0)))
+  }
+
+  expect reader.record(0) fails Problem.needs_repair
+}
