@@ -71,6 +71,23 @@ allowance is too small, 4 for damaged or changed data, and 5 if another command 
 - A protected file that has lost both its ends is known by its `FILE.ecc`, and isn't taken for a flat
   one. `plan`, `convert`, `get` and `status` change nothing, exit 4 and say to run `repair`.
 
+## Convert and protect in one command
+
+    ./repage reverse people --allowance +1M
+    ./repage convert people --layout ../example/people.layout --allowance +1M --protect
+
+That has the file to itself throughout, and prints this. If it's interrupted, run it again.
+
+    state:      paged
+    protected
+
+- `--protect` works whether the job starts, resumes or has already finished. It isn't remembered, so
+  give it again when you resume. If `--stop-at` stops short of the end, nothing is protected.
+- The allowance has to fit the job's peak, and then FILE and `FILE.ecc` together, which can be more
+  if the file is small or hardly shrinks. With no `--allowance`, they may take as much as the peak.
+- If protecting is refused, the conversion stands and only the state line is printed. It exits 3 if
+  the allowance is too small, 2 if one is needed, and 4 for a `FILE.ecc` that you have to remove.
+
 ## The layout
 
 Each line is `NAME WIDTH KIND`, as in [example/people.layout](example/people.layout). The last may
@@ -150,8 +167,12 @@ stretches, as in a terabyte, it takes 80 ms and 60 MB to load the catalog. A 1.5
 - **Repair's writes.** It writes nothing but whole pages, each to its own place, and only where what
   it has just read there fails its check.
 - **Protection's space.** `protect` never writes to FILE. It saves FILE.ecc only if the allowance
-  has room for both, and writes no XOR beyond the size that it counted, which is at most 2% of
-  FILE's plus 128K. That a leftover is cleared first is only tested.
+  has room for both, or the job's peak has if there's no allowance. It writes no XOR beyond the size
+  that it counted, which is at most 2% of FILE's plus 128K. That a leftover is cleared first is only
+  tested.
+- **Converting and protecting.** `convert` protects only with `--protect`, only a finished file, and
+  within the allowance that you gave. Then it succeeds only once FILE.ecc has been saved or checked.
+  That it keeps its lock in between is only tested.
 - **Giving up protection.** `reverse` removes FILE.ecc only once both files have passed their checks
   and the job fits its allowance, and before the job starts. What those checks find is only tested.
 
@@ -182,6 +203,10 @@ saved last for this file.
 - An interrupted `protect` leaves a whole FILE.ecc or none, and an interrupted `repair` can be run
   again. Each has the file to itself, and `get` and `status` work beside them.
 - FILE.ecc has FILE's read and write bits and its group.
+- `convert --protect` leaves the same bytes as `convert` and then `protect`, even if it's run again
+  after a kill or a power cut at any file operation. `get` and `status` work beside it.
+- A protected file that has lost both its ends isn't taken for a flat one, and a flat one isn't
+  taken for a damaged one, even while a repair or a job runs.
 
 All of this assumes a disk that honors a sync, and on which a write that's cut short harms no bytes
 outside that write. Without FILE.ecc, damage is found and can't be repaired.
