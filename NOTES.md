@@ -69,8 +69,9 @@
   bytes that were added to its end are kept, unless they take it to exactly the working size.
 - A job doesn't resume past a last page that's damaged, while that stretch's flat records are whole.
 - A file is taken for a flat one unless its first, second or last 4,096 bytes are a valid page, or
-  its FILE.ecc knows it: there's no FILE.job, and it has the protected size and one of those pages.
-  Then `plan`, `convert`, `get`, `status` and `reverse` change nothing, exit 4 and say to run `repair`.
+  its FILE.ecc knows it: there's no FILE.job, and it has the protected file's size and at least one
+  of that file's pages, sound and in its place. Then `plan`, `convert`, `get`, `status` and `reverse`
+  change nothing, exit 4 and say to run `repair`.
 - `plan`, `get`, `status` and a plain `convert` look at FILE.ecc only if FILE seems flat. They ignore
   one that they have no permission to read, but exit 1 if the disk fails as they read it.
 - Another file's label is reported as damage to page 1, since the label says whose the pages are.
