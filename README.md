@@ -130,55 +130,60 @@ stretches, as in a terabyte, it takes 80 ms and 60 MB to load the catalog. A 1.5
 
 ## How far to trust it
 
+The *catalog* has the layout and each stretch's size and checksum, and the *label* is the page that
+says how to find it. A job's *place* is how far it has got.
+
 **Proved**
-- **The round trip.** For any layout and any bytes, malformed or cut short, a record comes back from
-  its cell, a stretch from its packed form, and that from its pages, byte for byte. The label, the
-  stamps and the job file read back from their pages too. That the layout survives being saved in
-  the catalog is only tested.
-- **Writes do no harm.** No write lands on a flat record or a page that's needed where the job
-  stands, in either direction, and no two pages share a place. Whatever becomes of the other bytes,
-  as in a torn write, the file still has every record.
-- **Nothing is left out.** Before the job saves a new place, it has written and synced all that this
-  needs: every stretch of a step, the label and the catalog at the start, and the parked pages at
-  either end. Each page goes to its own slot, and a stretch's pages are made from its own records.
-  Each move of the frontier starts from the place that was saved last, and the file is cut only
-  once the end has been saved, and only from exactly the working size.
-- **The job's place.** A new place is written to both stamps, and each is synced. The place that
-  was read from a stamp overrules the job file, which can't give a frontier. Reading the stamps is
-  only tested, and so is what happens at a job's very start or end, when there are none.
-- **Space.** No write or resize takes the file beyond the planned peak, less two pages for the job
-  file and its replacement, and the job file is one page. A job whose peak is above the allowance
-  that you give is refused before it writes, whether it starts or resumes, and one that fits isn't
-  refused for that. A job that was cut off at its very start or end is tidied away first, whatever
-  the allowance. That replacing the job file takes only one more page is only tested, and so is
-  reading a size such as `+64M`.
-- **Lookups.** If the file has your records where its catalog and the frontier say, and stays as it
-  is during the read, each record's number gives exactly its bytes, unless the disk fails. `get`
-  prints just the records that were asked for, in order, each only after checking that the job
-  hasn't moved. That this check notices every move is only tested, and so are loading the catalog
-  and telling a flat file from a finished one.
-- **Damage.** Pages are accepted exactly when each is whole, and has its tag, its own number, this
-  file's owner and the right CRC-32C. The owner is a 64-bit checksum of the catalog, which has each
-  stretch's CRC-32C. That two files get different owners is only tested, and is as sure as those
-  checksums. That `verify` names the page is only tested too.
-- **Rebuilding.** Runs of up to 16 pages that begin at least 8M apart never have two pages in one
-  lane. A page comes back exactly from its lane's XOR and the rest of that lane, whatever is in its
-  place. That `repair` finds every damaged page, and reads the right XOR for it, is only tested.
-- **Repair's writes.** It writes nothing but whole pages, each to its own place, and only where what
-  it has just read there fails its check.
-- **Protection's space.** `protect` never writes to FILE. It saves FILE.ecc only if the allowance
-  has room for both, or the job's peak has if there's no allowance. It writes no XOR beyond the size
-  that it counted, which is at most 2% of FILE's plus 128K. That a leftover is cleared first is only
-  tested.
-- **Converting and protecting.** `convert` protects only with `--protect`, only a finished file, and
-  within the allowance that you gave. Then it succeeds only once FILE.ecc has been saved or checked.
-  That it keeps its lock in between is only tested.
-- **Giving up protection.** `reverse` removes FILE.ecc only once both files have passed their checks
-  and the job fits its allowance, and before the job starts. What those checks find is only tested.
 
 Each of these is about one step or one read. No one proof joins them over a whole job or across a
 crash, and none says that a job finishes. They all take it that the stamps are the ones that were
-saved last for this file.
+saved last for this file. Working out what state a file is in is only tested: reading the stamps and
+the catalog, telling a flat file from a converted one, and not refusing a good one.
+[REVIEWS.md](REVIEWS.md) has cases where that goes wrong.
+
+- **The round trip.** For any layout, records that are packed into pages come back byte for byte,
+  even if they're malformed or cut short. The label, the stamps and the job file come back from
+  their pages too. That the layout survives being saved in the catalog is only tested.
+- **Writes do no harm.** A job never writes on a flat record or a page that's still needed, in
+  either direction, and no two pages overlap. Whatever becomes of the other bytes, as in a torn
+  write, the file still has every record.
+- **Nothing is left out.** Before a job saves a new place, it has written and synced every page and
+  record that's needed there. Each page is written where it belongs, and a stretch's pages are made
+  from its own records. Each move of the frontier starts from the place that was saved last. The
+  file is cut only once the job's end has been saved, and only if it has just the size that the job
+  gave it.
+- **The job's place.** A new place is written to both stamps, and each is synced. A stamp overrules
+  the job file, and only a stamp can say where the frontier is. What happens at a job's very start
+  or end, when there are no stamps, is only tested.
+- **Space.** FILE stays within the planned peak, with two pages to spare for the one-page job file
+  and its replacement. A job whose peak is above your allowance is refused before it writes, whether
+  it starts or resumes, and one that fits isn't refused for that. But a job that was cut off at its
+  very start or end is tidied away first, whatever the allowance. That replacing the job file takes
+  only one more page is only tested, and so is reading a size such as `+64M`.
+- **Lookups.** If the file has your records where its catalog and the frontier say, and stays as it
+  is during the read, a record that `get` prints has exactly its original bytes. It prints just the
+  records that were asked for, in order, each only after checking that the job hasn't moved. That
+  this check notices every move is only tested.
+- **Damage.** A page of records or of the catalog is accepted exactly when it's whole, and has its
+  own number, the right CRC-32C and this file's *owner*, which is a checksum of the catalog. That
+  `verify` names a damaged page is only tested. Another file's page has to be refused too, but
+  that's proved only if the owners differ. **Two files can have the same owner,** as when every
+  record ends in its own CRC-32C, and then one's pages pass for the other's (bug 1 in REVIEWS.md).
+- **Rebuilding.** Runs of up to 16 pages that begin at least 8M apart never have two pages in one
+  lane. (64K that begins partway through a page touches 17.) A page comes back exactly from its
+  lane's XOR and the rest of that lane, however it was damaged. That `protect` saves the right XORs
+  is only tested, and so is that `repair` finds every damaged page and reads the right XOR for it.
+- **Repair's writes.** It writes nothing but whole pages, each where it belongs, and only where what
+  it has just read there fails its check.
+- **Protection's space.** `protect` never writes to FILE. It saves FILE.ecc only if both files fit
+  your allowance, or the job's peak if you gave none. It writes no XOR beyond the size that it
+  counted for FILE.ecc, which is at most 2% of FILE's plus 128K. That it first clears what an
+  interrupted `protect` left is only tested.
+- **Converting and protecting.** `convert` protects only with `--protect`, only a finished file, and
+  within the allowance that you gave. With that flag and a finished file, it succeeds only once
+  FILE.ecc has been saved or checked. That it has the file to itself throughout is only tested.
+- **Giving up protection.** `reverse` removes FILE.ecc only once both files have passed their checks
+  and the job fits its allowance, and before the job starts. What those checks find is only tested.
 
 **Checked on every run**
 - Each stretch is unpacked and compared with its records before its pages are written.
