@@ -103,3 +103,106 @@ README.md or NOTES.md allows each of these, and each was tried.
 6. **`convert --protect` can end unprotected for want of allowance,** which it could have known at
    the start (the open questions in NOTES.md). Ten records with `--allowance 40K` convert, and exit
    3. It also ends unprotected, with exit 1, if the state line can't be written to a full log.
+
+## 2027-01-08, a second review, of c76821a
+
+The code hasn't changed since the review above, so its bugs stand, and the numbers go on from there.
+`p` and `$L` are as above, and `$A` is `--allowance +1M`. Bugs 5 and 6 each start from this pair:
+
+    pair() {
+      head -n $1 p > a; sed s/Person/Parson/ a > b
+      for f in a b; do repage convert $f $L $A --protect; done
+    }
+
+### What was tried
+- About 7,100 runs that each had one other kind of system call fail, such as a read, an open, a
+  rename, a cut or a lock. Only an ecc file that may not be read misled a command (gap 12).
+- About 1,000 jobs that were killed, and then had an unconverted record changed. That showed bug 7.
+- A 4.6 GB file, repaired with 64K zeroed in every 8M, a single stretch of 2.3 GB, 3,000 layouts
+  with odd characters, the widest records, odd record numbers, paths with `..` through links, limits
+  on file size and open files, a FILE that another user owns, and six jobs with six readers in one
+  folder. None showed a bug.
+- Not tried: real power cuts, bad sectors or full disks, or running as a second user. The failures
+  were injected by `strace`.
+
+### Bugs, worst first
+
+**5. `get` prints another file's records, if its label and catalog came with them.** These two files
+have different owners, so this isn't bug 1.
+
+    pair 10000                                     # 59 pages each
+    dd if=b of=a bs=4096 count=3 conv=notrunc      # as when a restore of the wrong file is stopped
+    repage get a 1
+
+- Right: print nothing, and exit 4 (rule 6). It's one run of three pages, and the other 56 are a's.
+  `verify` calls it damage, and `repair` mends just those three.
+- Seen: `000001Parson 1`, with exit 0. `status` says `paged`, also with exit 0.
+- A file of 3,370 pages, made with `--stretch 64K`, did the same with b's first page and last 16.
+
+**6. `repair` writes over sound pages, given the wrong FILE.ecc and one page of that file's.**
+
+    pair 4000                                      # 25 pages each
+    dd if=b of=a bs=4096 skip=20 seek=20 count=1 conv=notrunc
+    cp b.ecc a.ecc
+    repage get a 2000                              # prints Person 2000
+    repage repair a
+
+- Right: leave a's 24 sound pages alone, which include its label and catalog. `repair` "never writes
+  over a sound page … whatever has happened to either file" (rule 9).
+- Seen: it replaces eight of them with b's, prints `8 repaired, 16 lost` and exits 4. About 1,500
+  records that could be read are gone, 2000 among them. Beforehand, `verify` blames a's sound label,
+  and not a.ecc, so `repair` is the natural thing to run.
+
+**7. After an early kill, a change to one of the last records locks up the file.** Unlike bug 2, this
+needs no all-zero records.
+
+    strace -f -o /dev/null -e trace=pwrite64 -e inject=pwrite64:signal=KILL:when=2 \
+      repage convert p $L $A                       # killed as it fills its working space
+    printf X | dd of=p bs=1 seek=6399950 conv=notrunc    # record 100,000
+
+- Right: "`get` shows the change, and `reverse` keeps it and succeeds" (NOTES.md, and rules 4 and 5).
+  That's what happens if the change is before the last 4,096 bytes.
+- Seen: `get p 1 $L`, `status`, `verify`, `convert` and `reverse` all exit 4 with `the file doesn't
+  match the .job file beside it`. If p.job is then removed, p passes for 106,432 records.
+
+**8. `convert /dev/stdin` puts the job file in /dev, which a restart empties.** This was run as root.
+
+    repage convert /dev/stdin $L $A --stop-at 3 < p
+
+- Right: refuse it, as it does /dev/fd/7, or save p.job. "If FILE is a symbolic link, the job file
+  goes beside the file that it leads to" (NOTES.md).
+- Seen: it exits 0, with p partly converted and a new /dev/stdin.job. `get`, `status`, `convert` and
+  `reverse` then refuse p with exit 4. `mv /dev/stdin.job p.job` frees it, but after a power cut
+  there'd be nothing to move (rule 5, and gap 10).
+
+**9. A changed record goes unnoticed, if it ends in its own CRC-32C.** This has bug 1's `a`, `b` and
+`l`, but breaks another rule, and no page of b's is involved.
+
+    repage convert a --layout l $A --stop-at 0
+    dd if=b of=a bs=16 count=1 conv=notrunc        # record 1's pay goes from 1111 to 9999
+
+- Right: "`convert` stops there and `verify` reports it" (NOTES.md).
+- Seen: `verify` says `no damage in 5,000 records`, and `convert` says `paged`. Both exit 0.
+
+### Known gaps that could hurt, for the owner to decide
+README.md or NOTES.md allows each of these, and each was tried.
+
+7. **An unreadable sector stops `repair`.** With one read of FILE failing, it exits 1, names no page
+   and doesn't mend p's damaged one. So it does if only FILE.ecc's first page won't read, though
+   that page has a second copy.
+8. **`convert` can cut off the last good copy of a damaged page's records.** After `--stop-at 6`,
+   put an X at byte 1,400,000, in a page of stretch 5, whose flat records are still whole. `convert`
+   says `paged` and exits 0, and the file can't be reversed. Only `verify` would have warned of it.
+9. **Added records can be cut off with no warning.** Kill `convert` at its first `ftruncate`, and
+   append just 6,432 records, which takes p to its working size. The next `convert` exits 0 with
+   100,000 records.
+10. **A paused job is locked up by losing FILE.job, or by one appended record.** `get`, `convert` and
+    `reverse` exit 4, though FILE has every record and its own stamps. No command remakes FILE.job,
+    and the message for an appended record doesn't say what size FILE should have.
+11. **FILE.ecc can show records to people who may not read FILE.** For a file of 2,000 records,
+    `grep` finds 1,999 names in it. After `chmod 600 p`, `protect` keeps p.ecc at mode 644. And if
+    FILE's group can't be given, FILE.ecc gives that group's rights to the user's own group.
+12. **A user who may not read FILE.ecc gets zeros for records,** from a protected file that has lost
+    both its ends. `get p 1 $L` exits 0.
+13. **A `reverse` with no room for its working space leaves the file unprotected.** Under
+    `ulimit -f 6300` it exits 1 with `it's too large`, and doesn't say that p.ecc has gone.
