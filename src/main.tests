@@ -2179,3 +2179,32 @@ test "a reader of the flat file isn't told to repair it when convert --protect o
     check_concurrent(each("get people --layout layout 13 37", "status people"), start_protected)
   })
 }
+
+// Protects some of README.md's people, and passes `scene` the page file and the ecc file of as many
+// parsons.
+fn with_pair(count: Size, scene: fn([u8], [u8])) {
+  with_records(samples.example(count, "Parson"), () => {
+    write_file("layout", samples.example_layout)
+    command = "convert people --layout layout --allowance +1M --protect"
+    expect run_command(command) == paged_and_protected
+    (other, other_ecc) = (contents(), ecc_file())
+    remove_file("people.ecc")
+    write_file("people", samples.example(count).join(""))
+    expect run_command(command) == paged_and_protected
+    scene(other, other_ecc)
+  })
+}
+
+test "one page of another file's doesn't let its ecc file repair this one" with scenarios {
+  with_pair(4000, (other, other_ecc) => {
+    replace_slot(20, slot_of(other, 20))
+    write_file("people.ecc", other_ecc)
+    expect_no_change(repair_people, wrong_ecc_file)
+    expect run_command("get people 2000").stdout == samples.example(2000)[1999]
+    expect run_command("verify people") == CommandResult {
+      exit_code: 4,
+      stdout: "stretch 1, records 1 to 4000: page 20 is damaged\n",
+      stderr: wrong_ecc_file.stderr + "repage: found damage in 1 of the stretches\n",
+    }
+  })
+}

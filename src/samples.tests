@@ -35,3 +35,14 @@ pub fn records(runs: [(Shape, RunLength)]) -> List<Text> {
 pub fn mixed() -> List<Text> {
   records([(:malformed, 12), (:sparse, 24), (:dense, 12), (:sparse, 5)]) + ["0000"]
 }
+
+pub const example_layout =
+  "id 6 digits\nname 40 text\nbalance 9 number\nspare 8 filler\nending lf\n"
+
+// The first records that example/make-people.sh prints, with this word for "Person".
+pub fn example(count: Size, word: Str = "Person") -> List<Text> {
+  List.filled_by(count, index => {
+    id = index + 1
+    "{id.zero_pad(6)}{"{word} {id}".pad_end(40)}{"{id % 977}".pad_start(9)}        \n"
+  })
+}
