@@ -2208,3 +2208,63 @@ test "one page of another file's doesn't let its ecc file repair this one" with 
     }
   })
 }
+
+// Runs of slots that each come from one of three files, or are blank.
+type Origin = Int where 0 <= it <= 2
+type Patches = List<(Origin?, u8, u8)> where it.size <= 6
+
+test "repair writes only to a file that's more the ecc file's than any other's" (
+  patches: Patches,
+  protected_one: Origin,
+) with scenarios {
+  set_time_limit(120s)
+  records = samples.records([(:dense, 36)]) + samples.mixed()
+  with_protected(records, () => {
+    files = ["Name", "Nome", "Nume"].map(word => {
+      protect_others(records.map(record => record.replace("Name", word)))
+    })
+
+    count = contents().size / pages.size
+    var origins: List<Origin?> = List.filled_by(count, _ => Origin.of(0))
+    for (origin, position, length) in patches {
+      first = Int(position) % count
+      for slot in first..min(first + 1 + Int(length) % count, count) {
+        origins[slot] = origin
+        if origin is some(from) {
+          replace_slot(slot, slot_of(files[from].0, slot))
+        } else {
+          blank_slots([slot])
+        }
+      }
+    }
+
+    write_file("people.ecc", files[protected_one].1)
+    shares = [0, 1, 2].map(file => origins.count(origin => origin is some(from) and from == file))
+    if shares.count(share => share >= shares[protected_one]) == 1 {
+      expect run_command(repair_people).stdout.ends_with(" lost\n")
+      expect not run_command("verify people").stderr.contains(".ecc")
+      return
+    }
+
+    expect_no_change(repair_people, wrong_ecc_file)
+    if run_command("status people") == flat { return }
+    checked = run_command("verify people")
+    expect checked.exit_code == 4 and checked.stderr.contains(".ecc")
+  })
+}
+
+test "a file that's just half another's isn't repaired, and one with a page less is"
+    with scenarios {
+  records = samples.records([(:dense, 24)])
+  with_protected(records, () => {
+    (whole, other) = (contents(), protect_others(nearly(records)).0)
+    expect whole.size == 10 * pages.size
+    first = each(0, 3, 5)
+    slots = List.filled_by(5, index => first + index)
+    for slot in slots { replace_slot(slot, slot_of(other, slot)) }
+    expect_no_change(repair_people, wrong_ecc_file)
+
+    replace_slot(slots[4], slot_of(whole, slots[4]))
+    expect run_command(repair_people) == repair_report(whole, slots[..4]) and contents() == whole
+  })
+}
