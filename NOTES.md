@@ -18,7 +18,8 @@
 7. No job file from the wrong moment can make a command lose a record or print a wrong one. The
    limit is that this needn't hold once FILE's last three pages are all destroyed.
 8. In a protected file, any run of up to 16 pages that lie side by side is repaired, and so is any
-   number of such runs at least 8M apart. Reversing then gives me my original, byte for byte.
+   number of such runs at least 8M apart. Reversing then gives me my original, byte for byte. Rule 14
+   outranks this, in a file that's half another's.
 9. `repair` never writes over a sound page, and a page that it calls repaired is exactly what the
    conversion wrote, as surely as a checksum can tell, whatever has happened to either file.
 10. Protection never takes me over my allowance, and `protect` never changes FILE.
@@ -30,6 +31,8 @@
     and then `protect` would have left.
 13. After a kill or a power cut at any point, running the same `convert --protect` again finishes
     both the conversion and the protection.
+14. The wrong FILE.ecc never makes `repair` write to a file whose sound pages are mostly mine. Unless
+    FILE has more sound pages of FILE.ecc's file than of any other, `repair` changes nothing.
 
 ## Other rules that a user would notice
 - The allowance counts the sizes of FILE and FILE.job at the peak, and not what snapshots, a
@@ -75,7 +78,9 @@
 - `plan`, `get`, `status` and a plain `convert` look at FILE.ecc only if FILE seems flat. They ignore
   one that they have no permission to read, but exit 1 if the disk fails as they read it.
 - Another file's label is reported as damage to page 1, since the label says whose the pages are.
-  Where FILE.ecc says so, it's damage to page 0.
+  Where FILE.ecc says so, and rule 14 lets it repair the file, it's damage to page 0.
+- For rule 14, a page of FILE.ecc's file counts only in its place, and another file's counts anywhere.
+  `verify` reports the damage as well as naming FILE.ecc, but ignores that beside a flat file.
 - A finished or partly converted file from before pages named their file is refused with exit 4. The
   build that converted it can reverse it.
 - FILE.job has FILE's read and write bits from the moment that it appears, and its group, owner and

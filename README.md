@@ -61,6 +61,10 @@ allowance is too small, 4 for damaged or changed data, and 5 if another command 
   and any number of such runs that are at least 8M apart. With worse damage, or a partly damaged
   `FILE.ecc`, it mends what it can and leaves the rest untouched. FILE has to have its right size,
   and at least one sound page.
+- Unless FILE has more sound pages of `FILE.ecc`'s file than of any other, `repair` changes nothing,
+  exits 4 and says that `FILE.ecc` seems to be another file's. `verify` then names it too. **The
+  limit:** a file that's half another's can't be repaired, and one that's mostly another's counts as
+  that file, whose `FILE.ecc` would then write over what's left of yours.
 - `FILE.ecc` takes at most 2% of FILE's size, plus 128K. `protect`'s allowance counts both files.
 - **An unfinished job isn't protected,** in either direction. `reverse` checks every page first, and
   then removes `FILE.ecc` to make room. If you convert the file again, protect it again.

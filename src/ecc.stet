@@ -9,6 +9,7 @@ import cores
 import file_details
 import io
 import ./catalog { Label }
+import ./census { Census }
 import ./geometry { Geometry }
 import ./pages
 import ./parity
@@ -22,6 +23,9 @@ pub data Header { protected: Label }
 pub Header is Bytes { is_saved = true }
 
 const group_size = parity.lanes * parity.size
+
+// How many groups or spans are shared out among the cores at a time.
+pub const groups_at_once = 32
 
 type GroupParities = List<u8> where it.size == group_size
 
@@ -57,6 +61,15 @@ pub fn open(path: Path) -> io.File? {
 // Returns the label of the protected file, if this is that file. It doesn't need the file's own
 // label, which may be damaged.
 pub fn find_label(saved: io.File, file: io.File) -> Label {
+  claim if succeeds { has_most_pages(_, result) returned true }
+
+  label = find_known_label(saved, file)
+  if not has_most_pages(file, label) { fail Problem.wrong_ecc_file }
+  label
+}
+
+// Returns the label of the protected file, if this one has its size and any of its pages.
+fn find_known_label(saved: io.File, file: io.File) -> Label {
   var labels = List<Label>()
   for at in [0, max(saved.size() - pages.size, 0)] {
     page = saved.read_exact(at, pages.size) else continue
@@ -82,18 +95,59 @@ fn has_sound_page(file: io.File, label: Label) -> Bool {
   })
 }
 
-// Returns the label that the file should have, if the ecc file shows that it's a finished one.
-fn recognize(file: io.File, path: Path) -> Label? {
+// Whether the file has more sound pages of this label's than of any other file's. It stops once the
+// rest couldn't change that.
+fn has_most_pages(file: io.File, label: Label) -> Bool {
+  var total = Census {}
+  for batch in groups(label.geometry).chunks(groups_at_once) {
+    for part in cores.map(batch, group => count_group(file, label, group)) { total.add(part) }
+
+    (_, counted) = parity.slots_of(label.geometry.page_count, batch[batch.size - 1])
+    if total.lead() > label.geometry.page_count - counted { return true }
+  }
+
+  false
+}
+
+fn count_group(file: io.File, label: Label, group: Size) -> Census {
+  (first, end) = parity.slots_of(label.geometry.page_count, group)
+  contents = survey.read_flat(file, first * pages.size, (end - first) * pages.size)
+  var found = Census {}
+  for slot in first..end {
+    found.count(label, slot, parity.page_of(contents, slot - first))
+  }
+
+  found
+}
+
+// Returns the ecc file, unless there's a job file or it isn't a regular one.
+fn open_at_rest(path: Path) -> io.File? {
   if io.exists(store.job_path(path)) { return none }
-  saved = try (open(path) catch Problem(_) { none })
-  find_label(saved, file) catch Problem(_) { return none }
+  open(path) catch Problem(_) { none }
+}
+
+// Returns the protected file's label, if the ecc file shows that this is a finished file.
+fn recognize(file: io.File, path: Path) -> Label? {
+  find_known_label(try open_at_rest(path), file) catch Problem(_) { return none }
+}
+
+// Returns what `repair` would say, if the ecc file seems to be another file's.
+pub fn find_mismatch(file: io.File, path: Path) -> Problem? {
+  _ = find_label(try open_at_rest(path), file) catch Problem(problem) {
+    return if problem is :wrong_ecc_file | :wrong_size_for_ecc_file(_) { problem } else { none }
+  }
+
+  none
 }
 
 // Fails if the ecc file shows that this is a finished file whose label is damaged. By itself, such
 // a file may pass for a flat one, a partly converted one or another.
 pub fn check_label(file: io.File, path: Path) {
   label = recognize(file, path) else return
-  if not store.has_label(file, label, :settled) { fail pages.Damaged { page: 0 } }
+  found = store.unseal_single<Label>(survey.read_flat(file, 0, pages.size))
+  if found is none or (found != label and has_most_pages(file, label)) {
+    fail pages.Damaged { page: 0 }
+  }
 }
 
 // Fails if a file that seemed flat is a finished one that has lost both its ends. It doesn't look

@@ -2,7 +2,7 @@
 import cli
 import file_details
 import io
-import ./catalog { Label }
+import ./catalog { Catalog, Label }
 import ./ecc
 import ./job
 import ./layout { Layout }
@@ -209,6 +209,24 @@ fn show_status(path: Path) {
 
 fn verify_file(path: Path) {
   file = job.hold_still(path)
+  (catalog, stage) = verify_records(file, path) catch failure {
+    // Damage calls for `repair`, so this says if that would refuse the ecc file.
+    is_damage = failure is not io.Error(_) | Problem(:nothing_to_verify)
+    if is_damage and ecc.find_mismatch(file, path) is some(problem) {
+      Log.line("repage: {problem}")
+    }
+
+    fail failure
+  }
+
+  saved = if stage == :paged { ecc.open(path) } else { none }
+  if saved is some(kept) { ecc.check(kept, file, catalog.label) }
+  io.write_stdout("no damage in {catalog.record_count().with_noun("record", "records")}\n")
+  if saved is not none { io.write_stdout("protected\n") }
+}
+
+// Lists the damaged stretches, and fails if there are any.
+fn verify_records(file: io.File, path: Path) -> (Catalog, Stage) {
   ecc.check_label(file, path)
   :cataloged(label, stage) =
     store.inspect(file, store.read_progress(file, path)) else fail Problem.nothing_to_verify
@@ -216,11 +234,7 @@ fn verify_file(path: Path) {
   found = verify.find_damage(file, catalog, stage)
   for damage in found { io.write_stdout(report.damage_line(catalog, damage)) }
   if not found.is_empty() { fail Problem.found_damage(found.size) }
-
-  saved = if stage == :paged { ecc.open(path) } else { none }
-  if saved is some(kept) { ecc.check(kept, file, label) }
-  io.write_stdout("no damage in {catalog.record_count().with_noun("record", "records")}\n")
-  if saved is not none { io.write_stdout("protected\n") }
+  (catalog, stage)
 }
 
 fn protect(path: Path, options: ProtectOptions) {

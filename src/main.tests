@@ -1642,12 +1642,11 @@ test "a destroyed label is mended whatever else is damaged, but another file's i
     // This is the other file, with one stray page of the protected one's.
     write_file("people", other)
     replace_slot(7, slot_of(whole, 7))
-    lost = List.filled_by(43, slot => slot).filter(slot => slot != 7)
-    expect_no_change(repair_people, repair_report(whole, [], lost))
+    expect_no_change(repair_people, wrong_ecc_file)
   })
 }
 
-const wrong_ecc_file = refusal(4, "the file's pages don't match the .ecc file beside it")
+const wrong_ecc_file = refusal(4, "the .ecc file seems to be another file's")
 
 test "repair refuses a file that has a job file, or no ecc file" with scenarios {
   with_protected(samples.mixed(), () => {
@@ -1680,7 +1679,10 @@ test "repair refuses a file that has the wrong size, or no sound page" with scen
     write_file("people", (contents() + [0]).first_items(each(0, 12 * pages.size, 53_249)))
     expect_no_change(
       repair_people,
-      refusal(4, "the .ecc file is for a file whose size is 53248 bytes"),
+      refusal(
+        4,
+        "the .ecc file seems to be another file's, unless this one's size should be 53248 bytes",
+      ),
     )
 
     write_file("people", "x".repeat(53_248))

@@ -102,6 +102,11 @@ pub fn is_page_of(page: [u8], owner: u64, number: Int) -> Bool {
   is_page(page) and page.load_le64(number_at) == u64(number) and page.load_le64(owner_at) == owner
 }
 
+// Returns none unless this is an undamaged page that's numbered from 1 on.
+pub fn owner_of(page: [u8]) -> u64? {
+  if is_page(page) and page.load_le64(number_at) != 0 { page.load_le64(owner_at) } else { none }
+}
+
 // Whether this is a label or a job file from before pages had owners. Those are numbered 0 and have
 // the owner 0 now, and their contents used to begin where the owner is.
 pub fn is_of_old_format(page: [u8]) -> Bool {

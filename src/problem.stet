@@ -58,9 +58,8 @@ pub Problem is Shown {
       :wrong_job_file => "the file doesn't match the .job file beside it"
       :missing_job_file => "the file is partly converted, and its .job file isn't beside it"
       :bad_ecc_file => "the .ecc file is damaged, is another file's or isn't a regular file"
-      :wrong_ecc_file => "the file's pages don't match the .ecc file beside it"
-      :wrong_size_for_ecc_file(expected) =>
-        "the .ecc file is for a file whose size is {expected} bytes"
+      :wrong_ecc_file => "the .ecc file seems to be another file's"
+      :wrong_size_for_ecc_file(expected) => "the .ecc file seems to be another file's, unless this one's size should be {expected} bytes"
       :old_format => "the file is in an older format: reverse it with the repage that converted it"
       :busy => "another command is busy with the file"
     }

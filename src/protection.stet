@@ -1,9 +1,6 @@
 // Saves a finished file's repair data, mends its pages from that, and removes it for a reverse.
 part of job
 
-// How many groups or spans are shared out among the cores at a time.
-const groups_at_once = 32
-
 // Saves the ecc file, unless there's a sound one already. `file` comes from `hold_alone`.
 pub fn protect(file: io.File, path: Path, allowance: Allowance?) {
   // The file never changes.
@@ -164,8 +161,8 @@ fn fill_ecc_draft(draft: OpenFile, file: io.File, label: Label) {
   header = ecc.header_page(label)
   fill_draft(draft, file, header)
   count = parity.group_count(label.geometry.page_count)
-  for first in 0..count by groups_at_once {
-    end = min(first + groups_at_once, count)
+  for first in 0..count by ecc.groups_at_once {
+    end = min(first + ecc.groups_at_once, count)
     draft.write_at(ecc.offset_of(first), ecc.parities_between(file, label, first, end))
   }
 
@@ -176,6 +173,9 @@ fn fill_ecc_draft(draft: OpenFile, file: io.File, label: Label) {
 pub fn repair(path: Path, report: fn([ecc.Finding]) fails io.Error) {
   // It takes no space, and leaves the ecc file as it is.
   claim never uses files except [files.read, hold_alone, replace_page, io.File.sync, report]
+
+  // It writes a file's pages only once it has found more of that file's than of any other's.
+  claim before replace_page(_, protected, _, _) { ecc.has_most_pages(_, protected) returned true }
 
   file = hold_alone(path)
   if io.exists(store.job_path(path)) { fail Problem.has_job_file }
@@ -190,7 +190,7 @@ pub fn repair(path: Path, report: fn([ecc.Finding]) fails io.Error) {
     report(findings)
   }
 
-  for batch in ecc.spans(label.geometry).chunks(groups_at_once) {
+  for batch in ecc.spans(label.geometry).chunks(ecc.groups_at_once) {
     findings = cores.map(batch, span => ecc.examine(saved, file, label, span)).join([])
     mend(file, label, findings)
     report(findings)

@@ -60,6 +60,11 @@ pub fn is_sound(page: [u8], label: Label, number: Size) -> Bool {
   pages.is_page_of(page, label.owner(), number)
 }
 
+// Whose page or label this is, if it's an undamaged one.
+pub fn owner_of(page: [u8]) -> u64? {
+  pages.owner_of(page) else unseal_single<Label>(page)?.owner()
+}
+
 pub proof fn label_reads_back(label: Label) {
   claim unseal_single<Label>(seal_single(label)) == label
 }
