@@ -2187,7 +2187,7 @@ test "a reader of the flat file isn't told to repair it when convert --protect o
 fn with_pair(count: Size, scene: fn([u8], [u8])) {
   with_records(samples.example(count, "Parson"), () => {
     write_file("layout", samples.example_layout)
-    command = "convert people --layout layout --allowance +1M --protect"
+    command = "{start_whole} --protect"
     expect run_command(command) == paged_and_protected
     (other, other_ecc) = (contents(), ecc_file())
     remove_file("people.ecc")
@@ -2268,5 +2268,53 @@ test "a file that's just half another's isn't repaired, and one with a page less
 
     replace_slot(slots[4], slot_of(whole, slots[4]))
     expect run_command(repair_people) == repair_report(whole, slots[..4]) and contents() == whole
+  })
+}
+
+// 5,000 records that each end in their own CRC-32C. Their binary flag makes them malformed.
+fn payroll(pay: Int) -> List<u8> {
+  var records = List<u8>()
+  for id in 1..=5000 {
+    row = "{id.zero_pad(5)}{pay.zero_pad(6)}\u{0}"
+    records.extend(row)
+    records.put_le32(crc.crc32c(0, row))
+  }
+
+  records
+}
+
+const payroll_layout = "id 5 digits\npay 6 digits\nflag 1 text\ncrc 4 text\n"
+const start_whole = "convert people --layout layout --allowance +1M"
+
+test "another file's page is damage, though each record ends in its own CRC-32C" with scenarios {
+  with_records([], () => {
+    write_file("layout", payroll_layout)
+    write_file("people", payroll(9999))
+    expect run_command(start_whole) == paged
+    other = contents()
+    write_file("people", payroll(1111))
+    expect run_command("{start_whole} --protect") == paged_and_protected
+    whole = contents()
+
+    replace_slot(3, slot_of(other, 3))
+    expect run_command("get people 1300") == refusal(4, "page 7 is damaged")
+    expect run_command("verify people").stdout
+      == "stretch 1, records 1 to 5000: page 7 is damaged\n"
+    expect_no_change(go_back, needs_repair)
+    expect run_command(repair_people) == repair_report(whole, [3])
+    expect run_command(go_back) == flat and contents() == payroll(1111)
+  })
+}
+
+const has_changed = refusal(4, "another program has changed the file since it was measured")
+
+test "a changed record is noticed, though it ends in its own CRC-32C" with scenarios {
+  with_records([], () => {
+    write_file("layout", payroll_layout)
+    write_file("people", payroll(1111))
+    expect run_command("{start_whole} --stop-at 0").exit_code == 0
+    write_file("people", concat([payroll(9999)[..16], contents()[16..]]))
+    expect run_command("verify people").stdout == "stretch 1, records 1 to 5000: it has changed\n"
+    expect run_command(start_whole) == has_changed
   })
 }
