@@ -3,6 +3,7 @@ import codec
 import crc
 import sim
 import tasks
+import xxh
 import server/scenarios {
   CommandResult, check_all_or_nothing, check_concurrent, main_host, power_loss, read_file,
   read_file_bytes, remove_file, run_command, write_file,
@@ -2316,5 +2317,60 @@ test "a changed record is noticed, though it ends in its own CRC-32C" with scena
     write_file("people", concat([payroll(9999)[..16], contents()[16..]]))
     expect run_command("verify people").stdout == "stretch 1, records 1 to 5000: it has changed\n"
     expect run_command(start_whole) == has_changed
+  })
+}
+
+type Carried = crc32c | crc32 | crc64 | both_crc32s | sum | xxh32 | xxh64
+
+// A malformed record of 1,024 bytes, with a checksum of all that's before it.
+fn self_checked(number: Int, pay: u32, carried: Carried) -> List<u8> {
+  var record = concat([[0], "Record {number}".pad_end(1000), pay.le_bytes()])
+  match carried {
+    :crc32c => record.put_le32(crc.crc32c(0, record))
+    :crc32 => record.put_le32(crc.crc32(0, record))
+    :crc64 => record.put_le64(crc.crc64(0, record))
+    :both_crc32s => {
+      record.put_le32(crc.crc32(0, record))
+      record.put_le32(crc.crc32c(0, record))
+    }
+    :sum => record.push(u8.wrap(-record.sum(byte => Int(byte))))
+    :xxh32 => record.put_le32(xxh.xxh32(record))
+    :xxh64 => record.put_le64(xxh.xxh64(record))
+  }
+
+  record.grow_to(samples.width, 0)
+  record
+}
+
+test "no checksum that records carry lets one pass for another, in a page or out of one" (
+  pay: u32,
+  difference: u32,
+) with scenarios {
+  carried = each(Carried.all)
+  own = List.filled_by(12, index => self_checked(index + 1, pay, carried)).join([])
+  stranger = self_checked(1, pay ^ max(difference, 1), carried)
+  with_records([], () => {
+    write_file("people", concat([stranger, own[samples.width..]]))
+    expect run_command(start) == paged
+    other = contents()
+
+    write_file("people", own)
+    expect run_command("{start} --stop-at 0").exit_code == 0
+    begun = back_up()
+    write_file("people", concat([stranger, contents()[samples.width..]]))
+    expect run_command("verify people").exit_code == 4 and run_command(start) == has_changed
+
+    put_back(begun)
+    expect run_command(start_protected) == paged_and_protected
+    whole = contents()
+    at = whole.find_bytes(own[..samples.width]) else panic("it's kept verbatim")
+    slot = at / pages.size
+
+    // The stranger comes by itself, and then with its whole page.
+    for (from, to) in [(at, at + samples.width), (slot * pages.size, (slot + 1) * pages.size)] {
+      write_file("people", concat([whole[..from], other[from..to], whole[to..]]))
+      expect run_command("get people 1") == refusal(4, "page 2 is damaged")
+      expect run_command(repair_people) == repair_report(whole, [slot]) and contents() == whole
+    }
   })
 }
