@@ -14,7 +14,8 @@
 3. The job doesn't start unless its measured peak fits my allowance, and never goes above that peak.
 4. I can read any record by its number wherever the frontier stands, even while the job runs.
 5. After a kill, a power cut or a failed write, I can go on or go back, and nothing is lost.
-6. A damaged page, or another file's, is reported, and never passed off as my data.
+6. A damaged page, or another file's, is reported, and never passed off as my data. No checksum that
+   records carry themselves makes different records pass for the same.
 7. No job file from the wrong moment can make a command lose a record or print a wrong one. The
    limit is that this needn't hold once FILE's last three pages are all destroyed.
 8. In a protected file, any run of up to 16 pages that lie side by side is repaired, and so is any
@@ -81,8 +82,8 @@
   Where FILE.ecc says so, and rule 14 lets it repair the file, it's damage to page 0.
 - For rule 14, a page of FILE.ecc's file counts only in its place, and another file's counts anywhere.
   `verify` reports the damage as well as naming FILE.ecc, but ignores that beside a flat file.
-- A finished or partly converted file from before pages named their file is refused with exit 4. The
-  build that converted it can reverse it.
+- A file that seems flat is refused with exit 4 if its FILE.ecc is in the older format, and is for a
+  file of just that size.
 - FILE.job has FILE's read and write bits from the moment that it appears, and its group, owner and
   ACL where that's permitted. If FILE's are changed, it follows when a job next resumes.
 - A FILE.job that's a pipe, a folder or a device counts as damaged, even beside a flat file.

@@ -43,6 +43,10 @@ to it can be repaired.
 The exit code is 1 if the disk failed, 2 for a mistake in the command or the layout, 3 if the
 allowance is too small, 4 for damaged or changed data, and 5 if another command has the file.
 
+**A file that was converted while the checksums were CRCs is in an older format.** It's refused
+untouched with exit 4, finished or not. Reverse it with the repage that converted it, and then
+convert it with this one.
+
 ## Protect and repair
 
     ./repage convert people --layout ../example/people.layout --allowance +1M
@@ -169,10 +173,9 @@ the catalog, telling a flat file from a converted one, and not refusing a good o
   records that were asked for, in order, each only after checking that the job hasn't moved. That
   this check notices every move is only tested.
 - **Damage.** A page of records or of the catalog is accepted exactly when it's whole, and has its
-  own number, the right CRC-32C and this file's *owner*, which is a checksum of the catalog. That
+  own number, the right checksum and this file's *owner*, which is a checksum of the catalog. That
   `verify` names a damaged page is only tested. Another file's page has to be refused too, but
-  that's proved only if the owners differ. **Two files can have the same owner,** as when every
-  record ends in its own CRC-32C, and then one's pages pass for the other's (bug 1 in REVIEWS.md).
+  that's proved only if the owners differ. That they do is only tested.
 - **Rebuilding.** Runs of up to 16 pages that begin at least 8M apart never have two pages in one
   lane. (64K that begins partway through a page touches 17.) A page comes back exactly from its
   lane's XOR and the rest of that lane, however it was damaged. That `protect` saves the right XORs
@@ -191,9 +194,10 @@ the catalog, telling a flat file from a converted one, and not refusing a good o
 
 **Checked on every run**
 - Each stretch is unpacked and compared with its records before its pages are written.
-- Each page has to pass its CRC-32C before its contents are used, and each whole stretch has to
-  match the CRC-32C that was measured before it's converted or restored.
-- Before `repair` writes a page, that has to have its own number, owner and CRC-32C, and match an
+- Each page has to pass its checksum before its contents are used, and each whole stretch has to
+  match the checksum that was measured before it's converted or restored. A stretch's and the
+  catalog's are XXH64, and a page's is 32 bits of one. They're for accidents, and not for forgers.
+- Before `repair` writes a page, that has to have its own number, owner and checksum, and match an
   XXH64 that was rebuilt with it. A destroyed label comes from a copy that has passed its CRC-32C.
 
 **Only tested**

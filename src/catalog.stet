@@ -3,15 +3,14 @@
 must only panic explicitly
 
 import bytes { Bytes }
-import crc
 import ./geometry { Geometry, PageCount }
 import ./layout { Layout }
 import ./pages
 import ./plan { Plan, Stage }
 import ./problem { Problem }
 
-// `checksum` is the CRC-32C of the stretch's original bytes.
-pub data Measurement { pages: PageCount, malformed: Size, checksum: u32 }
+// `checksum` is the digest of the stretch's original bytes.
+pub data Measurement { pages: PageCount, malformed: Size, checksum: u64 }
 
 pub type RecordCount = Size where it >= 1
 
@@ -19,7 +18,7 @@ data Contents { layout: Text, stretch_records: RecordCount, stretches: List<Meas
 
 Contents is Bytes { is_saved = true }
 
-// `tail_checksum` is the CRC-32C of the flat file's last page of bytes. It lets a job recognize its
+// `tail_checksum` is a checksum of the flat file's last page of bytes. It lets a job recognize its
 // file before anything has been written there.
 pub data Label { geometry: Geometry, catalog_size: Size, catalog_checksum: u64, tail_checksum: u32 }
 
@@ -85,7 +84,7 @@ fn decode(take encoded: List<u8>, flat_size: Size, tail_checksum: u32) -> Catalo
     label: Label {
       geometry: conversion_plan.geometry,
       catalog_size: encoded.size,
-      catalog_checksum: wide_checksum(encoded),
+      catalog_checksum: pages.digest(encoded),
       tail_checksum,
     },
     layout: record_layout,
@@ -94,12 +93,6 @@ fn decode(take encoded: List<u8>, flat_size: Size, tail_checksum: u32) -> Catalo
     plan: conversion_plan,
     encoded,
   }
-}
-
-// By a CRC-32C alone, differences in two stretches' CRC-32Cs could cancel out. These two together
-// are quicker than a CRC-64, which counts as each lookup loads the catalog.
-fn wide_checksum(encoded: [u8]) -> u64 {
-  (u64(crc.crc32(0, encoded)) << 32) | u64(crc.crc32c(0, encoded))
 }
 
 // A layout needn't be given once a file has a catalog, but a different one is a mistake.

@@ -70,14 +70,14 @@ pub fn find_label(saved: io.File, file: io.File) -> Label {
 
 // Returns the label of the protected file, if this one has its size and any of its pages.
 fn find_known_label(saved: io.File, file: io.File) -> Label {
-  var labels = List<Label>()
-  for at in [0, max(saved.size() - pages.size, 0)] {
-    page = saved.read_exact(at, pages.size) else continue
-    if store.unseal_single<Header>(page) is some(header) { labels.push_unique(header.protected) }
+  size = file.size()
+  labels = read_headers(saved, pages.format)
+  first = labels.first() else {
+    is_old = read_headers(saved, pages.old_format)
+      .any(old_label => old_label.geometry.file_size(:settled) == size)
+    fail if is_old { Problem.old_ecc_file } else { Problem.bad_ecc_file }
   }
 
-  first = labels.first() else fail Problem.bad_ecc_file
-  size = file.size()
   sized = labels.filter(label => label.geometry.file_size(:settled) == size)
   if sized.is_empty() {
     fail Problem.wrong_size_for_ecc_file(first.geometry.file_size(:settled))
@@ -86,6 +86,18 @@ fn find_known_label(saved: io.File, file: io.File) -> Label {
   // If the two headers name different files, and there are pages of both, neither is trusted.
   [label] = sized.filter(label => has_sound_page(file, label)) else fail Problem.wrong_ecc_file
   label
+}
+
+// Returns the labels that the sound headers in this format have.
+fn read_headers(saved: io.File, format: u64) -> List<Label> {
+  var labels = List<Label>()
+  for at in [0, max(saved.size() - pages.size, 0)] {
+    page = saved.read_exact(at, pages.size) else continue
+    header = store.unseal_single<Header>(page, format) else continue
+    labels.push_unique(header.protected)
+  }
+
+  labels
 }
 
 fn has_sound_page(file: io.File, label: Label) -> Bool {
@@ -128,7 +140,10 @@ fn open_at_rest(path: Path) -> io.File? {
 
 // Returns the protected file's label, if the ecc file shows that this is a finished file.
 fn recognize(file: io.File, path: Path) -> Label? {
-  find_known_label(try open_at_rest(path), file) catch Problem(_) { return none }
+  find_known_label(try open_at_rest(path), file) catch Problem(problem) {
+    if problem == :old_ecc_file { fail problem }
+    return none
+  }
 }
 
 // Returns what `repair` would say, if the ecc file seems to be another file's.

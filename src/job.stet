@@ -5,7 +5,6 @@
 part protection
 
 import cores
-import crc
 import file_changes { PendingFile, SaveOptions }
 import file_details
 import file_trees
@@ -610,7 +609,7 @@ fn make_pages(file: io.File, measured: Catalog, number: Size) -> List<u8> {
     if succeeds and io.holds(file.name, held) and held.size >= measured.plan.geometry.flat_size {
       flat = image.part_of(held, measured, number)
       image.are_pages_for(result, measured, number, flat)
-        and crc.crc32c_of(0, flat) == measured.stretches[number].checksum
+        and pages.digest(flat) == measured.stretches[number].checksum
     }
   }
 

@@ -2298,9 +2298,9 @@ test "another file's page is damage, though each record ends in its own CRC-32C"
     whole = contents()
 
     replace_slot(3, slot_of(other, 3))
-    expect run_command("get people 1300") == refusal(4, "page 7 is damaged")
+    expect run_command("get people 1300") == refusal(4, "page 8 is damaged")
     expect run_command("verify people").stdout
-      == "stretch 1, records 1 to 5000: page 7 is damaged\n"
+      == "stretch 1, records 1 to 5000: page 8 is damaged\n"
     expect_no_change(go_back, needs_repair)
     expect run_command(repair_people) == repair_report(whole, [3])
     expect run_command(go_back) == flat and contents() == payroll(1111)
@@ -2372,5 +2372,50 @@ test "no checksum that records carry lets one pass for another, in a page or out
       expect run_command("get people 1") == refusal(4, "page 2 is damaged")
       expect run_command(repair_people) == repair_report(whole, [slot]) and contents() == whole
     }
+  })
+}
+
+// These are the bytes that the last build with CRCs left, for four records in two stretches.
+test "files whose checksums are all CRCs are refused, and left alone" with scenarios {
+  (no_owner, owner) = ("0000000000000000", "c658b96afb45056e")
+  label_hex = "844223bb3e0495fcaf1b9d9c0f6d1fc658b96afb45056e1842839a125e9913a403041820"
+  label = old_page(0, no_owner + label_hex)
+  catalog = old_page(
+    1,
+    "{owner}83e9b43eb64ed802582269642033206469676974730a6e616d65203420746578740a656e64696e67206c660a"
+      + "a2032f3e87ab50b7011bf1b4867900011bf07c358d01",
+  )
+  first = old_page(2, "{owner}10000000000000001e0000000000000000013103416e6e00013203426f62")
+  second = old_page(3, "{owner}100000000000000020000000000000000108307833437920200a000134024469")
+  stamp = old_page(0, "{no_owner}8277126ae1c1ec3001{label_hex}")
+  job = old_page(0, "{no_owner}83b416241f6ae11fae3e6b22844d5857e0{label_hex}")
+  blank = List.filled(pages.size, u8(0))
+  records = "001Ann \n002Bob \n0x3Cy  \n004Di  \n"
+  unfinished = concat([records, blank[records.size..], catalog, first, blank, stamp, stamp, label])
+
+  with_records([], () => {
+    for backup in [
+      Backup { file: unfinished, job },
+      Backup { file: unfinished, job: none },
+      Backup { file: concat([label, catalog, first, second]), job: none },
+    ] {
+      put_back(backup)
+      expect_every_command_to_refuse(
+        "the file is in an older format: reverse it with the repage that converted it"
+      )
+    }
+
+    // Only its ecc file tells this from a flat one.
+    write_file("people", concat([blank, blank, first, blank]))
+    write_file("people.ecc", old_page(0, "{no_owner}81296c{label_hex}"))
+    for command in flat_file_users + ecc_checkers + [repair_people] {
+      expect_no_change(
+        command,
+        refusal(4, "the .ecc file is in an older format: use the repage that made it"),
+      )
+    }
+
+    write_file("people", records)
+    expect run_command(start) == paged
   })
 }

@@ -1,12 +1,17 @@
 // A page is 4,096 bytes: a tag, the page's own number, its owner, its share of a longer run of
-// bytes, and a CRC-32C of all that. The owner is a number that stands for the file. So a page
+// bytes, and a checksum of all that. The owner is a number that stands for the file. So a page
 // that's damaged, in the wrong place or in the wrong file is noticed.
 must only panic explicitly
 
 import crc
+import xxh
 
 pub const size = 4096
 pub const payload_size = checksum_at - payload_at
+
+// What a page that's numbered 0 has in place of an owner. The old format had only CRCs.
+pub const format: u64 = 1
+pub const old_format: u64 = 0
 
 const tag: [u8; 4] = [0x89, 'P', 'G', '1']
 const number_at = 4
@@ -15,6 +20,16 @@ const payload_at = 20
 const checksum_at = size - 4
 
 pub data Damaged { page: Int }
+
+// Every checksum of records comes from this. A CRC won't do, as it's the same for any records that
+// each end in their own.
+pub fn digest(contents: [u8]) -> u64 { xxh.xxh64(contents) }
+
+// A page that's numbered 0 has no records. It keeps its CRC-32C, so that an earlier build refuses
+// the file, and doesn't take it for a flat one.
+fn checksum(number: u64, checked: [u8]) -> u32 {
+  if number == 0 { crc.crc32c(0, checked) } else { u32.wrap(digest(checked)) }
+}
 
 // The number of pages that hold this many bytes.
 pub fn needed_for(bytes: Size) -> Size { bytes.ceil_div(payload_size) }
@@ -25,7 +40,12 @@ pub spec fn is_sound(page: [u8], owner: u64, number: Int) -> Bool {
     and page[..number_at] == tag
     and page.load_le64(number_at) == number
     and page.load_le64(owner_at) == owner
-    and page.load_le32(checksum_at) == crc.crc32c_of(0, page[..checksum_at])
+    and page.load_le32(checksum_at)
+      == if number == 0 {
+        crc.crc32c_of(0, page[..checksum_at])
+      } else {
+        u32.wrap(xxh.xxh64(page[..checksum_at]))
+      }
 }
 
 // The page at this index in a row of them, or nothing if the row doesn't have all of it.
@@ -84,22 +104,31 @@ fn fill_page(edit page: [u8], owner: u64, number: u64, payload: [u8]) {
   page.store_le64(number_at, number)
   page.store_le64(owner_at, owner)
   page[payload_at..payload_at + payload.size].copy_from(payload)
-  page.store_le32(checksum_at, crc.crc32c(0, page[..checksum_at]))
+  page.store_le32(checksum_at, checksum(number, page[..checksum_at]))
 }
 
 // Whether these bytes are an undamaged page, whatever its number, its owner and its format.
-pub fn is_page(page: [u8]) -> Bool {
-  page.size == size
-    and page.starts_with(tag)
-    and page.load_le32(checksum_at) == crc.crc32c(0, page[..checksum_at])
+pub fn is_page(page: [u8]) -> Bool { has_checksum(page) or has_crc(page) }
+
+fn has_checksum(page: [u8]) -> Bool {
+  has_tag(page)
+    and page.load_le32(checksum_at) == checksum(page.load_le64(number_at), page[..checksum_at])
 }
+
+fn has_crc(page: [u8]) -> Bool {
+  has_tag(page) and page.load_le32(checksum_at) == crc.crc32c(0, page[..checksum_at])
+}
+
+fn has_tag(page: [u8]) -> Bool { page.size == size and page.starts_with(tag) }
 
 pub fn is_page_of(page: [u8], owner: u64, number: Int) -> Bool {
   require number >= 0
 
   claim result == is_sound(page, owner, number)
 
-  is_page(page) and page.load_le64(number_at) == u64(number) and page.load_le64(owner_at) == owner
+  has_checksum(page)
+    and page.load_le64(number_at) == u64(number)
+    and page.load_le64(owner_at) == owner
 }
 
 // Returns none unless this is an undamaged page that's numbered from 1 on.
@@ -107,11 +136,8 @@ pub fn owner_of(page: [u8]) -> u64? {
   if is_page(page) and page.load_le64(number_at) != 0 { page.load_le64(owner_at) } else { none }
 }
 
-// Whether this is a label or a job file from before pages had owners. Those are numbered 0 and have
-// the owner 0 now, and their contents used to begin where the owner is.
-pub fn is_of_old_format(page: [u8]) -> Bool {
-  is_page(page) and page.load_le64(number_at) == 0 and page.load_le64(owner_at) != 0
-}
+// Whether an earlier build wrote this page.
+pub fn is_of_old_format(page: [u8]) -> Bool { has_crc(page) and not is_page_of(page, format, 0) }
 
 // Checks that `sealed` is this owner's pages numbered from `first`, and returns what they hold.
 pub fn unseal(owner: u64, first: Size, sealed: [u8]) -> List<u8> {

@@ -26,3 +26,8 @@ test "a page that has any other owner is refused" {
   other = owner ^ (u64(1) << each(0..64))
   expect unseal(owner, 7, seal(other, 7, "contents".bytes)) fails Damaged { page: 7 }
 }
+
+test "an earlier build can tell that a label is a page, and isn't in its format" {
+  label = seal(format, 0, "contents".bytes)
+  expect has_crc(label) and not is_page_of(label, old_format, 0) and not is_of_old_format(label)
+}

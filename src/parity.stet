@@ -6,8 +6,8 @@
 //
 // A lane's parity is the XOR of its pages, so any one of them can be rebuilt from the rest.
 //
-// A page's own CRC can't vouch for the result, because the XOR of three sound pages has a good CRC
-// too. So each page goes into the parity with an XXH64 after it, which is rebuilt along with it.
+// A page's own checksum is too short to vouch for the result, so each page goes into the parity
+// with an XXH64 after it, which is rebuilt along with it.
 must only panic explicitly
 
 part proofs/parity

@@ -27,6 +27,7 @@ pub type Problem =
   | wrong_ecc_file
   | wrong_size_for_ecc_file(expected: Int)
   | old_format
+  | old_ecc_file
   | busy
 
 pub Problem is Shown {
@@ -61,6 +62,7 @@ pub Problem is Shown {
       :wrong_ecc_file => "the .ecc file seems to be another file's"
       :wrong_size_for_ecc_file(expected) => "the .ecc file seems to be another file's, unless this one's size should be {expected} bytes"
       :old_format => "the file is in an older format: reverse it with the repage that converted it"
+      :old_ecc_file => "the .ecc file is in an older format: use the repage that made it"
       :busy => "another command is busy with the file"
     }
   }
@@ -74,7 +76,7 @@ pub fn Problem.exit_code(self) -> u8 {
     :no_room(_, _) | :no_room_to_protect(_, _) => 3
     :changed | :bad_catalog | :bad_stretch(_) | :found_damage(_) | :wrong_size(_) => 4
     :wrong_stage | :bad_job_file | :wrong_job_file | :missing_job_file | :old_format => 4
-    :bad_ecc_file | :wrong_ecc_file | :wrong_size_for_ecc_file(_) => 4
+    :bad_ecc_file | :wrong_ecc_file | :wrong_size_for_ecc_file(_) | :old_ecc_file => 4
     :needs_repair | :lost_pages(_) => 4
     :busy => 5
   }

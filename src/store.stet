@@ -1,6 +1,5 @@
 // Finds out what state a file is in, and reads its pages. It never writes.
 import bytes { Anywhere, Bytes }
-import crc
 import file_details
 import io
 import ./catalog { Catalog, Label }
@@ -43,13 +42,13 @@ pub fn job_path(path: Path) -> Path { "{path}.job" }
 pub fn seal_single<T: Bytes<Anywhere>>(value: T) -> List<u8> {
   claim result.size == pages.size
 
-  sealed = pages.seal(0, 0, bytes.encode(value))
+  sealed = pages.seal(pages.format, 0, bytes.encode(value))
   if sealed.size != pages.size { panic("a few numbers fit in a page") }
   sealed
 }
 
-pub fn unseal_single<T: Bytes<Anywhere> + Owned>(page: [u8]) -> T? {
-  contents = pages.unseal(0, 0, page) catch _ { return none }
+pub fn unseal_single<T: Bytes<Anywhere> + Owned>(page: [u8], format: u64 = pages.format) -> T? {
+  contents = pages.unseal(format, 0, page) catch _ { return none }
   var at = 0
   bytes.try_decode_at<T>(contents, edit at)
 }
@@ -275,7 +274,7 @@ pub fn is_still_flat(file: io.File, loaded: Catalog, number: Size) -> Bool {
 
   start = loaded.plan.boundaries[number].offset
   records = survey.read_flat(file, start, loaded.plan.flat_size_of(number))
-  crc.crc32c(0, records) == loaded.stretches[number].checksum
+  pages.digest(records) == loaded.stretches[number].checksum
 }
 
 // Returns the original bytes of a stretch that has been converted.
@@ -289,7 +288,7 @@ pub fn read_stretch(
 
   claim if succeeds {
     result.size == loaded.plan.flat_size_of(number)
-      and crc.crc32c(0, result) == loaded.stretches[number].checksum
+      and pages.digest(result) == loaded.stretches[number].checksum
   }
 
   claim never uses files except [files.read]
@@ -298,7 +297,7 @@ pub fn read_stretch(
       if io.holds(file.name, held)
           and held.size >= loaded.plan.geometry.file_size(arrangement)
           and original.size == loaded.plan.flat_size_of(number)
-          and crc.crc32c(0, original) == loaded.stretches[number].checksum
+          and pages.digest(original) == loaded.stretches[number].checksum
           and image.has_paged(held, loaded, arrangement, number, original) {
         fails io.Error(_) or (succeeds and result == original)
       }
@@ -311,9 +310,7 @@ pub fn read_stretch(
     fail Problem.bad_stretch(number)
   }
 
-  if crc.crc32c(0, records) != loaded.stretches[number].checksum {
-    fail Problem.bad_stretch(number)
-  }
+  if pages.digest(records) != loaded.stretches[number].checksum { fail Problem.bad_stretch(number) }
 
   records
 }

@@ -1,6 +1,5 @@
 // Measures a flat file, by packing every stretch just as the conversion will. It writes nothing.
 import cores
-import crc
 import io
 import ./catalog { Catalog, Measurement, RecordCount }
 import ./layout { Layout }
@@ -30,13 +29,13 @@ pub fn measurement(records: [u8], packed: Packed) -> Measurement {
   Measurement {
     pages: pages.needed_for(packed.body.size),
     malformed: packed.malformed,
-    checksum: crc.crc32c(0, records),
+    checksum: pages.digest(records),
   }
 }
 
 pub fn tail_checksum(file: io.File, flat_size: Size) -> u32 {
   size = min(flat_size, pages.size)
-  crc.crc32c(0, read_flat(file, flat_size - size, size))
+  u32.wrap(pages.digest(read_flat(file, flat_size - size, size)))
 }
 
 pub fn read_flat(file: io.File, start: Size, size: Size) -> List<u8> {
