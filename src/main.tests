@@ -2419,3 +2419,35 @@ test "files whose checksums are all CRCs are refused, and left alone" with scena
     expect run_command(start) == paged
   })
 }
+
+// Kills a command at its first file operation after the file has grown.
+fn kill_once_grown(command: Str) {
+  before = back_up()
+  var operation = 1
+  while contents().size == before.file.size {
+    put_back(before)
+    expect kill_at(operation, command)
+    operation += 1
+  }
+}
+
+test "a killed job's working space isn't taken for records, without its job file" with scenarios {
+  with_records(samples.mixed(), () => {
+    kill_once_grown(start)
+    remove_file("people.job")
+    expect_every_command_to_refuse(
+      "the file is partly converted, and its .job file isn't beside it"
+    )
+  })
+}
+
+test "a flat file that really ends in zeros is converted" with scenarios {
+  (zeros, count) = each((16, "4"[..]), (5 * pages.size - 16, "2,560"[..]))
+  with_records(["001Ann \n002Bob \n", "\u{0}".repeat(zeros)], () => {
+    write_file("layout", "id 3 digits\nname 4 text\nending lf\n")
+    expect run_command("convert people --layout layout --allowance 1M --protect")
+      == paged_and_protected
+    expect run_command("verify people")
+      == CommandResult { stdout: "no damage in {count} records\nprotected\n" }
+  })
+}
