@@ -2451,3 +2451,41 @@ test "a flat file that really ends in zeros is converted" with scenarios {
       == CommandResult { stdout: "no damage in {count} records\nprotected\n" }
   })
 }
+
+test "under another name, a killed job's file is refused or is just as it is at rest"
+    with scenarios {
+  set_time_limit(120s)
+  records = each(
+    samples.mixed(),
+    samples.records([(:sparse, 12), (:zeros, 12)]),
+    samples.records([(:dense, 1)]),
+    List<Text>(),
+  )
+  commands: List<Text> = [
+    "{get_all(records)} {records.size + 1}",
+    "status people",
+    "plan people --layout layout",
+    "verify people",
+    protect_people,
+    repair_people,
+    start,
+    go_back,
+  ]
+  with_records(records, () => {
+    var files: List<List<u8>> = [contents()]
+    for command in [start, go_back] {
+      for backup in back_up_after_each_kill(command) { files.push_unique(backup.file) }
+    }
+
+    expect run_command(start) == paged
+    at_rest = [files[0], contents()]
+    for file in files.filter(left => not at_rest.has(left)) {
+      write_file("other", file)
+      for command in commands {
+        got = run_command(command.replace("people", "other"))
+        expect got.stdout == "" and read_file_bytes("other") == file
+        expect got.exit_code == if command == repair_people { 2 } else { 4 }
+      }
+    }
+  })
+}
