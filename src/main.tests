@@ -1595,7 +1595,8 @@ test "any run of up to 16 damaged pages is repaired, and the original comes back
       if slot_of(contents(), slot) != slot_of(whole, slot) { damaged.push(slot) }
     }
 
-    if damaged.size == count {
+    // A file isn't repaired if it's half another's, or has no sound page at all.
+    if count - damaged.size <= damaged.count(slot => harms[slot - first] == :foreign) {
       expect_no_change(repair_people, wrong_ecc_file)
       return
     }
