@@ -34,6 +34,7 @@
     both the conversion and the protection.
 14. The wrong FILE.ecc never makes `repair` write to a file whose sound pages are mostly mine. Unless
     FILE has more sound pages of FILE.ecc's file than of any other, `repair` changes nothing.
+15. Wherever a job is killed, its working space never passes for my records, under any name.
 
 ## Other rules that a user would notice
 - The allowance counts the sizes of FILE and FILE.job at the peak, and not what snapshots, a
@@ -72,10 +73,10 @@
 - A file that has a job file is refused unless it has just its stage's size or the working size. So
   bytes that were added to its end are kept, unless they take it to exactly the working size.
 - A job doesn't resume past a last page that's damaged, while that stretch's flat records are whole.
-- A file is taken for a flat one unless its first, second or last 4,096 bytes are a valid page, or
-  its FILE.ecc knows it: there's no FILE.job, and it has the protected file's size and at least one
-  of that file's pages, sound and in its place. Then `plan`, `convert`, `get`, `status` and `reverse`
-  change nothing, exit 4 and say to run `repair`.
+- A file is taken for a flat one unless its first, second or last 4,096 bytes are a valid page, it
+  ends in a job's 32-byte marker, or its FILE.ecc knows it: there's no FILE.job, and it has the
+  protected file's size and at least one of that file's pages, sound and in its place. In that last
+  case `plan`, `convert`, `get`, `status` and `reverse` change nothing, exit 4 and say to run `repair`.
 - `plan`, `get`, `status` and a plain `convert` look at FILE.ecc only if FILE seems flat. They ignore
   one that they have no permission to read, but exit 1 if the disk fails as they read it.
 - Another file's label is reported as damage to page 1, since the label says whose the pages are.

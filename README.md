@@ -37,6 +37,10 @@ to it can be repaired.
   program use FILE until `FILE.job` has gone. After a kill, run the same command again, or run
   `reverse`. Back them up only while no job is running. FILE keeps the job's place itself, so a
   `FILE.job` from another moment of the same job either works as the right one does, or is refused.
+- Without its `FILE.job`, as under another name, a file that has working space is refused. It's known
+  by a marker at its end, which is the job's first write to it. **The limit:** a power cut or a failed
+  write at the job's very start can leave that space with no marker. Then only `FILE.job` tells it
+  from records, so run `convert` or `reverse` before you rename the file or use another of its names.
 - If another program has changed a record that was never converted, `reverse` keeps the change and
   succeeds. Run `verify` first to learn of that.
 

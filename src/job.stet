@@ -15,6 +15,7 @@ import ./ecc
 import ./geometry { Arrangement, Geometry }
 import ./image
 import ./layout { Layout }
+import ./marker
 import ./pages
 import ./parity
 import ./plan { Plan, Stage, stretch_numbers }
@@ -321,7 +322,9 @@ fn finish(file: io.File, path: Path, label: Label, stage: Stage) {
   // It cuts off just the working space, or nothing.
   claim before io.File.resize(_, size) {
     last io.File.size returned found
-      and (found == size or found == label.geometry.file_size(:working))
+      and (found == size
+        or found == label.geometry.file_size(:working)
+        or last marker.is_cut_short(_, label, found) returned true)
   }
 
   claim before io.File.resize(_, size) { size == stage.needed_size(label.geometry) }
@@ -332,7 +335,11 @@ fn finish(file: io.File, path: Path, label: Label, stage: Stage) {
 
   claim never uses files except [files.read, io.File.resize, io.File.sync, io.remove]
 
-  if not stage.can_have_size(label.geometry, file.size()) { fail Problem.changed }
+  length = file.size()
+  if not (stage.can_have_size(label.geometry, length) or marker.is_cut_short(file, label, length)) {
+    fail Problem.changed
+  }
+
   file.resize(stage.needed_size(label.geometry))
   file.sync()
   io.remove(store.job_path(path))
@@ -480,7 +487,7 @@ fn Job.commit(edit self, stage: Stage) {
   @stage = stage
 }
 
-// Takes all the space that the job will need. It fills the hole that a resize leaves with zeros,
+// Takes all the space that the job will need. It fills the hole before the marker with zeros,
 // so that a disk that's too full fails the job now and not halfway.
 fn Job.grow(self) {
   proved require @stage is :flat | :paged
@@ -491,7 +498,7 @@ fn Job.grow(self) {
   @lengthen()
   shape = @catalog.plan.geometry
   zeros = List.filled(pages_at_once * pages.size, u8(0))
-  end = shape.file_size(:working)
+  end = marker.offset(@catalog.label)
   for at in @stage.needed_size(shape)..end by zeros.size { @write(at, zeros.first_items(end - at)) }
   @save_stage(@stage)
 
@@ -499,23 +506,23 @@ fn Job.grow(self) {
   save_job_file(@file, @path, @catalog.label, @stage)
 }
 
-// Takes the file to its working size at one stroke, so that no crash leaves a size in between.
+// Takes the file to its working size by one write, so that no kill leaves that space unmarked.
 fn Job.lengthen(self) {
-  // It cuts nothing off, and the peak and the allowance have room for this size and two job files.
-  claim before io.File.resize(file, size) {
-    space = size + 2 * pages.size
-    file.name == @file.name
-      and space <= @catalog.peak_space()
-      and allows(@allowance, @catalog, space)
+  proved require @stage is :flat | :paged
+
+  // It writes the marker at the very end, and over nothing that the file has.
+  claim before Job.write(_, at, page) {
+    marker.of(@catalog.label) returned page
+      and at + page.size == @catalog.plan.geometry.file_size(:working)
       and last io.File.size returned found
-      and found <= size
+      and found <= at
   }
 
-  claim never uses files except [files.read, io.File.resize, io.File.sync]
+  claim if succeeds { Job.write returned _ }
+  claim never uses files except [files.read, Job.write, io.File.sync]
 
-  shape = @catalog.plan.geometry
-  if @file.size() != @stage.needed_size(shape) { fail Problem.changed }
-  @file.resize(shape.file_size(:working))
+  if @file.size() != @stage.needed_size(@catalog.plan.geometry) { fail Problem.changed }
+  @write(marker.offset(@catalog.label), marker.of(@catalog.label))
   @file.sync()
 }
 

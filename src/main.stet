@@ -22,7 +22,6 @@ claim never uses files except [
   io.open_to_write,
   io.File.lock,
   io.sync_parent,
-  job.Job.lengthen,
   job.Job.write,
   io.File.sync,
   job.save_job_file,

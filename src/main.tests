@@ -2490,3 +2490,52 @@ test "under another name, a killed job's file is refused or is just as it is at 
     }
   })
 }
+
+test "a longer flat file's job file doesn't make records of working space" with scenarios {
+  with_records(samples.records([(:sparse, 40), (:sparse, 40), (:zeros, 8)]), () => {
+    size = contents().size
+    kill_once_grown(start)
+    job = job_file()
+    put_back(Backup { file: samples.mixed().join("").into_bytes(), job: none })
+    kill_once_grown(start)
+    expect contents().size == size
+    write_file("people.job", job)
+    expect_every_command_to_refuse("the file doesn't match the .job file beside it")
+  })
+}
+
+test "a marker that was cut short is given back, but other bytes that end there aren't"
+    with scenarios {
+  before_job(each(true, false), command => {
+    kill_once_grown(command)
+    size = contents().size - each(1, 16, 31)
+    torn = Backup { ..back_up(), file: contents()[..size] }
+    put_back(torn)
+    flip_byte("people", size - 1)
+    expect_every_command_to_refuse("the file doesn't match the .job file beside it")
+
+    put_back(torn)
+    expect edges_read_back()
+    expect run_command(go_back) == flat and is_original(samples.mixed())
+  })
+}
+
+test "a power cut that garbles a job's first writes loses nothing" with scenarios {
+  set_time_limit(120s)
+  before_job(each(true, false), command => {
+    main_host().edit_disk(disk => { disk.garbles_torn_writes = true })
+    (operation, seed) = (each(1..=70), each(0..8))
+    _ = sim.pause_at_file_operation(
+      operation,
+      1m,
+      () => run_command(command),
+      caller => {
+        sim.kill(caller)
+        main_host().edit_disk(disk => disk.restart(seed))
+      },
+    )
+
+    expect edges_read_back()
+    expect run_command(go_back) == flat and is_original(samples.mixed())
+  })
+}

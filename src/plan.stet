@@ -30,7 +30,7 @@ pub fn Stage.needed_size(self, shape: Geometry) -> Int {
   if self == :flat { shape.flat_size } else { shape.file_size(@arrangement()) }
 }
 
-// A job has all of its working space or none, so any other size is another program's doing.
+// A job has all of its working space or none, unless the write that takes it is cut short.
 pub fn Stage.can_have_size(self, shape: Geometry, size: Int) -> Bool {
   size == @needed_size(shape) or size == shape.file_size(:working)
 }

@@ -5,6 +5,7 @@ import io
 import ./catalog { Catalog, Label }
 import ./geometry { Arrangement, Geometry }
 import ./image
+import ./marker
 import ./pages
 import ./plan { Stage }
 import ./problem { Problem }
@@ -169,7 +170,8 @@ fn inspect_at_rest(file: io.File) -> State {
     return :cataloged(found, :paged)
   }
 
-  if size > pages.size and unseal_single<Label>(last) is not none { fail Problem.missing_job_file }
+  is_working = unseal_single<Label>(last) is not none or marker.is_at_end(last, size)
+  if size > pages.size and is_working { fail Problem.missing_job_file }
   if label is some(found) { fail Problem.wrong_size(found.geometry.file_size(:settled)) }
   if pages.is_of_old_format(first) or pages.is_of_old_format(last) { fail Problem.old_format }
   if shows_pages(file, size) { fail pages.Damaged { page: 0 } }
@@ -190,13 +192,18 @@ fn has_page_at(file: io.File, at: Int) -> Bool {
 // Whether this file could be the one that a job left at this stage.
 fn belongs_to(file: io.File, label: Label, stage: Stage) -> Bool {
   shape = label.geometry
-  if not stage.can_have_size(shape, file.size()) { return false }
+  size = file.size()
+  if not (stage.can_have_size(shape, size) or marker.is_cut_short(file, label, size)) {
+    return false
+  }
+
   if stage != :flat { return has_label(file, label, stage.arrangement()) }
-  if shows_pages(file, shape.flat_size) { return false }
+  tail = survey.read_tail(file, shape.flat_size)
+  if shows_pages(file, shape.flat_size) or marker.is_at_end(tail, shape.flat_size) { return false }
 
   // The working space is known by what's before it or by its label, or else there's none to cut
   // off. The size is read last, since a job may make that cut while a reader is here.
-  survey.tail_checksum(file, shape.flat_size) == label.tail_checksum
+  survey.tail_checksum(tail) == label.tail_checksum
     or has_label(file, label, :working)
     or file.size() == shape.flat_size
 }

@@ -21,8 +21,13 @@ pub fn measure(file: io.File, flat_size: Size, layout: Layout, stretch_limit: Si
     measurement(records, stretch.pack(layout, records))
   })
 
-  Catalog.new(layout, stretch_records, stretches, flat_size, tail_checksum(file, flat_size))
-    else panic("every stretch was measured")
+  Catalog.new(
+    layout,
+    stretch_records,
+    stretches,
+    flat_size,
+    tail_checksum(read_tail(file, flat_size)),
+  ) else panic("every stretch was measured")
 }
 
 pub fn measurement(records: [u8], packed: Packed) -> Measurement {
@@ -33,9 +38,11 @@ pub fn measurement(records: [u8], packed: Packed) -> Measurement {
   }
 }
 
-pub fn tail_checksum(file: io.File, flat_size: Size) -> u32 {
+pub fn tail_checksum(tail: [u8]) -> u32 { u32.wrap(pages.digest(tail)) }
+
+pub fn read_tail(file: io.File, flat_size: Size) -> List<u8> {
   size = min(flat_size, pages.size)
-  u32.wrap(pages.digest(read_flat(file, flat_size - size, size)))
+  read_flat(file, flat_size - size, size)
 }
 
 pub fn read_flat(file: io.File, start: Size, size: Size) -> List<u8> {
