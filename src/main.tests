@@ -2539,3 +2539,18 @@ test "a power cut that garbles a job's first writes loses nothing" with scenario
     expect run_command(go_back) == flat and is_original(samples.mixed())
   })
 }
+
+const wrong_label = refusal(4, "the file is damaged: its label seems to be another file's")
+
+test "another file's records aren't printed, though its label and catalog came too" with scenarios {
+  with_pair(10_000, (other, _) => {
+    (whole, saved) = (contents(), ecc_file())
+    expect whole.size == 59 * pages.size
+    for slot in 0..3 { replace_slot(slot, slot_of(other, slot)) }
+    if each(false, true) { remove_file("people.ecc") }
+    for command in ["get people 1", "status people"] { expect_no_change(command, wrong_label) }
+
+    write_file("people.ecc", saved)
+    expect run_command(repair_people) == repair_report(whole, [0, 1, 2]) and contents() == whole
+  })
+}
