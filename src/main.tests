@@ -2554,3 +2554,48 @@ test "another file's records aren't printed, though its label and catalog came t
     expect run_command(repair_people) == repair_report(whole, [0, 1, 2]) and contents() == whole
   })
 }
+
+// The slots of a finished file's label and catalog, and of its first page of records.
+fn leading_slots(file: [u8]) -> List<Int> {
+  label = store.unseal_single<Label>(slot_of(file, 0)) else panic("the file is finished")
+  count = 2 + pages.needed_for(label.catalog_size)
+  List.filled_by(count, page => Int(label.geometry.slot(:settled, page)))
+}
+
+test "no command answers for another file, when up to a quarter of the pages are that one's" (
+  runs: Runs,
+  stretch_size: u16,
+  position: u16,
+  length: u8,
+) with scenarios {
+  set_time_limit(120s)
+  records = many_records() + samples.records(runs)
+  go_on = "convert people --layout layout --stretch {stretch_size} --allowance 8M"
+  with_records(nearly(records), () => {
+    expect run_command(go_on) == paged
+    other = contents()
+    write_file("people", records.join(""))
+    expect run_command(go_on) == paged
+    status = run_command("status people")
+
+    count = other.size / pages.size
+    first = Int(position) % count
+    run = List.filled_by(min(Int(length) % (count / 4 - 3), count - first), index => first + index)
+    for slot in run { replace_slot(slot, slot_of(other, slot)) }
+    leading = leading_slots(other)
+    if not leading.any(slot => run.has(slot)) { expect run_command("status people") == status }
+
+    for slot in leading { replace_slot(slot, slot_of(other, slot)) }
+    for command in [
+      "get people 1",
+      "status people",
+      "plan people",
+      go_on,
+      "reverse people --allowance 8M",
+    ] {
+      expect_no_change(command, wrong_label)
+    }
+
+    expect run_command("verify people").stdout.contains("is damaged")
+  })
+}
