@@ -43,6 +43,11 @@ to it can be repaired.
   from records, so run `convert` or `reverse` before you rename the file or use another of its names.
 - If another program has changed a record that was never converted, `reverse` keeps the change and
   succeeds. Run `verify` first to learn of that.
+- A finished file's first page, its label, says whose the others should be, but may itself have come
+  from another file. So `get`, `status`, `plan`, `convert` and `reverse` read 15 evenly spaced pages,
+  and exit 4 if another file has at least as many of those as the label's has. **The limit:** if more
+  are the label's, as after a wrong restore that got past halfway, or none is sound, the label is
+  believed, and `get` can print that file's records. `verify` reads every page.
 
 The exit code is 1 if the disk failed, 2 for a mistake in the command or the layout, 3 if the
 allowance is too small, 4 for damaged or changed data, and 5 if another command has the file.

@@ -11,6 +11,7 @@ import file_trees
 import io
 import system { OpenFile }
 import ./catalog { Catalog, Label }
+import ./census
 import ./ecc
 import ./geometry { Arrangement, Geometry }
 import ./image
@@ -88,6 +89,7 @@ pub fn convert(
     }
     :cataloged(label, stage) => {
       loaded = store.load_catalog(file, label, stage)
+      census.check_label(file, label, stage)
       loaded.check_layout(given)
       if stage == :paged { return :paged }
       resume(file, path, loaded, stage, allowance)
@@ -142,6 +144,7 @@ pub fn restore(path: Path, allowance: Allowance?, stop_at: Size) -> Stage {
   :cataloged(label, stage) = recover(file, path) else return :flat
   is_protected = stage == :paged and check_if_protected(file, path, label)
   loaded = store.load_catalog(file, label, stage)
+  census.check_label(file, label, stage)
   if stage == :paged and stop_at > 0 and stop_at >= loaded.plan.stretch_count() { return :paged }
 
   var job = if stage == :paged {

@@ -6,6 +6,7 @@
 import io
 import ./catalog { Catalog, Label }
 import ./cells { Unreadable }
+import ./census
 import ./ecc
 import ./geometry { Arrangement }
 import ./image
@@ -127,7 +128,12 @@ fn has_moved_on(file: io.File, path: Path, stat: io.Stat, progress: store.Progre
 }
 
 fn refresh(edit cache: Catalog?, file: io.File, label: Label, stage: Stage) {
-  if cache?.label != label { cache = store.read_catalog(file, label, stage) }
+  if cache?.label != label {
+    found = store.read_catalog(file, label, stage)
+    census.check_label(file, label, stage)
+    cache = found
+  }
+
   if cache is some(loaded) { store.check_not_past(file, loaded, stage) }
 }
 

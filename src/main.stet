@@ -3,6 +3,7 @@ import cli
 import file_details
 import io
 import ./catalog { Catalog, Label }
+import ./census
 import ./ecc
 import ./job
 import ./layout { Layout }
@@ -150,7 +151,11 @@ fn show_plan(path: Path, options: PlanOptions) {
       ecc.confirm_flat(file, path)
       survey.measure(file, size, given else fail Problem.needs_layout, options.stretch.bytes)
     }
-    :cataloged(label, stage) => store.load_catalog(file, label, stage)
+    :cataloged(label, stage) => {
+      loaded = store.load_catalog(file, label, stage)
+      census.check_label(file, label, stage)
+      loaded
+    }
   }
 
   catalog.check_layout(given)

@@ -14,6 +14,7 @@ pub type Problem =
   | no_room_to_protect(needed: Int, allowance: Int)
   | changed
   | bad_catalog
+  | wrong_label
   | bad_stretch(index: Size)
   | found_damage(stretches: Size)
   | needs_repair
@@ -49,6 +50,7 @@ pub Problem is Shown {
         "the file needs {needed} bytes to be protected, and the allowance is {allowance}"
       :changed => "another program has changed the file since it was measured"
       :bad_catalog => "the catalog doesn't match the label"
+      :wrong_label => "the file is damaged: its label seems to be another file's"
       :bad_stretch(index) => "stretch {index + 1} doesn't have the records that were measured"
       :found_damage(count) => "found damage in {count} of the stretches"
       :needs_repair => "the file is damaged, so keep its .ecc file and run `repair`"
@@ -77,7 +79,7 @@ pub fn Problem.exit_code(self) -> u8 {
     :changed | :bad_catalog | :bad_stretch(_) | :found_damage(_) | :wrong_size(_) => 4
     :wrong_stage | :bad_job_file | :wrong_job_file | :missing_job_file | :old_format => 4
     :bad_ecc_file | :wrong_ecc_file | :wrong_size_for_ecc_file(_) | :old_ecc_file => 4
-    :needs_repair | :lost_pages(_) => 4
+    :wrong_label | :needs_repair | :lost_pages(_) => 4
     :busy => 5
   }
 }
