@@ -2599,3 +2599,41 @@ test "no command answers for another file, when up to a quarter of the pages are
     expect run_command("verify people").stdout.contains("is damaged")
   })
 }
+
+// Changes the bytes from a record that isn't converted on, within its stretch of 12. `get` has to
+// show that, `verify` to report it and `reverse` to keep it.
+fn expect_change_to_be_kept(records: [Text], index: Int, replacement: [u8]) {
+  var changed = records.join("").into_bytes(), file = contents()
+  changed[index * samples.width..][..replacement.size].copy_from(replacement)
+  file[index * samples.width..][..replacement.size].copy_from(replacement)
+  if file == contents() { return }
+  write_file("people", file)
+
+  // A test sees what's printed as text.
+  expect run_command(get_all(records)) == CommandResult { stdout: changed.utf8_lossy() }
+  before = index / 12 * 12
+  line = "stretch {index / 12 + 1}, records {before + 1} to {min(before + 12, records.size)}"
+  listed = CommandResult {
+    ..refusal(4, "found damage in 1 of the stretches"),
+    stdout: "{line}: it has changed\n",
+  }
+
+  expect_no_change("verify people", if file.size == changed.size { has_changed } else { listed })
+  expect run_command(go_back) == flat and back_up() == Backup { file: changed, job: none }
+}
+
+test "a change to the last record is kept, after a kill as the working space is filled"
+    with scenarios {
+  with_records(samples.mixed(), () => {
+    kill_once_grown(start)
+    expect_change_to_be_kept(samples.mixed(), 53, "X")
+  })
+}
+
+test "a change is kept, though a reverse has paused at records that are all zeros" with scenarios {
+  records = samples.records([(:sparse, 36), (:zeros, 4), (:sparse, 20)])
+  with_records(records, () => {
+    expect run_command(start) == paged and run_command("{go_back} --stop-at 3").exit_code == 0
+    expect_change_to_be_kept(records, 46, "X")
+  })
+}
