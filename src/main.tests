@@ -2637,3 +2637,49 @@ test "a change is kept, though a reverse has paused at records that are all zero
     expect_change_to_be_kept(records, 46, "X")
   })
 }
+
+// How many stretches are converted, if there's a job file and the job hasn't passed its last one.
+fn converted_stretches() -> Int? {
+  state = run_command("status people").stdout
+  if state.contains("with no stretch") { 0 } else { state.words().get(3)?.to_int() }
+}
+
+test "a change to any unconverted record is shown, reported and kept, wherever a job was killed" (
+  runs: Runs,
+  choice: u8,
+) with scenarios {
+  set_time_limit(120s)
+
+  // No change here leaves a whole stretch blank, since a job can do that too.
+  var records = samples.records(runs + [(:zeros, 36)])
+  records.truncate(36)
+  for index in [5, 11, 17, 23, 29, 35] { records[index] = samples.record(index + 1, :sparse) }
+  with_records(records, () => {
+    var backups = List<Backup>()
+    for backup in back_up_after_each_kill(start) + back_up_after_each_kill(go_back) {
+      if backup.job is some(job) {
+        backups.push_unique(Backup { ..backup, job: without_serial(job) })
+      }
+    }
+
+    for backup in backups {
+      put_back(backup)
+      first = 12 * (converted_stretches() else continue)
+      if first == records.size { continue }
+      for replacement in [
+        copy "X".bytes,
+        List.filled(pages.size, u8(0)),
+        pages.seal(7, 1, "another file's"),
+      ] {
+        last = records.size - replacement.size.ceil_div(samples.width)
+        for index in [first, first + Int(choice) % 9, last] {
+          put_back(backup)
+
+          // With no working space, a page at either end is all that there is to go by.
+          if pages.is_page(replacement) and backup.file.size == 36 * samples.width { continue }
+          expect_change_to_be_kept(records, index, replacement)
+        }
+      }
+    }
+  })
+}
