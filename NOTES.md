@@ -62,7 +62,11 @@
 - With no FILE.ecc, `reverse` stops at a damaged page, and can go on once that's put right. Other
   stretches stay readable.
 - If another program changes a record that isn't converted yet, `convert` stops there and `verify`
-  reports it. `get` shows the change, and `reverse` keeps it and succeeds.
+  reports it. `get` shows the change, and `reverse` keeps it and succeeds. But if the job was cut off
+  before its first frontier, `convert` measures the file again, and takes the change with the rest.
+- `verify` exits 2 for a flat file, even one with a job file, unless a record has changed since that
+  job measured it. It then lists the stretches, in runs if there are over 256, if FILE has its working
+  space. Otherwise it only says that the file has changed.
 - A partly converted file is refused and left alone if its job file is missing, damaged or another
   file's. So is one whose frontier is seen not to be where its stamps say, as in a copy that was
   made while a job ran. Such a copy can go unnoticed.

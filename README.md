@@ -41,8 +41,13 @@ to it can be repaired.
   by a marker at its end, which is the job's first write to it. **The limit:** a power cut or a failed
   write at the job's very start can leave that space with no marker. Then only `FILE.job` tells it
   from records, so run `convert` or `reverse` before you rename the file or use another of its names.
-- If another program has changed a record that was never converted, `reverse` keeps the change and
-  succeeds. Run `verify` first to learn of that.
+- If another program has changed a record that isn't converted, `get` shows the change, and `reverse`
+  keeps it and succeeds. Run `verify` first to learn of that. **The limit:** the file is refused, until
+  the change is undone, where the bytes could as well be a bad copy or another file. That's if:
+  - the job's own pages were put at the frontier or at either end, or any page at either end of a
+    file that has no working space;
+  - the whole stretch at the frontier was zeroed while its pages are there, as in a paused `reverse`;
+  - the last 4,096 bytes of records were changed, after a power cut or a failed write lost the marker.
 - A finished file's first page, its label, says whose the others should be, but may itself have come
   from another file. So `get`, `status`, `plan`, `convert` and `reverse` read 15 evenly spaced pages,
   and exit 4 if another file has at least as many of those as the label's has. **The limit:** if more
@@ -160,7 +165,8 @@ the catalog, telling a flat file from a converted one, and not refusing a good o
 
 - **The round trip.** For any layout, records that are packed into pages come back byte for byte,
   even if they're malformed or cut short. The label, the stamps and the job file come back from
-  their pages too. That the layout survives being saved in the catalog is only tested.
+  their pages too. That the job file fits in its page is checked each time that it's saved. That
+  the layout survives being saved in the catalog is only tested.
 - **Writes do no harm.** A job never writes on a flat record or a page that's still needed, in
   either direction, and no two pages overlap. Whatever becomes of the other bytes, as in a torn
   write, the file still has every record.

@@ -17,6 +17,7 @@ import ./geometry { Arrangement, Geometry }
 import ./image
 import ./layout { Layout }
 import ./marker
+import ./outline { Outline }
 import ./pages
 import ./parity
 import ./plan { Plan, Stage, stretch_numbers }
@@ -186,7 +187,7 @@ fn lock(file: io.File, shared: Bool) {
 
 // Returns the file's state, and gives back the space of a job that was interrupted at either end.
 fn recover(file: io.File, path: Path) -> State {
-  claim before save_job_file(_, _, label, stage) {
+  claim before save_job_file(_, _, label, stage, _) {
     last store.read_progress returned some(found)
       and found.job.label == label
       and found.stage() == stage
@@ -201,7 +202,7 @@ fn recover(file: io.File, path: Path) -> State {
     }
 
     // That run may have ended before its last stage was durable, and the cut relies on it.
-    save_job_file(file, path, label, stage)
+    save_job_file(file, path, label, stage, found.job.outline)
     finish(file, path, label, stage)
   } else if progress is none {
     // It may have ended before the job file's removal was durable.
@@ -248,7 +249,7 @@ fn start(
   check_room(measured, allowance)
   if file.size() != stage.needed_size(measured.plan.geometry) { fail Problem.changed }
 
-  save_job_file(file, path, measured.label, stage)
+  save_job_file(file, path, measured.label, stage, Outline.of(measured))
   var job = Job { file, path, catalog: measured, stage, allowance }
   job.grow() catch e {
     // Give the space back. If that fails too, the next run does it, and the first failure says
@@ -266,7 +267,7 @@ fn start(
     job.commit(:frontier(job.catalog.plan.stretch_count()))
   }
 
-  save_job_file(job.file, path, job.catalog.label, job.stage)
+  save_job_file(job.file, path, job.catalog.label, job.stage, Outline.of(job.catalog))
   job
 }
 
@@ -294,7 +295,7 @@ fn resume(
   job.save_stage(stage)
 
   // By this a reader can tell that the frontier may have turned around.
-  save_job_file(job.file, path, job.catalog.label, stage)
+  save_job_file(job.file, path, job.catalog.label, stage, Outline.of(job.catalog))
   job
 }
 
@@ -327,7 +328,7 @@ fn finish(file: io.File, path: Path, label: Label, stage: Stage) {
     last io.File.size returned found
       and (found == size
         or found == label.geometry.file_size(:working)
-        or last marker.is_cut_short(_, label, found) returned true)
+        or last marker.is_cut_short(_, label, stage, found) returned true)
   }
 
   claim before io.File.resize(_, size) { size == stage.needed_size(label.geometry) }
@@ -339,7 +340,8 @@ fn finish(file: io.File, path: Path, label: Label, stage: Stage) {
   claim never uses files except [files.read, io.File.resize, io.File.sync, io.remove]
 
   length = file.size()
-  if not (stage.can_have_size(label.geometry, length) or marker.is_cut_short(file, label, length)) {
+  if not (stage.can_have_size(label.geometry, length)
+      or marker.is_cut_short(file, label, stage, length)) {
     fail Problem.changed
   }
 
@@ -348,7 +350,7 @@ fn finish(file: io.File, path: Path, label: Label, stage: Stage) {
   io.remove(store.job_path(path))
 }
 
-fn save_job_file(file: io.File, path: Path, label: Label, stage: Stage) {
+fn save_job_file(file: io.File, path: Path, label: Label, stage: Stage, measured: Outline?) {
   // It's saved only once the file is synced, and it's durable before the job goes on.
   claim before save_like { io.File.sync returned _ }
   claim if succeeds { save_like returned _ }
@@ -364,7 +366,8 @@ fn save_job_file(file: io.File, path: Path, label: Label, stage: Stage) {
   }
 
   file.sync()
-  saved = JobFile { label, end: End.of(stage), serial: u64(Random.below(Int.max_value())) }
+  serial = u64(Random.below(Int.max_value()))
+  saved = JobFile { label, end: End.of(stage), serial, outline: measured }
   save_like(file, store.job_path(path), store.seal_single(saved))
 }
 
@@ -496,7 +499,7 @@ fn Job.grow(self) {
   proved require @stage is :flat | :paged
 
   claim before Job.save_stage(stage: saved) { saved == @stage }
-  claim before save_job_file(_, _, label, saved) { label == @catalog.label and saved == @stage }
+  claim before save_job_file(_, _, label, saved, _) { label == @catalog.label and saved == @stage }
 
   @lengthen()
   shape = @catalog.plan.geometry
@@ -506,7 +509,7 @@ fn Job.grow(self) {
   @save_stage(@stage)
 
   // The job file's replacement needs room too. If there's none, the stage hasn't changed.
-  save_job_file(@file, @path, @catalog.label, @stage)
+  save_job_file(@file, @path, @catalog.label, @stage, Outline.of(@catalog))
 }
 
 // Takes the file to its working size by one write, so that no kill leaves that space unmarked.
@@ -515,7 +518,7 @@ fn Job.lengthen(self) {
 
   // It writes the marker at the very end, and over nothing that the file has.
   claim before Job.write(_, at, page) {
-    marker.of(@catalog.label) returned page
+    marker.of(@catalog.label, @stage) returned page
       and at + page.size == @catalog.plan.geometry.file_size(:working)
       and last io.File.size returned found
       and found <= at
@@ -525,7 +528,7 @@ fn Job.lengthen(self) {
   claim never uses files except [files.read, Job.write, io.File.sync]
 
   if @file.size() != @stage.needed_size(@catalog.plan.geometry) { fail Problem.changed }
-  @write(marker.offset(@catalog.label), marker.of(@catalog.label))
+  @write(marker.offset(@catalog.label), marker.of(@catalog.label, @stage))
   @file.sync()
 }
 
@@ -653,7 +656,7 @@ fn Job.end_at(edit self, stage: Stage) {
 
   if stage == :paged { @move_pages(:working, :settled) }
   @commit(stage)
-  save_job_file(@file, @path, @catalog.label, @stage)
+  save_job_file(@file, @path, @catalog.label, @stage, Outline.of(@catalog))
   finish(@file, @path, @catalog.label, @stage)
 }
 

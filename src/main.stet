@@ -61,10 +61,10 @@ claim never uses job.Job.commit except [
 // happened.
 claim before job.finish(_, _, finished, stage) {
   has_saved(finished, stage)
-    and (after job.save_job_file(_, _, label, saved) returned _ {
+    and (after job.save_job_file(_, _, label, saved, _) returned _ {
       (label == finished and saved == stage) or has_saved(finished, stage)
     })
-    and (after job.save_job_file(_, _, label, tried) failed _ {
+    and (after job.save_job_file(_, _, label, tried, _) failed _ {
       (label == finished and tried == stage) or has_saved(finished, stage)
     })
     and (after job.Job.save_stage(_, saved) returned _ {
@@ -74,7 +74,7 @@ claim before job.finish(_, _, finished, stage) {
 }
 
 spec fn has_saved(label: Label, stage: Stage) -> Bool {
-  job.save_job_file(_, _, label, stage) returned _
+  job.save_job_file(_, _, label, stage, _) returned _
 }
 
 const default_stretch = ByteSize { bytes: 1 << 20 }
@@ -232,13 +232,33 @@ fn verify_file(path: Path) {
 // Lists the damaged stretches, and fails if there are any.
 fn verify_records(file: io.File, path: Path) -> (Catalog, Stage) {
   ecc.check_label(file, path)
-  :cataloged(label, stage) =
-    store.inspect(file, store.read_progress(file, path)) else fail Problem.nothing_to_verify
+  progress = store.read_progress(file, path)
+  :cataloged(label, stage) = store.inspect(file, progress) else {
+    if progress is some(unfinished) { verify_flat(file, unfinished.job) }
+    fail Problem.nothing_to_verify
+  }
+
   catalog = store.load_catalog(file, label, stage)
   found = verify.find_damage(file, catalog, stage)
   for damage in found { io.write_stdout(report.damage_line(catalog, damage)) }
   if not found.is_empty() { fail Problem.found_damage(found.size) }
   (catalog, stage)
+}
+
+// Fails if a flat file's records have changed since this job measured them.
+fn verify_flat(file: io.File, saved: store.JobFile) {
+  measured = saved.outline else return
+  flat_size = saved.label.geometry.flat_size
+  found = verify.find_changes(file, flat_size, measured)
+  if found.is_empty() { return }
+
+  // With no working space, nothing shows that the job's stretches are this file's.
+  if file.size() == flat_size { fail Problem.changed }
+  for section in found {
+    io.write_stdout(report.change_line(measured, flat_size, section))
+  }
+
+  fail Problem.found_damage(found.size)
 }
 
 fn protect(path: Path, options: ProtectOptions) {

@@ -878,6 +878,9 @@ fn put_back(backup: Backup) {
   write_file("people", backup.file)
   write_file("people.job", backup.job else [])
   if backup.job is none { remove_file("people.job") }
+
+  // A draft that a kill has left adds operations to the next run, and so shifts the next kill.
+  for name in file_names().filter(name => name.starts_with(".")) { remove_file(name) }
 }
 
 // With any of these job files, each command has to refuse and change nothing, or else do just what
@@ -952,6 +955,7 @@ test "no job file that a kill leaves misleads a command about a file that anothe
   (stretch, records) = each(
     ("12K"[..], samples.mixed()),
     ("3K"[..], samples.records([(:sparse, 6), (:zeros, 6), (:sparse, 3)])),
+    ("1K"[..], samples.records([(:sparse, 2)])),
   )
   go_on = "convert people --layout layout --stretch {stretch} --allowance 1M"
   with_records(records, () => {
@@ -2641,19 +2645,45 @@ test "a change is kept, though a reverse has paused at records that are all zero
 // How many stretches are converted, if there's a job file and the job hasn't passed its last one.
 fn converted_stretches() -> Int? {
   state = run_command("status people").stdout
+  if not state.contains("unfinished") { return none }
   if state.contains("with no stretch") { 0 } else { state.words().get(3)?.to_int() }
 }
 
-test "a change to any unconverted record is shown, reported and kept, wherever a job was killed" (
-  runs: Runs,
-  choice: u8,
-) with scenarios {
-  set_time_limit(120s)
-
-  // No change here leaves a whole stretch blank, since a job can do that too.
-  var records = samples.records(runs + [(:zeros, 36)])
+// Three stretches. No change of one page leaves any of them all zeros, which a job can do too.
+fn three_stretches(runs: [(samples.Shape, samples.RunLength)]) -> List<Text> {
+  var records = samples.records(runs) + samples.records([(:zeros, 36)])
   records.truncate(36)
-  for index in [5, 11, 17, 23, 29, 35] { records[index] = samples.record(index + 1, :sparse) }
+  for index in 5..36 by 6 { records[index] = samples.record(index + 1, :sparse) }
+  records
+}
+
+// Tries each kind of change at the frontier, `distance` records after it and at the file's end.
+fn expect_changes_to_be_kept(records: [Text], left: Backup, distance: Int) {
+  put_back(left)
+  first = 12 * (converted_stretches() else return)
+  if first == records.size { return }
+  var replacements: List<List<u8>> = [copy "X".bytes, List.filled(pages.size, u8(0))]
+
+  // With no working space, a page at either end is all that there is to go by.
+  if left.file.size > records.size * samples.width {
+    replacements.push(pages.seal(7, 1, "another file's"))
+  }
+
+  for replacement in replacements {
+    for index in [
+      first,
+      first + distance,
+      records.size - replacement.size.ceil_div(samples.width),
+    ] {
+      put_back(left)
+      expect_change_to_be_kept(records, index, replacement)
+    }
+  }
+}
+
+test "a changed record is shown, reported and kept, wherever a job was killed" with scenarios {
+  set_time_limit(120s)
+  records = three_stretches([(each(samples.Shape.all), 36)])
   with_records(records, () => {
     var backups = List<Backup>()
     for backup in back_up_after_each_kill(start) + back_up_after_each_kill(go_back) {
@@ -2662,24 +2692,31 @@ test "a change to any unconverted record is shown, reported and kept, wherever a
       }
     }
 
-    for backup in backups {
-      put_back(backup)
-      first = 12 * (converted_stretches() else continue)
-      if first == records.size { continue }
-      for replacement in [
-        copy "X".bytes,
-        List.filled(pages.size, u8(0)),
-        pages.seal(7, 1, "another file's"),
-      ] {
-        last = records.size - replacement.size.ceil_div(samples.width)
-        for index in [first, first + Int(choice) % 9, last] {
-          put_back(backup)
+    for backup in backups { expect_changes_to_be_kept(records, backup, 4) }
+  })
+}
 
-          // With no working space, a page at either end is all that there is to go by.
-          if pages.is_page(replacement) and backup.file.size == 36 * samples.width { continue }
-          expect_change_to_be_kept(records, index, replacement)
-        }
-      }
-    }
+test "a changed record is shown, reported and kept, whatever it and its neighbors hold" (
+  runs: Runs,
+  is_forward: Bool,
+  operation: Operation,
+  choice: u8,
+) with scenarios {
+  set_time_limit(120s)
+  records = three_stretches(runs)
+  with_records(records, () => {
+    if not is_forward { expect run_command(start) == paged }
+    _ = kill_at(operation, "{if is_forward { start } else { go_back }} --stop-at {1 + choice % 2}")
+    expect_changes_to_be_kept(records, back_up(), choice % 9)
+  })
+}
+
+test "a damaged file that a reverse has just marked isn't taken for one that a convert has"
+    with scenarios {
+  with_finished_file(() => {
+    kill_once_grown(go_back)
+    blank_slots([0, 1])
+    write_file("people.job", job_file_at(:flat))
+    expect_every_command_to_refuse("the file doesn't match the .job file beside it")
   })
 }

@@ -2,6 +2,7 @@
 import ./catalog { Catalog }
 import ./ecc { Finding }
 import ./lookup { Status }
+import ./outline { Outline, Section }
 import ./pages
 import ./plan { Stage }
 import ./verify { Damage }
@@ -62,6 +63,16 @@ pub fn damage_line(catalog: Catalog, damage: Damage) -> Text {
   last = min(before + catalog.stretch_records, catalog.record_count())
   reason = if damage.page is some(page) { "page {page} is damaged" } else { "it has changed" }
   "stretch {damage.stretch + 1}, records {before + 1} to {last}: {reason}\n"
+}
+
+pub fn change_line(measured: Outline, flat_size: Size, section: Section) -> Text {
+  last = min(section.end * measured.stretch_records, flat_size.ceil_div(measured.record_width))
+  records = "records {section.first * measured.stretch_records + 1} to {last}"
+  if section.end == section.first + 1 {
+    return "stretch {section.end}, {records}: it has changed\n"
+  }
+
+  "stretches {section.first + 1} to {section.end}, {records}: one has changed\n"
 }
 
 pub fn repair_line(finding: Finding) -> Text {

@@ -6,6 +6,7 @@ import ./catalog { Catalog, Label }
 import ./geometry { Arrangement, Geometry }
 import ./image
 import ./marker
+import ./outline { Outline }
 import ./pages
 import ./plan { Stage }
 import ./problem { Problem }
@@ -21,7 +22,7 @@ pub type End = Stage where it is :flat | :paged
 
 // What the job file holds. `end` is the stage while the working space is being taken or given back,
 // when there may be no stamp, and is none in between. `serial` is different each time it's saved.
-pub data JobFile { label: Label, end: End?, serial: u64 }
+pub data JobFile { label: Label, end: End?, serial: u64, outline: Outline? }
 
 pub JobFile is Bytes { is_saved = true }
 
@@ -73,8 +74,9 @@ pub proof fn stamp_reads_back(stamp: Stamp) {
   claim unseal_single<Stamp>(seal_single(stamp)) == stamp
 }
 
+// That its outline fits in the page is checked each time that it's sealed.
 pub proof fn job_file_reads_back(job: JobFile) {
-  claim unseal_single<JobFile>(seal_single(job)) == job
+  claim if seal_single(job) returns page { unseal_single<JobFile>(page) == job }
 }
 
 // Returns none if the file has no unfinished job.
@@ -154,7 +156,10 @@ pub fn inspect(file: io.File, progress: Progress?) -> State {
     fail Problem.wrong_job_file
   }
 
-  if not belongs_to(file, label, stage) { fail Problem.wrong_job_file }
+  if not belongs_to(file, label, stage, is_stamped: unfinished.stamped is not none) {
+    fail Problem.wrong_job_file
+  }
+
   if stage == :flat { :flat(label.geometry.flat_size) } else { :cataloged(label, stage) }
 }
 
@@ -174,15 +179,18 @@ fn inspect_at_rest(file: io.File) -> State {
   if size > pages.size and is_working { fail Problem.missing_job_file }
   if label is some(found) { fail Problem.wrong_size(found.geometry.file_size(:settled)) }
   if pages.is_of_old_format(first) or pages.is_of_old_format(last) { fail Problem.old_format }
-  if shows_pages(file, size) { fail pages.Damaged { page: 0 } }
+  if shows_pages(file, size, pages.is_page) { fail pages.Damaged { page: 0 } }
   :flat(size)
 }
 
-// Whether there's a page in slot 0 or 1, where they first take the place of records, or at the end.
-fn shows_pages(file: io.File, flat_size: Size) -> Bool {
-  [0, pages.size, flat_size - pages.size].any(
-    at => 0 <= at <= flat_size - pages.size and has_page_at(file, at)
-  )
+// Whether there's such a page in slot 0 or 1, where they first take the place of records, or at the
+// end.
+fn shows_pages(file: io.File, flat_size: Size, is_such: fn([u8]) -> Bool) -> Bool {
+  [0, pages.size, flat_size - pages.size].any(at => {
+    0 <= at <= flat_size - pages.size
+      and file.read_exact(at, pages.size) is some(page)
+      and is_such(page)
+  })
 }
 
 fn has_page_at(file: io.File, at: Int) -> Bool {
@@ -190,25 +198,31 @@ fn has_page_at(file: io.File, at: Int) -> Bool {
 }
 
 // Whether this file could be the one that a job left at this stage.
-fn belongs_to(file: io.File, label: Label, stage: Stage) -> Bool {
+fn belongs_to(file: io.File, label: Label, stage: Stage, is_stamped: Bool) -> Bool {
   shape = label.geometry
   size = file.size()
-  if not (stage.can_have_size(shape, size) or marker.is_cut_short(file, label, size)) {
+  if not (stage.can_have_size(shape, size) or marker.is_cut_short(file, label, stage, size)) {
     return false
   }
 
   if stage != :flat { return has_label(file, label, stage.arrangement()) }
-  tail = survey.read_tail(file, shape.flat_size)
-  if shows_pages(file, shape.flat_size) or marker.is_at_end(tail, shape.flat_size) { return false }
 
-  // The working space is known by what's before it or by its label, or else there's none to cut
-  // off. The size is read last, since a job may make that cut while a reader is here.
-  survey.tail_checksum(tail) == label.tail_checksum
-    or has_label(file, label, :working)
-    or file.size() == shape.flat_size
+  // If the working space is this job's, the records may have changed to anything but its own pages.
+  if is_stamped or marker.is_in(file, label, stage) {
+    return not shows_pages(file, shape.flat_size, page => owner_of(page) == label.owner())
+  }
+
+  tail = survey.read_tail(file, shape.flat_size)
+  if shows_pages(file, shape.flat_size, pages.is_page) or marker.is_at_end(tail, shape.flat_size) {
+    return false
+  }
+
+  // Working space whose marker a power cut has lost is known by what's before it. The size is read
+  // last, since a job may cut that space off while a reader is here.
+  survey.tail_checksum(tail) == label.tail_checksum or file.size() == shape.flat_size
 }
 
-pub fn has_label(file: io.File, label: Label, arrangement: Arrangement) -> Bool {
+fn has_label(file: io.File, label: Label, arrangement: Arrangement) -> Bool {
   at = label.geometry.slot(arrangement, 0) * pages.size
   file.read_exact(at, pages.size) is some(page) and unseal_single<Label>(page) == label
 }
@@ -235,17 +249,11 @@ pub fn read_catalog(file: io.File, label: Label, stage: Stage) -> Catalog {
 }
 
 // Fails if the frontier is further on than this stage says, as it may be in a copy that was made
-// while a job ran. Then the next stretch has its pages, and where its records were there are pages,
-// or the zeros that a job going back begins with. A changed record looks like neither.
+// while a job ran. Then the next stretch has its pages, and a job has written where its records
+// were.
 pub fn check_not_past(file: io.File, loaded: Catalog, stage: Stage) {
   :frontier(next) = stage else return
-  if next >= loaded.plan.stretch_count() { return }
-  start = loaded.plan.boundaries[next].offset / pages.size * pages.size
-  end = min(start + 2 * pages.size, loaded.plan.geometry.flat_size.round_up(pages.size))
-  slots = survey.read_flat(file, start, end - start)
-  is_overwritten =
-    slots.chunks(pages.size).any(slot => pages.is_page(slot) or slot.all(byte => byte == 0))
-  if not is_overwritten or is_still_flat(file, loaded, next) { return }
+  if next >= loaded.plan.stretch_count() or not is_overwritten(file, loaded, next) { return }
 
   _ = read_stretch(file, loaded, :working, next) catch failure {
     match failure {
@@ -256,6 +264,29 @@ pub fn check_not_past(file: io.File, loaded: Catalog, stage: Stage) {
 
   fail Problem.wrong_stage
 }
+
+// Whether a stretch's place begins with the file's own pages, or has only the zeros that a job
+// going back puts after those. Any other difference from its records is another program's change.
+fn is_overwritten(file: io.File, loaded: Catalog, number: Size) -> Bool {
+  require number < loaded.plan.stretch_count()
+
+  (shape, offset) = (loaded.plan.geometry, loaded.plan.boundaries[number].offset)
+  start = offset / pages.size * pages.size
+  end = min(start + 2 * pages.size, shape.flat_size.round_up(pages.size))
+  slots = survey.read_flat(file, start, end - start)
+  if slots.chunks(pages.size).any(slot => owner_of(slot) == loaded.label.owner()) {
+    return not is_still_flat(file, loaded, number)
+  }
+
+  if start < shape.file_size(:settled) or not is_blank(slots.first_items(pages.size)) {
+    return false
+  }
+
+  found = survey.read_flat(file, offset, loaded.plan.flat_size_of(number))
+  pages.digest(found) != loaded.stretches[number].checksum and is_blank(found)
+}
+
+fn is_blank(contents: [u8]) -> Bool { contents.all(byte => byte == 0) }
 
 // Fails if the frontier hasn't come as far as this stage says. Then the last stretch is still flat,
 // and the page that lies furthest into the flat file is missing. If that page is only damaged, the

@@ -2,10 +2,12 @@
 import cores
 import io
 import ./catalog { Catalog }
+import ./outline { Outline, Section }
 import ./pages
 import ./plan { Stage, stretch_numbers }
 import ./problem { Problem }
 import ./store
+import ./survey
 
 // `page` is the stretch's first damaged page. If it's none, the records just aren't the originals.
 pub data Damage { stretch: Size, page: Int? }
@@ -34,4 +36,14 @@ fn check_stretch(file: io.File, loaded: Catalog, stage: Stage, stretch: Size) ->
 
   if store.is_still_flat(file, loaded, stretch) { return none }
   Damage { stretch, page: none }
+}
+
+// Checks a file that's flat, though it has a job.
+pub fn find_changes(file: io.File, flat_size: Size, measured: Outline) -> List<Section> {
+  claim never uses files except [files.read]
+
+  size = measured.stretch_records * measured.record_width
+  measured.find_changes(cores.map(stretch_numbers(0, flat_size.ceil_div(size)), number => {
+    pages.digest(survey.read_flat(file, number * size, min(size, flat_size - number * size)))
+  }))
 }

@@ -1,0 +1,37 @@
+import ./catalog { Measurement }
+import ./report
+import ./store
+
+test "a change is blamed on its own section, and any outline fits in the job file" (choice: u32) {
+  count: Size = each(1, 256, 257, 512, 10_000)
+  measurement = Measurement { pages: 1, malformed: 0, checksum: u64(choice) }
+  measured = Catalog.new(
+    layout.parse("name 9 text"),
+    1,
+    List.filled(count, measurement),
+    9 * count,
+    0,
+  ) else panic("each record is a stretch")
+  job = store.JobFile {
+    label: measured.label,
+    end: :flat,
+    serial: 1,
+    outline: Outline.of(measured),
+  }
+
+  expect store.unseal_single<store.JobFile>(store.seal_single(job)) == job
+
+  var checksums = List.filled(count, u64(choice))
+  expect Outline.of(measured).find_changes(checksums).is_empty()
+  changed = Int(choice) % count
+  checksums[changed] += 1
+  expect Outline.of(measured).find_changes(checksums) is [section]
+    and section.first <= changed < section.end <= count
+    and (section.end - section.first - 1) * 256 < count
+}
+
+test "a section of several stretches is reported with all its records" {
+  measured = Outline { record_width: 9, stretch_records: 10, sums: [] }
+  expect report.change_line(measured, 9 * 2995 + 1, Section { first: 298, end: 300 })
+    == "stretches 299 to 300, records 2981 to 2996: one has changed\n"
+}
