@@ -1,13 +1,5 @@
 # Notes
 
-## Open questions about the spec
-- **Should `convert --protect` refuse at once if the allowance fits the job, but not FILE.ecc?** For
-  now it converts as it would without the flag. Rule 10 then outranks protecting, so it prints the
-  state line, and exits 3 with the bytes needed. A file that's small or hardly shrinks can meet this.
-- **How much may `convert --protect` take with no `--allowance`?** Resuming needs none, and the one
-  that started the job isn't saved. But that one covered the job's peak, so for now FILE and FILE.ecc
-  may take as much as the peak. If they need more, it prints the state line, exits 2 and asks for one.
-
 ## Rules that must always hold
 1. Reversing gives me back my original file, byte for byte, malformed records included.
 2. Nothing is written over a record before its other copy is safely on disk.
@@ -53,7 +45,8 @@
   is too small. A `--layout` that differs from the job's is refused too. A refusal to resume leaves
   both files as they were.
 - A job that was cut off before its first frontier or after its last has its working space given
-  back by the next `convert` or `reverse`, even one that's then refused.
+  back by the next `convert` or `reverse`, even one that's then refused, unless that's
+  `convert --protect`'s refusal at once.
 - A job takes all its working space at the start, and gives it back if the disk hasn't enough.
   After that, every `convert` or `reverse` needs one free page, to replace FILE.job.
 - `convert` never moves the frontier back, and `reverse` never moves it forward. With nothing to do,
@@ -98,6 +91,11 @@
 - `convert --protect` keeps its lock from the conversion to the protection. It protects a file that's
   already finished whatever `--stop-at` says. If protecting fails, the conversion stands, its state
   line is printed, and the exit code and the message are `protect`'s.
+- `convert --protect` is refused at once if it would finish the job, nothing is named FILE.ecc, and
+  the given allowance won't fit both the peak and the two finished files. It prints no result, changes
+  nothing and exits 3 with the least allowance that would do. A job is unfinished while it has FILE.job.
+- With no `--allowance`, `convert --protect` lets FILE and FILE.ecc take as much as the job's peak. If
+  they need more, it prints the state line, exits 2 and asks for one.
 - `protect` needs permission to write FILE, though only for its lock.
 - A page is sound if it passes its own checks. One that was forged to pass them is neither listed nor
   written by `repair`, and no other page is rebuilt from it. `verify` reports its stretch.
