@@ -107,8 +107,11 @@ That has the file to itself throughout, and prints this. If it's interrupted, ru
   give it again when you resume. If `--stop-at` stops short of the end, nothing is protected.
 - The allowance has to fit the job's peak, and then FILE and `FILE.ecc` together, which can be more
   if the file is small or hardly shrinks. With no `--allowance`, they may take as much as the peak.
-- If protecting is refused, the conversion stands and only the state line is printed. It exits 3 if
-  the allowance is too small, 2 if one is needed, and 4 for a `FILE.ecc` that you have to remove.
+- If it would finish the job, there's no `FILE.ecc` yet and your allowance is too small, it changes
+  nothing, exits 3 and says the least that would do. A `--stop-at` short of the end needs only the peak.
+- If only protecting is refused, the conversion stands and just the state line is printed. It exits 3
+  if a finished file's allowance is too small, 2 if one is needed, and 4 for a `FILE.ecc` that you have
+  to remove.
 
 ## The layout
 

@@ -22,7 +22,7 @@ import ./pages
 import ./parity
 import ./plan { Plan, Stage, stretch_numbers }
 import ./problem { Problem }
-import ./sizes { Allowance }
+import ./sizes { Allowance, ByteSize }
 import ./store { End, JobFile, Stamp, State }
 import ./stretch
 import ./survey
@@ -48,7 +48,8 @@ spec fn Job.is_saved(self) -> Bool {
 }
 
 // Moves the frontier forward to `stop_at`, or finishes the page file. Returns where it stopped.
-// `file` comes from `hold_alone`.
+// `file` comes from `hold_alone`. `will_protect` says that the caller is to protect the finished
+// file.
 pub fn convert(
   file: io.File,
   path: Path,
@@ -56,6 +57,7 @@ pub fn convert(
   stretch_limit: Size,
   allowance: Allowance?,
   stop_at: Size?,
+  will_protect: Bool = false,
 ) -> Stage {
   // The job is held to the allowance that was given.
   claim before start(allowance: limit) { allowance == limit }
@@ -80,13 +82,27 @@ pub fn convert(
     last Job.save_stage(_, saved) returned _ and saved == running.stage
   }
 
+  // A job that would leave no room to protect the file is refused before anything changes.
+  claim before check_room_to_finish { not (recover called or start called or resume called) }
+
+  var foreseen: Catalog? = none
+  if will_protect and allowance is some(limit) and not io.exists(ecc.path_of(path)) {
+    foreseen = foresee(file, path, given, stretch_limit)
+    if foreseen is some(planned) { check_room_to_finish(planned, limit, stop_at) }
+  }
+
   state = recover(file, path)
   var job = match state {
     :flat(size) => {
       ecc.confirm_flat(file, path)
       record_layout = given else fail Problem.needs_layout
       limit = allowance else fail Problem.needs_allowance
-      start(file, path, survey.measure(file, size, record_layout, stretch_limit), :flat, limit)
+      measured = match take foreseen {
+        some(planned) if planned.plan.geometry.flat_size == size => planned
+        else => survey.measure(file, size, record_layout, stretch_limit)
+      }
+
+      start(file, path, measured, :flat, limit)
     }
     :cataloged(label, stage) => {
       loaded = store.load_catalog(file, label, stage)
@@ -108,6 +124,22 @@ pub fn convert(
   if job.stage == :frontier(count) and goal == count { job.end_at(:paged) }
 
   job.stage
+}
+
+// Returns the catalog of the job that `convert` would start or resume, if there is one.
+fn foresee(file: io.File, path: Path, given: Layout?, stretch_limit: Size) -> Catalog? {
+  claim never uses files except [files.read]
+
+  progress = store.read_progress(file, path)
+  match store.inspect(file, progress) {
+    :flat(size) => survey.measure(file, size, try given, stretch_limit)
+    :cataloged(_, _) if progress is none => none
+    :cataloged(label, stage) => {
+      loaded = store.load_catalog(file, label, stage)
+      loaded.check_layout(given)
+      loaded
+    }
+  }
 }
 
 // Moves the frontier back to `stop_at`, or restores the flat file. Returns where it stopped.

@@ -165,6 +165,7 @@ fn show_plan(path: Path, options: PlanOptions) {
 
 fn convert(path: Path, options: ConvertOptions) {
   claim before job.convert(allowance: limit) { limit == options.allowance }
+  claim before job.convert(will_protect: asked) { asked == options.protect }
 
   // It protects just when it's asked to and the file is finished, within the same allowance.
   claim before job.protect(allowance: limit) {
@@ -180,7 +181,15 @@ fn convert(path: Path, options: ConvertOptions) {
 
   given = read_layout(options.layout)
   file = job.hold_alone(path)
-  stage = job.convert(file, path, given, options.stretch.bytes, options.allowance, options.stop_at)
+  stage = job.convert(
+    file,
+    path,
+    given,
+    options.stretch.bytes,
+    options.allowance,
+    options.stop_at,
+    will_protect: options.protect,
+  )
   io.write_stdout(report.stage_line(stage))
   if options.protect and stage == :paged { protect_held(file, path, options.allowance) }
 }

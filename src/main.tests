@@ -2068,18 +2068,72 @@ test "convert --protect doesn't protect a damaged file" with scenarios {
   })
 }
 
-test "convert --protect holds the job, and then both files, to the allowance" with scenarios {
+fn no_room_for_both(needed: Int, allowance: Int) -> CommandResult {
+  refusal(3, "converting and protecting needs {needed} bytes, and the allowance is {allowance}")
+}
+
+const protect_within = "convert people --layout layout {small_stretches} --protect --allowance"
+
+test "convert --protect is refused at once, unless the allowance fits both files" with scenarios {
   with_records(samples.mixed(), () => {
-    command = "convert people --layout layout {small_stretches} --protect --allowance"
+    expect_no_change("{protect_within} 98303", no_room_for_both(protected_size, 98_303))
+    (short, enough) = each(("127103"[..], "127104"[..]), ("+72827"[..], "+72828"[..]))
     expect_no_change(
-      "{command} 98303",
+      "{protect_within} {short} {each("", "--stop-at 5")}",
+      no_room_for_both(protected_size, 127_103),
+    )
+    expect run_command("{protect_within} {enough}") == paged_and_protected
+  })
+}
+
+test "that refusal asks for the peak, where that's more" with scenarios {
+  with_records(samples.records([(:sparse, 40), (:sparse, 40), (:sparse, 40)]), () => {
+    peak = planned_peak("--layout layout {small_stretches}")
+    expect_no_change("{protect_within} {peak - 1}", no_room_for_both(peak, peak - 1))
+    expect run_command("{protect_within} {peak}") == paged_and_protected and space_taken() < peak
+  })
+}
+
+test "that refusal changes nothing, wherever a job was killed" with scenarios {
+  before_job(each(true, false), command => {
+    for backup in back_up_after_each_kill(command).filter(left => left.job is not none) {
+      put_back(backup)
+      expect_no_change("{protect_within} 127103", no_room_for_both(protected_size, 127_103))
+    }
+  })
+}
+
+test "a job that stops short, or has its ecc file already, needs only its peak" with scenarios {
+  with_protected(samples.mixed(), () => {
+    write_file("people", samples.mixed().join(""))
+    stop = each("", "--stop-at 4")
+    if stop != "" { remove_file("people.ecc") }
+    expect_no_change(
+      "{protect_within} 98303 {stop}",
       refusal(3, "the job needs 98304 bytes at its peak, and the allowance is 98303"),
     )
+    expect run_command("{protect_within} 98304 {stop}").exit_code == 0
+  })
+}
 
-    (short, enough) = each(("127103"[..], "127104"[..]), ("+72827"[..], "+72828"[..]))
+test "a finished file with no room to be protected still gets its state line" with scenarios {
+  with_finished_file(() => {
     no_room = refusal(3, "the file needs 127104 bytes to be protected, and the allowance is 127103")
-    expect run_command("{command} {short}") == paged_but(no_room) and space_taken() == 53_248
-    expect run_command("{command} {enough}") == paged_and_protected
+    expect_no_change("{protect_within} 127103", paged_but(no_room))
+  })
+}
+
+test "four tiny records are refused at once, on a start and on a resume" with scenarios {
+  with_records(["001Ann \n002Bob \n0x3Cy  \n004Di  \n"], () => {
+    write_file("layout", "id 3 digits\nname 4 text\nending lf\n")
+    command = "convert people --protect --allowance"
+    expect_no_change("{command} 86143 --layout layout", no_room_for_both(86_144, 86_143))
+    expect_no_change("{command} 1K --layout layout", no_room_for_both(86_144, 1024))
+    expect run_command("status people") == flat
+    expect run_command("{command} 32K --layout layout --stop-at 0")
+      == CommandResult { stdout: "state:      unfinished, with 0 stretches converted\n" }
+    expect_no_change("{command} 32K", no_room_for_both(86_144, 32_768))
+    expect run_command("{command} 86144") == paged_and_protected
   })
 }
 

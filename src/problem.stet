@@ -12,6 +12,7 @@ pub type Problem =
   | missing_ecc_file
   | no_room(peak: Int, allowance: Int)
   | no_room_to_protect(needed: Int, allowance: Int)
+  | no_room_for_both(needed: Int, allowance: Int)
   | changed
   | bad_catalog
   | wrong_label
@@ -48,6 +49,8 @@ pub Problem is Shown {
         "the job needs {peak} bytes at its peak, and the allowance is {allowance}"
       :no_room_to_protect(needed, allowance) =>
         "the file needs {needed} bytes to be protected, and the allowance is {allowance}"
+      :no_room_for_both(needed, allowance) =>
+        "converting and protecting needs {needed} bytes, and the allowance is {allowance}"
       :changed => "another program has changed the file since it was measured"
       :bad_catalog => "the catalog doesn't match the label"
       :wrong_label => "the file is damaged: its label seems to be another file's"
@@ -75,7 +78,7 @@ pub fn Problem.exit_code(self) -> u8 {
     :needs_layout | :needs_allowance | :needs_allowance_to_protect(_) | :different_layout => 2
     :no_such_record(_, _) | :nothing_to_verify => 2
     :not_finished | :has_job_file | :missing_ecc_file => 2
-    :no_room(_, _) | :no_room_to_protect(_, _) => 3
+    :no_room(_, _) | :no_room_to_protect(_, _) | :no_room_for_both(_, _) => 3
     :changed | :bad_catalog | :bad_stretch(_) | :found_damage(_) | :wrong_size(_) => 4
     :wrong_stage | :bad_job_file | :wrong_job_file | :missing_job_file | :old_format => 4
     :bad_ecc_file | :wrong_ecc_file | :wrong_size_for_ecc_file(_) | :old_ecc_file => 4

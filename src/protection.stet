@@ -51,6 +51,30 @@ fn check_room_to_protect(shape: Geometry, allowance: Allowance?, is_kept: Bool) 
   }
 }
 
+// Fails if a job would finish, and the allowance hasn't room for its peak and then for both files.
+fn check_room_to_finish(planned: Catalog, allowance: Allowance, stop_at: Size?) {
+  spec stops_short = stop_at is some(stop) and stop < planned.plan.stretch_count()
+
+  claim succeeds == (stops_short or is_enough_to_finish(allowance, planned))
+
+  // It asks for the least allowance that would do.
+  claim every size: ByteSize {
+    if fails Problem.no_room_for_both(least, _) {
+      is_enough_to_finish(Allowance { size, is_extra: false }, planned) == (size.bytes >= least)
+    }
+  }
+
+  if stop_at is some(stop) and stop < planned.plan.stretch_count() { return }
+  shape = planned.plan.geometry
+  needed = max(shape.peak_space(), shape.file_size(:settled) + ecc.size_for(shape))
+  limit = allowance.total(shape.flat_size)
+  if needed > limit { fail Problem.no_room_for_both(needed, limit) }
+}
+
+spec fn is_enough_to_finish(allowance: Allowance, planned: Catalog) -> Bool {
+  fits(planned, allowance) and has_room_for_both(allowance, planned.plan.geometry)
+}
+
 spec fn has_room_for_both(allowance: Allowance?, shape: Geometry) -> Bool {
   both = shape.file_size(:settled) + ecc.size_for(shape)
   given = allowance else return both <= shape.peak_space()
