@@ -77,3 +77,13 @@ for make, remove in ODD_FILES:
     make("p.ecc")
     assert run("get p 2 --layout l").stdout == b"002Bob \n"
     remove("p.ecc")
+
+# A limit on the file's size stops a job before its marker or partway through, and nothing is left.
+for limit in 8192, 24_576 - 10:
+    stopped = subprocess.run(
+        [PROGRAM, *"convert p --layout l --allowance 1M".split()],
+        capture_output=True,
+        preexec_fn=lambda: resource.setrlimit(resource.RLIMIT_FSIZE, (limit, limit)),
+    )
+    expect_refusal(stopped, 1, b"too large")
+    assert Path("p").read_bytes() == RECORDS and not Path("p.job").exists()

@@ -107,3 +107,14 @@ both = f"convert people --layout layout --allowance {allowance} --protect"
 assert finish_despite_kills(both) == "state:      paged\nprotected\n"
 assert PEOPLE.read_bytes() == whole and ECC.read_bytes() == saved
 assert sorted(os.listdir()) == ["layout", "people", "people.ecc"]
+
+# Neither ecc file mends a file that's mostly the other's, whichever end that has.
+PEOPLE.write_bytes(bytes([original[0] ^ 1]) + original[1:])
+ECC.unlink()
+run(both)
+other, other_saved = PEOPLE.read_bytes(), ECC.read_bytes()
+for edge, wrong in ((count - 1) // 2 * PAGE, other_saved), ((count // 2 + 1) * PAGE, saved):
+    mixed = other[:edge] + whole[edge:]
+    PEOPLE.write_bytes(mixed)
+    ECC.write_bytes(wrong)
+    assert run("repair people", 4) == "" and PEOPLE.read_bytes() == mixed
