@@ -7,12 +7,13 @@
 4. I can read any record by its number wherever the frontier stands, even while the job runs.
 5. After a kill, a power cut or a failed write, I can go on or go back, and nothing is lost.
 6. A damaged page, or another file's, is reported, and never passed off as my data. No checksum that
-   records carry themselves makes different records pass for the same.
+   records carry themselves makes different records pass for the same. The limit is that a
+   lookup believes the label if its sample of the pages agrees.
 7. No job file from the wrong moment can make a command lose a record or print a wrong one. The
    limit is that this needn't hold once FILE's last three pages are all destroyed.
 8. In a protected file, any run of up to 16 pages that lie side by side is repaired, and so is any
-   number of such runs at least 8M apart. Reversing then gives me my original, byte for byte. Rule 14
-   outranks this, in a file that's half another's.
+   number of such runs at least 8M apart. Reversing then gives me my original, byte for byte. Rule
+   14 outranks this, in a file that's half another's.
 9. `repair` never writes over a sound page, and a page that it calls repaired is exactly what the
    conversion wrote, as surely as a checksum can tell, whatever has happened to either file.
 10. Protection never takes me over my allowance, and `protect` never changes FILE.
@@ -24,8 +25,8 @@
     and then `protect` would have left.
 13. After a kill or a power cut at any point, running the same `convert --protect` again finishes
     both the conversion and the protection.
-14. The wrong FILE.ecc never makes `repair` write to a file whose sound pages are mostly mine. Unless
-    FILE has more sound pages of FILE.ecc's file than of any other, `repair` changes nothing.
+14. The wrong FILE.ecc never makes `repair` write to a file whose sound pages are mostly mine.
+    Unless FILE has more sound pages of FILE.ecc's file than of any other, `repair` changes nothing.
 15. Wherever a job is killed, its working space never passes for my records, under any name.
 
 ## Other rules that a user would notice
@@ -55,11 +56,12 @@
 - With no FILE.ecc, `reverse` stops at a damaged page, and can go on once that's put right. Other
   stretches stay readable.
 - If another program changes a record that isn't converted yet, `convert` stops there and `verify`
-  reports it. `get` shows the change, and `reverse` keeps it and succeeds. But if the job was cut off
-  before its first frontier, `convert` measures the file again, and takes the change with the rest.
+  reports it. `get` shows the change, and `reverse` keeps it and succeeds. But if the job was cut
+  off before its first frontier, `convert` measures the file again, and takes the change with the
+  rest.
 - `verify` exits 2 for a flat file, even one with a job file, unless a record has changed since that
-  job measured it. It then lists the stretches, in runs if there are over 256, if FILE has its working
-  space. Otherwise it only says that the file has changed.
+  job measured it. It then lists the stretches, in runs if there are over 256, if FILE has its
+  working space. Otherwise it only says that the file has changed.
 - A partly converted file is refused and left alone if its job file is missing, damaged or another
   file's. So is one whose frontier is seen not to be where its stamps say, as in a copy that was
   made while a job ran. Such a copy can go unnoticed.
@@ -73,13 +75,15 @@
 - A file is taken for a flat one unless its first, second or last 4,096 bytes are a valid page, it
   ends in a job's 32-byte marker, or its FILE.ecc knows it: there's no FILE.job, and it has the
   protected file's size and at least one of that file's pages, sound and in its place. In that last
-  case `plan`, `convert`, `get`, `status` and `reverse` change nothing, exit 4 and say to run `repair`.
+  case `plan`, `convert`, `get`, `status` and `reverse` change nothing, exit 4 and say to run
+  `repair`.
 - `plan`, `get`, `status` and a plain `convert` look at FILE.ecc only if FILE seems flat. They ignore
   one that they have no permission to read, but exit 1 if the disk fails as they read it.
 - Another file's label is reported as damage to page 1, since the label says whose the pages are.
   Where FILE.ecc says so, and rule 14 lets it repair the file, it's damage to page 0.
-- For rule 14, a page of FILE.ecc's file counts only in its place, and another file's counts anywhere.
-  `verify` reports the damage as well as naming FILE.ecc, but ignores that beside a flat file.
+- For rule 14, a page of FILE.ecc's file counts only in its place, and another file's counts
+  anywhere. `verify` reports the damage as well as naming FILE.ecc, but ignores that beside a flat
+  file.
 - A file that seems flat is refused with exit 4 if its FILE.ecc is in the older format, and is for a
   file of just that size.
 - FILE.job has FILE's read and write bits from the moment that it appears, and its group, owner and
@@ -92,10 +96,11 @@
   already finished whatever `--stop-at` says. If protecting fails, the conversion stands, its state
   line is printed, and the exit code and the message are `protect`'s.
 - `convert --protect` is refused at once if it would finish the job, nothing is named FILE.ecc, and
-  the given allowance won't fit both the peak and the two finished files. It prints no result, changes
-  nothing and exits 3 with the least allowance that would do. A job is unfinished while it has FILE.job.
-- With no `--allowance`, `convert --protect` lets FILE and FILE.ecc take as much as the job's peak. If
-  they need more, it prints the state line, exits 2 and asks for one.
+  the given allowance won't fit both the peak and the two finished files. It prints no result,
+  changes nothing and exits 3 with the least allowance that would do. A job is unfinished while it
+  has FILE.job.
+- With no `--allowance`, `convert --protect` lets FILE and FILE.ecc take as much as the job's peak.
+  If they need more, it prints the state line, exits 2 and asks for one.
 - `protect` needs permission to write FILE, though only for its lock.
 - A page is sound if it passes its own checks. One that was forged to pass them is neither listed nor
   written by `repair`, and no other page is rebuilt from it. `verify` reports its stretch.

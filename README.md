@@ -37,22 +37,24 @@ to it can be repaired.
   program use FILE until `FILE.job` has gone. After a kill, run the same command again, or run
   `reverse`. Back them up only while no job is running. FILE keeps the job's place itself, so a
   `FILE.job` from another moment of the same job either works as the right one does, or is refused.
-- Without its `FILE.job`, as under another name, a file that has working space is refused. It's known
-  by a marker at its end, which is the job's first write to it. **The limit:** a power cut or a failed
-  write at the job's very start can leave that space with no marker. Then only `FILE.job` tells it
-  from records, so run `convert` or `reverse` before you rename the file or use another of its names.
-- If another program has changed a record that isn't converted, `get` shows the change, and `reverse`
-  keeps it and succeeds. Run `verify` first to learn of that. **The limit:** the file is refused, until
-  the change is undone, where the bytes could as well be a bad copy or another file. That's if:
+- Without its `FILE.job`, as under another name, a file that has working space is refused. It's
+  known by a marker at its end, which is the job's first write to it. **The limit:** a power cut or
+  a failed write at the job's very start can leave that space with no marker. Then only `FILE.job`
+  tells it from records, so run `convert` or `reverse` before you rename the file or use another of
+  its names.
+- If another program has changed a record that isn't converted, `get` shows the change, and
+  `reverse` keeps it and succeeds. Run `verify` first to learn of that. **The limit:** the file is
+  refused, until the change is undone, where the bytes could as well be a bad copy or another file.
+  That's if:
   - the job's own pages were put at the frontier or at either end, or any page at either end of a
     file that has no working space;
   - the whole stretch at the frontier was zeroed while its pages are there, as in a paused `reverse`;
   - the last 4,096 bytes of records were changed, after a power cut or a failed write lost the marker.
 - A finished file's first page, its label, says whose the others should be, but may itself have come
-  from another file. So `get`, `status`, `plan`, `convert` and `reverse` read 15 evenly spaced pages,
-  and exit 4 if another file has at least as many of those as the label's has. **The limit:** if more
-  are the label's, as after a wrong restore that got past halfway, or none is sound, the label is
-  believed, and `get` can print that file's records. `verify` reads every page.
+  from another file. So `get`, `status`, `plan`, `convert` and `reverse` read 15 evenly spaced
+  pages, and exit 4 if another file has at least as many of those as the label's has. **The limit:**
+  if more are the label's, as after a wrong restore that got past halfway, or none is sound, the
+  label is believed, and `get` can print that file's records. `verify` reads every page.
 
 The exit code is 1 if the disk failed, 2 for a mistake in the command or the layout, 3 if the
 allowance is too small, 4 for damaged or changed data, and 5 if another command has the file.
@@ -108,10 +110,11 @@ That has the file to itself throughout, and prints this. If it's interrupted, ru
 - The allowance has to fit the job's peak, and then FILE and `FILE.ecc` together, which can be more
   if the file is small or hardly shrinks. With no `--allowance`, they may take as much as the peak.
 - If it would finish the job, there's no `FILE.ecc` yet and your allowance is too small, it changes
-  nothing, exits 3 and says the least that would do. A `--stop-at` short of the end needs only the peak.
-- If only protecting is refused, the conversion stands and just the state line is printed. It exits 3
-  if a finished file's allowance is too small, 2 if one is needed, and 4 for a `FILE.ecc` that you have
-  to remove.
+  nothing, exits 3 and says the least that would do. A `--stop-at` short of the end needs only the
+  peak.
+- If only protecting is refused, the conversion stands and just the state line is printed. It exits
+  3 if a finished file's allowance is too small, 2 if one is needed, and 4 for a `FILE.ecc` that you
+  have to remove.
 
 ## The layout
 
@@ -148,10 +151,11 @@ To protect a file, each group of 960 pages is dealt out to 16 *lanes*, and `FILE
 each lane, between two copies of the label. So one damaged page in each lane can be rebuilt. The
 last group also takes the pages that are left over. Start at src/parity.stet and src/protection.stet.
 
-On four cores, a 2 GB file of 10 million records took 2.4 s to convert and 1.9 s to reverse, with
+On four cores, a 2 GB file of 31 million records took 2.5 s to convert and 3 s to reverse, with
 400 KB of extra disk and under 30 MB of memory. A `get` took a millisecond. With a million
-stretches, as in a terabyte, it takes 80 ms and 60 MB to load the catalog. A 1.5 GB page file took
-0.4 s to protect, and 0.2 s to repair with a run damaged in every 8M, also in under 30 MB.
+stretches, as in a terabyte, it takes 80 ms and 60 MB to load the catalog. An 800 MB page file took
+0.6 s to protect, and `repair` checked it in 0.1 s, also in under 30 MB. `repair` reads a file about
+one and a half times, as it first counts whose the pages are.
 
 ## How far to trust it
 
@@ -164,7 +168,7 @@ Each of these is about one step or one read. No one proof joins them over a whol
 crash, and none says that a job finishes. They all take it that the stamps are the ones that were
 saved last for this file. Working out what state a file is in is only tested: reading the stamps and
 the catalog, telling a flat file from a converted one, and not refusing a good one.
-[REVIEWS.md](REVIEWS.md) has cases where that goes wrong.
+[REVIEWS.md](REVIEWS.md) has the known bugs and gaps.
 
 - **The round trip.** For any layout, records that are packed into pages come back byte for byte,
   even if they're malformed or cut short. The label, the stamps and the job file come back from
@@ -177,7 +181,7 @@ the catalog, telling a flat file from a converted one, and not refusing a good o
   record that's needed there. Each page is written where it belongs, and a stretch's pages are made
   from its own records. Each move of the frontier starts from the place that was saved last. The
   file is cut only once the job's end has been saved, and only if it has just the size that the job
-  gave it.
+  gave it, or ends inside the job's marker. That the bytes there are the marker's is only tested.
 - **The job's place.** A new place is written to both stamps, and each is synced. A stamp overrules
   the job file, and only a stamp can say where the frontier is. What happens at a job's very start
   or end, when there are no stamps, is only tested.
@@ -193,20 +197,25 @@ the catalog, telling a flat file from a converted one, and not refusing a good o
 - **Damage.** A page of records or of the catalog is accepted exactly when it's whole, and has its
   own number, the right checksum and this file's *owner*, which is a checksum of the catalog. That
   `verify` names a damaged page is only tested. Another file's page has to be refused too, but
-  that's proved only if the owners differ. That they do is only tested.
+  that's proved only if the owners differ. That they do is only tested, and so is that the label,
+  which gives the owner, is this file's.
 - **Rebuilding.** Runs of up to 16 pages that begin at least 8M apart never have two pages in one
   lane. (64K that begins partway through a page touches 17.) A page comes back exactly from its
   lane's XOR and the rest of that lane, however it was damaged. That `protect` saves the right XORs
   is only tested, and so is that `repair` finds every damaged page and reads the right XOR for it.
 - **Repair's writes.** It writes nothing but whole pages, each where it belongs, and only where what
-  it has just read there fails its check.
+  it has just read there fails its check. It writes only after its count has found more pages of
+  FILE.ecc's file than of any other. That the count is right is only tested.
 - **Protection's space.** `protect` never writes to FILE. It saves FILE.ecc only if both files fit
   your allowance, or the job's peak if you gave none. It writes no XOR beyond the size that it
   counted for FILE.ecc, which is at most 2% of FILE's plus 128K. That it first clears what an
   interrupted `protect` left is only tested.
 - **Converting and protecting.** `convert` protects only with `--protect`, only a finished file, and
   within the allowance that you gave. With that flag and a finished file, it succeeds only once
-  FILE.ecc has been saved or checked. That it has the file to itself throughout is only tested.
+  FILE.ecc has been saved or checked. That it has the file to itself throughout is only tested. Its
+  early check of the allowance comes before any change, refuses just if the job would finish and the
+  peak or the two files wouldn't fit, and gives the least that would do. That it makes this check
+  whenever it should is only tested.
 - **Giving up protection.** `reverse` removes FILE.ecc only once both files have passed their checks
   and the job fits its allowance, and before the job starts. What those checks find is only tested.
 
@@ -238,6 +247,13 @@ the catalog, telling a flat file from a converted one, and not refusing a good o
   after a kill or a power cut at any file operation. `get` and `status` work beside it.
 - A protected file that has lost both its ends isn't taken for a flat one, and a flat one isn't
   taken for a damaged one, even while a repair or a job runs.
+- In any mix of three files' pages, only the FILE.ecc of the one that has the most can repair it.
+- Records that carry their own CRC, sum or xxHash don't pass for each other, flat or in a page.
+- A file in the older format is refused, and left alone.
+- After a kill at any file operation, a file with working space is refused under another name, and a
+  changed record is shown, reported and kept.
+- Another file's label and catalog aren't believed, with up to a quarter of that file's pages in one
+  run.
 
 All of this assumes a disk that honors a sync, and on which a write that's cut short harms no bytes
 outside that write. Without FILE.ecc, damage is found and can't be repaired.

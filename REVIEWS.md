@@ -1,5 +1,7 @@
 # Reviews
 
+Bugs 4 and 8 are open, and the others are fixed. The gaps stand, apart from the allowance in gap 6.
+
 ## 2027-01-08, of 7d1a45f
 
 Below, `p` is what example/make-people.sh prints, and `$L` is `--layout example/people.layout`.

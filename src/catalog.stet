@@ -19,7 +19,7 @@ data Contents { layout: Text, stretch_records: RecordCount, stretches: List<Meas
 Contents is Bytes { is_saved = true }
 
 // `tail_checksum` is a checksum of the flat file's last page of bytes. It lets a job recognize its
-// file before anything has been written there.
+// file if a power cut has lost the marker.
 pub data Label { geometry: Geometry, catalog_size: Size, catalog_checksum: u64, tail_checksum: u32 }
 
 pub Label is Bytes { is_saved = true }

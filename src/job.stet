@@ -48,8 +48,7 @@ spec fn Job.is_saved(self) -> Bool {
 }
 
 // Moves the frontier forward to `stop_at`, or finishes the page file. Returns where it stopped.
-// `file` comes from `hold_alone`. `will_protect` says that the caller is to protect the finished
-// file.
+// `file` comes from `hold_alone`. `will_protect` says that the caller will then protect it.
 pub fn convert(
   file: io.File,
   path: Path,
@@ -549,9 +548,9 @@ fn Job.lengthen(self) {
   proved require @stage is :flat | :paged
 
   // It writes the marker at the very end, and over nothing that the file has.
-  claim before Job.write(_, at, page) {
-    marker.of(@catalog.label, @stage) returned page
-      and at + page.size == @catalog.plan.geometry.file_size(:working)
+  claim before Job.write(_, at, written) {
+    marker.of(@catalog.label, @stage) returned written
+      and at + written.size == @catalog.plan.geometry.file_size(:working)
       and last io.File.size returned found
       and found <= at
   }
