@@ -8,7 +8,7 @@ import server/scenarios {
   CommandResult, check_all_or_nothing, check_concurrent, main_host, power_loss, read_file,
   read_file_bytes, remove_file, run_command, write_file,
 }
-import ./samples { small_stretches }
+import ./samples { paged_size, peak_size, protected_size, small_stretches }
 
 // Runs a test's commands on a machine that has these records in `people`, and their `layout`.
 fn with_records(records: [Text], scene: fn()) {
@@ -16,6 +16,17 @@ fn with_records(records: [Text], scene: fn()) {
   files = [("people"[..], joined.bytes), ("layout"[..], samples.layout_text.bytes)]
   scenarios.run(main, autostart: false, files: files, scene)
 }
+
+fn with_tiny_records(scene: fn()) {
+  with_records([samples.tiny], () => {
+    write_file("layout", samples.tiny_layout)
+    scene()
+  })
+}
+
+// More file operations than a job or `protect` makes on the mixed file, so a test that tries each
+// one up to this has tried them all.
+const operation_limit = 200
 
 fn refusal(exit_code: Int, message: Str) -> CommandResult {
   CommandResult { exit_code, stderr: "repage: {message}\n" }
@@ -82,6 +93,9 @@ test "a layout may have 1,048,576 bytes, and no more" with scenarios {
 const start = "convert people --layout layout {small_stretches} --allowance 1M"
 const paged = CommandResult { stdout: "state:      paged\n" }
 
+const one_byte_short =
+  refusal(3, "the job needs {peak_size} bytes at its peak, and the allowance is {peak_size - 1}")
+
 fn contents() -> List<u8> {
   read_file_bytes("people") else panic("the file is never removed")
 }
@@ -89,7 +103,7 @@ fn contents() -> List<u8> {
 test "convert leaves a page file of the planned size, which stands alone" with scenarios {
   with_records(samples.mixed(), () => {
     expect run_command(start) == paged
-    expect contents().size == 53_248
+    expect contents().size == paged_size
       and contents().chunks(pages.size).all(page => pages.is_page(page))
     expect read_file("people.job") is none
     expect run_command("plan people") == CommandResult { stdout: mixed_summary }
@@ -108,7 +122,7 @@ test "a job that's stopped and resumed makes the same page file" with scenarios 
     stop = each(0..5)
     expect run_command("{start} --stop-at {stop}").stdout
       .contains("unfinished, with {stop} stretch")
-    expect contents().size + 2 * pages.size == 98_304
+    expect contents().size + 2 * pages.size == peak_size
     expect read_file_bytes("people.job")?.size == pages.size
     expect run_command("convert people") == paged and contents() == expected
   })
@@ -118,8 +132,7 @@ test "a job starts only if its peak fits the allowance" with scenarios {
   with_records(samples.mixed(), () => {
     command = "convert people --layout layout {small_stretches} --allowance"
     (short, enough) = each(("98303"[..], "98304"[..]), ("+44027"[..], "+44028"[..]))
-    expect run_command("{command} {short}")
-      == refusal(3, "the job needs 98304 bytes at its peak, and the allowance is 98303")
+    expect run_command("{command} {short}") == one_byte_short
     expect read_file("people") == samples.mixed().join("") and read_file("people.job") is none
     expect run_command("{command} {enough}") == paged
   })
@@ -175,15 +188,15 @@ test "an empty file and a tiny one go there and back" with scenarios {
 
 test "going back needs the same peak, and so does resuming" with scenarios {
   with_records(samples.mixed(), () => {
-    no_room = refusal(3, "the job needs 98304 bytes at its peak, and the allowance is 98303")
     expect run_command(start) == paged
     before = contents()
     expect run_command("reverse people") == refusal(2, "starting a job needs --allowance")
-    expect run_command("reverse people --allowance 98303") == no_room
+    expect run_command("reverse people --allowance {peak_size - 1}") == one_byte_short
     expect contents() == before and read_file_bytes("people.job") is none
 
-    expect run_command("reverse people --allowance 98304 --stop-at 2").exit_code == 0
-    expect run_command("{each("convert", "reverse")} people --allowance 98303") == no_room
+    expect run_command("reverse people --allowance {peak_size} --stop-at 2").exit_code == 0
+    expect run_command("{each("convert", "reverse")} people --allowance {peak_size - 1}")
+      == one_byte_short
     expect run_command("reverse people") == flat and is_original(samples.mixed())
   })
 }
@@ -195,8 +208,8 @@ test "a refusal to resume leaves both files as they were" with scenarios {
 
     // So there's no room for a second copy of the job file.
     main_host().edit_disk(disk => { disk.free_bytes = pages.size - 1 })
-    expect run_command("{each("convert", "reverse")} people --allowance 98303")
-      == refusal(3, "the job needs 98304 bytes at its peak, and the allowance is 98303")
+    expect run_command("{each("convert", "reverse")} people --allowance {peak_size - 1}")
+      == one_byte_short
     expect (contents(), read_file_bytes("people.job")) == before
   })
 }
@@ -301,7 +314,7 @@ test "after a kill, a power cut or a disk failure, a job can go on or go back" w
   (is_forward, goes_back) = (each(true, false), each(true, false))
   before_job(is_forward, command => {
     _ = simulate(() => run_command(command))
-    expect space_taken() <= 98_304
+    expect space_taken() <= peak_size
     expect edges_read_back()
     has_job_file = read_file_bytes("people.job") is not none
     expect run_command("status people").stdout.contains("unfinished") == has_job_file
@@ -327,7 +340,7 @@ test "no failure changes what the records are" with scenarios {
 test "a job that's resumed after a kill survives a power cut" with scenarios {
   set_time_limit(120s)
   before_job(each(true, false), command => {
-    if not kill_at(each(1..=200), command) { return }
+    if not kill_at(each(1..=operation_limit), command) { return }
     _ = sim.pause_at_file_operation(
       4 * each(5..=10),
       1m,
@@ -359,7 +372,7 @@ test "a disk with less room than the allowance says fails the job at its start" 
 test "a disk that's one byte short of the peak gets its space back" with scenarios {
   before_job(each(true, false), command => {
     before = contents()
-    main_host().edit_disk(disk => { disk.free_bytes = 98_303 - before.size })
+    main_host().edit_disk(disk => { disk.free_bytes = peak_size - 1 - before.size })
     expect run_command(command).exit_code == 1
     expect space_taken() == before.size and contents() == before
   })
@@ -370,7 +383,7 @@ test "whatever room the disk has, a job either finishes or gives it all back" wi
   before_job(each(true, false), command => {
     (before, room) = (contents(), each(0..=24) * pages.size / 2)
     main_host().edit_disk(disk => { disk.free_bytes = room })
-    is_enough = before.size + room >= 98_304
+    is_enough = before.size + room >= peak_size
     expect run_command(command).exit_code == if is_enough { 0 } else { 1 }
     expect space_taken() == contents().size
     expect is_enough or contents() == before
@@ -379,7 +392,7 @@ test "whatever room the disk has, a job either finishes or gives it all back" wi
 
 test "a disk with just the planned room is enough" with scenarios {
   before_job(each(true, false), command => {
-    room = 98_304 - contents().size
+    room = peak_size - contents().size
     main_host().edit_disk(disk => { disk.free_bytes = room })
     expect run_command(command).exit_code == 0
   })
@@ -387,13 +400,15 @@ test "a disk with just the planned room is enough" with scenarios {
 
 test "records can be read before each of a running job's file operations" with scenarios {
   set_time_limit(120s)
-  operation = each(1..=200)
+  operation = each(1..=operation_limit)
   before_job(each(true, false), command => {
     (result, was_readable) =
       sim.pause_at_file_operation(operation, 1m, () => run_command(command), _ => edges_read_back())
 
     expect result.exit_code == 0 and was_readable != false
-    if operation == 200 { expect was_readable is none }  // So no operation was left out.
+
+    // So no operation was left out.
+    if operation == operation_limit { expect was_readable is none }
   })
 }
 
@@ -508,7 +523,10 @@ test "a file that doesn't have its own job file is left alone" with scenarios {
 test "a page file that's cut short or added to isn't taken for a flat one" with scenarios {
   with_records(samples.mixed(), () => {
     expect run_command(start) == paged
-    write_file("people", (contents() + [0]).first_items(each(pages.size, 53_247, 53_249)))
+    write_file(
+      "people",
+      (contents() + [0]).first_items(each(pages.size, paged_size - 1, paged_size + 1)),
+    )
     expect_every_command_to_refuse("the page file should have 53248 bytes")
   })
 }
@@ -567,7 +585,7 @@ fn append_if_halfway() -> Bool {
 test "bytes that another program appends during a job aren't cut off" with scenarios {
   before_job(each(true, false), command => {
     (result, did_append) = sim.pause_at_file_operation(
-      each(1..=200),
+      each(1..=operation_limit),
       1m,
       () => run_command(command),
       _ => append_if_halfway(),
@@ -590,12 +608,12 @@ test "a job that's started through a link is the file's own job" with scenarios 
 }
 
 test "a job is within its peak before each of its file operations" with scenarios {
-  operation = each(1..=200)
+  operation = each(1..=operation_limit)
   before_job(each(true, false), command => {
     (result, taken) =
       sim.pause_at_file_operation(operation, 1m, () => run_command(command), _ => space_taken())
     expect result.exit_code == 0 and space_taken() == contents().size
-    if taken is some(bytes) { expect bytes <= 98_304 and operation < 200 }
+    if taken is some(bytes) { expect bytes <= peak_size and operation < operation_limit }
   })
 }
 
@@ -749,7 +767,7 @@ fn kill_at(operation: Int, command: Str) -> Bool {
 test "a file that takes a killed job's place isn't cut" with scenarios {
   set_time_limit(120s)
   before_job(each(true, false), command => {
-    _ = kill_at(each(1..=200), command)
+    _ = kill_at(each(1..=operation_limit), command)
     if not run_command("status people").stdout.contains("with no stretch") { return }
     write_file("people", "A new first record" + samples.mixed().join(""))
     expect_every_command_to_refuse("the file doesn't match the .job file beside it")
@@ -772,7 +790,7 @@ test "a record that's added after a job is killed at its start isn't cut off" wi
 test "what's appended to the file is kept, wherever its job was killed" with scenarios {
   set_time_limit(120s)
   before_job(each(true, false), command => {
-    if not kill_at(each(1..=200), command) { return }
+    if not kill_at(each(1..=operation_limit), command) { return }
     added = each("x", "x".repeat(pages.size))
     write_file("people", concat([contents(), added]))
     for next in [command, go_back] { _ = run_command(next) }
@@ -1069,7 +1087,11 @@ test "one stamp is enough, even if the power fails as the next job writes them" 
 test "either stamp may be damaged, wherever the job was killed" with scenarios {
   set_time_limit(120s)
   before_job(each(true, false), command => {
-    if not kill_at(each(1..=200), command) or contents().size + 2 * pages.size < 98_304 { return }
+    if not kill_at(each(1..=operation_limit), command)
+        or contents().size + 2 * pages.size < peak_size {
+      return
+    }
+
     flip_byte("people", stamp_slots()[each(0, 1)] * pages.size + 30)
     expect edges_read_back()
     expect run_command(go_back) == flat and is_original(samples.mixed())
@@ -1117,7 +1139,7 @@ test "reverse keeps changes to unconverted records, wherever it's killed" with s
       changed[index * samples.width] ^= 1
     }
 
-    if not kill_at(each(1..=200), go_back) { return }
+    if not kill_at(each(1..=operation_limit), go_back) { return }
     expect run_command(get_all(samples.mixed())).stdout.bytes == changed
     expect run_command(go_back) == flat and contents() == changed
   })
@@ -1139,7 +1161,7 @@ test "a reader isn't upset by a job's last cut, before any of its own file opera
   with_records(samples.mixed(), () => {
     (command, stage, size) = each(
       ("{start} --stop-at 0", Stage.flat, 54_276),
-      ("{go_back} --stop-at 4", Stage.paged, 53_248),
+      ("{go_back} --stop-at 4", Stage.paged, paged_size),
     )
     if stage == :paged { expect run_command(start) == paged }
     var whole = contents()
@@ -1178,13 +1200,19 @@ test "a file in the older format is refused, and isn't taken for a flat one" wit
   first = old_page(2, "10000000000000001e0000000000000000013103416e6e00013203426f62")
   second = old_page(3, "100000000000000020000000000000000108307833437920200a000134024469")
   blank = List.filled(pages.size, u8(0))
-  records = "001Ann \n002Bob \n0x3Cy  \n004Di  \n"
 
   with_records([], () => {
     if each(true, false) {
       write_file("people", concat([label, catalog, first, second]))
     } else {
-      write_file("people", concat([records, blank[records.size..], catalog, first, blank, label]))
+      write_file("people", concat([
+        samples.tiny,
+        blank[samples.tiny.size..],
+        catalog,
+        first,
+        blank,
+        label,
+      ]))
       if each(true, false) {
         write_file("people.job", old_page(0, "837712b4166ae1c1ec30011f48c68fb12a06f37d{label_hex}"))
       }
@@ -1225,7 +1253,7 @@ test "other users can read the job file, whatever the umask" with scenarios {
 }
 
 type Mode = Int where 0 <= it <= 0o777
-type Operation = Int where 1 <= it <= 200
+type Operation = Int where 1 <= it <= operation_limit
 
 test "the job file has the file's read and write bits and its group, whenever it's there" (
   mode: Mode,
@@ -1267,9 +1295,7 @@ test "a job runs where the group or the mode can't be set" with scenarios {
 }
 
 test "four tiny records, in stretches of one" with scenarios {
-  records = "001Ann \n002Bob \n0x3Cy  \n004Di  \n"
-  with_records([records], () => {
-    write_file("layout", "id 3 digits\nname 4 text\nending lf\n")
+  with_tiny_records(() => {
     expect run_command("plan layout --layout people")
       == refusal(2, "invalid layout: line 1: expected NAME WIDTH KIND, or `ending` and lf or crlf")
 
@@ -1280,7 +1306,7 @@ test "four tiny records, in stretches of one" with scenarios {
     expect run_command("reverse people --stop-at 1")
       == CommandResult { stdout: "state:      unfinished, with 1 stretch converted\n" }
 
-    write_file("people", records)
+    write_file("people", samples.tiny)
     expect run_command("convert people")
       == refusal(4, "the file doesn't match the .job file beside it")
   })
@@ -1291,9 +1317,6 @@ const protected = CommandResult { stdout: "protected\n" }
 
 const bad_ecc_file =
   refusal(4, "the .ecc file is damaged, is another file's or isn't a regular file")
-
-// The finished sample and its ecc file together.
-const protected_size = 127_104
 
 fn ecc_file() -> List<u8> {
   read_file_bytes("people.ecc") else panic("the file is protected")
@@ -1339,7 +1362,7 @@ test "protect needs an allowance that has room for both files" with scenarios {
       "protect people --allowance {short}",
       refusal(3, "the file needs 127104 bytes to be protected, and the allowance is 127103"),
     )
-    main_host().edit_disk(disk => { disk.free_bytes = protected_size - 53_248 })
+    main_host().edit_disk(disk => { disk.free_bytes = protected_size - paged_size })
     expect run_command("protect people --allowance {enough}") == protected
   })
 }
@@ -1347,7 +1370,7 @@ test "protect needs an allowance that has room for both files" with scenarios {
 test "protect refuses a file until its job has finished" with scenarios {
   set_time_limit(120s)
   with_records(samples.mixed(), () => {
-    _ = kill_at(each(1..=200), start)
+    _ = kill_at(each(1..=operation_limit), start)
     if run_command("status people").stdout.starts_with(paged.stdout) {
       expect run_command(protect_people) == protected
     } else {
@@ -1459,7 +1482,7 @@ test "a kill, a power cut or a disk failure leaves a whole ecc file or none" wit
 
 test "a disk that's too full for the ecc file is left as it was" with scenarios {
   with_finished_file(() => {
-    (before, room) = (all_files(), each(0, 5000, protected_size - 53_248 - 1))
+    (before, room) = (all_files(), each(0, 5000, protected_size - paged_size - 1))
     main_host().edit_disk(disk => { disk.free_bytes = room })
     expect run_command(protect_people).exit_code == 1 and all_files() == before
   })
@@ -1496,7 +1519,7 @@ test "protect is within its allowance at each file operation, even after a kill"
   with_finished_file(() => {
     leave_ecc_draft()
     left = all_files()
-    for operation in 1..=200 {
+    for operation in 1..=operation_limit {
       main_host().edit_disk(disk => {
         for name, file in left { disk.write_file(name, file) }
       })
@@ -1508,7 +1531,10 @@ test "protect is within its allowance at each file operation, even after a kill"
         _ => space_taken(),
       )
       expect result == protected and space_taken() == protected_size
-      if taken is some(bytes) { expect bytes <= protected_size and operation < 200 }
+      if taken is some(bytes) {
+        expect bytes <= protected_size and operation < operation_limit
+      }
+
       remove_file("people.ecc")
     }
   })
@@ -1682,7 +1708,7 @@ test "repair refuses an ecc file that it can't use" with scenarios {
 test "repair refuses a file that has the wrong size, or no sound page" with scenarios {
   with_protected(samples.mixed(), () => {
     blank_slots([3])
-    write_file("people", (contents() + [0]).first_items(each(0, 12 * pages.size, 53_249)))
+    write_file("people", (contents() + [0]).first_items(each(0, 12 * pages.size, paged_size + 1)))
     expect_no_change(
       repair_people,
       refusal(
@@ -1691,7 +1717,7 @@ test "repair refuses a file that has the wrong size, or no sound page" with scen
       ),
     )
 
-    write_file("people", "x".repeat(53_248))
+    write_file("people", "x".repeat(paged_size))
     expect_no_change(repair_people, wrong_ecc_file)
   })
 }
@@ -1870,10 +1896,7 @@ test "reverse changes nothing in a protected file that's damaged" with scenarios
 test "a reverse that's refused, or has nothing to do, keeps the ecc file" with scenarios {
   with_protected(samples.mixed(), () => {
     expect_no_change("reverse people", refusal(2, "starting a job needs --allowance"))
-    expect_no_change(
-      "reverse people --allowance 98303",
-      refusal(3, "the job needs 98304 bytes at its peak, and the allowance is 98303"),
-    )
+    expect_no_change("reverse people --allowance {peak_size - 1}", one_byte_short)
     expect_no_change("{go_back} --stop-at 5", paged)
 
     write_file("people", samples.mixed().join(""))
@@ -1884,7 +1907,7 @@ test "a reverse that's refused, or has nothing to do, keeps the ecc file" with s
 test "reverse removes the ecc file before it takes its working space" with scenarios {
   with_protected(samples.mixed(), () => {
     main_host().edit_disk(disk => { disk.free_bytes = 0 })
-    expect run_command("reverse people --allowance 98304") == flat
+    expect run_command("reverse people --allowance {peak_size}") == flat
     expect is_original(samples.mixed()) and file_names() == ["layout", "people"]
   })
 }
@@ -1895,14 +1918,13 @@ test "a reverse that's interrupted leaves the file protected, or with no ecc fil
     before = all_files()
     _ = simulate(() => run_command(go_back))
     expect all_files() == before
-      or (read_file_bytes("people.ecc") is none and space_taken() <= 98_304)
+      or (read_file_bytes("people.ecc") is none and space_taken() <= peak_size)
     expect run_command(go_back) == flat and is_original(samples.mixed())
   })
 }
 
 test "four tiny records are protected, and then reversed" with scenarios {
-  with_records(["001Ann \n002Bob \n0x3Cy  \n004Di  \n"], () => {
-    write_file("layout", "id 3 digits\nname 4 text\nending lf\n")
+  with_tiny_records(() => {
     expect run_command("convert people --layout layout --allowance 1M") == paged
     expect run_command("protect people --allowance 12K")
       == refusal(3, "the file needs 86144 bytes to be protected, and the allowance is 12288")
@@ -2076,7 +2098,10 @@ const protect_within = "convert people --layout layout {small_stretches} --prote
 
 test "convert --protect is refused at once, unless the allowance fits both files" with scenarios {
   with_records(samples.mixed(), () => {
-    expect_no_change("{protect_within} 98303", no_room_for_both(protected_size, 98_303))
+    expect_no_change(
+      "{protect_within} {peak_size - 1}",
+      no_room_for_both(protected_size, peak_size - 1),
+    )
     (short, enough) = each(("127103"[..], "127104"[..]), ("+72827"[..], "+72828"[..]))
     expect_no_change(
       "{protect_within} {short} {each("", "--stop-at 5")}",
@@ -2108,11 +2133,8 @@ test "a job that stops short, or has its ecc file already, needs only its peak" 
     write_file("people", samples.mixed().join(""))
     stop = each("", "--stop-at 4")
     if stop != "" { remove_file("people.ecc") }
-    expect_no_change(
-      "{protect_within} 98303 {stop}",
-      refusal(3, "the job needs 98304 bytes at its peak, and the allowance is 98303"),
-    )
-    expect run_command("{protect_within} 98304 {stop}").exit_code == 0
+    expect_no_change("{protect_within} {peak_size - 1} {stop}", one_byte_short)
+    expect run_command("{protect_within} {peak_size} {stop}").exit_code == 0
   })
 }
 
@@ -2124,8 +2146,7 @@ test "a finished file with no room to be protected still gets its state line" wi
 }
 
 test "four tiny records are refused at once, on a start and on a resume" with scenarios {
-  with_records(["001Ann \n002Bob \n0x3Cy  \n004Di  \n"], () => {
-    write_file("layout", "id 3 digits\nname 4 text\nending lf\n")
+  with_tiny_records(() => {
     command = "convert people --protect --allowance"
     expect_no_change("{command} 86143 --layout layout", no_room_for_both(86_144, 86_143))
     expect_no_change("{command} 1K --layout layout", no_room_for_both(86_144, 1024))
@@ -2153,9 +2174,7 @@ test "with no allowance, protection takes no more than the job's peak" with scen
 }
 
 test "four tiny records are converted and protected by one command" with scenarios {
-  records = "001Ann \n002Bob \n0x3Cy  \n004Di  \n"
-  with_records([records], () => {
-    write_file("layout", "id 3 digits\nname 4 text\nending lf\n")
+  with_tiny_records(() => {
     command = "convert people --layout layout --allowance 1M --protect"
     expect run_command(command) == paged_and_protected
     expect run_command("verify people")
@@ -2166,7 +2185,7 @@ test "four tiny records are converted and protected by one command" with scenari
       == CommandResult { stdout: "state:      unfinished, with 1 stretch converted\n" }
     expect run_command("convert people --allowance 1M --protect") == paged_and_protected
 
-    write_file("people", records)
+    write_file("people", samples.tiny)
     write_file("people.ecc", "junk\n")
     expect run_command(command) == paged_but(bad_ecc_file)
     expect run_command("get people 3 1") == CommandResult { stdout: "0x3Cy  \n001Ann \n" }
@@ -2188,17 +2207,17 @@ test "after a kill, a power cut or a disk failure, the same command converts and
 }
 
 // More than the number of file operations that convert --protect makes on the sample.
-const too_many_operations = 260
+const operation_limit_for_both = 260
 
 test "convert --protect can be run again after each file operation, with just the room it needs"
     with scenarios {
   set_time_limit(120s)
-  (operation, loses_power) = (each(1..=too_many_operations), each(false, true))
+  (operation, loses_power) = (each(1..=operation_limit_for_both), each(false, true))
   command = start_protected.replace("1M", "{protected_size}")
   before_both(samples.mixed(), expected => {
     room = protected_size - contents().size
     main_host().edit_disk(disk => { disk.free_bytes = room })
-    expect not kill_at(operation, command) or operation < too_many_operations
+    expect not kill_at(operation, command) or operation < operation_limit_for_both
     if loses_power { power_loss() }
     expect run_command(command) == paged_and_protected
     power_loss()
@@ -2209,7 +2228,7 @@ test "convert --protect can be run again after each file operation, with just th
 test "convert --protect never lets go of the file, and get and status work beside it"
     with scenarios {
   set_time_limit(120s)
-  operation = each(1..=too_many_operations)
+  operation = each(1..=operation_limit_for_both)
   with_records(samples.mixed(), () => {
     before = all_files()
     (result, paused) = sim.pause_at_file_operation(
@@ -2231,7 +2250,8 @@ test "convert --protect never lets go of the file, and get and status work besid
         }
       },
     )
-    expect result == paged_and_protected and (paused is none or operation < too_many_operations)
+    expect result == paged_and_protected
+      and (paused is none or operation < operation_limit_for_both)
   })
 }
 
@@ -2449,8 +2469,8 @@ test "files whose checksums are all CRCs are refused, and left alone" with scena
   stamp = old_page(0, "{no_owner}8277126ae1c1ec3001{label_hex}")
   job = old_page(0, "{no_owner}83b416241f6ae11fae3e6b22844d5857e0{label_hex}")
   blank = List.filled(pages.size, u8(0))
-  records = "001Ann \n002Bob \n0x3Cy  \n004Di  \n"
-  unfinished = concat([records, blank[records.size..], catalog, first, blank, stamp, stamp, label])
+  unfinished =
+    concat([samples.tiny, blank[samples.tiny.size..], catalog, first, blank, stamp, stamp, label])
 
   with_records([], () => {
     for backup in [
@@ -2474,7 +2494,7 @@ test "files whose checksums are all CRCs are refused, and left alone" with scena
       )
     }
 
-    write_file("people", records)
+    write_file("people", samples.tiny)
     expect run_command(start) == paged
   })
 }
@@ -2502,8 +2522,8 @@ test "a killed job's working space isn't taken for records, without its job file
 
 test "a flat file that really ends in zeros is converted" with scenarios {
   (zeros, count) = each((16, "4"[..]), (5 * pages.size - 16, "2,560"[..]))
-  with_records(["001Ann \n002Bob \n", "\u{0}".repeat(zeros)], () => {
-    write_file("layout", "id 3 digits\nname 4 text\nending lf\n")
+  with_records([samples.tiny[..16], "\u{0}".repeat(zeros)], () => {
+    write_file("layout", samples.tiny_layout)
     expect run_command("convert people --layout layout --allowance 1M --protect")
       == paged_and_protected
     expect run_command("verify people")

@@ -36,6 +36,15 @@ pub fn mixed() -> List<Text> {
   records([(:malformed, 12), (:sparse, 24), (:dense, 12), (:sparse, 5)]) + ["0000"]
 }
 
+// The sizes of the mixed file: at its job's peak, once it's finished, and then with its ecc file.
+pub const peak_size = 98_304
+pub const paged_size = 53_248
+pub const protected_size = 127_104
+
+// Four tiny records, of which the third is malformed.
+pub const tiny = "001Ann \n002Bob \n0x3Cy  \n004Di  \n"
+pub const tiny_layout = "id 3 digits\nname 4 text\nending lf\n"
+
 pub const example_layout =
   "id 6 digits\nname 40 text\nbalance 9 number\nspare 8 filler\nending lf\n"
 
