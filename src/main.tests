@@ -643,36 +643,32 @@ test "sound pages that have changed places are reported" with scenarios {
   })
 }
 
-// Converts the sample, and gives it one page of a file that differs only in record 13.
-fn convert_with_foreign_page(slot: Int) {
-  write_file("people", samples.mixed().join("").replace("Name 13", "Nome 13"))
-  expect run_command(start) == paged
-  other = contents()
-  write_file("people", samples.mixed().join(""))
-  expect run_command(start) == paged
-  replace_slot(slot, slot_of(other, slot))
+// Starts with the finished sample, which has one page of a file that differs only in record 13.
+fn with_foreign_page(slot: Int, scene: fn()) {
+  with_finished_file(() => {
+    other = another_file(samples.mixed().join("").replace("Name 13", "Nome 13")).file
+    replace_slot(slot, slot_of(other, slot))
+    scene()
+  })
 }
 
 test "another file's records aren't printed, even from a page with the right number"
     with scenarios {
-  with_records([], () => {
-    convert_with_foreign_page(1)
+  with_foreign_page(1, () => {
     expect run_command("get people 13") == refusal(4, "page 6 is damaged")
   })
 }
 
 test "another file's records aren't restored, even from a page with the right number"
     with scenarios {
-  with_records([], () => {
-    convert_with_foreign_page(1)
+  with_foreign_page(1, () => {
     expect run_command("verify people").stdout == "stretch 2, records 13 to 24: page 6 is damaged\n"
     expect run_command(go_back) == refusal(4, "page 6 is damaged")
   })
 }
 
 test "other records aren't restored, even from a page that passes for this file's" with scenarios {
-  with_records([], () => {
-    convert_with_foreign_page(1)
+  with_foreign_page(1, () => {
     owner_in = [1, 2].map(slot => slot_of(contents(), slot).load_le64(12))
     replace_slot(
       1,
@@ -730,10 +726,7 @@ test "no page of another file is taken for this one's, however little the files 
 }
 
 test "another file's catalog is refused" with scenarios {
-  with_records([], () => {
-    convert_with_foreign_page(8)
-    expect_every_command_to_refuse("page 1 is damaged")
-  })
+  with_foreign_page(8, () => { expect_every_command_to_refuse("page 1 is damaged") })
 }
 
 test "a job file that's empty or too long is refused" with scenarios {
@@ -1388,18 +1381,21 @@ test "protect refuses a damaged file" with scenarios {
   })
 }
 
-// Records that differ from these only in the first one's contents.
-fn nearly(records: [Text]) -> List<Text> { [records[0].replace("1", "2")] + records[1..] }
+// A flat file that differs from these records only in the first one's contents.
+fn nearly(records: [Text]) -> Text { records[0].replace("1", "2") + records[1..].join("") }
 
-// Returns the page file and the ecc file of other records, and leaves the machine as it was.
-fn protect_others(records: [Text]) -> (List<u8>, List<u8>) {
-  (own, own_ecc) = (contents(), ecc_file())
-  remove_file("people.ecc")
-  convert_and_protect(records)
-  others = (contents(), ecc_file())
-  write_file("people", own)
-  write_file("people.ecc", own_ecc)
-  others
+data AnotherFile { file: List<u8>, ecc: List<u8> }
+
+// Converts and protects other records under another name, and leaves the machine as it was.
+fn another_file(records: [u8], command: Str = start) -> AnotherFile {
+  write_file("other", records)
+  expect run_command("{command.replace("people", "other")} --protect") == paged_and_protected
+  made = AnotherFile { file: all_files()["other"], ecc: all_files()["other.ecc"] }
+  for name in ["other", "other.ecc"] { remove_file(name) }
+
+  // Until it's synced, the simulated disk lists a removed file under a hidden name.
+  main_host().run_function(() => io.sync_parent("other") catch e { panic("{e}") })
+  made
 }
 
 fn make_link(leads_to: Path, at: Path) {
@@ -1409,7 +1405,7 @@ fn make_link(leads_to: Path, at: Path) {
 type UnusableEcc = empty | blank | foreign | page_file | folder | broken_link
 
 fn make_ecc_unusable(how: UnusableEcc) {
-  (size, foreign) = (ecc_file().size, protect_others(nearly(samples.mixed())).1)
+  (size, foreign) = (ecc_file().size, another_file(nearly(samples.mixed())).ecc)
   remove_file("people.ecc")
   match how {
     :empty => write_file("people.ecc", "")
@@ -1610,7 +1606,7 @@ test "any run of up to 16 damaged pages is repaired, and the original comes back
   set_time_limit(120s)
   records = samples.records(runs) + samples.mixed()
   with_protected(records, () => {
-    (whole, other) = (contents(), protect_others(nearly(records)).0)
+    (whole, other) = (contents(), another_file(nearly(records)).file)
     count = whole.size / pages.size
     first = Int(position) % count
     var damaged = List<Int>()
@@ -1667,7 +1663,7 @@ test "with worse damage, repair mends what it can and leaves the rest" with scen
 test "a destroyed label is mended whatever else is damaged, but another file's isn't"
     with scenarios {
   with_protected(many_records(), () => {
-    (whole, other) = (contents(), protect_others(nearly(many_records())).0)
+    (whole, other) = (contents(), another_file(nearly(many_records())).file)
     blank_slots([0, 16])
     expect run_command(repair_people) == repair_report(whole, [0, 16]) and contents() == whole
 
@@ -1764,7 +1760,7 @@ test "whatever happens to either file, repair writes just the right pages, and s
   set_time_limit(120s)
   records = if is_small { samples.mixed() } else { many_records() }
   with_protected(records, () => {
-    (whole, foreign) = (contents(), protect_others(nearly(records)).1)
+    (whole, foreign) = (contents(), another_file(nearly(records)).ecc)
     slots = List.filled_by(whole.size / pages.size, slot => slot)
     for harm in harms { write_file("people.ecc", harmed(ecc_file(), harm, foreign)) }
     if forged is some(choice) {
@@ -1792,7 +1788,7 @@ test "whatever happens to either file, repair writes just the right pages, and s
 
 test "damage to a part of the ecc file loses only the pages that need that part" with scenarios {
   with_protected(samples.mixed(), () => {
-    (whole, foreign) = (contents(), protect_others(nearly(samples.mixed())).1)
+    (whole, foreign) = (contents(), another_file(nearly(samples.mixed())).ecc)
     (own, last) = (ecc_file(), ecc_file().size - pages.size)
     (saved, lost) = each(
       (concat(["x", own[1..]]), List<Int>()),
@@ -1877,7 +1873,7 @@ const needs_repair = refusal(4, "the file is damaged, so keep its .ecc file and 
 
 test "reverse changes nothing in a protected file that's damaged" with scenarios {
   with_protected(samples.mixed(), () => {
-    (whole, other, slot) = (contents(), protect_others(many_records()).0, each(0..13))
+    (whole, other, slot) = (contents(), another_file(many_records().join("")).file, each(0..13))
     if each(false, true) { flip_byte("people.ecc", 30) }
     for page in [
       slot_of(other, slot),
@@ -2262,25 +2258,19 @@ test "a reader of the flat file isn't told to repair it when convert --protect o
   })
 }
 
-// Protects some of README.md's people, and passes `scene` the page file and the ecc file of as many
-// parsons.
-fn with_pair(count: Size, scene: fn([u8], [u8])) {
-  with_records(samples.example(count, "Parson"), () => {
+// Protects some of README.md's people, and passes `scene` a file of as many parsons.
+fn with_people_and_parsons(count: Size, scene: fn(AnotherFile)) {
+  with_records(samples.example(count), () => {
     write_file("layout", samples.example_layout)
-    command = "{start_whole} --protect"
-    expect run_command(command) == paged_and_protected
-    (other, other_ecc) = (contents(), ecc_file())
-    remove_file("people.ecc")
-    write_file("people", samples.example(count).join(""))
-    expect run_command(command) == paged_and_protected
-    scene(other, other_ecc)
+    expect run_command("{start_whole} --protect") == paged_and_protected
+    scene(another_file(samples.example(count, "Parson").join(""), start_whole))
   })
 }
 
 test "one page of another file's doesn't let its ecc file repair this one" with scenarios {
-  with_pair(4000, (other, other_ecc) => {
-    replace_slot(20, slot_of(other, 20))
-    write_file("people.ecc", other_ecc)
+  with_people_and_parsons(4000, parsons => {
+    replace_slot(20, slot_of(parsons.file, 20))
+    write_file("people.ecc", parsons.ecc)
     expect_no_change(repair_people, wrong_ecc_file)
     expect run_command("get people 2000").stdout == samples.example(2000)[1999]
     expect run_command("verify people") == CommandResult {
@@ -2302,9 +2292,8 @@ test "repair writes only to a file that's more the ecc file's than any other's" 
   set_time_limit(120s)
   records = samples.records([(:dense, 36)]) + samples.mixed()
   with_protected(records, () => {
-    files = ["Name", "Nome", "Nume"].map(word => {
-      protect_others(records.map(record => record.replace("Name", word)))
-    })
+    files =
+      ["Name", "Nome", "Nume"].map(word => { another_file(records.join("").replace("Name", word)) })
 
     count = contents().size / pages.size
     var origins: List<Origin?> = List.filled_by(count, _ => Origin.of(0))
@@ -2313,14 +2302,14 @@ test "repair writes only to a file that's more the ecc file's than any other's" 
       for slot in first..min(first + 1 + Int(length) % count, count) {
         origins[slot] = origin
         if origin is some(from) {
-          replace_slot(slot, slot_of(files[from].0, slot))
+          replace_slot(slot, slot_of(files[from].file, slot))
         } else {
           blank_slots([slot])
         }
       }
     }
 
-    write_file("people.ecc", files[protected_one].1)
+    write_file("people.ecc", files[protected_one].ecc)
     shares = [0, 1, 2].map(file => origins.count(origin => origin is some(from) and from == file))
     if shares.count(share => share >= shares[protected_one]) == 1 {
       expect run_command(repair_people).stdout.ends_with(" lost\n")
@@ -2339,7 +2328,7 @@ test "a file that's just half another's isn't repaired, and one with a page less
     with scenarios {
   records = samples.records([(:dense, 24)])
   with_protected(records, () => {
-    (whole, other) = (contents(), protect_others(nearly(records)).0)
+    (whole, other) = (contents(), another_file(nearly(records)).file)
     expect whole.size == 10 * pages.size
     first = each(0, 3, 5)
     slots = List.filled_by(5, index => first + index)
@@ -2369,9 +2358,7 @@ const start_whole = "convert people --layout layout --allowance +1M"
 test "another file's page is damage, though each record ends in its own CRC-32C" with scenarios {
   with_records([], () => {
     write_file("layout", payroll_layout)
-    write_file("people", payroll(9999))
-    expect run_command(start_whole) == paged
-    other = contents()
+    other = another_file(payroll(9999), start_whole).file
     write_file("people", payroll(1111))
     expect run_command("{start_whole} --protect") == paged_and_protected
     whole = contents()
@@ -2429,10 +2416,7 @@ test "no checksum that records carry lets one pass for another, in a page or out
   own = List.filled_by(12, index => self_checked(index + 1, pay, carried)).join([])
   stranger = self_checked(1, pay ^ max(difference, 1), carried)
   with_records([], () => {
-    write_file("people", concat([stranger, own[samples.width..]]))
-    expect run_command(start) == paged
-    other = contents()
-
+    other = another_file(concat([stranger, own[samples.width..]])).file
     write_file("people", own)
     expect run_command("{start} --stop-at 0").exit_code == 0
     begun = back_up()
@@ -2621,10 +2605,10 @@ test "a power cut that garbles a job's first writes loses nothing" with scenario
 const wrong_label = refusal(4, "the file is damaged: its label seems to be another file's")
 
 test "another file's records aren't printed, though its label and catalog came too" with scenarios {
-  with_pair(10_000, (other, _) => {
+  with_people_and_parsons(10_000, parsons => {
     (whole, saved) = (contents(), ecc_file())
     expect whole.size == 59 * pages.size
-    for slot in 0..3 { replace_slot(slot, slot_of(other, slot)) }
+    for slot in 0..3 { replace_slot(slot, slot_of(parsons.file, slot)) }
     if each(false, true) { remove_file("people.ecc") }
     for command in ["get people 1", "status people"] { expect_no_change(command, wrong_label) }
 
@@ -2649,10 +2633,8 @@ test "no command answers for another file, when up to a quarter of the pages are
   set_time_limit(120s)
   records = many_records() + samples.records(runs)
   go_on = "convert people --layout layout --stretch {stretch_size} --allowance 8M"
-  with_records(nearly(records), () => {
-    expect run_command(go_on) == paged
-    other = contents()
-    write_file("people", records.join(""))
+  with_records(records, () => {
+    other = another_file(nearly(records), go_on).file
     expect run_command(go_on) == paged
     status = run_command("status people")
 
