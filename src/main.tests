@@ -493,13 +493,30 @@ test "reverse stops at a damaged page, and goes on once that's repaired" with sc
   })
 }
 
-fn expect_every_command_to_refuse(message: Str) {
-  before = (contents(), read_file_bytes("people.job"))
+const wrong_job_file = refusal(4, "the file doesn't match the .job file beside it")
+
+const bad_job_file = refusal(4, "the .job file is damaged, or isn't one of repage's")
+
+const missing_job_file =
+  refusal(4, "the file is partly converted, and its .job file isn't beside it")
+
+const old_format =
+  refusal(4, "the file is in an older format: reverse it with the repage that converted it")
+
+const missing_ecc_file = refusal(2, "there's no .ecc file to repair it from")
+const has_a_job = refusal(2, "there's a .job file, and an unfinished job can't be repaired")
+const not_finished = refusal(2, "only a finished page file can be protected")
+
+// Tries all eight commands on a file that has no ecc file. So `repair` has a reason of its own, and
+// `protect` may have one, as it doesn't read an unfinished file's pages.
+fn expect_every_command_to_refuse(expected: CommandResult, from_protect: CommandResult? = none) {
   for command in [start, go_back, get_edges, "status people", "verify people", "plan people"] {
-    expect run_command(command) == refusal(4, message)
+    expect_no_change(command, expected)
   }
 
-  expect (contents(), read_file_bytes("people.job")) == before
+  expect_no_change(protect_people, from_protect else expected)
+  has_job_file = file_names().any(name => name.starts_with("people.job"))
+  expect_no_change(repair_people, if has_job_file { has_a_job } else { missing_ecc_file })
 }
 
 test "a file that doesn't have its own job file is left alone" with scenarios {
@@ -507,16 +524,14 @@ test "a file that doesn't have its own job file is left alone" with scenarios {
     expect run_command("{start} --stop-at {each(0, 3)}").exit_code == 0
     unfinished = contents()
     write_file("people", samples.mixed().join(""))  // As if from a backup.
-    expect_every_command_to_refuse("the file doesn't match the .job file beside it")
+    expect_every_command_to_refuse(wrong_job_file)
 
     write_file("people", unfinished)
     flip_byte("people.job", 20)
-    expect_every_command_to_refuse("the .job file is damaged, or isn't one of repage's")
+    expect_every_command_to_refuse(bad_job_file)
 
     remove_file("people.job")
-    expect_every_command_to_refuse(
-      "the file is partly converted, and its .job file isn't beside it"
-    )
+    expect_every_command_to_refuse(missing_job_file)
   })
 }
 
@@ -527,7 +542,7 @@ test "a page file that's cut short or added to isn't taken for a flat one" with 
       "people",
       (contents() + [0]).first_items(each(pages.size, paged_size - 1, paged_size + 1)),
     )
-    expect_every_command_to_refuse("the page file should have 53248 bytes")
+    expect_every_command_to_refuse(refusal(4, "the page file should have 53248 bytes"))
   })
 }
 
@@ -536,7 +551,7 @@ test "an incomplete copy of a partly converted file isn't taken for a flat one" 
     expect run_command("{start} --stop-at 3").exit_code == 0
     write_file("people", contents()[..50_000])
     remove_file("people.job")
-    expect_every_command_to_refuse("page 0 is damaged")
+    expect_every_command_to_refuse(refusal(4, "page 0 is damaged"))
   })
 }
 
@@ -726,21 +741,23 @@ test "no page of another file is taken for this one's, however little the files 
 }
 
 test "another file's catalog is refused" with scenarios {
-  with_foreign_page(8, () => { expect_every_command_to_refuse("page 1 is damaged") })
+  with_foreign_page(8, () => {
+    expect_every_command_to_refuse(refusal(4, "page 1 is damaged"))
+  })
 }
 
 test "a job file that's empty or too long is refused" with scenarios {
   with_records(samples.mixed(), () => {
     expect run_command("{start} --stop-at 2").exit_code == 0
     write_file("people.job", (job_file() + [0]).first_items(each(0, pages.size + 1)))
-    expect_every_command_to_refuse("the .job file is damaged, or isn't one of repage's")
+    expect_every_command_to_refuse(bad_job_file)
   })
 }
 
 test "a job file that's a folder is refused, and left alone" with scenarios {
   with_records(samples.mixed(), () => {
     write_file("people.job/kept", "x")
-    expect_every_command_to_refuse("the .job file is damaged, or isn't one of repage's")
+    expect_every_command_to_refuse(bad_job_file)
     expect read_file("people.job/kept") == "x"
   })
 }
@@ -763,7 +780,7 @@ test "a file that takes a killed job's place isn't cut" with scenarios {
     _ = kill_at(each(1..=operation_limit), command)
     if not run_command("status people").stdout.contains("with no stretch") { return }
     write_file("people", "A new first record" + samples.mixed().join(""))
-    expect_every_command_to_refuse("the file doesn't match the .job file beside it")
+    expect_every_command_to_refuse(wrong_job_file)
   })
 }
 
@@ -776,7 +793,7 @@ test "a record that's added after a job is killed at its start isn't cut off" wi
     }
 
     write_file("people", samples.mixed().join("") + samples.record(55, :sparse))
-    expect_every_command_to_refuse("the file doesn't match the .job file beside it")
+    expect_every_command_to_refuse(wrong_job_file)
   })
 }
 
@@ -843,7 +860,8 @@ test "a file whose stamps are behind its frontier is refused" with scenarios {
     expect run_command("{start} --stop-at 4").exit_code == 0
     forge_stage(:frontier(1))
     expect_every_command_to_refuse(
-      "the frontier isn't where the file says, as if it was copied during a job"
+      refusal(4, "the frontier isn't where the file says, as if it was copied during a job"),
+      from_protect: not_finished,
     )
   })
 }
@@ -1096,7 +1114,7 @@ test "a file that has lost both stamps is refused, whichever job file it has" wi
     expect run_command("{command} --stop-at {each(1..5)}").exit_code == 0
     for slot in stamp_slots() { replace_slot(slot, List.filled(pages.size, u8(0))) }
     write_file("people.job", job_file_at(each(Stage.flat, :frontier(0), :paged)))
-    expect_every_command_to_refuse("the file doesn't match the .job file beside it")
+    expect_every_command_to_refuse(wrong_job_file)
   })
 }
 
@@ -1143,7 +1161,7 @@ test "another file of just the working size isn't cut" with scenarios {
     expect run_command("{start} --stop-at 0").exit_code == 0
     write_file("people.job", job_file_at(each(Stage.flat, :paged)))
     write_file("people", "x".repeat(contents().size))
-    expect_every_command_to_refuse("the file doesn't match the .job file beside it")
+    expect_every_command_to_refuse(wrong_job_file)
   })
 }
 
@@ -1211,9 +1229,7 @@ test "a file in the older format is refused, and isn't taken for a flat one" wit
       }
     }
 
-    expect_every_command_to_refuse(
-      "the file is in an older format: reverse it with the repage that converted it"
-    )
+    expect_every_command_to_refuse(old_format)
   })
 }
 
@@ -1367,7 +1383,7 @@ test "protect refuses a file until its job has finished" with scenarios {
     if run_command("status people").stdout.starts_with(paged.stdout) {
       expect run_command(protect_people) == protected
     } else {
-      expect_no_change(protect_people, refusal(2, "only a finished page file can be protected"))
+      expect_no_change(protect_people, not_finished)
     }
   })
 }
@@ -1680,15 +1696,12 @@ test "repair refuses a file that has a job file, or no ecc file" with scenarios 
   with_protected(samples.mixed(), () => {
     saved = ecc_file()
     remove_file("people.ecc")
-    expect_no_change(repair_people, refusal(2, "there's no .ecc file to repair it from"))
+    expect_no_change(repair_people, missing_ecc_file)
 
     expect run_command("{go_back} --stop-at 3").exit_code == 0
     write_file("people.ecc", saved)
     if each(false, true) { write_file("people.job", "x") }
-    expect_no_change(
-      repair_people,
-      refusal(2, "there's a .job file, and an unfinished job can't be repaired"),
-    )
+    expect_no_change(repair_people, has_a_job)
   })
 }
 
@@ -1929,8 +1942,8 @@ test "four tiny records are protected, and then reversed" with scenarios {
       == CommandResult { stdout: "no damage in 4 records\nprotected\n" }
     expect run_command(repair_people) == CommandResult { stdout: "0 repaired, 0 lost\n" }
     expect run_command(go_back) == flat
-    expect run_command(repair_people) == refusal(2, "there's no .ecc file to repair it from")
-    expect run_command(protect_people) == refusal(2, "only a finished page file can be protected")
+    expect run_command(repair_people) == missing_ecc_file
+    expect run_command(protect_people) == not_finished
   })
 }
 
@@ -2463,9 +2476,7 @@ test "files whose checksums are all CRCs are refused, and left alone" with scena
       Backup { file: concat([label, catalog, first, second]), job: none },
     ] {
       put_back(backup)
-      expect_every_command_to_refuse(
-        "the file is in an older format: reverse it with the repage that converted it"
-      )
+      expect_every_command_to_refuse(old_format)
     }
 
     // Only its ecc file tells this from a flat one.
@@ -2498,9 +2509,7 @@ test "a killed job's working space isn't taken for records, without its job file
   with_records(samples.mixed(), () => {
     kill_once_grown(start)
     remove_file("people.job")
-    expect_every_command_to_refuse(
-      "the file is partly converted, and its .job file isn't beside it"
-    )
+    expect_every_command_to_refuse(missing_job_file)
   })
 }
 
@@ -2562,7 +2571,7 @@ test "a longer flat file's job file doesn't make records of working space" with 
     kill_once_grown(start)
     expect contents().size == size
     write_file("people.job", job)
-    expect_every_command_to_refuse("the file doesn't match the .job file beside it")
+    expect_every_command_to_refuse(wrong_job_file)
   })
 }
 
@@ -2574,7 +2583,7 @@ test "a marker that was cut short is given back, but other bytes that end there 
     torn = Backup { ..back_up(), file: contents()[..size] }
     put_back(torn)
     flip_byte("people", size - 1)
-    expect_every_command_to_refuse("the file doesn't match the .job file beside it")
+    expect_every_command_to_refuse(wrong_job_file)
 
     put_back(torn)
     expect edges_read_back()
@@ -2773,6 +2782,6 @@ test "a damaged file that a reverse has just marked isn't taken for one that a c
     kill_once_grown(go_back)
     blank_slots([0, 1])
     write_file("people.job", job_file_at(:flat))
-    expect_every_command_to_refuse("the file doesn't match the .job file beside it")
+    expect_every_command_to_refuse(wrong_job_file)
   })
 }
