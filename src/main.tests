@@ -8,38 +8,22 @@ import server/scenarios {
   CommandResult, check_all_or_nothing, check_concurrent, main_host, power_loss, read_file,
   read_file_bytes, remove_file, run_command, write_file,
 }
-import ./samples { paged_size, peak_size, protected_size, small_stretches }
-
-// Runs a test's commands on a machine that has these records in `people`, and their `layout`.
-fn with_records(records: [Text], scene: fn()) {
-  joined = records.join("")
-  files = [("people"[..], joined.bytes), ("layout"[..], samples.layout_text.bytes)]
-  scenarios.run(main, autostart: false, files: files, scene)
+import ./samples { Runs, many_records, paged_size, peak_size, protected_size, small_stretches }
+import ./end_to_end/helpers/commands {
+  Moves, Stop, bad_ecc_file, bad_job_file, ecc_checkers, edges, flat, flat_file_users, get_all,
+  get_edges, go_back, has_a_job, has_changed, missing_ecc_file, missing_job_file, mixed_summary,
+  needs_repair, not_finished, one_byte_short, paged, paged_and_protected, protect_people, protected,
+  refusal, repair_people, start, start_protected, start_whole, wrong_job_file,
 }
-
-fn with_tiny_records(scene: fn()) {
-  with_records([samples.tiny], () => {
-    write_file("layout", samples.tiny_layout)
-    scene()
-  })
+import ./end_to_end/helpers/machine {
+  Backup, all_files, back_up, before_job, contents, ecc_file, file_names, job_file, make_link,
+  put_back, set_access, slot_of, space_taken, with_finished_file, with_protected, with_records,
+  with_tiny_records,
 }
 
 // More file operations than a job or `protect` makes on the mixed file, so a test that tries each
 // one up to this has tried them all.
 const operation_limit = 200
-
-fn refusal(exit_code: Int, message: Str) -> CommandResult {
-  CommandResult { exit_code, stderr: "repage: {message}\n" }
-}
-
-const mixed_summary = """
-  records:    54 (13 malformed)
-  stretches:  5 (3 shrink, 2 grow)
-  flat size:  54276
-  paged size: 53248 (-1028)
-  peak space: 98304 (+44028)
-
-  """
 
 test "plan measures each stretch, and changes nothing" with scenarios {
   with_records(samples.mixed(), () => {
@@ -88,16 +72,6 @@ test "a layout may have 1,048,576 bytes, and no more" with scenarios {
     expect run_command(each(start, "plan people --layout layout", "get people 54 --layout layout"))
       == refusal(2, "invalid layout: it's too large, at more than 1,048,576 bytes")
   })
-}
-
-const start = "convert people --layout layout {small_stretches} --allowance 1M"
-const paged = CommandResult { stdout: "state:      paged\n" }
-
-const one_byte_short =
-  refusal(3, "the job needs {peak_size} bytes at its peak, and the allowance is {peak_size - 1}")
-
-fn contents() -> List<u8> {
-  read_file_bytes("people") else panic("the file is never removed")
 }
 
 test "convert leaves a page file of the planned size, which stands alone" with scenarios {
@@ -149,9 +123,6 @@ test "starting needs a layout and an allowance, and resuming refuses another lay
     expect run_command(start) == refusal(2, "the job began with a different layout")
   })
 }
-
-const go_back = "reverse people --allowance 1M"
-const flat = CommandResult { stdout: "state:      flat\n" }
 
 fn is_original(records: [Text]) -> Bool {
   read_file("people") == records.join("") and read_file_bytes("people.job") is none
@@ -214,10 +185,6 @@ test "a refusal to resume leaves both files as they were" with scenarios {
   })
 }
 
-fn get_all(records: [Text]) -> Text {
-  "get people --layout layout {List.filled_by(records.size, index => "{index + 1}").join(" ")}"
-}
-
 fn reads_back(records: [Text]) -> Bool {
   run_command(get_all(records)) == CommandResult { stdout: records.join("") }
 }
@@ -253,11 +220,6 @@ test "a number that no record has is refused" with scenarios {
   })
 }
 
-type Runs = List<(samples.Shape, samples.RunLength)> where it.size <= 5
-type Stop = Int where 0 <= it <= 12
-data Move { is_forward: Bool, stop: Stop? }
-type Moves = List<Move> where it.size <= 5
-
 fn planned_peak(options: Str) -> Int {
   last_line = run_command("plan people {options}").stdout.lines().last()
   last_line?.words().get(2)?.to_int() else panic("a plan ends with its peak")
@@ -286,27 +248,9 @@ test "any file stays readable and within its peak, however the frontier moves" (
   })
 }
 
-// Starts a machine for a job in one direction, and passes `scene` the command that runs the job.
-fn before_job(is_forward: Bool, scene: fn(Str)) {
-  with_records(samples.mixed(), () => {
-    if not is_forward { expect run_command(start) == paged }
-    scene(if is_forward { start } else { go_back })
-  })
-}
-
-// The first and the last record of each stretch.
-const edges: List<Int> = [1, 12, 13, 24, 25, 36, 37, 48, 49, 54]
-const get_edges = "get people --layout layout {edges.map(number => "{number}").join(" ")}"
-
 fn edges_read_back() -> Bool {
   records = samples.mixed()
   run_command(get_edges) == CommandResult { stdout: edges.map(at => records[at - 1]).join("") }
-}
-
-// The size of every file but the layout, including any temporary one.
-fn space_taken() -> Int {
-  main_host().edit_disk(disk => disk.files.values().sum(file => file.size))
-    - samples.layout_text.size
 }
 
 test "after a kill, a power cut or a disk failure, a job can go on or go back" with scenarios {
@@ -493,19 +437,8 @@ test "reverse stops at a damaged page, and goes on once that's repaired" with sc
   })
 }
 
-const wrong_job_file = refusal(4, "the file doesn't match the .job file beside it")
-
-const bad_job_file = refusal(4, "the .job file is damaged, or isn't one of repage's")
-
-const missing_job_file =
-  refusal(4, "the file is partly converted, and its .job file isn't beside it")
-
 const old_format =
   refusal(4, "the file is in an older format: reverse it with the repage that converted it")
-
-const missing_ecc_file = refusal(2, "there's no .ecc file to repair it from")
-const has_a_job = refusal(2, "there's a .job file, and an unfinished job can't be repaired")
-const not_finished = refusal(2, "only a finished page file can be protected")
 
 // Tries all eight commands on a file that has no ecc file. So `repair` has a reason of its own, and
 // `protect` may have one, as it doesn't read an unfinished file's pages.
@@ -631,8 +564,6 @@ test "a job is within its peak before each of its file operations" with scenario
     if taken is some(bytes) { expect bytes <= peak_size and operation < operation_limit }
   })
 }
-
-fn slot_of(file: [u8], slot: Int) -> [u8] { file[slot * pages.size..][..pages.size] }
 
 fn replace_slot(slot: Int, page: [u8]) {
   var file = contents()
@@ -836,10 +767,6 @@ test "get and plan refuse a layout that isn't the job's" with scenarios {
   })
 }
 
-fn job_file() -> List<u8> {
-  read_file_bytes("people.job") else panic("the job is unfinished")
-}
-
 test "a file and a job file from different moments go on from where the file stands"
     with scenarios {
   with_records(samples.mixed(), () => {
@@ -894,22 +821,6 @@ test "an earlier job file loses nothing, though stretches are small or one is da
 
     expect run_command(go_back) != flat or is_original(records)
   })
-}
-
-// What a backup of both files would hold.
-data Backup { file: List<u8>, job: List<u8>? }
-
-fn back_up() -> Backup {
-  Backup { file: contents(), job: read_file_bytes("people.job") }
-}
-
-fn put_back(backup: Backup) {
-  write_file("people", backup.file)
-  write_file("people.job", backup.job else [])
-  if backup.job is none { remove_file("people.job") }
-
-  // A draft that a kill has left adds operations to the next run, and so shifts the next kill.
-  for name in file_names().filter(name => name.starts_with(".")) { remove_file(name) }
 }
 
 // With any of these job files, each command has to refuse and change nothing, or else do just what
@@ -1240,18 +1151,6 @@ fn access_to(path: Path) -> (Int, Int)? {
   (found.mode, found.group)
 }
 
-fn set_access(path: Path, mode: Int, group: Int) {
-  main_host()
-    .run_function(
-      () => {
-        file_details.chown(path, none, group)
-        file_details.chmod(path, mode)
-      } catch e {
-        panic("{e}")
-      }
-    )
-}
-
 test "other users can read the job file, whatever the umask" with scenarios {
   with_records(samples.mixed(), () => {
     set_access("people", 0o644, 0)
@@ -1318,32 +1217,6 @@ test "four tiny records, in stretches of one" with scenarios {
     write_file("people", samples.tiny)
     expect run_command("convert people")
       == refusal(4, "the file doesn't match the .job file beside it")
-  })
-}
-
-const protect_people = "protect people --allowance 1M"
-const protected = CommandResult { stdout: "protected\n" }
-
-const bad_ecc_file =
-  refusal(4, "the .ecc file is damaged, is another file's or isn't a regular file")
-
-fn ecc_file() -> List<u8> {
-  read_file_bytes("people.ecc") else panic("the file is protected")
-}
-
-fn all_files() -> Map<Text, List<u8>> { main_host().edit_disk(disk => disk.files) }
-
-fn with_finished_file(scene: fn()) { before_job(false, _ => scene()) }
-
-fn convert_and_protect(records: [Text]) {
-  write_file("people", records.join(""))
-  expect run_command(start) == paged and run_command(protect_people) == protected
-}
-
-fn with_protected(records: [Text], scene: fn()) {
-  with_records([], () => {
-    convert_and_protect(records)
-    scene()
   })
 }
 
@@ -1414,10 +1287,6 @@ fn another_file(records: [u8], command: Str = start) -> AnotherFile {
   made
 }
 
-fn make_link(leads_to: Path, at: Path) {
-  main_host().run_function(() => file_details.make_symlink(leads_to, at) catch e { panic("{e}") })
-}
-
 type UnusableEcc = empty | blank | foreign | page_file | folder | broken_link
 
 fn make_ecc_unusable(how: UnusableEcc) {
@@ -1432,8 +1301,6 @@ fn make_ecc_unusable(how: UnusableEcc) {
     :broken_link => make_link("nowhere", "people.ecc")
   }
 }
-
-const ecc_checkers: List<Text> = [protect_people, "verify people", go_back]
 
 test "an ecc file that isn't this file's is refused, and left alone" with scenarios {
   with_protected(samples.mixed(), () => {
@@ -1474,8 +1341,6 @@ test "protect refuses a file that it can't have to itself, as a job does" with s
     expect_no_change(each(protect_people, go_back), refusal(1, "\"people\": access is denied"))
   })
 }
-
-fn file_names() -> List<Text> { all_files().keys().sorted() }
 
 test "a kill, a power cut or a disk failure leaves a whole ecc file or none" with scenarios {
   set_time_limit(120s)
@@ -1593,8 +1458,6 @@ test "a protected file that has lost both its ends isn't taken for a flat one" w
   })
 }
 
-const repair_people = "repair people"
-
 // What repair should print about these slots of a file that was `whole`.
 fn repair_report(whole: [u8], repaired: [Int], lost: [Int] = []) -> CommandResult {
   lines = (repaired + lost)
@@ -1604,11 +1467,6 @@ fn repair_report(whole: [u8], repaired: [Int], lost: [Int] = []) -> CommandResul
   stdout = lines.join("") + "{repaired.size} repaired, {lost.size} lost\n"
   if lost.is_empty() { return CommandResult { stdout } }
   CommandResult { ..refusal(4, "{lost.size} of the pages couldn't be rebuilt"), stdout }
-}
-
-// These take 43 pages, so each lane has two or three.
-fn many_records() -> List<Text> {
-  samples.records([(:dense, 40), (:malformed, 40), (:sparse, 40)]) + samples.mixed()
 }
 
 type Harm = flipped(at: u16) | blank | misplaced(from: u8) | foreign
@@ -1882,8 +1740,6 @@ test "get and status work before each file operation of protect and repair" with
   })
 }
 
-const needs_repair = refusal(4, "the file is damaged, so keep its .ecc file and run `repair`")
-
 test "reverse changes nothing in a protected file that's damaged" with scenarios {
   with_protected(samples.mixed(), () => {
     (whole, other, slot) = (contents(), another_file(many_records().join("")).file, each(0..13))
@@ -1947,17 +1803,6 @@ test "four tiny records are protected, and then reversed" with scenarios {
   })
 }
 
-const flat_file_users: List<Text> = [
-  start,
-  start_protected,
-  "convert people",
-  "plan people --layout layout",
-  "plan people",
-  "get people 1 --layout layout",
-  "get people 1",
-  "status people",
-]
-
 test "every command refuses a protected file that seems flat, until it's repaired" with scenarios {
   with_protected(samples.mixed(), () => {
     blank_slots([0, 1, 12])
@@ -2016,9 +1861,6 @@ test "a reader doesn't take a file for a flat one when a repair overtakes it" wi
     check_concurrent(each("get people 1 --layout layout", "status people"), repair_people)
   })
 }
-
-const start_protected = "{start} --protect"
-const paged_and_protected = CommandResult { stdout: "state:      paged\nprotected\n" }
 
 // What convert --protect says when only the protection is refused.
 fn paged_but(refused: CommandResult) -> CommandResult {
@@ -2366,7 +2208,6 @@ fn payroll(pay: Int) -> List<u8> {
 }
 
 const payroll_layout = "id 5 digits\npay 6 digits\nflag 1 text\ncrc 4 text\n"
-const start_whole = "convert people --layout layout --allowance +1M"
 
 test "another file's page is damage, though each record ends in its own CRC-32C" with scenarios {
   with_records([], () => {
@@ -2385,8 +2226,6 @@ test "another file's page is damage, though each record ends in its own CRC-32C"
     expect run_command(go_back) == flat and contents() == payroll(1111)
   })
 }
-
-const has_changed = refusal(4, "another program has changed the file since it was measured")
 
 test "a changed record is noticed, though it ends in its own CRC-32C" with scenarios {
   with_records([], () => {

@@ -20,6 +20,7 @@ pub fn record(number: Int, shape: Shape) -> Text {
 }
 
 pub type RunLength = Int where 0 <= it <= 40
+pub type Runs = List<(Shape, RunLength)> where it.size <= 5
 
 pub fn records(runs: [(Shape, RunLength)]) -> List<Text> {
   var all = List<Text>()
@@ -40,6 +41,11 @@ pub fn mixed() -> List<Text> {
 pub const peak_size = 98_304
 pub const paged_size = 53_248
 pub const protected_size = 127_104
+
+// These take 43 pages, so each lane has two or three.
+pub fn many_records() -> List<Text> {
+  records([(:dense, 40), (:malformed, 40), (:sparse, 40)]) + mixed()
+}
 
 // Four tiny records, of which the third is malformed.
 pub const tiny = "001Ann \n002Bob \n0x3Cy  \n004Di  \n"
