@@ -9,21 +9,28 @@ import server/scenarios {
   read_file_bytes, remove_file, run_command, write_file,
 }
 import ./samples { Runs, many_records, paged_size, peak_size, protected_size, small_stretches }
+import ./end_to_end/helpers/checks {
+  edges_read_back, expect_every_command_to_refuse, expect_no_change, is_original, planned_peak,
+  reads_back, repair_report,
+}
 import ./end_to_end/helpers/commands {
-  Moves, Stop, bad_ecc_file, bad_job_file, ecc_checkers, edges, flat, flat_file_users, get_all,
-  get_edges, go_back, has_a_job, has_changed, missing_ecc_file, missing_job_file, mixed_summary,
-  needs_repair, not_finished, one_byte_short, paged, paged_and_protected, protect_people, protected,
-  refusal, repair_people, start, start_protected, start_whole, wrong_job_file,
+  Moves, Stop, bad_ecc_file, bad_job_file, ecc_checkers, flat, flat_file_users, get_all, get_edges,
+  go_back, has_a_job, has_changed, missing_ecc_file, missing_job_file, mixed_summary, needs_repair,
+  not_finished, one_byte_short, paged, paged_and_protected, protect_people, protected, refusal,
+  repair_people, start, start_protected, start_whole, wrong_job_file,
+}
+import ./end_to_end/helpers/kills {
+  Operation, back_up_after_each_kill, kill_at, kill_once_grown, operation_limit,
 }
 import ./end_to_end/helpers/machine {
   Backup, all_files, back_up, before_job, contents, ecc_file, file_names, job_file, make_link,
   put_back, set_access, slot_of, space_taken, with_finished_file, with_protected, with_records,
   with_tiny_records,
 }
-
-// More file operations than a job or `protect` makes on the mixed file, so a test that tries each
-// one up to this has tried them all.
-const operation_limit = 200
+import ./end_to_end/helpers/tampering {
+  UnusableEcc, another_file, blank_slots, flip_byte, forge_stage, job_file_at, make_ecc_unusable,
+  nearly, replace_slot, stamp_slots, with_people_and_parsons, without_serial,
+}
 
 test "plan measures each stretch, and changes nothing" with scenarios {
   with_records(samples.mixed(), () => {
@@ -124,10 +131,6 @@ test "starting needs a layout and an allowance, and resuming refuses another lay
   })
 }
 
-fn is_original(records: [Text]) -> Bool {
-  read_file("people") == records.join("") and read_file_bytes("people.job") is none
-}
-
 test "reverse restores the original from wherever the frontier stands" with scenarios {
   with_records(samples.mixed(), () => {
     expect run_command("{start} --stop-at {each(0..=5)}").exit_code == 0
@@ -185,10 +188,6 @@ test "a refusal to resume leaves both files as they were" with scenarios {
   })
 }
 
-fn reads_back(records: [Text]) -> Bool {
-  run_command(get_all(records)) == CommandResult { stdout: records.join("") }
-}
-
 test "every record can be read wherever the frontier stands" with scenarios {
   with_records(samples.mixed(), () => {
     expect reads_back(samples.mixed()) and run_command("status people") == flat
@@ -220,11 +219,6 @@ test "a number that no record has is refused" with scenarios {
   })
 }
 
-fn planned_peak(options: Str) -> Int {
-  last_line = run_command("plan people {options}").stdout.lines().last()
-  last_line?.words().get(2)?.to_int() else panic("a plan ends with its peak")
-}
-
 test "any file stays readable and within its peak, however the frontier moves" (
   runs: Runs,
   is_cut_short: Bool,
@@ -246,11 +240,6 @@ test "any file stays readable and within its peak, however the frontier moves" (
 
     expect run_command("reverse people --allowance {peak}") == flat and is_original(records)
   })
-}
-
-fn edges_read_back() -> Bool {
-  records = samples.mixed()
-  run_command(get_edges) == CommandResult { stdout: edges.map(at => records[at - 1]).join("") }
 }
 
 test "after a kill, a power cut or a disk failure, a job can go on or go back" with scenarios {
@@ -388,12 +377,6 @@ test "two jobs at once act as if one ran after the other" with scenarios {
   })
 }
 
-fn flip_byte(path: Str, at: Int) {
-  var file = read_file_bytes(path) else panic("only a file that's there is damaged")
-  file[at] ^= 1
-  write_file(path, file)
-}
-
 test "verify lists the damage on both sides of the frontier" with scenarios {
   with_records(samples.mixed(), () => {
     expect run_command("verify people") == refusal(2, "a flat file has no checksums to verify")
@@ -439,18 +422,6 @@ test "reverse stops at a damaged page, and goes on once that's repaired" with sc
 
 const old_format =
   refusal(4, "the file is in an older format: reverse it with the repage that converted it")
-
-// Tries all eight commands on a file that has no ecc file. So `repair` has a reason of its own, and
-// `protect` may have one, as it doesn't read an unfinished file's pages.
-fn expect_every_command_to_refuse(expected: CommandResult, from_protect: CommandResult? = none) {
-  for command in [start, go_back, get_edges, "status people", "verify people", "plan people"] {
-    expect_no_change(command, expected)
-  }
-
-  expect_no_change(protect_people, from_protect else expected)
-  has_job_file = file_names().any(name => name.starts_with("people.job"))
-  expect_no_change(repair_people, if has_job_file { has_a_job } else { missing_ecc_file })
-}
 
 test "a file that doesn't have its own job file is left alone" with scenarios {
   with_records(samples.mixed(), () => {
@@ -563,12 +534,6 @@ test "a job is within its peak before each of its file operations" with scenario
     expect result.exit_code == 0 and space_taken() == contents().size
     if taken is some(bytes) { expect bytes <= peak_size and operation < operation_limit }
   })
-}
-
-fn replace_slot(slot: Int, page: [u8]) {
-  var file = contents()
-  file[slot * pages.size..][..pages.size].copy_from(page)
-  write_file("people", file)
 }
 
 test "sound pages that have changed places are reported" with scenarios {
@@ -691,17 +656,6 @@ test "a job file that's a folder is refused, and left alone" with scenarios {
     expect_every_command_to_refuse(bad_job_file)
     expect read_file("people.job/kept") == "x"
   })
-}
-
-// Returns false if the command ended before this operation.
-fn kill_at(operation: Int, command: Str) -> Bool {
-  (_, killed) = sim.pause_at_file_operation(
-    operation,
-    1m,
-    () => run_command(command),
-    caller => sim.kill(caller),
-  )
-  killed is not none
 }
 
 // The file has no label yet, or none any more, and the next run would cut it to the old flat size.
@@ -871,24 +825,6 @@ test "no job file from another moment misleads a command, whatever the stretches
   })
 }
 
-// Returns what a kill leaves at each of a command's file operations, and then lets it finish.
-fn back_up_after_each_kill(command: Str) -> List<Backup> {
-  before = back_up()
-  var backups = List<Backup>()
-  while kill_at(backups.size + 1, command) {
-    backups.push(back_up())
-    put_back(before)
-  }
-
-  backups
-}
-
-// Job files that differ only in their serials are alike.
-fn without_serial(job: [u8]) -> List<u8> {
-  write_file("people.job", job)
-  store.seal_single(store.JobFile { ..saved_job(), serial: 0 })
-}
-
 test "no job file that a kill leaves misleads a command about a file that another kill leaves"
     with scenarios {
   set_time_limit(120s)
@@ -910,28 +846,6 @@ test "no job file that a kill leaves misleads a command about a file that anothe
       expect_job_files_not_to_mislead(backup, jobs, go_on, records)
     }
   })
-}
-
-fn saved_job() -> store.JobFile {
-  found = main_host().run_function(() => store.read_job_file("people") catch e { panic("{e}") })
-  found else panic("the job is unfinished")
-}
-
-// The job file that this job would have saved at another stage.
-fn job_file_at(stage: Stage) -> List<u8> {
-  store.seal_single(store.JobFile { ..saved_job(), end: store.End.of(stage) })
-}
-
-fn stamp_slots() -> List<Int> {
-  (first, second) = saved_job().label.geometry.stamp_slots()
-  [first, second]
-}
-
-// Has both files say that the job is at this stage, and moves no record.
-fn forge_stage(stage: Stage) {
-  stamp = store.seal_single(store.Stamp { label: saved_job().label, stage })
-  for slot in stamp_slots() { replace_slot(slot, stamp) }
-  write_file("people.job", job_file_at(stage))
 }
 
 // The command has to work, or else leave a file that can still be restored from its own stage.
@@ -1161,7 +1075,6 @@ test "other users can read the job file, whatever the umask" with scenarios {
 }
 
 type Mode = Int where 0 <= it <= 0o777
-type Operation = Int where 1 <= it <= operation_limit
 
 test "the job file has the file's read and write bits and its group, whenever it's there" (
   mode: Mode,
@@ -1220,12 +1133,6 @@ test "four tiny records, in stretches of one" with scenarios {
   })
 }
 
-fn expect_no_change(command: Str, expected: CommandResult) {
-  before = all_files()
-  expect run_command(command) == expected
-  expect all_files() == before
-}
-
 test "protect saves an ecc file, keeps a sound one, and never changes the file" with scenarios {
   with_finished_file(() => {
     before = contents()
@@ -1268,38 +1175,6 @@ test "protect refuses a damaged file" with scenarios {
     before = all_files()
     expect run_command(protect_people).exit_code == 4 and all_files() == before
   })
-}
-
-// A flat file that differs from these records only in the first one's contents.
-fn nearly(records: [Text]) -> Text { records[0].replace("1", "2") + records[1..].join("") }
-
-data AnotherFile { file: List<u8>, ecc: List<u8> }
-
-// Converts and protects other records under another name, and leaves the machine as it was.
-fn another_file(records: [u8], command: Str = start) -> AnotherFile {
-  write_file("other", records)
-  expect run_command("{command.replace("people", "other")} --protect") == paged_and_protected
-  made = AnotherFile { file: all_files()["other"], ecc: all_files()["other.ecc"] }
-  for name in ["other", "other.ecc"] { remove_file(name) }
-
-  // Until it's synced, the simulated disk lists a removed file under a hidden name.
-  main_host().run_function(() => io.sync_parent("other") catch e { panic("{e}") })
-  made
-}
-
-type UnusableEcc = empty | blank | foreign | page_file | folder | broken_link
-
-fn make_ecc_unusable(how: UnusableEcc) {
-  (size, foreign) = (ecc_file().size, another_file(nearly(samples.mixed())).ecc)
-  remove_file("people.ecc")
-  match how {
-    :empty => write_file("people.ecc", "")
-    :blank => write_file("people.ecc", List.filled(size, u8(0)))
-    :foreign => write_file("people.ecc", foreign)
-    :page_file => write_file("people.ecc", contents())
-    :folder => write_file("people.ecc/kept", "x")
-    :broken_link => make_link("nowhere", "people.ecc")
-  }
 }
 
 test "an ecc file that isn't this file's is refused, and left alone" with scenarios {
@@ -1447,26 +1322,11 @@ test "the ecc file is ignored by the other commands, and until the file is finis
   })
 }
 
-fn blank_slots(slots: [Int]) {
-  for slot in slots { replace_slot(slot, List.filled(pages.size, u8(0))) }
-}
-
 test "a protected file that has lost both its ends isn't taken for a flat one" with scenarios {
   with_protected(samples.mixed(), () => {
     blank_slots([0, 1, 12])
     expect_no_change(each("verify people", protect_people), refusal(4, "page 0 is damaged"))
   })
-}
-
-// What repair should print about these slots of a file that was `whole`.
-fn repair_report(whole: [u8], repaired: [Int], lost: [Int] = []) -> CommandResult {
-  lines = (repaired + lost)
-    .map(slot => (slot_of(whole, slot).load_le64(4), lost.has(slot)))
-    .sorted()
-    .map(((page, is_lost)) => "page {page} {if is_lost { "lost" } else { "repaired" }}\n")
-  stdout = lines.join("") + "{repaired.size} repaired, {lost.size} lost\n"
-  if lost.is_empty() { return CommandResult { stdout } }
-  CommandResult { ..refusal(4, "{lost.size} of the pages couldn't be rebuilt"), stdout }
 }
 
 type Harm = flipped(at: u16) | blank | misplaced(from: u8) | foreign
@@ -2113,15 +1973,6 @@ test "a reader of the flat file isn't told to repair it when convert --protect o
   })
 }
 
-// Protects some of README.md's people, and passes `scene` a file of as many parsons.
-fn with_people_and_parsons(count: Size, scene: fn(AnotherFile)) {
-  with_records(samples.example(count), () => {
-    write_file("layout", samples.example_layout)
-    expect run_command("{start_whole} --protect") == paged_and_protected
-    scene(another_file(samples.example(count, "Parson").join(""), start_whole))
-  })
-}
-
 test "one page of another file's doesn't let its ecc file repair this one" with scenarios {
   with_people_and_parsons(4000, parsons => {
     replace_slot(20, slot_of(parsons.file, 20))
@@ -2331,17 +2182,6 @@ test "files whose checksums are all CRCs are refused, and left alone" with scena
     write_file("people", samples.tiny)
     expect run_command(start) == paged
   })
-}
-
-// Kills a command at its first file operation after the file has grown.
-fn kill_once_grown(command: Str) {
-  before = back_up()
-  var operation = 1
-  while contents().size == before.file.size {
-    put_back(before)
-    expect kill_at(operation, command)
-    operation += 1
-  }
 }
 
 test "a killed job's working space isn't taken for records, without its job file" with scenarios {
