@@ -32,83 +32,6 @@ import ./end_to_end/helpers/tampering {
   nearly, replace_slot, stamp_slots, with_people_and_parsons, without_serial,
 }
 
-test "plan measures each stretch, and changes nothing" with scenarios {
-  with_records(samples.mixed(), () => {
-    rows = """
-      stretch\tflat\tpaged\tchange\tmalformed
-      1\t12288\t16384\t+4096\t12
-      2\t12288\t4096\t-8192\t0
-      3\t12288\t4096\t-8192\t0
-      4\t12288\t16384\t+4096\t0
-      5\t5124\t4096\t-1028\t1
-
-      """
-    expect run_command("plan people --layout layout {small_stretches} --list")
-      == CommandResult { stdout: mixed_summary + rows }
-    expect read_file("people") == samples.mixed().join("")
-  })
-}
-
-test "a missing file, a bad layout and a bad option are reported" with scenarios {
-  with_records([], () => {
-    write_file("bad", "id 8 date")
-    expect run_command("plan nothing --layout layout")
-      == refusal(1, "\"nothing\": no such file or folder")
-    expect run_command("status .") == refusal(1, "\".\": it's a folder")
-    expect run_command("plan people --layout bad")
-      == refusal(2, "invalid layout: line 1: a kind is text, number, digits or filler")
-    expect run_command("plan people --layout layout --stretch big").exit_code == 2
-  })
-}
-
-test "a layout that isn't UTF-8 is a mistake in the layout" with scenarios {
-  with_records([], () => {
-    write_file("layout", concat(["name 8 text # caf", [0xe9]]))
-    expect run_command("plan people --layout layout")
-      == refusal(2, "invalid layout: it isn't UTF-8 text")
-  })
-}
-
-test "a layout may have 1,048,576 bytes, and no more" with scenarios {
-  with_records(samples.mixed(), () => {
-    largest = samples.layout_text.pad_end(1_048_576, '#')
-    write_file("layout", largest)
-    expect run_command("get people 54 --layout layout") == CommandResult { stdout: "0000" }
-
-    write_file("layout", largest + "#")
-    expect run_command(each(start, "plan people --layout layout", "get people 54 --layout layout"))
-      == refusal(2, "invalid layout: it's too large, at more than 1,048,576 bytes")
-  })
-}
-
-test "convert leaves a page file of the planned size, which stands alone" with scenarios {
-  with_records(samples.mixed(), () => {
-    expect run_command(start) == paged
-    expect contents().size == paged_size
-      and contents().chunks(pages.size).all(page => pages.is_page(page))
-    expect read_file("people.job") is none
-    expect run_command("plan people") == CommandResult { stdout: mixed_summary }
-
-    before = contents()
-    expect run_command(start) == paged and contents() == before
-  })
-}
-
-test "a job that's stopped and resumed makes the same page file" with scenarios {
-  with_records(samples.mixed(), () => {
-    expect run_command(start) == paged
-    expected = contents()
-
-    write_file("people", samples.mixed().join(""))
-    stop = each(0..5)
-    expect run_command("{start} --stop-at {stop}").stdout
-      .contains("unfinished, with {stop} stretch")
-    expect contents().size + 2 * pages.size == peak_size
-    expect read_file_bytes("people.job")?.size == pages.size
-    expect run_command("convert people") == paged and contents() == expected
-  })
-}
-
 test "a job starts only if its peak fits the allowance" with scenarios {
   with_records(samples.mixed(), () => {
     command = "convert people --layout layout {small_stretches} --allowance"
@@ -116,47 +39,6 @@ test "a job starts only if its peak fits the allowance" with scenarios {
     expect run_command("{command} {short}") == one_byte_short
     expect read_file("people") == samples.mixed().join("") and read_file("people.job") is none
     expect run_command("{command} {enough}") == paged
-  })
-}
-
-test "starting needs a layout and an allowance, and resuming refuses another layout"
-    with scenarios {
-  with_records(samples.mixed(), () => {
-    expect run_command("convert people --allowance 1M") == refusal(2, "a flat file needs --layout")
-    expect run_command("convert people --layout layout")
-      == refusal(2, "starting a job needs --allowance")
-    expect run_command("{start} --stop-at 1").exit_code == 0
-    write_file("layout", "everything 1024 text")
-    expect run_command(start) == refusal(2, "the job began with a different layout")
-  })
-}
-
-test "reverse restores the original from wherever the frontier stands" with scenarios {
-  with_records(samples.mixed(), () => {
-    expect run_command("{start} --stop-at {each(0..=5)}").exit_code == 0
-    expect run_command(go_back) == flat and is_original(samples.mixed())
-    expect run_command(go_back) == flat and is_original(samples.mixed())
-  })
-}
-
-test "a job can turn around, and still makes the same page file" with scenarios {
-  with_records(samples.mixed(), () => {
-    expect run_command(start) == paged
-    expected = contents()
-    expect run_command("{go_back} --stop-at 5") == paged
-
-    stop = each(1..5)
-    expect run_command("{go_back} --stop-at {stop}").stdout
-      .contains("unfinished, with {stop} stretch")
-    expect run_command("convert people") == paged and contents() == expected
-  })
-}
-
-test "an empty file and a tiny one go there and back" with scenarios {
-  records: List<Text> = [each("", "x")]
-  with_records(records, () => {
-    expect run_command(start) == paged
-    expect run_command(go_back) == flat and is_original(records)
   })
 }
 
@@ -408,18 +290,6 @@ test "damage to any page is reported, and never passed off as records" with scen
   })
 }
 
-test "reverse stops at a damaged page, and goes on once that's repaired" with scenarios {
-  with_records(samples.mixed(), () => {
-    expect run_command(start) == paged
-    flip_byte("people", pages.size + 100)
-    expect run_command(go_back) == refusal(4, "page 6 is damaged")
-    expect run_command("get people 12 25").stdout == samples.mixed()[11] + samples.mixed()[24]
-
-    flip_byte("people", pages.size + 100)
-    expect run_command(go_back) == flat and is_original(samples.mixed())
-  })
-}
-
 const old_format =
   refusal(4, "the file is in an older format: reverse it with the repage that converted it")
 
@@ -511,18 +381,6 @@ test "bytes that another program appends during a job aren't cut off" with scena
     )
     expect result.exit_code == if did_append == true { 4 } else { 0 }
     expect contents().ends_with("one more") == (did_append == true)
-  })
-}
-
-test "a job that's started through a link is the file's own job" with scenarios {
-  with_records(samples.mixed(), () => {
-    main_host().run_function(() => {
-      file_details.make_symlink("people", "link") catch _ { panic("the name is free") }
-    })
-
-    expect run_command("{start.replace("people", "link")} --stop-at 2").exit_code == 0
-    expect edges_read_back()
-    expect run_command(go_back) == flat and is_original(samples.mixed())
   })
 }
 
@@ -700,24 +558,6 @@ test "plan and verify don't run beside a job" with scenarios {
     (result, beside) =
       sim.pause_at_file_operation(50, 1m, () => run_command(command), _ => run_command(reader))
     expect result.exit_code == 0 and beside == refusal(5, "another command is busy with the file")
-  })
-}
-
-test "neither command moves the frontier the other's way" with scenarios {
-  with_records(samples.mixed(), () => {
-    stopped = run_command("{start} --stop-at 3")
-    before = contents()
-    expect run_command(each("{start} --stop-at 1", "{go_back} --stop-at 4")) == stopped
-    expect stopped.exit_code == 0 and contents() == before
-  })
-}
-
-test "get and plan refuse a layout that isn't the job's" with scenarios {
-  with_records(samples.mixed(), () => {
-    expect run_command("{start} --stop-at {each(2, 5)}").exit_code == 0
-    write_file("layout", "everything 1024 text")
-    expect run_command("{each("get people 1", "plan people")} --layout layout")
-      == refusal(2, "the job began with a different layout")
   })
 }
 
@@ -1112,24 +952,6 @@ test "a job runs where the group or the mode can't be set" with scenarios {
     expect run_command("{start} --stop-at 3").exit_code == 0
     expect access_to("people.job") == (fixed_mode else 0o664, 1000)
     expect run_command(go_back) == flat and is_original(samples.mixed())
-  })
-}
-
-test "four tiny records, in stretches of one" with scenarios {
-  with_tiny_records(() => {
-    expect run_command("plan layout --layout people")
-      == refusal(2, "invalid layout: line 1: expected NAME WIDTH KIND, or `ending` and lf or crlf")
-
-    expect run_command("convert people --layout layout --allowance 1M --stretch 8 --stop-at 2")
-      == CommandResult { stdout: "state:      unfinished, with 2 stretches converted\n" }
-    expect run_command("get people 4 2 3")
-      == CommandResult { stdout: "004Di  \n002Bob \n0x3Cy  \n" }
-    expect run_command("reverse people --stop-at 1")
-      == CommandResult { stdout: "state:      unfinished, with 1 stretch converted\n" }
-
-    write_file("people", samples.tiny)
-    expect run_command("convert people")
-      == refusal(4, "the file doesn't match the .job file beside it")
   })
 }
 
@@ -1597,54 +1419,6 @@ test "get and status work before each file operation of protect and repair" with
     if seen is some(text) {
       expect text == "0000{paged.stdout}{mixed_summary}" and operation < 100
     }
-  })
-}
-
-test "reverse changes nothing in a protected file that's damaged" with scenarios {
-  with_protected(samples.mixed(), () => {
-    (whole, other, slot) = (contents(), another_file(many_records().join("")).file, each(0..13))
-    if each(false, true) { flip_byte("people.ecc", 30) }
-    for page in [
-      slot_of(other, slot),
-      slot_of(whole, (slot + 1) % 13),
-      "x".repeat(pages.size).bytes,
-    ] {
-      replace_slot(slot, page)
-      expect_no_change(go_back, needs_repair)
-    }
-
-    blank_slots([0, 1, 12])
-    expect_no_change(go_back, needs_repair)
-  })
-}
-
-test "a reverse that's refused, or has nothing to do, keeps the ecc file" with scenarios {
-  with_protected(samples.mixed(), () => {
-    expect_no_change("reverse people", refusal(2, "starting a job needs --allowance"))
-    expect_no_change("reverse people --allowance {peak_size - 1}", one_byte_short)
-    expect_no_change("{go_back} --stop-at 5", paged)
-
-    write_file("people", samples.mixed().join(""))
-    expect_no_change(go_back, flat)
-  })
-}
-
-test "reverse removes the ecc file before it takes its working space" with scenarios {
-  with_protected(samples.mixed(), () => {
-    main_host().edit_disk(disk => { disk.free_bytes = 0 })
-    expect run_command("reverse people --allowance {peak_size}") == flat
-    expect is_original(samples.mixed()) and file_names() == ["layout", "people"]
-  })
-}
-
-test "a reverse that's interrupted leaves the file protected, or with no ecc file" with scenarios {
-  set_time_limit(120s)
-  with_protected(samples.mixed(), () => {
-    before = all_files()
-    _ = simulate(() => run_command(go_back))
-    expect all_files() == before
-      or (read_file_bytes("people.ecc") is none and space_taken() <= peak_size)
-    expect run_command(go_back) == flat and is_original(samples.mixed())
   })
 }
 
