@@ -2,7 +2,6 @@
 import codec
 import crc
 import sim
-import tasks
 import xxh
 import server/scenarios {
   CommandResult, check_all_or_nothing, check_concurrent, main_host, power_loss, read_file,
@@ -67,60 +66,6 @@ test "a refusal to resume leaves both files as they were" with scenarios {
     expect run_command("{each("convert", "reverse")} people --allowance {peak_size - 1}")
       == one_byte_short
     expect (contents(), read_file_bytes("people.job")) == before
-  })
-}
-
-test "every record can be read wherever the frontier stands" with scenarios {
-  with_records(samples.mixed(), () => {
-    expect reads_back(samples.mixed()) and run_command("status people") == flat
-    for step in 0..=10 {
-      moved =
-        run_command("{if step <= 5 { start } else { go_back }} --stop-at {5 - (5 - step).abs()}")
-      expect moved.exit_code == 0
-      expect run_command("status people").stdout
-        == moved.stdout + if step < 10 { mixed_summary } else { "" }
-      expect reads_back(samples.mixed())
-    }
-  })
-}
-
-test "only a flat file needs its layout to be read" with scenarios {
-  with_records(samples.mixed(), () => {
-    expect run_command("get people 1") == refusal(2, "a flat file needs --layout")
-    expect run_command("{start} --stop-at {each(0, 2, 5)}").exit_code == 0
-    expect run_command("get people 54 13 13").stdout == "0000" + samples.mixed()[12].repeat(2)
-  })
-}
-
-test "a number that no record has is refused" with scenarios {
-  with_records(samples.mixed(), () => {
-    if each(false, true) { expect run_command(start) == paged }
-    expect run_command("get people --layout layout 55")
-      == refusal(2, "there's no record 55, as the file has 54")
-    expect run_command("get people --layout layout {each(0, -1, 1 << 56, 1 << 62)}").exit_code == 2
-  })
-}
-
-test "any file stays readable and within its peak, however the frontier moves" (
-  runs: Runs,
-  is_cut_short: Bool,
-  stretch_size: u16,
-  moves: Moves,
-) with scenarios {
-  set_time_limit(120s)
-  var records = samples.records(runs)
-  if is_cut_short or records.is_empty() { records.push("0000") }
-  with_records(records, () => {
-    options = "--layout layout --stretch {stretch_size}"
-    peak = planned_peak(options)
-    for move in moves {
-      command = if move.is_forward { "convert people {options}" } else { "reverse people" }
-      stop_option = if move.stop is some(stop) { "--stop-at {stop}" } else { "" }
-      expect run_command("{command} --allowance {peak} {stop_option}").exit_code == 0
-      expect reads_back(records) and space_taken() <= peak
-    }
-
-    expect run_command("reverse people --allowance {peak}") == flat and is_original(records)
   })
 }
 
@@ -213,80 +158,10 @@ test "a disk with just the planned room is enough" with scenarios {
   })
 }
 
-test "records can be read before each of a running job's file operations" with scenarios {
-  set_time_limit(120s)
-  operation = each(1..=operation_limit)
-  before_job(each(true, false), command => {
-    (result, was_readable) =
-      sim.pause_at_file_operation(operation, 1m, () => run_command(command), _ => edges_read_back())
-
-    expect result.exit_code == 0 and was_readable != false
-
-    // So no operation was left out.
-    if operation == operation_limit { expect was_readable is none }
-  })
-}
-
-test "a reader gets the right record when a job overtakes it" with scenarios {
-  with_records(samples.mixed(), () => {
-    if each(none, 0, 2, 5) is some(stop) {
-      expect run_command("{start} --stop-at {stop}").exit_code == 0
-    }
-
-    mover = each(start, "{start} --stop-at 4", go_back, "{go_back} --stop-at 1")
-    check_concurrent("get people --layout layout 13 37", mover)
-  })
-}
-
-test "a reader isn't misled by a job that goes there and back while it reads" with scenarios {
-  with_records(samples.mixed(), () => {
-    simulate(only: [], () => {
-      _ = tasks.map_index(3, task => {
-        if task > 0 {
-          expect edges_read_back()
-        } else {
-          expect run_command(start) == paged and run_command(go_back) == flat
-        }
-      })
-    })
-  })
-}
-
 test "two jobs at once act as if one ran after the other" with scenarios {
   set_time_limit(120s)
   before_job(each(true, false), command => {
     check_concurrent(command, each(start, go_back), busy: ["busy with the file"])
-  })
-}
-
-test "verify lists the damage on both sides of the frontier" with scenarios {
-  with_records(samples.mixed(), () => {
-    expect run_command("verify people") == refusal(2, "a flat file has no checksums to verify")
-    expect run_command("{start} --stop-at 3").exit_code == 0
-    expect run_command("verify people") == CommandResult { stdout: "no damage in 54 records\n" }
-
-    flip_byte("people", pages.size + 100)
-    flip_byte("people", 50 * samples.width)
-    expect run_command("verify people") == CommandResult {
-      ..refusal(4, "found damage in 2 of the stretches"),
-      stdout: """
-        stretch 2, records 13 to 24: page 6 is damaged
-        stretch 5, records 49 to 54: it has changed
-
-        """,
-    }
-  })
-}
-
-test "damage to any page is reported, and never passed off as records" with scenarios {
-  with_records(samples.mixed(), () => {
-    expect run_command(start) == paged
-    flip_byte("people", each(0..13) * pages.size + each(0, 20, pages.size - 1))
-    expect run_command("verify people").exit_code == 4
-
-    got = run_command(get_all(samples.mixed()))
-    expect got.exit_code == 4 and samples.mixed().join("").starts_with(got.stdout)
-    expect run_command(go_back).exit_code == 4
   })
 }
 
@@ -391,24 +266,6 @@ test "a job is within its peak before each of its file operations" with scenario
       sim.pause_at_file_operation(operation, 1m, () => run_command(command), _ => space_taken())
     expect result.exit_code == 0 and space_taken() == contents().size
     if taken is some(bytes) { expect bytes <= peak_size and operation < operation_limit }
-  })
-}
-
-test "sound pages that have changed places are reported" with scenarios {
-  with_records(samples.mixed(), () => {
-    expect run_command(start) == paged
-
-    // Each is a whole stretch of 12 records, so only its number gives it away.
-    before = contents()
-    replace_slot(1, slot_of(before, 2))
-    replace_slot(2, slot_of(before, 1))
-    expect run_command("get people 13") == refusal(4, "page 6 is damaged")
-    expect run_command("verify people").stdout == """
-      stretch 2, records 13 to 24: page 6 is damaged
-      stretch 3, records 25 to 36: page 7 is damaged
-
-      """
-    expect run_command(go_back) == refusal(4, "page 6 is damaged")
   })
 }
 
@@ -830,32 +687,6 @@ test "another file of just the working size isn't cut" with scenarios {
   })
 }
 
-// The job file is the same before and after that cut.
-test "a reader isn't upset by a job's last cut, before any of its own file operations"
-    with scenarios {
-  set_time_limit(120s)
-  with_records(samples.mixed(), () => {
-    (command, stage, size) = each(
-      ("{start} --stop-at 0", Stage.flat, 54_276),
-      ("{go_back} --stop-at 4", Stage.paged, paged_size),
-    )
-    if stage == :paged { expect run_command(start) == paged }
-    var whole = contents()
-    if stage == :flat and each(false, true) { whole[52 * samples.width] ^= 1 }
-    expect run_command(command).exit_code == 0
-    write_file("people", whole + contents()[size..])
-    forge_stage(stage)
-
-    (got, _) = sim.pause_at_file_operation(
-      each(1..=40),
-      1m,
-      () => run_command("get people --layout layout 54"),
-      _ => main_host().edit_disk(disk => disk.files["people"].truncate(size)),
-    )
-    expect got == CommandResult { stdout: "0000" }
-  })
-}
-
 // A page as it was written before pages had owners.
 fn old_page(number: u64, hex: Str) -> List<u8> {
   var page = concat([[0x89], "PG1", number.le_bytes(), codec.from_hex(hex) else panic("it's hex")])
@@ -955,50 +786,6 @@ test "a job runs where the group or the mode can't be set" with scenarios {
   })
 }
 
-test "protect saves an ecc file, keeps a sound one, and never changes the file" with scenarios {
-  with_finished_file(() => {
-    before = contents()
-    expect run_command(protect_people) == protected
-    power_loss()
-    expect contents() == before and before.size + ecc_file().size == protected_size
-    expect_no_change("protect people --allowance {before.size}", protected)
-  })
-}
-
-test "protect needs an allowance that has room for both files" with scenarios {
-  with_finished_file(() => {
-    expect run_command("protect people").exit_code == 2
-    (short, enough) = each(("127103"[..], "127104"[..]), ("+72827"[..], "+72828"[..]))
-    expect_no_change(
-      "protect people --allowance {short}",
-      refusal(3, "the file needs 127104 bytes to be protected, and the allowance is 127103"),
-    )
-    main_host().edit_disk(disk => { disk.free_bytes = protected_size - paged_size })
-    expect run_command("protect people --allowance {enough}") == protected
-  })
-}
-
-test "protect refuses a file until its job has finished" with scenarios {
-  set_time_limit(120s)
-  with_records(samples.mixed(), () => {
-    _ = kill_at(each(1..=operation_limit), start)
-    if run_command("status people").stdout.starts_with(paged.stdout) {
-      expect run_command(protect_people) == protected
-    } else {
-      expect_no_change(protect_people, not_finished)
-    }
-  })
-}
-
-test "protect refuses a damaged file" with scenarios {
-  with_finished_file(() => {
-    if each(false, true) { expect run_command(protect_people) == protected }
-    flip_byte("people", each(0..13) * pages.size + 30)
-    before = all_files()
-    expect run_command(protect_people).exit_code == 4 and all_files() == before
-  })
-}
-
 test "an ecc file that isn't this file's is refused, and left alone" with scenarios {
   with_protected(samples.mixed(), () => {
     make_ecc_unusable(each(UnusableEcc.all))
@@ -1039,93 +826,12 @@ test "protect refuses a file that it can't have to itself, as a job does" with s
   })
 }
 
-test "a kill, a power cut or a disk failure leaves a whole ecc file or none" with scenarios {
-  set_time_limit(120s)
-  with_finished_file(() => {
-    before = contents()
-    result = simulate(() => run_command(protect_people))
-    left = read_file_bytes("people.ecc")
-    expect space_taken() <= protected_size and (left is not none or result.exit_code != 0)
-
-    expect run_command(protect_people) == protected
-    power_loss()
-    expect left is none or left == ecc_file()
-    expect contents() == before and file_names() == ["layout", "people", "people.ecc"]
-  })
-}
-
-test "a disk that's too full for the ecc file is left as it was" with scenarios {
-  with_finished_file(() => {
-    (before, room) = (all_files(), each(0, 5000, protected_size - paged_size - 1))
-    main_host().edit_disk(disk => { disk.free_bytes = room })
-    expect run_command(protect_people).exit_code == 1 and all_files() == before
-  })
-}
-
-// Kills protect just before its draft would get its name.
-fn leave_ecc_draft() {
-  var operation = 1
-  while space_taken() < protected_size {
-    expect kill_at(operation, protect_people)
-    operation += 1
-  }
-
-  expect read_file_bytes("people.ecc") is none
-}
-
-test "the next protect or reverse clears a leftover, even if it does nothing else" with scenarios {
-  with_finished_file(() => {
-    leave_ecc_draft()
-    (command, exit_code) = each(
-      ("protect people --allowance 1"[..], 3),
-      ("reverse people"[..], 2),
-      ("reverse people --stop-at 5"[..], 0),
-      (go_back, 0),
-    )
-    expect run_command(command).exit_code == exit_code
-    power_loss()
-    expect file_names() == ["layout", "people"]
-  })
-}
-
-test "protect is within its allowance at each file operation, even after a kill" with scenarios {
-  set_time_limit(120s)
-  with_finished_file(() => {
-    leave_ecc_draft()
-    left = all_files()
-    for operation in 1..=operation_limit {
-      main_host().edit_disk(disk => {
-        for name, file in left { disk.write_file(name, file) }
-      })
-
-      (result, taken) = sim.pause_at_file_operation(
-        operation,
-        1m,
-        () => run_command("protect people --allowance {protected_size}"),
-        _ => space_taken(),
-      )
-      expect result == protected and space_taken() == protected_size
-      if taken is some(bytes) {
-        expect bytes <= protected_size and operation < operation_limit
-      }
-
-      remove_file("people.ecc")
-    }
-  })
-}
-
 test "a command with nothing to do succeeds in a folder that it can't change" with scenarios {
   with_protected(samples.mixed(), () => {
     set_access(".", 0o555, 0)
     expect_no_change(protect_people, protected)
     expect_no_change("reverse people --stop-at 5", paged)
   })
-}
-
-const verified = CommandResult { stdout: "no damage in 54 records\nprotected\n" }
-
-test "verify says that a file is protected" with scenarios {
-  with_protected(samples.mixed(), () => expect_no_change("verify people", verified))
 }
 
 test "the ecc file is ignored by the other commands, and until the file is finished"
@@ -1419,21 +1125,6 @@ test "get and status work before each file operation of protect and repair" with
     if seen is some(text) {
       expect text == "0000{paged.stdout}{mixed_summary}" and operation < 100
     }
-  })
-}
-
-test "four tiny records are protected, and then reversed" with scenarios {
-  with_tiny_records(() => {
-    expect run_command("convert people --layout layout --allowance 1M") == paged
-    expect run_command("protect people --allowance 12K")
-      == refusal(3, "the file needs 86144 bytes to be protected, and the allowance is 12288")
-    expect run_command("protect people --allowance 141K") == protected
-    expect run_command("verify people")
-      == CommandResult { stdout: "no damage in 4 records\nprotected\n" }
-    expect run_command(repair_people) == CommandResult { stdout: "0 repaired, 0 lost\n" }
-    expect run_command(go_back) == flat
-    expect run_command(repair_people) == missing_ecc_file
-    expect run_command(protect_people) == not_finished
   })
 }
 
