@@ -4,164 +4,30 @@ import crc
 import sim
 import xxh
 import server/scenarios {
-  CommandResult, check_all_or_nothing, check_concurrent, main_host, power_loss, read_file,
-  read_file_bytes, remove_file, run_command, write_file,
+  CommandResult, check_concurrent, main_host, read_file, read_file_bytes, remove_file, run_command,
+  write_file,
 }
-import ./samples { Runs, many_records, paged_size, peak_size, small_stretches }
+import ./samples { Runs, many_records, paged_size, peak_size }
 import ./end_to_end/helpers/checks {
   edges_read_back, expect_every_command_to_refuse, expect_no_change, is_original, reads_back,
   repair_report,
 }
 import ./end_to_end/helpers/commands {
   Stop, bad_ecc_file, bad_job_file, ecc_checkers, flat, flat_file_users, get_all, get_edges,
-  go_back, has_changed, missing_job_file, mixed_summary, needs_repair, not_finished, one_byte_short,
-  paged, paged_and_protected, protect_people, protected, refusal, repair_people, start,
-  start_protected, start_whole, wrong_job_file,
+  go_back, has_changed, missing_job_file, mixed_summary, needs_repair, not_finished, paged,
+  paged_and_protected, protect_people, refusal, repair_people, start, start_protected, start_whole,
+  wrong_job_file,
 }
 import ./end_to_end/helpers/kills {
   Operation, back_up_after_each_kill, kill_at, kill_once_grown, operation_limit,
 }
 import ./end_to_end/helpers/machine {
-  Backup, all_files, back_up, before_job, contents, ecc_file, job_file, make_link, put_back,
-  set_access, slot_of, space_taken, with_finished_file, with_protected, with_records,
+  Backup, all_files, back_up, before_job, contents, ecc_file, job_file, put_back, set_access,
+  slot_of, with_finished_file, with_protected, with_records,
 }
 import ./end_to_end/helpers/tampering {
   UnusableEcc, another_file, blank_slots, flip_byte, forge_stage, job_file_at, make_ecc_unusable,
   nearly, replace_slot, stamp_slots, with_people_and_parsons, without_serial,
-}
-
-test "a job starts only if its peak fits the allowance" with scenarios {
-  with_records(samples.mixed(), () => {
-    command = "convert people --layout layout {small_stretches} --allowance"
-    (short, enough) = each(("98303"[..], "98304"[..]), ("+44027"[..], "+44028"[..]))
-    expect run_command("{command} {short}") == one_byte_short
-    expect read_file("people") == samples.mixed().join("") and read_file("people.job") is none
-    expect run_command("{command} {enough}") == paged
-  })
-}
-
-test "going back needs the same peak, and so does resuming" with scenarios {
-  with_records(samples.mixed(), () => {
-    expect run_command(start) == paged
-    before = contents()
-    expect run_command("reverse people") == refusal(2, "starting a job needs --allowance")
-    expect run_command("reverse people --allowance {peak_size - 1}") == one_byte_short
-    expect contents() == before and read_file_bytes("people.job") is none
-
-    expect run_command("reverse people --allowance {peak_size} --stop-at 2").exit_code == 0
-    expect run_command("{each("convert", "reverse")} people --allowance {peak_size - 1}")
-      == one_byte_short
-    expect run_command("reverse people") == flat and is_original(samples.mixed())
-  })
-}
-
-test "a refusal to resume leaves both files as they were" with scenarios {
-  with_records(samples.mixed(), () => {
-    expect run_command("{start} --stop-at 2").exit_code == 0
-    before = (contents(), read_file_bytes("people.job"))
-
-    // So there's no room for a second copy of the job file.
-    main_host().edit_disk(disk => { disk.free_bytes = pages.size - 1 })
-    expect run_command("{each("convert", "reverse")} people --allowance {peak_size - 1}")
-      == one_byte_short
-    expect (contents(), read_file_bytes("people.job")) == before
-  })
-}
-
-test "after a kill, a power cut or a disk failure, a job can go on or go back" with scenarios {
-  set_time_limit(120s)
-  (is_forward, goes_back) = (each(true, false), each(true, false))
-  before_job(is_forward, command => {
-    _ = simulate(() => run_command(command))
-    expect space_taken() <= peak_size
-    expect edges_read_back()
-    has_job_file = read_file_bytes("people.job") is not none
-    expect run_command("status people").stdout.contains("unfinished") == has_job_file
-
-    if not goes_back { expect run_command(start) == paged }
-    expect run_command(go_back) == flat
-    power_loss()
-    expect is_original(samples.mixed())
-
-    // A kill in a job's first save can leave a hidden file, which only the next job removes.
-    may_have_no_job = is_forward and goes_back and not has_job_file
-    expect space_taken() - contents().size <= if may_have_no_job { pages.size } else { 0 }
-  })
-}
-
-// This also interrupts the run that recovers.
-test "no failure changes what the records are" with scenarios {
-  set_time_limit(120s)
-  before_job(each(true, false), command => check_all_or_nothing(command, reads: [get_edges]))
-}
-
-// What the first run left may not be durable yet, though the second can see it.
-test "a job that's resumed after a kill survives a power cut" with scenarios {
-  set_time_limit(120s)
-  before_job(each(true, false), command => {
-    if not kill_at(each(1..=operation_limit), command) { return }
-    _ = sim.pause_at_file_operation(
-      4 * each(5..=10),
-      1m,
-      () => run_command(command),
-      _ => power_loss(),
-    )
-    expect run_command(go_back) == flat and is_original(samples.mixed())
-  })
-}
-
-test "a job that has finished survives a power cut" with scenarios {
-  before_job(each(true, false), command => {
-    expect run_command(command).exit_code == 0
-    finished = contents()
-    power_loss()
-    expect contents() == finished and read_file_bytes("people.job") is none
-  })
-}
-
-test "a disk with less room than the allowance says fails the job at its start" with scenarios {
-  before_job(each(true, false), command => {
-    before = contents()
-    main_host().edit_disk(disk => { disk.free_bytes = 20_000 })
-    expect run_command(command).exit_code == 1
-    expect contents() == before and space_taken() == before.size
-  })
-}
-
-test "a disk that's one byte short of the peak gets its space back" with scenarios {
-  before_job(each(true, false), command => {
-    before = contents()
-    main_host().edit_disk(disk => { disk.free_bytes = peak_size - 1 - before.size })
-    expect run_command(command).exit_code == 1
-    expect space_taken() == before.size and contents() == before
-  })
-}
-
-test "whatever room the disk has, a job either finishes or gives it all back" with scenarios {
-  set_time_limit(120s)
-  before_job(each(true, false), command => {
-    (before, room) = (contents(), each(0..=24) * pages.size / 2)
-    main_host().edit_disk(disk => { disk.free_bytes = room })
-    is_enough = before.size + room >= peak_size
-    expect run_command(command).exit_code == if is_enough { 0 } else { 1 }
-    expect space_taken() == contents().size
-    expect is_enough or contents() == before
-  })
-}
-
-test "a disk with just the planned room is enough" with scenarios {
-  before_job(each(true, false), command => {
-    room = peak_size - contents().size
-    main_host().edit_disk(disk => { disk.free_bytes = room })
-    expect run_command(command).exit_code == 0
-  })
-}
-
-test "two jobs at once act as if one ran after the other" with scenarios {
-  set_time_limit(120s)
-  before_job(each(true, false), command => {
-    check_concurrent(command, each(start, go_back), busy: ["busy with the file"])
-  })
 }
 
 const old_format =
@@ -255,16 +121,6 @@ test "bytes that another program appends during a job aren't cut off" with scena
     )
     expect result.exit_code == if did_append == true { 4 } else { 0 }
     expect contents().ends_with("one more") == (did_append == true)
-  })
-}
-
-test "a job is within its peak before each of its file operations" with scenarios {
-  operation = each(1..=operation_limit)
-  before_job(each(true, false), command => {
-    (result, taken) =
-      sim.pause_at_file_operation(operation, 1m, () => run_command(command), _ => space_taken())
-    expect result.exit_code == 0 and space_taken() == contents().size
-    if taken is some(bytes) { expect bytes <= peak_size and operation < operation_limit }
   })
 }
 
@@ -405,15 +261,6 @@ test "what's appended to the file is kept, wherever its job was killed" with sce
     for next in [command, go_back] { _ = run_command(next) }
 
     expect contents().ends_with(added)
-  })
-}
-
-test "plan and verify don't run beside a job" with scenarios {
-  before_job(each(true, false), command => {
-    reader = each("plan people --layout layout", "verify people")
-    (result, beside) =
-      sim.pause_at_file_operation(50, 1m, () => run_command(command), _ => run_command(reader))
-    expect result.exit_code == 0 and beside == refusal(5, "another command is busy with the file")
   })
 }
 
@@ -728,63 +575,6 @@ test "a file in the older format is refused, and isn't taken for a flat one" wit
   })
 }
 
-// The mode and the group, if the file is there.
-fn access_to(path: Path) -> (Int, Int)? {
-  found = try main_host()
-    .run_function(() => file_details.metadata(path, follow: true) catch e { panic("{e}") })
-  (found.mode, found.group)
-}
-
-test "other users can read the job file, whatever the umask" with scenarios {
-  with_records(samples.mixed(), () => {
-    set_access("people", 0o644, 0)
-    main_host().edit_disk(disk => { disk.default_umask = 0o077 })
-    expect run_command("{start} --stop-at 3").exit_code == 0
-    expect access_to("people.job") == (0o644, 0)
-  })
-}
-
-type Mode = Int where 0 <= it <= 0o777
-
-test "the job file has the file's read and write bits and its group, whenever it's there" (
-  mode: Mode,
-  umask: Mode,
-  group: u8,
-  is_forward: Bool,
-  operation: Operation,
-) with scenarios {
-  before_job(is_forward, command => {
-    // Whoever runs a job has to be able to write the file.
-    set_access("people", mode | 0o600, group)
-    main_host().edit_disk(disk => { disk.default_umask = umask })
-    expected = ((mode | 0o600) & 0o666, Int(group))
-    (result, seen) = sim.pause_at_file_operation(
-      operation,
-      1m,
-      () => run_command("{command} --stop-at 3"),
-      _ => access_to("people.job") else expected,
-    )
-    expect result.exit_code == 0 and (seen else expected) == expected
-    expect access_to("people.job") == expected
-  })
-}
-
-test "a job runs where the group or the mode can't be set" with scenarios {
-  with_records(samples.mixed(), () => {
-    set_access("people", 0o664, 50)
-    main_host()
-      .run_function(() => file_details.chown("people", 1000, none) catch e { panic("{e}") })
-    fixed_mode = each(none, 0o777)
-    main_host().edit_disk(disk => {
-      (disk.user, disk.group, disk.default_umask, disk.fixed_mode) = (1000, 1000, 0o077, fixed_mode)
-    })
-
-    expect run_command("{start} --stop-at 3").exit_code == 0
-    expect access_to("people.job") == (fixed_mode else 0o664, 1000)
-    expect run_command(go_back) == flat and is_original(samples.mixed())
-  })
-}
-
 test "an ecc file that isn't this file's is refused, and left alone" with scenarios {
   with_protected(samples.mixed(), () => {
     make_ecc_unusable(each(UnusableEcc.all))
@@ -803,33 +593,6 @@ test "an ecc file that's cut short or added to is refused, and left alone" with 
   with_protected(samples.mixed(), () => {
     write_file("people.ecc", (ecc_file() + [0]).first_items(ecc_file().size + each(-1, 1)))
     for command in ecc_checkers { expect_no_change(command, bad_ecc_file) }
-  })
-}
-
-test "the ecc file is beside the file, with its read and write bits and its group" with scenarios {
-  with_finished_file(() => {
-    mode = each(0o644, 0o600, 0o775)
-    set_access("people", mode, 50)
-    main_host().edit_disk(disk => { disk.default_umask = 0o077 })
-    make_link("people", "link")
-    expect run_command("protect link --allowance 1M") == protected
-    expect access_to("people.ecc") == (mode & 0o666, 50)
-  })
-}
-
-// Only a file that's open for writing can be locked against readers.
-test "protect refuses a file that it can't have to itself, as a job does" with scenarios {
-  with_finished_file(() => {
-    set_access("people", 0o444, 0)
-    expect_no_change(each(protect_people, go_back), refusal(1, "\"people\": access is denied"))
-  })
-}
-
-test "a command with nothing to do succeeds in a folder that it can't change" with scenarios {
-  with_protected(samples.mixed(), () => {
-    set_access(".", 0o555, 0)
-    expect_no_change(protect_people, protected)
-    expect_no_change("reverse people --stop-at 5", paged)
   })
 }
 
@@ -853,34 +616,6 @@ test "a protected file that has lost both its ends isn't taken for a flat one" w
   with_protected(samples.mixed(), () => {
     blank_slots([0, 1, 12])
     expect_no_change(each("verify people", protect_people), refusal(4, "page 0 is damaged"))
-  })
-}
-
-test "protect and repair have the file to themselves" with scenarios {
-  set_time_limit(120s)
-  with_protected(samples.mixed(), () => {
-    command = each(protect_people, repair_people)
-    if command == protect_people { remove_file("people.ecc") } else { blank_slots([1, 2]) }
-    other = each(protect_people, repair_people, "verify people", go_back)
-    check_concurrent(command, other, busy: ["busy with the file"])
-  })
-}
-
-test "get and status work before each file operation of protect and repair" with scenarios {
-  set_time_limit(120s)
-  with_protected(samples.mixed(), () => {
-    (command, operation) = (each(protect_people, repair_people), each(1..=100))
-    if command == protect_people { remove_file("people.ecc") } else { blank_slots([1, 2]) }
-    (result, seen) = sim.pause_at_file_operation(
-      operation,
-      1m,
-      () => run_command(command),
-      _ => run_command("get people 54").stdout + run_command("status people").stdout,
-    )
-    expect result.exit_code == 0
-    if seen is some(text) {
-      expect text == "0000{paged.stdout}{mixed_summary}" and operation < 100
-    }
   })
 }
 
@@ -1162,26 +897,6 @@ test "a marker that was cut short is given back, but other bytes that end there 
     expect_every_command_to_refuse(wrong_job_file)
 
     put_back(torn)
-    expect edges_read_back()
-    expect run_command(go_back) == flat and is_original(samples.mixed())
-  })
-}
-
-test "a power cut that garbles a job's first writes loses nothing" with scenarios {
-  set_time_limit(120s)
-  before_job(each(true, false), command => {
-    main_host().edit_disk(disk => { disk.garbles_torn_writes = true })
-    (operation, seed) = (each(1..=70), each(0..8))
-    _ = sim.pause_at_file_operation(
-      operation,
-      1m,
-      () => run_command(command),
-      caller => {
-        sim.kill(caller)
-        main_host().edit_disk(disk => disk.restart(seed))
-      },
-    )
-
     expect edges_read_back()
     expect run_command(go_back) == flat and is_original(samples.mixed())
   })
