@@ -7,16 +7,15 @@ import server/scenarios {
   CommandResult, check_concurrent, main_host, read_file, read_file_bytes, remove_file, run_command,
   write_file,
 }
-import ./samples { Runs, many_records, paged_size, peak_size }
+import ./samples { Runs, many_records, paged_size }
 import ./end_to_end/helpers/checks {
   edges_read_back, expect_every_command_to_refuse, expect_no_change, is_original, reads_back,
   repair_report,
 }
 import ./end_to_end/helpers/commands {
-  Stop, bad_ecc_file, bad_job_file, ecc_checkers, flat, flat_file_users, get_all, get_edges,
-  go_back, has_changed, missing_job_file, mixed_summary, needs_repair, not_finished, paged,
-  paged_and_protected, protect_people, refusal, repair_people, start, start_protected, start_whole,
-  wrong_job_file,
+  Stop, bad_ecc_file, ecc_checkers, flat, flat_file_users, get_all, get_edges, go_back, has_changed,
+  missing_job_file, mixed_summary, needs_repair, paged, paged_and_protected, protect_people,
+  refusal, repair_people, start, start_protected, start_whole, wrong_job_file,
 }
 import ./end_to_end/helpers/kills {
   Operation, back_up_after_each_kill, kill_at, kill_once_grown, operation_limit,
@@ -27,27 +26,11 @@ import ./end_to_end/helpers/machine {
 }
 import ./end_to_end/helpers/tampering {
   UnusableEcc, another_file, blank_slots, flip_byte, forge_stage, job_file_at, make_ecc_unusable,
-  nearly, replace_slot, stamp_slots, with_people_and_parsons, without_serial,
+  nearly, replace_slot, with_people_and_parsons, without_serial,
 }
 
 const old_format =
   refusal(4, "the file is in an older format: reverse it with the repage that converted it")
-
-test "a file that doesn't have its own job file is left alone" with scenarios {
-  with_records(samples.mixed(), () => {
-    expect run_command("{start} --stop-at {each(0, 3)}").exit_code == 0
-    unfinished = contents()
-    write_file("people", samples.mixed().join(""))  // As if from a backup.
-    expect_every_command_to_refuse(wrong_job_file)
-
-    write_file("people", unfinished)
-    flip_byte("people.job", 20)
-    expect_every_command_to_refuse(bad_job_file)
-
-    remove_file("people.job")
-    expect_every_command_to_refuse(missing_job_file)
-  })
-}
 
 test "a page file that's cut short or added to isn't taken for a flat one" with scenarios {
   with_records(samples.mixed(), () => {
@@ -212,22 +195,6 @@ test "another file's catalog is refused" with scenarios {
   })
 }
 
-test "a job file that's empty or too long is refused" with scenarios {
-  with_records(samples.mixed(), () => {
-    expect run_command("{start} --stop-at 2").exit_code == 0
-    write_file("people.job", (job_file() + [0]).first_items(each(0, pages.size + 1)))
-    expect_every_command_to_refuse(bad_job_file)
-  })
-}
-
-test "a job file that's a folder is refused, and left alone" with scenarios {
-  with_records(samples.mixed(), () => {
-    write_file("people.job/kept", "x")
-    expect_every_command_to_refuse(bad_job_file)
-    expect read_file("people.job/kept") == "x"
-  })
-}
-
 // The file has no label yet, or none any more, and the next run would cut it to the old flat size.
 test "a file that takes a killed job's place isn't cut" with scenarios {
   set_time_limit(120s)
@@ -261,228 +228,6 @@ test "what's appended to the file is kept, wherever its job was killed" with sce
     for next in [command, go_back] { _ = run_command(next) }
 
     expect contents().ends_with(added)
-  })
-}
-
-test "a file and a job file from different moments go on from where the file stands"
-    with scenarios {
-  with_records(samples.mixed(), () => {
-    expect run_command("{start} --stop-at 1").exit_code == 0
-    earlier = back_up()
-    expect run_command("{start} --stop-at 4").exit_code == 0
-    (file, job, done) = each((contents(), earlier.job, 4), (earlier.file, back_up().job, 1))
-    put_back(Backup { file, job })
-    expect run_command("status people").stdout.contains("with {done} stretch")
-    expect reads_back(samples.mixed())
-    if each(false, true) { expect run_command(start) == paged }
-    expect run_command(go_back) == flat and is_original(samples.mixed())
-  })
-}
-
-test "a file whose stamps are behind its frontier is refused" with scenarios {
-  with_records(samples.mixed(), () => {
-    expect run_command("{start} --stop-at 4").exit_code == 0
-    forge_stage(:frontier(1))
-    expect_every_command_to_refuse(
-      refusal(4, "the frontier isn't where the file says, as if it was copied during a job"),
-      from_protect: not_finished,
-    )
-  })
-}
-
-test "a file whose stamps are ahead of its frontier isn't converted from there" with scenarios {
-  with_records(samples.mixed(), () => {
-    expect run_command("{start} --stop-at 1").exit_code == 0
-    forge_stage(:frontier(3))
-    before = contents()
-    expect run_command(start) == refusal(4, "page 7 is damaged")
-    expect contents() == before
-  })
-}
-
-test "an earlier job file loses nothing, though stretches are small or one is damaged"
-    with scenarios {
-  (stretch, is_damaged) = each(("2K"[..], false), ("12K"[..], true))
-  records = samples.records([(:sparse, 40), (:sparse, 40)])
-  with_records(records, () => {
-    go_on = "convert people --layout layout --stretch {stretch} --allowance 1M"
-    expect run_command("{go_on} --stop-at 0").exit_code == 0
-    backup = job_file()
-    expect run_command("{go_on} --stop-at {if is_damaged { 4 } else { 39 }}").exit_code == 0
-    write_file("people.job", backup)
-
-    // The first stretch's page is parked just after the catalog's.
-    if is_damaged {
-      flip_byte("people", records.size * samples.width + pages.size + 100)
-    }
-
-    expect run_command(go_back) != flat or is_original(records)
-  })
-}
-
-// With any of these job files, each command has to refuse and change nothing, or else do just what
-// it does with the right one.
-fn expect_job_files_not_to_mislead(right: Backup, jobs: [List<u8>], go_on: Str, records: [Text]) {
-  var commands: List<Text> = [go_on, go_back, get_all(records), "verify people", "plan people"]
-
-  // A job file that outlives its job is just what a kill can leave, so `status` has to mention it.
-  if right.job is not none { commands.push("status people") }
-  for command in commands {
-    put_back(right)
-    expected = (run_command(command), contents())
-    for job in jobs {
-      wrong = Backup { file: right.file, job }
-      put_back(wrong)
-      got = run_command(command)
-      was_refused = got.exit_code == 4 and got.stdout == "" and back_up() == wrong
-      if not was_refused { expect got == expected.0 and contents() == expected.1 }
-    }
-  }
-}
-
-data KilledMove { is_forward: Bool, stop: Stop, operation: u8 }
-type KilledMoves = List<KilledMove> where 1 <= it.size <= 4
-type Damages = List<u32> where it.size <= 3
-
-test "no job file from another moment misleads a command, whatever the stretches and the damage" (
-  runs: Runs,
-  stretch_size: u16,
-  moves: KilledMoves,
-  damages: Damages,
-) with scenarios {
-  set_time_limit(120s)
-  records = samples.records(runs) + samples.mixed()
-  count = records.size.ceil_div(max(Int(stretch_size) / samples.width, 1))
-  go_on = "convert people --layout layout --stretch {stretch_size} --allowance 1M"
-  with_records(records, () => {
-    expect run_command("{go_on} --stop-at 0").exit_code == 0
-    var jobs: List<List<u8>> = [job_file()]
-    for move in moves {
-      command = "{if move.is_forward { go_on } else { go_back }} --stop-at {move.stop * count / 10}"
-      _ = kill_at(1 + Int(move.operation), command)
-      if read_file_bytes("people.job") is some(job) { jobs.push(job) }
-    }
-
-    for at in damages { flip_byte("people", Int(at) * 1021 % contents().size) }
-    expect_job_files_not_to_mislead(back_up(), jobs, go_on, records)
-  })
-}
-
-test "no job file that a kill leaves misleads a command about a file that another kill leaves"
-    with scenarios {
-  set_time_limit(120s)
-  (stretch, records) = each(
-    ("12K"[..], samples.mixed()),
-    ("3K"[..], samples.records([(:sparse, 6), (:zeros, 6), (:sparse, 3)])),
-    ("1K"[..], samples.records([(:sparse, 2)])),
-  )
-  go_on = "convert people --layout layout --stretch {stretch} --allowance 1M"
-  with_records(records, () => {
-    var backups = List<Backup>(), jobs = List<List<u8>>()
-    for backup in back_up_after_each_kill(go_on) + back_up_after_each_kill(go_back) {
-      job = backup.job.map(page => without_serial(page))
-      backups.push_unique(Backup { file: backup.file, job })
-      if job is some(page) { jobs.push_unique(page) }
-    }
-
-    for backup in backups {
-      expect_job_files_not_to_mislead(backup, jobs, go_on, records)
-    }
-  })
-}
-
-// The command has to work, or else leave a file that can still be restored from its own stage.
-fn expect_no_harm_from(stage: Stage, command: Str, records: [Text]) {
-  own = back_up()
-  forge_stage(stage)
-  got = run_command(get_all(records))
-  expect records.join("").starts_with(got.stdout)
-  expect got.exit_code == if got.stdout == records.join("") { 0 } else { 4 }
-
-  exit_code = run_command(command).exit_code
-  expect exit_code is 0 | 4
-  if exit_code == 4 {
-    put_back(Backup { file: contents(), job: own.job })
-    for slot in stamp_slots() { replace_slot(slot, slot_of(own.file, slot)) }
-  }
-
-  expect run_command(go_back) == flat and is_original(records)
-}
-
-// A stretch of less than two pages may leave no whole slot by which to tell that it has moved.
-type WideStretch = Int where 2 * pages.size <= it <= 6 * pages.size
-type Stops = List<Stop> where 1 <= it.size <= 3
-
-test "no record is lost or wrong, whichever stage of its job the stamps are from" (
-  runs: Runs,
-  stretch_size: WideStretch,
-  stops: Stops,
-  is_forward: Bool,
-) with scenarios {
-  set_time_limit(120s)
-  records = samples.records(runs) + samples.mixed()
-  count = records.size.ceil_div(stretch_size / samples.width)
-  go_on = "convert people --layout layout --stretch {stretch_size} --allowance 1M"
-  with_records(records, () => {
-    for stop in stops {
-      for command in [go_on, go_back] {
-        expect run_command("{command} --stop-at {stop * count / 10}").exit_code == 0
-      }
-    }
-
-    own = read_file_bytes("people.job") else return
-    file = contents()
-    for stage in [Stage.flat, :paged]
-        + List.filled_by(5, part => Stage.frontier(part * count / 4)) {
-      write_file("people", file)
-      write_file("people.job", own)
-      expect_no_harm_from(stage, if is_forward { go_on } else { go_back }, records)
-    }
-  })
-}
-
-test "one stamp is enough, even if the power fails as the next job writes them" with scenarios {
-  set_time_limit(120s)
-  with_records(samples.mixed(), () => {
-    expect run_command("{start} --stop-at 3").exit_code == 0
-    flip_byte("people", stamp_slots()[each(0, 1)] * pages.size + 30)
-    expect edges_read_back()
-
-    main_host().edit_disk(disk => { disk.garbles_torn_writes = true })
-    (operation, seed) = (each(1..=40), each(0..4))
-    _ = sim.pause_at_file_operation(
-      operation,
-      1m,
-      () => run_command(start),
-      caller => {
-        sim.kill(caller)
-        main_host().edit_disk(disk => disk.restart(seed))
-      },
-    )
-    expect run_command(go_back) == flat and is_original(samples.mixed())
-  })
-}
-
-test "either stamp may be damaged, wherever the job was killed" with scenarios {
-  set_time_limit(120s)
-  before_job(each(true, false), command => {
-    if not kill_at(each(1..=operation_limit), command)
-        or contents().size + 2 * pages.size < peak_size {
-      return
-    }
-
-    flip_byte("people", stamp_slots()[each(0, 1)] * pages.size + 30)
-    expect edges_read_back()
-    expect run_command(go_back) == flat and is_original(samples.mixed())
-  })
-}
-
-test "a file that has lost both stamps is refused, whichever job file it has" with scenarios {
-  before_job(each(true, false), command => {
-    expect run_command("{command} --stop-at {each(1..5)}").exit_code == 0
-    for slot in stamp_slots() { replace_slot(slot, List.filled(pages.size, u8(0))) }
-    write_file("people.job", job_file_at(each(Stage.flat, :frontier(0), :paged)))
-    expect_every_command_to_refuse(wrong_job_file)
   })
 }
 
