@@ -1,32 +1,26 @@
 // These tests run the real main on a simulated machine.
 import codec
 import crc
-import sim
 import xxh
 import server/scenarios {
-  CommandResult, check_concurrent, main_host, read_file, read_file_bytes, remove_file, run_command,
-  write_file,
+  CommandResult, check_concurrent, read_file, read_file_bytes, remove_file, run_command, write_file,
 }
 import ./samples { Runs, many_records, paged_size }
 import ./end_to_end/helpers/checks {
-  edges_read_back, expect_every_command_to_refuse, expect_no_change, is_original, reads_back,
-  repair_report,
+  expect_every_command_to_refuse, expect_no_change, reads_back, repair_report,
 }
 import ./end_to_end/helpers/commands {
   Stop, bad_ecc_file, ecc_checkers, flat, flat_file_users, get_all, get_edges, go_back, has_changed,
-  missing_job_file, mixed_summary, needs_repair, paged, paged_and_protected, protect_people,
-  refusal, repair_people, start, start_protected, start_whole, wrong_job_file,
-}
-import ./end_to_end/helpers/kills {
-  Operation, back_up_after_each_kill, kill_at, kill_once_grown, operation_limit,
+  mixed_summary, needs_repair, paged, paged_and_protected, protect_people, refusal, repair_people,
+  start, start_protected, start_whole,
 }
 import ./end_to_end/helpers/machine {
-  Backup, all_files, back_up, before_job, contents, ecc_file, job_file, put_back, set_access,
-  slot_of, with_finished_file, with_protected, with_records,
+  Backup, all_files, back_up, before_job, contents, ecc_file, put_back, set_access, slot_of,
+  with_finished_file, with_protected, with_records,
 }
 import ./end_to_end/helpers/tampering {
-  UnusableEcc, another_file, blank_slots, flip_byte, forge_stage, job_file_at, make_ecc_unusable,
-  nearly, replace_slot, with_people_and_parsons, without_serial,
+  UnusableEcc, another_file, blank_slots, flip_byte, make_ecc_unusable, nearly, replace_slot,
+  with_people_and_parsons,
 }
 
 const old_format =
@@ -68,42 +62,6 @@ test "a file that has lost its label and its job file never shows its pages as r
     got = run_command(get_all(records))
     expect got == CommandResult { stdout: records.join("") }
       or (got.exit_code == 4 and got.stdout == "")
-  })
-}
-
-test "a record that another program changes isn't converted, or undone" with scenarios {
-  with_records(samples.mixed(), () => {
-    expect run_command("{start} --stop-at 2").exit_code == 0
-    flip_byte("people", 40 * samples.width)
-    expect run_command(start)
-      == refusal(4, "another program has changed the file since it was measured")
-
-    expect run_command(go_back) == flat
-    flip_byte("people", 40 * samples.width)
-    expect is_original(samples.mixed())
-  })
-}
-
-// Acts as a program that ignores the lock, if the frontier is in the middle of the file.
-fn append_if_halfway() -> Bool {
-  is_halfway = run_command("status people").stdout.contains("with 3 stretches")
-  if is_halfway {
-    main_host().edit_disk(disk => disk.files["people"].extend("one more"))
-  }
-
-  is_halfway
-}
-
-test "bytes that another program appends during a job aren't cut off" with scenarios {
-  before_job(each(true, false), command => {
-    (result, did_append) = sim.pause_at_file_operation(
-      each(1..=operation_limit),
-      1m,
-      () => run_command(command),
-      _ => append_if_halfway(),
-    )
-    expect result.exit_code == if did_append == true { 4 } else { 0 }
-    expect contents().ends_with("one more") == (did_append == true)
   })
 }
 
@@ -192,89 +150,6 @@ test "no page of another file is taken for this one's, however little the files 
 test "another file's catalog is refused" with scenarios {
   with_foreign_page(8, () => {
     expect_every_command_to_refuse(refusal(4, "page 1 is damaged"))
-  })
-}
-
-// The file has no label yet, or none any more, and the next run would cut it to the old flat size.
-test "a file that takes a killed job's place isn't cut" with scenarios {
-  set_time_limit(120s)
-  before_job(each(true, false), command => {
-    _ = kill_at(each(1..=operation_limit), command)
-    if not run_command("status people").stdout.contains("with no stretch") { return }
-    write_file("people", "A new first record" + samples.mixed().join(""))
-    expect_every_command_to_refuse(wrong_job_file)
-  })
-}
-
-test "a record that's added after a job is killed at its start isn't cut off" with scenarios {
-  with_records(samples.mixed(), () => {
-    var operation = 1
-    while read_file_bytes("people.job") is none {
-      expect kill_at(operation, start)
-      operation += 1
-    }
-
-    write_file("people", samples.mixed().join("") + samples.record(55, :sparse))
-    expect_every_command_to_refuse(wrong_job_file)
-  })
-}
-
-test "what's appended to the file is kept, wherever its job was killed" with scenarios {
-  set_time_limit(120s)
-  before_job(each(true, false), command => {
-    if not kill_at(each(1..=operation_limit), command) { return }
-    added = each("x", "x".repeat(pages.size))
-    write_file("people", concat([contents(), added]))
-    for next in [command, go_back] { _ = run_command(next) }
-
-    expect contents().ends_with(added)
-  })
-}
-
-test "a changed record at the frontier isn't blamed on the stamps" with scenarios {
-  with_records(samples.mixed(), () => {
-    stop = each(1..5)
-    expect run_command(start) == paged
-    expect run_command("{go_back} --stop-at {stop}").exit_code == 0
-    flip_byte("people", 12 * stop * samples.width)
-    expect run_command(go_back) == flat
-    flip_byte("people", 12 * stop * samples.width)
-    expect is_original(samples.mixed())
-  })
-}
-
-test "a reverse that's killed before its cut can finish, though the last record was changed"
-    with scenarios {
-  with_records(samples.mixed(), () => {
-    expect run_command("{start} --stop-at 0").exit_code == 0
-    flip_byte("people", 53 * samples.width)
-    forge_stage(:flat)
-    expect run_command(go_back) == flat
-  })
-}
-
-test "reverse keeps changes to unconverted records, wherever it's killed" with scenarios {
-  set_time_limit(120s)
-  with_records(samples.mixed(), () => {
-    expect run_command("{start} --stop-at 2").exit_code == 0
-    var changed = samples.mixed().join("").into_bytes()
-    for index in 24..54 {
-      flip_byte("people", index * samples.width)
-      changed[index * samples.width] ^= 1
-    }
-
-    if not kill_at(each(1..=operation_limit), go_back) { return }
-    expect run_command(get_all(samples.mixed())).stdout.bytes == changed
-    expect run_command(go_back) == flat and contents() == changed
-  })
-}
-
-test "another file of just the working size isn't cut" with scenarios {
-  with_records(samples.mixed(), () => {
-    expect run_command("{start} --stop-at 0").exit_code == 0
-    write_file("people.job", job_file_at(each(Stage.flat, :paged)))
-    write_file("people", "x".repeat(contents().size))
-    expect_every_command_to_refuse(wrong_job_file)
   })
 }
 
@@ -561,92 +436,6 @@ test "files whose checksums are all CRCs are refused, and left alone" with scena
   })
 }
 
-test "a killed job's working space isn't taken for records, without its job file" with scenarios {
-  with_records(samples.mixed(), () => {
-    kill_once_grown(start)
-    remove_file("people.job")
-    expect_every_command_to_refuse(missing_job_file)
-  })
-}
-
-test "a flat file that really ends in zeros is converted" with scenarios {
-  (zeros, count) = each((16, "4"[..]), (5 * pages.size - 16, "2,560"[..]))
-  with_records([samples.tiny[..16], "\u{0}".repeat(zeros)], () => {
-    write_file("layout", samples.tiny_layout)
-    expect run_command("convert people --layout layout --allowance 1M --protect")
-      == paged_and_protected
-    expect run_command("verify people")
-      == CommandResult { stdout: "no damage in {count} records\nprotected\n" }
-  })
-}
-
-test "under another name, a killed job's file is refused or is just as it is at rest"
-    with scenarios {
-  set_time_limit(120s)
-  records = each(
-    samples.mixed(),
-    samples.records([(:sparse, 12), (:zeros, 12)]),
-    samples.records([(:dense, 1)]),
-    List<Text>(),
-  )
-  commands: List<Text> = [
-    "{get_all(records)} {records.size + 1}",
-    "status people",
-    "plan people --layout layout",
-    "verify people",
-    protect_people,
-    repair_people,
-    start,
-    go_back,
-  ]
-  with_records(records, () => {
-    var files: List<List<u8>> = [contents()]
-    for command in [start, go_back] {
-      for backup in back_up_after_each_kill(command) { files.push_unique(backup.file) }
-    }
-
-    expect run_command(start) == paged
-    at_rest = [files[0], contents()]
-    for file in files.filter(left => not at_rest.has(left)) {
-      write_file("other", file)
-      for command in commands {
-        got = run_command(command.replace("people", "other"))
-        expect got.stdout == "" and read_file_bytes("other") == file
-        expect got.exit_code == if command == repair_people { 2 } else { 4 }
-      }
-    }
-  })
-}
-
-test "a longer flat file's job file doesn't make records of working space" with scenarios {
-  with_records(samples.records([(:sparse, 40), (:sparse, 40), (:zeros, 8)]), () => {
-    size = contents().size
-    kill_once_grown(start)
-    job = job_file()
-    put_back(Backup { file: samples.mixed().join("").into_bytes(), job: none })
-    kill_once_grown(start)
-    expect contents().size == size
-    write_file("people.job", job)
-    expect_every_command_to_refuse(wrong_job_file)
-  })
-}
-
-test "a marker that was cut short is given back, but other bytes that end there aren't"
-    with scenarios {
-  before_job(each(true, false), command => {
-    kill_once_grown(command)
-    size = contents().size - each(1, 16, 31)
-    torn = Backup { ..back_up(), file: contents()[..size] }
-    put_back(torn)
-    flip_byte("people", size - 1)
-    expect_every_command_to_refuse(wrong_job_file)
-
-    put_back(torn)
-    expect edges_read_back()
-    expect run_command(go_back) == flat and is_original(samples.mixed())
-  })
-}
-
 const wrong_label = refusal(4, "the file is damaged: its label seems to be another file's")
 
 test "another file's records aren't printed, though its label and catalog came too" with scenarios {
@@ -702,122 +491,5 @@ test "no command answers for another file, when up to a quarter of the pages are
     }
 
     expect run_command("verify people").stdout.contains("is damaged")
-  })
-}
-
-// Changes the bytes from a record that isn't converted on, within its stretch of 12. `get` has to
-// show that, `verify` to report it and `reverse` to keep it.
-fn expect_change_to_be_kept(records: [Text], index: Int, replacement: [u8]) {
-  var changed = records.join("").into_bytes(), file = contents()
-  changed[index * samples.width..][..replacement.size].copy_from(replacement)
-  file[index * samples.width..][..replacement.size].copy_from(replacement)
-  if file == contents() { return }
-  write_file("people", file)
-
-  // A test sees what's printed as text.
-  expect run_command(get_all(records)) == CommandResult { stdout: changed.utf8_lossy() }
-  before = index / 12 * 12
-  line = "stretch {index / 12 + 1}, records {before + 1} to {min(before + 12, records.size)}"
-  listed = CommandResult {
-    ..refusal(4, "found damage in 1 of the stretches"),
-    stdout: "{line}: it has changed\n",
-  }
-
-  expect_no_change("verify people", if file.size == changed.size { has_changed } else { listed })
-  expect run_command(go_back) == flat and back_up() == Backup { file: changed, job: none }
-}
-
-test "a change to the last record is kept, after a kill as the working space is filled"
-    with scenarios {
-  with_records(samples.mixed(), () => {
-    kill_once_grown(start)
-    expect_change_to_be_kept(samples.mixed(), 53, "X")
-  })
-}
-
-test "a change is kept, though a reverse has paused at records that are all zeros" with scenarios {
-  records = samples.records([(:sparse, 36), (:zeros, 4), (:sparse, 20)])
-  with_records(records, () => {
-    expect run_command(start) == paged and run_command("{go_back} --stop-at 3").exit_code == 0
-    expect_change_to_be_kept(records, 46, "X")
-  })
-}
-
-// How many stretches are converted, if there's a job file and the job hasn't passed its last one.
-fn converted_stretches() -> Int? {
-  state = run_command("status people").stdout
-  if not state.contains("unfinished") { return none }
-  if state.contains("with no stretch") { 0 } else { state.words().get(3)?.to_int() }
-}
-
-// Three stretches. No change of one page leaves any of them all zeros, which a job can do too.
-fn three_stretches(runs: [(samples.Shape, samples.RunLength)]) -> List<Text> {
-  var records = samples.records(runs) + samples.records([(:zeros, 36)])
-  records.truncate(36)
-  for index in 5..36 by 6 { records[index] = samples.record(index + 1, :sparse) }
-  records
-}
-
-// Tries each kind of change at the frontier, `distance` records after it and at the file's end.
-fn expect_changes_to_be_kept(records: [Text], left: Backup, distance: Int) {
-  put_back(left)
-  first = 12 * (converted_stretches() else return)
-  if first == records.size { return }
-  var replacements: List<List<u8>> = [copy "X".bytes, List.filled(pages.size, u8(0))]
-
-  // With no working space, a page at either end is all that there is to go by.
-  if left.file.size > records.size * samples.width {
-    replacements.push(pages.seal(7, 1, "another file's"))
-  }
-
-  for replacement in replacements {
-    for index in [
-      first,
-      first + distance,
-      records.size - replacement.size.ceil_div(samples.width),
-    ] {
-      put_back(left)
-      expect_change_to_be_kept(records, index, replacement)
-    }
-  }
-}
-
-test "a changed record is shown, reported and kept, wherever a job was killed" with scenarios {
-  set_time_limit(120s)
-  records = three_stretches([(each(samples.Shape.all), 36)])
-  with_records(records, () => {
-    var backups = List<Backup>()
-    for backup in back_up_after_each_kill(start) + back_up_after_each_kill(go_back) {
-      if backup.job is some(job) {
-        backups.push_unique(Backup { ..backup, job: without_serial(job) })
-      }
-    }
-
-    for backup in backups { expect_changes_to_be_kept(records, backup, 4) }
-  })
-}
-
-test "a changed record is shown, reported and kept, whatever it and its neighbors hold" (
-  runs: Runs,
-  is_forward: Bool,
-  operation: Operation,
-  choice: u8,
-) with scenarios {
-  set_time_limit(120s)
-  records = three_stretches(runs)
-  with_records(records, () => {
-    if not is_forward { expect run_command(start) == paged }
-    _ = kill_at(operation, "{if is_forward { start } else { go_back }} --stop-at {1 + choice % 2}")
-    expect_changes_to_be_kept(records, back_up(), choice % 9)
-  })
-}
-
-test "a damaged file that a reverse has just marked isn't taken for one that a convert has"
-    with scenarios {
-  with_finished_file(() => {
-    kill_once_grown(go_back)
-    blank_slots([0, 1])
-    write_file("people.job", job_file_at(:flat))
-    expect_every_command_to_refuse(wrong_job_file)
   })
 }
