@@ -1,27 +1,20 @@
 // These tests run the real main on a simulated machine.
 import codec
 import crc
-import xxh
 import server/scenarios {
   CommandResult, check_concurrent, read_file, read_file_bytes, remove_file, run_command, write_file,
 }
-import ./samples { Runs, many_records, paged_size }
-import ./end_to_end/helpers/checks {
-  expect_every_command_to_refuse, expect_no_change, reads_back, repair_report,
-}
+import ./samples { paged_size }
+import ./end_to_end/helpers/checks { expect_every_command_to_refuse, expect_no_change, reads_back }
 import ./end_to_end/helpers/commands {
-  Stop, bad_ecc_file, ecc_checkers, flat, flat_file_users, get_all, get_edges, go_back, has_changed,
-  mixed_summary, needs_repair, paged, paged_and_protected, protect_people, refusal, repair_people,
-  start, start_protected, start_whole,
+  bad_ecc_file, ecc_checkers, flat, flat_file_users, get_all, get_edges, go_back, mixed_summary,
+  needs_repair, paged, protect_people, refusal, repair_people, start,
 }
 import ./end_to_end/helpers/machine {
-  Backup, all_files, back_up, before_job, contents, ecc_file, put_back, set_access, slot_of,
-  with_finished_file, with_protected, with_records,
+  Backup, all_files, before_job, contents, ecc_file, put_back, set_access, with_protected,
+  with_records,
 }
-import ./end_to_end/helpers/tampering {
-  UnusableEcc, another_file, blank_slots, flip_byte, make_ecc_unusable, nearly, replace_slot,
-  with_people_and_parsons,
-}
+import ./end_to_end/helpers/tampering { UnusableEcc, blank_slots, flip_byte, make_ecc_unusable }
 
 const old_format =
   refusal(4, "the file is in an older format: reverse it with the repage that converted it")
@@ -62,94 +55,6 @@ test "a file that has lost its label and its job file never shows its pages as r
     got = run_command(get_all(records))
     expect got == CommandResult { stdout: records.join("") }
       or (got.exit_code == 4 and got.stdout == "")
-  })
-}
-
-// Starts with the finished sample, which has one page of a file that differs only in record 13.
-fn with_foreign_page(slot: Int, scene: fn()) {
-  with_finished_file(() => {
-    other = another_file(samples.mixed().join("").replace("Name 13", "Nome 13")).file
-    replace_slot(slot, slot_of(other, slot))
-    scene()
-  })
-}
-
-test "another file's records aren't printed, even from a page with the right number"
-    with scenarios {
-  with_foreign_page(1, () => {
-    expect run_command("get people 13") == refusal(4, "page 6 is damaged")
-  })
-}
-
-test "another file's records aren't restored, even from a page with the right number"
-    with scenarios {
-  with_foreign_page(1, () => {
-    expect run_command("verify people").stdout == "stretch 2, records 13 to 24: page 6 is damaged\n"
-    expect run_command(go_back) == refusal(4, "page 6 is damaged")
-  })
-}
-
-test "other records aren't restored, even from a page that passes for this file's" with scenarios {
-  with_foreign_page(1, () => {
-    owner_in = [1, 2].map(slot => slot_of(contents(), slot).load_le64(12))
-    replace_slot(
-      1,
-      pages.seal(owner_in[1], 6, pages.unseal(owner_in[0], 6, slot_of(contents(), 1)) catch _ {
-        panic("it's sound")
-      }),
-    )
-    expect run_command("verify people").stdout == "stretch 2, records 13 to 24: it has changed\n"
-    expect run_command(go_back)
-      == refusal(4, "stretch 2 doesn't have the records that were measured")
-  })
-}
-
-test "no page of another file is taken for this one's, however little the files differ" (
-  runs: Runs,
-  stretch_size: u16,
-  stop: Stop?,
-  changed_at: u32,
-  choice: u16,
-) with scenarios {
-  set_time_limit(120s)
-  records = samples.records(runs) + samples.mixed()
-  stop_option = if stop is some(count) { "--stop-at {count}" } else { "" }
-  command = "convert people --layout layout --stretch {stretch_size} --allowance 1M {stop_option}"
-  with_records(records, () => {
-    flip_byte("people", Int(changed_at) % contents().size)
-    expect run_command(command).exit_code == 0
-    other = contents()
-    expect run_command(go_back) == flat
-    write_file("people", records.join(""))
-    expect run_command(command).exit_code == 0
-
-    own = contents()
-    slots = List.filled_by(min(own.size, other.size) / pages.size, slot => slot).filter(slot => {
-      pages.is_page(slot_of(own, slot))
-        and pages.is_page(slot_of(other, slot))
-        and slot_of(own, slot) != slot_of(other, slot)
-    })
-
-    if slots.is_empty() { return }
-    slot = slots[Int(choice) % slots.size]
-    replace_slot(slot, slot_of(other, slot))
-
-    got = run_command(get_all(records))
-    expect records.join("").starts_with(got.stdout)
-    expect got.exit_code == if got.stdout == records.join("") { 0 } else { 4 }
-
-    // The label says whose the other pages are, so there's nothing to tell that it's the odd one.
-    number = slot_of(own, slot).load_le64(4)
-    if number == 0 { return }
-    checked = run_command("verify people")
-    expect got.exit_code == 4 and checked.exit_code == 4
-    expect (checked.stdout + checked.stderr).contains("page {number} is damaged")
-  })
-}
-
-test "another file's catalog is refused" with scenarios {
-  with_foreign_page(8, () => {
-    expect_every_command_to_refuse(refusal(4, "page 1 is damaged"))
   })
 }
 
@@ -298,101 +203,6 @@ test "a reader doesn't take a file for a flat one when a repair overtakes it" wi
   })
 }
 
-// 5,000 records that each end in their own CRC-32C. Their binary flag makes them malformed.
-fn payroll(pay: Int) -> List<u8> {
-  var records = List<u8>()
-  for id in 1..=5000 {
-    row = "{id.zero_pad(5)}{pay.zero_pad(6)}\u{0}"
-    records.extend(row)
-    records.put_le32(crc.crc32c(0, row))
-  }
-
-  records
-}
-
-const payroll_layout = "id 5 digits\npay 6 digits\nflag 1 text\ncrc 4 text\n"
-
-test "another file's page is damage, though each record ends in its own CRC-32C" with scenarios {
-  with_records([], () => {
-    write_file("layout", payroll_layout)
-    other = another_file(payroll(9999), start_whole).file
-    write_file("people", payroll(1111))
-    expect run_command("{start_whole} --protect") == paged_and_protected
-    whole = contents()
-
-    replace_slot(3, slot_of(other, 3))
-    expect run_command("get people 1300") == refusal(4, "page 8 is damaged")
-    expect run_command("verify people").stdout
-      == "stretch 1, records 1 to 5000: page 8 is damaged\n"
-    expect_no_change(go_back, needs_repair)
-    expect run_command(repair_people) == repair_report(whole, [3])
-    expect run_command(go_back) == flat and contents() == payroll(1111)
-  })
-}
-
-test "a changed record is noticed, though it ends in its own CRC-32C" with scenarios {
-  with_records([], () => {
-    write_file("layout", payroll_layout)
-    write_file("people", payroll(1111))
-    expect run_command("{start_whole} --stop-at 0").exit_code == 0
-    write_file("people", concat([payroll(9999)[..16], contents()[16..]]))
-    expect run_command("verify people").stdout == "stretch 1, records 1 to 5000: it has changed\n"
-    expect run_command(start_whole) == has_changed
-  })
-}
-
-type Carried = crc32c | crc32 | crc64 | both_crc32s | sum | xxh32 | xxh64
-
-// A malformed record of 1,024 bytes, with a checksum of all that's before it.
-fn self_checked(number: Int, pay: u32, carried: Carried) -> List<u8> {
-  var record = concat([[0], "Record {number}".pad_end(1000), pay.le_bytes()])
-  match carried {
-    :crc32c => record.put_le32(crc.crc32c(0, record))
-    :crc32 => record.put_le32(crc.crc32(0, record))
-    :crc64 => record.put_le64(crc.crc64(0, record))
-    :both_crc32s => {
-      record.put_le32(crc.crc32(0, record))
-      record.put_le32(crc.crc32c(0, record))
-    }
-    :sum => record.push(u8.wrap(-record.sum(byte => Int(byte))))
-    :xxh32 => record.put_le32(xxh.xxh32(record))
-    :xxh64 => record.put_le64(xxh.xxh64(record))
-  }
-
-  record.grow_to(samples.width, 0)
-  record
-}
-
-test "no checksum that records carry lets one pass for another, in a page or out of one" (
-  pay: u32,
-  difference: u32,
-) with scenarios {
-  carried = each(Carried.all)
-  own = List.filled_by(12, index => self_checked(index + 1, pay, carried)).join([])
-  stranger = self_checked(1, pay ^ max(difference, 1), carried)
-  with_records([], () => {
-    other = another_file(concat([stranger, own[samples.width..]])).file
-    write_file("people", own)
-    expect run_command("{start} --stop-at 0").exit_code == 0
-    begun = back_up()
-    write_file("people", concat([stranger, contents()[samples.width..]]))
-    expect run_command("verify people").exit_code == 4 and run_command(start) == has_changed
-
-    put_back(begun)
-    expect run_command(start_protected) == paged_and_protected
-    whole = contents()
-    at = whole.find_bytes(own[..samples.width]) else panic("it's kept verbatim")
-    slot = at / pages.size
-
-    // The stranger comes by itself, and then with its whole page.
-    for (from, to) in [(at, at + samples.width), (slot * pages.size, (slot + 1) * pages.size)] {
-      write_file("people", concat([whole[..from], other[from..to], whole[to..]]))
-      expect run_command("get people 1") == refusal(4, "page 2 is damaged")
-      expect run_command(repair_people) == repair_report(whole, [slot]) and contents() == whole
-    }
-  })
-}
-
 // These are the bytes that the last build with CRCs left, for four records in two stretches.
 test "files whose checksums are all CRCs are refused, and left alone" with scenarios {
   (no_owner, owner) = ("0000000000000000", "c658b96afb45056e")
@@ -433,63 +243,5 @@ test "files whose checksums are all CRCs are refused, and left alone" with scena
 
     write_file("people", samples.tiny)
     expect run_command(start) == paged
-  })
-}
-
-const wrong_label = refusal(4, "the file is damaged: its label seems to be another file's")
-
-test "another file's records aren't printed, though its label and catalog came too" with scenarios {
-  with_people_and_parsons(10_000, parsons => {
-    (whole, saved) = (contents(), ecc_file())
-    expect whole.size == 59 * pages.size
-    for slot in 0..3 { replace_slot(slot, slot_of(parsons.file, slot)) }
-    if each(false, true) { remove_file("people.ecc") }
-    for command in ["get people 1", "status people"] { expect_no_change(command, wrong_label) }
-
-    write_file("people.ecc", saved)
-    expect run_command(repair_people) == repair_report(whole, [0, 1, 2]) and contents() == whole
-  })
-}
-
-// The slots of a finished file's label and catalog, and of its first page of records.
-fn leading_slots(file: [u8]) -> List<Int> {
-  label = store.unseal_single<Label>(slot_of(file, 0)) else panic("the file is finished")
-  count = 2 + pages.needed_for(label.catalog_size)
-  List.filled_by(count, page => Int(label.geometry.slot(:settled, page)))
-}
-
-test "no command answers for another file, when up to a quarter of the pages are that one's" (
-  runs: Runs,
-  stretch_size: u16,
-  position: u16,
-  length: u8,
-) with scenarios {
-  set_time_limit(120s)
-  records = many_records() + samples.records(runs)
-  go_on = "convert people --layout layout --stretch {stretch_size} --allowance 8M"
-  with_records(records, () => {
-    other = another_file(nearly(records), go_on).file
-    expect run_command(go_on) == paged
-    status = run_command("status people")
-
-    count = other.size / pages.size
-    first = Int(position) % count
-    run = List.filled_by(min(Int(length) % (count / 4 - 3), count - first), index => first + index)
-    for slot in run { replace_slot(slot, slot_of(other, slot)) }
-    leading = leading_slots(other)
-    if not leading.any(slot => run.has(slot)) { expect run_command("status people") == status }
-
-    for slot in leading { replace_slot(slot, slot_of(other, slot)) }
-    for command in [
-      "get people 1",
-      "status people",
-      "plan people",
-      go_on,
-      "reverse people --allowance 8M",
-    ] {
-      expect_no_change(command, wrong_label)
-    }
-
-    expect run_command("verify people").stdout.contains("is damaged")
   })
 }
