@@ -2,37 +2,15 @@
 """Protects, damages and repairs a 160 MB page file with the built program, $PROGRAM."""
 import os
 import random
-import subprocess
 from pathlib import Path
 
-PROGRAM = os.environ["PROGRAM"]
+from helpers import finish_despite_kills, run, space_taken
+
 PEOPLE, ECC = Path("people"), Path("people.ecc")
 CONVERT = "convert people --layout layout --allowance 1G"
 PAGE = 4096
 APART = (8 << 20) // PAGE
 choices = random.Random(1)
-
-
-def run(command, exit_code=0, timeout=120):
-    result = subprocess.run([PROGRAM, *command.split()], capture_output=True, timeout=timeout)
-    assert result.returncode == exit_code, result
-    return result.stdout.decode()
-
-
-def space_taken():
-    return sum(path.stat().st_size for path in Path().iterdir() if path.name != "layout")
-
-
-def finish_despite_kills(command):
-    """Gives each run a little longer than the last, and kills it when its time is up."""
-    seconds = 0.005
-    while seconds < 120:
-        try:
-            return run(command, timeout=seconds)
-        except subprocess.TimeoutExpired:
-            assert space_taken() <= allowance
-            seconds *= 1.2
-    raise AssertionError("the command never finished")
 
 
 def page_in(slot):
@@ -57,7 +35,7 @@ def report(repaired, lost=()):
     outcomes = dict.fromkeys(repaired, "repaired") | dict.fromkeys(lost, "lost")
     numbered = {int.from_bytes(page_in(slot)[4:12], "little"): outcomes[slot] for slot in outcomes}
     lines = [f"page {page} {numbered[page]}\n" for page in sorted(numbered)]
-    return "".join(lines) + f"{len(repaired)} repaired, {len(lost)} lost\n"
+    return "".join([*lines, f"{len(repaired)} repaired, {len(lost)} lost\n"]).encode()
 
 
 # These records are malformed and grow, so many pages are parked, and lie out of order.
@@ -69,7 +47,7 @@ whole = PEOPLE.read_bytes()
 count = len(whole) // PAGE
 
 allowance = len(whole) * 102 // 100 + (128 << 10)
-assert finish_despite_kills(f"protect people --allowance {allowance}") == "protected\n"
+assert finish_despite_kills(f"protect people --allowance {allowance}", allowance) == b"protected\n"
 assert sorted(os.listdir()) == ["layout", "people", "people.ecc"] and space_taken() <= allowance
 saved = ECC.read_bytes()
 
@@ -81,14 +59,14 @@ for first in 0, 950, (count - 16) % APART:
     assert PEOPLE.read_bytes() == whole
 
 damage(runs_from(3))
-assert finish_despite_kills("repair people").endswith(" repaired, 0 lost\n")
-assert run("verify people").endswith("\nprotected\n")
+assert finish_despite_kills("repair people", allowance).endswith(b" repaired, 0 lost\n")
+assert run("verify people").endswith(b"\nprotected\n")
 
 # Without its first and last 64K, only the ecc file tells it from a flat file.
 ends_lost = bytes(16 * PAGE) + whole[16 * PAGE:-16 * PAGE] + bytes(16 * PAGE)
 PEOPLE.write_bytes(ends_lost)
 for command in "plan people --layout layout", CONVERT, "get people 1 --layout layout", "status people":
-    assert run(command, 4) == ""
+    assert run(command, 4) == b""
 assert run("repair people") == report([*range(16), *range(count - 16, count)])
 
 # A run that's too long loses its two ends, and no other run.
@@ -104,7 +82,7 @@ assert PEOPLE.read_bytes() == original and not ECC.exists()
 
 # One command leaves the same two files, however often it's killed.
 both = f"convert people --layout layout --allowance {allowance} --protect"
-assert finish_despite_kills(both) == "state:      paged\nprotected\n"
+assert finish_despite_kills(both, allowance) == b"state:      paged\nprotected\n"
 assert PEOPLE.read_bytes() == whole and ECC.read_bytes() == saved
 assert sorted(os.listdir()) == ["layout", "people", "people.ecc"]
 
@@ -117,4 +95,4 @@ for edge, wrong in ((count - 1) // 2 * PAGE, other_saved), ((count // 2 + 1) * P
     mixed = other[:edge] + whole[edge:]
     PEOPLE.write_bytes(mixed)
     ECC.write_bytes(wrong)
-    assert run("repair people", 4) == "" and PEOPLE.read_bytes() == mixed
+    assert run("repair people", 4) == b"" and PEOPLE.read_bytes() == mixed

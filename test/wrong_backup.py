@@ -5,17 +5,12 @@ import shutil
 import subprocess
 from pathlib import Path
 
-PROGRAM = os.environ["PROGRAM"]
+from helpers import run
+
 EXAMPLE = Path(__file__).resolve().parent.parent / "example"
 ORIGINAL = subprocess.run([EXAMPLE / "make-people.sh"], capture_output=True, check=True).stdout
 PEOPLE, JOB = Path("people"), Path("people.job")
 CONVERT = "convert people --layout layout --allowance +1M"
-
-
-def run(command, exit_code=0):
-    result = subprocess.run([PROGRAM, *command.split()], capture_output=True, timeout=120)
-    assert result.returncode == exit_code, result
-    return result.stdout
 
 
 def overwrite(at, contents):
