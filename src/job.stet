@@ -141,8 +141,8 @@ fn foresee(file: io.File, path: Path, given: Layout?, stretch_limit: Size) -> Ca
   }
 }
 
-// Moves the frontier back to `stop_at`, or restores the flat file. Returns where it stopped.
-pub fn restore(path: Path, allowance: Allowance?, stop_at: Size) -> Stage {
+// Moves the frontier back to `stop_at`, or to the flat file. Returns where it stopped.
+pub fn reverse(path: Path, allowance: Allowance?, stop_at: Size) -> Stage {
   // The job is held to the allowance that was given.
   claim before start(allowance: limit) { allowance == limit }
   claim before resume(allowance: limit) { allowance == limit }
@@ -608,12 +608,12 @@ fn Job.step_back(edit self, first: Size, end: Size) {
   claim before Job.write(job, _, _) { job.stage == old @stage and not Job.save_stage called }
   claim before Job.commit(_, next) { is_ready(old @catalog.plan, old @stage, next) }
 
-  @restore_stretches(first, end)
+  @reverse_stretches(first, end)
   prove every number in first..end { stretch_numbers(first, end)[number - first] == number }
   @commit(:frontier(first))
 }
 
-fn Job.restore_stretches(self, first: Size, end: Size) {
+fn Job.reverse_stretches(self, first: Size, end: Size) {
   proved require @stage == :frontier(end) and @catalog.plan.is_one_step(first, end)
 
   claim if succeeds {
@@ -622,10 +622,10 @@ fn Job.restore_stretches(self, first: Size, end: Size) {
     }
   }
 
-  _ = cores.map(stretch_numbers(first, end), number => @restore_stretch(first, end, number))
+  _ = cores.map(stretch_numbers(first, end), number => @reverse_stretch(first, end, number))
 }
 
-fn Job.restore_stretch(self, first: Size, end: Size, number: Size) {
+fn Job.reverse_stretch(self, first: Size, end: Size, number: Size) {
   require first <= number < end
   proved require @stage == :frontier(end) and @catalog.plan.is_one_step(first, end)
 

@@ -25,7 +25,7 @@ test "a read is made again if a job went there and back around it" {
     }
 
     first = survey.read_flat(file, 0, samples.width)
-    if tries == 1 { _ = job.restore("people", allowance, 0) }
+    if tries == 1 { _ = job.reverse("people", allowance, 0) }
     first
   })
 
@@ -41,7 +41,7 @@ test "a read is made again if a job left its stage and came back to it" {
     tries += 1
     if tries == 1 {
       convert_people(none, none, 3)
-      _ = job.restore("people", none, 1)
+      _ = job.reverse("people", none, 1)
     }
   })
 

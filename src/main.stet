@@ -34,7 +34,7 @@ claim never uses files except [
 ]
 
 claim never uses job.save_ecc_file except [job.protect]
-claim never uses job.remove_ecc_file except [job.restore]
+claim never uses job.remove_ecc_file except [job.reverse]
 claim never uses job.replace_page except [job.repair]
 
 // A new stage is saved only where it's proved that all it needs has been written.
@@ -194,10 +194,10 @@ fn convert(path: Path, options: ConvertOptions) {
   if options.protect and stage == :paged { protect_held(file, path, options.allowance) }
 }
 
-fn restore(path: Path, options: ReverseOptions) {
-  claim before job.restore(allowance: limit) { limit == options.allowance }
+fn reverse(path: Path, options: ReverseOptions) {
+  claim before job.reverse(allowance: limit) { limit == options.allowance }
 
-  io.write_stdout(report.stage_line(job.restore(path, options.allowance, options.stop_at)))
+  io.write_stdout(report.stage_line(job.reverse(path, options.allowance, options.stop_at)))
 }
 
 fn print_records(path: Path, numbers: Numbers, options: GetOptions) {
@@ -302,7 +302,7 @@ fn run(command: Command) {
   match command {
     :plan(file, options) => show_plan(target(file), options)
     :convert(file, options) => convert(target(file), options)
-    :reverse(file, options) => restore(target(file), options)
+    :reverse(file, options) => reverse(target(file), options)
     :get(file, numbers, options) => print_records(target(file), numbers, options)
     :status(file) => show_status(target(file))
     :verify(file) => verify_file(target(file))
