@@ -13,7 +13,7 @@ import system { OpenFile }
 import ./catalog { Catalog, Label }
 import ./census
 import ./ecc
-import ./geometry { Arrangement, Geometry }
+import ./geometry { Arrangement }
 import ./image
 import ./layout { Layout }
 import ./marker
@@ -22,7 +22,8 @@ import ./pages
 import ./parity
 import ./plan { Plan, Stage, stretch_numbers }
 import ./problem { Problem }
-import ./sizes { Allowance, ByteSize }
+import ./room
+import ./sizes { Allowance }
 import ./store { End, JobFile, Stamp, State }
 import ./stretch
 import ./survey
@@ -38,7 +39,7 @@ const step_limit = 64 << 20
 // `stage` is the one that was saved last.
 type Job { file: read io.File, path: Path, catalog: Catalog, stage: Stage, allowance: Allowance? }
   claim @catalog.plan.has_stage(@stage)
-  claim fits(@catalog, @allowance)
+  claim room.fits(@catalog, @allowance)
 
 // Whether this job's stage is the one that was saved last.
 spec fn Job.is_saved(self) -> Bool {
@@ -82,12 +83,14 @@ pub fn convert(
   }
 
   // A job that would leave no room to protect the file is refused before anything changes.
-  claim before check_room_to_finish { not (recover called or start called or resume called) }
+  claim before room.check_for_job_and_ecc_file {
+    not (recover called or start called or resume called)
+  }
 
   var foreseen: Catalog? = none
   if will_protect and allowance is some(limit) and not io.exists(ecc.path_of(path)) {
     foreseen = foresee(file, path, given, stretch_limit)
-    if foreseen is some(planned) { check_room_to_finish(planned, limit, stop_at) }
+    if foreseen is some(planned) { room.check_for_job_and_ecc_file(planned, limit, stop_at) }
   }
 
   state = recover(file, path)
@@ -254,8 +257,8 @@ fn start(
   proved require stage is :flat | :paged
 
   // A job that doesn't fit its allowance is refused, and touches nothing.
-  claim if not fits(measured, allowance) { fails Problem.no_room(_, _) and is_untouched() }
-  claim if fits(measured, allowance) { never fails Problem.no_room(_, _) }
+  claim if not room.fits(measured, allowance) { fails Problem.no_room(_, _) and is_untouched() }
+  claim if room.fits(measured, allowance) { never fails Problem.no_room(_, _) }
 
   claim if succeeds { result.is_saved() and result.allowance == allowance }
 
@@ -277,7 +280,7 @@ fn start(
   // The stamps come before the label, so a file that has only the label has lost them.
   claim before Job.write_pages { Job.save_stage returned _ }
 
-  check_room(measured, allowance)
+  room.check_for_job(measured, allowance)
   if file.size() != stage.needed_size(measured.plan.geometry) { fail Problem.changed }
 
   save_job_file(file, path, measured.label, stage, Outline.of(measured))
@@ -312,13 +315,13 @@ fn resume(
 ) -> Job {
   proved require loaded.plan.has_stage(stage)
 
-  claim if not fits(loaded, allowance) { fails Problem.no_room(_, _) and is_untouched() }
-  claim if fits(loaded, allowance) { never fails Problem.no_room(_, _) }
+  claim if not room.fits(loaded, allowance) { fails Problem.no_room(_, _) and is_untouched() }
+  claim if room.fits(loaded, allowance) { never fails Problem.no_room(_, _) }
   claim if succeeds { result.is_saved() and result.allowance == allowance }
   claim before Job.save_stage(stage: saved) { saved == stage }
   claim before save_job_file(stage: saved) { saved == stage }
 
-  if allowance is some(given) { check_room(loaded, given) }
+  if allowance is some(given) { room.check_for_job(loaded, given) }
   store.check_not_short(file, loaded, stage)
 
   // The last run may have ended before its stage was durable, and this one is to build on it.
@@ -330,24 +333,8 @@ fn resume(
   job
 }
 
-spec fn fits(measured: Catalog, allowance: Allowance?) -> Bool {
-  allows(allowance, measured, measured.peak_space())
-}
-
-// Whether this much space is within the allowance, if there is one.
-spec fn allows(allowance: Allowance?, measured: Catalog, space: Int) -> Bool {
-  given = allowance else return true
-  uncounted = if given.is_extra { measured.plan.geometry.flat_size } else { 0 }
-  space - uncounted <= given.size.bytes
-}
-
 spec fn is_untouched() -> Bool {
   not (save_job_file called or Job.save_stage called or io.File.write_at called or finish called)
-}
-
-fn check_room(measured: Catalog, allowance: Allowance) {
-  limit = allowance.total(measured.plan.geometry.flat_size)
-  if measured.peak_space() > limit { fail Problem.no_room(measured.peak_space(), limit) }
 }
 
 // Cuts off the working space, and removes the job file.
@@ -767,7 +754,7 @@ fn Job.write(self, at: Int, contents: [u8]) {
   // The peak and the allowance have room for the file to reach this far, beside two job files.
   claim before io.File.write_at(_, offset, written) {
     space = offset + written.size + 2 * pages.size
-    space <= @catalog.peak_space() and allows(@allowance, @catalog, space)
+    space <= @catalog.peak_space() and room.allows(@allowance, @catalog, space)
   }
 
   // It makes the write that it was asked for, and no other.

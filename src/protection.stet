@@ -15,7 +15,7 @@ pub fn protect(file: io.File, path: Path, allowance: Allowance?) {
   claim before save_ecc_file(_, _, protected) {
     last store.inspect returned found
       and found == :cataloged(protected, :paged)
-      and has_room_for_both(allowance, protected.geometry)
+      and room.has_room_for_both(allowance, protected.geometry)
   }
 
   clear_ecc_draft(path)
@@ -25,7 +25,7 @@ pub fn protect(file: io.File, path: Path, allowance: Allowance?) {
   if progress is not none { fail Problem.not_finished }
 
   saved = ecc.open(path)
-  check_room_to_protect(label.geometry, allowance, is_kept: saved is not none)
+  room.check_for_ecc_file(label.geometry, allowance, is_kept: saved is not none)
   check_pages(file, label)
   if saved is some(kept) {
     ecc.check(kept, file, label)
@@ -35,51 +35,6 @@ pub fn protect(file: io.File, path: Path, allowance: Allowance?) {
   } else {
     save_ecc_file(file, path, label)
   }
-}
-
-// An ecc file that's kept isn't written, so it doesn't count. A job may resume with no allowance,
-// and all that's known of the one that started it is that it had room for the peak.
-fn check_room_to_protect(shape: Geometry, allowance: Allowance?, is_kept: Bool) {
-  claim if has_room_for_both(allowance, shape) { succeeds } else { fails or is_kept }
-
-  needed = shape.file_size(:settled) + if is_kept { 0 } else { ecc.size_for(shape) }
-  if allowance is some(given) {
-    limit = given.total(shape.flat_size)
-    if needed > limit { fail Problem.no_room_to_protect(needed, limit) }
-  } else if needed > shape.peak_space() {
-    fail Problem.needs_allowance_to_protect(needed)
-  }
-}
-
-// Fails if a job would finish, and the allowance hasn't room for its peak and then for both files.
-fn check_room_to_finish(planned: Catalog, allowance: Allowance, stop_at: Size?) {
-  spec stops_short = stop_at is some(stop) and stop < planned.plan.stretch_count()
-
-  claim succeeds == (stops_short or is_enough_to_finish(allowance, planned))
-
-  // It asks for the least allowance that would do.
-  claim every size: ByteSize {
-    if fails Problem.no_room_for_both(least, _) {
-      is_enough_to_finish(Allowance { size, is_extra: false }, planned) == (size.bytes >= least)
-    }
-  }
-
-  if stop_at is some(stop) and stop < planned.plan.stretch_count() { return }
-  shape = planned.plan.geometry
-  needed = max(shape.peak_space(), shape.file_size(:settled) + ecc.size_for(shape))
-  limit = allowance.total(shape.flat_size)
-  if needed > limit { fail Problem.no_room_for_both(needed, limit) }
-}
-
-spec fn is_enough_to_finish(allowance: Allowance, planned: Catalog) -> Bool {
-  fits(planned, allowance) and has_room_for_both(allowance, planned.plan.geometry)
-}
-
-spec fn has_room_for_both(allowance: Allowance?, shape: Geometry) -> Bool {
-  both = shape.file_size(:settled) + ecc.size_for(shape)
-  given = allowance else return both <= shape.peak_space()
-  uncounted = if given.is_extra { shape.flat_size } else { 0 }
-  both - uncounted <= given.size.bytes
 }
 
 fn check_pages(file: io.File, label: Label) {
@@ -111,11 +66,14 @@ fn advise_repair(check: fn() fails io.Error | pages.Damaged | Problem) {
 
 // Makes way for a job that's about to start, unless that's going to be refused.
 fn remove_ecc_file(path: Path, loaded: Catalog, allowance: Allowance) {
-  claim before io.remove(removed, _) { removed == ecc.path_of(path) and fits(loaded, allowance) }
+  claim before io.remove(removed, _) {
+    removed == ecc.path_of(path) and room.fits(loaded, allowance)
+  }
+
   claim if succeeds { io.remove returned _ }
   claim never uses files except [io.remove]
 
-  check_room(loaded, allowance)
+  room.check_for_job(loaded, allowance)
   io.remove(ecc.path_of(path))
 }
 
