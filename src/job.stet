@@ -2,7 +2,7 @@
 //
 // Each step writes only to bytes that the saved stage doesn't need, syncs them, and then saves the
 // next stage in the file's stamps. So wherever a job is cut off, the saved stage is still whole.
-part protection
+part job/drafts, job/locks, job/protection, job/repairs
 
 import cores
 import file_changes { PendingFile, SaveOptions }
@@ -201,24 +201,6 @@ pub fn reverse(path: Path, allowance: Allowance?, stop_at: Size) -> Stage {
   job.stage
 }
 
-// Opens a file that's to be read from end to end, and keeps jobs out of it until it's closed.
-pub fn hold_still(path: Path) -> io.File {
-  file = io.open(path)
-  lock(file, shared: true)
-  file
-}
-
-// Opens a file, and keeps out every command but `get` and `status` until it's closed.
-pub fn hold_alone(path: Path) -> io.File {
-  file = io.open_to_write(path, create: false)
-  lock(file, shared: false)
-  file
-}
-
-fn lock(file: io.File, shared: Bool) {
-  file.lock(wait: 0s, shared: shared) catch io.Error { reason: :busy, .. } { fail Problem.busy }
-}
-
 // Returns the file's state, and gives back the space of a job that was interrupted at either end.
 fn recover(file: io.File, path: Path) -> State {
   claim before save_job_file(_, _, label, stage, _) {
@@ -387,53 +369,6 @@ fn save_job_file(file: io.File, path: Path, label: Label, stage: Stage, measured
   serial = u64(Random.below(Int.max_value()))
   saved = JobFile { label, end: End.of(stage), serial, outline: measured }
   save_like(file, store.job_path(path), store.seal_single(saved))
-}
-
-// Saves a file as `io.save` does, but it has the model's permissions before it has its name.
-fn save_like(model: io.File, path: Path, contents: [u8]) {
-  claim if succeeds { PendingFile.commit returned _ }
-  claim before PendingFile.commit { fill_draft(contents: contents) returned _ }
-  claim before file_details.with_parent(target, _) { target == path }
-  claim never uses files except [
-    file_details.with_parent,
-    file_changes.with_uncommitted_file_in,
-    fill_draft,
-    PendingFile.commit,
-  ]
-
-  file_details.with_parent(path, (folder, name) => {
-    options = SaveOptions { overwrite: :anything }
-    file_changes.with_uncommitted_file_in(folder, name, options, pending => {
-      fill_draft(pending.file, model, contents) catch system.FsError(reason) {
-        fail io.error(path, reason)
-      }
-
-      pending.commit()
-    })
-  })
-}
-
-fn fill_draft(draft: OpenFile, model: io.File, contents: [u8]) {
-  claim before OpenFile.write_at(_, at, written) { at == 0 and written == contents }
-  claim if succeeds { OpenFile.write_at returned _ }
-  claim never uses files except [
-    files.read,
-    OpenFile.write_at,
-    file_details.copy_permissions,
-    file_details.set_metadata,
-  ]
-
-  draft.write_at(0, contents)
-  if_permitted(() => { _ = file_details.copy_permissions(model, draft, 0o666) })
-
-  // That may leave some bits out, if it can't give the group.
-  mode = file_details.metadata_of(model).mode & 0o666
-  if_permitted(() => file_details.set_metadata(draft, mode: mode))
-}
-
-// A job does without what this user may not set, or this disk can't store.
-fn if_permitted(change: fn() fails io.Error) {
-  change() catch io.Error { reason: :denied | :unsupported | :invalid, .. } {}
 }
 
 // Writes the stamps in turn, so that one is always whole. If one is damaged already, it goes first.

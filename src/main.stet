@@ -17,7 +17,7 @@ import ./store
 import ./survey
 import ./verify
 
-// These are the only ways in which a file changes. Each has its rules in job.stet or its part.
+// These are the only ways in which a file changes. Each has its rules in job.stet or its parts.
 claim never uses files except [
   files.read,
   io.open_to_write,

@@ -1,0 +1,49 @@
+// Saves the job file and the ecc file, with the permissions of the file that they're beside.
+part of job
+
+// Saves a file as `io.save` does, but it has the model's permissions before it has its name.
+fn save_like(model: io.File, path: Path, contents: [u8]) {
+  claim if succeeds { PendingFile.commit returned _ }
+  claim before PendingFile.commit { fill_draft(contents: contents) returned _ }
+  claim before file_details.with_parent(target, _) { target == path }
+  claim never uses files except [
+    file_details.with_parent,
+    file_changes.with_uncommitted_file_in,
+    fill_draft,
+    PendingFile.commit,
+  ]
+
+  file_details.with_parent(path, (folder, name) => {
+    options = SaveOptions { overwrite: :anything }
+    file_changes.with_uncommitted_file_in(folder, name, options, pending => {
+      fill_draft(pending.file, model, contents) catch system.FsError(reason) {
+        fail io.error(path, reason)
+      }
+
+      pending.commit()
+    })
+  })
+}
+
+fn fill_draft(draft: OpenFile, model: io.File, contents: [u8]) {
+  claim before OpenFile.write_at(_, at, written) { at == 0 and written == contents }
+  claim if succeeds { OpenFile.write_at returned _ }
+  claim never uses files except [
+    files.read,
+    OpenFile.write_at,
+    file_details.copy_permissions,
+    file_details.set_metadata,
+  ]
+
+  draft.write_at(0, contents)
+  if_permitted(() => { _ = file_details.copy_permissions(model, draft, 0o666) })
+
+  // That may leave some bits out, if it can't give the group.
+  mode = file_details.metadata_of(model).mode & 0o666
+  if_permitted(() => file_details.set_metadata(draft, mode: mode))
+}
+
+// A job does without what this user may not set, or this disk can't store.
+fn if_permitted(change: fn() fails io.Error) {
+  change() catch io.Error { reason: :denied | :unsupported | :invalid, .. } {}
+}
