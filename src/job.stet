@@ -2,7 +2,7 @@
 //
 // Each step writes only to bytes that the saved stage doesn't need, syncs them, and then saves the
 // next stage in the file's stamps. So wherever a job is cut off, the saved stage is still whole.
-part job/drafts, job/locks, job/protection, job/repairs
+part job/drafts, job/locks, job/protection, job/repairs, job/steps, job/writes
 
 import cores
 import file_changes { PendingFile, SaveOptions }
@@ -31,22 +31,6 @@ import ./verify
 
 // How many pages are cleared or moved by one write.
 const pages_at_once = 256
-
-// How many bytes a step may read and write in all. Each step costs three syncs, and one that's
-// interrupted has to be done again.
-const step_limit = 64 << 20
-
-// `stage` is the one that was saved last.
-type Job { file: read io.File, path: Path, catalog: Catalog, stage: Stage, allowance: Allowance? }
-  claim @catalog.plan.has_stage(@stage)
-  claim room.fits(@catalog, @allowance)
-
-// Whether this job's stage is the one that was saved last.
-spec fn Job.is_saved(self) -> Bool {
-  last Job.save_stage(job, saved) returned _
-    and saved == @stage
-    and job.catalog.label == @catalog.label
-}
 
 // Moves the frontier forward to `stop_at`, or finishes the page file. Returns where it stopped.
 // `file` comes from `hold_alone`. `will_protect` says that the caller will then protect it.
@@ -371,81 +355,6 @@ fn save_job_file(file: io.File, path: Path, label: Label, stage: Stage, measured
   save_like(file, store.job_path(path), store.seal_single(saved))
 }
 
-// Writes the stamps in turn, so that one is always whole. If one is damaged already, it goes first.
-fn Job.save_stage(self, stage: Stage) {
-  // A stage is saved only once the file is synced, and both stamps have it before the job goes on.
-  claim before Job.stamp(_, _, stamped) { stamped == stage and io.File.sync returned _ }
-  claim if succeeds {
-    Job.stamp(slot: @catalog.plan.geometry.stamp_slots().0) returned _
-      and Job.stamp(slot: @catalog.plan.geometry.stamp_slots().1) returned _
-  }
-
-  claim never uses files except [files.read, io.File.sync, Job.stamp]
-
-  @file.sync()
-  var (first, second) = @catalog.plan.geometry.stamp_slots()
-  if store.read_stamp(@file, @catalog.label, second) is none { swap(edit first, edit second) }
-  @stamp(first, stage)
-  @stamp(second, stage)
-}
-
-fn Job.stamp(self, slot: Size, stage: Stage) {
-  proved require @catalog.plan.is_slot_spare(@stage, slot)
-  proved require slot < @catalog.plan.geometry.slot_count(:working)
-
-  claim before Job.write(_, at, page) {
-    at == slot * pages.size
-      and last store.seal_single<Stamp>(saved) returned page
-      and saved == Stamp { label: @catalog.label, stage }
-  }
-
-  claim if succeeds {
-    Job.write returned _ and after Job.write returned _ { io.File.sync returned _ }
-  }
-
-  @write(slot * pages.size, store.seal_single(Stamp { label: @catalog.label, stage }))
-  @file.sync()
-}
-
-// Whether all that the next stage needs has been written, apart from what this one has in place.
-spec fn is_ready(planned: Plan, stage: Stage, next: Stage) -> Bool {
-  (every page in 0..planned.geometry.page_count {
-    if planned.is_new_page(stage, next, page) { has_written_page(next.arrangement(), page) }
-  })
-    and every number in 0..planned.stretch_count() {
-      if stage.has_converted(number) and not next.has_converted(number) {
-        has_written(planned.boundaries[number].offset, planned.flat_size_of(number))
-      }
-    }
-}
-
-spec fn has_written_page(arrangement: Arrangement, page: Int) -> Bool {
-  any Job.write_pages(_, to, first, sealed) returned _ {
-    to == arrangement and first <= page < first + sealed.size / pages.size
-  }
-}
-
-spec fn Job.has_written_pages_of(self, number: Size) -> Bool {
-  every page in @catalog.plan.boundaries[number].page..@catalog.plan.boundaries[number + 1].page {
-    has_written_page(:working, page)
-  }
-}
-
-spec fn has_written(start: Int, size: Int) -> Bool {
-  any Job.write(_, at, contents) returned _ { at == start and contents.size == size }
-}
-
-fn Job.commit(edit self, stage: Stage) {
-  proved require @catalog.plan.has_stage(stage)
-
-  claim if succeeds { @stage == stage }
-  claim before Job.save_stage(stage: saved) { saved == stage }
-  claim @stage == old @stage or Job.save_stage(stage: @stage) returned _
-
-  @save_stage(stage)
-  @stage = stage
-}
-
 // Takes all the space that the job will need. It fills the hole before the marker with zeros,
 // so that a disk that's too full fails the job now and not halfway.
 fn Job.grow(self) {
@@ -483,121 +392,6 @@ fn Job.lengthen(self) {
   if @file.size() != @stage.needed_size(@catalog.plan.geometry) { fail Problem.changed }
   @write(marker.offset(@catalog.label), marker.of(@catalog.label, @stage))
   @file.sync()
-}
-
-fn Job.step_forward(edit self, first: Size, end: Size) {
-  proved require @stage == :frontier(first) and @catalog.plan.is_one_step(first, end)
-
-  claim before Job.write(job, _, _) { job.stage == old @stage and not Job.save_stage called }
-  claim before Job.commit(_, next) { is_ready(old @catalog.plan, old @stage, next) }
-
-  @convert_stretches(first, end)
-  prove every number in first..end { @has_written_pages_of(number) } by {
-    prove stretch_numbers(first, end)[number - first] == number
-  }
-
-  proof plan.stretches_cover_their_pages(@catalog.plan, first, end)
-  @commit(:frontier(end))
-}
-
-fn Job.convert_stretches(self, first: Size, end: Size) {
-  proved require @stage == :frontier(first) and @catalog.plan.is_one_step(first, end)
-
-  claim if succeeds {
-    every number in stretch_numbers(first, end) { @has_written_pages_of(number) }
-  }
-
-  _ = cores.map(stretch_numbers(first, end), number => @convert_stretch(first, end, number))
-}
-
-fn Job.convert_stretch(self, first: Size, end: Size, number: Size) {
-  require first <= number < end
-  proved require @stage == :frontier(first) and @catalog.plan.is_one_step(first, end)
-
-  claim if succeeds { @has_written_pages_of(number) }
-  claim before Job.write(job, _, _) { job.stage == @stage }
-  claim before Job.write_pages(_, _, page, written) {
-    page == @catalog.plan.boundaries[number].page and make_pages(number: number) returned written
-  }
-
-  sealed = make_pages(@file, @catalog, number)
-  @write_pages(:working, @catalog.plan.boundaries[number].page, sealed)
-}
-
-fn Job.step_back(edit self, first: Size, end: Size) {
-  proved require @stage == :frontier(end) and @catalog.plan.is_one_step(first, end)
-
-  claim before Job.write(job, _, _) { job.stage == old @stage and not Job.save_stage called }
-  claim before Job.commit(_, next) { is_ready(old @catalog.plan, old @stage, next) }
-
-  @reverse_stretches(first, end)
-  prove every number in first..end { stretch_numbers(first, end)[number - first] == number }
-  @commit(:frontier(first))
-}
-
-fn Job.reverse_stretches(self, first: Size, end: Size) {
-  proved require @stage == :frontier(end) and @catalog.plan.is_one_step(first, end)
-
-  claim if succeeds {
-    every number in stretch_numbers(first, end) {
-      has_written(@catalog.plan.boundaries[number].offset, @catalog.plan.flat_size_of(number))
-    }
-  }
-
-  _ = cores.map(stretch_numbers(first, end), number => @reverse_stretch(first, end, number))
-}
-
-fn Job.reverse_stretch(self, first: Size, end: Size, number: Size) {
-  require first <= number < end
-  proved require @stage == :frontier(end) and @catalog.plan.is_one_step(first, end)
-
-  claim if succeeds {
-    has_written(@catalog.plan.boundaries[number].offset, @catalog.plan.flat_size_of(number))
-  }
-
-  claim before Job.write(job, _, written) {
-    job.stage == @stage and store.read_stretch(_, _, :working, number) returned written
-  }
-
-  records = store.read_stretch(@file, @catalog, :working, number)
-  @write(@catalog.plan.boundaries[number].offset, records)
-}
-
-// Reads a stretch that's still flat, and returns its pages.
-fn make_pages(file: io.File, measured: Catalog, number: Size) -> List<u8> {
-  require number < measured.plan.stretch_count()
-
-  claim if succeeds { result.size == measured.plan.pages_of(number) * pages.size }
-
-  // They're made from the records that the file has, and those have the checksum that was measured.
-  claim never uses files except [files.read]
-  claim every held: List<u8> {
-    if succeeds and io.holds(file.name, held) and held.size >= measured.plan.geometry.flat_size {
-      flat = image.part_of(held, measured, number)
-      image.are_pages_for(result, measured, number, flat)
-        and pages.digest(flat) == measured.stretches[number].checksum
-    }
-  }
-
-  boundary = measured.plan.boundaries[number]
-  records = survey.read_flat(file, boundary.offset, measured.plan.flat_size_of(number))
-  packed = stretch.pack(measured.layout, records)
-  if survey.measurement(records, packed) != measured.stretches[number] { fail Problem.changed }
-
-  // This is about to be the only copy.
-  restored = stretch.unpack(measured.layout, packed.body, records.size) catch _ {
-    panic("a stretch that has just been packed is readable")
-  }
-
-  if restored != records { panic("a stretch unpacks to the records that were packed") }
-  sealed = pages.seal(measured.label.owner(), boundary.page, packed.body)
-  proof stretch.later_bytes_are_ignored(
-    measured.layout,
-    packed.body,
-    pages.contents_of(sealed),
-    records,
-  )
-  sealed
 }
 
 // Takes a job whose frontier has reached one end of the file to the stage that's beyond it.
@@ -640,65 +434,4 @@ fn Job.move_pages(self, from: Arrangement, to: Arrangement) {
     end = min(first + pages_at_once, shape.parked + 1)
     @write_pages(to, first, store.read_slots(@file, shape, from, first, end))
   }
-}
-
-fn Job.write_pages(self, arrangement: Arrangement, first: Size, sealed: [u8]) {
-  proved require sealed.size % pages.size == 0
-  proved require first + sealed.size / pages.size <= @catalog.plan.geometry.page_count
-  proved require every page in first..first + sealed.size / pages.size {
-    @catalog.plan.is_slot_spare(@stage, @catalog.plan.geometry.slot(arrangement, page))
-  }
-
-  claim before Job.write(job, _, _) { job.stage == @stage }
-
-  // Each page is written to its own slot.
-  claim if succeeds {
-    every index in 0..sealed.size / pages.size {
-      has_filled(
-        @catalog.plan.geometry.slot(arrangement, first + index),
-        pages.page_at(sealed, index),
-      )
-    }
-  }
-
-  shape = @catalog.plan.geometry
-  end = first + sealed.size / pages.size
-  var page = first
-  while page < end {
-    invariant first <= page <= end
-    invariant every index in 0..page - first {
-      has_filled(shape.slot(arrangement, first + index), pages.page_at(sealed, index))
-    }
-
-    run_end = min(shape.run_end(page), end)
-    run = sealed[(page - first) * pages.size..(run_end - first) * pages.size]
-    @write(shape.slot(arrangement, page) * pages.size, run)
-    page = run_end
-  }
-}
-
-spec fn has_filled(slot: Int, page: [u8]) -> Bool {
-  any Job.write(_, at, run) returned _ { appears_at(run, page, slot * pages.size - at) }
-}
-
-// Every write to the file goes through here.
-fn Job.write(self, at: Int, contents: [u8]) {
-  proved require @catalog.plan.is_spare(@stage, at, at + contents.size)
-  proved require at + contents.size <= @catalog.plan.geometry.file_size(:working)
-
-  // The peak and the allowance have room for the file to reach this far, beside two job files.
-  claim before io.File.write_at(_, offset, written) {
-    space = offset + written.size + 2 * pages.size
-    space <= @catalog.peak_space() and room.allows(@allowance, @catalog, space)
-  }
-
-  // It makes the write that it was asked for, and no other.
-  claim before io.File.write_at(file, offset, written) {
-    file.name == @file.name and offset == at and written == contents
-  }
-
-  claim if succeeds { io.File.write_at returned _ }
-  claim never uses files except [io.File.write_at]
-
-  @file.write_at(at, contents)
 }
