@@ -1,30 +1,23 @@
 // Saves the job file and the ecc file, with the permissions of the file that they're beside.
 part of job
 
-// Saves a file as `io.save` does, but it has the model's permissions before it has its name.
-fn save_like(model: io.File, path: Path, contents: [u8]) {
-  claim if succeeds { PendingFile.commit returned _ }
-  claim before PendingFile.commit { fill_draft(contents: contents) returned _ }
-  claim before file_details.with_parent(target, _) { target == path }
-  claim never uses files except [
-    file_details.with_parent,
-    file_changes.with_uncommitted_file_in,
-    fill_draft,
-    PendingFile.commit,
-  ]
-
-  file_details.with_parent(path, (folder, name) => {
-    options = SaveOptions { overwrite: :anything }
-    file_changes.with_uncommitted_file_in(folder, name, options, pending => {
-      fill_draft(pending.file, model, contents) catch system.FsError(reason) {
-        fail io.error(path, reason)
-      }
-
-      pending.commit()
-    })
+// Has `fill` write a hidden draft, which gets this name only once it's whole and durable.
+fn save_by_draft<E>(path: Path, fill: fn(OpenFile) fails E | io.Error | system.FsError) {
+  with_draft(path, pending => {
+    fill(pending.file) catch system.FsError(reason) { fail io.error(path, reason) }
+    pending.commit()
   })
 }
 
+// The draft is dropped, unless `use_draft` commits it.
+fn with_draft<E>(path: Path, use_draft: fn(PendingFile) fails E | io.Error) {
+  file_details.with_parent(path, (folder, name) => {
+    options = SaveOptions { overwrite: :anything }
+    file_changes.with_uncommitted_file_in(folder, name, options, use_draft)
+  })
+}
+
+// Writes a draft's first bytes, and gives it the model's permissions.
 fn fill_draft(draft: OpenFile, model: io.File, contents: [u8]) {
   claim before OpenFile.write_at(_, at, written) { at == 0 and written == contents }
   claim if succeeds { OpenFile.write_at returned _ }

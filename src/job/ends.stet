@@ -237,14 +237,21 @@ fn finish(file: io.File, path: Path, label: Label, stage: Stage) {
 
 fn save_job_file(file: io.File, path: Path, label: Label, stage: Stage, measured: Outline?) {
   // It's saved only once the file is synced, and it's durable before the job goes on.
-  claim before save_like { io.File.sync returned _ }
-  claim if succeeds { save_like returned _ }
+  claim before save_by_draft { io.File.sync returned _ }
+  claim if succeeds { PendingFile.commit returned _ }
+  claim before PendingFile.commit { fill_draft returned _ }
+  claim before file_details.with_parent(target, _) { target == store.job_path(path) }
+  claim never uses files except [
+    io.File.sync,
+    file_details.with_parent,
+    file_changes.with_uncommitted_file_in,
+    fill_draft,
+    PendingFile.commit,
+  ]
 
   // The job file is the one page that the peak allows for, and it has this stage if that's an end.
-  claim never uses files except [io.File.sync, save_like]
-  claim before save_like(_, target, page) {
-    target == store.job_path(path)
-      and page.size == pages.size
+  claim before fill_draft(_, _, page) {
+    page.size == pages.size
       and last store.seal_single<JobFile>(saved) returned page
       and saved.label == label
       and saved.end == End.of(stage)
@@ -253,5 +260,6 @@ fn save_job_file(file: io.File, path: Path, label: Label, stage: Stage, measured
   file.sync()
   serial = u64(Random.below(Int.max_value()))
   saved = JobFile { label, end: End.of(stage), serial, outline: measured }
-  save_like(file, store.job_path(path), store.seal_single(saved))
+  sealed = store.seal_single(saved)
+  save_by_draft(store.job_path(path), draft => fill_draft(draft, file, sealed))
 }

@@ -77,7 +77,6 @@ fn remove_ecc_file(path: Path, loaded: Catalog, allowance: Allowance) {
   io.remove(ecc.path_of(path))
 }
 
-// It's written as a hidden draft, and gets its name only once it's whole and durable.
 fn save_ecc_file(file: io.File, path: Path, label: Label) {
   claim if succeeds { PendingFile.commit returned _ }
   claim before PendingFile.commit { fill_ecc_draft(label: label) returned _ }
@@ -89,13 +88,7 @@ fn save_ecc_file(file: io.File, path: Path, label: Label) {
     PendingFile.commit,
   ]
 
-  with_ecc_draft(path, pending => {
-    fill_ecc_draft(pending.file, file, label) catch system.FsError(reason) {
-      fail io.error(ecc.path_of(path), reason)
-    }
-
-    pending.commit()
-  })
+  save_by_draft(ecc.path_of(path), draft => fill_ecc_draft(draft, file, label))
 }
 
 // Making a draft removes one that a crash has left, and the new one is then dropped. If none can be
@@ -110,7 +103,7 @@ fn clear_ecc_draft(path: Path) {
   ]
 
   if not may_have_draft(path) { return }
-  with_ecc_draft(path, _ => {}) catch e {
+  with_draft(ecc.path_of(path), _ => {}) catch e {
     if e.reason is not :denied | :read_only | :full | :is_folder | :not_file { fail e }
   }
 
@@ -123,13 +116,6 @@ fn may_have_draft(path: Path) -> Bool {
   }) catch io.Error { reason: :denied, .. } {
     true
   }
-}
-
-fn with_ecc_draft<E>(path: Path, use_draft: fn(PendingFile) fails E | io.Error) {
-  file_details.with_parent(ecc.path_of(path), (folder, name) => {
-    options = SaveOptions { overwrite: :anything }
-    file_changes.with_uncommitted_file_in(folder, name, options, use_draft)
-  })
 }
 
 fn fill_ecc_draft(draft: OpenFile, file: io.File, label: Label) {
