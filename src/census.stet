@@ -7,6 +7,7 @@ import ./plan { Stage }
 import ./problem { Problem }
 import ./store
 import ./survey
+import ./formats
 
 const sample_size = 15
 
@@ -15,9 +16,9 @@ const sample_size = 15
 pub data Census { own: Int = 0, others: Map<u64, Int> = Map() }
 
 pub fn Census.count(edit self, label: Label, slot: Size, page: [u8]) {
-  if store.is_sound(page, label, label.geometry.page_in(slot)) {
+  if formats.is_own_page(page, label, label.geometry.page_in(slot)) {
     @own += 1
-  } else if store.owner_of(page) is some(owner) and owner != label.owner() {
+  } else if formats.owner_of_page_or_label(page) is some(owner) and owner != label.owner() {
     @others.increment(owner)
   }
 }

@@ -16,6 +16,7 @@ import ./parity
 import ./problem { Problem }
 import ./store
 import ./survey
+import ./formats
 
 // Says which file is protected. Either copy is enough for a repair.
 pub data Header { protected: Label }
@@ -31,7 +32,7 @@ type GroupParities = List<u8> where it.size == group_size
 
 pub fn path_of(path: Path) -> Path { "{path}.ecc" }
 
-pub fn header_page(label: Label) -> List<u8> { store.seal_single(Header { protected: label }) }
+pub fn header_page(label: Label) -> List<u8> { formats.seal_single(Header { protected: label }) }
 
 fn groups(shape: Geometry) -> List<Size> {
   List.filled_by(parity.group_count(shape.page_count), group => Size(group))
@@ -93,7 +94,7 @@ fn read_headers(saved: io.File, format: u64) -> List<Label> {
   var labels = List<Label>()
   for at in [0, max(saved.size() - pages.size, 0)] {
     page = saved.read_exact(at, pages.size) else continue
-    header = store.unseal_single<Header>(page, format) else continue
+    header = formats.unseal_single<Header>(page, format) else continue
     labels.push_unique(header.protected)
   }
 
@@ -134,7 +135,7 @@ fn count_group(file: io.File, label: Label, group: Size) -> Census {
 
 // Returns the ecc file, unless there's a job file or it isn't a regular one.
 fn open_at_rest(path: Path) -> io.File? {
-  if io.exists(store.job_path(path)) { return none }
+  if io.exists(formats.job_path(path)) { return none }
   open(path) catch Problem(_) { none }
 }
 
@@ -159,7 +160,7 @@ pub fn find_mismatch(file: io.File, path: Path) -> Problem? {
 // a file may pass for a flat one, a partly converted one or another.
 pub fn check_label(file: io.File, path: Path) {
   label = recognize(file, path) else return
-  found = store.unseal_single<Label>(survey.read_flat(file, 0, pages.size))
+  found = formats.unseal_single<Label>(survey.read_flat(file, 0, pages.size))
   if found is none or (found != label and has_most_pages(file, label)) {
     fail pages.Damaged { page: 0 }
   }
@@ -253,7 +254,7 @@ fn rebuild(saved: io.File, label: Label, found: Group, slot: Size) -> List<u8>? 
   at = offset_of(parity.group_of(label.geometry.page_count, slot)) + lane * parity.size
   saved_parity = try saved.read_exact(at, parity.size)
   page = try parity.rebuild(found.contents, slot - found.first_slot, saved_parity)
-  if store.is_sound(page, label, label.geometry.page_in(slot)) { page } else { none }
+  if formats.is_own_page(page, label, label.geometry.page_in(slot)) { page } else { none }
 }
 
 // What the file has in a group's slots, and which of them don't have their own page.
@@ -265,7 +266,7 @@ fn read_group(file: io.File, label: Label, group: Size) -> Group {
   var damaged = List<Size>()
   for slot in first_slot..end {
     page = parity.page_of(contents, slot - first_slot)
-    if not store.is_sound(page, label, label.geometry.page_in(slot)) { damaged.push(slot) }
+    if not formats.is_own_page(page, label, label.geometry.page_in(slot)) { damaged.push(slot) }
   }
 
   Group { first_slot, contents, damaged }

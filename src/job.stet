@@ -24,7 +24,7 @@ import ./plan { Plan, Stage, stretch_numbers }
 import ./problem { Problem }
 import ./room
 import ./sizes { Allowance }
-import ./store { End, JobFile, Stamp, State }
+import ./store { State }
 import ./stretch
 import ./survey
 import ./verify

@@ -16,6 +16,7 @@ import ./sizes { Allowance, ByteSize }
 import ./store
 import ./survey
 import ./verify
+import ./formats
 
 // These are the only ways in which a file changes. Each has its rules in job.stet or its parts.
 claim never uses files except [
@@ -255,7 +256,7 @@ fn verify_records(file: io.File, path: Path) -> (Catalog, Stage) {
 }
 
 // Fails if a flat file's records have changed since this job measured them.
-fn verify_flat(file: io.File, saved: store.JobFile) {
+fn verify_flat(file: io.File, saved: formats.JobFile) {
   measured = saved.outline else return
   flat_size = saved.label.geometry.flat_size
   found = verify.find_changes(file, flat_size, measured)

@@ -1,6 +1,6 @@
 import ./catalog { Measurement }
 import ./report
-import ./store
+import ./formats
 
 test "a change is blamed on its own section, and any outline fits in the job file" (choice: u32) {
   count: Size = each(1, 256, 257, 512, 10_000)
@@ -12,14 +12,14 @@ test "a change is blamed on its own section, and any outline fits in the job fil
     9 * count,
     0,
   ) else panic("each record is a stretch")
-  job = store.JobFile {
+  job = formats.JobFile {
     label: measured.label,
     end: :flat,
     serial: 1,
     outline: Outline.of(measured),
   }
 
-  expect store.unseal_single<store.JobFile>(store.seal_single(job)) == job
+  expect formats.unseal_single<formats.JobFile>(formats.seal_single(job)) == job
 
   var checksums = List.filled(count, u64(choice))
   expect Outline.of(measured).find_changes(checksums).is_empty()

@@ -1,5 +1,4 @@
 // Finds out what state a file is in, and reads its pages. It never writes.
-import bytes { Anywhere, Bytes }
 import file_details
 import io
 import ./catalog { Catalog, Label }
@@ -12,22 +11,10 @@ import ./plan { Stage }
 import ./problem { Problem }
 import ./stretch
 import ./survey
-
-// What each stamp holds. The file has its own stage, so a restore can't part it from its records.
-pub data Stamp { label: Label, stage: Stage }
-
-pub Stamp is Bytes { is_saved = true }
-
-pub type End = Stage where it is :flat | :paged
-
-// What the job file holds. `end` is the stage while the working space is being taken or given back,
-// when there may be no stamp, and is none in between. `serial` is different each time it's saved.
-pub data JobFile { label: Label, end: End?, serial: u64, outline: Outline? }
-
-pub JobFile is Bytes { is_saved = true }
+import ./formats
 
 // What the two files say of an unfinished job.
-pub data Progress { job: JobFile, stamped: Stage? }
+pub data Progress { job: formats.JobFile, stamped: Stage? }
 
 pub fn Progress.stage(self) -> Stage? {
   if @stamped is some(stage) { return stage }
@@ -36,48 +23,6 @@ pub fn Progress.stage(self) -> Stage? {
 
 // A file that's `flat` has no pages, and its records take this many bytes.
 pub type State = flat(Size) | cataloged(Label, Stage)
-
-pub fn job_path(path: Path) -> Path { "{path}.job" }
-
-// A label, a stamp, a job file and an ecc file's header are each a page numbered 0, with one value
-// in it. They say who the owner is, so they have none themselves.
-pub fn seal_single<T: Bytes<Anywhere>>(value: T) -> List<u8> {
-  claim result.size == pages.size
-
-  sealed = pages.seal(pages.format, 0, bytes.encode(value))
-  if sealed.size != pages.size { panic("a few numbers fit in a page") }
-  sealed
-}
-
-pub fn unseal_single<T: Bytes<Anywhere> + Owned>(page: [u8], format: u64 = pages.format) -> T? {
-  contents = pages.unseal(format, 0, page) catch _ { return none }
-  var at = 0
-  bytes.try_decode_at<T>(contents, edit at)
-}
-
-// Whether these bytes are this file's page with this number, undamaged. Page 0 is its label.
-pub fn is_sound(page: [u8], label: Label, number: Size) -> Bool {
-  if number == 0 { return unseal_single<Label>(page) == label }
-  pages.is_page_of(page, label.owner(), number)
-}
-
-// Whose page or label this is, if it's an undamaged one.
-pub fn owner_of(page: [u8]) -> u64? {
-  pages.owner_of(page) else unseal_single<Label>(page)?.owner()
-}
-
-pub proof fn label_reads_back(label: Label) {
-  claim unseal_single<Label>(seal_single(label)) == label
-}
-
-pub proof fn stamp_reads_back(stamp: Stamp) {
-  claim unseal_single<Stamp>(seal_single(stamp)) == stamp
-}
-
-// That its outline fits in the page is checked each time that it's sealed.
-pub proof fn job_file_reads_back(job: JobFile) {
-  claim if seal_single(job) returns page { unseal_single<JobFile>(page) == job }
-}
 
 // Returns none if the file has no unfinished job.
 pub fn read_progress(file: io.File, path: Path) -> Progress? {
@@ -93,17 +38,18 @@ pub fn read_stage(file: io.File, label: Label) -> Stage? {
 
 // Returns none unless this slot has a whole stamp of this file's.
 pub fn read_stamp(file: io.File, label: Label, slot: Size) -> Stage? {
-  stamp = try unseal_single<Stamp>(try file.read_exact(slot * pages.size, pages.size))
+  stamp =
+    try formats.unseal_single<formats.Stamp>(try file.read_exact(slot * pages.size, pages.size))
   if stamp.label == label { stamp.stage } else { none }
 }
 
-pub fn read_job_file(path: Path) -> JobFile? {
+pub fn read_job_file(path: Path) -> formats.JobFile? {
   // A job file that can't be read is never taken for one that isn't there.
   claim if succeeds and result is none {
     any file_details.open_regular_file failed e { e.reason == :missing }
   }
 
-  file = file_details.open_regular_file(job_path(path)) catch e {
+  file = file_details.open_regular_file(formats.job_path(path)) catch e {
     match e.reason {
       :missing => return none
       :is_folder | :not_file => fail Problem.bad_job_file
@@ -116,7 +62,7 @@ pub fn read_job_file(path: Path) -> JobFile? {
   }
 
   if pages.is_of_old_format(page) { fail Problem.old_format }
-  unseal_single<JobFile>(page) else fail Problem.bad_job_file
+  formats.unseal_single<formats.JobFile>(page) else fail Problem.bad_job_file
 }
 
 pub fn inspect(file: io.File, progress: Progress?) -> State {
@@ -170,12 +116,12 @@ fn inspect_at_rest(file: io.File) -> State {
   if size < pages.size { return :flat(size) }
   first = survey.read_flat(file, 0, pages.size)
   last = survey.read_flat(file, size - pages.size, pages.size)
-  label = unseal_single<Label>(first)
+  label = formats.unseal_single<Label>(first)
   if label is some(found) and size == found.geometry.file_size(:settled) {
     return :cataloged(found, :paged)
   }
 
-  is_working = unseal_single<Label>(last) is not none or marker.is_at_end(last, size)
+  is_working = formats.unseal_single<Label>(last) is not none or marker.is_at_end(last, size)
   if size > pages.size and is_working { fail Problem.missing_job_file }
   if label is some(found) { fail Problem.wrong_size(found.geometry.file_size(:settled)) }
   if pages.is_of_old_format(first) or pages.is_of_old_format(last) { fail Problem.old_format }
@@ -209,7 +155,11 @@ fn belongs_to(file: io.File, label: Label, stage: Stage, is_stamped: Bool) -> Bo
 
   // If the working space is this job's, the records may have changed to anything but its own pages.
   if is_stamped or marker.is_in(file, label, stage) {
-    return not shows_pages(file, shape.flat_size, page => owner_of(page) == label.owner())
+    return not shows_pages(
+      file,
+      shape.flat_size,
+      page => formats.owner_of_page_or_label(page) == label.owner(),
+    )
   }
 
   tail = survey.read_tail(file, shape.flat_size)
@@ -224,7 +174,7 @@ fn belongs_to(file: io.File, label: Label, stage: Stage, is_stamped: Bool) -> Bo
 
 fn has_label(file: io.File, label: Label, arrangement: Arrangement) -> Bool {
   at = label.geometry.slot(arrangement, 0) * pages.size
-  file.read_exact(at, pages.size) is some(page) and unseal_single<Label>(page) == label
+  file.read_exact(at, pages.size) is some(page) and formats.unseal_single<Label>(page) == label
 }
 
 pub fn load_catalog(file: io.File, label: Label, stage: Stage) -> Catalog {
@@ -274,7 +224,8 @@ fn is_overwritten(file: io.File, loaded: Catalog, number: Size) -> Bool {
   start = offset / pages.size * pages.size
   end = min(start + 2 * pages.size, shape.flat_size.round_up(pages.size))
   slots = survey.read_flat(file, start, end - start)
-  if slots.chunks(pages.size).any(slot => owner_of(slot) == loaded.label.owner()) {
+  if slots.chunks(pages.size)
+      .any(slot => formats.owner_of_page_or_label(slot) == loaded.label.owner()) {
     return not is_still_flat(file, loaded, number)
   }
 

@@ -3,13 +3,13 @@ import server/scenarios { remove_file, run_command, write_file }
 import /src/catalog { Label }
 import /src/pages
 import /src/samples { Runs, many_records }
-import /src/store
 import ./helpers/checks { expect_every_command_to_refuse, expect_no_change, repair_report }
 import ./helpers/commands { Stop, flat, get_all, go_back, paged, refusal, repair_people }
 import ./helpers/machine { contents, ecc_file, slot_of, with_finished_file, with_records }
 import ./helpers/tampering {
   another_file, flip_byte, nearly, replace_slot, with_people_and_parsons,
 }
+import ../formats
 
 // Starts with the finished sample, which has one page of a file that differs only in record 13.
 fn with_foreign_page(slot: Int, scene: fn()) {
@@ -116,7 +116,7 @@ test "another file's records aren't printed, though its label and catalog came t
 
 // The slots of a finished file's label and catalog, and of its first page of records.
 fn leading_slots(file: [u8]) -> List<Int> {
-  label = store.unseal_single<Label>(slot_of(file, 0)) else panic("the file is finished")
+  label = formats.unseal_single<Label>(slot_of(file, 0)) else panic("the file is finished")
   count = 2 + pages.needed_for(label.catalog_size)
   List.filled_by(count, page => Int(label.geometry.slot(:settled, page)))
 }

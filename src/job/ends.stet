@@ -2,6 +2,8 @@
 // far end gives that space back.
 part of job
 
+import ../formats
+
 // How many pages are cleared or moved by one write.
 const pages_at_once = 256
 
@@ -54,7 +56,7 @@ fn start(
   claim before Job.write_pages(begun, _, first, sealed) {
     if stage == :flat {
       if first == 0 {
-        store.seal_single<Label>(begun.catalog.label) returned sealed
+        formats.seal_single<Label>(begun.catalog.label) returned sealed
       } else {
         first == 1
           and pages.are_sound(sealed, begun.catalog.label.owner(), 1)
@@ -79,7 +81,7 @@ fn start(
   }
 
   if stage == :flat {
-    job.write_pages(:working, 0, store.seal_single(job.catalog.label))
+    job.write_pages(:working, 0, formats.seal_single(job.catalog.label))
     job.write_pages(:working, 1, pages.seal(job.catalog.label.owner(), 1, job.catalog.encoded))
     job.commit(:frontier(0))
   } else {
@@ -219,7 +221,8 @@ fn finish(file: io.File, path: Path, label: Label, stage: Stage) {
   claim before io.File.resize(_, size) { size == stage.needed_size(label.geometry) }
   claim before io.remove(_, _) { io.File.resize returned _ and io.File.sync returned _ }
   claim before io.remove(removed, _) {
-    removed == store.job_path(path) and after io.File.resize returned _ { io.File.sync returned _ }
+    removed == formats.job_path(path)
+      and after io.File.resize returned _ { io.File.sync returned _ }
   }
 
   claim never uses files except [files.read, io.File.resize, io.File.sync, io.remove]
@@ -232,7 +235,7 @@ fn finish(file: io.File, path: Path, label: Label, stage: Stage) {
 
   file.resize(stage.needed_size(label.geometry))
   file.sync()
-  io.remove(store.job_path(path))
+  io.remove(formats.job_path(path))
 }
 
 fn save_job_file(file: io.File, path: Path, label: Label, stage: Stage, measured: Outline?) {
@@ -240,7 +243,7 @@ fn save_job_file(file: io.File, path: Path, label: Label, stage: Stage, measured
   claim before save_by_draft { io.File.sync returned _ }
   claim if succeeds { PendingFile.commit returned _ }
   claim before PendingFile.commit { fill_draft returned _ }
-  claim before file_details.with_parent(target, _) { target == store.job_path(path) }
+  claim before file_details.with_parent(target, _) { target == formats.job_path(path) }
   claim never uses files except [
     io.File.sync,
     file_details.with_parent,
@@ -252,14 +255,14 @@ fn save_job_file(file: io.File, path: Path, label: Label, stage: Stage, measured
   // The job file is the one page that the peak allows for, and it has this stage if that's an end.
   claim before fill_draft(_, _, page) {
     page.size == pages.size
-      and last store.seal_single<JobFile>(saved) returned page
+      and last formats.seal_single<formats.JobFile>(saved) returned page
       and saved.label == label
-      and saved.end == End.of(stage)
+      and saved.end == formats.End.of(stage)
   }
 
   file.sync()
   serial = u64(Random.below(Int.max_value()))
-  saved = JobFile { label, end: End.of(stage), serial, outline: measured }
-  sealed = store.seal_single(saved)
-  save_by_draft(store.job_path(path), draft => fill_draft(draft, file, sealed))
+  saved = formats.JobFile { label, end: formats.End.of(stage), serial, outline: measured }
+  sealed = formats.seal_single(saved)
+  save_by_draft(formats.job_path(path), draft => fill_draft(draft, file, sealed))
 }

@@ -1,6 +1,8 @@
 // Mends a finished file's pages in place, from its ecc file.
 part of job
 
+import ../formats
+
 // Mends what it can. It passes `report` each damaged page, in order, once that's durable or lost.
 pub fn repair(path: Path, report: fn([ecc.Finding]) fails io.Error) {
   // It takes no space, and leaves the ecc file as it is.
@@ -10,14 +12,14 @@ pub fn repair(path: Path, report: fn([ecc.Finding]) fails io.Error) {
   claim before replace_page(_, protected, _, _) { ecc.has_most_pages(_, protected) returned true }
 
   file = hold_alone(path)
-  if io.exists(store.job_path(path)) { fail Problem.has_job_file }
+  if io.exists(formats.job_path(path)) { fail Problem.has_job_file }
   saved = ecc.open(path) else fail Problem.missing_ecc_file
   label = ecc.find_label(saved, file)
 
   // Every command needs the label, and the header has it, whatever else is damaged. But another
   // file's label may be the true one, so that's replaced only if the rest of its lane agrees.
-  if store.unseal_single<Label>(survey.read_flat(file, 0, pages.size)) is none {
-    findings = [ecc.Finding { page: 0, rebuilt: store.seal_single(label) }]
+  if formats.unseal_single<Label>(survey.read_flat(file, 0, pages.size)) is none {
+    findings = [ecc.Finding { page: 0, rebuilt: formats.seal_single(label) }]
     mend(file, label, findings)
     report(findings)
   }
@@ -45,7 +47,7 @@ fn mend(file: io.File, label: Label, findings: [ecc.Finding]) {
 // Every write that a repair makes goes through here.
 fn replace_page(file: io.File, label: Label, number: Size, page: [u8]) {
   require number < label.geometry.page_count, page.size == pages.size
-  require store.is_sound(page, label, number)
+  require formats.is_own_page(page, label, number)
 
   // It writes just this page to its own slot, and only if what it has just read there isn't sound.
   claim before io.File.write_at(target, at, written) {
@@ -53,13 +55,13 @@ fn replace_page(file: io.File, label: Label, number: Size, page: [u8]) {
       and at == label.geometry.slot(:settled, number) * pages.size
       and written == page
       and last store.read_slots(_, label.geometry, :settled, number, number + 1) returned seen
-      and not store.is_sound(seen, label, number)
+      and not formats.is_own_page(seen, label, number)
   }
 
   claim if succeeds { io.File.write_at returned _ }
   claim never uses files except [files.read, io.File.write_at]
 
   found = store.read_slots(file, label.geometry, :settled, number, number + 1)
-  if store.is_sound(found, label, number) { fail Problem.changed }
+  if formats.is_own_page(found, label, number) { fail Problem.changed }
   file.write_at(label.geometry.slot(:settled, number) * pages.size, page)
 }

@@ -1,6 +1,8 @@
 // A running job, and the two ways in which it writes: to spare bytes, and to its stamps.
 part of job
 
+import ../formats
+
 // `stage` is the one that was saved last.
 type Job { file: read io.File, path: Path, catalog: Catalog, stage: Stage, allowance: Allowance? }
   claim @catalog.plan.has_stage(@stage)
@@ -109,15 +111,15 @@ fn Job.stamp(self, slot: Size, stage: Stage) {
 
   claim before Job.write(_, at, page) {
     at == slot * pages.size
-      and last store.seal_single<Stamp>(saved) returned page
-      and saved == Stamp { label: @catalog.label, stage }
+      and last formats.seal_single<formats.Stamp>(saved) returned page
+      and saved == formats.Stamp { label: @catalog.label, stage }
   }
 
   claim if succeeds {
     Job.write returned _ and after Job.write returned _ { io.File.sync returned _ }
   }
 
-  @write(slot * pages.size, store.seal_single(Stamp { label: @catalog.label, stage }))
+  @write(slot * pages.size, formats.seal_single(formats.Stamp { label: @catalog.label, stage }))
   @file.sync()
 }
 

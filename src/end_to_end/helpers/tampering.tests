@@ -7,6 +7,7 @@ import /src/samples
 import /src/store
 import ./commands { paged_and_protected, start, start_whole }
 import ./machine { all_files, contents, ecc_file, make_link, with_records }
+import ../../formats
 
 pub fn flip_byte(path: Str, at: Int) {
   var file = read_file_bytes(path) else panic("only a file that's there is damaged")
@@ -24,20 +25,20 @@ pub fn blank_slots(slots: [Int]) {
   for slot in slots { replace_slot(slot, List.filled(pages.size, u8(0))) }
 }
 
-fn saved_job() -> store.JobFile {
+fn saved_job() -> formats.JobFile {
   found = main_host().run_function(() => store.read_job_file("people") catch e { panic("{e}") })
   found else panic("the job is unfinished")
 }
 
 // The job file that this job would have saved at another stage.
 pub fn job_file_at(stage: Stage) -> List<u8> {
-  store.seal_single(store.JobFile { ..saved_job(), end: store.End.of(stage) })
+  formats.seal_single(formats.JobFile { ..saved_job(), end: formats.End.of(stage) })
 }
 
 // Job files that differ only in their serials are alike.
 pub fn without_serial(job: [u8]) -> List<u8> {
   write_file("people.job", job)
-  store.seal_single(store.JobFile { ..saved_job(), serial: 0 })
+  formats.seal_single(formats.JobFile { ..saved_job(), serial: 0 })
 }
 
 pub fn stamp_slots() -> List<Int> {
@@ -47,7 +48,7 @@ pub fn stamp_slots() -> List<Int> {
 
 // Has both files say that the job is at this stage, and moves no record.
 pub fn forge_stage(stage: Stage) {
-  stamp = store.seal_single(store.Stamp { label: saved_job().label, stage })
+  stamp = formats.seal_single(formats.Stamp { label: saved_job().label, stage })
   for slot in stamp_slots() { replace_slot(slot, stamp) }
   write_file("people.job", job_file_at(stage))
 }
