@@ -38,7 +38,7 @@ pub fn check_label(file: io.File, label: Label, stage: Stage) {
   if stage != :paged { return }
   var sample = Census {}
   for slot in sample_slots(label.geometry.page_count) {
-    sample.count(label, slot, survey.read_flat(file, slot * pages.size, pages.size))
+    sample.count(label, slot, store.read_bytes(file, slot * pages.size, pages.size))
   }
 
   if not sample.others.is_empty() and sample.lead() <= 0 { fail Problem.wrong_label }

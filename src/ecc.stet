@@ -124,7 +124,7 @@ fn has_most_pages(file: io.File, label: Label) -> Bool {
 
 fn count_group(file: io.File, label: Label, group: Size) -> Census {
   (first, end) = parity.slots_of(label.geometry.page_count, group)
-  contents = survey.read_flat(file, first * pages.size, (end - first) * pages.size)
+  contents = store.read_bytes(file, first * pages.size, (end - first) * pages.size)
   var found = Census {}
   for slot in first..end {
     found.count(label, slot, parity.page_of(contents, slot - first))
@@ -160,7 +160,7 @@ pub fn find_mismatch(file: io.File, path: Path) -> Problem? {
 // a file may pass for a flat one, a partly converted one or another.
 pub fn check_label(file: io.File, path: Path) {
   label = recognize(file, path) else return
-  found = formats.unseal_single<Label>(survey.read_flat(file, 0, pages.size))
+  found = formats.unseal_single<Label>(store.read_bytes(file, 0, pages.size))
   if found is none or (found != label and has_most_pages(file, label)) {
     fail pages.Damaged { page: 0 }
   }
@@ -262,7 +262,7 @@ data Group { first_slot: Size, contents: List<u8>, damaged: List<Size> }
 
 fn read_group(file: io.File, label: Label, group: Size) -> Group {
   (first_slot, end) = parity.slots_of(label.geometry.page_count, group)
-  contents = survey.read_flat(file, first_slot * pages.size, (end - first_slot) * pages.size)
+  contents = store.read_bytes(file, first_slot * pages.size, (end - first_slot) * pages.size)
   var damaged = List<Size>()
   for slot in first_slot..end {
     page = parity.page_of(contents, slot - first_slot)

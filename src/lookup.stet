@@ -147,7 +147,7 @@ fn flat_record(file: io.File, flat_size: Size, record_layout: Layout, index: Siz
 
   check_index(index, record_layout.count_records(flat_size))
   start = index * record_layout.width
-  survey.read_flat(file, start, min(record_layout.width, flat_size - start))
+  store.read_bytes(file, start, min(record_layout.width, flat_size - start))
 }
 
 fn cataloged_record(file: io.File, loaded: Catalog, stage: Stage, index: Size) -> List<u8> {

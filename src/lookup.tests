@@ -24,7 +24,7 @@ test "a read is made again if a job went there and back around it" {
       convert_people(record_layout, allowance, none)
     }
 
-    first = survey.read_flat(file, 0, samples.width)
+    first = store.read_bytes(file, 0, samples.width)
     if tries == 1 { _ = job.reverse("people", allowance, 0) }
     first
   })

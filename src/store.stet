@@ -114,8 +114,8 @@ pub fn inspect(file: io.File, progress: Progress?) -> State {
 fn inspect_at_rest(file: io.File) -> State {
   size = file.size()
   if size < pages.size { return :flat(size) }
-  first = survey.read_flat(file, 0, pages.size)
-  last = survey.read_flat(file, size - pages.size, pages.size)
+  first = read_bytes(file, 0, pages.size)
+  last = read_bytes(file, size - pages.size, pages.size)
   label = formats.unseal_single<Label>(first)
   if label is some(found) and size == found.geometry.file_size(:settled) {
     return :cataloged(found, :paged)
@@ -223,7 +223,7 @@ fn is_overwritten(file: io.File, loaded: Catalog, number: Size) -> Bool {
   (shape, offset) = (loaded.plan.geometry, loaded.plan.boundaries[number].offset)
   start = offset / pages.size * pages.size
   end = min(start + 2 * pages.size, shape.flat_size.round_up(pages.size))
-  slots = survey.read_flat(file, start, end - start)
+  slots = read_bytes(file, start, end - start)
   if slots.chunks(pages.size)
       .any(slot => formats.owner_of_page_or_label(slot) == loaded.label.owner()) {
     return not is_still_flat(file, loaded, number)
@@ -233,7 +233,7 @@ fn is_overwritten(file: io.File, loaded: Catalog, number: Size) -> Bool {
     return false
   }
 
-  found = survey.read_flat(file, offset, loaded.plan.flat_size_of(number))
+  found = read_bytes(file, offset, loaded.plan.flat_size_of(number))
   pages.digest(found) != loaded.stretches[number].checksum and is_blank(found)
 }
 
@@ -262,7 +262,7 @@ pub fn is_still_flat(file: io.File, loaded: Catalog, number: Size) -> Bool {
   require number < loaded.plan.stretch_count()
 
   start = loaded.plan.boundaries[number].offset
-  records = survey.read_flat(file, start, loaded.plan.flat_size_of(number))
+  records = read_bytes(file, start, loaded.plan.flat_size_of(number))
   pages.digest(records) == loaded.stretches[number].checksum
 }
 
@@ -379,4 +379,9 @@ pub fn read_slots(
   }
 
   sealed
+}
+
+// Returns bytes that the file was seen to have, so if it ends before them, it has changed.
+pub fn read_bytes(file: io.File, start: Size, size: Size) -> List<u8> {
+  file.read_exact(start, size) else fail Problem.changed
 }

@@ -5,8 +5,8 @@ import ./catalog { Catalog, Measurement, RecordCount }
 import ./layout { Layout }
 import ./pages
 import ./plan { stretch_numbers }
-import ./problem { Problem }
 import ./stretch { Packed }
+import ./store
 
 // A stretch has as many records as fit in `stretch_limit` bytes, and at least one.
 pub fn measure(file: io.File, flat_size: Size, layout: Layout, stretch_limit: Size) -> Catalog {
@@ -17,7 +17,7 @@ pub fn measure(file: io.File, flat_size: Size, layout: Layout, stretch_limit: Si
   stretch_size = stretch_records * layout.width
   stretches = cores.map(stretch_numbers(0, flat_size.ceil_div(stretch_size)), number => {
     start = number * stretch_size
-    records = read_flat(file, start, min(stretch_size, flat_size - start))
+    records = store.read_bytes(file, start, min(stretch_size, flat_size - start))
     measurement(records, stretch.pack(layout, records))
   })
 
@@ -42,9 +42,5 @@ pub fn tail_checksum(tail: [u8]) -> u32 { u32.wrap(pages.digest(tail)) }
 
 pub fn read_tail(file: io.File, flat_size: Size) -> List<u8> {
   size = min(flat_size, pages.size)
-  read_flat(file, flat_size - size, size)
-}
-
-pub fn read_flat(file: io.File, start: Size, size: Size) -> List<u8> {
-  file.read_exact(start, size) else fail Problem.changed
+  store.read_bytes(file, flat_size - size, size)
 }

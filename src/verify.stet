@@ -44,6 +44,6 @@ pub fn find_changes(file: io.File, flat_size: Size, measured: Outline) -> List<S
 
   size = measured.stretch_records * measured.record_width
   measured.find_changes(cores.map(stretch_numbers(0, flat_size.ceil_div(size)), number => {
-    pages.digest(survey.read_flat(file, number * size, min(size, flat_size - number * size)))
+    pages.digest(store.read_bytes(file, number * size, min(size, flat_size - number * size)))
   }))
 }

@@ -18,7 +18,7 @@ pub fn repair(path: Path, report: fn([ecc.Finding]) fails io.Error) {
 
   // Every command needs the label, and the header has it, whatever else is damaged. But another
   // file's label may be the true one, so that's replaced only if the rest of its lane agrees.
-  if formats.unseal_single<Label>(survey.read_flat(file, 0, pages.size)) is none {
+  if formats.unseal_single<Label>(store.read_bytes(file, 0, pages.size)) is none {
     findings = [ecc.Finding { page: 0, rebuilt: formats.seal_single(label) }]
     mend(file, label, findings)
     report(findings)

@@ -61,7 +61,7 @@ fn make_pages(file: io.File, measured: Catalog, number: Size) -> List<u8> {
   }
 
   boundary = measured.plan.boundaries[number]
-  records = survey.read_flat(file, boundary.offset, measured.plan.flat_size_of(number))
+  records = store.read_bytes(file, boundary.offset, measured.plan.flat_size_of(number))
   packed = stretch.pack(measured.layout, records)
   if survey.measurement(records, packed) != measured.stretches[number] { fail Problem.changed }
 
