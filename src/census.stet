@@ -2,12 +2,11 @@
 // either may have come from another file.
 import io
 import ./catalog { Label }
+import ./formats
 import ./pages
 import ./plan { Stage }
 import ./problem { Problem }
 import ./store
-import ./survey
-import ./formats
 
 const sample_size = 15
 

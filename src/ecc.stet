@@ -10,13 +10,12 @@ import file_details
 import io
 import ./catalog { Label }
 import ./census { Census }
+import ./formats
 import ./geometry { Geometry }
 import ./pages
 import ./parity
 import ./problem { Problem }
 import ./store
-import ./survey
-import ./formats
 
 // Says which file is protected. Either copy is enough for a repair.
 pub data Header { protected: Label }

@@ -13,6 +13,7 @@ import system { OpenFile }
 import ./catalog { Catalog, Label }
 import ./census
 import ./ecc
+import ./file_state
 import ./geometry { Arrangement }
 import ./image
 import ./layout { Layout }
@@ -24,7 +25,7 @@ import ./plan { Plan, Stage, stretch_numbers }
 import ./problem { Problem }
 import ./room
 import ./sizes { Allowance }
-import ./store { State }
+import ./store
 import ./stretch
 import ./survey
 import ./verify
@@ -47,12 +48,12 @@ pub fn convert(
   // It goes on from the stage that the file was found in.
   claim before start(_, _, measured, stage, _) {
     stage == :flat
-      and last store.inspect returned found
+      and last file_state.inspect returned found
       and found == :flat(measured.plan.geometry.flat_size)
   }
 
   claim before resume(_, _, loaded, stage, _) {
-    last store.inspect returned found and found == :cataloged(loaded.label, stage)
+    last file_state.inspect returned found and found == :cataloged(loaded.label, stage)
   }
 
   // It never starts on a file without asking the ecc file whether that's a damaged page file.
@@ -88,7 +89,7 @@ pub fn convert(
       start(file, path, measured, :flat, limit)
     }
     :cataloged(label, stage) => {
-      loaded = store.load_catalog(file, label, stage)
+      loaded = file_state.load_catalog(file, label, stage)
       census.check_label(file, label, stage)
       loaded.check_layout(given)
       if stage == :paged { return :paged }
@@ -113,12 +114,12 @@ pub fn convert(
 fn foresee(file: io.File, path: Path, given: Layout?, stretch_limit: Size) -> Catalog? {
   claim never uses files except [files.read]
 
-  progress = store.read_progress(file, path)
-  match store.inspect(file, progress) {
+  progress = file_state.read_progress(file, path)
+  match file_state.inspect(file, progress) {
     :flat(size) => survey.measure(file, size, try given, stretch_limit)
     :cataloged(_, _) if progress is none => none
     :cataloged(label, stage) => {
-      loaded = store.load_catalog(file, label, stage)
+      loaded = file_state.load_catalog(file, label, stage)
       loaded.check_layout(given)
       loaded
     }
@@ -133,11 +134,11 @@ pub fn reverse(path: Path, allowance: Allowance?, stop_at: Size) -> Stage {
 
   // It goes on from the stage that the file was found in.
   claim before start(_, _, loaded, stage, _) {
-    last store.inspect returned found and found == :cataloged(loaded.label, stage)
+    last file_state.inspect returned found and found == :cataloged(loaded.label, stage)
   }
 
   claim before resume(_, _, loaded, stage, _) {
-    last store.inspect returned found and found == :cataloged(loaded.label, stage)
+    last file_state.inspect returned found and found == :cataloged(loaded.label, stage)
   }
 
   // Each step begins from the stage that was saved last.
@@ -159,7 +160,7 @@ pub fn reverse(path: Path, allowance: Allowance?, stop_at: Size) -> Stage {
   advise_repair(() => ecc.check_label(file, path))
   :cataloged(label, stage) = recover(file, path) else return :flat
   is_protected = stage == :paged and check_if_protected(file, path, label)
-  loaded = store.load_catalog(file, label, stage)
+  loaded = file_state.load_catalog(file, label, stage)
   census.check_label(file, label, stage)
   if stage == :paged and stop_at > 0 and stop_at >= loaded.plan.stretch_count() { return :paged }
 

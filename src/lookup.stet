@@ -8,15 +8,15 @@ import ./catalog { Catalog, Label }
 import ./cells { Unreadable }
 import ./census
 import ./ecc
+import ./file_state
 import ./geometry { Arrangement }
 import ./image
 import ./layout { Layout }
 import ./pages
 import ./plan { Stage }
 import ./problem { Problem }
-import ./store { State }
+import ./store
 import ./stretch
-import ./survey
 
 // The catalog is kept between tries, since a large one takes longer to load than a job takes to
 // reach its next stage. `confirmed` is how the file stood when it was last confirmed to be flat,
@@ -33,7 +33,7 @@ pub fn Reader.record(edit self, index: Size) -> List<u8> {
 
   // The answer is this record's, and was read for the state that the file was last found in.
   claim if succeeds {
-    last store.inspect returned state and match state {
+    last file_state.inspect returned state and match state {
       :flat(size) => last flat_record(_, size, _, index) returned found and found == result
       :cataloged(label, stage) => last cataloged_record(_, used, stage, index) returned found
         and used.label == label
@@ -43,7 +43,7 @@ pub fn Reader.record(edit self, index: Size) -> List<u8> {
 
   // And once it had been read, the job was seen not to have moved.
   claim if succeeds {
-    last store.inspect(_, progress) returned _
+    last file_state.inspect(_, progress) returned _
       and last has_moved_on(_, _, _, progress) returned false
   }
 
@@ -85,13 +85,13 @@ fn at_one_stage<T: Owned>(
   file: io.File,
   path: Path,
   edit confirmed: io.Stat?,
-  look: fn(State, Bool) -> T fails io.Error | pages.Damaged | Problem,
+  look: fn(file_state.State, Bool) -> T fails io.Error | pages.Damaged | Problem,
 ) -> T {
   loop {
     stat = file.stat()
-    progress = store.read_progress(file, path)
+    progress = file_state.read_progress(file, path)
     seen = {
-      state = store.inspect(file, progress)
+      state = file_state.inspect(file, progress)
       if state is :flat(_) and confirmed != stat {
         ecc.confirm_flat(file, path)
         confirmed = stat
@@ -107,23 +107,23 @@ fn at_one_stage<T: Owned>(
   }
 }
 
-fn has_moved_on(file: io.File, path: Path, stat: io.Stat, progress: store.Progress?) -> Bool {
+fn has_moved_on(file: io.File, path: Path, stat: io.Stat, progress: file_state.Progress?) -> Bool {
   claim if succeeds and not result {
     last store.read_job_file(path) returned found and found == progress?.job
   }
 
   claim if succeeds and not result and progress is some(before) {
-    last store.read_stage(_, before.job.label) returned stamped and stamped == before.stamped
+    last file_state.read_stage(_, before.job.label) returned stamped and stamped == before.stamped
   }
 
   // A stage can only come back in another run, which saves a new job file first. So that's read
   // last here, as it was read first before.
-  claim before store.read_job_file { progress is none or store.read_stage returned _ }
+  claim before store.read_job_file { progress is none or file_state.read_stage returned _ }
 
   // If there was no job file either time, a whole job may have come and gone in between.
   before = progress else return store.read_job_file(path) is not none or file.stat() != stat
 
-  store.read_stage(file, before.job.label) != before.stamped
+  file_state.read_stage(file, before.job.label) != before.stamped
     or store.read_job_file(path) != before.job
 }
 
@@ -134,7 +134,7 @@ fn refresh(edit cache: Catalog?, file: io.File, label: Label, stage: Stage) {
     cache = found
   }
 
-  if cache is some(loaded) { store.check_not_past(file, loaded, stage) }
+  if cache is some(loaded) { file_state.check_not_past(file, loaded, stage) }
 }
 
 fn flat_record(file: io.File, flat_size: Size, record_layout: Layout, index: Size) -> List<u8> {

@@ -5,6 +5,8 @@ import io
 import ./catalog { Catalog, Label }
 import ./census
 import ./ecc
+import ./file_state
+import ./formats
 import ./job
 import ./layout { Layout }
 import ./lookup { Reader }
@@ -13,10 +15,8 @@ import ./plan { Stage }
 import ./problem { Problem }
 import ./report
 import ./sizes { Allowance, ByteSize }
-import ./store
 import ./survey
 import ./verify
-import ./formats
 
 // These are the only ways in which a file changes. Each has its rules in job.stet or its parts.
 claim never uses files except [
@@ -147,13 +147,13 @@ fn read_layout(file: cli.File?) -> Layout? {
 fn show_plan(path: Path, options: PlanOptions) {
   given = read_layout(options.layout)
   file = job.hold_still(path)
-  catalog = match store.inspect(file, store.read_progress(file, path)) {
+  catalog = match file_state.inspect(file, file_state.read_progress(file, path)) {
     :flat(size) => {
       ecc.confirm_flat(file, path)
       survey.measure(file, size, given else fail Problem.needs_layout, options.stretch.bytes)
     }
     :cataloged(label, stage) => {
-      loaded = store.load_catalog(file, label, stage)
+      loaded = file_state.load_catalog(file, label, stage)
       census.check_label(file, label, stage)
       loaded
     }
@@ -242,13 +242,13 @@ fn verify_file(path: Path) {
 // Lists the damaged stretches, and fails if there are any.
 fn verify_records(file: io.File, path: Path) -> (Catalog, Stage) {
   ecc.check_label(file, path)
-  progress = store.read_progress(file, path)
-  :cataloged(label, stage) = store.inspect(file, progress) else {
+  progress = file_state.read_progress(file, path)
+  :cataloged(label, stage) = file_state.inspect(file, progress) else {
     if progress is some(unfinished) { verify_flat(file, unfinished.job) }
     fail Problem.nothing_to_verify
   }
 
-  catalog = store.load_catalog(file, label, stage)
+  catalog = file_state.load_catalog(file, label, stage)
   found = verify.find_damage(file, catalog, stage)
   for damage in found { io.write_stdout(report.damage_line(catalog, damage)) }
   if not found.is_empty() { fail Problem.found_damage(found.size) }

@@ -1,6 +1,6 @@
 import ./catalog { Measurement }
-import ./report
 import ./formats
+import ./report
 
 test "a change is blamed on its own section, and any outline fits in the job file" (choice: u32) {
   count: Size = each(1, 256, 257, 512, 10_000)

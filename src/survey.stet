@@ -5,8 +5,8 @@ import ./catalog { Catalog, Measurement, RecordCount }
 import ./layout { Layout }
 import ./pages
 import ./plan { stretch_numbers }
-import ./stretch { Packed }
 import ./store
+import ./stretch { Packed }
 
 // A stretch has as many records as fit in `stretch_limit` bytes, and at least one.
 pub fn measure(file: io.File, flat_size: Size, layout: Layout, stretch_limit: Size) -> Catalog {

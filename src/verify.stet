@@ -7,7 +7,6 @@ import ./pages
 import ./plan { Stage, stretch_numbers }
 import ./problem { Problem }
 import ./store
-import ./survey
 
 // `page` is the stretch's first damaged page. If it's none, the records just aren't the originals.
 pub data Damage { stretch: Size, page: Int? }

@@ -1,6 +1,7 @@
 // Another file's pages never pass for this one's.
 import server/scenarios { remove_file, run_command, write_file }
 import /src/catalog { Label }
+import /src/formats
 import /src/pages
 import /src/samples { Runs, many_records }
 import ./helpers/checks { expect_every_command_to_refuse, expect_no_change, repair_report }
@@ -9,7 +10,6 @@ import ./helpers/machine { contents, ecc_file, slot_of, with_finished_file, with
 import ./helpers/tampering {
   another_file, flip_byte, nearly, replace_slot, with_people_and_parsons,
 }
-import ../formats
 
 // Starts with the finished sample, which has one page of a file that differs only in record 13.
 fn with_foreign_page(slot: Int, scene: fn()) {

@@ -2,25 +2,26 @@
 // far end gives that space back.
 part of job
 
-import ../formats
+import /src/file_state
+import /src/formats
 
 // How many pages are cleared or moved by one write.
 const pages_at_once = 256
 
 // Returns the file's state, and gives back the space of a job that was interrupted at either end.
-fn recover(file: io.File, path: Path) -> State {
+fn recover(file: io.File, path: Path) -> file_state.State {
   claim before save_job_file(_, _, label, stage, _) {
-    last store.read_progress returned some(found)
+    last file_state.read_progress returned some(found)
       and found.job.label == label
       and found.stage() == stage
   }
 
-  progress = store.read_progress(file, path)
-  state = store.inspect(file, progress)
+  progress = file_state.read_progress(file, path)
+  state = file_state.inspect(file, progress)
   if progress is some(found) and found.stage() is some(stage) and stage is :flat | :paged {
     label = found.job.label
     if stage == :paged and file.size() > stage.needed_size(label.geometry) {
-      store.check_not_short(file, store.load_catalog(file, label, stage), stage)
+      file_state.check_not_short(file, file_state.load_catalog(file, label, stage), stage)
     }
 
     // That run may have ended before its last stage was durable, and the cut relies on it.
@@ -110,7 +111,7 @@ fn resume(
   claim before save_job_file(stage: saved) { saved == stage }
 
   if allowance is some(given) { room.check_for_job(loaded, given) }
-  store.check_not_short(file, loaded, stage)
+  file_state.check_not_short(file, loaded, stage)
 
   // The last run may have ended before its stage was durable, and this one is to build on it.
   job = Job { file, path, catalog: loaded, stage, allowance }

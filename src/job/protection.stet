@@ -1,6 +1,8 @@
 // Saves a finished file's ecc file, and removes it for a reverse.
 part of job
 
+import /src/file_state
+
 // Saves the ecc file, unless there's a sound one already. `file` comes from `hold_alone`.
 pub fn protect(file: io.File, path: Path, allowance: Allowance?) {
   // The file never changes.
@@ -13,15 +15,15 @@ pub fn protect(file: io.File, path: Path, allowance: Allowance?) {
   // both.
   claim save_ecc_file.calls.size <= 1
   claim before save_ecc_file(_, _, protected) {
-    last store.inspect returned found
+    last file_state.inspect returned found
       and found == :cataloged(protected, :paged)
       and room.has_room_for_both(allowance, protected.geometry)
   }
 
   clear_ecc_draft(path)
   ecc.check_label(file, path)
-  progress = store.read_progress(file, path)
-  :cataloged(label, :paged) = store.inspect(file, progress) else fail Problem.not_finished
+  progress = file_state.read_progress(file, path)
+  :cataloged(label, :paged) = file_state.inspect(file, progress) else fail Problem.not_finished
   if progress is not none { fail Problem.not_finished }
 
   saved = ecc.open(path)
@@ -38,7 +40,7 @@ pub fn protect(file: io.File, path: Path, allowance: Allowance?) {
 }
 
 fn check_pages(file: io.File, label: Label) {
-  damage = verify.find_damage(file, store.load_catalog(file, label, :paged), :paged)
+  damage = verify.find_damage(file, file_state.load_catalog(file, label, :paged), :paged)
   if not damage.is_empty() { fail Problem.found_damage(damage.size) }
 }
 

@@ -1,7 +1,7 @@
 // Mends a finished file's pages in place, from its ecc file.
 part of job
 
-import ../formats
+import /src/formats
 
 // Mends what it can. It passes `report` each damaged page, in order, once that's durable or lost.
 pub fn repair(path: Path, report: fn([ecc.Finding]) fails io.Error) {

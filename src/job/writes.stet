@@ -1,7 +1,7 @@
 // A running job, and the two ways in which it writes: to spare bytes, and to its stamps.
 part of job
 
-import ../formats
+import /src/formats
 
 // `stage` is the one that was saved last.
 type Job { file: read io.File, path: Path, catalog: Catalog, stage: Stage, allowance: Allowance? }
