@@ -1,4 +1,29 @@
-// Works out what state a file is in. It never writes.
+// Works out what state a file is in. It never writes. Each piece of evidence below outranks those
+// that follow it.
+//
+// A job file gives the job's label, and the stage then comes from (`find_stage`):
+//   1. The first stamp, or else the second, if it's whole and has that label.
+//   2. A page where the job keeps its label. The stamps are written before that, so they've been
+//      lost, and there's no telling the stage.
+//   3. The job file's own `end`.
+//
+// The rest of the file never changes that stage, but can have the file refused. It must have the
+// stage's size, and its label too unless the stage is flat. A flat file is known by
+// (`is_flat_file_of`):
+//   1. The job's stamp or marker. Then only the job's own pages count against it.
+//   2. Anyone's page or marker at the ends of its records, which counts against it.
+//   3. The checksum of its last records, or its having no working space to lose.
+//
+// With no job file, the file's ends decide (`inspect_at_rest`):
+//   1. A label at the front, and that label's size: it's finished.
+//   2. A label or a marker at the back: it has lost its job file.
+//   3. A label at the front: it has the wrong size.
+//   4. A page in the older format, and then any other page: it's old, or it's damaged.
+//   5. None of those: it's flat.
+//
+// Later checks can still refuse a file. Once there's a catalog, the records at a frontier can
+// contradict the stamps (`check_not_past`, `check_not_short`). An ecc file can show that a file
+// isn't flat, and a finished file's pages that its label is another's.
 import io
 import ./catalog { Catalog, Label }
 import ./formats { JobFile }
@@ -60,21 +85,57 @@ pub fn inspect(file: io.File, progress: Progress?) -> State {
     fail file.error(if kind == :folder { :is_folder } else { :not_file })
   }
 
-  unfinished = progress else return inspect_at_rest(file)
-  label = unfinished.job.label
-  stage = unfinished.stage() else fail Problem.wrong_job_file
+  if progress is some(unfinished) {
+    inspect_unfinished(file, unfinished)
+  } else {
+    inspect_at_rest(file)
+  }
+}
 
-  // The stamps are written before the label, so this file has lost them, and may be at any stage.
-  if unfinished.stamped is none
-      and has_page_at(file, label.geometry.slot(:working, 0) * pages.size) {
-    fail Problem.wrong_job_file
+fn inspect_unfinished(file: io.File, progress: Progress) -> State {
+  label = progress.job.label
+  stage = find_stage(file, progress) else fail Problem.wrong_job_file
+  if not has_size_for(file, label, stage) { fail Problem.wrong_job_file }
+  if stage == :flat {
+    if not is_flat_file_of(file, progress) { fail Problem.wrong_job_file }
+    return :flat(label.geometry.flat_size)
   }
 
-  if not belongs_to(file, label, stage, is_stamped: unfinished.stamped is not none) {
-    fail Problem.wrong_job_file
+  if not has_label(file, label, stage.arrangement()) { fail Problem.wrong_job_file }
+  :cataloged(label, stage)
+}
+
+fn find_stage(file: io.File, progress: Progress) -> Stage? {
+  label_at = progress.job.label.geometry.slot(:working, 0) * pages.size
+  has_lost_stamps = progress.stamped is none and has_page_at(file, label_at)
+  if has_lost_stamps { none } else { progress.stage() }
+}
+
+fn has_size_for(file: io.File, label: Label, stage: Stage) -> Bool {
+  size = file.size()
+  stage.can_have_size(label.geometry, size) or marker.is_cut_short(file, label, stage, size)
+}
+
+// Whether this could be the job's flat file, though another program may have changed its records.
+fn is_flat_file_of(file: io.File, progress: Progress) -> Bool {
+  label = progress.job.label
+  flat_size = label.geometry.flat_size
+  if progress.stamped is not none or marker.is_in(file, label, :flat) {
+    return not shows_pages(
+      file,
+      flat_size,
+      page => formats.owner_of_page_or_label(page) == label.owner(),
+    )
   }
 
-  if stage == :flat { :flat(label.geometry.flat_size) } else { :cataloged(label, stage) }
+  tail = survey.read_tail(file, flat_size)
+  if shows_pages(file, flat_size, pages.is_page) or marker.is_at_end(tail, flat_size) {
+    return false
+  }
+
+  // Working space whose marker a power cut has lost is known by what's before it. The size is read
+  // last, since a job may cut that space off while a reader is here.
+  survey.tail_checksum(tail) == label.tail_checksum or file.size() == flat_size
 }
 
 // It looks for pages as well as a label, so that a file isn't taken for a flat one because its
@@ -111,35 +172,6 @@ fn shows_pages(file: io.File, flat_size: Size, is_such: fn([u8]) -> Bool) -> Boo
 
 fn has_page_at(file: io.File, at: Int) -> Bool {
   file.read_exact(at, pages.size) is some(page) and pages.is_page(page)
-}
-
-// Whether this file could be the one that a job left at this stage.
-fn belongs_to(file: io.File, label: Label, stage: Stage, is_stamped: Bool) -> Bool {
-  shape = label.geometry
-  size = file.size()
-  if not (stage.can_have_size(shape, size) or marker.is_cut_short(file, label, stage, size)) {
-    return false
-  }
-
-  if stage != :flat { return has_label(file, label, stage.arrangement()) }
-
-  // If the working space is this job's, the records may have changed to anything but its own pages.
-  if is_stamped or marker.is_in(file, label, stage) {
-    return not shows_pages(
-      file,
-      shape.flat_size,
-      page => formats.owner_of_page_or_label(page) == label.owner(),
-    )
-  }
-
-  tail = survey.read_tail(file, shape.flat_size)
-  if shows_pages(file, shape.flat_size, pages.is_page) or marker.is_at_end(tail, shape.flat_size) {
-    return false
-  }
-
-  // Working space whose marker a power cut has lost is known by what's before it. The size is read
-  // last, since a job may cut that space off while a reader is here.
-  survey.tail_checksum(tail) == label.tail_checksum or file.size() == shape.flat_size
 }
 
 fn has_label(file: io.File, label: Label, arrangement: Arrangement) -> Bool {
