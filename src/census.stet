@@ -3,10 +3,10 @@
 import io
 import ./catalog { Label }
 import ./formats
-import ./pages
+import ./parity
 import ./plan { Stage }
 import ./problem { Problem }
-import ./store
+import ./store { CheckedSlots }
 
 const sample_size = 15
 
@@ -14,12 +14,16 @@ const sample_size = 15
 // sound pages each other owner has, wherever they lie.
 pub data Census { own: Int = 0, others: Map<u64, Int> = Map() }
 
-pub fn Census.count(edit self, label: Label, slot: Size, page: [u8]) {
-  if formats.is_own_page(page, label, label.geometry.page_in(slot)) {
-    @own += 1
-  } else if formats.owner_of_page_or_label(page) is some(owner) and owner != label.owner() {
-    @others.increment(owner)
+pub fn Census.of(label: Label, found: CheckedSlots) -> Census {
+  var census = Census { own: found.sound_count() }
+  for slot in found.damaged {
+    page = parity.page_of(found.contents, slot - found.first_slot)
+    if formats.owner_of_page_or_label(page) is some(owner) and owner != label.owner() {
+      census.others.increment(owner)
+    }
   }
+
+  census
 }
 
 pub fn Census.add(edit self, part: Census) {
@@ -37,7 +41,7 @@ pub fn check_label(file: io.File, label: Label, stage: Stage) {
   if stage != :paged { return }
   var sample = Census {}
   for slot in sample_slots(label.geometry.page_count) {
-    sample.count(label, slot, store.read_bytes(file, slot * pages.size, pages.size))
+    sample.add(Census.of(label, store.check_slots(file, label, slot, slot + 1)))
   }
 
   if not sample.others.is_empty() and sample.lead() <= 0 { fail Problem.wrong_label }

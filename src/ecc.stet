@@ -15,7 +15,7 @@ import ./geometry { Geometry }
 import ./pages
 import ./parity
 import ./problem { Problem }
-import ./store
+import ./store { CheckedSlots }
 
 // Says which file is protected. Either copy is enough for a repair.
 pub data Header { protected: Label }
@@ -101,10 +101,7 @@ fn read_headers(saved: io.File, format: u64) -> List<Label> {
 }
 
 fn has_sound_page(file: io.File, label: Label) -> Bool {
-  groups(label.geometry).any(group => {
-    found = read_group(file, label, group)
-    found.damaged.size < found.contents.size / pages.size
-  })
+  groups(label.geometry).any(group => read_group(file, label, group).sound_count() > 0)
 }
 
 // Whether the file has more sound pages of this label's than of any other file's. It stops once the
@@ -112,24 +109,15 @@ fn has_sound_page(file: io.File, label: Label) -> Bool {
 fn has_most_pages(file: io.File, label: Label) -> Bool {
   var total = Census {}
   for batch in groups(label.geometry).chunks(groups_at_once) {
-    for part in cores.map(batch, group => count_group(file, label, group)) { total.add(part) }
+    for part in cores.map(batch, group => Census.of(label, read_group(file, label, group))) {
+      total.add(part)
+    }
 
     (_, counted) = parity.slots_of(label.geometry.page_count, batch[batch.size - 1])
     if total.lead() > label.geometry.page_count - counted { return true }
   }
 
   false
-}
-
-fn count_group(file: io.File, label: Label, group: Size) -> Census {
-  (first, end) = parity.slots_of(label.geometry.page_count, group)
-  contents = store.read_bytes(file, first * pages.size, (end - first) * pages.size)
-  var found = Census {}
-  for slot in first..end {
-    found.count(label, slot, parity.page_of(contents, slot - first))
-  }
-
-  found
 }
 
 // Returns the ecc file, unless there's a job file or it isn't a regular one.
@@ -246,7 +234,7 @@ pub fn examine(saved: io.File, file: io.File, label: Label, span: Span) -> List<
   })
 }
 
-fn rebuild(saved: io.File, label: Label, found: Group, slot: Size) -> List<u8>? {
+fn rebuild(saved: io.File, label: Label, found: CheckedSlots, slot: Size) -> List<u8>? {
   lane = slot % parity.lanes
   if found.damaged.any(other => other != slot and other % parity.lanes == lane) { return none }
 
@@ -256,17 +244,7 @@ fn rebuild(saved: io.File, label: Label, found: Group, slot: Size) -> List<u8>? 
   if formats.is_own_page(page, label, label.geometry.page_in(slot)) { page } else { none }
 }
 
-// What the file has in a group's slots, and which of them don't have their own page.
-data Group { first_slot: Size, contents: List<u8>, damaged: List<Size> }
-
-fn read_group(file: io.File, label: Label, group: Size) -> Group {
-  (first_slot, end) = parity.slots_of(label.geometry.page_count, group)
-  contents = store.read_bytes(file, first_slot * pages.size, (end - first_slot) * pages.size)
-  var damaged = List<Size>()
-  for slot in first_slot..end {
-    page = parity.page_of(contents, slot - first_slot)
-    if not formats.is_own_page(page, label, label.geometry.page_in(slot)) { damaged.push(slot) }
-  }
-
-  Group { first_slot, contents, damaged }
+pub fn read_group(file: io.File, label: Label, group: Size) -> CheckedSlots {
+  (first, end) = parity.slots_of(label.geometry.page_count, group)
+  store.check_slots(file, label, first, end)
 }

@@ -6,6 +6,7 @@ import ./formats { JobFile, Stamp }
 import ./geometry { Arrangement, Geometry }
 import ./image
 import ./pages
+import ./parity
 import ./plan { Stage }
 import ./problem { Problem }
 import ./stretch
@@ -178,4 +179,20 @@ pub fn read_slots(
 // Returns bytes that the file was seen to have, so if it ends before them, it has changed.
 pub fn read_bytes(file: io.File, start: Size, size: Size) -> List<u8> {
   file.read_exact(start, size) else fail Problem.changed
+}
+
+// What a finished file has in some slots that lie side by side, and which of them lack their page.
+pub data CheckedSlots { first_slot: Size, contents: List<u8>, damaged: List<Size> }
+
+pub fn CheckedSlots.sound_count(self) -> Int { @contents.size / pages.size - @damaged.size }
+
+pub fn check_slots(file: io.File, label: Label, first_slot: Size, end: Size) -> CheckedSlots {
+  contents = read_bytes(file, first_slot * pages.size, (end - first_slot) * pages.size)
+  var damaged = List<Size>()
+  for slot in first_slot..end {
+    page = parity.page_of(contents, slot - first_slot)
+    if not formats.is_own_page(page, label, label.geometry.page_in(slot)) { damaged.push(slot) }
+  }
+
+  CheckedSlots { first_slot, contents, damaged }
 }
