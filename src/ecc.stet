@@ -9,7 +9,6 @@ import cores
 import file_details
 import io
 import ./catalog { Label }
-import ./census { Census }
 import ./formats
 import ./geometry { Geometry }
 import ./pages
@@ -33,7 +32,7 @@ pub fn path_of(path: Path) -> Path { "{path}.ecc" }
 
 pub fn header_page(label: Label) -> List<u8> { formats.seal_single(Header { protected: label }) }
 
-fn groups(shape: Geometry) -> List<Size> {
+pub fn groups(shape: Geometry) -> List<Size> {
   List.filled_by(parity.group_count(shape.page_count), group => Size(group))
 }
 
@@ -58,38 +57,8 @@ pub fn open(path: Path) -> io.File? {
   }
 }
 
-// Returns the label of the protected file, if this is that file. It doesn't need the file's own
-// label, which may be damaged.
-pub fn find_label(saved: io.File, file: io.File) -> Label {
-  claim if succeeds { has_most_pages(_, result) returned true }
-
-  label = find_known_label(saved, file)
-  if not has_most_pages(file, label) { fail Problem.wrong_ecc_file }
-  label
-}
-
-// Returns the label of the protected file, if this one has its size and any of its pages.
-fn find_known_label(saved: io.File, file: io.File) -> Label {
-  size = file.size()
-  labels = read_headers(saved, pages.format)
-  first = labels.first() else {
-    is_old = read_headers(saved, pages.old_format)
-      .any(old_label => old_label.geometry.file_size(:settled) == size)
-    fail if is_old { Problem.old_ecc_file } else { Problem.bad_ecc_file }
-  }
-
-  sized = labels.filter(label => label.geometry.file_size(:settled) == size)
-  if sized.is_empty() {
-    fail Problem.wrong_size_for_ecc_file(first.geometry.file_size(:settled))
-  }
-
-  // If the two headers name different files, and there are pages of both, neither is trusted.
-  [label] = sized.filter(label => has_sound_page(file, label)) else fail Problem.wrong_ecc_file
-  label
-}
-
 // Returns the labels that the sound headers in this format have.
-fn read_headers(saved: io.File, format: u64) -> List<Label> {
+pub fn read_headers(saved: io.File, format: u64) -> List<Label> {
   var labels = List<Label>()
   for at in [0, max(saved.size() - pages.size, 0)] {
     page = saved.read_exact(at, pages.size) else continue
@@ -98,67 +67,6 @@ fn read_headers(saved: io.File, format: u64) -> List<Label> {
   }
 
   labels
-}
-
-fn has_sound_page(file: io.File, label: Label) -> Bool {
-  groups(label.geometry).any(group => read_group(file, label, group).sound_count() > 0)
-}
-
-// Whether the file has more sound pages of this label's than of any other file's. It stops once the
-// rest couldn't change that.
-fn has_most_pages(file: io.File, label: Label) -> Bool {
-  var total = Census {}
-  for batch in groups(label.geometry).chunks(groups_at_once) {
-    for part in cores.map(batch, group => Census.of(label, read_group(file, label, group))) {
-      total.add(part)
-    }
-
-    (_, counted) = parity.slots_of(label.geometry.page_count, batch[batch.size - 1])
-    if total.lead() > label.geometry.page_count - counted { return true }
-  }
-
-  false
-}
-
-// Returns the ecc file, unless there's a job file or it isn't a regular one.
-fn open_at_rest(path: Path) -> io.File? {
-  if io.exists(formats.job_path(path)) { return none }
-  open(path) catch Problem(_) { none }
-}
-
-// Returns the protected file's label, if the ecc file shows that this is a finished file.
-fn recognize(file: io.File, path: Path) -> Label? {
-  find_known_label(try open_at_rest(path), file) catch Problem(problem) {
-    if problem == :old_ecc_file { fail problem }
-    return none
-  }
-}
-
-// Returns what `repair` would say, if the ecc file seems to be another file's.
-pub fn find_mismatch(file: io.File, path: Path) -> Problem? {
-  _ = find_label(try open_at_rest(path), file) catch Problem(problem) {
-    return if problem is :wrong_ecc_file | :wrong_size_for_ecc_file(_) { problem } else { none }
-  }
-
-  none
-}
-
-// Fails if the ecc file shows that this is a finished file whose label is damaged. By itself, such
-// a file may pass for a flat one, a partly converted one or another.
-pub fn check_label(file: io.File, path: Path) {
-  label = recognize(file, path) else return
-  found = formats.unseal_single<Label>(store.read_bytes(file, 0, pages.size))
-  if found is none or (found != label and has_most_pages(file, label)) {
-    fail pages.Damaged { page: 0 }
-  }
-}
-
-// Fails if a file that seemed flat is a finished one that has lost both its ends. It doesn't look
-// at the label, which a repair may have mended since.
-pub fn confirm_flat(file: io.File, path: Path) {
-  // Using a flat file takes no permission to read an ecc file.
-  label = recognize(file, path) catch io.Error { reason: :denied, .. } { none }
-  if label is not none { fail Problem.needs_repair }
 }
 
 // Fails unless this is just the ecc file that the file's pages call for.

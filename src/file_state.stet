@@ -23,7 +23,7 @@
 //
 // Later checks can still refuse a file. Once there's a catalog, the records at a frontier can
 // contradict the stamps (`check_not_past`, `check_not_short`). An ecc file can show that a file
-// isn't flat, and a finished file's pages that its label is another's.
+// isn't flat, and a finished file's pages that its label is another's (ownership.stet).
 import io
 import ./catalog { Catalog, Label }
 import ./formats { JobFile }

@@ -11,7 +11,6 @@ import file_trees
 import io
 import system { OpenFile }
 import ./catalog { Catalog, Label }
-import ./census
 import ./ecc
 import ./file_state
 import ./geometry { Arrangement }
@@ -19,6 +18,7 @@ import ./image
 import ./layout { Layout }
 import ./marker
 import ./outline { Outline }
+import ./ownership
 import ./pages
 import ./parity
 import ./plan { Plan, Stage, stretch_numbers }
@@ -57,7 +57,7 @@ pub fn convert(
   }
 
   // It never starts on a file without asking the ecc file whether that's a damaged page file.
-  claim before start { ecc.confirm_flat returned _ }
+  claim before start { ownership.confirm_flat returned _ }
 
   // Each step begins from the stage that was saved last.
   claim before Job.step_forward(running, _, _) {
@@ -78,7 +78,7 @@ pub fn convert(
   state = recover(file, path)
   var job = match state {
     :flat(size) => {
-      ecc.confirm_flat(file, path)
+      ownership.confirm_flat(file, path)
       record_layout = given else fail Problem.needs_layout
       limit = allowance else fail Problem.needs_allowance
       measured = match take foreseen {
@@ -90,7 +90,7 @@ pub fn convert(
     }
     :cataloged(label, stage) => {
       loaded = file_state.load_catalog(file, label, stage)
-      census.check_label(file, label, stage)
+      ownership.check_label_against_sample(file, label, stage)
       loaded.check_layout(given)
       if stage == :paged { return :paged }
       resume(file, path, loaded, stage, allowance)
@@ -157,11 +157,11 @@ pub fn reverse(path: Path, allowance: Allowance?, stop_at: Size) -> Stage {
 
   file = hold_alone(path)
   clear_ecc_draft(path)
-  advise_repair(() => ecc.check_label(file, path))
+  advise_repair(() => ownership.check_label_against_ecc_file(file, path))
   :cataloged(label, stage) = recover(file, path) else return :flat
   is_protected = stage == :paged and check_if_protected(file, path, label)
   loaded = file_state.load_catalog(file, label, stage)
-  census.check_label(file, label, stage)
+  ownership.check_label_against_sample(file, label, stage)
   if stage == :paged and stop_at > 0 and stop_at >= loaded.plan.stretch_count() { return :paged }
 
   var job = if stage == :paged {

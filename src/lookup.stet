@@ -6,12 +6,11 @@
 import io
 import ./catalog { Catalog, Label }
 import ./cells { Unreadable }
-import ./census
-import ./ecc
 import ./file_state
 import ./geometry { Arrangement }
 import ./image
 import ./layout { Layout }
+import ./ownership
 import ./pages
 import ./plan { Stage }
 import ./problem { Problem }
@@ -93,7 +92,7 @@ fn at_one_stage<T: Owned>(
     seen = {
       state = file_state.inspect(file, progress)
       if state is :flat(_) and confirmed != stat {
-        ecc.confirm_flat(file, path)
+        ownership.confirm_flat(file, path)
         confirmed = stat
       }
 
@@ -130,7 +129,7 @@ fn has_moved_on(file: io.File, path: Path, stat: io.Stat, progress: file_state.P
 fn refresh(edit cache: Catalog?, file: io.File, label: Label, stage: Stage) {
   if cache?.label != label {
     found = store.read_catalog(file, label, stage)
-    census.check_label(file, label, stage)
+    ownership.check_label_against_sample(file, label, stage)
     cache = found
   }
 

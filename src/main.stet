@@ -3,13 +3,13 @@ import cli
 import file_details
 import io
 import ./catalog { Catalog, Label }
-import ./census
 import ./ecc
 import ./file_state
 import ./formats
 import ./job
 import ./layout { Layout }
 import ./lookup { Reader }
+import ./ownership
 import ./pages
 import ./plan { Stage }
 import ./problem { Problem }
@@ -149,12 +149,12 @@ fn show_plan(path: Path, options: PlanOptions) {
   file = job.hold_still(path)
   catalog = match file_state.inspect(file, file_state.read_progress(file, path)) {
     :flat(size) => {
-      ecc.confirm_flat(file, path)
+      ownership.confirm_flat(file, path)
       survey.measure(file, size, given else fail Problem.needs_layout, options.stretch.bytes)
     }
     :cataloged(label, stage) => {
       loaded = file_state.load_catalog(file, label, stage)
-      census.check_label(file, label, stage)
+      ownership.check_label_against_sample(file, label, stage)
       loaded
     }
   }
@@ -226,7 +226,7 @@ fn verify_file(path: Path) {
   (catalog, stage) = verify_records(file, path) catch failure {
     // Damage calls for `repair`, so this says if that would refuse the ecc file.
     is_damage = failure is not io.Error(_) | Problem(:nothing_to_verify)
-    if is_damage and ecc.find_mismatch(file, path) is some(problem) {
+    if is_damage and ownership.mismatch_by_most_pages(file, path) is some(problem) {
       Log.line("repage: {problem}")
     }
 
@@ -241,7 +241,7 @@ fn verify_file(path: Path) {
 
 // Lists the damaged stretches, and fails if there are any.
 fn verify_records(file: io.File, path: Path) -> (Catalog, Stage) {
-  ecc.check_label(file, path)
+  ownership.check_label_against_ecc_file(file, path)
   progress = file_state.read_progress(file, path)
   :cataloged(label, stage) = file_state.inspect(file, progress) else {
     if progress is some(unfinished) { verify_flat(file, unfinished.job) }

@@ -21,7 +21,7 @@ pub fn protect(file: io.File, path: Path, allowance: Allowance?) {
   }
 
   clear_ecc_draft(path)
-  ecc.check_label(file, path)
+  ownership.check_label_against_ecc_file(file, path)
   progress = file_state.read_progress(file, path)
   :cataloged(label, :paged) = file_state.inspect(file, progress) else fail Problem.not_finished
   if progress is not none { fail Problem.not_finished }

@@ -9,12 +9,14 @@ pub fn repair(path: Path, report: fn([ecc.Finding]) fails io.Error) {
   claim never uses files except [files.read, hold_alone, replace_page, io.File.sync, report]
 
   // It writes a file's pages only once it has found more of that file's than of any other's.
-  claim before replace_page(_, protected, _, _) { ecc.has_most_pages(_, protected) returned true }
+  claim before replace_page(_, protected, _, _) {
+    ownership.has_most_pages(_, protected) returned true
+  }
 
   file = hold_alone(path)
   if io.exists(formats.job_path(path)) { fail Problem.has_job_file }
   saved = ecc.open(path) else fail Problem.missing_ecc_file
-  label = ecc.find_label(saved, file)
+  label = ownership.match_by_most_pages(saved, file)
 
   // Every command needs the label, and the header has it, whatever else is damaged. But another
   // file's label may be the true one, so that's replaced only if the rest of its lane agrees.
