@@ -29,6 +29,7 @@ import ./catalog { Catalog, Label }
 import ./formats { JobFile }
 import ./geometry { Arrangement }
 import ./marker
+import ./ownership
 import ./pages
 import ./plan { Stage }
 import ./problem { Problem }
@@ -179,11 +180,37 @@ fn has_label(file: io.File, label: Label, arrangement: Arrangement) -> Bool {
   file.read_exact(at, pages.size) is some(page) and formats.unseal_single<Label>(page) == label
 }
 
-pub fn load_catalog(file: io.File, label: Label, stage: Stage) -> Catalog {
+// Returns the catalog, once the file's pages and records are seen to agree with its label and
+// stage. A caller that checks the pages later, or checks them all, can say that it `trusts_label`.
+pub fn load_catalog(
+  file: io.File,
+  label: Label,
+  stage: Stage,
+  trusts_label: Bool = false,
+) -> Catalog {
   claim if succeeds { result.label == label and result.plan.has_stage(stage) }
 
-  loaded = store.read_catalog(file, label, stage)
+  loaded = read_catalog(file, label, stage, trusts_label)
   check_not_past(file, loaded, stage)
+  loaded
+}
+
+// A caller has to pass each stage that it uses the catalog for to `check_not_past`.
+pub fn read_catalog(
+  file: io.File,
+  label: Label,
+  stage: Stage,
+  trusts_label: Bool = false,
+) -> Catalog {
+  claim if succeeds { result.label == label and result.plan.has_stage(stage) }
+
+  end = 1 + pages.needed_for(label.catalog_size)
+  if end > label.geometry.page_count { fail Problem.bad_catalog }
+  var encoded = store.read_pages(file, label, stage.arrangement(), 1, end)
+  encoded.truncate(label.catalog_size)
+  loaded = Catalog.load(label, encoded) else fail Problem.bad_catalog
+  if not loaded.plan.has_stage(stage) { fail Problem.wrong_stage }
+  if not trusts_label { ownership.check_label_against_sample(file, label, stage) }
   loaded
 }
 

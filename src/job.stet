@@ -13,6 +13,7 @@ import system { OpenFile }
 import ./catalog { Catalog, Label }
 import ./ecc
 import ./file_state
+import ./formats
 import ./geometry { Arrangement }
 import ./image
 import ./layout { Layout }
@@ -90,7 +91,6 @@ pub fn convert(
     }
     :cataloged(label, stage) => {
       loaded = file_state.load_catalog(file, label, stage)
-      ownership.check_label_against_sample(file, label, stage)
       loaded.check_layout(given)
       if stage == :paged { return :paged }
       resume(file, path, loaded, stage, allowance)
@@ -119,7 +119,7 @@ fn foresee(file: io.File, path: Path, given: Layout?, stretch_limit: Size) -> Ca
     :flat(size) => survey.measure(file, size, try given, stretch_limit)
     :cataloged(_, _) if progress is none => none
     :cataloged(label, stage) => {
-      loaded = file_state.load_catalog(file, label, stage)
+      loaded = file_state.load_catalog(file, label, stage, trusts_label: true)
       loaded.check_layout(given)
       loaded
     }
@@ -161,7 +161,6 @@ pub fn reverse(path: Path, allowance: Allowance?, stop_at: Size) -> Stage {
   :cataloged(label, stage) = recover(file, path) else return :flat
   is_protected = stage == :paged and check_if_protected(file, path, label)
   loaded = file_state.load_catalog(file, label, stage)
-  ownership.check_label_against_sample(file, label, stage)
   if stage == :paged and stop_at > 0 and stop_at >= loaded.plan.stretch_count() { return :paged }
 
   var job = if stage == :paged {

@@ -127,12 +127,7 @@ fn has_moved_on(file: io.File, path: Path, stat: io.Stat, progress: file_state.P
 }
 
 fn refresh(edit cache: Catalog?, file: io.File, label: Label, stage: Stage) {
-  if cache?.label != label {
-    found = store.read_catalog(file, label, stage)
-    ownership.check_label_against_sample(file, label, stage)
-    cache = found
-  }
-
+  if cache?.label != label { cache = file_state.read_catalog(file, label, stage) }
   if cache is some(loaded) { file_state.check_not_past(file, loaded, stage) }
 }
 

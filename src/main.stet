@@ -152,11 +152,7 @@ fn show_plan(path: Path, options: PlanOptions) {
       ownership.confirm_flat(file, path)
       survey.measure(file, size, given else fail Problem.needs_layout, options.stretch.bytes)
     }
-    :cataloged(label, stage) => {
-      loaded = file_state.load_catalog(file, label, stage)
-      ownership.check_label_against_sample(file, label, stage)
-      loaded
-    }
+    :cataloged(label, stage) => file_state.load_catalog(file, label, stage)
   }
 
   catalog.check_layout(given)
@@ -248,7 +244,7 @@ fn verify_records(file: io.File, path: Path) -> (Catalog, Stage) {
     fail Problem.nothing_to_verify
   }
 
-  catalog = file_state.load_catalog(file, label, stage)
+  catalog = file_state.load_catalog(file, label, stage, trusts_label: true)
   found = verify.find_damage(file, catalog, stage)
   for damage in found { io.write_stdout(report.damage_line(catalog, damage)) }
   if not found.is_empty() { fail Problem.found_damage(found.size) }

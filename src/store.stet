@@ -39,19 +39,6 @@ pub fn read_job_file(path: Path) -> JobFile? {
   formats.unseal_single<JobFile>(page) else fail Problem.bad_job_file
 }
 
-// A caller has to pass each stage that it uses the catalog for to `check_not_past`.
-pub fn read_catalog(file: io.File, label: Label, stage: Stage) -> Catalog {
-  claim if succeeds { result.label == label and result.plan.has_stage(stage) }
-
-  end = 1 + pages.needed_for(label.catalog_size)
-  if end > label.geometry.page_count { fail Problem.bad_catalog }
-  var encoded = read_pages(file, label, stage.arrangement(), 1, end)
-  encoded.truncate(label.catalog_size)
-  loaded = Catalog.load(label, encoded) else fail Problem.bad_catalog
-  if not loaded.plan.has_stage(stage) { fail Problem.wrong_stage }
-  loaded
-}
-
 // Whether a stretch's place in the flat file has the records that were measured.
 pub fn is_still_flat(file: io.File, loaded: Catalog, number: Size) -> Bool {
   require number < loaded.plan.stretch_count()

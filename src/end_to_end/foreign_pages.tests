@@ -5,8 +5,11 @@ import /src/formats
 import /src/pages
 import /src/samples { Runs, many_records }
 import ./helpers/checks { expect_every_command_to_refuse, expect_no_change, repair_report }
-import ./helpers/commands { Stop, flat, get_all, go_back, paged, refusal, repair_people }
-import ./helpers/machine { contents, ecc_file, slot_of, with_finished_file, with_records }
+import ./helpers/commands { Stop, flat, get_all, go_back, paged, refusal, start, repair_people }
+import ./helpers/kills { back_up_after_each_kill }
+import ./helpers/machine {
+  contents, ecc_file, file_names, put_back, slot_of, with_finished_file, with_records,
+}
 import ./helpers/tampering {
   another_file, flip_byte, nearly, replace_slot, with_people_and_parsons,
 }
@@ -154,5 +157,22 @@ test "no command answers for another file, when up to a quarter of the pages are
     }
 
     expect run_command("verify people").stdout.contains("is damaged")
+  })
+}
+
+test "convert --protect checks its allowance and tidies a job away before it doubts the label"
+    with scenarios {
+  with_records(samples.mixed(), () => {
+    backups = back_up_after_each_kill(start)
+    put_back(backups.last_where(left => left.job is not none) else panic("a job has a job file"))
+    (own, other) = (contents(), another_file(nearly(samples.mixed())).file)
+    write_file("people", other)
+    for slot in leading_slots(own) { replace_slot(slot, slot_of(own, slot)) }
+
+    expect_no_change(
+      "convert people --protect --allowance 1K",
+      refusal(3, "converting and protecting needs 127104 bytes, and the allowance is 1024"),
+    )
+    expect run_command("{start} --protect") == wrong_label and file_names() == ["layout", "people"]
   })
 }

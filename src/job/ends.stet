@@ -2,9 +2,6 @@
 // far end gives that space back.
 part of job
 
-import /src/file_state
-import /src/formats
-
 // How many pages are cleared or moved by one write.
 const pages_at_once = 256
 
@@ -21,7 +18,8 @@ fn recover(file: io.File, path: Path) -> file_state.State {
   if progress is some(found) and found.stage() is some(stage) and stage is :flat | :paged {
     label = found.job.label
     if stage == :paged and file.size() > stage.needed_size(label.geometry) {
-      file_state.check_not_short(file, file_state.load_catalog(file, label, stage), stage)
+      loaded = file_state.load_catalog(file, label, stage, trusts_label: true)
+      file_state.check_not_short(file, loaded, stage)
     }
 
     // That run may have ended before its last stage was durable, and the cut relies on it.

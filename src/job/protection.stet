@@ -1,8 +1,6 @@
 // Saves a finished file's ecc file, and removes it for a reverse.
 part of job
 
-import /src/file_state
-
 // Saves the ecc file, unless there's a sound one already. `file` comes from `hold_alone`.
 pub fn protect(file: io.File, path: Path, allowance: Allowance?) {
   // The file never changes.
@@ -40,7 +38,8 @@ pub fn protect(file: io.File, path: Path, allowance: Allowance?) {
 }
 
 fn check_pages(file: io.File, label: Label) {
-  damage = verify.find_damage(file, file_state.load_catalog(file, label, :paged), :paged)
+  loaded = file_state.load_catalog(file, label, :paged, trusts_label: true)
+  damage = verify.find_damage(file, loaded, :paged)
   if not damage.is_empty() { fail Problem.found_damage(damage.size) }
 }
 

@@ -1,8 +1,6 @@
 // Mends a finished file's pages in place, from its ecc file.
 part of job
 
-import /src/formats
-
 // Mends what it can. It passes `report` each damaged page, in order, once that's durable or lost.
 pub fn repair(path: Path, report: fn([ecc.Finding]) fails io.Error) {
   // It takes no space, and leaves the ecc file as it is.

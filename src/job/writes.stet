@@ -1,8 +1,6 @@
 // A running job, and the two ways in which it writes: to spare bytes, and to its stamps.
 part of job
 
-import /src/formats
-
 // `stage` is the one that was saved last.
 type Job { file: read io.File, path: Path, catalog: Catalog, stage: Stage, allowance: Allowance? }
   claim @catalog.plan.has_stage(@stage)
