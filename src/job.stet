@@ -16,13 +16,13 @@ import ./file_state
 import ./formats
 import ./geometry { Arrangement }
 import ./image
-import ./layout { Layout }
 import ./marker
 import ./outline { Outline }
 import ./ownership
 import ./pages
 import ./parity
 import ./plan { Plan, Stage, stretch_numbers }
+import ./planner { Planner }
 import ./problem { Problem }
 import ./room
 import ./sizes { Allowance }
@@ -32,15 +32,13 @@ import ./survey
 import ./verify
 
 // Moves the frontier forward to `stop_at`, or finishes the page file. Returns where it stopped.
-// `file` comes from `hold_alone`. `will_protect` says that the caller will then protect it.
+// `file` comes from `hold_alone`.
 pub fn convert(
   file: io.File,
   path: Path,
-  given: Layout?,
-  stretch_limit: Size,
+  edit planner: Planner,
   allowance: Allowance?,
   stop_at: Size?,
-  will_protect: Bool = false,
 ) -> Stage {
   // The job is held to the allowance that was given.
   claim before start(allowance: limit) { allowance == limit }
@@ -65,33 +63,16 @@ pub fn convert(
     last Job.save_stage(_, saved) returned _ and saved == running.stage
   }
 
-  // A job that would leave no room to protect the file is refused before anything changes.
-  claim before room.check_for_job_and_ecc_file {
-    not (recover called or start called or resume called)
-  }
-
-  var foreseen: Catalog? = none
-  if will_protect and allowance is some(limit) and not io.exists(ecc.path_of(path)) {
-    foreseen = foresee(file, path, given, stretch_limit)
-    if foreseen is some(planned) { room.check_for_job_and_ecc_file(planned, limit, stop_at) }
-  }
-
   state = recover(file, path)
   var job = match state {
-    :flat(size) => {
+    :flat(_) => {
       ownership.confirm_flat(file, path)
-      record_layout = given else fail Problem.needs_layout
+      if not planner.has_layout() { fail Problem.needs_layout }
       limit = allowance else fail Problem.needs_allowance
-      measured = match take foreseen {
-        some(planned) if planned.plan.geometry.flat_size == size => planned
-        else => survey.measure(file, size, record_layout, stretch_limit)
-      }
-
-      start(file, path, measured, :flat, limit)
+      start(file, path, planner.catalog_for(file, state), :flat, limit)
     }
-    :cataloged(label, stage) => {
-      loaded = file_state.load_catalog(file, label, stage)
-      loaded.check_layout(given)
+    :cataloged(_, stage) => {
+      loaded = planner.catalog_for(file, state)
       if stage == :paged { return :paged }
       resume(file, path, loaded, stage, allowance)
     }
@@ -108,22 +89,6 @@ pub fn convert(
   if job.stage == :frontier(count) and goal == count { job.end_at(:paged) }
 
   job.stage
-}
-
-// Returns the catalog of the job that `convert` would start or resume, if there is one.
-fn foresee(file: io.File, path: Path, given: Layout?, stretch_limit: Size) -> Catalog? {
-  claim never uses files except [files.read]
-
-  progress = file_state.read_progress(file, path)
-  match file_state.inspect(file, progress) {
-    :flat(size) => survey.measure(file, size, try given, stretch_limit)
-    :cataloged(_, _) if progress is none => none
-    :cataloged(label, stage) => {
-      loaded = file_state.load_catalog(file, label, stage, trusts_label: true)
-      loaded.check_layout(given)
-      loaded
-    }
-  }
 }
 
 // Moves the frontier back to `stop_at`, or to the flat file. Returns where it stopped.

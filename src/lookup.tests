@@ -1,13 +1,15 @@
 import system { FakeDisk }
 import tasks
 import ./job
+import ./planner { Planner }
 import ./samples
 import ./sizes { Allowance, ByteSize }
 
 with Fs, Disk, FileInfo, FileControl = FakeDisk.new()
 
 fn convert_people(given: Layout?, allowance: Allowance?, stop_at: Size?) {
-  _ = job.convert(job.hold_alone("people"), "people", given, 1 << 14, allowance, stop_at)
+  var planner = Planner(given, 1 << 14)
+  _ = job.convert(job.hold_alone("people"), "people", edit planner, allowance, stop_at)
 }
 
 test "a read is made again if a job went there and back around it" {

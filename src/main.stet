@@ -12,10 +12,11 @@ import ./lookup { Reader }
 import ./ownership
 import ./pages
 import ./plan { Stage }
+import ./planner { Planner }
 import ./problem { Problem }
 import ./report
+import ./room
 import ./sizes { Allowance, ByteSize }
-import ./survey
 import ./verify
 
 // These are the only ways in which a file changes. Each has its rules in job.stet or its parts.
@@ -145,24 +146,28 @@ fn read_layout(file: cli.File?) -> Layout? {
 }
 
 fn show_plan(path: Path, options: PlanOptions) {
-  given = read_layout(options.layout)
+  var planner = Planner(read_layout(options.layout), options.stretch.bytes)
   file = job.hold_still(path)
-  catalog = match file_state.inspect(file, file_state.read_progress(file, path)) {
-    :flat(size) => {
-      ownership.confirm_flat(file, path)
-      survey.measure(file, size, given else fail Problem.needs_layout, options.stretch.bytes)
-    }
-    :cataloged(label, stage) => file_state.load_catalog(file, label, stage)
-  }
-
-  catalog.check_layout(given)
+  state = file_state.inspect(file, file_state.read_progress(file, path))
+  if state is :flat(_) { ownership.confirm_flat(file, path) }
+  catalog = planner.catalog_for(file, state)
   io.write_stdout(report.summary(catalog))
   if options.list { io.write_stdout(report.stretch_table(catalog)) }
 }
 
 fn convert(path: Path, options: ConvertOptions) {
   claim before job.convert(allowance: limit) { limit == options.allowance }
-  claim before job.convert(will_protect: asked) { asked == options.protect }
+
+  // A job that would leave no room to protect the file is refused before anything changes.
+  claim before job.convert {
+    not options.protect or Planner.check_room_to_protect returned _
+  }
+
+  claim before Planner.check_room_to_protect(allowance: limit) {
+    options.protect and limit == options.allowance
+  }
+
+  claim before room.check_for_job_and_ecc_file { not job.convert called }
 
   // It protects just when it's asked to and the file is finished, within the same allowance.
   claim before job.protect(allowance: limit) {
@@ -176,17 +181,13 @@ fn convert(path: Path, options: ConvertOptions) {
   // One lock lasts through both.
   claim job.hold_alone.calls.size <= 1
 
-  given = read_layout(options.layout)
+  var planner = Planner(read_layout(options.layout), options.stretch.bytes)
   file = job.hold_alone(path)
-  stage = job.convert(
-    file,
-    path,
-    given,
-    options.stretch.bytes,
-    options.allowance,
-    options.stop_at,
-    will_protect: options.protect,
-  )
+  if options.protect {
+    planner.check_room_to_protect(file, path, options.allowance, options.stop_at)
+  }
+
+  stage = job.convert(file, path, edit planner, options.allowance, options.stop_at)
   io.write_stdout(report.stage_line(stage))
   if options.protect and stage == :paged { protect_held(file, path, options.allowance) }
 }
