@@ -2,10 +2,8 @@
 import cli
 import file_details
 import io
-import ./catalog { Catalog, Label }
-import ./ecc
+import ./catalog { Label }
 import ./file_state
-import ./formats
 import ./job
 import ./layout { Layout }
 import ./lookup { Reader }
@@ -218,55 +216,7 @@ fn show_status(path: Path) {
   io.write_stdout(report.status_lines(reader.status()))
 }
 
-fn verify_file(path: Path) {
-  file = job.hold_still(path)
-  (catalog, stage) = verify_records(file, path) catch failure {
-    // Damage calls for `repair`, so this says if that would refuse the ecc file.
-    is_damage = failure is not io.Error(_) | Problem(:nothing_to_verify)
-    if is_damage and ownership.mismatch_by_most_pages(file, path) is some(problem) {
-      Log.line("repage: {problem}")
-    }
-
-    fail failure
-  }
-
-  saved = if stage == :paged { ecc.open(path) } else { none }
-  if saved is some(kept) { ecc.check(kept, file, catalog.label) }
-  io.write_stdout("no damage in {catalog.record_count().with_noun("record", "records")}\n")
-  if saved is not none { io.write_stdout("protected\n") }
-}
-
-// Lists the damaged stretches, and fails if there are any.
-fn verify_records(file: io.File, path: Path) -> (Catalog, Stage) {
-  ownership.check_label_against_ecc_file(file, path)
-  progress = file_state.read_progress(file, path)
-  :cataloged(label, stage) = file_state.inspect(file, progress) else {
-    if progress is some(unfinished) { verify_flat(file, unfinished.job) }
-    fail Problem.nothing_to_verify
-  }
-
-  catalog = file_state.load_catalog(file, label, stage, trusts_label: true)
-  found = verify.find_damage(file, catalog, stage)
-  for damage in found { io.write_stdout(report.damage_line(catalog, damage)) }
-  if not found.is_empty() { fail Problem.found_damage(found.size) }
-  (catalog, stage)
-}
-
-// Fails if a flat file's records have changed since this job measured them.
-fn verify_flat(file: io.File, saved: formats.JobFile) {
-  measured = saved.outline else return
-  flat_size = saved.label.geometry.flat_size
-  found = verify.find_changes(file, flat_size, measured)
-  if found.is_empty() { return }
-
-  // With no working space, nothing shows that the job's stretches are this file's.
-  if file.size() == flat_size { fail Problem.changed }
-  for section in found {
-    io.write_stdout(report.change_line(measured, flat_size, section))
-  }
-
-  fail Problem.found_damage(found.size)
-}
+fn verify_file(path: Path) { verify.run(job.hold_still(path), path) }
 
 fn protect(path: Path, options: ProtectOptions) {
   claim before job.protect(allowance: limit) { limit == options.allowance }

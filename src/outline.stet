@@ -1,6 +1,7 @@
 // What a job measured, in few enough checksums for the job file's one page. A changed record is
 // found by this at the job's very start or end, when the file has no catalog.
 import ./catalog { Catalog, RecordCount }
+import ./damage { Damage, Numbering }
 import ./layout { Width }
 import ./pages
 
@@ -20,6 +21,10 @@ pub fn Outline.of(measured: Catalog) -> Outline {
   }
 }
 
+pub fn Outline.numbering(self, flat_size: Size) -> Numbering {
+  Numbering { stretch_records: @stretch_records, record_count: flat_size.ceil_div(@record_width) }
+}
+
 fn section_size(stretch_count: Size) -> Size { max(stretch_count.ceil_div(max_sections), 1) }
 
 fn sum_up(checksums: [u64]) -> Sums {
@@ -33,17 +38,14 @@ fn sum_up(checksums: [u64]) -> Sums {
   sums
 }
 
-// The stretches from `first` up to `end`.
-pub data Section { first: Size, end: Size }
-
 // Returns the sections that have changed, given each stretch's checksum as it is now.
-pub fn Outline.find_changes(self, checksums: [u64]) -> List<Section> {
+pub fn Outline.find_changes(self, checksums: [u64]) -> List<Damage> {
   size = section_size(checksums.size)
-  var changed = List<Section>()
+  var changed = List<Damage>()
   found = sum_up(checksums)
   for index in 0..found.size / sum_size {
     if found.le64(index * sum_size) != @sums.le64(index * sum_size) {
-      changed.push(Section { first: index * size, end: min((index + 1) * size, checksums.size) })
+      changed.push(Damage { first: index * size, end: min((index + 1) * size, checksums.size) })
     }
   }
 

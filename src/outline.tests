@@ -32,6 +32,6 @@ test "a change is blamed on its own section, and any outline fits in the job fil
 
 test "a section of several stretches is reported with all its records" {
   measured = Outline { record_width: 9, stretch_records: 10, sums: [] }
-  expect report.change_line(measured, 9 * 2995 + 1, Section { first: 298, end: 300 })
+  expect report.damage_line(Damage { first: 298, end: 300 }, measured.numbering(9 * 2995 + 1))
     == "stretches 299 to 300, records 2981 to 2996: one has changed\n"
 }

@@ -1,11 +1,10 @@
 // The text that the commands print.
 import ./catalog { Catalog }
+import ./damage { Damage, Numbering }
 import ./ecc { Finding }
 import ./lookup { Status }
-import ./outline { Outline, Section }
 import ./pages
 import ./plan { Stage }
-import ./verify { Damage }
 
 pub fn stage_line(stage: Stage) -> Text {
   match stage {
@@ -58,21 +57,15 @@ pub fn stretch_table(catalog: Catalog) -> Text {
   rows
 }
 
-pub fn damage_line(catalog: Catalog, damage: Damage) -> Text {
-  before = damage.stretch * catalog.stretch_records
-  last = min(before + catalog.stretch_records, catalog.record_count())
-  reason = if damage.page is some(page) { "page {page} is damaged" } else { "it has changed" }
-  "stretch {damage.stretch + 1}, records {before + 1} to {last}: {reason}\n"
-}
-
-pub fn change_line(measured: Outline, flat_size: Size, section: Section) -> Text {
-  last = min(section.end * measured.stretch_records, flat_size.ceil_div(measured.record_width))
-  records = "records {section.first * measured.stretch_records + 1} to {last}"
-  if section.end == section.first + 1 {
-    return "stretch {section.end}, {records}: it has changed\n"
+pub fn damage_line(damage: Damage, numbering: Numbering) -> Text {
+  last = min(damage.end * numbering.stretch_records, numbering.record_count)
+  records = "records {damage.first * numbering.stretch_records + 1} to {last}"
+  if damage.end > damage.first + 1 {
+    return "stretches {damage.first + 1} to {damage.end}, {records}: one has changed\n"
   }
 
-  "stretches {section.first + 1} to {section.end}, {records}: one has changed\n"
+  reason = if damage.page is some(page) { "page {page} is damaged" } else { "it has changed" }
+  "stretch {damage.end}, {records}: {reason}\n"
 }
 
 pub fn repair_line(finding: Finding) -> Text {
