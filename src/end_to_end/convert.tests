@@ -5,7 +5,7 @@ import server/scenarios {
 }
 import /src/pages
 import /src/samples { paged_size, peak_size }
-import ./helpers/checks { edges_read_back, is_original }
+import ./helpers/checks { edges_read_back, expect_no_change, is_original }
 import ./helpers/commands { flat, go_back, mixed_summary, paged, refusal, start }
 import ./helpers/machine { contents, with_records, with_tiny_records }
 
@@ -76,5 +76,42 @@ test "four tiny records, in stretches of one" with scenarios {
     write_file("people", samples.tiny)
     expect run_command("convert people")
       == refusal(4, "the file doesn't match the .job file beside it")
+  })
+}
+
+test "five records that end in CRLF are planned, converted in two runs and read" with scenarios {
+  summary = """
+    records:    5 (3 malformed)
+    stretches:  3 (0 shrink, 3 grow)
+    flat size:  38
+    paged size: 20480 (+20442)
+    peak space: 40960 (+40922)
+
+    """
+  rows = """
+    stretch\tflat\tpaged\tchange\tmalformed
+    1\t18\t4096\t+4078\t0
+    2\t18\t4096\t+4078\t2
+    3\t2\t4096\t+4094\t1
+
+    """
+  paused = "state:      unfinished, with 1 stretch converted\n"
+  no_room = refusal(3, "the job needs 40960 bytes at its peak, and the allowance is 40959")
+  with_records(["01 -12 \r\n02     \r\n03   - \r\n04  12x\r\n05"], () => {
+    write_file("layout", "id 2 digits\nsum 4 number\nspare 1 filler\nending crlf\n")
+    options = "--layout layout --stretch 18"
+    expect_no_change("plan people {options} --list", CommandResult { stdout: summary + rows })
+    expect_no_change("convert people {options} --allowance +40921", no_room)
+    expect run_command("convert people {options} --allowance +40922 --stop-at 1")
+      == CommandResult { stdout: paused }
+    expect_no_change("status people", CommandResult { stdout: paused + summary })
+    expect run_command("convert people --protect") == CommandResult {
+      ..refusal(2, "the file needs 94336 bytes to be protected, and that needs --allowance"),
+      stdout: paged.stdout,
+    }
+
+    expect_no_change("get people 5 1 3", CommandResult { stdout: "0501 -12 \r\n03   - \r\n" })
+    expect_no_change("get people 6", refusal(2, "there's no record 6, as the file has 5"))
+    expect_no_change("reverse people --allowance 40959", no_room)
   })
 }
