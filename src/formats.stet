@@ -55,7 +55,11 @@ pub proof fn stamp_reads_back(stamp: Stamp) {
   claim unseal_single<Stamp>(seal_single(stamp)) == stamp
 }
 
-// That its outline fits in the page is checked each time that it's sealed.
+// This covers only a job file that fits in its page. Every one does, but the prover can't show it.
+// It can bound the encoded size of a number, a label or the outline's list of sums, and yet not of
+// a record that has such a list among other fields, even given each field's bound. A fixed array
+// would change the bytes on disk. So `seal_single` checks the fit on each save, and outline.tests
+// tries the largest job file.
 pub proof fn job_file_reads_back(job: JobFile) {
   claim if seal_single(job) returns page { unseal_single<JobFile>(page) == job }
 }

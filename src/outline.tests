@@ -1,5 +1,6 @@
-import ./catalog { Measurement }
+import ./catalog { Label, Measurement }
 import ./formats
+import ./geometry { Geometry }
 import ./report
 
 test "a change is blamed on its own section, and any outline fits in the job file" (choice: u32) {
@@ -28,6 +29,27 @@ test "a change is blamed on its own section, and any outline fits in the job fil
   expect Outline.of(measured).find_changes(checksums) is [section]
     and section.first <= changed < section.end <= count
     and (section.end - section.first - 1) * 256 < count
+}
+
+test "the largest job file fits in its page" {
+  (size, count) = (1 << 56, 1 << 48)
+  job = formats.JobFile {
+    label: Label {
+      geometry: Geometry { flat_size: size, page_count: count, parked: count - 1 },
+      catalog_size: size,
+      catalog_checksum: u64.max_value(),
+      tail_checksum: u32.max_value(),
+    },
+    end: :paged,
+    serial: u64.max_value(),
+    outline: Outline {
+      record_width: size,
+      stretch_records: size,
+      sums: List.filled(max_sections * sum_size, u8(255)),
+    },
+  }
+
+  expect formats.unseal_single<formats.JobFile>(formats.seal_single(job)) == job
 }
 
 test "a section of several stretches is reported with all its records" {
