@@ -164,7 +164,7 @@ convert it with this one.
   left of that stretch at its old place in FILE.
 - **Never append to FILE while `FILE.job` is there.** After a kill at a job's very start or end,
   added records that take FILE to exactly its working size are cut off with no warning. Run
-  `reverse` before you let another program at the file.
+  `reverse` before another program uses the file. If one already has, first save what it added.
 - **Don't lose `FILE.job`.** No command remakes it, and without it a paused job can't be read,
   resumed or reversed. One appended record locks the job up too. Put `FILE.job` back from a backup
   of the same job. Or save the appended bytes elsewhere, and cut FILE to its working size, which is

@@ -1,8 +1,8 @@
 // Says whose a finished file is. Its label says whose it should be, and so does its ecc file, but
 // either may have come from another file. So the pages decide, by one of three standards:
 //
-//   - One page. A single sound page of the ecc file's file shows that this isn't a flat file. That's
-//     enough to refuse a command, and never enough to write.
+//   - One page. A single sound page of the ecc file's file shows that this isn't a flat file.
+//     That's enough to refuse a command, and never enough to write.
 //   - Most pages. The ecc file's file has more sound pages here than any other. Only then may
 //     `repair` write, or the ecc file overrule a sound label.
 //   - A sample. A few pages can contradict the label, for a command that doesn't read them all.
